@@ -1,0 +1,45 @@
+# Notes
+
+## Open questions for the owner
+- **What are a parent's youngest and oldest ages?** The brief fixes them but gives no numbers. We use 14 and 70 for either parent, counted as the child's birth year minus the parent's. They're in share/ages.stet.
+- **May a hidden person's dates make a relative public?** We say no. Take an undated woman with no recorded death, whose hidden son was born in 1930. She was born over a century ago, but showing her would tell a visitor that he exists and is old. She stays hidden until her own records or a public relative's clear her.
+- **Should a year of death narrow births?** We say yes. Nobody is born after their own death, or more than a year after a parent's. We assume no longest life.
+- **Should people appear by themselves as the years pass?** We say yes. In a released tree, someone born by 1927 appears on 1 January 2028, with no new release.
+
+## Rules that must always hold
+Who may see and do what:
+- A **visitor** has no account. They browse and search the public people of released trees, and change nothing.
+- A **genealogist** sees every tree in full, starts trees, and enters and corrects their records.
+- An **archivist** can also release, withdraw and delete trees, and invite genealogists.
+- An **admin** can also give out roles. Nobody gets an account without an invitation.
+
+Birth years:
+- A person's possible birth years are exactly those that the records allow.
+- Records are only called contradictory if they can't all be true, and none is named that isn't part of the trouble.
+- A parent link joins two different people of one tree. Nobody has more than two parents, or the same one twice.
+
+Releases:
+- Only an archivist releases or withdraws a tree.
+- A tree is never released while its records contradict each other.
+- What's released is the tree as the archivist saw it. Nothing that's entered later reaches a visitor until it's released again.
+- Every change to a tree is in its history, under the name of whoever made it, and the history is never rewritten.
+
+Privacy:
+- A person is public only if a death is recorded, or their latest possible birth year is over a century ago.
+- A hidden person never appears in a visitor's diagram, searches or counts.
+- A visitor never sees a date that was inferred from a hidden person.
+- A correction that means someone may be living hides them at once, without waiting for an archivist.
+- Visitors never see sources or notes, since those may name the living.
+
+## Other rules that a user would notice
+- "Over a century ago" has to be true of every day of that year, so in 2027 it means 1926 or earlier.
+- A year that's entered is from 1000 to this year, and nobody is taken to be born after this year.
+- A death can be recorded without its year.
+- Contradictory records are saved and then named, even a loop that makes someone their own ancestor.
+- Contradicting records are left out of the narrowing until they're mended. Each is named in one contradiction at a time, so mending one may bring up another.
+- Anyone who is named in a contradiction is hidden until it's mended, unless they have a recorded death that isn't itself in dispute.
+- Removing a person removes their parent links, and hides them from visitors at once. Their name stays in the tree's history, which only the team sees.
+- A released tree in which nobody is public looks to a visitor as if it didn't exist.
+- Visitors see a tree's title, district and introduction, and a public person's name and place, as they were typed. The archivist has to check that those name nobody living.
+- A tree holds up to 1,000 people, and has to be withdrawn before it's deleted.
+- A search ignores case, fadas and apostrophes, so "sean obrien" finds Seán O'Brien.
