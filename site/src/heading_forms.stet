@@ -1,0 +1,35 @@
+// The forms for a tree's title, district and introduction.
+import editing { Draft }
+import widgets/dialog
+import ../../src/tree { Heading }
+import ../../src/trees
+import ./layout { Field }
+
+pub view NewTreeDialog(on.close) {
+  var draft = Draft<Heading>.blank()
+
+  <dialog.Dialog aria-label="Start a tree" on.close={on.close()}>
+    <h2>"Start a tree"</h2>
+    <form
+      edits={edit @draft}
+      key={1}
+      on.submit={
+        _ = await Server.trees.start(form)
+        on.close()
+      }
+    >
+      <HeadingFields heading={edit @draft}/>
+      <footer>
+        <button type="button" on.click={on.close()}>"Cancel"</button>
+        <button class="primary">"Start the tree"</button>
+      </footer>
+    </form>
+  </dialog.Dialog>
+}
+
+view HeadingFields(edit heading: Draft<Heading>) {
+  <p class="muted">"Visitors will read these words, so name nobody who may be living."</p>
+  <Field label="Title" value={edit @heading.title} required autofocus/>
+  <Field label="District" value={edit @heading.district} placeholder="Parish and county"/>
+  <div><label>"Introduction" <textarea value={edit @heading.introduction}></textarea></label></div>
+}

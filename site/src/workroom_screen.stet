@@ -1,0 +1,50 @@
+// The team's list of trees.
+import icons { Icon }
+import extra/data_table
+import ../../src/trees { ListedTree }
+import ./heading_forms { NewTreeDialog }
+import ./layout { Shell }
+
+view WorkroomScreen() at "/workroom" in Shell {
+  live listed = await Server.trees.list()
+  var is_starting = false
+
+  <title>"Workroom"</title>
+  <main class="flow">
+    <header>
+      <hgroup>
+        <h1>"Workroom"</h1>
+        <p>"Only the team sees these trees in full."</p>
+      </hgroup>
+      <button class="primary" on.click={@is_starting = true}>
+        <Icon name={icons.plus}/>"New tree"
+      </button>
+    </header>
+    if @listed.is_empty() { <NoTrees/> } else { <TreeTable listed={@listed}/> }
+    if @is_starting { <NewTreeDialog on.close={@is_starting = false}/> }
+  </main>
+}
+
+view NoTrees() {
+  <div class="empty">
+    <Icon name={icons.sprout}/>
+    <h2>"No trees yet"</h2>
+    <p>"Start one, and enter whatever the records give. Missing dates are expected."</p>
+  </div>
+}
+
+view TreeTable(listed: List<ListedTree>) {
+  live columns = [data_table.column("title", "Tree"), data_table.column("district", "District")]
+  live table =
+    data_table.table(listed, row => row.id, @columns, default_sort: "title", is_paged: false)
+
+  <data_table.Search table={@table} label="Find a tree"/>
+  <data_table.Table table={@table} label="Trees">
+    view cell(row, field) {
+      match field {
+        "title" => <a class="row-link" href="/workroom/{row.id}">{row.title}</a>
+        else => "{@table.cell_text(row, field)}"
+      }
+    }
+  </data_table.Table>
+}

@@ -1,0 +1,26 @@
+import test_tabs { css }
+import server/scenarios { anonymous }
+import ./account { joined }
+import ./main { play }
+
+test "a tree that one genealogist starts is listed for the others" with scenarios, test_tabs {
+  play(() => {
+    tab = joined("ann").open_tab("/workroom")
+    expect tab.is_visible("No trees yet")
+    tab.click("New tree")
+    tab.type("Title", " ")
+    tab.click("Start the tree")
+    expect tab.is_visible("Enter a title of up to 80 characters.")
+    tab.type("Title", "The Tuohys")
+    tab.click("Start the tree")
+    expect joined("bo").open_tab("/workroom").texts(css("tbody a")) == ["The Tuohys"]
+  })
+}
+
+test "a visitor can't list or start trees" with scenarios {
+  play(() => {
+    expect anonymous().send(Server.trees.list()) fails e and e.kind is :signed_out
+    starting = Server.trees.start(Heading { title: "Mine" })
+    expect anonymous().send(starting) fails e and e.kind is :signed_out
+  })
+}
