@@ -1,0 +1,111 @@
+// Narrows everyone's possible birth years from a family's records.
+import ../share/ages { oldest_parent, years_after_death, youngest_parent }
+import ./family { Family, Link, Person, PersonId, Record, Year }
+import ./limits { Bounds, Limit, Ranges, Solution, Years, far, year_zero }
+
+// ## What the records mean
+// These say when the records could all be true, if everyone was born in their year in `births`.
+
+pub spec fn fits(births: Years, kin: Family, this_year: Year) -> Bool {
+  births.at(year_zero) == 0
+    and every id, person in kin.people { fits_person(births.at(id), person, this_year) }
+    and every link in kin.links { fits_link(births, link, kin.death_year(link.parent)) }
+}
+
+pub spec fn fits_person(born: Int, person: Person, this_year: Year) -> Bool {
+  born <= this_year
+    and (if person.birth.earliest is some(earliest) { born >= earliest })
+    and (if person.birth.latest is some(latest) { born <= latest })
+    and (if person.death is some(death) and death.year is some(died) { born <= died })
+}
+
+pub spec fn fits_link(births: Years, link: Link, parents_death: Year?) -> Bool {
+  youngest_parent <= births.at(link.child) - births.at(link.parent) <= oldest_parent
+    and (if parents_death is some(died) { births.at(link.child) <= died + years_after_death })
+}
+
+// ## Narrowing
+
+pub fn narrow(kin: Family, this_year: Year) -> Solution {
+  // No year that the records allow is ever ruled out.
+  claim if result is :possible(ranges) {
+    every births: Years {
+      if fits(births, kin, this_year) {
+        every id: Int {
+          ranges.earliest.years.at(id) <= births.at(id) <= ranges.latest.years.at(id)
+        }
+      }
+    }
+  }
+
+  // No range could be narrower, since the records allow both of its ends.
+  claim if result is :possible(ranges) {
+    fits(ranges.earliest.years, kin, this_year) and fits(ranges.latest.years, kin, this_year)
+  }
+
+  // Records are only called contradictory if they can't all be true.
+  claim if result is :impossible(_) {
+    every births: Years { not fits(births, kin, this_year) }
+  }
+
+  limits.solve(limits_of(kin, this_year))
+}
+
+pub fn is_consistent(kin: Family, this_year: Year) -> Bool {
+  claim result == any births: Years { fits(births, kin, this_year) }
+
+  narrow(kin, this_year) is :possible(_)
+}
+
+pub fn limits_of(kin: Family, this_year: Year) -> List<Limit> {
+  claim every births: Years { limits.obeys(births, result) == fits(births, kin, this_year) }
+
+  var found = List<Limit>()
+  for id, person in kin.people { found.append(limits_of_person(id, person, this_year)) }
+  for link in kin.links {
+    found.append(limits_of_link(link, kin.death_year(link.parent)))
+  }
+
+  found
+}
+
+fn limits_of_person(id: PersonId, person: Person, this_year: Year) -> List<Limit> {
+  var found: List<Limit> = [born_by(id, this_year, [])]
+  if person.birth.earliest is some(earliest) {
+    found.push(Limit { from: id, to: year_zero, gap: -earliest, records: [:birth(id)] })
+  }
+
+  if person.birth.latest is some(latest) { found.push(born_by(id, latest, [:birth(id)])) }
+  if person.death_year() is some(died) { found.push(born_by(id, died, [:death(id)])) }
+  found
+}
+
+fn limits_of_link(link: Link, parents_death: Year?) -> List<Limit> {
+  (parent, child) = (link.parent, link.child)
+  record = Record.link(parent, child)
+  var found: List<Limit> = [
+    Limit { from: parent, to: child, gap: oldest_parent, records: [record] },
+    Limit { from: child, to: parent, gap: -youngest_parent, records: [record] },
+  ]
+
+  if parents_death is some(died) {
+    found.push(born_by(child, died + years_after_death, [:death(parent), record]))
+  }
+
+  found
+}
+
+fn born_by(id: PersonId, year: Int, take records: List<Record>) -> Limit {
+  Limit { from: year_zero, to: id, gap: year, records }
+}
+
+// ## One person's years
+
+// The years in which someone may have been born. An end is none if no record bears on it.
+pub data Span { earliest: Int? = none, latest: Int? = none }
+
+pub fn span_of(ranges: Ranges, id: PersonId, this_year: Year) -> Span {
+  (earliest, latest) = (ranges.earliest.years.at(id), ranges.latest.years.at(id))
+  if earliest > -far / 2 { return Span { earliest, latest } }
+  if latest < this_year { Span { latest } } else { Span {} }
+}

@@ -1,0 +1,60 @@
+// Families for other tests to use.
+
+pub fn undated() -> Person { Person { name: "Someone" } }
+pub fn born(year: Year) -> Person { born_between(year, year) }
+
+pub fn born_between(earliest: Year?, latest: Year?) -> Person {
+  Person { ..undated(), birth: Birth { earliest, latest } }
+}
+
+pub fn dead(person: Person, year: Year? = none) -> Person {
+  Person { ..person, death: Death { year } }
+}
+
+// The people's ids count from 1, and each link is a parent and then a child.
+pub fn family_of(people: [Person], links: [(Int, Int)]) -> Family {
+  var kin = Family {}
+  for index, person in people { kin.people[PersonId(index + 1)] = person }
+  for (parent, child) in links {
+    kin.links.push(Link { parent: PersonId(parent), child: PersonId(child) })
+  }
+
+  kin
+}
+
+// ## Generated families
+
+pub type Offset = Int where 0 <= it <= 60
+pub type Pick = Int where 0 <= it <= 11
+
+// A generated person. Their years are offsets from those of their place in the list, so that many
+// families are consistent, and they straddle the year 1927.
+pub data Sketch {
+  earliest: Offset?,
+  width: Offset?,
+  is_dead: Bool,
+  lifetime: Offset?,
+  parents: (Pick, Pick),
+}
+
+pub fn sketched(sketches: [Sketch]) -> Family {
+  count = min(sketches.size, 8)
+  var people = List<Person>(), links = List<(Int, Int)>()
+  for index, sketch in sketches[..count] {
+    people.push(sketch.person(1825 + index * 20))
+    for pick in [sketch.parents.0, sketch.parents.1] {
+      // One pick in twelve makes a later person the parent, which can close a loop.
+      parent = if pick == 11 { index + 1 } else { index - 1 - pick / 2 }
+      link = (parent + 1, index + 1)
+      if 0 <= parent < count and not links.has(link) { links.push(link) }
+    }
+  }
+
+  family_of(people, links)
+}
+
+fn Sketch.person(self, base: Int) -> Person {
+  start = base + (@earliest else 0)
+  person = born_between(@earliest.map(_ => Year(start)), @width.map(width => Year(start + width)))
+  if @is_dead { dead(person, @lifetime.map(years => Year(start + years * 2 - 5))) } else { person }
+}
