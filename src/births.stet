@@ -24,6 +24,10 @@ pub spec fn fits_link(births: Years, link: Link, parents_death: Year?) -> Bool {
     and (if parents_death is some(died) { births.at(link.child) <= died + years_after_death })
 }
 
+pub spec fn can_be_true(kin: Family, this_year: Year) -> Bool {
+  any births: Years { fits(births, kin, this_year) }
+}
+
 // ## Narrowing
 
 pub fn narrow(kin: Family, this_year: Year) -> Solution {
@@ -44,15 +48,13 @@ pub fn narrow(kin: Family, this_year: Year) -> Solution {
   }
 
   // Records are only called contradictory if they can't all be true.
-  claim if result is :impossible(_) {
-    every births: Years { not fits(births, kin, this_year) }
-  }
+  claim if result is :impossible(_) { not can_be_true(kin, this_year) }
 
   limits.solve(limits_of(kin, this_year))
 }
 
 pub fn is_consistent(kin: Family, this_year: Year) -> Bool {
-  claim result == any births: Years { fits(births, kin, this_year) }
+  claim result == can_be_true(kin, this_year)
 
   narrow(kin, this_year) is :possible(_)
 }

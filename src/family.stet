@@ -36,3 +36,44 @@ pub type Record = birth(PersonId) | death(PersonId) | link(parent: PersonId, chi
 pub fn Person.death_year(self) -> Year? { (try @death).year }
 
 pub fn Family.death_year(self, id: PersonId) -> Year? { (try @people.get(id)).death_year() }
+
+pub fn Record.people(self) -> List<PersonId> {
+  match self {
+    :birth(id) | :death(id) => [id]
+    :link(parent, child) => [parent, child]
+  }
+}
+
+// ## Parts of a family
+
+// The family as it would be if only these people had been entered.
+pub fn Family.among(self, ids: Set<PersonId>) -> Family {
+  claim every id: PersonId {
+    if ids.has(id) { result.people.get(id) == @people.get(id) } else { not result.people.has(id) }
+  }
+  claim every link in result.links {
+    @links.has(link) and ids.has(link.parent) and ids.has(link.child)
+  }
+
+  var people = copy @people
+  people.retain((id, _) => ids.has(id))
+  Family { people, links: @links.filter(link => ids.has(link.parent) and ids.has(link.child)) }
+}
+
+// The same people, with only the records that `keep` accepts.
+pub fn Family.keeping(self, keep: fn(Record) -> Bool) -> Family {
+  var people = Map<PersonId, Person>()
+  for id, person in @people {
+    var kept = copy person
+    if not keep(:birth(id)) { kept.birth = Birth {} }
+    if not keep(:death(id)) { kept.death = none }
+    people[id] = kept
+  }
+
+  Family { people, links: @links.filter(link => keep(:link(link.parent, link.child))) }
+}
+
+// Just these records, and the people whom they're about.
+pub fn Family.only(self, records: [Record]) -> Family {
+  @among(Set.of(records.flat_map(record => record.people()))).keeping(record => records.has(record))
+}

@@ -1,0 +1,82 @@
+// Finds the records that contradict each other, and narrows birth years from the rest.
+import ./births
+import ./family { Family, PersonId, Record, Year }
+import ./limits { Limit, Ranges, year_zero }
+
+// What would follow if the records were all true.
+pub type Trouble =
+  | no_year(person: Int, earliest: Int, latest: Int)
+  | not_born_yet(person: Int, earliest: Int)
+  | own_ancestor(person: Int)
+  | uneven_generations
+
+// Records that can't all be true, though they could be without any one of them.
+pub data Contradiction { records: List<Record>, trouble: Trouble }
+
+// `undisputed` is the family without the contradictions' records, and `ranges` comes from that.
+pub data Review { contradictions: List<Contradiction>, undisputed: Family, ranges: Ranges }
+
+pub fn review(kin: Family, this_year: Year) -> Review {
+  claim result.contradictions.is_empty() == births.can_be_true(kin, this_year)
+
+  var contradictions = List<Contradiction>(), undisputed = copy kin
+  loop {
+    invariant if contradictions.is_empty() {
+      identical(undisputed, kin)
+    } else {
+      not births.can_be_true(kin, this_year)
+    }
+
+    match births.narrow(undisputed, this_year) {
+      :possible(ranges) => return Review { contradictions, undisputed, ranges }
+      :impossible(steps) => {
+        found = smallest(undisputed.only(records_in(steps)), steps, this_year)
+        undisputed = undisputed.keeping(record => not found.records.has(record))
+        contradictions.push(found)
+      }
+    }
+  }
+}
+
+pub fn Review.disputed_records(self) -> List<Record> {
+  @contradictions.flat_map(contradiction => copy contradiction.records)
+}
+
+// A loop can take in innocent records. If a man died before he was born, one loop goes through his
+// child as well. So this tries doing without each record in turn.
+fn smallest(kin: Family, found: [Limit], this_year: Year) -> Contradiction {
+  var steps: List<Limit> = found
+  for suspect in records_in(found) {
+    others = records_in(steps).filter(record => record != suspect)
+    if births.narrow(kin.only(others), this_year) is :impossible(fewer) { steps = fewer }
+  }
+
+  // A list that starts from a date reads as an argument does.
+  start = steps.find_where(step => step.from == year_zero) else 0
+  in_order = steps[start..] + steps[..start]
+  Contradiction { records: records_in(in_order), trouble: trouble_in(in_order) }
+}
+
+// Returns each of their records once, in order.
+pub fn records_in(steps: [Limit]) -> List<Record> {
+  var records = List<Record>()
+  for step in steps {
+    for record in step.records {
+      if not records.has(record) { records.push(record) }
+    }
+  }
+
+  records
+}
+
+fn trouble_in(steps: [Limit]) -> Trouble {
+  first = steps[0]
+  if first.from != year_zero {
+    only_goes_up = steps.all(step => step.gap < 0)
+    return if only_goes_up { :own_ancestor(first.from) } else { :uneven_generations }
+  }
+
+  earliest = -steps[1..].sum(step => step.gap)
+  if first.records.is_empty() { return :not_born_yet(first.to, earliest) }
+  :no_year(first.to, earliest, first.gap)
+}
