@@ -5,3 +5,6 @@ pub const oldest_parent = 70
 
 // A child can be born in the year after their father's death.
 pub const years_after_death = 1
+
+// Anyone who may be this old or younger may be living.
+pub const century = 100

@@ -18,9 +18,13 @@ pub data Review { contradictions: List<Contradiction>, undisputed: Family, range
 
 pub fn review(kin: Family, this_year: Year) -> Review {
   claim result.contradictions.is_empty() == births.can_be_true(kin, this_year)
+  claim if result.contradictions.is_empty() { identical(result.undisputed, kin) }
+  claim births.can_be_true(result.undisputed, this_year)
+  claim only_lacks_disputed(result.undisputed, kin, result.contradictions)
 
   var contradictions = List<Contradiction>(), undisputed = copy kin
   loop {
+    invariant only_lacks_disputed(undisputed, kin, contradictions)
     invariant if contradictions.is_empty() {
       identical(undisputed, kin)
     } else {
@@ -38,8 +42,24 @@ pub fn review(kin: Family, this_year: Year) -> Review {
   }
 }
 
-pub fn Review.disputed_records(self) -> List<Record> {
-  @contradictions.flat_map(contradiction => copy contradiction.records)
+// `part` has no death that `whole` lacks, and has each of its births that isn't in dispute.
+pub spec fn only_lacks_disputed(part: Family, whole: Family, found: [Contradiction]) -> Bool {
+  every id, kept in part.people {
+    whole.people.get(id) is some(person)
+      and (kept.death is none or kept.death == person.death)
+      and (kept.birth == person.birth or any one in found { one.records.has(:birth(id)) })
+  }
+}
+
+pub fn Review.disputes(self, record: Record) -> Bool {
+  @contradictions.any(found => found.records.has(record))
+}
+
+// Whether any of the records in dispute is about this person.
+pub fn Review.names(self, id: PersonId) -> Bool {
+  claim if @disputes(:birth(id)) { result }
+
+  @contradictions.any(found => found.records.any(record => record.is_about(id)))
 }
 
 // A loop can take in innocent records. If a man died before he was born, one loop goes through his

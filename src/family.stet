@@ -37,10 +37,14 @@ pub fn Person.death_year(self) -> Year? { (try @death).year }
 
 pub fn Family.death_year(self, id: PersonId) -> Year? { (try @people.get(id)).death_year() }
 
-pub fn Record.people(self) -> List<PersonId> {
+pub fn Family.is_dead(self, id: Int) -> Bool {
+  PersonId.of(id) is some(known) and @people.get(known) is some(person) and person.death is not none
+}
+
+pub fn Record.is_about(self, person: PersonId) -> Bool {
   match self {
-    :birth(id) | :death(id) => [id]
-    :link(parent, child) => [parent, child]
+    :birth(id) | :death(id) => id == person
+    :link(parent, child) => parent == person or child == person
   }
 }
 
@@ -51,6 +55,7 @@ pub fn Family.among(self, ids: Set<PersonId>) -> Family {
   claim every id: PersonId {
     if ids.has(id) { result.people.get(id) == @people.get(id) } else { not result.people.has(id) }
   }
+
   claim every link in result.links {
     @links.has(link) and ids.has(link.parent) and ids.has(link.child)
   }
@@ -62,6 +67,12 @@ pub fn Family.among(self, ids: Set<PersonId>) -> Family {
 
 // The same people, with only the records that `keep` accepts.
 pub fn Family.keeping(self, keep: fn(Record) -> Bool) -> Family {
+  claim every id, kept in result.people {
+    @people.get(id) is some(person)
+      and (kept.death is none or kept.death == person.death)
+      and (kept.birth == person.birth or not keep(:birth(id)))
+  }
+
   var people = Map<PersonId, Person>()
   for id, person in @people {
     var kept = copy person
@@ -75,5 +86,6 @@ pub fn Family.keeping(self, keep: fn(Record) -> Bool) -> Family {
 
 // Just these records, and the people whom they're about.
 pub fn Family.only(self, records: [Record]) -> Family {
-  @among(Set.of(records.flat_map(record => record.people()))).keeping(record => records.has(record))
+  named = @people.keys().filter(id => records.any(record => record.is_about(id)))
+  @among(Set.of(named)).keeping(record => records.has(record))
 }

@@ -56,5 +56,9 @@ pub fn sketched(sketches: [Sketch]) -> Family {
 fn Sketch.person(self, base: Int) -> Person {
   start = base + (@earliest else 0)
   person = born_between(@earliest.map(_ => Year(start)), @width.map(width => Year(start + width)))
-  if @is_dead { dead(person, @lifetime.map(years => Year(start + years * 2 - 5))) } else { person }
+  if @is_dead {
+    dead(person, @lifetime.map(years => Year(start + years * 2 - 5)))
+  } else {
+    person
+  }
 }

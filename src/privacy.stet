@@ -1,0 +1,141 @@
+// Decides who is safe to show to the public.
+import ../share/ages { century }
+import ./births { fits }
+import ./contradictions { Review }
+import ./family { Family, PersonId, Year }
+import ./limits { Years, year_zero }
+
+// This is the brief's rule: a death is recorded, or every birth year that the records allow is over
+// a century ago.
+pub spec fn is_safe(kin: Family, id: PersonId, this_year: Year) -> Bool {
+  kin.people.get(id) is some(person)
+    and (person.death is not none or every years: Years {
+      if fits(years, kin, this_year) { this_year - years.at(id) > 100 }
+    })
+}
+
+// What visitors may see of a release. The working copy can only take people out of it, so that a
+// correction protects someone at once.
+pub fn visible(released: Family, working: Family, this_year: Year) -> Family {
+  claim every id, _ in result.people {
+    is_safe(released, id, this_year) and is_safe(working, id, this_year)
+  }
+
+  claim every id, person in result.people { released.people.get(id) == person }
+  claim every link in result.links {
+    result.people.has(link.parent) and result.people.has(link.child)
+  }
+
+  // Nobody is shown whom the team now has down as young and not dead, even while the records
+  // contradict each other.
+  claim every id, _ in result.people {
+    working.people.get(id) is some(person)
+      and (person.death is not none or this_year - (person.birth.earliest else 0) > 100)
+  }
+
+  still_safe = released.among(public_ids(contradictions.review(working, this_year), this_year))
+  prove every years: Years {
+    if fits(years, released, this_year) { fits(years, still_safe, this_year) }
+  }
+
+  still_safe.among(cleared(still_safe, this_year))
+}
+
+// Who is safe to show, by records that may contradict each other.
+pub fn public_ids(review: Review, this_year: Year) -> Set<PersonId> {
+  claim every id in result { is_safe(review.undisputed, id, this_year) }
+  claim if births.can_be_true(review.undisputed, this_year) {
+    every id in result {
+      review.undisputed.people.get(id) is some(person)
+        and (person.death is not none
+          or (this_year - (person.birth.earliest else 0) > 100 and not review.disputes(:birth(id))))
+    }
+  }
+
+  trusted_ids = review.undisputed.people.keys().filter(id => not is_in_doubt(review, id))
+  trusted = review.undisputed.among(Set.of(trusted_ids))
+  prove every years: Years {
+    if fits(years, review.undisputed, this_year) { fits(years, trusted, this_year) }
+  }
+
+  cleared(trusted, this_year)
+}
+
+// Any of a contradiction's records may be the wrong one, so any of its people may be young.
+fn is_in_doubt(review: Review, id: PersonId) -> Bool {
+  not review.undisputed.is_dead(id) and review.names(id)
+}
+
+// Finds the dead, and those who were born over a century ago. A latest year only passes from
+// someone who is already cleared, since to be cleared by a hidden relative would give them away.
+fn cleared(kin: Family, this_year: Year) -> Set<PersonId> {
+  claim every id in result { is_safe(kin, id, this_year) }
+
+  all_limits = births.limits_of(kin, this_year)
+  var latest = Map<Int, Int>()
+  latest[year_zero] = 0
+  for _ in 0..=kin.people.size {
+    invariant are_upper_bounds(latest, all_limits)
+
+    var has_changed = false
+    for limit in all_limits {
+      invariant are_upper_bounds(latest, all_limits)
+
+      from = latest.get(limit.from) else continue
+      if not is_long_ago(from, this_year) and not kin.is_dead(limit.from) { continue }
+      if latest.get(limit.to) is some(known) and known <= from + limit.gap { continue }
+      latest[limit.to] = from + limit.gap
+      has_changed = true
+    }
+
+    if not has_changed { break }
+  }
+
+  Set.of(kin.people.keys().filter(id => {
+    kin.is_dead(id) or (latest.get(id) is some(year) and is_long_ago(year, this_year))
+  }))
+}
+
+spec fn are_upper_bounds(latest: Map<Int, Int>, all_limits: [limits.Limit]) -> Bool {
+  every years: Years {
+    if limits.obeys(years, all_limits) {
+      every id, year in latest { years.at(id) <= year }
+    }
+  }
+}
+
+fn is_long_ago(year: Int, this_year: Year) -> Bool { year < this_year - century }
+
+// ## For the team
+
+// Why someone is public or hidden.
+pub table Standing    | is_public: Bool {
+  dead                | true
+  born_long_ago       | true
+  may_be_living       | false
+  dated_by_the_hidden | false
+  in_doubt            | false
+}
+
+pub fn standings(review: Review, this_year: Year) -> Map<PersonId, Standing> {
+  public = public_ids(review, this_year)
+  var found = Map<PersonId, Standing>()
+  for id, person in review.undisputed.people {
+    found[id] = standing(
+      is_public: public.has(id),
+      is_dead: person.death is not none,
+      is_doubted: is_in_doubt(review, id),
+      is_old: is_long_ago(review.ranges.latest.years.at(id), this_year),
+    )
+  }
+
+  found
+}
+
+table standing(is_public: Bool, is_dead: Bool, is_doubted: Bool, is_old: Bool) -> Standing {
+  true  | true  | _     | _     => :dead
+  true  | false | _     | _     => :born_long_ago
+  false | _     | true  | _     => :in_doubt
+  false | _     | false | true  => :dated_by_the_hidden
+  false | _     | false | false => :may_be_living
+}

@@ -1,0 +1,92 @@
+import ./family { Birth, Sketch, born, born_between, dead, family_of, sketched, undated }
+
+fn standings_in(kin: Family, this_year: Year = 2027) -> List<Standing> {
+  standings(contradictions.review(kin, this_year), this_year).values()
+}
+
+fn visible_ids(released: Family, working: Family) -> List<PersonId> {
+  visible(released, working, 2027).people.keys()
+}
+
+test "it's the latest possible year that has to be over a century ago" {
+  kin = family_of([born(1926), born_between(1800, 1927), born_between(1800, none), undated()], [])
+  expect standings_in(kin) == [:born_long_ago, :may_be_living, :may_be_living, :may_be_living]
+  expect standings_in(kin, 2028)[1] is :born_long_ago
+}
+
+test "a recorded death is enough, with or without its year" {
+  expect standings_in(family_of([dead(born(2001), 2020), dead(undated())], [])) == [:dead, :dead]
+}
+
+test "someone with no dates is cleared by a public parent or child" {
+  expect standings_in(family_of([born(1856), undated()], [(1, 2)]))[1] is :born_long_ago
+  expect standings_in(family_of([born(1857), undated()], [(1, 2)]))[1] is :may_be_living
+  expect standings_in(family_of([undated(), dead(born(1940))], [(1, 2)]))[0] is :born_long_ago
+  expect standings_in(family_of([undated(), dead(born(1941))], [(1, 2)]))[0] is :may_be_living
+}
+
+test "a long line of ancestors is cleared by its last descendant" {
+  kin = family_of(List.filled(4, undated()) + [born(1926)], [(1, 2), (2, 3), (3, 4), (4, 5)])
+  expect visible_ids(kin, kin) == [1, 2, 3, 4, 5]
+}
+
+test "nobody is cleared by a hidden relative, or through one" {
+  expect standings_in(family_of([undated(), born(1930)], [(1, 2)]))
+    == [:dated_by_the_hidden, :may_be_living]
+  expect standings_in(family_of([undated(), undated(), dead(born(1950))], [(1, 2), (2, 3)]))
+    == [:dated_by_the_hidden, :may_be_living, :dead]
+}
+
+test "taking back a death hides that person, and whoever was cleared through them" {
+  released = family_of([undated(), dead(born(1935)), born(1900)], [(1, 2)])
+  working = family_of([undated(), born(1935), born(1900)], [(1, 2)])
+  expect visible_ids(released, released) == [1, 2, 3]
+  expect visible_ids(released, working) == [3]
+}
+
+test "a death that hasn't been released shows nobody" {
+  expect visible_ids(family_of([born(1935)], []), family_of([dead(born(1935))], [])).is_empty()
+}
+
+test "a corrected birth hides someone, though their other parent still makes them look old" {
+  (father, mother, links) = (dead(born(1850)), born(1852), [(1, 3), (2, 3)])
+  released = family_of([father, mother, born(1890)], links)
+  working = family_of([father, mother, born(1990)], links)
+  expect visible_ids(released, working) == [1, 2]
+}
+
+test "a death that's in dispute clears nobody" {
+  expect standings_in(family_of([dead(born(1990), 1950)], [])) == [:in_doubt]
+}
+
+// ## Generated families
+
+fn consistent(sketches: [Sketch]) -> Family {
+  contradictions.review(sketched(sketches), 2027).undisputed
+}
+
+// Lets in one person at a time, if the records of those who are already in make them safe.
+fn slowly_cleared(kin: Family) -> Set<PersonId> {
+  var public = Set<PersonId>()
+  for _ in 0..kin.people.size {
+    for id, person in kin.people {
+      var with_them = copy public
+      with_them.add(id)
+      :possible(ranges) = births.narrow(kin.among(with_them), 2027) else panic("it's consistent")
+      if person.death is not none or ranges.latest.years.at(id) <= 1926 { public = with_them }
+    }
+  }
+
+  public
+}
+
+test "just those are shown whom a slow, plain search clears" (sketches: List<Sketch>) {
+  kin = consistent(sketches)
+  expect visible(kin, kin, 2027) == kin.among(slowly_cleared(kin))
+}
+
+test "visitors get what they would if the hidden had never been entered" (sketches: List<Sketch>) {
+  kin = consistent(sketches)
+  shown = visible(kin, kin, 2027)
+  expect visible(shown, shown, 2027) == shown
+}
