@@ -1,5 +1,6 @@
 // Who may see and do what. Queries and mutations get their rows from these functions, and don't
 // test the user themselves.
+import calls
 import server/backend { User }
 import server/private_rows { Private }
 import ./state { State }
@@ -14,4 +15,11 @@ pub fn open<T: Copy + Owned>(_user: User, stored: Private<T>) -> T {
 // Every tree, with its id.
 pub fn all_trees(db: State, user: User) -> List<(Text, Tree)> {
   db.trees.all().map(row => (row.key(), open(user, row.value())))
+}
+
+pub fn working_tree(db: State, user: User, id: Str) -> Tree {
+  open(
+    user,
+    db.trees.get(id) else fail calls.not_found("That tree isn't here. It may have been deleted."),
+  )
 }

@@ -1,6 +1,7 @@
 // The server's routes.
 import server/backend
 import server/http
+import ./records
 import ./account
 import ./account_mail
 import ./trees
@@ -21,6 +22,7 @@ pub fn add(edit router: backend.Router) {
   trees.add_routes(edit router)
   team.add_routes(edit router)
   reset.add_routes(edit router)
+  records.add_routes(edit router)
   backend.add_sign_out(edit router, database)
   router.background(() => account_mail.send_codes(database))
   router.background(() => account_mail.send_links(database))

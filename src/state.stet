@@ -14,10 +14,15 @@ pub type UserName = Text
 // The trees name living people, so their rows are private. They all have this owner.
 const center = "center"
 
+pub data Event { author_id: Text, at: Moment, summary: Private<Text> }
+
 pub type State {
   // By user id. Show these to others, and not email addresses.
   pub names: store.Table<Text, UserName> = store.Table(),
   pub trees: store.Table<Text, Private<Tree>> = store.Table(),  // by id
+
+  // The key is a tree's id and a number, which counts that tree's events from 1.
+  pub history: store.Table<(Text, Int), Event> = store.Table(),
 }
 
 pub State is store.Tables
@@ -44,16 +49,42 @@ pub State is saved_state.Stored {
   // nothing is saved. To add a rule, copy one of these, and test it in state.tests.
   fn rules(before: State, after: State, edit tx: saved_state.Tx) {
     // A new table won't compile until it's listed here. Give it a rule, or write `name: _`.
-    State { names, trees: _ } = after
+    State { names, trees, history } = after
 
     only_own_name = names.all_changes(before.names, (member_id, _, _) => member_id == tx.user_id)
     tx.guard_rule(
       "only an archivist can set someone else's name",
       only_own_name or tx.role >= Role.archivist.rank(),
     )
+
+    is_recorded = trees.all_changes(before.trees, (id, _, changed) => {
+      changed is none or history.count_under(id) > before.history.count_under(id)
+    })
+
+    kept_recorded = tx.keeps_rule("every change to a tree is in its history", is_recorded)
+    proved require kept_recorded
+
+    is_signed =
+      history.all_new_values(before.history, event => event.author_id, id => id == tx.user_id)
+    kept_signed = tx.keeps_rule("nobody makes a change in someone else's name", is_signed)
+    proved require kept_signed
+
+    is_fixed =
+      history.all_changes(before.history, (key, was, _) => was is none or not trees.has(key.0))
+    kept_fixed = tx.keeps_rule("a tree's history is never rewritten", is_fixed)
+    proved require kept_fixed
   }
 }
 
-pub fn State.save_tree(edit self, id: Str, take changed: Tree) {
+// This goes up with everything that's done to the tree.
+pub fn State.revision(self, tree_id: Str) -> Int { @history.count_under(tree_id) }
+
+pub fn State.save_tree(edit self, tx: saved_state.Tx, id: Str, take changed: Tree, summary: Str) {
   @trees.put(id, Private(center, changed))
+  @record(tx, id, summary)
+}
+
+fn State.record(edit self, tx: saved_state.Tx, tree_id: Str, summary: Str) {
+  event = Event { author_id: tx.user_id, at: tx.now, summary: Private(center, Text(summary)) }
+  @history.insert((tree_id, @revision(tree_id) + 1), event)
 }

@@ -2,6 +2,7 @@
 import codec
 import fields
 import server/backend { After, Tx, User }
+import ./account
 import ./access
 import ./state { State }
 import ./tree { Heading, Tree }
@@ -25,8 +26,26 @@ export mutation start(_user: User, heading: Heading) -> After<NewTree, Text> {
 data NewTree { id: Text, heading: Heading }
 
 NewTree is backend.Change {
-  fn save(self, _user: User, edit db: State, edit _tx: Tx) -> Text {
-    db.save_tree(@id, Tree { heading: @heading })
+  fn save(self, _user: User, edit db: State, edit tx: Tx) -> Text {
+    db.save_tree(tx, @id, Tree { heading: @heading }, "Started the tree")
     @id
   }
+}
+
+pub data ListedEvent { key number: Int, author: Text, at: Moment, summary: Text }
+
+// `next` is what to pass as `before` for the following page, if there is one.
+pub data History { items: List<ListedEvent>, next: Text? }
+
+// Gives the newest events first.
+export query history(user: User, db: State, tree_id: Text, before: Text?) -> History {
+  newest_first = db.history.all().under(tree_id).reversed()
+  page = newest_first.page(before else "", 50, (key, event) => ListedEvent {
+    number: key.1,
+    author: account.name_of(db, event.author_id),
+    at: event.at,
+    summary: access.open(user, event.summary),
+  })
+
+  History { items: page.items, next: page.next }
 }

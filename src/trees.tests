@@ -1,7 +1,11 @@
 import test_tabs { css }
-import server/scenarios { anonymous }
+import server/scenarios { TestClient, anonymous }
 import ./account { joined }
 import ./main { play }
+
+pub fn start_tree(member: TestClient, title: Str = "The Tuohys") -> Text {
+  member.send(Server.trees.start(Heading { title }))
+}
 
 test "a tree that one genealogist starts is listed for the others" with scenarios, test_tabs {
   play(() => {

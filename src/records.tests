@@ -1,0 +1,115 @@
+import tasks
+import server/scenarios { TestClient, kill, start }
+import ./account { joined }
+import ./family { born, dead, undated }
+import ./main { play }
+import ./trees { start_tree }
+
+pub fn enter(
+  member: TestClient,
+  tree_id: Str,
+  name: Str,
+  person: Person,
+  parents: [PersonId] = [],
+) -> PersonId {
+  member.send(Server.records.add_person(tree_id, Relatives { parents }, Person { ..person, name }))
+}
+
+fn summaries(member: TestClient, tree_id: Str) -> List<Text> {
+  member.send(Server.trees.history(tree_id, none)).items.map(event => copy event.summary)
+}
+
+test "each change is in the history, with the dates that it replaced" with scenarios {
+  play(() => {
+    ann = joined("ann")
+    id = start_tree(ann)
+    (pat, una) = (enter(ann, id, "Pat", born(1850)), enter(ann, id, "Úna", undated()))
+    link = Link { parent: pat, child: una }
+    ann.send(Server.records.add_link(id, link))
+    ann.send(Server.records.remove_link(id, Seen.of(link)))
+    (before, after) =
+      (Person { ..born(1850), name: "Pat" }, Person { ..dead(born(1851)), name: "Pat" })
+    _ = joined("bo").send(Server.records.edit_person(id, pat, Edit.of(before, after)))
+    _ = ann.send(Server.records.edit_person(id, pat, Edit.of(after, after)))
+    expect summaries(ann, id) == [
+      "Corrected Pat: born in 1850 → born in 1851; no death recorded → died, year unknown",
+      "Unlinked Pat as a parent of Úna",
+      "Linked Pat as a parent of Úna",
+      "Added Úna",
+      "Added Pat",
+      "Started the tree",
+    ]
+    expect ann.send(Server.trees.history(id, none)).items[..2].map(it => copy it.author)
+      == ["bo", "ann"]
+  })
+}
+
+test "a link or a year that can't be right is refused, with the reason" with scenarios {
+  play(() => {
+    ann = joined("ann")
+    id = start_tree(ann)
+    pat = enter(ann, id, "Pat", undated())
+    una = enter(ann, id, "Úna", born(2027), [pat])
+    outsider = enter(ann, start_tree(ann), "Tom", undated())
+    expect ann.send(Server.records.add_link(id, Link { parent: pat, child: pat })) fails e
+      and e.message == "Nobody can be their own parent."
+    expect ann.send(Server.records.add_link(id, Link { parent: pat, child: una })) fails e
+      and e.message == "Pat is already a parent of Úna."
+    expect enter(ann, id, "Kit", undated(), [outsider]) fails e
+      and e.message == "That person is no longer in this tree."
+    for person in [born(2028), dead(undated(), 2028)] {
+      expect enter(ann, id, "Kit", person) fails e and e.message == "The year 2028 hasn't come yet."
+      change = Edit.of(Person { name: "Pat" }, person)
+      expect ann.send(Server.records.edit_person(id, pat, change)) fails e
+        and e.message == "The year 2028 hasn't come yet."
+    }
+
+    expect summaries(ann, id).size == 3
+  })
+}
+
+test "of four genealogists who each add a parent at once, two succeed" with scenarios {
+  play(() => {
+    team = ["ann", "bo", "cy", "di"].map(name => joined(name))
+    id = start_tree(team[0])
+    relatives = Relatives { child: enter(team[0], id, "Úna", undated()) }
+    simulate(only: [], () => {
+      adding = Server.records.add_person(id, relatives, undated())
+      replies = tasks.map_index(team.size, i => team[i].post_call(adding))
+      expect replies.count(reply => reply.status() == 200) == 2
+      expect replies.count(reply => reply.contains("already has two parents")) == 2
+    })
+  })
+}
+
+test "a screen that's behind can't overwrite a person, or remove one who has gained a child"
+    with scenarios {
+  play(() => {
+    (ann, bo) = (joined("ann"), joined("bo"))
+    id = start_tree(ann)
+    (pat, before) = (enter(ann, id, "Pat", undated()), Person { name: "Pat" })
+    _ = bo.send(Server.records.edit_person(id, pat, Edit.of(before, dead(before))))
+    expect ann.send(Server.records.edit_person(id, pat, Edit.of(before, born(1850)))) fails e
+      and e.code == "changed_elsewhere"
+
+    var seen = Entry { id: pat, person: dead(before), links: [] }
+    una = enter(bo, id, "Úna", undated(), [pat])
+    expect ann.send(Server.records.remove_person(id, Seen.of(seen))) fails e
+      and e.code == "changed_elsewhere"
+    seen.links.push(Link { parent: pat, child: una })
+    ann.send(Server.records.remove_person(id, Seen.of(seen)))
+    expect summaries(ann, id)[0] == "Removed Pat"
+  })
+}
+
+test "a person is added once, even if that's sent again after a restart" with scenarios {
+  play(() => {
+    ann = joined("ann")
+    (id, same_call) = (start_tree(ann), ann.with_header("idempotency-key", "k1"))
+    pat = enter(same_call, id, "Pat", born(1850))
+    kill()
+    start([])
+    expect enter(same_call, id, "Pat", born(1850)) == pat
+    expect summaries(ann, id) == ["Added Pat", "Started the tree"]
+  })
+}
