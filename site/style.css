@@ -2,9 +2,33 @@
 
 @palette { color: #2f6b46; gray: warm }
 
-:root { --font-heading: "Iowan Old Style", "Palatino Linotype", Palatino, Georgia, serif }
+:root {
+  --font-heading: "Iowan Old Style", "Palatino Linotype", Palatino, Georgia, "Liberation Serif", serif;
+  --paper: light-dark(#f6f2e7, #1c1d18);
+  --branch: light-dark(#8aa387, #5d7a5f);
+  --hidden-fill: light-dark(#ebe6f4, #2b2638);
+  --hidden-edge: light-dark(#7f6aa8, #a893d4);
+}
 
+h1, h2 { overflow-wrap: anywhere }
 .brand { font-family: var(--font-heading); font-size: 1.25rem }
+.inferred { font-style: italic; color: var(--primary-text) }
+
+/* A screen that fills the window with a tree, and has a panel beside it. */
+.desk { display: flex; flex-direction: column; gap: 0.75rem; min-width: 0; padding: 1rem }
+.desk > header { display: flex; flex-wrap: wrap; align-items: center; gap: 0.5rem }
+.desk > header hgroup { flex: 1 1 18rem }
+.desk-top { display: grid; grid-template-columns: minmax(0, 1fr); gap: 1rem }
+.sheet { display: grid; grid-template: minmax(0, 1fr) auto / minmax(0, 1fr); gap: 0.5rem; height: 100% }
+
+@media screen and (min-width: 901px) {
+  .desk { height: calc(100dvh - var(--look-bars)); min-height: 34rem; padding-inline: 1.5rem }
+  .desk-top { flex: 1; min-height: 0; grid-template: minmax(0, 1fr) / minmax(0, 1fr) 23rem }
+  .desk-top > * { overflow-y: auto }
+}
+
+.swatch { display: inline-block; width: 1.25rem; height: 0.8rem; margin-inline-end: 0.4rem; border-radius: 3px; vertical-align: -1px }
+.swatch.withheld { border: 1.5px dashed var(--hidden-edge); background: var(--hidden-fill) }
 
 .sign-in { width: 100%; max-width: 24rem; margin-inline: auto }
 .signed-out { visibility: hidden }

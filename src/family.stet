@@ -1,8 +1,6 @@
 // The records that genealogists enter. A form shows the message that follows each `where`.
 
-pub const max_person_id = 1 << 48
-
-pub type PersonId = Int where 1 <= it <= max_person_id
+pub type PersonId = Int where it >= 1
 pub type Year = Int where 1000 <= it <= 9999, "Enter a year of four digits, such as 1864."
 
 pub type Name = Text

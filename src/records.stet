@@ -3,7 +3,7 @@ import calls { Edit, Seen }
 import server/backend { After, Tx, User }
 import ./access
 import ./calendar
-import ./family { Family, Link, Person, PersonId, Source, max_person_id }
+import ./family { Family, Link, Person, PersonId, Source }
 import ./links
 import ./state { State }
 import ./tree { Tree, max_people }
@@ -20,7 +20,7 @@ export mutation add_person(
   relatives: Relatives,
   person: Person,
 ) -> After<NewPerson, PersonId> {
-  After(NewPerson { tree_id, id: PersonId(Random.below(max_person_id) + 1), person, relatives })
+  After(NewPerson { tree_id, id: PersonId(Random.below(1 << 50) + 1), person, relatives })
 }
 
 data NewPerson { tree_id: Text, id: PersonId, person: Person, relatives: Relatives }

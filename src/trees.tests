@@ -17,6 +17,7 @@ test "a tree that one genealogist starts is listed for the others" with scenario
     expect tab.is_visible("Enter a title of up to 80 characters.")
     tab.type("Title", "The Tuohys")
     tab.click("Start the tree")
+    expect tab.is_visible("Nobody is in this tree yet")
     expect joined("bo").open_tab("/workroom").texts(css("tbody a")) == ["The Tuohys"]
   })
 }

@@ -2,6 +2,7 @@
 // import that file here.
 import calls { CallError }
 import site
+import ./tree_screen
 import ./layout { Brand, Layout }
 import ./account_screen
 import ./workroom_screen

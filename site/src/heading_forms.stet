@@ -1,5 +1,6 @@
 // The forms for a tree's title, district and introduction.
 import editing { Draft }
+import router
 import widgets/dialog
 import ../../src/tree { Heading }
 import ../../src/trees
@@ -14,8 +15,8 @@ pub view NewTreeDialog(on.close) {
       edits={edit @draft}
       key={1}
       on.submit={
-        _ = await Server.trees.start(form)
-        on.close()
+        id = await Server.trees.start(form)
+        router.push("/workroom/{id}")
       }
     >
       <HeadingFields heading={edit @draft}/>

@@ -1,0 +1,27 @@
+.diagram {
+  position: relative;
+  min-height: 0;
+  overflow: hidden;
+  border: 1px solid var(--border);
+  border-radius: var(--radius);
+  background: var(--paper);
+}
+
+path { fill: none; stroke: var(--branch); stroke-width: 2; stroke-linecap: round }
+
+.person { cursor: pointer; outline: none }
+.person rect { fill: var(--card); stroke: var(--branch); stroke-width: 1.5 }
+.person.withheld rect { fill: var(--hidden-fill); stroke: var(--hidden-edge); stroke-dasharray: 6 4 }
+.person:hover rect, .person:focus-visible rect { stroke-width: 3 }
+.person[aria-pressed=true] rect { stroke: var(--primary-text); stroke-width: 4 }
+
+text { text-anchor: middle; fill: currentColor }
+.name { font: 600 15px var(--font-heading) }
+.years { font-size: 13px }
+.years:not(.inferred) { color: var(--muted-foreground) }
+
+.legend { display: flex; flex-wrap: wrap; gap: 0.25rem 1.25rem; font-size: 0.8125rem; color: var(--muted-foreground) }
+
+@media (max-width: 900px) {
+  .diagram { height: 55dvh }
+}

@@ -1,0 +1,82 @@
+// Draws a family, for visitors and for the team.
+import extra/zoomable { Zoom, Zoomable }
+import ../../src/chart { Chart, Descent, Figure }
+import ../../src/family { PersonId }
+import ./dates
+import ./drawing { Drawing }
+import ./placement { Spot, card_height, card_width }
+
+// What only the team's diagram points out.
+pub data Marks { hidden: Set<PersonId> = Set() }
+
+pub view Diagram(
+  chart: Chart,
+  selected: PersonId? = none,
+  marks: Marks = Marks {},
+  on.select: PersonId,
+) {
+  live picture = Drawing(chart)
+  live focus = selected.map(id => @picture.spots.get(id)) else none
+  var zoom = Zoom()
+
+  task follow_selection {
+    restart on @focus
+
+    @zoom = @picture.zoom_to(@focus, Window.size(), @zoom.scale)
+  }
+
+  <div class="diagram">
+    <Zoomable label="Family diagram" zoom={edit @zoom} most={@picture.closest_scale()} fills={true}>
+      <svg viewBox="0 0 {@picture.width} {@picture.height}" role="group" aria-label="People">
+        for line in @picture.lines key "{line.descent.parent} {line.descent.child}" {
+          <path d={line.path}><title>{line.label}</title></path>
+        }
+        for figure in chart.figures {
+          spot = @picture.spots.get(figure.id) else continue
+          <Card
+            figure={figure}
+            spot={spot}
+            marks={marks}
+            is_selected={selected == figure.id}
+            on.select={on.select(figure.id)}
+          />
+        }
+      </svg>
+    </Zoomable>
+  </div>
+}
+
+view Card(figure: Figure, spot: Spot, marks: Marks, is_selected: Bool, on.select) {
+  live names = drawing.name_lines(figure.name)
+
+  <g
+    class="person"
+    class.withheld={marks.hidden.has(figure.id)}
+    transform="translate({spot.x} {spot.y})"
+    role="button"
+    tabindex="0"
+    aria-label="Select {figure.name}"
+    aria-pressed={is_selected}
+    on.click={on.select()}
+    on.keydown.enter={on.select()}
+    on.keydown.space={on.select()}
+  >
+    <rect x={-card_width / 2} width={card_width} height={card_height} rx="10"/>
+    <text class="name" y="22">{@names.0}</text>
+    <text class="name" y="39">{@names.1}</text>
+    <text class="years" class.inferred={figure.is_inferred} y="58">
+      "b. {dates.span(figure.born)}"
+    </text>
+    if figure.is_dead { <text class="years" y="74">"d. {dates.death(figure)}"</text> }
+  </g>
+}
+
+// `children` has any further entries.
+pub view Legend(children: view()) {
+  <p class="legend">
+    <span>
+      <span class="inferred">"Years in italics"</span>" are worked out from other records"
+    </span>
+    children()
+  </p>
+}

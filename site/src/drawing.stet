@@ -1,0 +1,96 @@
+// The shapes of a family's diagram.
+import extra/zoomable { Zoom }
+import ../../src/chart { Chart, Descent }
+import ../../src/family { PersonId }
+import ./generations { Graph }
+import ./placement { Spot, card_height, card_width }
+
+const margin = 40
+
+// A smaller picture would be blown up to fill its frame.
+const least_width = 840
+const least_height = 520
+
+// Cards can still be read at this share of their full size.
+const readable = 0.78
+
+pub data Line { descent: Descent, label: Text, path: Text }
+pub data Drawing { width: Int, height: Int, spots: Map<PersonId, Spot>, lines: List<Line> }
+
+pub fn Drawing.new(chart: Chart) -> Drawing {
+  var position_of = Map<PersonId, Size>()
+  for position, figure in chart.figures { position_of[figure.id] = position }
+  graph = Graph(
+    chart.figures.size,
+    chart.descents.map(it => (position_of[it.parent], position_of[it.child])),
+  )
+  (spots, width, height) = framed(placement.place(graph))
+  lines = chart.descents.map(descent => {
+    (parent, child) = (position_of[descent.parent], position_of[descent.child])
+    Line {
+      descent,
+      label: "{chart.figures[parent].name}, parent of {chart.figures[child].name}",
+      path: path(spots[parent], graph.parents[child].map(it => spots[it]), spots[child]),
+    }
+  })
+
+  Drawing {
+    width,
+    height,
+    lines,
+    spots: Map.of(chart.figures, it => (it.id, spots[position_of[it.id]])),
+  }
+}
+
+// Centers the spots in a picture, and returns them with its width and height.
+fn framed(spots: [Spot]) -> (List<Spot>, Int, Int) {
+  right = (spots.map(spot => spot.x).max() else 0) + card_width / 2
+  bottom = (spots.map(spot => spot.y).max() else 0) + card_height
+  (width, height) = (max(least_width, right + 2 * margin), max(least_height, bottom + 2 * margin))
+  centered =
+    spots.map(spot => Spot { x: spot.x + (width - right) / 2, y: spot.y + (height - bottom) / 2 })
+  (centered, width, height)
+}
+
+// Both parents' lines meet in a knot below them, and run on together to the child.
+fn path(parent: Spot, all_parents: [Spot], child: Spot) -> Text {
+  x = all_parents.sum(spot => spot.x) / all_parents.size
+  y = (all_parents.map(spot => spot.y).max() else parent.y) + card_height + 18
+  halfway = (y + child.y) / 2
+  to_knot = "M {parent.x} {parent.y + card_height} Q {parent.x} {y} {x} {y}"
+  "{to_knot} C {x} {halfway + 12} {child.x} {halfway - 12} {child.x} {child.y}"
+}
+
+// Zooms in on a card, or else on the topmost one, at least until the cards can be read.
+pub fn Drawing.zoom_to(self, focus: Spot?, window: (Int, Int), least_scale: F64) -> Zoom {
+  spot = focus else @spots.values().min_by(it => it.y) else return Zoom()
+
+  // This is about the room that style.css leaves, with a panel beside it or on a phone.
+  (across, down) = if window.0 > 900 {
+    (window.0 - 440, window.1 - 280)
+  } else {
+    (window.0, window.1 / 2)
+  }
+
+  shrinkage = max(F64(@width) / F64(max(across, 300)), F64(@height) / F64(max(down, 300)))
+  middle = (F64(spot.x) / F64(@width), F64(spot.y + card_height / 2) / F64(@height))
+  Zoom(max(least_scale, shrinkage * readable), middle.0, middle.1)
+}
+
+pub fn Drawing.closest_scale(self) -> F64 { F64(max(@width, @height)) / 250.0 }
+
+// Breaks a name before its last word, or before a prefix such as Ní or Mac.
+pub fn name_lines(name: Str) -> (Text, Text) {
+  words = name.words().list()
+  prefix = words.find_where(word => word is "Ó" | "Ní" | "Uí" | "Mac" | "Nic" | "Mhic" | "de")
+  surname = prefix else max(0, words.size - 1)
+  (shortened(words[..surname].join(" ")), shortened(words[surname..].join(" ")))
+}
+
+fn shortened(line: Str) -> Text {
+  if line.char_count() <= 16 { line } else { "{line.first_bytes(15)}…" }
+}
+
+expect name_lines("Mary Anne Tuohy") == ("Mary Anne", "Tuohy")
+expect name_lines("Máire Ní Chonghaile") == ("Máire", "Ní Chonghaile")
+expect name_lines("Bartholomew Aloysius Hehir") == ("Bartholomew Alo…", "Hehir")

@@ -1,0 +1,41 @@
+// Where the team works on one tree.
+import icons { Icon }
+import ../../src/family { PersonId }
+import ../../src/workbench { Workbench }
+import ./diagram { Diagram, Legend, Marks }
+import ./layout { Shell }
+
+view TreeScreen(id: Text, edit person: PersonId? = none) at "/workroom/{id}" in Shell {
+  live bench = await Server.workbench.open(id)
+
+  <title>{@bench.heading.title}</title>
+  <main class="desk">
+    <header>
+      <hgroup><h1>{@bench.heading.title}</h1><p>{@bench.heading.district}</p></hgroup>
+    </header>
+    <div class="desk-top">
+      <TeamDiagram bench={@bench} person={edit @person}/>
+    </div>
+  </main>
+}
+
+view TeamDiagram(bench: Workbench, edit person: PersonId?) {
+  live marks = Marks {
+    hidden: Set.of(bench.standings.keys().filter(id => not bench.standings[id].is_public)),
+  }
+
+  if bench.chart.figures.is_empty() {
+    <div class="empty">
+      <Icon name={icons.sprout}/>
+      <h2>"Nobody is in this tree yet"</h2>
+      <p>"Add the person you know most about, and then their parents and children."</p>
+    </div>
+  } else {
+    <div class="sheet">
+      <Diagram chart={bench.chart} selected={@person} marks={@marks} on.select={@person = value}/>
+      <Legend>
+        <span><span class="swatch withheld"></span>"Hidden from visitors"</span>
+      </Legend>
+    </div>
+  }
+}

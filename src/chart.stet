@@ -1,0 +1,52 @@
+// A family as the page draws it. Visitors get these too, so they have no sources and no notes.
+import ./births { Span }
+import ./contradictions { Review }
+import ./family { Family, Person, PersonId, Year }
+
+pub data Figure {
+  key id: PersonId,
+  name: Text,
+  place: Text,
+  born: Span,
+  is_inferred: Bool,  // Whether `born` says more than this person's own bracket does.
+  is_dead: Bool,
+  died: Year?,
+}
+
+pub data Descent { parent: PersonId, child: PersonId }
+
+// The eldest come first.
+pub data Chart { figures: List<Figure>, descents: List<Descent> }
+
+pub fn of(kin: Family, review: Review, this_year: Year) -> Chart {
+  var figures = kin.people.map((id, person) => figure(id, person, review, this_year))
+  figures.sort_by(it => (it.born.latest else Int(this_year), it.born.earliest else 0, it.name[..]))
+  Chart {
+    figures,
+    descents: kin.links.map(link => Descent { parent: link.parent, child: link.child }),
+  }
+}
+
+fn figure(id: PersonId, person: Person, review: Review, this_year: Year) -> Figure {
+  recorded = Span {
+    earliest: person.birth.earliest.map(year => Int(year)),
+    latest: person.birth.latest.map(year => Int(year)),
+  }
+
+  // A disputed bracket is shown as it was entered, so that the trouble can be seen.
+  born = if review.disputes(:birth(id)) {
+    recorded
+  } else {
+    births.span_of(review.ranges, id, this_year)
+  }
+
+  Figure {
+    id,
+    name: person.name,
+    place: person.place,
+    born,
+    is_inferred: born != recorded,
+    is_dead: person.death is not none,
+    died: person.death_year(),
+  }
+}

@@ -1,0 +1,23 @@
+// What the team sees of a tree.
+import server/backend { Now, User }
+import ./access
+import ./calendar
+import ./chart { Chart }
+import ./contradictions
+import ./family { PersonId }
+import ./privacy { Standing }
+import ./state { State }
+import ./tree { Heading }
+
+pub data Workbench { id: Text, heading: Heading, chart: Chart, standings: Map<PersonId, Standing> }
+
+export query open(user: User, db: State, now: Now, id: Text) -> Workbench {
+  (saved, this_year) = (access.working_tree(db, user, id), calendar.year_of(now))
+  review = contradictions.review(saved.kin, this_year)
+  Workbench {
+    id,
+    heading: saved.heading,
+    chart: chart.of(saved.kin, review, this_year),
+    standings: privacy.standings(review, this_year),
+  }
+}

@@ -1,0 +1,71 @@
+import test_tabs { BrowserTab, css }
+import server/scenarios { TestClient }
+import ./account { joined }
+import ./family { born, born_between, dead, undated }
+import ./main { play }
+import ./records { enter }
+import ./trees { start_tree }
+
+pub data Tuohys { id: Text, pat: PersonId, nora: PersonId, tom: PersonId, una: PersonId }
+
+// Pat and Nora had Tom and Úna. Only Úna may be living, and only her birth puts Nora's after 1869.
+pub fn enter_tuohys(member: TestClient) -> Tuohys {
+  id = start_tree(member)
+  pat = enter(member, id, "Pat Tuohy", dead(born_between(1880, 1885), 1950))
+  nora = enter(member, id, "Nora O'Hehir", dead(undated()))
+  tom = enter(member, id, "Tom Tuohy", born(1920), [pat, nora])
+  una = enter(member, id, "Úna Tuohy", born(1940), [pat, nora])
+  Tuohys { id, pat, nora, tom, una }
+}
+
+pub fn cards(tab: BrowserTab) -> Text { tab.texts(css(".person text")).join(" ") }
+
+test "the team's diagram has everyone, with narrowed years, and marks the hidden"
+    with scenarios, test_tabs {
+  play(() => {
+    ann = joined("ann")
+    tab = ann.open_tab("/workroom/{enter_tuohys(ann).id}")
+    expect cards(tab)
+      == [
+        "Pat Tuohy b. 1880–1885 d. 1950",
+        "Nora O'Hehir b. 1870–1906 d. year unknown",
+        "Tom Tuohy b. 1920",
+        "Úna Tuohy b. 1940",
+      ].join(" ")
+    expect tab.texts(css(".person .inferred")) == ["b. 1870–1906"]
+    expect tab.texts(css(".person.withheld .name")) == ["Úna", "Tuohy"]
+    expect tab.count(css("svg[aria-label=People] path")) == 4
+    tab.click("Select Tom Tuohy")
+    expect tab.texts(css("[aria-pressed=true] .name")) == ["Tom", "Tuohy"]
+  })
+}
+
+// Returns the middle of the top edge of someone's card.
+fn spot_of(tab: BrowserTab, name: Str) -> (Int, Int) {
+  transform = tab.attribute("Select {name}", "transform") else ""
+  numbers = transform
+    .replace("translate(", "")
+    .replace(")", "")
+    .words()
+    .list()
+    .filter_map(it => it.to_int())
+  (numbers[0], numbers[1])
+}
+
+test "each line runs from the foot of a parent's card down to their child's"
+    with scenarios, test_tabs {
+  play(() => {
+    ann = joined("ann")
+    tab = ann.open_tab("/workroom/{enter_tuohys(ann).id}")
+    var count = 0
+    for child in ["Tom Tuohy", "Úna Tuohy"] {
+      for parent in ["Pat Tuohy", "Nora O'Hehir"] {
+        count += 1
+        line = tab.attribute(css("svg[aria-label=People] path:nth-of-type({count})"), "d") else ""
+        (from, to) = (spot_of(tab, parent), spot_of(tab, child))
+        expect line.starts_with("M {from.0} {from.1 + 84} ") and line.ends_with(" {to.0} {to.1}")
+        expect from.1 < to.1
+      }
+    }
+  })
+}
