@@ -27,6 +27,18 @@ h1, h2 { overflow-wrap: anywhere }
   .desk-top > * { overflow-y: auto }
 }
 
+.panel { display: flex; flex-direction: column; gap: 1rem; overflow-wrap: anywhere }
+.panel > header { display: flex; align-items: start; justify-content: space-between; gap: 0.5rem }
+.panel h2 { font-size: 1.375rem }
+.panel section { display: grid; gap: 0.25rem }
+.panel h3, .facts dt { font: 600 0.75rem var(--font-sans); letter-spacing: 0.04em; text-transform: uppercase; color: var(--muted-foreground) }
+.notes { white-space: pre-line }
+
+.facts { display: grid; grid-template-columns: 1fr 1fr; gap: 1rem; margin: 0 }
+.facts dd { margin: 0; font: 1.25rem / 1.5 var(--font-heading) }
+.facts dd + dd { font: 0.8125rem / 1.4 var(--font-sans); color: var(--muted-foreground) }
+
+.badge.withheld { background: var(--hidden-fill); color: light-dark(#554180, #cdbff0) }
 .swatch { display: inline-block; width: 1.25rem; height: 0.8rem; margin-inline-end: 0.4rem; border-radius: 3px; vertical-align: -1px }
 .swatch.withheld { border: 1.5px dashed var(--hidden-edge); background: var(--hidden-fill) }
 

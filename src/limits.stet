@@ -145,3 +145,19 @@ fn is_impossible(limits: [Limit], steps: [Size]) -> Bool {
 
   id == start and gap < 0
 }
+
+// Returns the limits that set an id's earliest year, and those that set its latest. Each list
+// starts from a fixed date. `limits` are those that were solved.
+pub fn Ranges.reasons_for(self, id: Int, limits: [Limit]) -> (List<Limit>, List<Limit>) {
+  (@earliest.trail(id, limits, limit => limit.to), @latest.trail(id, limits, limit => limit.from))
+}
+
+fn Bounds.trail(self, start: Int, limits: [Limit], source_of: fn(Limit) -> Int) -> List<Limit> {
+  var id = start, trail = List<Limit>()
+  while @reasons.get(id) is some(step) {
+    trail.push(limits[step])
+    id = source_of(limits[step])
+  }
+
+  trail.reversed()
+}

@@ -12,7 +12,12 @@ pub fn span(years: Span) -> Text {
   }
 }
 
-// This is empty if no death is recorded.
 pub fn death(figure: Figure) -> Text {
-  if figure.died is some(year) { "{year}" } else if figure.is_dead { "year unknown" } else { "" }
+  if figure.died is some(year) {
+    "{year}"
+  } else if figure.is_dead {
+    "year unknown"
+  } else {
+    "not recorded"
+  }
 }

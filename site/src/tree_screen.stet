@@ -1,5 +1,8 @@
 // Where the team works on one tree.
 import icons { Icon }
+import ../../src/dossier
+import ./person_panel { PersonPanel }
+import ./summary_panel { SummaryPanel }
 import ../../src/family { PersonId }
 import ../../src/workbench { Workbench }
 import ./diagram { Diagram, Legend, Marks }
@@ -7,6 +10,7 @@ import ./layout { Shell }
 
 view TreeScreen(id: Text, edit person: PersonId? = none) at "/workroom/{id}" in Shell {
   live bench = await Server.workbench.open(id)
+  live file = await Server.dossier.open(id, @person)
 
   <title>{@bench.heading.title}</title>
   <main class="desk">
@@ -15,6 +19,11 @@ view TreeScreen(id: Text, edit person: PersonId? = none) at "/workroom/{id}" in 
     </header>
     <div class="desk-top">
       <TeamDiagram bench={@bench} person={edit @person}/>
+      if @file is some(file) {
+        <PersonPanel key={file.entry.id} bench={@bench} file={file} on.select={@person = value}/>
+      } else {
+        <SummaryPanel bench={@bench}/>
+      }
     </div>
   </main>
 }

@@ -1,0 +1,83 @@
+// The team's panel about one person.
+import icons { Icon }
+import ../../src/births { Span }
+import ../../src/chart { Figure }
+import ../../src/citations { Citation }
+import ../../src/dossier { Dossier }
+import ../../src/family { Person, PersonId }
+import ../../src/workbench { Workbench }
+import ./citation_list { CitationList }
+import ./dates
+import ./standing_badge { StandingBadge }
+
+pub view PersonPanel(bench: Workbench, file: Dossier, on.select: PersonId?) {
+  live id = file.entry.id
+  live person = file.entry.person
+
+  figure = bench.chart.figures.first_where(it => it.id == @id) else return
+  standing = bench.standings.get(@id) else return
+
+  <aside class="card panel" aria-label="About {@person.name}">
+    <header>
+      <hgroup><h2>{@person.name}</h2><p>{@person.place}</p></hgroup>
+      <button class="ghost icon" aria-label="Close" on.click={on.select(none)}>
+        <Icon name={icons.x}/>
+      </button>
+    </header>
+    <p class="standing"><StandingBadge standing={standing}/>" {standing_badge.reason(standing)}"</p>
+    <Facts person={@person} figure={figure}/>
+    if figure.is_inferred {
+      <section>
+        <h3>"How the birth was narrowed"</h3>
+        if figure.born.earliest is some(year) {
+          <Reasons
+            bound="Not before {year}"
+            citations={file.earliest_reasons}
+            on.select={on.select(value)}
+          />
+        }
+        if figure.born.latest is some(year) {
+          <Reasons
+            bound="Not after {year}"
+            citations={file.latest_reasons}
+            on.select={on.select(value)}
+          />
+        }
+      </section>
+    }
+    if not @person.notes.is_blank() {
+      <section><h3>"Notes"</h3><p class="notes">{@person.notes}</p></section>
+    }
+  </aside>
+}
+
+view Facts(person: Person, figure: Figure) {
+  live entered = dates.span(Span {
+    earliest: person.birth.earliest.map(it => Int(it)),
+    latest: person.birth.latest.map(it => Int(it)),
+  })
+
+  <dl class="facts">
+    <div>
+      <dt>"Born"</dt>
+      <dd class.inferred={figure.is_inferred}>{dates.span(figure.born)}</dd>
+      if figure.is_inferred { <dd>"Entered: {@entered}"</dd> }
+      if not person.birth.source.is_blank() { <dd>{person.birth.source}</dd> }
+    </div>
+    <div>
+      <dt>"Died"</dt>
+      <dd>{dates.death(figure)}</dd>
+      if person.death is some(death) and not death.source.is_blank() { <dd>{death.source}</dd> }
+    </div>
+  </dl>
+}
+
+view Reasons(bound: Str, citations: [Citation], on.select: PersonId) {
+  <details>
+    <summary>{bound}</summary>
+    if citations.all(citation => citation.record is :link(_, _)) {
+      <p class="muted">"Nobody is born after this year."</p>
+    }
+    <CitationList citations={citations} on.select={on.select(value)}/>
+  </details>
+}

@@ -1,0 +1,30 @@
+import test_tabs { css }
+import server/scenarios
+import ./account { joined }
+import ./main { play }
+import ./workbench { enter_tuohys }
+
+test "a person's panel gives the records behind each end of their birth years"
+    with scenarios, test_tabs {
+  play(() => {
+    ann = joined("ann")
+    tab = ann.open_tab("/workroom/{enter_tuohys(ann).id}")
+    expect tab.texts(css(".facts dd")) == ["4", "1", "3", "1"]
+
+    tab.click("Select Nora O'Hehir")
+    expect tab.texts(css(".facts dd")) == ["1870–1906", "Entered: year unknown", "year unknown"]
+    expect tab.texts(css(".standing")) == ["Safe to show A death is recorded."]
+    tab.click("Not before 1870")
+    tab.click("Not after 1906")
+    expect tab.texts(css(".citations button")) == [
+      "Úna Tuohy was born in 1940",
+      "Nora O'Hehir is a parent of Úna Tuohy",
+      "Tom Tuohy was born in 1920",
+      "Nora O'Hehir is a parent of Tom Tuohy",
+    ]
+
+    tab.click("Úna Tuohy was born in 1940")
+    expect tab.texts(css(".standing")) == ["Hidden May still be living."]
+    expect tab.texts(css(".facts dd")) == ["1940", "not recorded"]
+  })
+}
