@@ -1,6 +1,7 @@
 // Entering and correcting people and their parent links.
 import calls { Edit, Seen }
 import server/backend { After, Tx, User }
+import ./ids
 import ./access
 import ./calendar
 import ./family { Family, Link, Person, PersonId, Source }
@@ -12,15 +13,14 @@ import ./wording
 // Whom to link a new person to, and the source for those links.
 pub data Relatives { parents: List<PersonId> = [], child: PersonId? = none, source: Source = "" }
 
-// Returns their id. It's random, since a gap in a series would show a visitor that someone is
-// hidden.
+// Returns their id.
 export mutation add_person(
   _user: User,
   tree_id: Text,
   relatives: Relatives,
   person: Person,
 ) -> After<NewPerson, PersonId> {
-  After(NewPerson { tree_id, id: PersonId(Random.below(1 << 50) + 1), person, relatives })
+  After(NewPerson { tree_id, id: ids.for_person(), person, relatives })
 }
 
 data NewPerson { tree_id: Text, id: PersonId, person: Person, relatives: Relatives }

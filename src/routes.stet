@@ -1,6 +1,7 @@
 // The server's routes.
 import server/backend
 import server/http
+import ./samples
 import ./dossier
 import ./workbench
 import ./records
@@ -27,6 +28,7 @@ pub fn add(edit router: backend.Router) {
   records.add_routes(edit router)
   workbench.add_routes(edit router)
   dossier.add_routes(edit router)
+  samples.add_routes(edit router)
   backend.add_sign_out(edit router, database)
   router.background(() => account_mail.send_codes(database))
   router.background(() => account_mail.send_links(database))

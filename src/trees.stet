@@ -1,7 +1,7 @@
 // The team's list of trees, and starting a new one.
-import codec
 import fields
 import server/backend { After, Tx, User }
+import ./ids
 import ./account
 import ./access
 import ./state { State }
@@ -17,10 +17,9 @@ export query list(user: User, db: State) -> List<ListedTree> {
   })
 }
 
-// Returns the new tree's id. Visitors will see that, so it's random. One from `tx.new_id` would let
-// them count what has been entered.
+// Returns the new tree's id.
 export mutation start(_user: User, heading: Heading) -> After<NewTree, Text> {
-  After(NewTree { id: codec.hex(Random.bytes(8)), heading })
+  After(NewTree { id: ids.for_tree(), heading })
 }
 
 data NewTree { id: Text, heading: Heading }

@@ -1,12 +1,15 @@
 // The team's list of trees.
 import icons { Icon }
 import extra/data_table
+import ../../src/account
+import ../../src/samples
 import ../../src/trees { ListedTree }
 import ./heading_forms { NewTreeDialog }
 import ./layout { Shell }
 
 view WorkroomScreen() at "/workroom" in Shell {
   live listed = await Server.trees.list()
+  live me = await Server.account.me()
   var is_starting = false
 
   <title>"Workroom"</title>
@@ -20,16 +23,23 @@ view WorkroomScreen() at "/workroom" in Shell {
         <Icon name={icons.plus}/>"New tree"
       </button>
     </header>
-    if @listed.is_empty() { <NoTrees/> } else { <TreeTable listed={@listed}/> }
+    if @listed.is_empty() {
+      <NoTrees is_archivist={@me?.is_archivist == true}/>
+    } else {
+      <TreeTable listed={@listed}/>
+    }
     if @is_starting { <NewTreeDialog on.close={@is_starting = false}/> }
   </main>
 }
 
-view NoTrees() {
+view NoTrees(is_archivist: Bool) {
   <div class="empty">
     <Icon name={icons.sprout}/>
     <h2>"No trees yet"</h2>
     <p>"Start one, and enter whatever the records give. Missing dates are expected."</p>
+    if is_archivist {
+      <button on.click={await Server.samples.load()}>"Load three sample trees"</button>
+    }
   </div>
 }
 

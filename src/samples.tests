@@ -1,0 +1,19 @@
+import test_tabs { css }
+import server/scenarios
+import ./account { joined }
+import ./main { play }
+import ./team { invited }
+
+test "only an archivist can load the samples, and only once" with scenarios, test_tabs {
+  play(() => {
+    (ann, (maeve, _)) = (joined("ann"), invited("maeve", :archivist))
+    expect not ann.open_tab("/workroom").is_visible("Load three sample trees")
+    expect ann.send(Server.samples.load()) fails e and e.kind is :forbidden
+
+    tab = maeve.open_tab("/workroom")
+    tab.click("Load three sample trees")
+    expect tab.texts(css("tbody a"))
+      == ["The Gallaghers of Gweedore", "The O'Sullivans of Beara", "The Tuohys of Feakle"]
+    expect maeve.send(Server.samples.load()) fails e and e.message.contains("empty workroom")
+  })
+}
