@@ -10,7 +10,7 @@
   --hidden-edge: light-dark(#7f6aa8, #a893d4);
 }
 
-h1, h2 { overflow-wrap: anywhere }
+h1, h2 { font-family: var(--font-heading); overflow-wrap: anywhere }
 .brand { font-family: var(--font-heading); font-size: 1.25rem }
 .inferred { font-style: italic; color: var(--primary-text) }
 
@@ -23,19 +23,21 @@ h1, h2 { overflow-wrap: anywhere }
 
 @media screen and (min-width: 901px) {
   .desk { height: calc(100dvh - var(--look-bars)); min-height: 34rem; padding-inline: 1.5rem }
+  .shell:has(.desk) > header { padding-inline: 1.5rem }
   .desk-top { flex: 1; min-height: 0; grid-template: minmax(0, 1fr) / minmax(0, 1fr) 23rem }
   .desk-top > * { overflow-y: auto }
 }
 
 .panel { display: flex; flex-direction: column; gap: 1rem; overflow-wrap: anywhere }
 .panel > header { display: flex; align-items: start; justify-content: space-between; gap: 0.5rem }
+.panel > * { margin-block: 0 }
 .panel h2 { font-size: 1.375rem }
 .panel section { display: grid; gap: 0.25rem }
 .panel h3, .facts dt { font: 600 0.75rem var(--font-sans); letter-spacing: 0.04em; text-transform: uppercase; color: var(--muted-foreground) }
 .notes { white-space: pre-line }
 
 .facts { display: grid; grid-template-columns: 1fr 1fr; gap: 1rem; margin: 0 }
-.facts dd { margin: 0; font: 1.25rem / 1.5 var(--font-heading) }
+.facts dd { margin: 0; font-family: var(--font-heading); font-size: 1.25rem }
 .facts dd + dd { font: 0.8125rem / 1.4 var(--font-sans); color: var(--muted-foreground) }
 
 .badge.withheld { background: var(--hidden-fill); color: light-dark(#554180, #cdbff0) }

@@ -11,8 +11,9 @@ const margin = 40
 const least_width = 840
 const least_height = 520
 
-// Cards can still be read at this share of their full size.
-const readable = 0.78
+// These are shares of a card's full size.
+const readable = 0.65
+const comfortable = 0.85
 
 pub data Line { descent: Descent, label: Text, path: Text }
 pub data Drawing { width: Int, height: Int, spots: Map<PersonId, Spot>, lines: List<Line> }
@@ -61,20 +62,29 @@ fn path(parent: Spot, all_parents: [Spot], child: Spot) -> Text {
   "{to_knot} C {x} {halfway + 12} {child.x} {halfway - 12} {child.x} {child.y}"
 }
 
-// Zooms in on a card, or else on the topmost one, at least until the cards can be read.
+// Shows the whole picture if its cards can be read. Otherwise it zooms in on `focus`, or else on
+// the topmost card.
 pub fn Drawing.zoom_to(self, focus: Spot?, window: (Int, Int), least_scale: F64) -> Zoom {
   spot = focus else @spots.values().min_by(it => it.y) else return Zoom()
+  frame = frame_in(window)
+  (across, down) = (F64(@width) / F64(frame.0), F64(@height) / F64(frame.1))
+  shrinkage = max(across, down)
+  scale = max(least_scale, if shrinkage * readable <= 1.0 { 1.0 } else { shrinkage * comfortable })
+  x = kept_inside(F64(spot.x) / F64(@width), across * scale / shrinkage)
+  y = kept_inside(F64(spot.y + card_height / 2) / F64(@height), down * scale / shrinkage)
+  Zoom(scale, x, y)
+}
 
-  // This is about the room that style.css leaves, with a panel beside it or on a phone.
-  (across, down) = if window.0 > 900 {
-    (window.0 - 440, window.1 - 280)
-  } else {
-    (window.0, window.1 / 2)
-  }
+// This is a little less than the room that style.css leaves, beside a panel or on a phone.
+fn frame_in(window: (Int, Int)) -> (Int, Int) {
+  (width, height) = (max(window.0, 320), max(window.1, 560))
+  if width > 900 { (width - 440, height - 260) } else { (width - 40, height / 2) }
+}
 
-  shrinkage = max(F64(@width) / F64(max(across, 300)), F64(@height) / F64(max(down, 300)))
-  middle = (F64(spot.x) / F64(@width), F64(spot.y + card_height / 2) / F64(@height))
-  Zoom(max(least_scale, shrinkage * readable), middle.0, middle.1)
+// Keeps the view from running past the edge of a picture that's `frames` times the frame's length.
+fn kept_inside(middle: F64, frames: F64) -> F64 {
+  half = min(0.5, 0.5 / frames)
+  min(max(middle, half), 1.0 - half)
 }
 
 pub fn Drawing.closest_scale(self) -> F64 { F64(max(@width, @height)) / 250.0 }
