@@ -40,6 +40,11 @@ h1, h2 { font-family: var(--font-heading); overflow-wrap: anywhere }
 .facts dd { margin: 0; font-family: var(--font-heading); font-size: 1.25rem }
 .facts dd + dd { font: 0.8125rem / 1.4 var(--font-sans); color: var(--muted-foreground) }
 
+dialog:has(.fields) { width: 38rem }
+.fields { display: flex; flex-wrap: wrap; gap: 0.375rem 0.75rem }
+.fields > div { flex: 1 1 9rem }
+.fields > small { flex-basis: 100% }
+
 .badge.withheld { background: var(--hidden-fill); color: light-dark(#554180, #cdbff0) }
 .swatch { display: inline-block; width: 1.25rem; height: 0.8rem; margin-inline-end: 0.4rem; border-radius: 3px; vertical-align: -1px }
 .swatch.withheld { border: 1.5px dashed var(--hidden-edge); background: var(--hidden-fill) }

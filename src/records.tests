@@ -1,5 +1,7 @@
 import tasks
-import server/scenarios { TestClient, kill, start }
+import test_tabs { css }
+import server/scenarios { TestClient, kill, start, wait }
+import ./workbench { cards, enter_tuohys }
 import ./account { joined }
 import ./family { born, dead, undated }
 import ./main { play }
@@ -111,5 +113,61 @@ test "a person is added once, even if that's sent again after a restart" with sc
     start([])
     expect enter(same_call, id, "Pat", born(1850)) == pat
     expect summaries(ann, id) == ["Added Pat", "Started the tree"]
+  })
+}
+
+// ## Through the page
+
+test "a genealogist is told of each slip, and then adds and corrects a person"
+    with scenarios, test_tabs {
+  play(() => {
+    ann = joined("ann")
+    tab = ann.open_tab("/workroom/{start_tree(ann)}")
+    tab.click("Add a person")
+    tab.type("Name", "Pat Tuohy")
+    tab.type("Earliest birth year", "1850")
+    slips = [
+      ("185", "Enter a year of four digits, such as 1864."),
+      ("1849", "The earliest year can't be after the latest."),
+      ("2855", "The year 2855 hasn't come yet."),
+    ]
+
+    for (latest, message) in slips {
+      tab.type("Latest birth year", latest)
+      tab.click("Add")
+      expect tab.has_text(css("dialog"), message)
+    }
+
+    tab.type("Latest birth year", "1855")
+    tab.set_network(:lost_reply(1))
+    tab.click("Add")
+    wait(45s)
+    expect cards(tab) == "Pat Tuohy b. 1850–1855"
+
+    tab.click("Edit")
+    tab.click("A death is recorded")
+    tab.type("Year of death", "1853")
+    tab.click("Save")
+    expect cards(tab) == "Pat Tuohy b. 1850–1853 d. 1853"
+    tab.click("Edit")
+    tab.click("A death is recorded")
+    tab.click("Save")
+    expect cards(tab) == "Pat Tuohy b. 1850–1855"
+  })
+}
+
+test "removing a person widens their mother's years on a colleague's screen"
+    with scenarios, test_tabs {
+  play(() => {
+    (ann, bo) = (joined("ann"), joined("bo"))
+    address = "/workroom/{enter_tuohys(ann).id}"
+    (tab, colleague) = (ann.open_tab(address), bo.open_tab(address))
+    tab.click("Select Úna Tuohy")
+    tab.click("Remove")
+    expect tab.is_visible("Their dates, notes and 2 links will be removed too.")
+    tab.click("Remove them")
+    wait(15s)
+    expect colleague.texts(css(".person .inferred")) == ["b. 1850–1906"]
+    expect colleague.count(css(".person")) == 3
   })
 }

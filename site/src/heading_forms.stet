@@ -4,7 +4,7 @@ import router
 import widgets/dialog
 import ../../src/tree { Heading }
 import ../../src/trees
-import ./layout { Field }
+import ./layout { Buttons, Field }
 
 pub view NewTreeDialog(on.close) {
   var draft = Draft<Heading>.blank()
@@ -20,10 +20,7 @@ pub view NewTreeDialog(on.close) {
       }
     >
       <HeadingFields heading={edit @draft}/>
-      <footer>
-        <button type="button" on.click={on.close()}>"Cancel"</button>
-        <button class="primary">"Start the tree"</button>
-      </footer>
+      <Buttons label="Start the tree" on.cancel={on.close()}/>
     </form>
   </dialog.Dialog>
 }

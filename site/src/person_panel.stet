@@ -1,5 +1,9 @@
 // The team's panel about one person.
+import calls
 import icons { Icon }
+import widgets/dialog
+import ../../src/records { Entry }
+import ./person_forms { PersonEditor }
 import ../../src/births { Span }
 import ../../src/chart { Figure }
 import ../../src/citations { Citation }
@@ -26,6 +30,7 @@ pub view PersonPanel(bench: Workbench, file: Dossier, on.select: PersonId?) {
     </header>
     <p class="standing"><StandingBadge standing={standing}/>" {standing_badge.reason(standing)}"</p>
     <Facts person={@person} figure={figure}/>
+    <PersonButtons tree_id={bench.id} entry={file.entry}/>
     if figure.is_inferred {
       <section>
         <h3>"How the birth was narrowed"</h3>
@@ -49,6 +54,34 @@ pub view PersonPanel(bench: Workbench, file: Dossier, on.select: PersonId?) {
       <section><h3>"Notes"</h3><p class="notes">{@person.notes}</p></section>
     }
   </aside>
+}
+
+view PersonButtons(tree_id: Str, entry: Entry) {
+  live decision = calls.deciding_on(entry)
+  var is_editing = false
+
+  <div class="row">
+    <button on.click={@is_editing = true}><Icon name={icons.pencil}/>"Edit"</button>
+    <button
+      class="ghost"
+      on.click={
+        detail = "Their dates, notes and {entry.links.size.with_noun("link", "links")} will be removed too."
+        if await dialog.confirm(
+          "Remove {entry.person.name}?",
+          detail,
+          accept: "Remove them",
+          is_destructive: true,
+        ) {
+          await Server.records.remove_person(tree_id, @decision.seen)
+        }
+      }
+    >
+      <Icon name={icons.trash_2}/>"Remove"
+    </button>
+    if @is_editing {
+      <PersonEditor tree_id={tree_id} entry={entry} on.close={@is_editing = false}/>
+    }
+  </div>
 }
 
 view Facts(person: Person, figure: Figure) {

@@ -1,5 +1,6 @@
 // Where the team works on one tree.
 import icons { Icon }
+import ./person_forms { NewPersonDialog }
 import ../../src/dossier
 import ./person_panel { PersonPanel }
 import ./summary_panel { SummaryPanel }
@@ -14,9 +15,7 @@ view TreeScreen(id: Text, edit person: PersonId? = none) at "/workroom/{id}" in 
 
   <title>{@bench.heading.title}</title>
   <main class="desk">
-    <header>
-      <hgroup><h1>{@bench.heading.title}</h1><p>{@bench.heading.district}</p></hgroup>
-    </header>
+    <TreeHeader bench={@bench} on.add={@person = value}/>
     <div class="desk-top">
       <TeamDiagram bench={@bench} person={edit @person}/>
       if @file is some(file) {
@@ -26,6 +25,27 @@ view TreeScreen(id: Text, edit person: PersonId? = none) at "/workroom/{id}" in 
       }
     </div>
   </main>
+}
+
+view TreeHeader(bench: Workbench, on.add: PersonId) {
+  var is_adding = false
+
+  <header>
+    <hgroup><h1>{bench.heading.title}</h1><p>{bench.heading.district}</p></hgroup>
+    <button class="primary" on.click={@is_adding = true}>
+      <Icon name={icons.user_plus}/>"Add a person"
+    </button>
+  </header>
+  if @is_adding {
+    <NewPersonDialog
+      tree_id={bench.id}
+      on.add={
+        @is_adding = false
+        on.add(value)
+      }
+      on.close={@is_adding = false}
+    />
+  }
 }
 
 view TeamDiagram(bench: Workbench, edit person: PersonId?) {
