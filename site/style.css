@@ -18,6 +18,8 @@ h1, h2 { font-family: var(--font-heading); overflow-wrap: anywhere }
 .desk { display: flex; flex-direction: column; gap: 0.75rem; min-width: 0; padding: 1rem }
 .desk > header { display: flex; flex-wrap: wrap; align-items: center; gap: 0.5rem }
 .desk > header hgroup { flex: 1 1 18rem }
+.finder { flex: 1 1 8rem; max-width: 15rem }
+.finder input { width: 100% }
 .desk-top { display: grid; grid-template-columns: minmax(0, 1fr); gap: 1rem }
 .sheet { display: grid; grid-template: minmax(0, 1fr) auto / minmax(0, 1fr); gap: 0.5rem; height: 100% }
 
@@ -34,6 +36,10 @@ h1, h2 { font-family: var(--font-heading); overflow-wrap: anywhere }
 .panel h2 { font-size: 1.375rem }
 .panel section { display: grid; gap: 0.25rem }
 .panel h3, .facts dt { font: 600 0.75rem var(--font-sans); letter-spacing: 0.04em; text-transform: uppercase; color: var(--muted-foreground) }
+.relatives { display: grid; gap: 0.5rem; margin: 0; padding: 0; list-style: none }
+.relatives li { display: flex; align-items: start; justify-content: space-between; gap: 0.5rem; margin: 0 }
+.relatives .link { text-align: start; white-space: normal }
+.relatives small { display: block; color: var(--muted-foreground) }
 .notes { white-space: pre-line }
 
 .facts { display: grid; grid-template-columns: 1fr 1fr; gap: 1rem; margin: 0 }

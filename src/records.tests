@@ -171,3 +171,52 @@ test "removing a person widens their mother's years on a colleague's screen"
     expect colleague.count(css(".person")) == 3
   })
 }
+
+test "a genealogist adds a couple's child, and then gives her another mother"
+    with scenarios, test_tabs {
+  play(() => {
+    ann = joined("ann")
+    tab = ann.open_tab("/workroom/{enter_tuohys(ann).id}")
+    (parents, children) = (css("[aria-label=parents] .link"), css("[aria-label=children] .link"))
+    tab.click("Select Pat Tuohy")
+    tab.click("Add a child")
+    tab.type("Name", "Kit Tuohy")
+    tab.type("Other parent", "Nora O'Hehir")
+    tab.type("Source for the link", "School roll")
+    tab.click("Add")
+    expect tab.texts(children) == ["Tom Tuohy", "Úna Tuohy", "Kit Tuohy"]
+    expect tab.is_visible("Source: School roll")
+
+    tab.click("Kit Tuohy")
+    expect tab.texts(css(".facts .inferred")) == ["1894–1951"]
+    expect tab.texts(parents) == ["Pat Tuohy", "Nora O'Hehir"]
+      and not tab.is_visible("Add a parent")
+    tab.click("Unlink Nora O'Hehir")
+    tab.click("Unlink them")
+    tab.click("Add a parent")
+    tab.type("Name", "Bríd Canny")
+    tab.click("Add")
+    expect tab.texts(parents) == ["Pat Tuohy", "Bríd Canny"]
+  })
+}
+
+test "two people who are already in a tree can be linked from either end"
+    with scenarios, test_tabs {
+  play(() => {
+    ann = joined("ann")
+    id = enter_tuohys(ann).id
+    _ = enter(ann, id, "Seán Tuohy", undated())
+    (first, kind, second) = each(("tom", "child", "sean"), ("sean", "parent", "tom"))
+    tab = ann.open_tab("/workroom/{id}")
+    tab.type("Find a person", first)
+    tab.press("enter")
+    tab.click("Add a {kind}")
+    tab.click("Someone in this tree")
+    tab.click("Link")
+    expect tab.is_visible("Choose whom to link.")
+    tab.type("Find the {kind}", second)
+    tab.press("enter")
+    tab.click("Link")
+    expect cards(tab).ends_with("Seán Tuohy b. 1934–1990")
+  })
+}

@@ -21,3 +21,11 @@ pub fn death(figure: Figure) -> Text {
     "not recorded"
   }
 }
+
+// What goes with a name in a list, as in "b. 1834–1838 · d. 1899 · Kilbarron".
+pub fn caption(figure: Figure) -> Text {
+  var parts: List<Text> = ["b. {span(figure.born)}"]
+  if figure.is_dead { parts.push("d. {death(figure)}") }
+  if not figure.place.is_blank() { parts.push(figure.place) }
+  parts.join(" · ")
+}

@@ -2,6 +2,8 @@
 import calls
 import icons { Icon }
 import widgets/dialog
+import ./kinship { Kinship }
+import ./relative_list { RelativeList }
 import ../../src/records { Entry }
 import ./person_forms { PersonEditor }
 import ../../src/births { Span }
@@ -49,6 +51,15 @@ pub view PersonPanel(bench: Workbench, file: Dossier, on.select: PersonId?) {
           />
         }
       </section>
+    }
+    for kind in Kinship.all key kind {
+      <RelativeList
+        bench={bench}
+        of={figure}
+        links={file.entry.links}
+        kind={kind}
+        on.select={on.select(value)}
+      />
     }
     if not @person.notes.is_blank() {
       <section><h3>"Notes"</h3><p class="notes">{@person.notes}</p></section>

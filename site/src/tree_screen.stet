@@ -1,5 +1,6 @@
 // Where the team works on one tree.
 import icons { Icon }
+import ./person_finder { PersonFinder }
 import ./person_forms { NewPersonDialog }
 import ../../src/dossier
 import ./person_panel { PersonPanel }
@@ -15,7 +16,7 @@ view TreeScreen(id: Text, edit person: PersonId? = none) at "/workroom/{id}" in 
 
   <title>{@bench.heading.title}</title>
   <main class="desk">
-    <TreeHeader bench={@bench} on.add={@person = value}/>
+    <TreeHeader bench={@bench} on.select={@person = value}/>
     <div class="desk-top">
       <TeamDiagram bench={@bench} person={edit @person}/>
       if @file is some(file) {
@@ -27,11 +28,18 @@ view TreeScreen(id: Text, edit person: PersonId? = none) at "/workroom/{id}" in 
   </main>
 }
 
-view TreeHeader(bench: Workbench, on.add: PersonId) {
+view TreeHeader(bench: Workbench, on.select: PersonId) {
   var is_adding = false
 
   <header>
     <hgroup><h1>{bench.heading.title}</h1><p>{bench.heading.district}</p></hgroup>
+    <div class="finder">
+      <PersonFinder
+        label="Find a person"
+        figures={bench.chart.figures}
+        on.pick={on.select(value.id)}
+      />
+    </div>
     <button class="primary" on.click={@is_adding = true}>
       <Icon name={icons.user_plus}/>"Add a person"
     </button>
@@ -41,7 +49,7 @@ view TreeHeader(bench: Workbench, on.add: PersonId) {
       tree_id={bench.id}
       on.add={
         @is_adding = false
-        on.add(value)
+        on.select(value)
       }
       on.close={@is_adding = false}
     />
