@@ -18,6 +18,8 @@ h1, h2 { font-family: var(--font-heading); overflow-wrap: anywhere }
 .desk { display: flex; flex-direction: column; gap: 0.75rem; min-width: 0; padding: 1rem }
 .desk > header { display: flex; flex-wrap: wrap; align-items: center; gap: 0.5rem }
 .desk > header hgroup { flex: 1 1 18rem }
+.desk > [role=tablist] { flex: none }
+.desk [role=tabpanel] { margin: 0; padding: 0 }
 .finder { flex: 1 1 8rem; max-width: 15rem }
 .finder input { width: 100% }
 .desk-top { display: grid; grid-template-columns: minmax(0, 1fr); gap: 1rem }
@@ -51,8 +53,10 @@ dialog:has(.fields) { width: 38rem }
 .fields > div { flex: 1 1 9rem }
 .fields > small { flex-basis: 100% }
 
+.dispute { border-inline-start: 4px solid var(--destructive); --gap: 0.5rem }
 .badge.withheld { background: var(--hidden-fill); color: light-dark(#554180, #cdbff0) }
 .swatch { display: inline-block; width: 1.25rem; height: 0.8rem; margin-inline-end: 0.4rem; border-radius: 3px; vertical-align: -1px }
+.swatch.disputed { border: 2px solid var(--destructive) }
 .swatch.withheld { border: 1.5px dashed var(--hidden-edge); background: var(--hidden-fill) }
 
 .sign-in { width: 100%; max-width: 24rem; margin-inline: auto }

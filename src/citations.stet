@@ -1,4 +1,5 @@
 // Puts a record into words, with its source, for the team.
+import ./contradictions { Contradiction, Trouble }
 import ./family { Family, Link, PersonId, Record }
 import ./wording
 
@@ -24,3 +25,25 @@ pub fn cite(kin: Family, record: Record) -> Citation {
     }
   }
 }
+
+// A contradiction: what would follow from its records, and those records.
+pub data Dispute { conclusion: Text, citations: List<Citation> }
+
+pub fn dispute(kin: Family, found: Contradiction) -> Dispute {
+  Dispute {
+    conclusion: conclusion(kin, found.trouble),
+    citations: found.records.map(record => cite(kin, record)),
+  }
+}
+
+fn conclusion(kin: Family, trouble: Trouble) -> Text {
+  match trouble {
+    :no_year(id, earliest, latest) =>
+      "{name_of(kin, id)} would be born by {latest}, yet not before {earliest}"
+    :not_born_yet(id, earliest) => "{name_of(kin, id)} couldn't be born until {earliest}"
+    :own_ancestor(id) => "{name_of(kin, id)} would be their own ancestor"
+    :uneven_generations => "These links make a parent too young on one line, or too old on another"
+  }
+}
+
+fn name_of(kin: Family, id: Int) -> Text { kin.people[PersonId(id)].name }

@@ -1,5 +1,6 @@
 // What the team sees of a tree.
 import server/backend { Now, User }
+import ./citations { Dispute }
 import ./access
 import ./calendar
 import ./chart { Chart }
@@ -9,7 +10,13 @@ import ./privacy { Standing }
 import ./state { State }
 import ./tree { Heading }
 
-pub data Workbench { id: Text, heading: Heading, chart: Chart, standings: Map<PersonId, Standing> }
+pub data Workbench {
+  id: Text,
+  heading: Heading,
+  chart: Chart,
+  standings: Map<PersonId, Standing>,
+  disputes: List<Dispute>,
+}
 
 export query open(user: User, db: State, now: Now, id: Text) -> Workbench {
   (saved, this_year) = (access.working_tree(db, user, id), calendar.year_of(now))
@@ -19,5 +26,6 @@ export query open(user: User, db: State, now: Now, id: Text) -> Workbench {
     heading: saved.heading,
     chart: chart.of(saved.kin, review, this_year),
     standings: privacy.standings(review, this_year),
+    disputes: review.contradictions.map(found => citations.dispute(saved.kin, found)),
   }
 }

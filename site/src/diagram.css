@@ -12,6 +12,7 @@ path { fill: none; stroke: var(--branch); stroke-width: 2; stroke-linecap: round
 .person { cursor: pointer; outline: none }
 .person rect { fill: var(--card); stroke: var(--branch); stroke-width: 1.5 }
 .person.withheld rect { fill: var(--hidden-fill); stroke: var(--hidden-edge); stroke-dasharray: 6 4 }
+.person.disputed rect, path.disputed { stroke: var(--destructive); stroke-width: 2.5 }
 .person:hover rect, .person:focus-visible rect { stroke-width: 3 }
 .person[aria-pressed=true] rect { stroke: var(--primary-text); stroke-width: 4 }
 

@@ -1,13 +1,17 @@
 // Draws a family, for visitors and for the team.
 import extra/zoomable { Zoom, Zoomable }
 import ../../src/chart { Chart, Descent, Figure }
-import ../../src/family { PersonId }
+import ../../src/family { PersonId, Record }
 import ./dates
 import ./drawing { Drawing }
 import ./placement { Spot, card_height, card_width }
 
 // What only the team's diagram points out.
-pub data Marks { hidden: Set<PersonId> = Set() }
+pub data Marks { hidden: Set<PersonId> = Set(), disputed: List<Record> = [] }
+
+fn Marks.disputes(self, descent: Descent) -> Bool {
+  @disputed.has(:link(descent.parent, descent.child))
+}
 
 pub view Diagram(
   chart: Chart,
@@ -17,6 +21,9 @@ pub view Diagram(
 ) {
   live picture = Drawing(chart)
   live focus = selected.map(id => @picture.spots.get(id)) else none
+
+  // Lines share their first stretch, so the disputed ones are drawn on top.
+  live lines = @picture.lines.sorted_by(line => marks.disputes(line.descent))
   var zoom = Zoom()
 
   task follow_selection {
@@ -28,8 +35,10 @@ pub view Diagram(
   <div class="diagram">
     <Zoomable label="Family diagram" zoom={edit @zoom} most={@picture.closest_scale()} fills={true}>
       <svg viewBox="0 0 {@picture.width} {@picture.height}" role="group" aria-label="People">
-        for line in @picture.lines key "{line.descent.parent} {line.descent.child}" {
-          <path d={line.path}><title>{line.label}</title></path>
+        for line in @lines key "{line.descent.parent} {line.descent.child}" {
+          <path d={line.path} class.disputed={marks.disputes(line.descent)}>
+            <title>{line.label}</title>
+          </path>
         }
         for figure in chart.figures {
           spot = @picture.spots.get(figure.id) else continue
@@ -52,6 +61,7 @@ view Card(figure: Figure, spot: Spot, marks: Marks, is_selected: Bool, on.select
   <g
     class="person"
     class.withheld={marks.hidden.has(figure.id)}
+    class.disputed={marks.disputed.has(:birth(figure.id)) or marks.disputed.has(:death(figure.id))}
     transform="translate({spot.x} {spot.y})"
     role="button"
     tabindex="0"

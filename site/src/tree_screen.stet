@@ -1,5 +1,7 @@
 // Where the team works on one tree.
 import icons { Icon }
+import widgets/tabs
+import ./contradictions_tab { ContradictionsTab }
 import ./person_finder { PersonFinder }
 import ./person_forms { NewPersonDialog }
 import ../../src/dossier
@@ -10,15 +12,46 @@ import ../../src/workbench { Workbench }
 import ./diagram { Diagram, Legend, Marks }
 import ./layout { Shell }
 
-view TreeScreen(id: Text, edit person: PersonId? = none) at "/workroom/{id}" in Shell {
+table Tab        | label: Str {
+  diagram        | "Diagram"
+  contradictions | "Contradictions"
+}
+
+view TreeScreen(
+  id: Text,
+  edit tab: Tab = :diagram,
+  edit person: PersonId? = none,
+) at "/workroom/{id}" in Shell {
   live bench = await Server.workbench.open(id)
   live file = await Server.dossier.open(id, @person)
 
   <title>{@bench.heading.title}</title>
   <main class="desk">
     <TreeHeader bench={@bench} on.select={@person = value}/>
+    <tabs.Tabs
+      id="tree"
+      aria-label="Views"
+      items={Tab.all}
+      selected={@tab}
+      on.select={@tab = value}
+    >
+      view label(item) {
+        {item.label}
+        if item is :contradictions and not @bench.disputes.is_empty() {
+          " "<span class="badge danger">"{@bench.disputes.size}"</span>
+        }
+      }
+    </tabs.Tabs>
     <div class="desk-top">
-      <TeamDiagram bench={@bench} person={edit @person}/>
+      <tabs.Panel id="tree">
+        match @tab {
+          :diagram => <TeamDiagram bench={@bench} person={edit @person}/>
+          :contradictions => <ContradictionsTab
+            disputes={@bench.disputes}
+            on.select={@person = value}
+          />
+        }
+      </tabs.Panel>
       if @file is some(file) {
         <PersonPanel key={file.entry.id} bench={@bench} file={file} on.select={@person = value}/>
       } else {
@@ -59,6 +92,7 @@ view TreeHeader(bench: Workbench, on.select: PersonId) {
 view TeamDiagram(bench: Workbench, edit person: PersonId?) {
   live marks = Marks {
     hidden: Set.of(bench.standings.keys().filter(id => not bench.standings[id].is_public)),
+    disputed: bench.disputes.flat_map(dispute => dispute.citations.map(it => it.record)),
   }
 
   if bench.chart.figures.is_empty() {
@@ -72,6 +106,7 @@ view TeamDiagram(bench: Workbench, edit person: PersonId?) {
       <Diagram chart={bench.chart} selected={@person} marks={@marks} on.select={@person = value}/>
       <Legend>
         <span><span class="swatch withheld"></span>"Hidden from visitors"</span>
+        <span><span class="swatch disputed"></span>"In a contradiction"</span>
       </Legend>
     </div>
   }
