@@ -34,7 +34,7 @@ h1, h2 { font-family: var(--font-heading); overflow-wrap: anywhere }
 
 .panel { display: flex; flex-direction: column; gap: 1rem; overflow-wrap: anywhere }
 .panel > header { display: flex; align-items: start; justify-content: space-between; gap: 0.5rem }
-.panel > * { margin-block: 0 }
+.panel > :not(dialog) { margin-block: 0 }
 .panel h2 { font-size: 1.375rem }
 .panel section { display: grid; gap: 0.25rem }
 .panel h3, .facts dt { font: 600 0.75rem var(--font-sans); letter-spacing: 0.04em; text-transform: uppercase; color: var(--muted-foreground) }

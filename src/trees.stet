@@ -1,4 +1,5 @@
 // The team's list of trees, and starting a new one.
+import calls { Edit }
 import fields
 import server/backend { After, Tx, User }
 import ./ids
@@ -29,6 +30,22 @@ NewTree is backend.Change {
     db.save_tree(tx, @id, Tree { heading: @heading }, "Started the tree")
     @id
   }
+}
+
+export mutation describe(
+  user: User,
+  edit db: State,
+  edit tx: Tx,
+  id: Text,
+  change: Edit<Heading>,
+) -> Heading {
+  saved = access.working_tree(db, user, id)
+  heading = change.over(saved.heading)
+  if heading != saved.heading {
+    db.save_tree(tx, id, Tree { ..saved, heading }, "Edited the title, district or introduction")
+  }
+
+  heading
 }
 
 pub data ListedEvent { key number: Int, author: Text, at: Moment, summary: Text }

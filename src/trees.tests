@@ -29,3 +29,16 @@ test "a visitor can't list or start trees" with scenarios {
     expect anonymous().send(starting) fails e and e.kind is :signed_out
   })
 }
+
+test "a tree is renamed, and its history says so" with scenarios, test_tabs {
+  play(() => {
+    ann = joined("ann")
+    tab = ann.open_tab("/workroom/{start_tree(ann)}?tab=history")
+    tab.click("Edit the title and introduction")
+    tab.type("Title", "The Tooheys")
+    tab.click("Save")
+    expect tab.texts(css("h1")) == ["The Tooheys"]
+    expect tab.texts(css(".events p"))
+      == ["Edited the title, district or introduction", "Started the tree"]
+  })
+}

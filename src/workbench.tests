@@ -94,3 +94,17 @@ test "a contradiction names its records, and goes when one is corrected" with sc
     expect tab.is_visible("The records agree")
   })
 }
+
+test "the table has each person's years, children and privacy" with scenarios, test_tabs {
+  play(() => {
+    ann = joined("ann")
+    tab = ann.open_tab("/workroom/{enter_tuohys(ann).id}?tab=people")
+    cells = tab.texts(css("tbody td")).filter(cell => not cell.is_empty())
+    expect cells.chunks(5).map(row => row.join(", ")) == [
+      "Pat Tuohy, 1880–1885, 1950, 2, Safe to show",
+      "Nora O'Hehir, 1870–1906, year unknown, 2, Safe to show",
+      "Tom Tuohy, 1920, not recorded, 0, Safe to show",
+      "Úna Tuohy, 1940, not recorded, 0, Hidden",
+    ]
+  })
+}

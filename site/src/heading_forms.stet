@@ -25,6 +25,25 @@ pub view NewTreeDialog(on.close) {
   </dialog.Dialog>
 }
 
+pub view HeadingEditor(tree_id: Str, heading: Heading, on.close) {
+  var draft = Draft.of(heading)
+
+  <dialog.Dialog aria-label="Describe this tree" on.close={on.close()}>
+    <h2>"Describe this tree"</h2>
+    <form
+      edits={edit @draft}
+      key={tree_id}
+      on.submit={
+        await Server.trees.describe(tree_id, form)
+        on.close()
+      }
+    >
+      <HeadingFields heading={edit @draft}/>
+      <Buttons label="Save" on.cancel={on.close()}/>
+    </form>
+  </dialog.Dialog>
+}
+
 view HeadingFields(edit heading: Draft<Heading>) {
   <p class="muted">"Visitors will read these words, so name nobody who may be living."</p>
   <Field label="Title" value={edit @heading.title} required autofocus/>

@@ -1,12 +1,27 @@
 // The team's panel about the whole tree, for when nobody is selected.
+import icons { Icon }
+import ./heading_forms { HeadingEditor }
 import ../../share/ages { oldest_parent, youngest_parent }
 import ../../src/workbench { Workbench }
 
 pub view SummaryPanel(bench: Workbench) {
   live safe_count = bench.standings.count((_, standing) => standing.is_public)
+  var is_editing = false
 
   <aside class="card panel" aria-label="About this tree">
-    <h2>"About this tree"</h2>
+    <header>
+      <h2>"About this tree"</h2>
+      <button
+        class="ghost icon"
+        aria-label="Edit the title and introduction"
+        on.click={@is_editing = true}
+      >
+        <Icon name={icons.pencil}/>
+      </button>
+    </header>
+    if @is_editing {
+      <HeadingEditor tree_id={bench.id} heading={bench.heading} on.close={@is_editing = false}/>
+    }
     if not bench.heading.introduction.is_blank() { <p>{bench.heading.introduction}</p> }
     <dl class="facts">
       <div><dt>"People"</dt><dd>"{bench.chart.figures.size}"</dd></div>

@@ -1,6 +1,8 @@
 // Where the team works on one tree.
 import icons { Icon }
 import widgets/tabs
+import ./people_tab { PeopleTab }
+import ./history_tab { HistoryTab }
 import ./contradictions_tab { ContradictionsTab }
 import ./person_finder { PersonFinder }
 import ./person_forms { NewPersonDialog }
@@ -14,7 +16,9 @@ import ./layout { Shell }
 
 table Tab        | label: Str {
   diagram        | "Diagram"
+  people         | "People"
   contradictions | "Contradictions"
+  history        | "History"
 }
 
 view TreeScreen(
@@ -46,6 +50,8 @@ view TreeScreen(
       <tabs.Panel id="tree">
         match @tab {
           :diagram => <TeamDiagram bench={@bench} person={edit @person}/>
+          :people => <PeopleTab bench={@bench} on.select={@person = value}/>
+          :history => <HistoryTab tree_id={id}/>
           :contradictions => <ContradictionsTab
             disputes={@bench.disputes}
             on.select={@person = value}

@@ -1,0 +1,66 @@
+// A tree's people, as a table for the team.
+import fields
+import extra/data_table { DataTable }
+import ../../src/chart { Figure }
+import ../../src/family { PersonId }
+import ../../src/workbench { Workbench }
+import ./dates
+import ./standing_badge { StandingBadge }
+
+// The columns for birth and death sort by `born` and `died`, and show the labels.
+data PersonRow {
+  id: PersonId,
+  name: Text,
+  place: Text,
+  born: Int?,
+  born_label: Text,
+  is_inferred: Bool,
+  died: Int?,
+  died_label: Text,
+  children: Int,
+  privacy: Text,
+}
+
+PersonRow is fields.Fields
+
+fn row_for(figure: Figure, bench: Workbench) -> PersonRow {
+  PersonRow {
+    id: figure.id,
+    name: figure.name,
+    place: figure.place,
+    born: figure.born.latest,
+    born_label: dates.span(figure.born),
+    is_inferred: figure.is_inferred,
+    died: figure.died.map(year => Int(year)),
+    died_label: dates.death(figure),
+    children: bench.chart.descents.count(descent => descent.parent == figure.id),
+    privacy: standing_badge.label(bench.standings[figure.id]),
+  }
+}
+
+pub view PeopleTab(bench: Workbench, on.select: PersonId) {
+  live columns = [
+    data_table.column("name", "Name"),
+    data_table.column("place", "Place"),
+    data_table.column("born", "Born"),
+    data_table.column("died", "Died"),
+    data_table.column("children", "Children"),
+    data_table.column("privacy", "Privacy", filter: true),
+  ]
+  live rows = bench.chart.figures.map(figure => row_for(figure, bench))
+  live table = data_table.table(@rows, row => "{row.id}", @columns, default_sort: "born")
+
+  <DataTable table={@table} label="People of this tree" empty="Nobody is in this tree yet.">
+    view cell(row, field) {
+      match field {
+        "name" => <button class="link" on.click={on.select(row.id)}>{row.name}</button>
+        "born" => <span class.inferred={row.is_inferred}>{row.born_label}</span>
+        "died" => "{row.died_label}"
+        "privacy" => if bench.standings.get(row.id) is some(standing) {
+          <StandingBadge standing={standing}/>
+        }
+        else => "{@table.cell_text(row, field)}"
+      }
+    }
+  </DataTable>
+}
