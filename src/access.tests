@@ -50,7 +50,7 @@ fn set_up_users(name: Str) -> Customer {
   Customer {
     people: [genealogist],
     staff: [admin, copy archivist],
-    staff_only: ["/_calls/team/*"],
+    staff_only: ["/_calls/team/*", "/_calls/samples/*", "/_calls/releases/*"],
     refused: [
       (signed_out, only_for_the_team),
       (leaver, only_for_the_team),

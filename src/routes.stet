@@ -1,6 +1,7 @@
 // The server's routes.
 import server/backend
 import server/http
+import ./releases
 import ./samples
 import ./dossier
 import ./workbench
@@ -29,6 +30,7 @@ pub fn add(edit router: backend.Router) {
   workbench.add_routes(edit router)
   dossier.add_routes(edit router)
   samples.add_routes(edit router)
+  releases.add_routes(edit router)
   backend.add_sign_out(edit router, database)
   router.background(() => account_mail.send_codes(database))
   router.background(() => account_mail.send_links(database))

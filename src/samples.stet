@@ -29,15 +29,24 @@ export mutation load(_archivist: Staff) -> After<Samples, ()> {
     introduction: "An invented family of copper miners and fishermen, recorded in Irish and English.",
   }
 
-  var trees = Map<Text, Tree>()
-  for (heading, text) in [(clare, tuohys), (donegal, gallaghers), (cork, o_sullivans)] {
-    trees[ids.for_tree()] = Tree { heading, kin: read_family(text) }
-  }
-
-  After(Samples { trees })
+  After(Samples {
+    clare: Sample(clare, tuohys),
+    donegal: Sample(donegal, gallaghers),
+    cork: Sample(cork, o_sullivans),
+  })
 }
 
-data Samples { trees: Map<Text, Tree> }
+data Sample { id: Text, tree: Tree }
+
+fn Sample.new(heading: Heading, text: Str) -> Sample {
+  Sample { id: ids.for_tree(), tree: Tree { heading, kin: read_family(text) } }
+}
+
+fn Sample.save(self, edit db: State, tx: Tx) {
+  db.save_tree(tx, @id, @tree, "Loaded this sample tree")
+}
+
+data Samples { clare: Sample, donegal: Sample, cork: Sample }
 
 Samples is backend.Change {
   fn save(self, _archivist: Staff, edit db: State, edit tx: Tx) {
@@ -45,7 +54,9 @@ Samples is backend.Change {
       fail calls.invalid("Samples can only be loaded into an empty workroom.")
     }
 
-    for id, sample in @trees { db.save_tree(tx, id, sample, "Loaded this sample tree") }
+    @clare.save(edit db, tx)
+    @donegal.save(edit db, tx)
+    @cork.save(edit db, tx)
   }
 }
 

@@ -4,6 +4,8 @@ import server/members
 import server/private_rows { Private }
 import server/saved_state
 import server/store
+import ./births
+import ./calendar
 import ./tree { Tree }
 import ./roles { Role }
 
@@ -14,12 +16,17 @@ pub type UserName = Text
 // The trees name living people, so their rows are private. They all have this owner.
 const center = "center"
 
+// A copy of a tree, as it was when an archivist released it. It has the hidden people too, since
+// each year may clear more of them.
+pub data Release { snapshot: Private<Tree>, archivist_id: Text, at: Moment }
+
 pub data Event { author_id: Text, at: Moment, summary: Private<Text> }
 
 pub type State {
   // By user id. Show these to others, and not email addresses.
   pub names: store.Table<Text, UserName> = store.Table(),
   pub trees: store.Table<Text, Private<Tree>> = store.Table(),  // by id
+  pub releases: store.Table<Text, Release> = store.Table(),     // by the tree's id
 
   // The key is a tree's id and a number, which counts that tree's events from 1.
   pub history: store.Table<(Text, Int), Event> = store.Table(),
@@ -49,13 +56,11 @@ pub State is saved_state.Stored {
   // nothing is saved. To add a rule, copy one of these, and test it in state.tests.
   fn rules(before: State, after: State, edit tx: saved_state.Tx) {
     // A new table won't compile until it's listed here. Give it a rule, or write `name: _`.
-    State { names, trees, history } = after
+    State { names, trees, releases, history } = after
+    is_archivist = tx.role >= Role.archivist.rank()
 
     only_own_name = names.all_changes(before.names, (member_id, _, _) => member_id == tx.user_id)
-    tx.guard_rule(
-      "only an archivist can set someone else's name",
-      only_own_name or tx.role >= Role.archivist.rank(),
-    )
+    tx.guard_rule("only an archivist can set someone else's name", only_own_name or is_archivist)
 
     is_recorded = trees.all_changes(before.trees, (id, _, changed) => {
       changed is none or history.count_under(id) > before.history.count_under(id)
@@ -73,7 +78,40 @@ pub State is saved_state.Stored {
       history.all_changes(before.history, (key, was, _) => was is none or not trees.has(key.0))
     kept_fixed = tx.keeps_rule("a tree's history is never rewritten", is_fixed)
     proved require kept_fixed
+
+    is_decided = releases.all_changes(before.releases, (_, _, _) => is_archivist)
+      and trees.all_changes(before.trees, (_, _, changed) => is_archivist or changed is not none)
+    kept_decided =
+      tx.keeps_rule("only an archivist releases, withdraws or deletes a tree", is_decided)
+    proved require kept_decided
+
+    is_consistent = releases.all_new_values(
+      before.releases,
+      release => release.snapshot,
+      snapshot => has_no_contradiction(snapshot, tx.now),
+    )
+    kept_consistent = tx.keeps_rule("a tree is only released if its records agree", is_consistent)
+    proved require kept_consistent
+
+    is_copy = releases.all_changes(before.releases, (id, _, changed) => {
+      changed is none or changed?.snapshot == before.trees.get(id)
+    })
+
+    kept_copy = tx.keeps_rule("what's released is the tree as it stood", is_copy)
+    proved require kept_copy
+
+    is_kept = trees.all_changes(
+      before.trees,
+      (id, _, changed) => changed is not none or not releases.has(id),
+    )
+    kept_released = tx.keeps_rule("a released tree isn't deleted", is_kept)
+    proved require kept_released
   }
+}
+
+pub fn has_no_contradiction(stored: Private<Tree>, now: Moment) -> Bool {
+  saved = stored.read(private_rows.read_as(stored.owner)) else never
+  births.is_consistent(saved.kin, calendar.year_of(now))
 }
 
 // This goes up with everything that's done to the tree.
@@ -82,6 +120,17 @@ pub fn State.revision(self, tree_id: Str) -> Int { @history.count_under(tree_id)
 pub fn State.save_tree(edit self, tx: saved_state.Tx, id: Str, take changed: Tree, summary: Str) {
   @trees.put(id, Private(center, changed))
   @record(tx, id, summary)
+}
+
+pub fn State.release(edit self, tx: saved_state.Tx, id: Str) {
+  snapshot = @trees.get(id) else panic("the caller has just read this tree")
+  @releases.put(id, Release { snapshot, archivist_id: tx.user_id, at: tx.now })
+  @record(tx, id, "Released the tree")
+}
+
+pub fn State.withdraw(edit self, tx: saved_state.Tx, id: Str) {
+  @releases.remove(id)
+  @record(tx, id, "Withdrew the tree")
 }
 
 fn State.record(edit self, tx: saved_state.Tx, tree_id: Str, summary: Str) {

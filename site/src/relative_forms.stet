@@ -83,6 +83,7 @@ view LinkForm(bench: Workbench, of: PersonId, kind: Kinship, on.close) {
     await on.close()
   }
 
+  // allow(unchecked-edit): This only adds a link, and its fields start blank.
   <form on.submit={await add(form)}>
     <PersonFinder label="Find the {kind.name}" figures={@others} on.pick={@chosen = value}/>
     if @chosen is some(chosen) {
