@@ -3,6 +3,8 @@
 import calls
 import server/backend { User }
 import server/private_rows { Private }
+import ./exhibit { Exhibit }
+import ./family { Year }
 import ./state { State }
 import ./tree { Tree }
 
@@ -22,4 +24,25 @@ pub fn working_tree(db: State, user: User, id: Str) -> Tree {
     user,
     db.trees.get(id) else fail calls.not_found("That tree isn't here. It may have been deleted."),
   )
+}
+
+// ## Visitors
+
+// This is the only way to a tree without a User.
+pub fn exhibit_of(db: State, id: Str, this_year: Year) -> Exhibit? {
+  claim if result is not none { db.releases.has(id) }
+
+  (released, working) = ((try db.releases.get(id)).snapshot, try db.trees.get(id))
+  reader = private_rows.read_as(working.owner)
+  exhibit.of(try released.read(reader), try working.read(reader), this_year)
+}
+
+// Every tree that's on show, by its id.
+pub fn all_exhibits(db: State, this_year: Year) -> Map<Text, Exhibit> {
+  var exhibits = Map<Text, Exhibit>()
+  for id in db.releases.all().keys() {
+    if exhibit_of(db, id, this_year) is some(shown) { exhibits[id] = shown }
+  }
+
+  exhibits
 }

@@ -1,9 +1,15 @@
+import calls { ExportCall }
 import server/access_test { Customer }
 import server/scenarios { anonymous }
 import server/two_worlds
+import ./family { Birth, Death, Person, PersonId, born_between, dead, undated }
+import ./records { Relatives, enter }
+import ./releases { archivist, release_now }
+import ./workbench { Tuohys, enter_tuohys }
 import ./account { joined, signed_in }
 import ./main { play }
 import ./team { invited }
+import ./gallery
 
 // This fails if a role can use an export that isn't for it. It finds each export by itself. The
 // whole team works on the same trees, so nothing is kept apart between them.
@@ -12,10 +18,9 @@ test "each role is refused what isn't theirs to do" with scenarios {
   access_test.run(play, set_up_users, [:shared("/*")])
 }
 
-// The test above lets a `:shared` route send anything. This one plays a scene twice, changing only
-// a secret, and fails if any route then sends an outsider something different. Copy it for each
-// thing that your app hides, such as a private title or a bid.
-test "only staff can tell what a member's email address is" with scenarios {
+// The test above lets a route send anything. The next three each play a scene twice, changing only
+// a secret, and fail if any route then sends an outsider something different.
+test "only an archivist can tell what a colleague's email address is" with scenarios {
   set_time_limit(5m)
   two_worlds.run(play, worlds => {
     (admin, (bo, _)) = (signed_in("admin"), invited("bo"))
@@ -28,6 +33,43 @@ test "only staff can tell what a member's email address is" with scenarios {
   })
 }
 
+// The secret son would narrow his mother's birth, add to her children, and leave a gap in any ids
+// that were counted.
+test "a visitor can't tell that a hidden person exists" with scenarios {
+  set_time_limit(5m)
+  two_worlds.run(play, worlds => {
+    maeve = archivist()
+    tuohys = enter_tuohys(maeve)
+    son = Person { ..born_between(1945, 1948), name: "Oisín Tuohy" }
+    adding = Server.records.add_person(tuohys.id, Relatives { parents: [tuohys.nora] }, son)
+    _ = worlds.secretly(owner: maeve, outsiders: [anonymous()], () => maeve.post_call(adding))
+    _ = enter(maeve, tuohys.id, "Kit Tuohy", dead(undated()), [tuohys.nora])
+    release_now(maeve, tuohys.id)
+    expect anonymous().send(Server.gallery.search("tuohy")).total == 3
+  })
+}
+
+test "a visitor can't read the sources or the notes of a public person" with scenarios {
+  set_time_limit(5m)
+  two_worlds.run(play, worlds => {
+    maeve = archivist()
+    tuohys = enter_tuohys(maeve)
+    _ = worlds.secretly_either(
+      owner: maeve,
+      outsiders: [anonymous()],
+      () => maeve.post_call(adding_as_told_by("Úna", tuohys)),
+      () => maeve.post_call(adding_as_told_by("Aoife", tuohys)),
+    )
+    release_now(maeve, tuohys.id)
+    expect anonymous().send(Server.gallery.search("kit")).total == 1
+  })
+}
+
+fn adding_as_told_by(source: Str, tuohys: Tuohys) -> ExportCall<PersonId> {
+  kit = Person { name: "Kit", birth: Birth { source }, death: Death { source }, notes: source }
+  Server.records.add_person(tuohys.id, Relatives { parents: [tuohys.nora], source }, kit)
+}
+
 // List what a lower role may use after `except`, so that a route that's added later is refused too.
 const only_for_admins = """
   /_calls/team/* except /_calls/team/list /_calls/team/invite /_calls/team/withdraw
@@ -36,7 +78,7 @@ const only_for_admins = """
 
 const only_for_the_team = """
   /_calls/* except /_calls/account/me /_calls/account/join /_calls/account/sign_in /_calls/reset/*
-  /_calls/session /_calls/sign_out
+  /_calls/session /_calls/sign_out /_calls/gallery/*
   """
 
 // This is called for each of two users, on one server. If the test can't make an export work, it
@@ -44,17 +86,18 @@ const only_for_the_team = """
 fn set_up_users(name: Str) -> Customer {
   (genealogist, signed_out, admin) = (joined(name), joined("old-{name}"), signed_in("admin"))
   expect signed_out.post("/_calls/sign_out", "").status() == 204
-  (archivist, _) = invited("archivist-{name}", :archivist)
+  (keeper, _) = invited("archivist-{name}", :archivist)
   (leaver, leaver_id) = invited("left-{name}", :archivist)
   admin.send(Server.team.set_disabled(leaver_id, true))
+  release_now(keeper, enter_tuohys(genealogist).id)
   Customer {
     people: [genealogist],
-    staff: [admin, copy archivist],
+    staff: [admin, copy keeper],
     staff_only: ["/_calls/team/*", "/_calls/samples/*", "/_calls/releases/*"],
     refused: [
       (signed_out, only_for_the_team),
       (leaver, only_for_the_team),
-      (archivist, only_for_admins),
+      (keeper, only_for_admins),
     ],
   }
 }

@@ -18,7 +18,17 @@ pub data Descent { parent: PersonId, child: PersonId }
 // The eldest come first.
 pub data Chart { figures: List<Figure>, descents: List<Descent> }
 
+pub spec fn Chart.has(self, id: PersonId) -> Bool {
+  any it in @figures { it.id == id }
+}
+
 pub fn of(kin: Family, review: Review, this_year: Year) -> Chart {
+  claim every it in result.figures { kin.people.get(it.id)?.name == it.name }
+  claim every id, _ in kin.people { result.has(id) }
+  claim every it in result.descents {
+    any link in kin.links { link.parent == it.parent and link.child == it.child }
+  }
+
   var figures = kin.people.map((id, person) => figure(id, person, review, this_year))
   figures.sort_by(it => (it.born.latest else Int(this_year), it.born.earliest else 0, it.name[..]))
   Chart {

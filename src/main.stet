@@ -18,7 +18,11 @@ import ./routes
 import ./state { database }
 
 // Nothing else can look inside a saved tree.
-claim never uses private_rows.read_as except [access.open, state.has_no_contradiction]
+claim never uses private_rows.read_as except [
+  access.open,
+  access.exhibit_of,
+  state.has_no_contradiction,
+]
 
 fn main() {
   system.private_file_modes()  // so that this machine's other users can't read what it saves

@@ -52,7 +52,7 @@ pub fn public_ids(review: Review, this_year: Year) -> Set<PersonId> {
     }
   }
 
-  trusted_ids = review.undisputed.people.keys().filter(id => not is_in_doubt(review, id))
+  trusted_ids = review.undisputed.people.keys().filter(id => not is_in_doubt(review, id, this_year))
   trusted = review.undisputed.among(Set.of(trusted_ids))
   prove every years: Years {
     if fits(years, review.undisputed, this_year) { fits(years, trusted, this_year) }
@@ -61,9 +61,12 @@ pub fn public_ids(review: Review, this_year: Year) -> Set<PersonId> {
   cleared(trusted, this_year)
 }
 
-// Any of a contradiction's records may be the wrong one, so any of its people may be young.
-fn is_in_doubt(review: Review, id: PersonId) -> Bool {
-  not review.undisputed.is_dead(id) and review.names(id)
+// Any of a contradiction's records may be the wrong one. So any of its people may be living, unless
+// another record of their own says not.
+fn is_in_doubt(review: Review, id: PersonId, this_year: Year) -> Bool {
+  born_by = review.undisputed.people[id].birth.latest else this_year
+  is_old = is_long_ago(born_by, this_year) and not review.disputes(:birth(id))
+  not is_old and not review.undisputed.is_dead(id) and review.names(id)
 }
 
 // Finds the dead, and those who were born over a century ago. A latest year only passes from
@@ -124,7 +127,7 @@ pub fn standings(review: Review, this_year: Year) -> Map<PersonId, Standing> {
     found[id] = standing(
       is_public: public.has(id),
       is_dead: person.death is not none,
-      is_doubted: is_in_doubt(review, id),
+      is_doubted: is_in_doubt(review, id, this_year),
       is_old: is_long_ago(review.ranges.latest.years.at(id), this_year),
     )
   }

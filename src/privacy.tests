@@ -59,6 +59,11 @@ test "a death that's in dispute clears nobody" {
   expect standings_in(family_of([dead(born(1990), 1950)], [])) == [:in_doubt]
 }
 
+test "a slip in a child's year doesn't hide a father whose own birth clears him" {
+  kin = family_of([dead(born(1880), 1930), born(1940)], [(1, 2)])
+  expect standings_in(kin) == [:born_long_ago, :in_doubt]
+}
+
 // ## Generated families
 
 fn consistent(sketches: [Sketch]) -> Family {

@@ -1,0 +1,111 @@
+import calls { Edit, Seen }
+import server/scenarios { TestClient, anonymous, kill, start, wait }
+import ./births { Span }
+import ./family { Person, PersonId, Year, born, dead, undated }
+import ./main { play }
+import ./records { enter }
+import ./releases { archivist, release_now }
+import ./trees { start_tree }
+import ./workbench { Tuohys, enter_tuohys }
+import ./dossier
+
+pub fn release_tuohys(maeve: TestClient) -> Tuohys {
+  tuohys = enter_tuohys(maeve)
+  release_now(maeve, tuohys.id)
+  tuohys
+}
+
+fn public_names(tree_id: Str) -> List<Text> {
+  anonymous().send(Server.gallery.family(tree_id)).chart.figures.map(figure => copy figure.name)
+}
+
+fn correct(member: TestClient, tree_id: Str, id: PersonId, facts: Person) {
+  before = (member.send(Server.dossier.open(tree_id, id)) else never).entry.person
+  change = Edit.of(before, Person { ..facts, name: before.name })
+  _ = member.send(Server.records.edit_person(tree_id, id, change))
+}
+
+test "a hidden daughter isn't shown, found or counted, and doesn't date her mother" with scenarios {
+  play(() => {
+    id = release_tuohys(archivist()).id
+    expect public_names(id) == ["Pat Tuohy", "Nora O'Hehir", "Tom Tuohy"]
+    expect anonymous().send(Server.gallery.families())[0].people_count == 3
+    expect anonymous().send(Server.gallery.search("una")) == Results {}
+    [nora] = anonymous().send(Server.gallery.search("ohehir")).hits else panic("there's one")
+    expect nora.child_count == 1 and nora.figure.born == Span { earliest: 1850, latest: 1906 }
+  })
+}
+
+test "unreleased, withdrawn and wholly hidden trees all seem not to exist" with scenarios {
+  play(() => {
+    maeve = archivist()
+    (unreleased, withdrawn, living) =
+      (enter_tuohys(maeve).id, release_tuohys(maeve).id, start_tree(maeve))
+    maeve.send(Server.releases.withdraw(withdrawn))
+    _ = enter(maeve, living, "Aoife Tuohy", born(1990))
+    release_now(maeve, living)
+    expect anonymous().send(Server.gallery.families()).is_empty()
+    expect anonymous().send(Server.gallery.search("tuohy")).total == 0
+    for id in [unreleased, withdrawn, living, "no-such-tree"] {
+      expect public_names(id) fails e and e.message == "That family tree isn't on show."
+    }
+  })
+}
+
+test "new records wait for a release, even across a restart" with scenarios {
+  play(() => {
+    maeve = archivist()
+    tuohys = release_tuohys(maeve)
+    before = anonymous().send(Server.gallery.family(tuohys.id))
+    _ = enter(maeve, tuohys.id, "Kit Tuohy", born(1910), [tuohys.pat])
+    correct(maeve, tuohys.id, tuohys.una, dead(born(1940)))
+    correct(maeve, tuohys.id, tuohys.tom, born(1915))
+    kill()
+    start([])
+    expect anonymous().send(Server.gallery.family(tuohys.id)) == before
+    release_now(maeve, tuohys.id)
+    expect public_names(tuohys.id).size == 5
+  })
+}
+
+test "a correction or a removal hides someone at once" with scenarios {
+  play(() => {
+    maeve = archivist()
+    tuohys = release_tuohys(maeve)
+
+    // The second of these years also contradicts his father's.
+    correct(maeve, tuohys.id, tuohys.tom, born(each(1930, 1990)))
+    expect public_names(tuohys.id) == ["Pat Tuohy", "Nora O'Hehir"]
+    nora = (maeve.send(Server.dossier.open(tuohys.id, tuohys.nora)) else never).entry
+    maeve.send(Server.records.remove_person(tuohys.id, Seen.of(nora)))
+    expect public_names(tuohys.id) == ["Pat Tuohy"]
+  })
+}
+
+test "someone born in 1927 appears when 2028 begins, and not before" with scenarios {
+  play(() => {
+    maeve = archivist()
+    id = start_tree(maeve)
+    for year in 1926..=1928 { _ = enter(maeve, id, "Born {year}", born(Year(year))) }
+    release_now(maeve, id)
+    kill()
+    wait(24h * 305 + 14h)  // It's now just after 23:00 on New Year's Eve.
+    start([])
+    expect public_names(id) == ["Born 1926"]
+    wait(1h)
+    expect public_names(id) == ["Born 1926", "Born 1927"]
+  })
+}
+
+test "a search gives the first fifty by name, and counts only the public" with scenarios {
+  play(() => {
+    maeve = archivist()
+    id = start_tree(maeve)
+    _ = enter(maeve, id, "Mary 00", undated())
+    for number in reverse 11..=61 { _ = enter(maeve, id, "Mary {number}", born(1850)) }
+    release_now(maeve, id)
+    results = anonymous().send(Server.gallery.search("mary"))
+    expect results.total == 51 and results.hits.size == 50
+    expect results.hits[0].figure.name == "Mary 11" and results.hits[49].figure.name == "Mary 60"
+  })
+}
