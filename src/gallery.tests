@@ -1,4 +1,5 @@
 import calls { Edit, Seen }
+import test_tabs { css, open_tab }
 import server/scenarios { TestClient, anonymous, kill, start, wait }
 import ./births { Span }
 import ./family { Person, PersonId, Year, born, dead, undated }
@@ -6,7 +7,7 @@ import ./main { play }
 import ./records { enter }
 import ./releases { archivist, release_now }
 import ./trees { start_tree }
-import ./workbench { Tuohys, enter_tuohys }
+import ./workbench { Tuohys, cards, enter_tuohys }
 import ./dossier
 
 pub fn release_tuohys(maeve: TestClient) -> Tuohys {
@@ -107,5 +108,53 @@ test "a search gives the first fifty by name, and counts only the public" with s
     results = anonymous().send(Server.gallery.search("mary"))
     expect results.total == 51 and results.hits.size == 50
     expect results.hits[0].figure.name == "Mary 11" and results.hits[49].figure.name == "Mary 60"
+  })
+}
+
+// ## Through the page
+
+test "a visitor browses a diagram of the public people" with scenarios, test_tabs {
+  play(() => {
+    _ = release_tuohys(archivist())
+    tab = open_tab("/")
+    expect tab.is_visible("See 3 people")
+    tab.click("The Tuohys")
+    expect cards(tab)
+      == [
+        "Pat Tuohy b. 1880–1885 d. 1950",
+        "Nora O'Hehir b. 1850–1906 d. year unknown",
+        "Tom Tuohy b. 1920",
+      ].join(" ")
+    expect tab.count(css("svg[aria-label=People] path")) == 2
+
+    tab.click("Select Pat Tuohy")
+    expect tab.texts(css(".facts dd")) == ["1880–1885", "1950"]
+    expect tab.texts(css(".panel h3")) == ["0 parents shown", "1 child shown"]
+    tab.click("Tom Tuohy")
+    expect tab.texts(css("[aria-label=parents] button")) == ["Pat Tuohy", "Nora O'Hehir"]
+  })
+}
+
+test "a visitor searches, follows a result, and loses it when it's withdrawn"
+    with scenarios, test_tabs {
+  play(() => {
+    (maeve, tab) = (archivist(), open_tab("/"))
+    expect tab.is_visible("No trees are on show yet. Please call again.")
+    id = release_tuohys(maeve).id
+    tab.type("Search", "úna")
+    wait(1s)
+    expect tab.is_visible("0 people found")
+    tab.type("Search", "tuohy")
+    wait(1s)
+    expect tab.is_visible("2 people found")
+      and tab.texts(css(".hits a")) == ["Pat Tuohy", "Tom Tuohy"]
+    expect tab.texts(css(".hits .badge")) == ["1 child shown"]
+      and tab.is_visible("b. 1880–1885 · d. 1950")
+
+    tab.click("Tom Tuohy")
+    expect tab.texts(css(".panel h2")) == ["Tom Tuohy"]
+    maeve.send(Server.releases.withdraw(id))
+    wait(15s)
+    expect tab.is_visible("That family tree isn't on show.")
   })
 }

@@ -2,6 +2,8 @@
 // import that file here.
 import calls { CallError }
 import site
+import ./home_screen
+import ./family_screen
 import ./tree_screen
 import ./layout { Brand, Layout }
 import ./account_screen
