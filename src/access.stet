@@ -3,10 +3,17 @@
 import calls
 import server/backend { User }
 import server/private_rows { Private }
+import ./roles { Role }
 import ./exhibit { Exhibit }
 import ./family { Year }
 import ./state { State }
 import ./tree { Tree }
+
+// ## The team
+
+// An export that's only for archivists takes `Staff`. The page asks these what to offer.
+pub fn is_archivist(user: User) -> Bool { user.role >= Role.archivist.rank() }
+pub fn is_admin(user: User) -> Bool { user.role >= Role.admin.rank() }
 
 // Everyone who has an account is on the team, and the whole team shares every tree. A visitor has
 // no User to pass.

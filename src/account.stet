@@ -3,7 +3,7 @@ import calls
 import server/backend { Password, Session, User }
 import ../share/joining { anyone_may_join }
 import ./account_mail
-import ./roles { Role }
+import ./access
 import ./state { database, State }
 
 pub type UserName = state.UserName
@@ -17,8 +17,8 @@ export query me(user: User?, db: State) -> Me? by anyone {
   member = try user
   Me {
     name: name_of(db, member.id),
-    is_archivist: member.role >= Role.archivist.rank(),
-    is_admin: member.role >= Role.admin.rank(),
+    is_archivist: access.is_archivist(member),
+    is_admin: access.is_admin(member),
   }
 }
 

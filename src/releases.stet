@@ -10,14 +10,14 @@ import ./state { State }
 // A tree as an archivist saw it. Anything that's done to it makes a new revision.
 pub data Edition { tree_id: Text, revision: Int }
 
-fn edition(db: State, tree_id: Str) -> Edition {
+pub fn edition(db: State, tree_id: Str) -> Edition {
   Edition { tree_id, revision: db.revision(tree_id) }
 }
 
 const has_changed = "This tree has changed since you saw it. Look it over, and then try again."
 
 // Returns why this family can't be released, or none if it can.
-fn obstacle(kin: Family, this_year: Year) -> Str? {
+pub fn obstacle(kin: Family, this_year: Year) -> Str? {
   claim (result is none) == (kin.people.size > 0 and births.can_be_true(kin, this_year))
 
   if kin.people.size == 0 {

@@ -1,6 +1,7 @@
 // The server's routes.
 import server/backend
 import server/http
+import ./publication
 import ./gallery
 import ./releases
 import ./samples
@@ -33,6 +34,7 @@ pub fn add(edit router: backend.Router) {
   samples.add_routes(edit router)
   releases.add_routes(edit router)
   gallery.add_routes(edit router)
+  publication.add_routes(edit router)
   backend.add_sign_out(edit router, database)
   router.background(() => account_mail.send_codes(database))
   router.background(() => account_mail.send_links(database))

@@ -1,20 +1,42 @@
 // The team's list of trees, and starting a new one.
 import calls { Edit }
 import fields
-import server/backend { After, Tx, User }
+import server/backend { After, Now, Tx, User }
+import ./publication { Stage }
+import ./calendar
+import ./contradictions
+import ./privacy
 import ./ids
 import ./account
 import ./access
 import ./state { State }
 import ./tree { Heading, Tree }
 
-pub data ListedTree { key id: Text, title: Text, district: Text }
+pub data ListedTree {
+  key id: Text,
+  title: Text,
+  district: Text,
+  people_count: Int,
+  hidden_count: Int,
+  contradiction_count: Int,
+  stage: Stage,
+}
 
 pub ListedTree is fields.Fields
 
-export query list(user: User, db: State) -> List<ListedTree> {
+export query list(user: User, db: State, now: Now) -> List<ListedTree> {
+  this_year = calendar.year_of(now)
   access.all_trees(db, user).map(((id, saved)) => {
-    ListedTree { id, title: saved.heading.title, district: saved.heading.district }
+    review = contradictions.review(saved.kin, this_year)
+    ListedTree {
+      id,
+      title: saved.heading.title,
+      district: saved.heading.district,
+      people_count: saved.kin.people.size,
+      hidden_count: saved.kin.people.size - privacy.public_ids(review, this_year).size,
+      contradiction_count: review.contradictions.size,
+      stage: publication.stage_of(db, id),
+    }
   })
 }
 

@@ -1,5 +1,6 @@
 // What the team sees of a tree.
 import server/backend { Now, User }
+import ./publication { Stage }
 import ./citations { Dispute }
 import ./access
 import ./calendar
@@ -13,6 +14,7 @@ import ./tree { Heading }
 pub data Workbench {
   id: Text,
   heading: Heading,
+  stage: Stage,
   chart: Chart,
   standings: Map<PersonId, Standing>,
   disputes: List<Dispute>,
@@ -24,6 +26,7 @@ export query open(user: User, db: State, now: Now, id: Text) -> Workbench {
   Workbench {
     id,
     heading: saved.heading,
+    stage: publication.stage_of(db, id),
     chart: chart.of(saved.kin, review, this_year),
     standings: privacy.standings(review, this_year),
     disputes: review.contradictions.map(found => citations.dispute(saved.kin, found)),

@@ -2,6 +2,7 @@
 // import that file here.
 import calls { CallError }
 import site
+import ./preview_screen
 import ./home_screen
 import ./family_screen
 import ./tree_screen

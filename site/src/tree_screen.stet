@@ -1,6 +1,8 @@
 // Where the team works on one tree.
 import icons { Icon }
 import widgets/tabs
+import ./stage_badge { StageBadge }
+import ./release_tab { ReleaseTab }
 import ./people_tab { PeopleTab }
 import ./history_tab { HistoryTab }
 import ./contradictions_tab { ContradictionsTab }
@@ -18,6 +20,7 @@ table Tab        | label: Str {
   diagram        | "Diagram"
   people         | "People"
   contradictions | "Contradictions"
+  release        | "Release"
   history        | "History"
 }
 
@@ -51,6 +54,7 @@ view TreeScreen(
         match @tab {
           :diagram => <TeamDiagram bench={@bench} person={edit @person}/>
           :people => <PeopleTab bench={@bench} on.select={@person = value}/>
+          :release => <ReleaseTab bench={@bench} on.select={@person = value}/>
           :history => <HistoryTab tree_id={id}/>
           :contradictions => <ContradictionsTab
             disputes={@bench.disputes}
@@ -71,7 +75,10 @@ view TreeHeader(bench: Workbench, on.select: PersonId) {
   var is_adding = false
 
   <header>
-    <hgroup><h1>{bench.heading.title}</h1><p>{bench.heading.district}</p></hgroup>
+    <hgroup>
+      <h1>{bench.heading.title}</h1>
+      <p><StageBadge stage={bench.stage}/>" {bench.heading.district}"</p>
+    </hgroup>
     <div class="finder">
       <PersonFinder
         label="Find a person"

@@ -1,6 +1,7 @@
 // The team's list of trees.
 import icons { Icon }
 import extra/data_table
+import ./stage_badge { StageBadge }
 import ../../src/account
 import ../../src/samples
 import ../../src/trees { ListedTree }
@@ -44,7 +45,14 @@ view NoTrees(is_archivist: Bool) {
 }
 
 view TreeTable(listed: List<ListedTree>) {
-  live columns = [data_table.column("title", "Tree"), data_table.column("district", "District")]
+  live columns = [
+    data_table.column("title", "Tree"),
+    data_table.column("district", "District"),
+    data_table.column("people_count", "People"),
+    data_table.column("hidden_count", "Hidden"),
+    data_table.column("contradiction_count", "Records"),
+    data_table.column("stage", "Release"),
+  ]
   live table =
     data_table.table(listed, row => row.id, @columns, default_sort: "title", is_paged: false)
 
@@ -53,6 +61,14 @@ view TreeTable(listed: List<ListedTree>) {
     view cell(row, field) {
       match field {
         "title" => <a class="row-link" href="/workroom/{row.id}">{row.title}</a>
+        "contradiction_count" => if row.contradiction_count == 0 {
+          "Consistent"
+        } else {
+          <span class="badge danger">
+            {row.contradiction_count.with_noun("contradiction", "contradictions")}
+          </span>
+        }
+        "stage" => <StageBadge stage={row.stage}/>
         else => "{@table.cell_text(row, field)}"
       }
     }

@@ -1,0 +1,24 @@
+// Shows the team a tree as visitors would see it.
+import ../../src/family { PersonId }
+import ../../src/publication
+import ./family_screen { ExhibitView }
+import ./layout { Shell }
+
+view PreviewScreen(id: Text, edit person: PersonId? = none) at "/workroom/{id}/preview" in Shell {
+  live proposed = await Server.publication.preview(id)
+
+  <title>"Preview"</title>
+  <main class="desk">
+    <p class="alert warning">
+      <span>
+        "This is what visitors would see if the tree were released now. "
+        <a href="/workroom/{id}?tab=release">"Back to the tree"</a>
+      </span>
+    </p>
+    if @proposed is some(shown) {
+      <ExhibitView shown={shown} person={edit @person}/>
+    } else {
+      <p class="empty">"Nobody is safe to show, so visitors wouldn't see this tree at all."</p>
+    }
+  </main>
+}

@@ -1,0 +1,133 @@
+// Where an archivist looks over a tree, and releases or withdraws it.
+import calls
+import icons { Icon }
+import locale
+import router
+import widgets/dialog
+import widgets/toasts
+import ../../src/chart { Figure }
+import ../../src/family { PersonId }
+import ../../src/publication { LastRelease, Status }
+import ../../src/releases { Edition }
+import ../../src/workbench { Workbench }
+import ./dates
+import ./standing_badge
+
+pub view ReleaseTab(bench: Workbench, on.select: PersonId) {
+  live loaded = Server.publication.status(bench.id)
+
+  status = @loaded else return
+
+  <div class="stack">
+    if status.last_release is some(last) {
+      <CurrentRelease tree_id={bench.id} last={last} may_decide={status.may_decide}/>
+    }
+    if bench.stage is not :released {
+      <NextRelease bench={bench} status={status} on.select={on.select(value)}/>
+    }
+    if bench.stage is :unreleased and status.may_decide {
+      <DeleteButton title={bench.heading.title} edition={status.edition}/>
+    }
+  </div>
+}
+
+view CurrentRelease(tree_id: Str, last: LastRelease, may_decide: Bool) {
+  <article class="card stack">
+    <h2>"Visitors can see {last.shown_count.with_noun("person", "people")}"</h2>
+    <p class="muted">
+      "{last.archivist} released this tree on {locale.date_time(last.at)}. Later changes wait for another release, but anyone who may now be living is hidden at once."
+    </p>
+    <div class="row">
+      if last.shown_count > 0 {
+        <a class="button" href="/families/{tree_id}">"Open the public page"</a>
+      }
+      if may_decide {
+        <button
+          on.click={
+            await Server.releases.withdraw(tree_id)
+            toasts.show("The tree has been withdrawn.")
+          }
+        >
+          <Icon name={icons.eye_off}/>"Withdraw"
+        </button>
+      }
+    </div>
+  </article>
+}
+
+view NextRelease(bench: Workbench, status: Status, on.select: PersonId) {
+  live decision = calls.deciding_on(status.edition)
+
+  <article class="card stack">
+    if status.obstacle is some(obstacle) {
+      <h2>"Not ready to release"</h2>
+      <p class="alert warning">{obstacle}</p>
+    } else {
+      <h2>"Ready to release"</h2>
+      <p class="muted">
+        "The records agree. Hidden people will appear by themselves once their birth is over a century ago."
+      </p>
+      <div class="row">
+        <a class="button" href="/workroom/{bench.id}/preview">
+          <Icon name={icons.eye}/>"Preview as a visitor"
+        </a>
+        if status.may_decide {
+          <button
+            class="primary"
+            on.click={
+              await Server.releases.release(@decision.seen)
+              toasts.show("The tree has been released.", kind: :success)
+            }
+          >
+            "Release to the public"
+          </button>
+        } else {
+          <p>"Only an archivist can release it."</p>
+        }
+      </div>
+      <NewlyPublic bench={bench} figures={status.newly_public} on.select={on.select(value)}/>
+    }
+  </article>
+}
+
+// The youngest come first, since a mistake about them is the likeliest to do harm.
+view NewlyPublic(bench: Workbench, figures: [Figure], on.select: PersonId) {
+  <h3>"{figures.size.with_noun("person", "people")} would become public"</h3>
+  <ul class="list newly-public">
+    for figure in figures.reversed() {
+      <li>
+        <div>
+          <button class="link" on.click={on.select(figure.id)}>{figure.name}</button>
+          <small>{dates.caption(figure)}</small>
+        </div>
+        if bench.standings.get(figure.id) is some(standing) {
+          <span class="muted">{standing_badge.reason(standing)}</span>
+        }
+      </li>
+    }
+  </ul>
+}
+
+view DeleteButton(title: Str, edition: Edition) {
+  live decision = calls.deciding_on(edition)
+
+  <div class="row">
+    <button
+      class="ghost"
+      on.click={
+        detail = "Its people, records and history will be gone for good."
+        if await dialog.confirm(
+          "Delete {title}?",
+          detail,
+          accept: "Delete it",
+          is_destructive: true,
+        ) {
+          await Server.releases.delete_tree(@decision.seen)
+          router.replace("/workroom")
+        }
+      }
+    >
+      <Icon name={icons.trash_2}/>"Delete this tree"
+    </button>
+  </div>
+}

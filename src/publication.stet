@@ -1,0 +1,51 @@
+// What the team is told about a tree's release.
+import server/backend { Now, User }
+import ./access
+import ./account
+import ./calendar
+import ./chart { Figure }
+import ./exhibit { Exhibit }
+import ./releases { Edition }
+import ./state { State }
+
+pub type Stage = unreleased | released | changed_since_release
+
+pub fn stage_of(db: State, tree_id: Str) -> Stage {
+  release = db.releases.get(tree_id) else return :unreleased
+  if db.trees.get(tree_id) == release.snapshot { :released } else { :changed_since_release }
+}
+
+pub data LastRelease { archivist: Text, at: Moment, shown_count: Int }
+
+pub data Status {
+  edition: Edition,
+  last_release: LastRelease?,
+  obstacle: Text?,
+  newly_public: List<Figure>,  // Whom a release would show that visitors don't see now.
+  may_decide: Bool,
+}
+
+export query status(user: User, db: State, now: Now, tree_id: Text) -> Status {
+  (saved, this_year) = (access.working_tree(db, user, tree_id), calendar.year_of(now))
+  on_show = Set.of(figures_in(access.exhibit_of(db, tree_id, this_year)).map(figure => figure.id))
+  proposed = figures_in(exhibit.of(saved, saved, this_year))
+  Status {
+    edition: releases.edition(db, tree_id),
+    last_release: db.releases.get(tree_id).map(release => LastRelease {
+      archivist: account.name_of(db, release.archivist_id),
+      at: release.at,
+      shown_count: on_show.size,
+    }),
+    obstacle: releases.obstacle(saved.kin, this_year).map(reason => Text(reason)),
+    newly_public: proposed.filter(figure => not on_show.has(figure.id)),
+    may_decide: access.is_archivist(user),
+  }
+}
+
+fn figures_in(shown: Exhibit?) -> List<Figure> { (shown else return []).chart.figures }
+
+// What visitors would get if the tree were released now.
+export query preview(user: User, db: State, now: Now, tree_id: Text) -> Exhibit? {
+  saved = access.working_tree(db, user, tree_id)
+  exhibit.of(saved, saved, calendar.year_of(now))
+}

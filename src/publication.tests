@@ -1,0 +1,77 @@
+import test_tabs { css }
+import server/scenarios { wait }
+import ./account { joined }
+import ./family { born, dead }
+import ./main { play }
+import ./records { enter }
+import ./releases { archivist, release_now }
+import ./workbench { cards, enter_tuohys }
+
+test "an archivist previews a tree, releases it, withdraws it and deletes it"
+    with scenarios, test_tabs {
+  play(() => {
+    maeve = archivist()
+    tab = maeve.open_tab("/workroom/{enter_tuohys(maeve).id}?tab=release")
+    expect tab.texts(css(".newly-public button")) == ["Tom Tuohy", "Nora O'Hehir", "Pat Tuohy"]
+    tab.click("Preview as a visitor")
+    previewed = cards(tab)
+    tab.click("Back to the tree")
+    tab.click("Release to the public")
+    expect tab.is_visible("Visitors can see 3 people") and tab.texts(css(".stage")) == ["Released"]
+    tab.click("Open the public page")
+    expect cards(tab) == previewed and tab.count(css(".person")) == 3
+
+    tab.back()
+    tab.click("Withdraw")
+    expect tab.texts(css(".stage")) == ["Not released"]
+    tab.click("Delete this tree")
+    tab.click("Delete it")
+    expect tab.is_visible("No trees yet")
+  })
+}
+
+test "an entry that's made while the archivist is looking stops their first press"
+    with scenarios, test_tabs {
+  play(() => {
+    (ann, maeve) = (joined("ann"), archivist())
+    id = enter_tuohys(ann).id
+    release_now(maeve, id)
+    _ = enter(ann, id, "Kit Tuohy", born(1910))
+    tab = maeve.open_tab("/workroom/{id}?tab=release")
+    _ = enter(ann, id, "Aoife Tuohy", dead(born(1990)))
+    wait(15s)
+    tab.click("Release to the public")
+    expect tab.has_text(css("body"), "has changed since")
+    expect tab.texts(css(".newly-public button")) == ["Aoife Tuohy", "Kit Tuohy"]
+    tab.click("Release to the public")
+    expect tab.is_visible("Visitors can see 5 people")
+  })
+}
+
+test "the page offers no decision that the server would refuse" with scenarios, test_tabs {
+  play(() => {
+    (ann, maeve) = (joined("ann"), archivist())
+    tuohys = enter_tuohys(ann)
+    tab = ann.open_tab("/workroom/{tuohys.id}?tab=release")
+    expect tab.is_visible("Only an archivist can release it.")
+      and not tab.is_visible("Delete this tree")
+    release_now(maeve, tuohys.id)
+    wait(15s)
+    expect tab.is_visible("Open the public page") and not tab.is_visible("Withdraw")
+
+    _ = enter(ann, tuohys.id, "Kit Tuohy", born(1881), [tuohys.pat])
+    desk = maeve.open_tab("/workroom/{tuohys.id}?tab=release")
+    expect desk.is_visible("Not ready to release") and not desk.is_visible("Release to the public")
+  })
+}
+
+test "the workroom lists each tree's counts and stage" with scenarios, test_tabs {
+  play(() => {
+    maeve = archivist()
+    tuohys = enter_tuohys(maeve)
+    release_now(maeve, tuohys.id)
+    _ = enter(maeve, tuohys.id, "Kit Tuohy", born(1881), [tuohys.pat])
+    cells = maeve.open_tab("/workroom").texts(css("tbody td")).filter(cell => not cell.is_empty())
+    expect cells == ["The Tuohys", "5", "2", "1 contradiction", "Changed since release"]
+  })
+}
