@@ -22,14 +22,22 @@ h1, h2 { font-family: var(--font-heading); overflow-wrap: anywhere }
 .desk [role=tabpanel] { margin: 0; padding: 0 }
 .finder { flex: 1 1 8rem; max-width: 15rem }
 .finder input { width: 100% }
-.desk-top { display: grid; grid-template-columns: minmax(0, 1fr); gap: 1rem }
+.desk-top { display: flex; flex-direction: column; gap: 1rem }
+.desk article h2 { font-size: 1.25rem }
 .sheet { display: grid; grid-template: minmax(0, 1fr) auto / minmax(0, 1fr); gap: 0.5rem; height: 100% }
 
 @media screen and (min-width: 901px) {
   .desk { height: calc(100dvh - var(--look-bars)); min-height: 34rem; padding-inline: 1.5rem }
   .shell:has(.desk) > header { padding-inline: 1.5rem }
-  .desk-top { flex: 1; min-height: 0; grid-template: minmax(0, 1fr) / minmax(0, 1fr) 23rem }
+  .desk-top { display: grid; flex: 1; min-height: 0; grid-template: minmax(0, 1fr) / minmax(0, 1fr) 23rem }
   .desk-top > * { overflow-y: auto }
+}
+
+/* On a phone, the selected person's panel stays in view, above any bar of links. */
+@media screen and (max-width: 900px) {
+  .panel.selected { position: sticky; bottom: 0.5rem; z-index: 1; max-height: 36dvh; overflow-y: auto; box-shadow: 0 -4px 24px rgb(0 0 0 / 0.18) }
+  .shell:has(> header nav) .panel.selected { bottom: 4rem }
+  .finder { max-width: none }
 }
 
 .panel { display: flex; flex-direction: column; gap: 1rem; overflow-wrap: anywhere }

@@ -7,6 +7,7 @@
   background: var(--paper);
 }
 
+svg { margin: auto }
 path { fill: none; stroke: var(--branch); stroke-width: 2; stroke-linecap: round }
 
 .person { cursor: pointer; outline: none }
@@ -18,7 +19,8 @@ path { fill: none; stroke: var(--branch); stroke-width: 2; stroke-linecap: round
 
 text { text-anchor: middle; fill: currentColor }
 .name { font: 600 15px var(--font-heading) }
-.years { font-size: 13px }
+.name.long { font-size: 13px }
+.years { font-size: 14px }
 .years:not(.inferred) { color: var(--muted-foreground) }
 
 .legend { display: flex; flex-wrap: wrap; gap: 0.25rem 1.25rem; font-size: 0.8125rem; color: var(--muted-foreground) }

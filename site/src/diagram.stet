@@ -72,12 +72,12 @@ view Card(figure: Figure, spot: Spot, marks: Marks, is_selected: Bool, on.select
     on.keydown.space={on.select()}
   >
     <rect x={-card_width / 2} width={card_width} height={card_height} rx="10"/>
-    <text class="name" y="22">{@names.0}</text>
-    <text class="name" y="39">{@names.1}</text>
+    <text class="name" class.long={@names.0.char_count() > 13} y="21">{@names.0}</text>
+    <text class="name" class.long={@names.1.char_count() > 13} y="38">{@names.1}</text>
     <text class="years" class.inferred={figure.is_inferred} y="58">
       "b. {dates.span(figure.born)}"
     </text>
-    if figure.is_dead { <text class="years" y="74">"d. {dates.death(figure)}"</text> }
+    if figure.is_dead { <text class="years" y="75">"d. {dates.death(figure)}"</text> }
   </g>
 }
 

@@ -5,7 +5,7 @@ import ../../src/family { PersonId }
 import ./generations { Graph }
 import ./placement { Spot, card_height, card_width }
 
-const margin = 40
+const margin = 28
 
 // A smaller picture would be blown up to fill its frame.
 const least_width = 840

@@ -50,7 +50,7 @@ pub view ExhibitView(shown: Exhibit, edit person: PersonId?) {
 }
 
 view FigurePanel(chart: Chart, figure: Figure, on.select: PersonId?) {
-  <aside class="card panel" aria-label="About {figure.name}">
+  <aside class="card panel selected" aria-label="About {figure.name}">
     <header>
       <hgroup><h2>{figure.name}</h2><p>{figure.place}</p></hgroup>
       <button class="ghost icon" aria-label="Close" on.click={on.select(none)}>

@@ -10,6 +10,7 @@
   color: #f8f4e8;
 }
 
+.welcome > * { margin: 0 }
 .welcome h1 { font-size: clamp(2rem, 5vw, 3.25rem); line-height: 1.1; color: inherit }
 .welcome p { max-width: 32rem; font-size: 1.0625rem }
 .welcome .greeting { font: italic 1.25rem var(--font-heading); color: #e9cf8e }
@@ -24,4 +25,5 @@
 .families p { flex: 1; color: var(--muted-foreground) }
 .families strong { display: flex; align-items: center; gap: 0.375rem; padding-top: 0.5rem; color: var(--primary-text) }
 
+h2 { font-size: 1.5rem }
 h3, .hits a { font: 600 1.25rem var(--font-heading) }

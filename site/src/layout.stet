@@ -3,7 +3,7 @@ import icons { Icon }
 import router
 import widgets/dialog
 import widgets/toasts
-import ../../src/account { Me }
+import ../../src/account
 import ./sign_in { SignInAgain }
 
 // Goes around every screen, including the sign-in form.
@@ -28,8 +28,8 @@ pub view Shell(children: view()) in Layout {
 
   <header>
     <Brand/>
-    <Links me={@me}/>
     if @me is some(me) {
+      <Links is_archivist={me.is_archivist}/>
       <div class="row">
         <a href="/account">{me.name}</a>
         <button class="ghost" on.click={Server.sign_out("/")}>"Sign out"</button>
@@ -48,19 +48,17 @@ pub view Brand() {
   <a class="brand" href="/"><Icon name={icons.tree_deciduous}/>"Sinsir"</a>
 }
 
-view Links(me: Me?) {
+view Links(is_archivist: Bool) {
   live area = router.segments().first() else "families"
 
   <nav>
     <a href="/" aria-current={if @area == "families" { "page" }}>
       <Icon name={icons.library}/>"Families"
     </a>
-    if me is not none {
-      <a href="/workroom" aria-current={if @area == "workroom" { "page" }}>
-        <Icon name={icons.notebook_pen}/>"Workroom"
-      </a>
-    }
-    if me?.is_archivist == true {
+    <a href="/workroom" aria-current={if @area == "workroom" { "page" }}>
+      <Icon name={icons.notebook_pen}/>"Workroom"
+    </a>
+    if is_archivist {
       <a href="/team" aria-current={if @area == "team" { "page" }}>
         <Icon name={icons.users}/>"Team"
       </a>

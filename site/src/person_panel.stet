@@ -23,7 +23,7 @@ pub view PersonPanel(bench: Workbench, file: Dossier, on.select: PersonId?) {
   figure = bench.chart.figures.first_where(it => it.id == @id) else return
   standing = bench.standings.get(@id) else return
 
-  <aside class="card panel" aria-label="About {@person.name}">
+  <aside class="card panel selected" aria-label="About {@person.name}">
     <header>
       <hgroup><h2>{@person.name}</h2><p>{@person.place}</p></hgroup>
       <button class="ghost icon" aria-label="Close" on.click={on.select(none)}>

@@ -3,7 +3,7 @@ import ./generations { Graph, reachable }
 
 pub const card_width = 132
 pub const card_height = 84
-pub const row_height = 164
+pub const row_height = 152
 
 const partner_gap = 12
 const household_gap = 24

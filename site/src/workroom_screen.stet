@@ -53,11 +53,9 @@ view TreeTable(listed: List<ListedTree>) {
     data_table.column("contradiction_count", "Records"),
     data_table.column("stage", "Release"),
   ]
-  live table =
-    data_table.table(listed, row => row.id, @columns, default_sort: "title", is_paged: false)
+  live table = data_table.table(listed, row => row.id, @columns, default_sort: "title")
 
-  <data_table.Search table={@table} label="Find a tree"/>
-  <data_table.Table table={@table} label="Trees">
+  <data_table.DataTable table={@table} label="Trees">
     view cell(row, field) {
       match field {
         "title" => <a class="row-link" href="/workroom/{row.id}">{row.title}</a>
@@ -72,5 +70,5 @@ view TreeTable(listed: List<ListedTree>) {
         else => "{@table.cell_text(row, field)}"
       }
     }
-  </data_table.Table>
+  </data_table.DataTable>
 }
