@@ -26,13 +26,14 @@ pub fn cite(kin: Family, record: Record) -> Citation {
   }
 }
 
-// A contradiction: what would follow from its records, and those records.
-pub data Dispute { conclusion: Text, citations: List<Citation> }
+// A contradiction: what would follow from its records, those records, and whom they're about.
+pub data Dispute { conclusion: Text, citations: List<Citation>, people: List<PersonId> }
 
 pub fn dispute(kin: Family, found: Contradiction) -> Dispute {
   Dispute {
     conclusion: conclusion(kin, found.trouble),
     citations: found.records.map(record => cite(kin, record)),
+    people: kin.people.keys().filter(id => found.records.any(record => record.is_about(id))),
   }
 }
 

@@ -88,10 +88,11 @@ test "a contradiction names its records, and goes when one is corrected" with sc
     ]
 
     tab.click("Pat Tuohy died in 1950")
+    expect tab.has_text(css(".panel .alert"), "In a contradiction: Kit Tuohy would be born")
     tab.click("Edit")
     tab.type("Year of death", "1956")
     tab.click("Save")
-    expect tab.is_visible("The records agree")
+    expect tab.is_visible("The records agree") and tab.count(css(".panel .alert")) == 0
   })
 }
 

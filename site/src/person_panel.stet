@@ -31,6 +31,9 @@ pub view PersonPanel(bench: Workbench, file: Dossier, on.select: PersonId?) {
       </button>
     </header>
     <p class="standing"><StandingBadge standing={standing}/>" {standing_badge.reason(standing)}"</p>
+    for position, dispute in bench.disputes.filter(it => it.people.has(@id)) key position {
+      <p class="alert danger">"In a contradiction: {dispute.conclusion}."</p>
+    }
     <Facts person={@person} figure={figure}/>
     <PersonButtons tree_id={bench.id} entry={file.entry}/>
     if figure.is_inferred {
