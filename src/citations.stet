@@ -33,7 +33,7 @@ pub fn dispute(kin: Family, found: Contradiction) -> Dispute {
   Dispute {
     conclusion: conclusion(kin, found.trouble),
     citations: found.records.map(record => cite(kin, record)),
-    people: kin.people.keys().filter(id => found.records.any(record => record.is_about(id))),
+    people: found.records.flat_map(record => record.people()),
   }
 }
 

@@ -59,34 +59,37 @@ pub fn Review.disputes(self, record: Record) -> Bool {
 pub fn Review.names(self, id: PersonId) -> Bool {
   claim if @disputes(:birth(id)) { result }
 
-  @contradictions.any(found => found.records.any(record => record.is_about(id)))
+  @contradictions.any(found => found.records.any(record => record.people().has(id)))
 }
 
 // A loop can take in innocent records. If a man died before he was born, one loop goes through his
-// child as well. So this tries doing without each record in turn.
+// child as well.
 fn smallest(kin: Family, found: [Limit], this_year: Year) -> Contradiction {
-  var steps: List<Limit> = found
-  for suspect in records_in(found) {
+  var steps = from_its_date(found)
+  while smaller_loop(kin, steps, this_year) is some(fewer) { steps = from_its_date(fewer) }
+  Contradiction { records: records_in(steps), trouble: trouble_in(steps) }
+}
+
+// Turns a loop so that it starts and ends with its dates, if it has any.
+fn from_its_date(steps: [Limit]) -> List<Limit> {
+  start = steps.find_where(step => step.from == year_zero) else 0
+  steps[start..] + steps[..start]
+}
+
+// Tries doing without each record at the loop's ends. The links in between are a chain, which is
+// needed whole if its ends are, and to try each of those would be slow.
+fn smaller_loop(kin: Family, steps: [Limit], this_year: Year) -> List<Limit>? {
+  for suspect in records_in(steps[..2] + steps[steps.size - 1..]) {
     others = records_in(steps).filter(record => record != suspect)
-    if births.narrow(kin.only(others), this_year) is :impossible(fewer) { steps = fewer }
+    if births.narrow(kin.only(others), this_year) is :impossible(fewer) { return fewer }
   }
 
-  // A list that starts from a date reads as an argument does.
-  start = steps.find_where(step => step.from == year_zero) else 0
-  in_order = steps[start..] + steps[..start]
-  Contradiction { records: records_in(in_order), trouble: trouble_in(in_order) }
+  none
 }
 
 // Returns each of their records once, in order.
 pub fn records_in(steps: [Limit]) -> List<Record> {
-  var records = List<Record>()
-  for step in steps {
-    for record in step.records {
-      if not records.has(record) { records.push(record) }
-    }
-  }
-
-  records
+  Set.of(steps.flat_map(step => step.records)).into_list()
 }
 
 fn trouble_in(steps: [Limit]) -> Trouble {

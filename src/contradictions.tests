@@ -50,7 +50,36 @@ test "separate mistakes are all reported" {
 }
 
 test "the records that are named can't all be true, and each is needed" (sketches: List<Sketch>) {
-  kin = sketched(sketches)
+  expect_exact_blame(sketched(sketches))
+}
+
+// Each bit of `choices` turns on one link, so this has every way to link five people with no loop.
+test "only needed records are named where lines of descent cross" {
+  set_time_limit(120s)
+  dying = each(0..5)
+  for choices in 0..1 << 10 {
+    for died in [1990, 2000, 2015] { expect_exact_blame(tangled(choices, dying, Year(died))) }
+  }
+}
+
+fn tangled(choices: Int, dying: Int, died: Year) -> Family {
+  pairs = [(1, 2), (1, 3), (1, 4), (1, 5), (2, 3), (2, 4), (2, 5), (3, 4), (3, 5), (4, 5)]
+  var people = [born(1985)] + List.filled(4, undated()), links = List<(Int, Int)>()
+  people[dying] = dead(people[dying], died)
+  for bit, pair in pairs {
+    if ((choices >> bit) & 1) == 1 { links.push(pair) }
+  }
+
+  family_of(people, links.reversed())
+}
+
+test "a loop through a whole full tree is named without delay" {
+  set_time_limit(120s)
+  links = List.filled_by(1_000, i => (Int(i) + 1, (Int(i) + 1) % 1_000 + 1))
+  expect found_in(family_of(List.filled(1_000, undated()), links))[0].records.size == 1_000
+}
+
+fn expect_exact_blame(kin: Family) {
   for found in found_in(kin) {
     expect not births.is_consistent(kin.only(found.records), 2027)
     for spared in found.records {

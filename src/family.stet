@@ -39,10 +39,10 @@ pub fn Family.is_dead(self, id: Int) -> Bool {
   PersonId.of(id) is some(known) and @people.get(known) is some(person) and person.death is not none
 }
 
-pub fn Record.is_about(self, person: PersonId) -> Bool {
+pub fn Record.people(self) -> List<PersonId> {
   match self {
-    :birth(id) | :death(id) => id == person
-    :link(parent, child) => parent == person or child == person
+    :birth(id) | :death(id) => [id]
+    :link(parent, child) => [parent, child]
   }
 }
 
@@ -84,6 +84,6 @@ pub fn Family.keeping(self, keep: fn(Record) -> Bool) -> Family {
 
 // Just these records, and the people whom they're about.
 pub fn Family.only(self, records: [Record]) -> Family {
-  named = @people.keys().filter(id => records.any(record => record.is_about(id)))
-  @among(Set.of(named)).keeping(record => records.has(record))
+  (kept, named) = (Set.of(records), Set.of(records.flat_map(record => record.people())))
+  @among(named).keeping(record => kept.has(record))
 }
