@@ -17,3 +17,20 @@ test "only an archivist can load the samples, and only once" with scenarios, tes
     expect maeve.send(Server.samples.load()) fails e and e.message.contains("empty workroom")
   })
 }
+
+test "close family leaves out uncles, cousins and great-grandparents" with scenarios, test_tabs {
+  play(() => {
+    tab = invited("maeve", :archivist).0.open_tab("/workroom")
+    tab.click("Load three sample trees")
+    tab.click("The Tuohys of Feakle")
+    tab.type("Find a person", "martin")
+    tab.press("enter")
+    tab.click("Close family only")
+    expect tab.texts(css(".person text:first-of-type")).sorted() == [
+      "Catherine", "Ellen", "John", "Kathleen", "Martin", "Nora", "Patrick", "Peg", "Pádraig",
+      "Úna",
+    ]
+    tab.click("Close")
+    expect tab.count(css(".person")) == 17
+  })
+}

@@ -23,7 +23,8 @@ text { text-anchor: middle; fill: currentColor }
 .years { font-size: 14px }
 .years:not(.inferred) { color: var(--muted-foreground) }
 
-.legend { display: flex; flex-wrap: wrap; gap: 0.25rem 1.25rem; font-size: 0.8125rem; color: var(--muted-foreground) }
+.legend label { margin-inline-start: auto; color: var(--foreground) }
+.legend { display: flex; align-items: center; min-height: 1.75rem; flex-wrap: wrap; gap: 0.25rem 1.25rem; font-size: 0.8125rem; color: var(--muted-foreground) }
 
 @media (max-width: 900px) {
   .diagram { height: 55dvh }

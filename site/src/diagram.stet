@@ -1,5 +1,6 @@
 // Draws a family, for visitors and for the team.
 import extra/zoomable { Zoom, Zoomable }
+import ./kinship
 import ../../src/chart { Chart, Descent, Figure }
 import ../../src/family { PersonId, Record }
 import ./dates
@@ -13,12 +14,46 @@ fn Marks.disputes(self, descent: Descent) -> Bool {
   @disputed.has(:link(descent.parent, descent.child))
 }
 
+// `children` has any further entries for the legend.
 pub view Diagram(
   chart: Chart,
-  selected: PersonId? = none,
+  selected: PersonId?,
   marks: Marks = Marks {},
   on.select: PersonId,
+  children: view(),
 ) {
+  var is_close = false
+  live chosen = chart.figures.first_where(figure => figure.id == selected)?.id
+
+  <div class="sheet">
+    <div class="diagram">
+      if @is_close and @chosen is some(id) {
+        <Picture
+          key={id}
+          chart={kinship.close_family(chart, id)}
+          selected={id}
+          marks={marks}
+          on.select={on.select(value)}
+        />
+      } else {
+        <Picture chart={chart} selected={selected} marks={marks} on.select={on.select(value)}/>
+      }
+    </div>
+    <div class="legend">
+      <span>
+        <span class="inferred">"Years in italics"</span>" are worked out from other records"
+      </span>
+      children()
+      if @chosen is not none {
+        <label>
+          <input type="checkbox" role="switch" checked={edit @is_close}/>"Close family only"
+        </label>
+      }
+    </div>
+  </div>
+}
+
+view Picture(chart: Chart, selected: PersonId?, marks: Marks, on.select: PersonId) {
   live picture = Drawing(chart)
   live focus = selected.map(id => @picture.spots.get(id)) else none
 
@@ -32,27 +67,25 @@ pub view Diagram(
     @zoom = @picture.zoom_to(@focus, Window.size(), @zoom.scale)
   }
 
-  <div class="diagram">
-    <Zoomable label="Family diagram" zoom={edit @zoom} most={@picture.closest_scale()} fills={true}>
-      <svg viewBox="0 0 {@picture.width} {@picture.height}" role="group" aria-label="People">
-        for line in @lines key "{line.descent.parent} {line.descent.child}" {
-          <path d={line.path} class.disputed={marks.disputes(line.descent)}>
-            <title>{line.label}</title>
-          </path>
-        }
-        for figure in chart.figures {
-          spot = @picture.spots.get(figure.id) else continue
-          <Card
-            figure={figure}
-            spot={spot}
-            marks={marks}
-            is_selected={selected == figure.id}
-            on.select={on.select(figure.id)}
-          />
-        }
-      </svg>
-    </Zoomable>
-  </div>
+  <Zoomable label="Family diagram" zoom={edit @zoom} most={@picture.closest_scale()} fills={true}>
+    <svg viewBox="0 0 {@picture.width} {@picture.height}" role="group" aria-label="People">
+      for line in @lines key "{line.descent.parent} {line.descent.child}" {
+        <path d={line.path} class.disputed={marks.disputes(line.descent)}>
+          <title>{line.label}</title>
+        </path>
+      }
+      for figure in chart.figures {
+        spot = @picture.spots.get(figure.id) else continue
+        <Card
+          figure={figure}
+          spot={spot}
+          marks={marks}
+          is_selected={selected == figure.id}
+          on.select={on.select(figure.id)}
+        />
+      }
+    </svg>
+  </Zoomable>
 }
 
 view Card(figure: Figure, spot: Spot, marks: Marks, is_selected: Bool, on.select) {
@@ -79,14 +112,4 @@ view Card(figure: Figure, spot: Spot, marks: Marks, is_selected: Bool, on.select
     </text>
     if figure.is_dead { <text class="years" y="75">"d. {dates.death(figure)}"</text> }
   </g>
-}
-
-// `children` has any further entries.
-pub view Legend(children: view()) {
-  <p class="legend">
-    <span>
-      <span class="inferred">"Years in italics"</span>" are worked out from other records"
-    </span>
-    children()
-  </p>
 }

@@ -5,7 +5,7 @@ import ../../src/exhibit { Exhibit }
 import ../../src/family { PersonId }
 import ../../src/gallery
 import ./dates
-import ./diagram { Diagram, Legend }
+import ./diagram { Diagram }
 import ./kinship { Kinship }
 import ./layout { Shell }
 import ./person_finder { PersonFinder }
@@ -31,10 +31,7 @@ pub view ExhibitView(shown: Exhibit, edit person: PersonId?) {
     </div>
   </header>
   <div class="desk-top">
-    <div class="sheet">
-      <Diagram chart={shown.chart} selected={@person} on.select={@person = value}/>
-      <Legend/>
-    </div>
+    <Diagram chart={shown.chart} selected={@person} on.select={@person = value}/>
     if @chosen is some(figure) {
       <FigurePanel chart={shown.chart} figure={figure} on.select={@person = value}/>
     } else {

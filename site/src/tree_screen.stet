@@ -13,7 +13,7 @@ import ./person_panel { PersonPanel }
 import ./summary_panel { SummaryPanel }
 import ../../src/family { PersonId }
 import ../../src/workbench { Workbench }
-import ./diagram { Diagram, Legend, Marks }
+import ./diagram { Diagram, Marks }
 import ./layout { Shell }
 
 table Tab        | label: Str {
@@ -115,12 +115,9 @@ view TeamDiagram(bench: Workbench, edit person: PersonId?) {
       <p>"Add the person you know most about, and then their parents and children."</p>
     </div>
   } else {
-    <div class="sheet">
-      <Diagram chart={bench.chart} selected={@person} marks={@marks} on.select={@person = value}/>
-      <Legend>
-        <span><span class="swatch withheld"></span>"Hidden from visitors"</span>
-        <span><span class="swatch disputed"></span>"In a contradiction"</span>
-      </Legend>
-    </div>
+    <Diagram chart={bench.chart} selected={@person} marks={@marks} on.select={@person = value}>
+      <span><span class="swatch withheld"></span>"Hidden from visitors"</span>
+      <span><span class="swatch disputed"></span>"In a contradiction"</span>
+    </Diagram>
   }
 }
