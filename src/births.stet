@@ -28,19 +28,21 @@ pub spec fn can_be_true(kin: Family, this_year: Year) -> Bool {
   any births: Years { fits(births, kin, this_year) }
 }
 
+pub spec fn has_every_fit(ranges: Ranges, kin: Family, this_year: Year) -> Bool {
+  every births: Years {
+    if fits(births, kin, this_year) {
+      every id: Int {
+        ranges.earliest.years.at(id) <= births.at(id) <= ranges.latest.years.at(id)
+      }
+    }
+  }
+}
+
 // ## Narrowing
 
 pub fn narrow(kin: Family, this_year: Year) -> Solution {
   // No year that the records allow is ever ruled out.
-  claim if result is :possible(ranges) {
-    every births: Years {
-      if fits(births, kin, this_year) {
-        every id: Int {
-          ranges.earliest.years.at(id) <= births.at(id) <= ranges.latest.years.at(id)
-        }
-      }
-    }
-  }
+  claim if result is :possible(ranges) { has_every_fit(ranges, kin, this_year) }
 
   // No range could be narrower, since the records allow both of its ends.
   claim if result is :possible(ranges) {
@@ -105,6 +107,10 @@ fn born_by(id: PersonId, year: Int, take records: List<Record>) -> Limit {
 
 // The years in which someone may have been born. An end is none if no record bears on it.
 pub data Span { earliest: Int? = none, latest: Int? = none }
+
+pub spec fn Span.has(self, year: Int) -> Bool {
+  (@earliest else year) <= year <= (@latest else year)
+}
 
 pub fn span_of(ranges: Ranges, id: PersonId, this_year: Year) -> Span {
   (earliest, latest) = (ranges.earliest.years.at(id), ranges.latest.years.at(id))

@@ -1,4 +1,5 @@
 // A family as the page draws it. Visitors get these too, so they have no sources and no notes.
+import ./limits { Years }
 import ./births { Span }
 import ./contradictions { Review }
 import ./family { Family, Person, PersonId, Year }
@@ -22,11 +23,21 @@ pub spec fn Chart.has(self, id: PersonId) -> Bool {
   any it in @figures { it.id == id }
 }
 
+pub spec fn Chart.allows(self, years: Years) -> Bool {
+  every it in @figures { it.born.has(years.at(it.id)) }
+}
+
 pub fn of(kin: Family, review: Review, this_year: Year) -> Chart {
   claim every it in result.figures { kin.people.get(it.id)?.name == it.name }
   claim every id, _ in kin.people { result.has(id) }
   claim every it in result.descents {
     any link in kin.links { link.parent == it.parent and link.child == it.child }
+  }
+
+  claim if births.has_every_fit(review.ranges, kin, this_year) {
+    every years: Years {
+      if births.fits(years, kin, this_year) { result.allows(years) }
+    }
   }
 
   var figures = kin.people.map((id, person) => figure(id, person, review, this_year))

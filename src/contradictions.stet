@@ -19,6 +19,7 @@ pub data Review { contradictions: List<Contradiction>, undisputed: Family, range
 pub fn review(kin: Family, this_year: Year) -> Review {
   claim result.contradictions.is_empty() == births.can_be_true(kin, this_year)
   claim if result.contradictions.is_empty() { identical(result.undisputed, kin) }
+  claim births.has_every_fit(result.ranges, kin, this_year)
   claim births.can_be_true(result.undisputed, this_year)
   claim only_lacks_disputed(result.undisputed, kin, result.contradictions)
 

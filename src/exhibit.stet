@@ -1,7 +1,9 @@
 // All that visitors get of a released tree.
+import ./births { fits_link, fits_person }
+import ./limits { Years, year_zero }
 import ./chart { Chart }
 import ./contradictions
-import ./family { Year }
+import ./family { Family, Year }
 import ./privacy { is_safe }
 import ./tree { Heading, Tree }
 
@@ -11,12 +13,26 @@ pub data Exhibit { heading: Heading, chart: Chart }
 pub fn of(released: Tree, working: Tree, this_year: Year) -> Exhibit? {
   claim if result is some(shown) { shown.has_only_the_safe(released, working, this_year) }
 
+  // No birth year is ruled out unless the records of those who are shown rule it out.
+  claim if result is some(shown) {
+    every years: Years {
+      if fits_those_in(shown.chart, years, released.kin, this_year) { shown.chart.allows(years) }
+    }
+  }
+
   public = privacy.visible(released.kin, working.kin, this_year)
   if public.people.size == 0 { return none }
 
   // The years are narrowed afresh with the hidden gone, so that none is inferred from them.
   review = contradictions.review(public, this_year)
-  Exhibit { heading: released.heading, chart: chart.of(public, review, this_year) }
+  drawn = chart.of(public, review, this_year)
+  prove every years: Years {
+    if fits_those_in(drawn, years, released.kin, this_year) {
+      births.fits(years, public, this_year)
+    }
+  }
+
+  Exhibit { heading: released.heading, chart: drawn }
 }
 
 pub spec fn Exhibit.has_only_the_safe(
@@ -32,5 +48,18 @@ pub spec fn Exhibit.has_only_the_safe(
   }
     and every descent in @chart.descents {
       @chart.has(descent.parent) and @chart.has(descent.child)
+    }
+}
+
+// Whether these birth years fit each of the family's records that's only about people in the chart.
+pub spec fn fits_those_in(shown: Chart, years: Years, kin: Family, this_year: Year) -> Bool {
+  years.at(year_zero) == 0
+    and every id, person in kin.people {
+      if shown.has(id) { fits_person(years.at(id), person, this_year) }
+    }
+    and every link in kin.links {
+      if shown.has(link.parent) and shown.has(link.child) {
+        fits_link(years, link, kin.death_year(link.parent))
+      }
     }
 }

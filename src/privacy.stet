@@ -23,7 +23,7 @@ pub fn visible(released: Family, working: Family, this_year: Year) -> Family {
 
   claim every id, person in result.people { released.people.get(id) == person }
   claim every link in result.links {
-    result.people.has(link.parent) and result.people.has(link.child)
+    released.links.has(link) and result.people.has(link.parent) and result.people.has(link.child)
   }
 
   // Nobody is shown whom the team now has down as young and not dead, even while the records
