@@ -37,6 +37,7 @@ test "the team's diagram has everyone, with narrowed years, and marks the hidden
     expect tab.count(css("svg[aria-label=People] path")) == 4
     tab.click("Select Tom Tuohy")
     expect tab.texts(css("[aria-pressed=true] .name")) == ["Tom", "Tuohy"]
+    expect tab.count(css("path.traced")) == 2
   })
 }
 

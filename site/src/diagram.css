@@ -9,6 +9,7 @@
 
 svg { margin: auto }
 path { fill: none; stroke: var(--branch); stroke-width: 2; stroke-linecap: round }
+path.traced { stroke: var(--primary-text); stroke-width: 3.5 }
 
 .person { cursor: pointer; outline: none }
 .person rect { fill: var(--card); stroke: var(--branch); stroke-width: 1.5 }
