@@ -1,5 +1,6 @@
 import test_tabs { css }
 import server/scenarios
+import ./family { Family, Record, Sketch, sketched }
 import ./account { joined }
 import ./main { play }
 import ./workbench { enter_tuohys }
@@ -27,4 +28,21 @@ test "a person's panel gives the records behind each end of their birth years"
     expect tab.texts(css(".standing")) == ["Hidden May still be living."]
     expect tab.texts(css(".facts dd")) == ["1940", "not recorded"]
   })
+}
+
+fn span_from(kin: Family, reasons: [Record], id: PersonId) -> births.Span {
+  review = contradictions.review(kin.keeping(record => reasons.has(record)), 2027)
+  births.span_of(review.ranges, id, 2027)
+}
+
+test "the records that are given for a bound are enough to set it" (sketches: List<Sketch>) {
+  review = contradictions.review(sketched(sketches), 2027)
+  kin = review.undisputed
+  for id, _ in kin.people {
+    (earliest, latest) = review.ranges.reasons_for(id, births.limits_of(kin, 2027))
+    span = births.span_of(review.ranges, id, 2027)
+    expect span_from(kin, contradictions.records_in(earliest), id).earliest == span.earliest
+    expect (span_from(kin, contradictions.records_in(latest), id).latest else 2027)
+      == (span.latest else 2027)
+  }
 }

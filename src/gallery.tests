@@ -111,6 +111,19 @@ test "a search gives the first fifty by name, and counts only the public" with s
   })
 }
 
+test "a withdrawal that was confirmed lasts through a crash or a failing disk" with scenarios {
+  set_time_limit(120s)
+  play(() => {
+    maeve = archivist()
+    id = release_tuohys(maeve).id
+    is_confirmed = simulate(() => not (maeve.send(Server.releases.withdraw(id)) fails _))
+    is_on_show = not anonymous().send(Server.gallery.families()).is_empty()
+    last_event = maeve.send(Server.trees.history(id, none)).items[0].summary
+    expect is_on_show == (last_event == "Released the tree")
+    if is_confirmed { expect not is_on_show }
+  })
+}
+
 // ## Through the page
 
 test "a visitor browses a diagram of the public people" with scenarios, test_tabs {

@@ -220,3 +220,22 @@ test "two people who are already in a tree can be linked from either end"
     expect cards(tab).ends_with("Seán Tuohy b. 1934–1990")
   })
 }
+
+test "an open form doesn't bring back a death that a colleague has taken out"
+    with scenarios, test_tabs {
+  play(() => {
+    (ann, bo) = (joined("ann"), joined("bo"))
+    tuohys = enter_tuohys(ann)
+    address = "/workroom/{tuohys.id}?person={tuohys.nora}"
+    (tab, colleague) = (ann.open_tab(address), bo.open_tab(address))
+    tab.click("Edit")
+    tab.type("Townland or place", "Glendree")
+    for button in ["Edit", "A death is recorded", "Save"] { colleague.click(button) }
+    tab.click("Save")
+    expect tab.is_visible("Cancel")  // The first press is stopped, to show what has changed.
+    tab.click("Save")
+    expect tab.is_visible("Glendree")
+      and tab.is_visible("not recorded")
+      and not tab.is_visible("Cancel")
+  })
+}

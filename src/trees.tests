@@ -1,5 +1,7 @@
 import test_tabs { css }
 import server/scenarios { TestClient, anonymous }
+import ./family { undated }
+import ./records { enter }
 import ./account { joined }
 import ./main { play }
 
@@ -40,5 +42,17 @@ test "a tree is renamed, and its history says so" with scenarios, test_tabs {
     expect tab.texts(css("h1")) == ["The Tooheys"]
     expect tab.texts(css(".events p"))
       == ["Edited the title, district or introduction", "Started the tree"]
+  })
+}
+
+test "the history's second page starts where its first ends" with scenarios, test_tabs {
+  play(() => {
+    ann = joined("ann")
+    id = start_tree(ann)
+    for number in 1..=51 { _ = enter(ann, id, "Mary {number}", undated()) }
+    tab = ann.open_tab("/workroom/{id}?tab=history")
+    expect tab.texts(css(".events p")).last() == "Added Mary 2"
+    tab.click("Older")
+    expect tab.texts(css(".events p")) == ["Added Mary 1", "Started the tree"]
   })
 }

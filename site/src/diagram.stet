@@ -58,7 +58,8 @@ view Picture(chart: Chart, selected: PersonId?, marks: Marks, on.select: PersonI
   live focus = selected.map(id => @picture.spots.get(id)) else none
 
   // Lines share their first stretch, so those that stand out are drawn on top.
-  live lines = @picture.lines.sorted_by(line => (marks.disputes(line.descent), line.touches(selected)))
+  live lines =
+    @picture.lines.sorted_by(line => (marks.disputes(line.descent), line.touches(selected)))
   var zoom = Zoom()
 
   task follow_selection {
@@ -70,7 +71,11 @@ view Picture(chart: Chart, selected: PersonId?, marks: Marks, on.select: PersonI
   <Zoomable label="Family diagram" zoom={edit @zoom} most={@picture.closest_scale()} fills={true}>
     <svg viewBox="0 0 {@picture.width} {@picture.height}" role="group" aria-label="People">
       for line in @lines key "{line.descent.parent} {line.descent.child}" {
-        <path d={line.path} class.traced={line.touches(selected)} class.disputed={marks.disputes(line.descent)}>
+        <path
+          d={line.path}
+          class.traced={line.touches(selected)}
+          class.disputed={marks.disputes(line.descent)}
+        >
           <title>{line.label}</title>
         </path>
       }

@@ -18,7 +18,9 @@ const comfortable = 0.85
 pub data Line { descent: Descent, label: Text, path: Text }
 pub data Drawing { width: Int, height: Int, spots: Map<PersonId, Spot>, lines: List<Line> }
 
-pub fn Line.touches(self, person: PersonId?) -> Bool { person == @descent.parent or person == @descent.child }
+pub fn Line.touches(self, person: PersonId?) -> Bool {
+  person == @descent.parent or person == @descent.child
+}
 
 pub fn Drawing.new(chart: Chart) -> Drawing {
   var position_of = Map<PersonId, Size>()
