@@ -90,6 +90,7 @@ fn set_up_users(name: Str) -> Customer {
   (leaver, leaver_id) = invited("left-{name}", :archivist)
   admin.send(Server.team.set_disabled(leaver_id, true))
   release_now(keeper, enter_tuohys(genealogist).id)
+  _ = genealogist.send(Server.gallery.search("tuohy"))
   Customer {
     people: [genealogist],
     staff: [admin, copy keeper],

@@ -11,6 +11,7 @@ pub data Exhibit { heading: Heading, chart: Chart }
 
 // This is none if nobody is public, since even the title would give the family away.
 pub fn of(released: Tree, working: Tree, this_year: Year) -> Exhibit? {
+  claim if result is some(shown) { shown.heading == released.heading }
   claim if result is some(shown) { shown.has_only_the_safe(released, working, this_year) }
 
   // No birth year is ruled out unless the records of those who are shown rule it out.

@@ -98,6 +98,24 @@ test "someone born in 1927 appears when 2028 begins, and not before" with scenar
   })
 }
 
+test "a search covers places, and every released tree" with scenarios {
+  play(() => {
+    maeve = archivist()
+    for (title, place) in [
+      ("The Hehirs", "Ayle"), ("The Cannys", "Maghera"), ("The Boyles", "Ayle"),
+    ] {
+      id = start_tree(maeve, title)
+      _ = enter(maeve, id, "Mary", Person { ..born(1850), place })
+      release_now(maeve, id)
+    }
+
+    hits = anonymous().send(Server.gallery.search("mary ayle")).hits
+    expect hits.map(hit => copy hit.tree_title).sorted() == ["The Boyles", "The Hehirs"]
+    expect anonymous().send(Server.gallery.families()).map(it => copy it.heading.title)
+      == ["The Boyles", "The Cannys", "The Hehirs"]
+  })
+}
+
 test "a search gives the first fifty by name, and counts only the public" with scenarios {
   play(() => {
     maeve = archivist()
@@ -145,6 +163,8 @@ test "a visitor browses a diagram of the public people" with scenarios, test_tab
     expect tab.texts(css(".panel h3")) == ["0 parents shown", "1 child shown"]
     tab.click("Tom Tuohy")
     expect tab.texts(css("[aria-label=parents] button")) == ["Pat Tuohy", "Nora O'Hehir"]
+    tab.click("Nora O'Hehir")
+    expect tab.texts(css(".facts .inferred")) == ["1850–1906"]
   })
 }
 

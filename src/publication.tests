@@ -43,6 +43,7 @@ test "an entry that's made while the archivist is looking stops their first pres
     tab.click("Release to the public")
     expect tab.has_text(css("body"), "has changed since")
     expect tab.texts(css(".newly-public button")) == ["Aoife Tuohy", "Kit Tuohy"]
+    expect tab.is_visible("Visitors can see 3 people")
     tab.click("Release to the public")
     expect tab.is_visible("Visitors can see 5 people")
   })

@@ -80,6 +80,10 @@ test "a contradiction names its records, and goes when one is corrected" with sc
     expect tab.texts(css(".disputed .name")) == ["Pat", "Tuohy", "Kit", "Tuohy"]
     expect tab.count(css("path.disputed")) == 1 and cards(tab).ends_with("Kit Tuohy b. 1953")
 
+    _ = enter(ann, tuohys.id, "Bríd Tuohy", undated(), [tuohys.tom])
+    tab.reload()
+    expect tab.texts(css(".facts dd")) == ["6", "2", "3", "3"]
+
     tab.click("Contradictions 1")
     expect tab.texts(css(".dispute h2")) == ["Kit Tuohy would be born by 1951, yet not before 1953"]
     expect tab.texts(css(".dispute button")) == [
