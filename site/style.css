@@ -24,18 +24,39 @@ h1, h2 { font-family: var(--font-heading); overflow-wrap: anywhere }
 .finder input { width: 100% }
 .desk-top { display: flex; flex-direction: column; gap: 1rem }
 .desk article h2 { font-size: 1.25rem }
-.sheet { display: grid; grid-template: minmax(0, 1fr) auto / minmax(0, 1fr); gap: 0.5rem; height: 100% }
+
+.sheet {
+  display: grid;
+  grid-template: minmax(0, 1fr) auto / minmax(0, 1fr);
+  gap: 0.5rem;
+  height: 100%;
+}
 
 @media screen and (min-width: 901px) {
   .desk { height: calc(100dvh - var(--look-bars)); min-height: 34rem; padding-inline: 1.5rem }
   .shell:has(.desk) > header { padding-inline: 1.5rem }
-  .desk-top { display: grid; flex: 1; min-height: 0; grid-template: minmax(0, 1fr) / minmax(0, 1fr) 23rem }
+
+  .desk-top {
+    display: grid;
+    flex: 1;
+    min-height: 0;
+    grid-template: minmax(0, 1fr) / minmax(0, 1fr) 23rem;
+  }
+
   .desk-top > * { overflow-y: auto }
 }
 
 /* On a phone, the selected person's panel stays in view, above any bar of links. */
 @media screen and (max-width: 900px) {
-  .panel.selected { position: sticky; bottom: 0.5rem; z-index: 1; max-height: 36dvh; overflow-y: auto; box-shadow: 0 -4px 24px rgb(0 0 0 / 0.18) }
+  .panel.selected {
+    position: sticky;
+    bottom: 0.5rem;
+    z-index: 1;
+    max-height: 36dvh;
+    overflow-y: auto;
+    box-shadow: 0 -4px 24px rgb(0 0 0 / 0.18);
+  }
+
   .shell:has(> header nav) .panel.selected { bottom: 4rem }
   .finder { max-width: none }
 }
@@ -45,9 +66,24 @@ h1, h2 { font-family: var(--font-heading); overflow-wrap: anywhere }
 .panel > :not(dialog) { margin-block: 0 }
 .panel h2 { font-size: 1.375rem }
 .panel section { display: grid; gap: 0.25rem }
-.panel h3, .facts dt { font: 600 0.75rem var(--font-sans); letter-spacing: 0.04em; text-transform: uppercase; color: var(--muted-foreground) }
+
+.panel h3, .facts dt {
+  font: 600 0.75rem var(--font-sans);
+  letter-spacing: 0.04em;
+  text-transform: uppercase;
+  color: var(--muted-foreground);
+}
+
 .relatives { display: grid; gap: 0.5rem; margin: 0; padding: 0; list-style: none }
-.relatives li { display: flex; align-items: start; justify-content: space-between; gap: 0.5rem; margin: 0 }
+
+.relatives li {
+  display: flex;
+  align-items: start;
+  justify-content: space-between;
+  gap: 0.5rem;
+  margin: 0;
+}
+
 .relatives .link { text-align: start; white-space: normal }
 .relatives small { display: block; color: var(--muted-foreground) }
 .notes { white-space: pre-line }
@@ -63,7 +99,16 @@ dialog:has(.fields) { width: 38rem }
 
 .dispute { border-inline-start: 4px solid var(--destructive); --gap: 0.5rem }
 .badge.withheld { background: var(--hidden-fill); color: light-dark(#554180, #cdbff0) }
-.swatch { display: inline-block; width: 1.25rem; height: 0.8rem; margin-inline-end: 0.4rem; border-radius: 3px; vertical-align: -1px }
+
+.swatch {
+  display: inline-block;
+  width: 1.25rem;
+  height: 0.8rem;
+  margin-inline-end: 0.4rem;
+  border-radius: 3px;
+  vertical-align: -1px;
+}
+
 .swatch.disputed { border: 2px solid var(--destructive) }
 .swatch.withheld { border: 1.5px dashed var(--hidden-edge); background: var(--hidden-fill) }
 

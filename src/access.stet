@@ -3,9 +3,9 @@
 import calls
 import server/backend { User }
 import server/private_rows { Private }
-import ./roles { Role }
 import ./exhibit { Exhibit }
 import ./family { Year }
+import ./roles { Role }
 import ./state { State }
 import ./tree { Tree }
 

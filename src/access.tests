@@ -2,14 +2,14 @@ import calls { ExportCall }
 import server/access_test { Customer }
 import server/scenarios { anonymous }
 import server/two_worlds
+import ./account { joined, signed_in }
 import ./family { Birth, Death, Person, PersonId, born_between, dead, undated }
+import ./gallery
+import ./main { play }
 import ./records { Relatives, enter }
 import ./releases { archivist, release_now }
-import ./workbench { Tuohys, enter_tuohys }
-import ./account { joined, signed_in }
-import ./main { play }
 import ./team { invited }
-import ./gallery
+import ./workbench { Tuohys, enter_tuohys }
 
 // This fails if a role can use an export that isn't for it. It finds each export by itself. The
 // whole team works on the same trees, so nothing is kept apart between them.

@@ -2,8 +2,8 @@
 import calls
 import server/backend { Password, Session, User }
 import ../share/joining { anyone_may_join }
-import ./account_mail
 import ./access
+import ./account_mail
 import ./state { database, State }
 
 pub type UserName = state.UserName

@@ -1,8 +1,8 @@
 // A family as the page draws it. Visitors get these too, so they have no sources and no notes.
-import ./limits { Years }
 import ./births { Span }
 import ./contradictions { Review }
 import ./family { Family, Person, PersonId, Year }
+import ./limits { Years }
 
 pub data Figure {
   key id: PersonId,

@@ -1,7 +1,7 @@
 import test_tabs { css }
 import server/scenarios
-import ./family { Family, Record, Sketch, sketched }
 import ./account { joined }
+import ./family { Family, Record, Sketch, sketched }
 import ./main { play }
 import ./workbench { enter_tuohys }
 

@@ -1,9 +1,9 @@
 // All that visitors get of a released tree.
 import ./births { fits_link, fits_person }
-import ./limits { Years, year_zero }
 import ./chart { Chart }
 import ./contradictions
 import ./family { Family, Year }
+import ./limits { Years, year_zero }
 import ./privacy { is_safe }
 import ./tree { Heading, Tree }
 

@@ -2,13 +2,13 @@ import calls { Edit, Seen }
 import test_tabs { css, open_tab }
 import server/scenarios { TestClient, anonymous, kill, start, wait }
 import ./births { Span }
+import ./dossier
 import ./family { Person, PersonId, Year, born, dead, undated }
 import ./main { play }
 import ./records { enter }
 import ./releases { archivist, release_now }
 import ./trees { start_tree }
 import ./workbench { Tuohys, cards, enter_tuohys }
-import ./dossier
 
 pub fn release_tuohys(maeve: TestClient) -> Tuohys {
   tuohys = enter_tuohys(maeve)

@@ -13,9 +13,9 @@ import server/http
 import server/private_rows
 import server/saved_state
 import ./access
-import ./team
 import ./routes
 import ./state { database }
+import ./team
 
 // Nothing else can look inside a saved tree.
 claim never uses private_rows.read_as except [

@@ -1,10 +1,10 @@
 // Entering and correcting people and their parent links.
 import calls { Edit, Seen }
 import server/backend { After, Tx, User }
-import ./ids
 import ./access
 import ./calendar
 import ./family { Family, Link, Person, PersonId, Source }
+import ./ids
 import ./links
 import ./state { State }
 import ./tree { Tree, max_people }

@@ -1,11 +1,11 @@
 import tasks
 import test_tabs { css }
 import server/scenarios { TestClient, kill, start, wait }
-import ./workbench { cards, enter_tuohys }
 import ./account { joined }
 import ./family { born, dead, undated }
 import ./main { play }
 import ./trees { start_tree }
+import ./workbench { cards, enter_tuohys }
 
 pub fn enter(
   member: TestClient,

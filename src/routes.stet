@@ -1,19 +1,19 @@
 // The server's routes.
 import server/backend
 import server/http
-import ./publication
-import ./gallery
-import ./releases
-import ./samples
-import ./dossier
-import ./workbench
-import ./records
 import ./account
 import ./account_mail
-import ./trees
-import ./team
+import ./dossier
+import ./gallery
+import ./publication
+import ./records
+import ./releases
 import ./reset
+import ./samples
 import ./state { database }
+import ./team
+import ./trees
+import ./workbench
 
 // To keep one user from filling the server, add `calls_per_tenant` (`stet doc OVERLOAD`).
 pub fn config() -> http.Config {

@@ -6,8 +6,8 @@ import server/saved_state
 import server/store
 import ./births
 import ./calendar
-import ./tree { Tree }
 import ./roles { Role }
+import ./tree { Tree }
 
 // A form shows the message that follows each `where`.
 pub type UserName = Text
@@ -42,7 +42,7 @@ pub const store_options: saved_state.Options = saved_state.Options {
     token_transport: :cookie,
     names: :confirmed_emails,
     // So that an admin who leaves can be removed by another. Any admin can then demote or disable
-    // the rest, so say that in your README.
+    // the rest.
     top_role: Role.admin.rank(),
   },
 }

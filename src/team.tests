@@ -2,9 +2,9 @@ import test_tabs { open_tab }
 import server/scenarios { TestClient, anonymous, checkpoint }
 import ./account { mailed_code, signed_in }
 import ./main { play }
-import ./team
 import ./reset
 import ./roles { Role }
+import ./team
 
 // Returns someone whom the admin has invited, and their account's id.
 pub fn invited(name: Str, role: Role = :genealogist) -> (TestClient, Text) {

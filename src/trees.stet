@@ -2,13 +2,13 @@
 import calls { Edit }
 import fields
 import server/backend { After, Now, Tx, User }
-import ./publication { Stage }
+import ./access
+import ./account
 import ./calendar
 import ./contradictions
-import ./privacy
 import ./ids
-import ./account
-import ./access
+import ./privacy
+import ./publication { Stage }
 import ./state { State }
 import ./tree { Heading, Tree }
 

@@ -1,9 +1,9 @@
 import test_tabs { css }
 import server/scenarios { TestClient, anonymous }
-import ./family { undated }
-import ./records { enter }
 import ./account { joined }
+import ./family { undated }
 import ./main { play }
+import ./records { enter }
 
 pub fn start_tree(member: TestClient, title: Str = "The Tuohys") -> Text {
   member.send(Server.trees.start(Heading { title }))

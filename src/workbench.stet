@@ -1,13 +1,13 @@
 // What the team sees of a tree.
 import server/backend { Now, User }
-import ./publication { Stage }
-import ./citations { Dispute }
 import ./access
 import ./calendar
 import ./chart { Chart }
+import ./citations { Dispute }
 import ./contradictions
 import ./family { PersonId }
 import ./privacy { Standing }
+import ./publication { Stage }
 import ./state { State }
 import ./tree { Heading }
 

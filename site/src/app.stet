@@ -2,16 +2,16 @@
 // import that file here.
 import calls { CallError }
 import site
-import ./preview_screen
-import ./home_screen
-import ./family_screen
-import ./tree_screen
-import ./layout { Brand, Layout }
 import ./account_screen
-import ./workroom_screen
-import ./team_screen
+import ./family_screen
+import ./home_screen
+import ./layout { Brand, Layout }
+import ./preview_screen
 import ./reset_screens
 import ./sign_in { SignInForm }
+import ./team_screen
+import ./tree_screen
+import ./workroom_screen
 
 // The page's settings, which an ordinary app leaves as they are.
 const config = site.Config {}

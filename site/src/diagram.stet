@@ -1,10 +1,10 @@
 // Draws a family, for visitors and for the team.
 import extra/zoomable { Zoom, Zoomable }
-import ./kinship
 import ../../src/chart { Chart, Descent, Figure }
 import ../../src/family { PersonId, Record }
 import ./dates
 import ./drawing { Drawing }
+import ./kinship
 import ./placement { Spot, card_height, card_width }
 
 // What only the team's diagram points out.

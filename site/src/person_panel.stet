@@ -2,18 +2,18 @@
 import calls
 import icons { Icon }
 import widgets/dialog
-import ./kinship { Kinship }
-import ./relative_list { RelativeList }
-import ../../src/records { Entry }
-import ./person_forms { PersonEditor }
 import ../../src/births { Span }
 import ../../src/chart { Figure }
 import ../../src/citations { Citation }
 import ../../src/dossier { Dossier }
 import ../../src/family { Person, PersonId }
+import ../../src/records { Entry }
 import ../../src/workbench { Workbench }
 import ./citation_list { CitationList }
 import ./dates
+import ./kinship { Kinship }
+import ./person_forms { PersonEditor }
+import ./relative_list { RelativeList }
 import ./standing_badge { StandingBadge }
 
 pub view PersonPanel(bench: Workbench, file: Dossier, on.select: PersonId?) {

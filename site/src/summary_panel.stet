@@ -1,8 +1,8 @@
 // The team's panel about the whole tree, for when nobody is selected.
 import icons { Icon }
-import ./heading_forms { HeadingEditor }
 import ../../share/ages { oldest_parent, youngest_parent }
 import ../../src/workbench { Workbench }
+import ./heading_forms { HeadingEditor }
 
 pub view SummaryPanel(bench: Workbench) {
   live safe_count = bench.standings.count((_, standing) => standing.is_public)

@@ -1,20 +1,20 @@
 // Where the team works on one tree.
 import icons { Icon }
 import widgets/tabs
-import ./stage_badge { StageBadge }
-import ./release_tab { ReleaseTab }
-import ./people_tab { PeopleTab }
-import ./history_tab { HistoryTab }
-import ./contradictions_tab { ContradictionsTab }
-import ./person_finder { PersonFinder }
-import ./person_forms { NewPersonDialog }
 import ../../src/dossier
-import ./person_panel { PersonPanel }
-import ./summary_panel { SummaryPanel }
 import ../../src/family { PersonId }
 import ../../src/workbench { Workbench }
+import ./contradictions_tab { ContradictionsTab }
 import ./diagram { Diagram, Marks }
+import ./history_tab { HistoryTab }
 import ./layout { Shell }
+import ./people_tab { PeopleTab }
+import ./person_finder { PersonFinder }
+import ./person_forms { NewPersonDialog }
+import ./person_panel { PersonPanel }
+import ./release_tab { ReleaseTab }
+import ./stage_badge { StageBadge }
+import ./summary_panel { SummaryPanel }
 
 table Tab        | label: Str {
   diagram        | "Diagram"

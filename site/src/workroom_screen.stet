@@ -1,12 +1,12 @@
 // The team's list of trees.
 import icons { Icon }
 import extra/data_table
-import ./stage_badge { StageBadge }
 import ../../src/account
 import ../../src/samples
 import ../../src/trees { ListedTree }
 import ./heading_forms { NewTreeDialog }
 import ./layout { Shell }
+import ./stage_badge { StageBadge }
 
 view WorkroomScreen() at "/workroom" in Shell {
   live listed = await Server.trees.list()
