@@ -1,5 +1,5 @@
-// Scenes get their users from `joined`, `signed_in` and `join_by_form`, and from people.tests.
-import test_tabs { BrowserTab, open_tab }
+// Scenes get their users from `joined`, `signed_in` and `join_by_form`, and from team.tests.
+import test_tabs { BrowserTab, css, open_tab }
 import server/scenarios {
   Checkpoint, Reply, TestClient, anonymous, as_user, becomes_true, checkpoint, last_as_reply,
 }
@@ -78,5 +78,12 @@ test "nobody joins without the code that was mailed to their address" with scena
     refusal = if anyone_may_join { "That code is wrong" } else { "You need an invitation" }
     expect post_join("bo", code).contains(refusal)
     expect anonymous().send(Server.account.sign_in("bo@example.com", "a-password")) fails _
+  })
+}
+
+test "a visitor who opens a team's screen is asked to sign in" with scenarios, test_tabs {
+  play(() => {
+    tab = open_tab(each("/account", "/team", "/workroom/1", "/workroom/1/preview"))
+    expect tab.is_visible("Sign in") and tab.count(css(".brand")) == 1
   })
 }

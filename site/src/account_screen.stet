@@ -1,8 +1,15 @@
 // A user's own account.
 import ../../src/account
 import ./layout { Field, NarrowPage }
+import ./sign_in { SignInForm }
 
 view AccountScreen() at "/account" in NarrowPage {
+  live me = await Server.account.me()
+
+  if @me is none { <SignInForm/> } else { <PasswordForm/> }
+}
+
+view PasswordForm() {
   var is_changed = false
 
   <title>"Your account"</title>

@@ -5,7 +5,7 @@ import site
 import ./account_screen
 import ./family_screen
 import ./home_screen
-import ./layout { Brand, Layout }
+import ./layout { Shell }
 import ./preview_screen
 import ./reset_screens
 import ./sign_in { SignInForm }
@@ -18,8 +18,7 @@ const config = site.Config {}
 
 // This takes a screen's place if there's no such address, or if a query that the screen awaits is
 // refused.
-view ErrorPage(error: CallError) at else in Layout {
-  <header><Brand/></header>
+view ErrorPage(error: CallError) at else in Shell {
   <main class="flow narrow">
     // If a session has just ended, the layout is already offering a sign-in.
     if error.kind is :signed_out and not Server.session_ended {

@@ -10,7 +10,7 @@ view HomeScreen(edit search: Text = "") at "/" in Shell {
 
   <main class="flow">
     <div class="welcome">
-      <Icon name={icons.tree_deciduous} class="emblem"/>
+      <Icon name={icons.tree_deciduous} class="emblem wide-only"/>
       <p class="greeting"><span lang="ga">"Cé dár díobh thú?"</span></p>
       <h1>"Who are your people?"</h1>
       <p>

@@ -7,7 +7,7 @@ import ../../src/account
 import ./sign_in { SignInAgain }
 
 // Goes around every screen, including the sign-in form.
-pub view Layout(children: view()) {
+view Layout(children: view()) {
   <title>"Sinsir family trees"</title>
   if Server.session_ended { <SignInAgain/> }
 
@@ -35,7 +35,10 @@ pub view Shell(children: view()) in Layout {
         <button class="ghost" on.click={Server.sign_out("/")}>"Sign out"</button>
       </div>
     } else {
-      <a class="button ghost end" href="/workroom">"Staff sign-in"</a>
+      <div class="row">
+        <a class="button ghost" href="/">"All families"</a>
+        <a class="button ghost" href="/workroom">"Staff sign-in"</a>
+      </div>
     }
   </header>
   children()
@@ -44,7 +47,7 @@ pub view Shell(children: view()) in Layout {
 pub view NarrowPage(children: view()) in Shell { <main class="flow narrow">children()</main> }
 
 // "Sinsir" is Irish for ancestors.
-pub view Brand() {
+view Brand() {
   <a class="brand" href="/"><Icon name={icons.tree_deciduous}/>"Sinsir"</a>
 }
 

@@ -42,7 +42,9 @@ view CurrentRelease(tree_id: Str, last: LastRelease, may_decide: Bool) {
         <a class="button" href="/families/{tree_id}">"Open the public page"</a>
       }
       if may_decide {
+        // This is away from where Release appears, so that a double click can't press both.
         <button
+          class="end"
           on.click={
             await Server.releases.withdraw(tree_id)
             toasts.show("The tree has been withdrawn.")
