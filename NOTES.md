@@ -41,5 +41,7 @@ Privacy:
 - Removing a person removes their parent links, and hides them from visitors at once. Their name stays in the tree's history, which only the team sees.
 - A released tree in which nobody is public looks to a visitor as if it didn't exist.
 - Visitors see a tree's title, district and introduction, and a public person's name and place, as they were typed. The archivist has to check that those name nobody living.
-- A tree holds up to 1,000 people, and has to be withdrawn before it's deleted.
-- A search ignores case, fadas and apostrophes, so "sean obrien" finds Seán O'Brien.
+- A tree holds up to 1,000 people. An empty one can't be released, and a released one has to be withdrawn before it's deleted. Its history is deleted with it.
+- Each tree stands alone. Someone who is entered in two is judged in each by that tree's records.
+- An archivist can load the sample trees, but only while there are no trees.
+- A visitor's search covers names and places, and lists the first 50 matches. It ignores case, fadas and apostrophes, so "sean obrien" finds Seán O'Brien.
