@@ -9,7 +9,7 @@ Open http://127.0.0.1:8081, choose Staff sign-in, and load the three sample tree
 To check a change, run `stet prove --thorough` and `stet test --thorough --scripts`. You need Node 22.15 or later, Chromium and Python 3.
 
 ## What's proved
-- **Birth years** (src/births.stet). The narrowing never rules out a year that the records allow, and the records allow both ends of each range. It calls records contradictory exactly when they can't all be true. Two steps of that are checked on every call instead: that a contradiction's loop really is impossible, and that the ranges haven't drifted off the calendar. That it always finishes is only tested.
+- **Birth years** (src/births.stet). The narrowing never rules out a year that the records allow, and the records allow both ends of each range. It calls records contradictory exactly when they can't all be true. Two steps of that are checked on every call instead: that a contradiction's loop really is impossible, and that the ranges haven't drifted off the calendar. That it always finishes, and that a screen shows the range no wider, are only tested.
 - **Who is shown** (src/exhibit.stet, src/privacy.stet). Everyone in the chart that's made for visitors has a recorded death, or was born over a century ago however the records are read. That holds by the release, and by the team's current records too. While those contradict each other, what's proved of them is less: nobody is shown who has been removed, or who has no death and an earliest birth year within the century. Every link in the chart joins two people who are in it.
 - **Which dates are shown** (src/exhibit.stet). No birth range in that chart is narrower than the records of its own people make it.
 - **Every change** (src/state.stet). Only an archivist or an admin releases, withdraws or deletes a tree. A release is a copy of the tree as it stood, with no contradiction. Each edit of a tree adds to its history under its author's name, and that history is never changed while the tree exists.

@@ -33,7 +33,16 @@ pub type Record = birth(PersonId) | death(PersonId) | link(parent: PersonId, chi
 
 pub fn Person.death_year(self) -> Year? { (try @death).year }
 
-pub fn Family.death_year(self, id: PersonId) -> Year? { (try @people.get(id)).death_year() }
+pub fn Family.death_year(self, id: PersonId) -> Year? {
+  // The narrowing and its claims both call this, so only this claim would notice a mistake in it.
+  claim if @people.get(id) is some(person) and person.death is some(death) {
+    result == death.year
+  } else {
+    result is none
+  }
+
+  (try @people.get(id)).death_year()
+}
 
 pub fn Family.is_dead(self, id: Int) -> Bool {
   PersonId.of(id) is some(known) and @people.get(known) is some(person) and person.death is not none

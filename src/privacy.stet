@@ -14,6 +14,14 @@ pub spec fn is_safe(kin: Family, id: PersonId, this_year: Year) -> Bool {
     })
 }
 
+// This is the harm to avoid. Unlike `is_safe`, it still means something while records contradict
+// each other.
+pub spec fn is_down_as_living(kin: Family, id: PersonId, this_year: Year) -> Bool {
+  kin.people.get(id) is some(person)
+    and person.death is none
+    and this_year - (person.birth.earliest else 0) <= 100
+}
+
 // What visitors may see of a release. The working copy can only take people out of it, so that a
 // correction protects someone at once.
 pub fn visible(released: Family, working: Family, this_year: Year) -> Family {
@@ -26,12 +34,7 @@ pub fn visible(released: Family, working: Family, this_year: Year) -> Family {
     released.links.has(link) and result.people.has(link.parent) and result.people.has(link.child)
   }
 
-  // Nobody is shown whom the team now has down as young and not dead, even while the records
-  // contradict each other.
-  claim every id, _ in result.people {
-    working.people.get(id) is some(person)
-      and (person.death is not none or this_year - (person.birth.earliest else 0) > 100)
-  }
+  claim every id, _ in result.people { not is_down_as_living(working, id, this_year) }
 
   still_safe = released.among(public_ids(contradictions.review(working, this_year), this_year))
   prove every years: Years {
