@@ -83,6 +83,24 @@ test "a correction or a removal hides someone at once" with scenarios {
   })
 }
 
+test "a mother's corrected birth hides her undated son until the records agree" with scenarios {
+  play(() => {
+    maeve = archivist()
+    id = start_tree(maeve)
+    mary = enter(maeve, id, "Mary", born(1852))
+    frank = enter(maeve, id, "Frank", dead(born(1850), 1900))
+    _ = enter(maeve, id, "Con", undated(), [mary, frank])
+    _ = enter(maeve, id, "Ann", born(1880), [mary])
+    release_now(maeve, id)
+    correct(maeve, id, mary, born(1952))
+    expect public_names(id) == ["Frank"]
+    expect anonymous().send(Server.gallery.search("con")) == Results {}
+    expect anonymous().send(Server.gallery.search("frank")).hits[0].child_count == 0
+    correct(maeve, id, mary, born(1852))
+    expect public_names(id) == ["Frank", "Mary", "Ann", "Con"]
+  })
+}
+
 test "someone born in 1927 appears when 2028 begins, and not before" with scenarios {
   play(() => {
     maeve = archivist()

@@ -2,7 +2,8 @@
 import ../share/ages { century }
 import ./births { fits }
 import ./contradictions { Review }
-import ./family { Family, PersonId, Year }
+import ./family { Family, Person, PersonId, Year }
+import ./late_reading
 import ./limits { Years, year_zero }
 
 // This is the brief's rule: a death is recorded, or every birth year that the records allow is over
@@ -36,7 +37,8 @@ pub fn visible(released: Family, working: Family, this_year: Year) -> Family {
 
   claim every id, _ in result.people { not is_down_as_living(working, id, this_year) }
 
-  still_safe = released.among(public_ids(contradictions.review(working, this_year), this_year))
+  review = contradictions.review(working, this_year)
+  still_safe = released.among(public_ids(working, review, this_year))
   prove every years: Years {
     if fits(years, released, this_year) { fits(years, still_safe, this_year) }
   }
@@ -45,7 +47,7 @@ pub fn visible(released: Family, working: Family, this_year: Year) -> Family {
 }
 
 // Who is safe to show, by records that may contradict each other.
-pub fn public_ids(review: Review, this_year: Year) -> Set<PersonId> {
+pub fn public_ids(kin: Family, review: Review, this_year: Year) -> Set<PersonId> {
   claim every id in result { is_safe(review.undisputed, id, this_year) }
   claim if births.can_be_true(review.undisputed, this_year) {
     every id in result {
@@ -55,13 +57,28 @@ pub fn public_ids(review: Review, this_year: Year) -> Set<PersonId> {
     }
   }
 
-  trusted_ids = review.undisputed.people.keys().filter(id => not is_in_doubt(review, id, this_year))
-  trusted = review.undisputed.among(Set.of(trusted_ids))
+  trusted = review.undisputed.among(trusted_ids(kin, review, this_year))
   prove every years: Years {
     if fits(years, review.undisputed, this_year) { fits(years, trusted, this_year) }
   }
 
   cleared(trusted, this_year)
+}
+
+// Those whom no contradiction puts in doubt, whether or not it has been named yet.
+fn trusted_ids(kin: Family, review: Review, this_year: Year) -> Set<PersonId> {
+  everyone = Set.of(review.undisputed.people.keys())
+  if review.contradictions.is_empty() { return everyone }
+  sure = cleared(late_reading.uncontested(kin, this_year), this_year)
+  everyone.filter(id => {
+    (sure.has(id) or is_safe_twice(kin.people[id], this_year))
+      and not is_in_doubt(review, id, this_year)
+  })
+}
+
+// For this person to be living, their birth and their death would both have to be wrong.
+fn is_safe_twice(person: Person, this_year: Year) -> Bool {
+  person.death is not none and is_long_ago(person.birth.latest else this_year, this_year)
 }
 
 // Any of a contradiction's records may be the wrong one. So any of its people may be living, unless
@@ -123,14 +140,15 @@ pub table Standing    | is_public: Bool {
   in_doubt            | false
 }
 
-pub fn standings(review: Review, this_year: Year) -> Map<PersonId, Standing> {
-  public = public_ids(review, this_year)
+pub fn standings(kin: Family, review: Review, this_year: Year) -> Map<PersonId, Standing> {
+  public = public_ids(kin, review, this_year)
+  held_back = cleared(review.undisputed, this_year).difference(public)
   var found = Map<PersonId, Standing>()
   for id, person in review.undisputed.people {
     found[id] = standing(
       is_public: public.has(id),
       is_dead: person.death is not none,
-      is_doubted: is_in_doubt(review, id, this_year),
+      is_doubted: is_in_doubt(review, id, this_year) or held_back.has(id),
       is_old: is_long_ago(review.ranges.latest.years.at(id), this_year),
     )
   }

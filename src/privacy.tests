@@ -1,7 +1,7 @@
 import ./family { Birth, Sketch, born, born_between, dead, family_of, sketched, undated }
 
 fn standings_in(kin: Family, this_year: Year = 2027) -> List<Standing> {
-  standings(contradictions.review(kin, this_year), this_year).values()
+  standings(kin, contradictions.review(kin, this_year), this_year).values()
 }
 
 fn visible_ids(released: Family, working: Family) -> List<PersonId> {
@@ -48,11 +48,12 @@ test "a death that hasn't been released shows nobody" {
   expect visible_ids(family_of([born(1935)], []), family_of([dead(born(1935))], [])).is_empty()
 }
 
+// The mother of someone born in 1990 may be living too, whichever parent's birth is named.
 test "a corrected birth hides someone, though their other parent still makes them look old" {
-  (father, mother, links) = (dead(born(1850)), born(1852), [(1, 3), (2, 3)])
+  (father, mother, links) = (dead(born(1850)), born(each(1848, 1852)), [(1, 3), (2, 3)])
   released = family_of([father, mother, born(1890)], links)
   working = family_of([father, mother, born(1990)], links)
-  expect visible_ids(released, working) == [1, 2]
+  expect visible_ids(released, working) == [1]
 }
 
 test "a death that's in dispute clears nobody" {
@@ -62,6 +63,58 @@ test "a death that's in dispute clears nobody" {
 test "a slip in a child's year doesn't hide a father whose own birth clears him" {
   kin = family_of([dead(born(1880), 1930), born(1940)], [(1, 2)])
   expect standings_in(kin) == [:born_long_ago, :in_doubt]
+}
+
+// ## Contradictions that haven't been named yet
+// In each of these, the corrected birth may be named in another contradiction first.
+
+// Mary, Frank, their undated son Con, and Mary's daughter Ann.
+fn marys_family(mary_born: Year) -> Family {
+  people = [born(mary_born), dead(born(1850), 1900), undated(), born(1880)]
+  family_of(people, [(1, 3), (2, 3), (1, 4)])
+}
+
+test "a mother's corrected birth hides her undated son, whichever contradiction is named" {
+  // By 1910, he may or may not be over a hundred, but his father's dates can't settle it.
+  var working = marys_family(each(1952, 1910))
+  released = marys_family(1852)
+  if each(true, false) { working.links.reverse() }
+  expect visible_ids(released, released) == [1, 2, 3, 4]
+  expect visible_ids(released, working) == [2]
+}
+
+test "a mother's corrected birth hides each of her daughters" {
+  released = family_of([born(1852), born(1880), born(1882)], [(1, 2), (1, 3)])
+  working = family_of([born(1952), born(1880), born(1882)], [(1, 2), (1, 3)])
+  expect visible_ids(released, working).is_empty()
+}
+
+test "a corrected birth hides a grandchild, though the parent between them is dead" {
+  (others, links) = ([born(1830), dead(undated()), born(1860)], [(1, 2), (1, 3), (3, 4)])
+  released = family_of([born(1800)] + others, links)
+  expect visible_ids(released, family_of([born(1950)] + others, links)) == [3]
+}
+
+test "a death doesn't clear someone whose birth is corrected to after it" {
+  released = family_of([dead(undated(), 1940), dead(born(1890), 1950)], [(2, 1)])
+  working = family_of([dead(undated(), 1940), dead(born(1990), 1950)], [(2, 1)])
+  expect visible_ids(released, working).is_empty()
+}
+
+test "the team is told that someone who isn't named is in doubt" {
+  expect standings_in(marys_family(1952)) == [:in_doubt, :dead, :in_doubt, :in_doubt]
+}
+
+test "a slip hides no relative whose dates agree with it either way" {
+  people = [born(1800), born(1830), born(1835), undated(), dead(undated(), 1890)]
+  kin = family_of(people, [(1, 2), (2, 3), (1, 4), (1, 5)])
+  expect standings_in(kin) == [:born_long_ago, :in_doubt, :in_doubt, :born_long_ago, :dead]
+}
+
+test "a loop of parents hides those near it, and nobody who is unrelated" {
+  people = [born(1800), born(1830), undated(), born(1850), undated()]
+  links: List<(Int, Int)> = [(1, 2), (2, 3), (4, 5)]
+  expect visible_ids(family_of(people, links), family_of(people, links + [(2, 1)])) == [4, 5]
 }
 
 // ## Generated families

@@ -33,7 +33,7 @@ export query list(user: User, db: State, now: Now) -> List<ListedTree> {
       title: saved.heading.title,
       district: saved.heading.district,
       people_count: saved.kin.people.size,
-      hidden_count: saved.kin.people.size - privacy.public_ids(review, this_year).size,
+      hidden_count: saved.kin.people.size - privacy.public_ids(saved.kin, review, this_year).size,
       contradiction_count: review.contradictions.size,
       stage: publication.stage_of(db, id),
     }

@@ -28,7 +28,7 @@ export query open(user: User, db: State, now: Now, id: Text) -> Workbench {
     heading: saved.heading,
     stage: publication.stage_of(db, id),
     chart: chart.of(saved.kin, review, this_year),
-    standings: privacy.standings(review, this_year),
+    standings: privacy.standings(saved.kin, review, this_year),
     disputes: review.contradictions.map(found => citations.dispute(saved.kin, found)),
   }
 }

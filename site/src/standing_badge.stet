@@ -11,7 +11,7 @@ pub table reason(standing: Standing) -> Str {
   :born_long_ago       => "Born over a century ago."
   :may_be_living       => "May still be living."
   :dated_by_the_hidden => "Only a hidden relative shows that they were born over a century ago."
-  :in_doubt            => "Their records are in dispute, so they may be living."
+  :in_doubt            => "Their records or a relative's are in dispute, so they may be living."
 }
 
 pub view StandingBadge(standing: Standing) {
