@@ -38,7 +38,7 @@ Privacy:
 - Contradictory records are saved and then named, even a loop that makes someone their own ancestor.
 - Contradicting records are left out of the narrowing until they're mended. Each is named in one contradiction at a time, so mending one may bring up another.
 - Anyone who is named in a contradiction is hidden until it's mended, unless a birth or a death of their own that isn't in dispute clears them.
-- While records contradict each other, a birth or a death clears nobody if any line of records makes it too early, whether or not that contradiction has been named yet. It doesn't hide someone who has both a recorded death and a recorded birth over a century ago. A loop of parents makes everyone in it count as born this year.
+- While records contradict each other, a birth or a death clears nobody if any line of records makes it too early, and nor does a link that any line contradicts. That holds whether or not the contradiction has been named yet, but doesn't hide someone who has both a recorded death and a recorded birth over a century ago. A loop of parents, or a slip of centuries, can put most of a tree's links in doubt.
 - So a slip, even in a hidden person's dates, can take relatives off show for a while.
 - Removing a person removes their parent links, and hides them from visitors at once. Their name stays in the tree's history, which only the team sees.
 - A released tree in which nobody is public looks to a visitor as if it didn't exist.

@@ -1,4 +1,5 @@
 // Families for other tests to use.
+import ./links { are_sound, remove_person }
 
 pub fn undated() -> Person { Person { name: "Someone" } }
 pub fn born(year: Year) -> Person { born_between(year, year) }
@@ -62,3 +63,45 @@ fn Sketch.person(self, base: Int) -> Person {
     person
   }
 }
+
+// ## Generated corrections
+
+pub type Decade = Int where 180 <= it <= 202
+
+pub type Correction =
+  | birth(Pick, Decade?)
+  | death(Pick, Decade?)
+  | no_death(Pick)
+  | link(Pick, Pick)
+  | unlink(Pick)
+  | removal(Pick)
+
+pub fn corrected(original: Family, corrections: [Correction]) -> Family {
+  var kin = copy original
+  for correction in corrections[..min(corrections.size, 3)] {
+    if kin.people.size > 0 { kin.correct(correction) }
+  }
+
+  kin
+}
+
+fn Family.correct(edit self, correction: Correction) {
+  ids = List.filled_by(12, pick => @people.keys()[pick % @people.size])
+  match correction {
+    :birth(pick, decade) => @people[ids[pick]].birth = Birth {
+      earliest: year_in(decade),
+      latest: year_in(decade),
+    }
+    :death(pick, decade) => @people[ids[pick]].death = Death { year: year_in(decade) }
+    :no_death(pick) => @people[ids[pick]].death = none
+    :link(parent, child) => {
+      @links.push(Link { parent: ids[parent], child: ids[child] })
+      if not are_sound(self) { _ = @links.pop() }
+    }
+    :unlink(pick) => @links.retain(link => link.child != ids[pick])
+    :removal(pick) => remove_person(edit self, ids[pick])
+  }
+}
+
+// These years end in 7, so that 1927 is among them.
+fn year_in(decade: Decade?) -> Year? { Year((try decade) * 10 + 7) }

@@ -2,8 +2,8 @@
 import ../share/ages { century }
 import ./births { fits }
 import ./contradictions { Review }
+import ./doubts
 import ./family { Family, Person, PersonId, Year }
-import ./late_reading
 import ./limits { Years, year_zero }
 
 // This is the brief's rule: a death is recorded, or every birth year that the records allow is over
@@ -69,7 +69,7 @@ pub fn public_ids(kin: Family, review: Review, this_year: Year) -> Set<PersonId>
 fn trusted_ids(kin: Family, review: Review, this_year: Year) -> Set<PersonId> {
   everyone = Set.of(review.undisputed.people.keys())
   if review.contradictions.is_empty() { return everyone }
-  sure = cleared(late_reading.uncontested(kin, this_year), this_year)
+  sure = cleared(doubts.uncontested(kin, this_year), this_year)
   everyone.filter(id => {
     (sure.has(id) or is_safe_twice(kin.people[id], this_year))
       and not is_in_doubt(review, id, this_year)

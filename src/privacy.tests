@@ -1,4 +1,8 @@
-import ./family { Birth, Sketch, born, born_between, dead, family_of, sketched, undated }
+import random
+import ./family {
+  Birth, Correction, Record, Sketch, born, born_between, corrected, dead, family_of, sketched,
+  undated,
+}
 
 fn standings_in(kin: Family, this_year: Year = 2027) -> List<Standing> {
   standings(kin, contradictions.review(kin, this_year), this_year).values()
@@ -101,6 +105,12 @@ test "a death doesn't clear someone whose birth is corrected to after it" {
   expect visible_ids(released, working).is_empty()
 }
 
+test "a link that's contradicted clears nobody" {
+  // Only the father's death makes the mother old, and their son may not be hers.
+  people = [born(1850), dead(undated(), 1900), born(1850), born(1952)]
+  expect standings_in(family_of(people, [(1, 3), (2, 3), (1, 4)]))[0] is :in_doubt
+}
+
 test "the team is told that someone who isn't named is in doubt" {
   expect standings_in(marys_family(1952)) == [:in_doubt, :dead, :in_doubt, :in_doubt]
 }
@@ -147,4 +157,71 @@ test "visitors get what they would if the hidden had never been entered" (sketch
   kin = consistent(sketches)
   shown = visible(kin, kin, 2027)
   expect visible(shown, shown, 2027) == shown
+}
+
+// ## Generated corrections to a release
+
+test "after corrections that agree, those are shown whom both versions clear" (
+  sketches: List<Sketch>,
+  corrections: List<Correction>,
+) {
+  released = consistent(sketches)
+  working = contradictions.review(corrected(released, corrections), 2027).undisputed
+  still_safe = released.among(slowly_cleared(working))
+  expect visible(released, working, 2027) == released.among(slowly_cleared(still_safe))
+}
+
+test "no correction shows anyone new, or leaves someone cleared by the hidden" (
+  sketches: List<Sketch>,
+  corrections: List<Correction>,
+) {
+  released = consistent(sketches)
+  shown = visible(released, corrected(released, corrections), 2027)
+  expect slowly_cleared(released).has_all(Set.of(shown.people.keys()))
+  expect slowly_cleared(shown) == Set.of(shown.people.keys())
+}
+
+// Believes each record in turn, unless those that are already believed contradict it.
+fn settled_in_order(kin: Family, records: [Record]) -> Family {
+  var believed = Set<Record>()
+  for record in records {
+    if births.is_consistent(kin.keeping(it => it == record or believed.has(it)), 2027) {
+      believed.add(record)
+    }
+  }
+
+  kin.keeping(it => believed.has(it))
+}
+
+// Returns those who are shown with no death, and whom some way of mending the records leaves young.
+fn shown_too_soon(kin: Family, tries: Int) -> Set<PersonId> {
+  shown = public_ids(kin, contradictions.review(kin, 2027), 2027).filter(id => not kin.is_dead(id))
+  var records = contradictions.records_in(births.limits_of(kin, 2027))
+  var rng = random.new(1), young = Set<PersonId>()
+  if shown.is_empty() { return young }
+  for _ in 0..tries {
+    rng.shuffle(edit records)
+    :possible(ranges) =
+      births.narrow(settled_in_order(kin, records), 2027) else panic("it's consistent")
+    young.add_all(shown.filter(id => ranges.latest.years.at(id) > 1926))
+  }
+
+  young
+}
+
+test "whoever is shown with no death is old, whichever records turn out to be wrong" (
+  sketches: List<Sketch>,
+  corrections: List<Correction>,
+) {
+  expect shown_too_soon(corrected(sketched(sketches), corrections), 20).is_empty()
+}
+
+test "nobody is shown too soon, however a family of four is dated" {
+  set_time_limit(120s)
+  links = each([(1, 3), (2, 3), (1, 4)], [(1, 2), (2, 3), (3, 4)], [(1, 3), (2, 3), (3, 4)])
+  choices = [undated(), dead(undated(), 1900), born(1850), born(1880), born(1910), born(1952)]
+  for number in 0..6 * 6 * 6 * 6 {
+    people = [1, 6, 36, 216].map(place => copy choices[number / place % 6])
+    expect shown_too_soon(family_of(people, links), 6).is_empty()
+  }
 }
