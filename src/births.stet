@@ -28,6 +28,25 @@ pub spec fn can_be_true(kin: Family, this_year: Year) -> Bool {
   any births: Years { fits(births, kin, this_year) }
 }
 
+pub spec fn is_born_by(kin: Family, id: PersonId, year: Int, this_year: Year) -> Bool {
+  every births: Years {
+    if fits(births, kin, this_year) { births.at(id) <= year }
+  }
+}
+
+// Whether some of the records, which could all be true, put this birth after `year`. That still
+// means something while the rest contradict them.
+pub spec fn is_put_after(kin: Family, id: PersonId, year: Int, this_year: Year) -> Bool {
+  any part: Family {
+    part.is_part_of(kin)
+      and part.has_all_it_links()
+      and can_be_true(part, this_year)
+      and every births: Years {
+        if fits(births, part, this_year) { births.at(id) > year }
+      }
+  }
+}
+
 pub spec fn has_every_fit(ranges: Ranges, kin: Family, this_year: Year) -> Bool {
   every births: Years {
     if fits(births, kin, this_year) {

@@ -46,6 +46,7 @@ pub spec fn Exhibit.has_only_the_safe(
     released.kin.people.get(figure.id)?.name == figure.name
       and is_safe(released.kin, figure.id, this_year)
       and is_safe(working.kin, figure.id, this_year)
+      and privacy.is_surely_safe(working.kin, figure.id, this_year)
       and not privacy.is_down_as_living(working.kin, figure.id, this_year)
   }
     and every descent in @chart.descents {

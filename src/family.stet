@@ -57,6 +57,19 @@ pub fn Record.people(self) -> List<PersonId> {
 
 // ## Parts of a family
 
+// Every record that this family has is one of `whole`'s.
+pub spec fn Family.is_part_of(self, whole: Family) -> Bool {
+  every id, kept in @people {
+    whole.people.get(id) is some(person)
+      and (kept.birth == Birth {} or kept.birth == person.birth)
+      and (kept.death is none or kept.death == person.death)
+  } and every link in @links { whole.links.has(link) }
+}
+
+pub spec fn Family.has_all_it_links(self) -> Bool {
+  every link in @links { @people.has(link.parent) and @people.has(link.child) }
+}
+
 // The family as it would be if only these people had been entered.
 pub fn Family.among(self, ids: Set<PersonId>) -> Family {
   claim every id: PersonId {
@@ -76,9 +89,11 @@ pub fn Family.among(self, ids: Set<PersonId>) -> Family {
 pub fn Family.keeping(self, keep: fn(Record) -> Bool) -> Family {
   claim every id, kept in result.people {
     @people.get(id) is some(person)
-      and (kept.death is none or kept.death == person.death)
-      and (kept.birth == person.birth or not keep(:birth(id)))
+      and (if keep(:death(id)) { kept.death == person.death } else { kept.death is none })
+      and (if keep(:birth(id)) { kept.birth == person.birth } else { kept.birth == Birth {} })
   }
+
+  claim every link in result.links { @links.has(link) and keep(:link(link.parent, link.child)) }
 
   var people = Map<PersonId, Person>()
   for id, person in @people {

@@ -15,12 +15,21 @@ pub spec fn is_safe(kin: Family, id: PersonId, this_year: Year) -> Bool {
     })
 }
 
-// This is the harm to avoid. Unlike `is_safe`, it still means something while records contradict
-// each other.
+// `is_safe` holds of anyone while records contradict each other, but these two don't. Someone with
+// no death has to be cleared by records that could all be true, and that no others make too early.
+pub spec fn is_surely_safe(kin: Family, id: PersonId, this_year: Year) -> Bool {
+  kin.people.get(id) is some(person)
+    and (person.death is not none or any part: Family {
+      doubts.stands_in(part, kin, this_year) and is_safe(part, id, this_year)
+    })
+}
+
+// This is the harm to avoid: their own birth or their relatives' puts theirs within the century.
 pub spec fn is_down_as_living(kin: Family, id: PersonId, this_year: Year) -> Bool {
   kin.people.get(id) is some(person)
     and person.death is none
-    and this_year - (person.birth.earliest else 0) <= 100
+    and (this_year - (person.birth.earliest else 0) <= 100
+      or births.is_put_after(kin, id, this_year - 101, this_year))
 }
 
 // What visitors may see of a release. The working copy can only take people out of it, so that a
@@ -35,9 +44,11 @@ pub fn visible(released: Family, working: Family, this_year: Year) -> Family {
     released.links.has(link) and result.people.has(link.parent) and result.people.has(link.child)
   }
 
+  claim every id, _ in result.people { is_surely_safe(working, id, this_year) }
   claim every id, _ in result.people { not is_down_as_living(working, id, this_year) }
 
   review = contradictions.review(working, this_year)
+  prove if review.contradictions.is_empty() { doubts.stands_in(working, working, this_year) }
   still_safe = released.among(public_ids(working, review, this_year))
   prove every years: Years {
     if fits(years, released, this_year) { fits(years, still_safe, this_year) }
@@ -49,6 +60,10 @@ pub fn visible(released: Family, working: Family, this_year: Year) -> Family {
 // Who is safe to show, by records that may contradict each other.
 pub fn public_ids(kin: Family, review: Review, this_year: Year) -> Set<PersonId> {
   claim every id in result { is_safe(review.undisputed, id, this_year) }
+  claim if not review.contradictions.is_empty() {
+    every id in result { is_surely_safe(kin, id, this_year) }
+  }
+
   claim if births.can_be_true(review.undisputed, this_year) {
     every id in result {
       review.undisputed.people.get(id) is some(person)
@@ -67,6 +82,10 @@ pub fn public_ids(kin: Family, review: Review, this_year: Year) -> Set<PersonId>
 
 // Those whom no contradiction puts in doubt, whether or not it has been named yet.
 fn trusted_ids(kin: Family, review: Review, this_year: Year) -> Set<PersonId> {
+  claim if not review.contradictions.is_empty() {
+    every id in result { is_surely_safe(kin, id, this_year) }
+  }
+
   everyone = Set.of(review.undisputed.people.keys())
   if review.contradictions.is_empty() { return everyone }
   sure = cleared(doubts.uncontested(kin, this_year), this_year)
