@@ -24,6 +24,19 @@ pub spec fn fits_link(births: Years, link: Link, parents_death: Year?) -> Bool {
     and (if parents_death is some(died) { births.at(link.child) <= died + years_after_death })
 }
 
+// This leaves out every record that's about anyone but `ids`.
+pub spec fn fits_among(births: Years, kin: Family, ids: Set<PersonId>, this_year: Year) -> Bool {
+  births.at(year_zero) == 0
+    and every id, person in kin.people {
+      if ids.has(id) { fits_person(births.at(id), person, this_year) }
+    }
+    and every link in kin.links {
+      if ids.has(link.parent) and ids.has(link.child) {
+        fits_link(births, link, kin.death_year(link.parent))
+      }
+    }
+}
+
 pub spec fn can_be_true(kin: Family, this_year: Year) -> Bool {
   any births: Years { fits(births, kin, this_year) }
 }
@@ -82,6 +95,9 @@ pub fn is_consistent(kin: Family, this_year: Year) -> Bool {
 
 pub fn limits_of(kin: Family, this_year: Year) -> List<Limit> {
   claim every births: Years { limits.obeys(births, result) == fits(births, kin, this_year) }
+  claim if kin.has_all_it_links() {
+    every limit in result { needs_only_its_ends(limit, kin, this_year) }
+  }
 
   var found = List<Limit>()
   for id, person in kin.people { found.append(limits_of_person(id, person, this_year)) }
@@ -90,6 +106,19 @@ pub fn limits_of(kin: Family, this_year: Year) -> List<Limit> {
   }
 
   found
+}
+
+// The limit follows from records about the people at its ends, and about the dead.
+pub spec fn needs_only_its_ends(limit: Limit, kin: Family, this_year: Year) -> Bool {
+  every ids: Set<PersonId> {
+    if every id, _ in kin.people {
+      if id == limit.from or id == limit.to or kin.is_dead(id) { ids.has(id) }
+    } {
+      every births: Years {
+        if fits_among(births, kin, ids, this_year) { limit.allows(births) }
+      }
+    }
+  }
 }
 
 fn limits_of_person(id: PersonId, person: Person, this_year: Year) -> List<Limit> {

@@ -13,13 +13,7 @@ pub data Exhibit { heading: Heading, chart: Chart }
 pub fn of(released: Tree, working: Tree, this_year: Year) -> Exhibit? {
   claim if result is some(shown) { shown.heading == released.heading }
   claim if result is some(shown) { shown.has_only_the_safe(released, working, this_year) }
-
-  // No birth year is ruled out unless the records of those who are shown rule it out.
-  claim if result is some(shown) {
-    every years: Years {
-      if fits_those_in(shown.chart, years, released.kin, this_year) { shown.chart.allows(years) }
-    }
-  }
+  claim if result is some(shown) { shown.owes_nothing_to_the_hidden(released.kin, this_year) }
 
   public = privacy.visible(released.kin, working.kin, this_year)
   if public.people.size == 0 { return none }
@@ -52,6 +46,18 @@ pub spec fn Exhibit.has_only_the_safe(
     and every descent in @chart.descents {
       @chart.has(descent.parent) and @chart.has(descent.child)
     }
+}
+
+// Take only the records about those who are shown. Those allow no birth year that the chart rules
+// out, and they're enough to clear each person in it.
+pub spec fn Exhibit.owes_nothing_to_the_hidden(self, kin: Family, this_year: Year) -> Bool {
+  every years: Years {
+    if fits_those_in(@chart, years, kin, this_year) {
+      @chart.allows(years) and every figure in @chart.figures {
+        kin.is_dead(figure.id) or this_year - years.at(figure.id) > 100
+      }
+    }
+  }
 }
 
 // Whether these birth years fit each of the family's records that's only about people in the chart.

@@ -80,9 +80,15 @@ pub fn Family.among(self, ids: Set<PersonId>) -> Family {
     @links.has(link) and ids.has(link.parent) and ids.has(link.child)
   }
 
+  claim result.has_all_it_links()
+  claim every link in @links {
+    if result.people.has(link.parent) and result.people.has(link.child) { result.links.has(link) }
+  }
+
   var people = copy @people
   people.retain((id, _) => ids.has(id))
-  Family { people, links: @links.filter(link => ids.has(link.parent) and ids.has(link.child)) }
+  links = @links.filter(link => people.has(link.parent) and people.has(link.child))
+  Family { people, links }
 }
 
 // The same people, with only the records that `keep` accepts.

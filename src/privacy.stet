@@ -1,6 +1,6 @@
 // Decides who is safe to show to the public.
 import ../share/ages { century }
-import ./births { fits }
+import ./births { fits, fits_among }
 import ./contradictions { Review }
 import ./doubts
 import ./family { Family, Person, PersonId, Year }
@@ -12,6 +12,14 @@ pub spec fn is_safe(kin: Family, id: PersonId, this_year: Year) -> Bool {
   kin.people.get(id) is some(person)
     and (person.death is not none or every years: Years {
       if fits(years, kin, this_year) { this_year - years.at(id) > 100 }
+    })
+}
+
+// The same, by just the records about `ids`.
+pub spec fn is_safe_among(kin: Family, ids: Set<PersonId>, id: PersonId, this_year: Year) -> Bool {
+  kin.people.get(id) is some(person)
+    and (person.death is not none or every years: Years {
+      if fits_among(years, kin, ids, this_year) { this_year - years.at(id) > 100 }
     })
 }
 
@@ -39,6 +47,9 @@ pub fn visible(released: Family, working: Family, this_year: Year) -> Family {
     is_safe(released, id, this_year) and is_safe(working, id, this_year)
   }
 
+  // Nobody is cleared by a hidden relative, since the result has no record about one.
+  claim every id, _ in result.people { is_safe(result, id, this_year) }
+
   claim every id, person in result.people { released.people.get(id) == person }
   claim every link in result.links {
     released.links.has(link) and result.people.has(link.parent) and result.people.has(link.child)
@@ -54,12 +65,19 @@ pub fn visible(released: Family, working: Family, this_year: Year) -> Family {
     if fits(years, released, this_year) { fits(years, still_safe, this_year) }
   }
 
-  still_safe.among(cleared(still_safe, this_year))
+  ids = cleared(still_safe, this_year)
+  shown = still_safe.among(ids)
+  prove every years: Years {
+    if fits(years, shown, this_year) { fits_among(years, still_safe, ids, this_year) }
+  }
+
+  shown
 }
 
 // Who is safe to show, by records that may contradict each other.
 pub fn public_ids(kin: Family, review: Review, this_year: Year) -> Set<PersonId> {
   claim every id in result { is_safe(review.undisputed, id, this_year) }
+  claim every id in result { is_safe_among(review.undisputed, result, id, this_year) }
   claim if not review.contradictions.is_empty() {
     every id in result { is_surely_safe(kin, id, this_year) }
   }
@@ -77,7 +95,14 @@ pub fn public_ids(kin: Family, review: Review, this_year: Year) -> Set<PersonId>
     if fits(years, review.undisputed, this_year) { fits(years, trusted, this_year) }
   }
 
-  cleared(trusted, this_year)
+  ids = cleared(trusted, this_year)
+  prove every years: Years {
+    if fits_among(years, review.undisputed, ids, this_year) {
+      fits_among(years, trusted, ids, this_year)
+    }
+  }
+
+  ids
 }
 
 // Those whom no contradiction puts in doubt, whether or not it has been named yet.
@@ -112,16 +137,21 @@ fn is_in_doubt(review: Review, id: PersonId, this_year: Year) -> Bool {
 // someone who is already cleared, since to be cleared by a hidden relative would give them away.
 fn cleared(kin: Family, this_year: Year) -> Set<PersonId> {
   claim every id in result { is_safe(kin, id, this_year) }
+  claim if kin.has_all_it_links() {
+    every id in result { is_safe_among(kin, result, id, this_year) }
+  }
 
   all_limits = births.limits_of(kin, this_year)
   var latest = Map<Int, Int>()
   latest[year_zero] = 0
   for _ in 0..=kin.people.size {
     invariant are_upper_bounds(latest, all_limits)
+    invariant if kin.has_all_it_links() { need_nobody_hidden(latest, kin, this_year) }
 
     var has_changed = false
     for limit in all_limits {
       invariant are_upper_bounds(latest, all_limits)
+      invariant if kin.has_all_it_links() { need_nobody_hidden(latest, kin, this_year) }
 
       from = latest.get(limit.from) else continue
       if not is_long_ago(from, this_year) and not kin.is_dead(limit.from) { continue }
@@ -144,6 +174,25 @@ spec fn are_upper_bounds(latest: Map<Int, Int>, all_limits: [limits.Limit]) -> B
       every id, year in latest { years.at(id) <= year }
     }
   }
+}
+
+// The latest years of those who are cleared so far follow from the records about them alone.
+spec fn need_nobody_hidden(latest: Map<Int, Int>, kin: Family, this_year: Year) -> Bool {
+  every ids: Set<PersonId> {
+    every years: Years {
+      if fits_among(years, kin, ids, this_year) and every id, _ in kin.people {
+        if is_cleared(latest, kin, id, this_year) { ids.has(id) }
+      } {
+        every id, year in latest {
+          if is_cleared(latest, kin, id, this_year) { years.at(id) <= year }
+        }
+      }
+    }
+  }
+}
+
+spec fn is_cleared(latest: Map<Int, Int>, kin: Family, id: Int, this_year: Year) -> Bool {
+  kin.is_dead(id) or (latest.get(id) is some(year) and this_year - year > 100)
 }
 
 fn is_long_ago(year: Int, this_year: Year) -> Bool { year < this_year - century }

@@ -52,6 +52,12 @@ test "a death that hasn't been released shows nobody" {
   expect visible_ids(family_of([born(1935)], []), family_of([dead(born(1935))], [])).is_empty()
 }
 
+test "a correction hides nobody whom the current records still clear, even by one that's new" {
+  released = family_of([born(1900), born(1935)], [(1, 2)])
+  expect visible_ids(released, family_of([undated(), born(1935)], [(1, 2)])).is_empty()
+  expect visible_ids(released, family_of([undated(), dead(born(1935))], [(1, 2)])) == [1]
+}
+
 // The mother of someone born in 1990 may be living too, whichever parent's birth is named.
 test "a corrected birth hides someone, though their other parent still makes them look old" {
   (father, mother, links) = (dead(born(1850)), born(each(1848, 1852)), [(1, 3), (2, 3)])
