@@ -70,6 +70,45 @@ pub spec fn has_every_fit(ranges: Ranges, kin: Family, this_year: Year) -> Bool 
   }
 }
 
+// ## What a few of the records mean
+
+// Whether each of these records is true, whatever the family's others say.
+pub spec fn fits_records(births: Years, kin: Family, records: [Record], this_year: Year) -> Bool {
+  every record in records {
+    match record {
+      :birth(id) => kin.people.get(id) is some(person)
+        and (if person.birth.earliest is some(earliest) { births.at(id) >= earliest })
+        and (if person.birth.latest is some(latest) { births.at(id) <= latest })
+      :death(id) => if kin.death_year(id) is some(died) { births.at(id) <= died }
+      :link(parent, child) => youngest_parent
+          <= births.at(child) - births.at(parent)
+          <= oldest_parent
+        and (if records.has(:death(parent)) and kin.death_year(parent) is some(died) {
+          births.at(child) <= died + years_after_death
+        })
+    }
+  }
+    and births.at(year_zero) == 0
+    and every id, _ in kin.people { births.at(id) <= this_year }
+}
+
+// These are records of this family, and no birth years fit them all.
+pub spec fn contradict(kin: Family, records: [Record], this_year: Year) -> Bool {
+  every record in records { kin.has_record(record) }
+    and every births: Years { not fits_records(births, kin, records, this_year) }
+}
+
+pub spec fn follows_from_its_records(limit: Limit, kin: Family, this_year: Year) -> Bool {
+  every record in limit.records { kin.has_record(record) } and every births: Years {
+    if fits_records(births, kin, limit.records, this_year) { limit.allows(births) }
+  }
+}
+
+pub spec fn is_impossible_loop(steps: [Limit], kin: Family, this_year: Year) -> Bool {
+  every step in steps { follows_from_its_records(step, kin, this_year) }
+    and every births: Years { not limits.obeys(births, steps) }
+}
+
 // ## Narrowing
 
 pub fn narrow(kin: Family, this_year: Year) -> Solution {
@@ -83,6 +122,7 @@ pub fn narrow(kin: Family, this_year: Year) -> Solution {
 
   // Records are only called contradictory if they can't all be true.
   claim if result is :impossible(_) { not can_be_true(kin, this_year) }
+  claim if result is :impossible(steps) { is_impossible_loop(steps, kin, this_year) }
 
   limits.solve(limits_of(kin, this_year))
 }
@@ -95,6 +135,7 @@ pub fn is_consistent(kin: Family, this_year: Year) -> Bool {
 
 pub fn limits_of(kin: Family, this_year: Year) -> List<Limit> {
   claim every births: Years { limits.obeys(births, result) == fits(births, kin, this_year) }
+  claim every limit in result { follows_from_its_records(limit, kin, this_year) }
   claim if kin.has_all_it_links() {
     every limit in result { needs_only_its_ends(limit, kin, this_year) }
   }

@@ -7,6 +7,8 @@ import ./wording
 pub data Citation { record: Record, person: PersonId, statement: Text, source: Text }
 
 pub fn cite(kin: Family, record: Record) -> Citation {
+  claim result.record == record
+
   match record {
     :birth(id) => {
       person = kin.people[id]
@@ -30,6 +32,8 @@ pub fn cite(kin: Family, record: Record) -> Citation {
 pub data Dispute { conclusion: Text, citations: List<Citation>, people: List<PersonId> }
 
 pub fn dispute(kin: Family, found: Contradiction) -> Dispute {
+  claim result.citations.map(it => it.record) == found.records
+
   Dispute {
     conclusion: conclusion(kin, found.trouble),
     citations: found.records.map(record => cite(kin, record)),

@@ -1,7 +1,7 @@
 // Finds the records that contradict each other, and narrows birth years from the rest.
-import ./births
+import ./births { contradict, fits_records, is_impossible_loop }
 import ./family { Family, PersonId, Record, Year }
-import ./limits { Limit, Ranges, year_zero }
+import ./limits { Limit, Ranges, Years, year_zero }
 
 // What would follow if the records were all true.
 pub type Trouble =
@@ -22,9 +22,12 @@ pub fn review(kin: Family, this_year: Year) -> Review {
   claim births.has_every_fit(result.ranges, kin, this_year)
   claim births.can_be_true(result.undisputed, this_year)
   claim only_lacks_disputed(result.undisputed, kin, result.contradictions)
+  claim every found in result.contradictions { contradict(kin, found.records, this_year) }
 
   var contradictions = List<Contradiction>(), undisputed = copy kin
   loop {
+    invariant every found in contradictions { contradict(kin, found.records, this_year) }
+    invariant undisputed.is_part_of(kin)
     invariant only_lacks_disputed(undisputed, kin, contradictions)
     invariant if contradictions.is_empty() {
       identical(undisputed, kin)
@@ -35,7 +38,8 @@ pub fn review(kin: Family, this_year: Year) -> Review {
     match births.narrow(undisputed, this_year) {
       :possible(ranges) => return Review { contradictions, undisputed, ranges }
       :impossible(steps) => {
-        found = smallest(undisputed.only(records_in(steps)), steps, this_year)
+        proof is_a_loop_of_the_whole(steps, undisputed, kin, this_year)
+        found = smallest(kin, steps, this_year)
         undisputed = undisputed.keeping(record => not found.records.has(record))
         contradictions.push(found)
       }
@@ -66,13 +70,34 @@ pub fn Review.names(self, id: PersonId) -> Bool {
 // A loop can take in innocent records. If a man died before he was born, one loop goes through his
 // child as well.
 fn smallest(kin: Family, found: [Limit], this_year: Year) -> Contradiction {
+  proved require is_impossible_loop(found, kin, this_year)
+  claim contradict(kin, result.records, this_year)
+
+  suspects = kin.only(records_in(found))
   var steps = from_its_date(found)
-  while smaller_loop(kin, steps, this_year) is some(fewer) { steps = from_its_date(fewer) }
-  Contradiction { records: records_in(steps), trouble: trouble_in(steps) }
+  while smaller_loop(suspects, steps, this_year) is some(fewer) {
+    invariant is_impossible_loop(steps, kin, this_year)
+
+    proof is_a_loop_of_the_whole(fewer, suspects, kin, this_year)
+    steps = from_its_date(fewer)
+  }
+
+  records = records_in(steps)
+  prove every years: Years {
+    every step in steps {
+      if fits_records(years, kin, records, this_year) {
+        fits_records(years, kin, step.records, this_year)
+      }
+    }
+  }
+
+  Contradiction { records, trouble: trouble_in(steps) }
 }
 
 // Turns a loop so that it starts and ends with its dates, if it has any.
 fn from_its_date(steps: [Limit]) -> List<Limit> {
+  claim is_permutation(result, steps)
+
   start = steps.find_where(step => step.from == year_zero) else 0
   steps[start..] + steps[..start]
 }
@@ -80,16 +105,30 @@ fn from_its_date(steps: [Limit]) -> List<Limit> {
 // Tries doing without each record at the loop's ends. The links in between are a chain, which is
 // needed whole if its ends are, and to try each of those would be slow.
 fn smaller_loop(kin: Family, steps: [Limit], this_year: Year) -> List<Limit>? {
+  claim if result is some(fewer) { is_impossible_loop(fewer, kin, this_year) }
+
   for suspect in records_in(steps[..2] + steps[steps.size - 1..]) {
-    others = records_in(steps).filter(record => record != suspect)
-    if births.narrow(kin.only(others), this_year) is :impossible(fewer) { return fewer }
+    others = kin.only(records_in(steps).filter(record => record != suspect))
+    if births.narrow(others, this_year) is :impossible(fewer) {
+      proof is_a_loop_of_the_whole(fewer, others, kin, this_year)
+      return fewer
+    }
   }
 
   none
 }
 
+proof fn is_a_loop_of_the_whole(steps: [Limit], part: Family, whole: Family, this_year: Year) {
+  require part.is_part_of(whole) and is_impossible_loop(steps, part, this_year)
+  claim is_impossible_loop(steps, whole, this_year)
+}
+
 // Returns each of their records once, in order.
 pub fn records_in(steps: [Limit]) -> List<Record> {
+  claim every record: Record {
+    result.has(record) == any step in steps { step.records.has(record) }
+  }
+
   Set.of(steps.flat_map(step => step.records)).into_list()
 }
 

@@ -1,4 +1,6 @@
-import ./family { Sketch, born, born_between, dead, family_of, sketched, undated }
+import ./family {
+  Correction, Sketch, born, born_between, corrected, dead, family_of, sketched, undated,
+}
 
 fn found_in(kin: Family) -> List<Contradiction> { review(kin, 2027).contradictions }
 
@@ -51,6 +53,13 @@ test "separate mistakes are all reported" {
 
 test "the records that are named can't all be true, and each is needed" (sketches: List<Sketch>) {
   expect_exact_blame(sketched(sketches))
+}
+
+test "only needed records are named after slips of any size" (
+  sketches: List<Sketch>,
+  corrections: List<Correction>,
+) {
+  expect_exact_blame(corrected(sketched(sketches), corrections))
 }
 
 // Each bit of `choices` turns on one link, so this has every way to link five people with no loop.

@@ -48,6 +48,14 @@ pub fn Family.is_dead(self, id: Int) -> Bool {
   PersonId.of(id) is some(known) and @people.get(known) is some(person) and person.death is not none
 }
 
+pub spec fn Family.has_record(self, record: Record) -> Bool {
+  match record {
+    :birth(id) => @people.get(id) is some(person) and person.birth != Birth {}
+    :death(id) => @people.get(id) is some(person) and person.death is not none
+    :link(parent, child) => any link in @links { link.parent == parent and link.child == child }
+  }
+}
+
 pub fn Record.people(self) -> List<PersonId> {
   match self {
     :birth(id) | :death(id) => [id]
@@ -114,6 +122,8 @@ pub fn Family.keeping(self, keep: fn(Record) -> Bool) -> Family {
 
 // Just these records, and the people whom they're about.
 pub fn Family.only(self, records: [Record]) -> Family {
+  claim result.is_part_of(self)
+
   (kept, named) = (Set.of(records), Set.of(records.flat_map(record => record.people())))
   @among(named).keeping(record => kept.has(record))
 }

@@ -64,6 +64,10 @@ pub fn solve(limits: [Limit]) -> Solution {
     every years: Years { not obeys(years, limits) }
   }
 
+  claim if result is :impossible(steps) {
+    every step in steps { limits.has(step) } and every years: Years { not obeys(years, steps) }
+  }
+
   var ranges = Ranges { earliest: Bounds(-far), latest: Bounds(far) }
   while not limits.all(limit => ranges.is_settled(limit)) {
     invariant ranges.cover(limits)
@@ -74,9 +78,10 @@ pub fn solve(limits: [Limit]) -> Solution {
       ranges.tighten(limits, position)
     }
 
-    if find_loop(limits, ranges.latest.reasons) is some(steps) {
-      if not is_impossible(limits, steps) { panic("a loop of reasons always loses years") }
-      return :impossible(steps.map(step => copy limits[step]))
+    if find_loop(limits, ranges.latest.reasons) is some(positions) {
+      steps = positions.map(position => copy limits[position])
+      if not is_impossible(steps) { panic("a loop of reasons always loses years") }
+      return :impossible(steps)
     }
   }
 
@@ -126,21 +131,21 @@ fn find_loop(limits: [Limit], reasons: Map<Int, Size>) -> List<Size>? {
 }
 
 // This checks what `find_loop` has found, so that needs no proof of its own.
-fn is_impossible(limits: [Limit], steps: [Size]) -> Bool {
+fn is_impossible(steps: [Limit]) -> Bool {
   claim if result {
-    every years: Years { not obeys(years, limits) }
+    every years: Years { not obeys(years, steps) }
   }
 
-  start = limits[steps[0]].from
+  start = steps[0].from
   var id = start, gap = 0
   for step in steps {
     invariant every years: Years {
-      if obeys(years, limits) { years.at(id) <= years.at(start) + gap }
+      if obeys(years, steps) { years.at(id) <= years.at(start) + gap }
     }
 
-    if limits[step].from != id { return false }
-    id = limits[step].to
-    gap += limits[step].gap
+    if step.from != id { return false }
+    id = step.to
+    gap += step.gap
   }
 
   id == start and gap < 0
