@@ -35,9 +35,24 @@ pub fn working_tree(db: State, user: User, id: Str) -> Tree {
 
 // ## Visitors
 
+// What a visitor may be given for the tree with this id.
+pub spec fn may_show(db: State, id: Str, shown: Exhibit, this_year: Year) -> Bool {
+  db.releases.get(id) is some(release)
+    and db.trees.get(id) is some(stored)
+    and inside(release.snapshot) is some(released)
+    and inside(stored) is some(working)
+    and shown.heading == released.heading
+    and not shown.chart.figures.is_empty()
+    and shown.has_only_the_safe(released, working, this_year)
+    and shown.owes_nothing_to_the_hidden(released.kin, this_year)
+}
+
+spec fn inside(stored: Private<Tree>) -> Tree? { stored.read(private_rows.read_as(stored.owner)) }
+
 // This is the only way to a tree without a User.
 pub fn exhibit_of(db: State, id: Str, this_year: Year) -> Exhibit? {
   claim if result is not none { db.releases.has(id) }
+  claim if result is some(shown) { may_show(db, id, shown, this_year) }
 
   (released, working) = ((try db.releases.get(id)).snapshot, try db.trees.get(id))
   reader = private_rows.read_as(working.owner)
@@ -46,6 +61,8 @@ pub fn exhibit_of(db: State, id: Str, this_year: Year) -> Exhibit? {
 
 // Every tree that's on show, by its id.
 pub fn all_exhibits(db: State, this_year: Year) -> Map<Text, Exhibit> {
+  claim every id, shown in result { may_show(db, id, shown, this_year) }
+
   var exhibits = Map<Text, Exhibit>()
   for id in db.releases.all().keys() {
     if exhibit_of(db, id, this_year) is some(shown) { exhibits[id] = shown }

@@ -14,6 +14,16 @@ pub data Figure {
   died: Year?,
 }
 
+pub spec fn Figure.depicts(self, person: Person) -> Bool {
+  @name == person.name
+    and @place == person.place
+    and if person.death is some(death) {
+      @is_dead and @died == death.year
+    } else {
+      not @is_dead and @died is none
+    }
+}
+
 pub data Descent { parent: PersonId, child: PersonId }
 
 // The eldest come first.
@@ -23,13 +33,20 @@ pub spec fn Chart.has(self, id: PersonId) -> Bool {
   any it in @figures { it.id == id }
 }
 
+pub spec fn Chart.has_nobody_twice(self) -> Bool {
+  every i, one in @figures {
+    every j, other in @figures { i == j or one.id != other.id }
+  }
+}
+
 pub spec fn Chart.allows(self, years: Years) -> Bool {
   every it in @figures { it.born.has(years.at(it.id)) }
 }
 
 pub fn of(kin: Family, review: Review, this_year: Year) -> Chart {
-  claim every it in result.figures { kin.people.get(it.id)?.name == it.name }
+  claim every it in result.figures { kin.people.get(it.id) is some(person) and it.depicts(person) }
   claim every id, _ in kin.people { result.has(id) }
+  claim result.has_nobody_twice()
   claim every it in result.descents {
     any link in kin.links { link.parent == it.parent and link.child == it.child }
   }

@@ -12,6 +12,7 @@ pub data Exhibit { heading: Heading, chart: Chart }
 // This is none if nobody is public, since even the title would give the family away.
 pub fn of(released: Tree, working: Tree, this_year: Year) -> Exhibit? {
   claim if result is some(shown) { shown.heading == released.heading }
+  claim if result is some(shown) { not shown.chart.figures.is_empty() }
   claim if result is some(shown) { shown.has_only_the_safe(released, working, this_year) }
   claim if result is some(shown) { shown.owes_nothing_to_the_hidden(released.kin, this_year) }
 
@@ -37,15 +38,19 @@ pub spec fn Exhibit.has_only_the_safe(
   this_year: Year,
 ) -> Bool {
   every figure in @chart.figures {
-    released.kin.people.get(figure.id)?.name == figure.name
+    released.kin.people.get(figure.id) is some(person)
+      and figure.depicts(person)
       and is_safe(released.kin, figure.id, this_year)
       and is_safe(working.kin, figure.id, this_year)
       and privacy.is_surely_safe(working.kin, figure.id, this_year)
       and not privacy.is_down_as_living(working.kin, figure.id, this_year)
   }
     and every descent in @chart.descents {
-      @chart.has(descent.parent) and @chart.has(descent.child)
+      @chart.has(descent.parent)
+        and @chart.has(descent.child)
+        and released.kin.has_record(:link(descent.parent, descent.child))
     }
+    and @chart.has_nobody_twice()
 }
 
 // Take only the records about those who are shown. Those allow no birth year that the chart rules

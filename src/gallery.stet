@@ -11,10 +11,24 @@ import ./exhibit { Exhibit }
 import ./state { State }
 import ./tree { Heading }
 
+fn on_show(db: State, now: Moment) -> Map<Text, Exhibit> {
+  claim every id, shown in result { access.may_show(db, id, shown, calendar.year_of(now)) }
+
+  access.all_exhibits(db, calendar.year_of(now))
+}
+
 pub data ListedFamily { key id: Text, heading: Heading, people_count: Int }
 
 export query families(db: State, now: Now) -> List<ListedFamily> by anyone {
-  listed = access.all_exhibits(db, calendar.year_of(now)).map((id, shown) => {
+  claim succeeds and every it in result {
+    on_show(db, now).get(it.id) is some(shown)
+      and it.heading == shown.heading
+      and it.people_count == shown.chart.figures.size
+  }
+
+  claim succeeds and result.size == on_show(db, now).size
+
+  listed = on_show(db, now).map((id, shown) => {
     ListedFamily { id, heading: shown.heading, people_count: shown.chart.figures.size }
   })
 
@@ -22,11 +36,21 @@ export query families(db: State, now: Now) -> List<ListedFamily> by anyone {
 }
 
 export query family(db: State, now: Now, id: Text) -> Exhibit by anyone {
+  claim if succeeds { access.may_show(db, id, result, calendar.year_of(now)) }
+  claim fails == (access.exhibit_of(db, id, calendar.year_of(now)) is none)
+
   access.exhibit_of(db, id, calendar.year_of(now))
     else fail calls.not_found("That family tree isn't on show.")
 }
 
 pub data Hit { tree_id: Text, tree_title: Text, figure: Figure, child_count: Int }
+
+// This person is on show, and so is each child who is counted.
+spec fn Hit.is_from(self, shown: Exhibit) -> Bool {
+  @tree_title == shown.heading.title
+    and shown.chart.figures.has(@figure)
+    and @child_count == shown.chart.descents.count(it => it.parent == @figure.id)
+}
 
 // `hits` has the first of the `total` who match, by name.
 pub data Results { hits: List<Hit> = [], total: Int = 0 }
@@ -35,18 +59,34 @@ const max_hits = 50
 const max_search_bytes = 200
 
 export query search(db: State, now: Now, text: Text) -> Results by anyone {
+  claim succeeds and every hit in result.hits {
+    on_show(db, now).get(hit.tree_id) is some(shown) and hit.is_from(shown)
+  }
+
+  claim succeeds
+    and result.total
+      == if text.is_blank() {
+        0
+      } else {
+        on_show(db, now).values().sum(shown => shown.chart.figures.count(it => is_match(it, text)))
+      }
+
+  claim succeeds and result.hits.size == min(result.total, max_hits)
+
   if text.is_blank() { return Results {} }
   var hits = List<Hit>()
-  for id, shown in access.all_exhibits(db, calendar.year_of(now)) {
-    hits.append(hits_in(id, shown, text.first_bytes(max_search_bytes)))
-  }
+  for id, shown in on_show(db, now) { hits.append(hits_in(id, shown, text)) }
 
   hits.sort_by(hit => text_search.fold(hit.figure.name))
   Results { hits: hits[..min(hits.size, max_hits)], total: hits.size }
 }
 
+fn is_match(figure: Figure, text: Str) -> Bool {
+  names.matches("{figure.name} {figure.place}", text.first_bytes(max_search_bytes))
+}
+
 fn hits_in(tree_id: Str, shown: Exhibit, text: Str) -> List<Hit> {
-  found = shown.chart.figures.filter(it => names.matches("{it.name} {it.place}", text))
+  found = shown.chart.figures.filter(it => is_match(it, text))
   found.map(figure => Hit {
     tree_id,
     tree_title: shown.heading.title,
