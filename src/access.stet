@@ -4,7 +4,8 @@ import calls
 import server/backend { User }
 import server/private_rows { Private }
 import ./exhibit { Exhibit }
-import ./family { Year }
+import ./family { PersonId, Year }
+import ./privacy
 import ./roles { Role }
 import ./state { State }
 import ./tree { Tree }
@@ -37,14 +38,21 @@ pub fn working_tree(db: State, user: User, id: Str) -> Tree {
 
 // What a visitor may be given for the tree with this id.
 pub spec fn may_show(db: State, id: Str, shown: Exhibit, this_year: Year) -> Bool {
-  db.releases.get(id) is some(release)
-    and db.trees.get(id) is some(stored)
-    and inside(release.snapshot) is some(released)
-    and inside(stored) is some(working)
+  versions(db, id) is some((released, working))
     and shown.heading == released.heading
     and not shown.chart.figures.is_empty()
     and shown.has_only_the_safe(released, working, this_year)
     and shown.owes_nothing_to_the_hidden(released.kin, this_year)
+}
+
+pub spec fn must_show(db: State, id: Str, person: PersonId, this_year: Year) -> Bool {
+  versions(db, id) is some((released, working))
+    and privacy.must_be_shown(released.kin, working.kin, person, this_year)
+}
+
+// The tree as it was released, and as it is now.
+spec fn versions(db: State, id: Str) -> (Tree, Tree)? {
+  (try inside((try db.releases.get(id)).snapshot), try inside(try db.trees.get(id)))
 }
 
 spec fn inside(stored: Private<Tree>) -> Tree? { stored.read(private_rows.read_as(stored.owner)) }
@@ -53,15 +61,20 @@ spec fn inside(stored: Private<Tree>) -> Tree? { stored.read(private_rows.read_a
 pub fn exhibit_of(db: State, id: Str, this_year: Year) -> Exhibit? {
   claim if result is not none { db.releases.has(id) }
   claim if result is some(shown) { may_show(db, id, shown, this_year) }
+  claim every person: PersonId {
+    if must_show(db, id, person, this_year) { result is some(shown) and shown.chart.has(person) }
+  }
 
-  (released, working) = ((try db.releases.get(id)).snapshot, try db.trees.get(id))
-  reader = private_rows.read_as(working.owner)
-  exhibit.of(try released.read(reader), try working.read(reader), this_year)
+  (snapshot, stored) = ((try db.releases.get(id)).snapshot, try db.trees.get(id))
+  released = try snapshot.read(private_rows.read_as(snapshot.owner))
+  working = try stored.read(private_rows.read_as(stored.owner))
+  exhibit.of(released, working, this_year)
 }
 
 // Every tree that's on show, by its id.
 pub fn all_exhibits(db: State, this_year: Year) -> Map<Text, Exhibit> {
   claim every id, shown in result { may_show(db, id, shown, this_year) }
+  claim every id: Text { result.get(id) == exhibit_of(db, id, this_year) }
 
   var exhibits = Map<Text, Exhibit>()
   for id in db.releases.all().keys() {

@@ -140,6 +140,12 @@ pub fn limits_of(kin: Family, this_year: Year) -> List<Limit> {
     every limit in result { needs_only_its_ends(limit, kin, this_year) }
   }
 
+  claim every id, person in kin.people {
+    if person.birth.latest is some(year) {
+      any it in result { it.from == year_zero and it.to == id and it.gap == year }
+    }
+  }
+
   var found = List<Limit>()
   for id, person in kin.people { found.append(limits_of_person(id, person, this_year)) }
   for link in kin.links {

@@ -2,7 +2,7 @@
 import ./births { fits_link, fits_person }
 import ./chart { Chart }
 import ./contradictions
-import ./family { Family, Year }
+import ./family { Family, PersonId, Year }
 import ./limits { Years, year_zero }
 import ./privacy { is_safe }
 import ./tree { Heading, Tree }
@@ -15,6 +15,11 @@ pub fn of(released: Tree, working: Tree, this_year: Year) -> Exhibit? {
   claim if result is some(shown) { not shown.chart.figures.is_empty() }
   claim if result is some(shown) { shown.has_only_the_safe(released, working, this_year) }
   claim if result is some(shown) { shown.owes_nothing_to_the_hidden(released.kin, this_year) }
+  claim every id: PersonId {
+    if privacy.must_be_shown(released.kin, working.kin, id, this_year) {
+      result is some(shown) and shown.chart.has(id)
+    }
+  }
 
   public = privacy.visible(released.kin, working.kin, this_year)
   if public.people.size == 0 { return none }

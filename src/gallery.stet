@@ -11,8 +11,12 @@ import ./exhibit { Exhibit }
 import ./state { State }
 import ./tree { Heading }
 
+// The claims below count from this, and these two say what's in it.
 fn on_show(db: State, now: Moment) -> Map<Text, Exhibit> {
   claim every id, shown in result { access.may_show(db, id, shown, calendar.year_of(now)) }
+  claim every id: Text {
+    result.get(id) == access.exhibit_of(db, id, calendar.year_of(now))
+  }
 
   access.all_exhibits(db, calendar.year_of(now))
 }
@@ -60,7 +64,9 @@ const max_search_bytes = 200
 
 export query search(db: State, now: Now, text: Text) -> Results by anyone {
   claim succeeds and every hit in result.hits {
-    on_show(db, now).get(hit.tree_id) is some(shown) and hit.is_from(shown)
+    on_show(db, now).get(hit.tree_id) is some(shown)
+      and hit.is_from(shown)
+      and is_match(hit.figure, text)
   }
 
   claim succeeds
@@ -86,6 +92,12 @@ fn is_match(figure: Figure, text: Str) -> Bool {
 }
 
 fn hits_in(tree_id: Str, shown: Exhibit, text: Str) -> List<Hit> {
+  claim every hit in result {
+    hit.tree_id == tree_id and hit.is_from(shown) and is_match(hit.figure, text)
+  }
+
+  claim result.size == shown.chart.figures.count(it => is_match(it, text))
+
   found = shown.chart.figures.filter(it => is_match(it, text))
   found.map(figure => Hit {
     tree_id,

@@ -40,6 +40,24 @@ pub spec fn is_down_as_living(kin: Family, id: PersonId, this_year: Year) -> Boo
       or births.is_put_after(kin, id, this_year - 101, this_year))
 }
 
+// To hide everyone would be safe too. So this is who has to be shown: someone whose own birth or
+// death clears them, in the release and in current records that agree.
+pub spec fn must_be_shown(
+  released: Family,
+  working: Family,
+  id: PersonId,
+  this_year: Year,
+) -> Bool {
+  births.can_be_true(working, this_year)
+    and is_plainly_safe(released, id, this_year)
+    and is_plainly_safe(working, id, this_year)
+}
+
+pub spec fn is_plainly_safe(kin: Family, id: PersonId, this_year: Year) -> Bool {
+  kin.people.get(id) is some(person)
+    and (person.death is not none or (person.birth.latest is some(year) and this_year - year > 100))
+}
+
 // What visitors may see of a release. The working copy can only take people out of it, so that a
 // correction protects someone at once.
 pub fn visible(released: Family, working: Family, this_year: Year) -> Family {
@@ -57,6 +75,9 @@ pub fn visible(released: Family, working: Family, this_year: Year) -> Family {
 
   claim every id, _ in result.people { is_surely_safe(working, id, this_year) }
   claim every id, _ in result.people { not is_down_as_living(working, id, this_year) }
+  claim every id: PersonId {
+    if must_be_shown(released, working, id, this_year) { result.people.has(id) }
+  }
 
   review = contradictions.review(working, this_year)
   prove if review.contradictions.is_empty() { doubts.stands_in(working, working, this_year) }
@@ -90,6 +111,12 @@ pub fn public_ids(kin: Family, review: Review, this_year: Year) -> Set<PersonId>
     }
   }
 
+  claim if review.contradictions.is_empty() {
+    every id: PersonId {
+      if is_plainly_safe(review.undisputed, id, this_year) { result.has(id) }
+    }
+  }
+
   trusted = review.undisputed.among(trusted_ids(kin, review, this_year))
   prove every years: Years {
     if fits(years, review.undisputed, this_year) { fits(years, trusted, this_year) }
@@ -109,6 +136,10 @@ pub fn public_ids(kin: Family, review: Review, this_year: Year) -> Set<PersonId>
 fn trusted_ids(kin: Family, review: Review, this_year: Year) -> Set<PersonId> {
   claim if not review.contradictions.is_empty() {
     every id in result { is_surely_safe(kin, id, this_year) }
+  }
+
+  claim if review.contradictions.is_empty() {
+    every id, _ in review.undisputed.people { result.has(id) }
   }
 
   everyone = Set.of(review.undisputed.people.keys())
@@ -141,15 +172,21 @@ fn cleared(kin: Family, this_year: Year) -> Set<PersonId> {
     every id in result { is_safe_among(kin, result, id, this_year) }
   }
 
+  claim every id: PersonId {
+    if is_plainly_safe(kin, id, this_year) { result.has(id) }
+  }
+
   all_limits = births.limits_of(kin, this_year)
   var latest = Map<Int, Int>()
   latest[year_zero] = 0
-  for _ in 0..=kin.people.size {
+  for pass in 0..kin.people.size + 1 {
+    invariant has_the_dates(latest, if pass == 0 { [] } else { all_limits })
     invariant are_upper_bounds(latest, all_limits)
     invariant if kin.has_all_it_links() { need_nobody_hidden(latest, kin, this_year) }
 
     var has_changed = false
-    for limit in all_limits {
+    for position, limit in all_limits {
+      invariant has_the_dates(latest, all_limits[..position])
       invariant are_upper_bounds(latest, all_limits)
       invariant if kin.has_all_it_links() { need_nobody_hidden(latest, kin, this_year) }
 
@@ -173,6 +210,12 @@ spec fn are_upper_bounds(latest: Map<Int, Int>, all_limits: [limits.Limit]) -> B
     if limits.obeys(years, all_limits) {
       every id, year in latest { years.at(id) <= year }
     }
+  }
+}
+
+spec fn has_the_dates(latest: Map<Int, Int>, applied: [limits.Limit]) -> Bool {
+  latest.get(year_zero) is some(zero) and zero <= 0 and every limit in applied {
+    if limit.from == year_zero { latest.get(limit.to) is some(year) and year <= limit.gap }
   }
 }
 
