@@ -4,15 +4,44 @@ import ./family { Family, Link, Person, PersonId }
 
 // Each link joins two different people of the family. Nobody has over two parents, or one twice.
 pub fn are_sound(kin: Family) -> Bool {
+  claim result == every position in 0..kin.links.size { is_sound_at(kin, position) }
+
   var parents = Map<PersonId, List<PersonId>>()
+  spec var done = 0
   for link in kin.links {
+    invariant every id: PersonId {
+      (parents.get(id)?.size else 0) == kin.links[..done].count(it => it.child == id)
+    }
+
+    invariant every it in kin.links[..done] {
+      parents.get(it.child) is some(found) and found.has(it.parent)
+    }
+
+    invariant every id, found in parents {
+      found.size <= 2 and every parent in found {
+        any it in kin.links[..done] { it.parent == parent and it.child == id }
+      }
+    }
+
+    invariant every position in 0..done { is_sound_at(kin, position) }
+
     if not kin.people.has(link.parent) or not kin.people.has(link.child) { return false }
     edit known = parents.get_or_insert(link.child, [])
     if link.parent == link.child or known.size == 2 or known.has(link.parent) { return false }
     known.push(link.parent)
+    spec done += 1
   }
 
   true
+}
+
+spec fn is_sound_at(kin: Family, position: Int) -> Bool {
+  kin.links.get(position) is some(link)
+    and kin.people.has(link.parent)
+    and kin.people.has(link.child)
+    and link.parent != link.child
+    and kin.links[..position].count(it => it.child == link.child) < 2
+    and every it in kin.links[..position] { it.parent != link.parent or it.child != link.child }
 }
 
 pub fn person(kin: Family, id: PersonId) -> Person {

@@ -29,6 +29,13 @@ pub fn obstacle(kin: Family, this_year: Year) -> Str? {
 }
 
 export mutation release(archivist: Staff, edit db: State, edit tx: Tx, seen: Seen<Edition>) {
+  // `State.rules` can't see a request, so it doesn't know which revision the archivist saw.
+  claim if succeeds {
+    seen.value.revision == (old db).history.count_under(seen.value.tree_id)
+      and db.releases.get(seen.value.tree_id) is some(made)
+      and (old db).trees.get(seen.value.tree_id) == made.snapshot
+  }
+
   id = seen.value.tree_id
   saved = access.working_tree(db, User.of_staff(archivist), id)
   seen.check_unchanged(edition(db, id), has_changed)
@@ -38,6 +45,8 @@ export mutation release(archivist: Staff, edit db: State, edit tx: Tx, seen: See
 
 // This takes no Seen, since nothing should delay taking a tree down.
 export mutation withdraw(_archivist: Staff, edit db: State, edit tx: Tx, tree_id: Text) {
+  claim succeeds and not db.releases.has(tree_id)
+
   if db.releases.has(tree_id) { db.withdraw(tx, tree_id) }
 }
 

@@ -1,6 +1,7 @@
 // What the team sees of a tree.
 import server/backend { Now, User }
 import ./access
+import ./births
 import ./calendar
 import ./chart { Chart }
 import ./citations { Dispute }
@@ -21,6 +22,13 @@ pub data Workbench {
 }
 
 export query open(user: User, db: State, now: Now, id: Text) -> Workbench {
+  claim if succeeds and access.working_tree(db, user, id) returns saved {
+    result.disputes.is_empty() == births.can_be_true(saved.kin, calendar.year_of(now))
+      and every it in result.disputes {
+        births.contradict(saved.kin, it.citations.map(cited => cited.record), calendar.year_of(now))
+      }
+  }
+
   (saved, this_year) = (access.working_tree(db, user, id), calendar.year_of(now))
   review = contradictions.review(saved.kin, this_year)
   Workbench {
