@@ -1,14 +1,15 @@
-import calls { ExportCall }
+import calls { Edit, ExportCall }
 import server/access_test { Customer }
 import server/scenarios { anonymous }
 import server/two_worlds
 import ./account { joined, signed_in }
-import ./family { Birth, Death, Person, PersonId, born_between, dead, undated }
+import ./family { Birth, Death, Person, PersonId, Year, born, born_between, dead, undated }
 import ./gallery
 import ./main { play }
 import ./records { Relatives, enter }
-import ./releases { archivist, release_now }
+import ./releases { archivist, as_it_stands, release_now }
 import ./team { invited }
+import ./trees { start_tree }
 import ./workbench { Tuohys, enter_tuohys }
 
 // This fails if a role can use an export that isn't for it. It finds each export by itself. The
@@ -18,8 +19,8 @@ test "each role is refused what isn't theirs to do" with scenarios {
   access_test.run(play, set_up_users, [:shared("/*")])
 }
 
-// The test above lets a route send anything. The next three each play a scene twice, changing only
-// a secret, and fail if any route then sends an outsider something different.
+// The test above lets a route send anything. Each of the others plays a scene twice, changing
+// only a secret, and fail if any route then sends an outsider something different.
 test "only an archivist can tell what a colleague's email address is" with scenarios {
   set_time_limit(5m)
   two_worlds.run(play, worlds => {
@@ -46,6 +47,53 @@ test "a visitor can't tell that a hidden person exists" with scenarios {
     _ = enter(maeve, tuohys.id, "Kit Tuohy", dead(undated()), [tuohys.nora])
     release_now(maeve, tuohys.id)
     expect anonymous().send(Server.gallery.search("tuohy")).total == 3
+  })
+}
+
+// Born in 1930, the hidden son makes his undated mother over a hundred, and narrows his father.
+test "a visitor can't tell when a hidden person was born" with scenarios {
+  set_time_limit(5m)
+  two_worlds.run(play, worlds => {
+    maeve = archivist()
+    id = start_tree(maeve)
+    parents = [
+      enter(maeve, id, "Pat Tuohy", dead(undated())),
+      enter(maeve, id, "Nora Tuohy", undated()),
+    ]
+    _ = worlds.secretly_either(
+      owner: maeve,
+      outsiders: [anonymous()],
+      () => maeve.post_call(Server.records.add_person(id, Relatives { parents }, born(1930))),
+      () => maeve.post_call(Server.records.add_person(id, Relatives { parents }, born(1990))),
+    )
+    release_now(maeve, id)
+    expect anonymous().send(Server.gallery.search("tuohy")).total == 1
+  })
+}
+
+test "a visitor can't tell that a tree of the living has been released" with scenarios {
+  set_time_limit(5m)
+  two_worlds.run(play, worlds => {
+    maeve = archivist()
+    release_now(maeve, enter_tuohys(maeve).id)
+    id = start_tree(maeve, "The Cannys")
+    _ = enter(maeve, id, "Aoife Canny", born(1990))
+    releasing = Server.releases.release(as_it_stands(maeve, id))
+    _ = worlds.secretly(owner: maeve, outsiders: [anonymous()], () => maeve.post_call(releasing))
+    expect anonymous().send(Server.gallery.families()).size == 1
+  })
+}
+
+test "a visitor can't tell what has been entered since a release" with scenarios {
+  set_time_limit(5m)
+  two_worlds.run(play, worlds => {
+    maeve = archivist()
+    tuohys = enter_tuohys(maeve)
+    release_now(maeve, tuohys.id)
+    kit = Person { ..born(1910), name: "Kit Tuohy" }
+    adding = Server.records.add_person(tuohys.id, Relatives { parents: [tuohys.nora] }, kit)
+    _ = worlds.secretly(owner: maeve, outsiders: [anonymous()], () => maeve.post_call(adding))
+    expect anonymous().send(Server.gallery.search("tuohy")).total == 2
   })
 }
 

@@ -10,7 +10,7 @@ import ./workbench { enter_tuohys }
 
 pub fn archivist() -> TestClient { invited("maeve", :archivist).0 }
 
-fn as_it_stands(member: TestClient, tree_id: Str) -> Seen<Edition> {
+pub fn as_it_stands(member: TestClient, tree_id: Str) -> Seen<Edition> {
   revision = member.send(Server.trees.history(tree_id, none)).items[0].number
   Seen.of(Edition { tree_id, revision })
 }
