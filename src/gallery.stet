@@ -1,6 +1,7 @@
 // What visitors browse and search. These queries start from exhibits, which have no hidden people
 // to count or to find.
 import calls
+import error
 import text_search
 import server/backend { Now }
 import ../share/names
@@ -45,6 +46,34 @@ export query family(db: State, now: Now, id: Text) -> Exhibit by anyone {
 
   access.exhibit_of(db, id, calendar.year_of(now))
     else fail calls.not_found("That family tree isn't on show.")
+}
+
+// Nothing calls this. It proves that a refusal is the same whatever is saved or asked for, so that
+// a hidden tree looks like one that doesn't exist.
+pub fn refusals_are_alike(
+  db: State,
+  other_db: State,
+  now: Now,
+  id: Text,
+  other_id: Text,
+) -> ProofOnly<Bool> fails nothing {
+  claim result
+
+  (one, other) = (refusal(db, now, id), refusal(other_db, now, other_id))
+  proof_only(one is none or other is none or identical(one, other))
+}
+
+type Refusal = by_the_query(calls.CallError) | by_the_server(error.Error)
+
+fn refusal(db: State, now: Now, id: Text) -> Refusal? {
+  _ = family(db, now, id) catch failure {
+    return match failure {
+      calls.CallError(reason) => :by_the_query(reason)
+      error.Error(reason) => :by_the_server(reason)
+    }
+  }
+
+  none
 }
 
 pub data Hit { tree_id: Text, tree_title: Text, figure: Figure, child_count: Int }
