@@ -1,9 +1,9 @@
-import calls { Edit, ExportCall }
+import calls { ExportCall }
 import server/access_test { Customer }
 import server/scenarios { anonymous }
 import server/two_worlds
 import ./account { joined, signed_in }
-import ./family { Birth, Death, Person, PersonId, Year, born, born_between, dead, undated }
+import ./family { Birth, Death, Person, PersonId, born, born_between, dead, undated }
 import ./gallery
 import ./main { play }
 import ./records { Relatives, enter }
@@ -20,7 +20,7 @@ test "each role is refused what isn't theirs to do" with scenarios {
 }
 
 // The test above lets a route send anything. Each of the others plays a scene twice, changing
-// only a secret, and fail if any route then sends an outsider something different.
+// only a secret, and fails if any route then sends an outsider something different.
 test "only an archivist can tell what a colleague's email address is" with scenarios {
   set_time_limit(5m)
   two_worlds.run(play, worlds => {

@@ -12,7 +12,7 @@ import ./exhibit { Exhibit }
 import ./state { State }
 import ./tree { Heading }
 
-// The claims below count from this, and these two say what's in it.
+// The queries and their claims both call this, so only these claims would notice a mistake in it.
 fn on_show(db: State, now: Moment) -> Map<Text, Exhibit> {
   claim every id, shown in result { access.may_show(db, id, shown, calendar.year_of(now)) }
   claim every id: Text {

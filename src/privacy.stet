@@ -81,7 +81,21 @@ pub fn visible(released: Family, working: Family, this_year: Year) -> Family {
 
   review = contradictions.review(working, this_year)
   prove if review.contradictions.is_empty() { doubts.stands_in(working, working, this_year) }
-  still_safe = released.among(public_ids(working, review, this_year))
+  safe_now = public_ids(working, review, this_year)
+  prove every id in safe_now { is_surely_safe(working, id, this_year) }
+  prove every id in safe_now {
+    working.is_dead(id) or not births.is_put_after(working, id, this_year - 101, this_year)
+  } by {
+    no_record_makes_young(working, id, this_year)
+  }
+
+  prove every id in safe_now {
+    working.people.get(id) is some(person)
+      and (person.death is not none or this_year - (person.birth.earliest else 0) > 100)
+  }
+
+  prove every id in safe_now { not is_down_as_living(working, id, this_year) }
+  still_safe = released.among(safe_now)
   prove every years: Years {
     if fits(years, released, this_year) { fits(years, still_safe, this_year) }
   }
@@ -93,6 +107,11 @@ pub fn visible(released: Family, working: Family, this_year: Year) -> Family {
   }
 
   shown
+}
+
+proof fn no_record_makes_young(kin: Family, id: PersonId, this_year: Year) {
+  require is_surely_safe(kin, id, this_year)
+  claim kin.is_dead(id) or not births.is_put_after(kin, id, this_year - 101, this_year)
 }
 
 // Who is safe to show, by records that may contradict each other.
@@ -213,6 +232,7 @@ spec fn are_upper_bounds(latest: Map<Int, Int>, all_limits: [limits.Limit]) -> B
   }
 }
 
+// Each of these limits that's a fixed date has been taken into `latest`.
 spec fn has_the_dates(latest: Map<Int, Int>, applied: [limits.Limit]) -> Bool {
   latest.get(year_zero) is some(zero) and zero <= 0 and every limit in applied {
     if limit.from == year_zero { latest.get(limit.to) is some(year) and year <= limit.gap }
