@@ -42,6 +42,7 @@ export query families(db: State, now: Now) -> List<ListedFamily> by anyone {
 
 export query family(db: State, now: Now, id: Text) -> Exhibit by anyone {
   claim if succeeds { access.may_show(db, id, result, calendar.year_of(now)) }
+  claim if succeeds { access.exhibit_of(db, id, calendar.year_of(now)) == result }
   claim fails == (access.exhibit_of(db, id, calendar.year_of(now)) is none)
 
   access.exhibit_of(db, id, calendar.year_of(now))
