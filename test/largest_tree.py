@@ -1,5 +1,6 @@
 #!/usr/bin/env python3
-"""Fills a tree to its limit on the built server, with every text at its longest, and releases it."""
+"""Fills a tree to its limit on the built server, with every text at its longest, releases it
+and corrects it."""
 import http.cookiejar
 import json
 import os
@@ -52,12 +53,23 @@ def fill(tree):
         parents = ids[couple : couple + 2] if generation else []
         ids.append(add(tree, number, parents, 1680 + 30 * generation))
         assert isinstance(ids[-1], int), (number, ids[-1])
+    return ids
+
+
+def shown(tree):
+    return {figure["id"] for figure in call(visitor, "gallery/family", id=tree)["chart"]["figures"]}
+
+
+def correct_birth(tree, person, year):
+    was = call(admin, "dossier/open", tree_id=tree, person=person)["entry"]["person"]
+    now = {**was, "birth": {"earliest": year, "latest": year}}
+    call(admin, "records/edit_person", tree_id=tree, id=person, change={"was": was, "now": now})
 
 
 def check():
     call(admin, "account/sign_in", email="admin@example.com", password="a-long-password")
     tree = call(admin, "trees/start", heading={"title": "The Tuohys"})
-    fill(tree)
+    ids = fill(tree)
     assert add(tree, 1000, [], 1900)["message"].startswith("This tree is full.")
     edition = call(admin, "publication/status", tree_id=tree)["edition"]
     refusal = call(admin, "releases/release", seen=edition)
@@ -65,6 +77,14 @@ def check():
     assert len(call(admin, "workbench/open", id=tree)["chart"]["figures"]) == 1000
     assert len(call(visitor, "gallery/family", id=tree)["chart"]["descents"]) == 1600
     assert call(visitor, "gallery/search", text="tuohy")["total"] == 900
+
+    # 700 is a child of 600 and 601, and had 800 and 850 with 701. 800 had children with 801.
+    correct_birth(tree, ids[700], 1990)
+    left = shown(tree)
+    assert not left & {ids[number] for number in (600, 601, 700, 701, 800, 801, 850)}
+    assert ids[802] in left
+    correct_birth(tree, ids[700], 1890)
+    assert shown(tree) == set(ids[:900])
 
 
 if __name__ == "__main__":
