@@ -3,6 +3,7 @@
 ## Open questions for the owner
 - **What are a parent's youngest and oldest ages?** The brief fixes them but gives no numbers. We use 14 and 70 for either parent, counted as the child's birth year minus the parent's. They're in share/ages.stet.
 - **May a hidden person's dates make a relative public?** We say no. Take an undated woman with no recorded death, whose hidden son was born in 1930. She was born over a century ago, but showing her would tell a visitor that he exists and is old. She stays hidden until her own records or a public relative's clear her.
+- **How much should a contradiction hide?** We say everyone who may be living, whichever of the records is the wrong one. That errs toward hiding. In a tree with 900 public people and no deaths, one birth that was a century late hid 35 until it was mended, and a loop of parents at its top hid 808. A watchful visitor could notice that, even when the slip is about a hidden person.
 - **Should a year of death narrow births?** We say yes. Nobody is born after their own death, or more than a year after a parent's. We assume no longest life.
 - **Should people appear by themselves as the years pass?** We say yes. In a released tree, someone born by 1927 appears on 1 January 2028, with no new release.
 
@@ -27,8 +28,9 @@ Releases:
 Privacy:
 - A person is public only if a death is recorded, or their latest possible birth year is over a century ago.
 - A hidden person never appears in a visitor's diagram, searches or counts.
+- The released records of those who are shown are enough to clear each of them.
 - A visitor never sees a date that was inferred from a hidden person.
-- A correction that means someone may be living hides them at once, without waiting for an archivist.
+- A correction that means someone may be living hides them at once, without waiting for an archivist, and even if it contradicts other records.
 - Visitors never see sources or notes, since those may name the living.
 
 ## Other rules that a user would notice
@@ -38,8 +40,9 @@ Privacy:
 - Contradictory records are saved and then named, even a loop that makes someone their own ancestor.
 - Contradicting records are left out of the narrowing until they're mended. Each is named in one contradiction at a time, so mending one may bring up another.
 - Anyone who is named in a contradiction is hidden until it's mended, unless a birth or a death of their own that isn't in dispute clears them.
-- While records contradict each other, a birth or a death clears nobody if any line of records makes it too early, and nor does a link that any line contradicts. That holds whether or not the contradiction has been named yet, but doesn't hide someone who has both a recorded death and a recorded birth over a century ago. A loop of parents, or a slip of centuries, can put most of a tree's links in doubt.
-- So a slip, even in a hidden person's dates, can take relatives off show for a while.
+- While records contradict each other, a birth or a death clears nobody if any line of records makes it too early, and nor does a link that any line contradicts. That holds whether or not the contradiction has been named yet, but doesn't hide someone who has both a recorded death and a recorded birth over a century ago.
+- So a slip, even in a hidden person's dates, can take relatives off show for a while. Just who goes can depend on which contradiction is named first.
+- Someone whom the release clears stays on show as long as the current records clear them too, even if that's by an entry that hasn't been released.
 - Removing a person removes their parent links, and hides them from visitors at once. Their name stays in the tree's history, which only the team sees.
 - A released tree in which nobody is public looks to a visitor as if it didn't exist.
 - Visitors see a tree's title, district and introduction, and a public person's name and place, as they were typed. The archivist has to check that those name nobody living.

@@ -10,21 +10,32 @@ To check a change, run `stet prove --thorough` and `stet test --thorough --scrip
 
 ## What's proved
 - **Birth years** (src/births.stet). The narrowing never rules out a year that the records allow, and the records allow both ends of each range. It calls records contradictory exactly when they can't all be true. Two steps of that are checked on every call instead: that a contradiction's loop really is impossible, and that the ranges haven't drifted off the calendar. That it always finishes, and that a screen shows the range no wider, are only tested.
-- **Who is shown** (src/exhibit.stet, src/privacy.stet). Everyone in the chart that's made for visitors has a recorded death, or was born over a century ago however the records are read. That holds by the release, and by the team's current records too. While those contradict each other, what's proved of them is less: nobody is shown who has been removed, or who has no death and an earliest birth year within the century. Every link in the chart joins two people who are in it.
-- **Which dates are shown** (src/exhibit.stet). No birth range in that chart is narrower than the records of its own people make it.
+- **Contradictions** (src/contradictions.stet, src/workbench.stet). The team is sent a contradiction exactly when a tree's records can't all be true. The records that each one names are that tree's, and can't all be true even by themselves.
+- **Who is shown** (src/privacy.stet, src/exhibit.stet). Everyone who is shown has a death in the release, or was born over a century ago however its records are read. The released records of those who are shown are enough to tell that, so nobody is cleared by a hidden relative.
+- **Corrections** (src/doubts.stet, src/privacy.stet). Everyone who is shown is still in the team's current records. If those have no death for them, then even while they contradict each other, no set of them that could be true puts that person's birth within the century. And some set that could be true clears them, by dates that no other such set makes too early. Any recorded death satisfies these claims, so hiding someone whose death is in dispute is only tested.
+- **Who isn't left out** (src/privacy.stet, src/access.stet). While the current records agree, anyone is shown whom their own birth or death clears, both there and in the release.
+- **Which facts are shown** (src/exhibit.stet). Headings, names, places, deaths and links are the release's, nobody appears twice, and each link joins two people who are shown. No birth range is narrower than the records of those who are shown make it.
+- **What visitors are sent** (src/access.stet, src/gallery.stet). The four points above hold of the diagram's query, for the tree that was asked for. The list's counts, the search's hits and total, and each hit's count of children come from those same charts. The list and the search never refuse, and the diagram's refusal is the same whatever is saved. The proofs stop at what these three queries return, so a new query needs claims of its own.
 - **Every change** (src/state.stet). Only an archivist or an admin releases, withdraws or deletes a tree. A release is a copy of the tree as it stood, with no contradiction. Each edit of a tree adds to its history under its author's name, and that history is never changed while the tree exists.
+- **Releasing** (src/releases.stet). A release only succeeds for the revision that the archivist sent, and saves that tree. A withdrawal leaves no release.
 
-The compiler also checks that just three functions can look inside a saved tree (src/main.stet).
+The compiler also checks that just three functions can look inside a saved tree (src/main.stet). The proofs take Stet's store and sign-in on trust.
+
+Parent links are checked at every save (src/links.stet). It's proved that the check accepts exactly the sound ones.
 
 ## What's only tested
-- That the visitors' lists, searches and counts come from that chart, for the right tree and year, and that nobody who should be public is left out. One test plays a scene with a hidden person and without, and compares all that a visitor is sent. Another does so for sources and notes. Nothing checks how long a reply takes.
-- Which records a contradiction names, and which are given as the reasons for a year.
-- That parent links are sound, which is also checked at every save.
+- That someone whom only public relatives clear is shown. A slow, plain search is compared on generated trees and corrections.
+- That whoever is shown with no death is over a hundred whichever of the contradicting records turn out to be wrong, and that a slip of a few years hides no bystander.
+- That the order of a reply and its "worked out" marks give nothing away. Five tests each play a scene with a secret and without, and compare all that a visitor is sent: a hidden person, a hidden person's birth, a tree of the living, an unreleased entry, and sources and notes. Nothing checks how long a reply takes.
+- Which year it is, and the ages in share/ages.stet. The claims share those with the code.
+- Which names a search matches, and which fifty come first.
+- That a contradiction names no needless record, how it's worded, and which records are given as the reasons for a year.
+- That a valid release is accepted, the archivist's preview, and the team's labels of who is hidden and why.
 - Screens that are out of date, people acting at once, lost replies, crashes, and a tree of the largest size.
 - Accounts, and everything on the page, including the diagram.
 
 ## Where things are
-- **The reasoning** has no server in it. Read family, limits, births, contradictions, privacy and exhibit in src/, in that order.
+- **The reasoning** has no server in it. Read family, limits, births, contradictions, doubts, privacy and exhibit in src/, in that order.
 - **The saved data** and its rules are in src/state.stet, and src/access.stet says who may see it. Visitors call src/gallery.stet.
 - **The page** starts in site/src/app.stet. It uses Stet's look, data_table, zoomable, icons, dialog, toasts, tabs and combobox. It doesn't use tree_view, since a person has two parents and an item there has one, or panes, since the side panel has to become a bottom sheet on a phone.
 
