@@ -3,7 +3,7 @@ import server/scenarios { wait }
 import ./account { joined }
 import ./family { born, dead }
 import ./main { play }
-import ./records { enter }
+import ./records { amend, enter }
 import ./releases { archivist, release_now }
 import ./workbench { cards, enter_tuohys }
 
@@ -46,6 +46,20 @@ test "an entry that's made while the archivist is looking stops their first pres
     expect tab.is_visible("Visitors can see 3 people")
     tab.click("Release to the public")
     expect tab.is_visible("Visitors can see 5 people")
+  })
+}
+
+test "a place that's edited after the preview is put before the archivist"
+    with scenarios, test_tabs {
+  play(() => {
+    (ann, maeve) = (joined("ann"), archivist())
+    tuohys = enter_tuohys(ann)
+    release_now(maeve, tuohys.id)
+    _ = enter(ann, tuohys.id, "Kit Tuohy", born(1910))
+    tab = maeve.open_tab("/workroom/{tuohys.id}/preview")
+    amend(ann, tuohys.id, tuohys.tom, tom => { tom.place = "With Úna, in Ennis" })
+    tab.click("Back to the tree")
+    expect tab.has_text(css("[role=tabpanel]"), "With Úna, in Ennis")
   })
 }
 

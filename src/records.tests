@@ -2,6 +2,7 @@ import tasks
 import test_tabs { css }
 import server/scenarios { TestClient, kill, start, wait }
 import ./account { joined }
+import ./dossier
 import ./family { born, dead, undated }
 import ./main { play }
 import ./trees { start_tree }
@@ -15,6 +16,13 @@ pub fn enter(
   parents: [PersonId] = [],
 ) -> PersonId {
   member.send(Server.records.add_person(tree_id, Relatives { parents }, Person { ..person, name }))
+}
+
+pub fn amend(member: TestClient, tree_id: Str, id: PersonId, change: fn(edit Person)) {
+  before = (member.send(Server.dossier.open(tree_id, id)) else never).entry.person
+  var after = copy before
+  change(edit after)
+  _ = member.send(Server.records.edit_person(tree_id, id, Edit.of(before, after)))
 }
 
 fn summaries(member: TestClient, tree_id: Str) -> List<Text> {
