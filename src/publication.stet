@@ -25,7 +25,17 @@ pub data Status {
   may_decide: Bool,
 }
 
+spec fn Status.lists(self, figure: Figure) -> Bool { @newly_public.has(figure) }
+
 export query status(user: User, db: State, now: Now, tree_id: Text) -> Status {
+  // The archivist is shown just those of whom a release would tell visitors something new.
+  claim if succeeds and preview(user, db, now, tree_id) returns some(next) {
+    current = access.exhibit_of(db, tree_id, calendar.year_of(now))
+    every figure in next.chart.figures {
+      result.lists(figure) != (current is some(shown) and shown.chart.figures.has(figure))
+    }
+  }
+
   (saved, this_year) = (access.working_tree(db, user, tree_id), calendar.year_of(now))
   on_show = Set.of(figures_in(access.exhibit_of(db, tree_id, this_year)).map(figure => figure.id))
   proposed = figures_in(exhibit.of(saved, saved, this_year))

@@ -1,11 +1,15 @@
+import calls { Edit }
 import test_tabs { css }
-import server/scenarios { wait }
+import server/scenarios { anonymous, wait }
 import ./account { joined }
 import ./family { born, dead }
+import ./gallery
 import ./main { play }
 import ./records { amend, enter }
 import ./releases { archivist, release_now }
-import ./workbench { cards, enter_tuohys }
+import ./tree { Heading }
+import ./trees
+import ./workbench { Tuohys, cards, enter_tuohys }
 
 test "an archivist previews a tree, releases it, withdraws it and deletes it"
     with scenarios, test_tabs {
@@ -60,6 +64,34 @@ test "a place that's edited after the preview is put before the archivist"
     amend(ann, tuohys.id, tuohys.tom, tom => { tom.place = "With Úna, in Ennis" })
     tab.click("Back to the tree")
     expect tab.has_text(css("[role=tabpanel]"), "With Úna, in Ennis")
+  })
+}
+
+type TextField = title | district | introduction | name | place | source | notes
+
+test "whatever is typed, the Release tab has it exactly if visitors then get it"
+    with scenarios, test_tabs {
+  play(() => {
+    maeve = archivist()
+    Tuohys { id, pat, .. } = enter_tuohys(maeve)
+    release_now(maeve, id)
+    (was, typed) = (Heading { title: "The Tuohys" }, "Aoife")
+    var heading = copy was
+    match each(TextField.all) {
+      :title => heading.title = typed
+      :district => heading.district = typed
+      :introduction => heading.introduction = typed
+      :name => amend(maeve, id, pat, it => { it.name = typed })
+      :place => amend(maeve, id, pat, it => { it.place = typed })
+      :source => amend(maeve, id, pat, it => { it.birth.source = typed })
+      :notes => amend(maeve, id, pat, it => { it.notes = typed })
+    }
+
+    _ = maeve.send(Server.trees.describe(id, Edit.of(was, heading)))
+    tab = maeve.open_tab("/workroom/{id}?tab=release")
+    was_seen = tab.has_text(css("[role=tabpanel]"), typed)
+    tab.click("Release to the public")
+    expect was_seen == anonymous().post_call(Server.gallery.family(id)).contains(typed)
   })
 }
 
