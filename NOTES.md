@@ -45,7 +45,7 @@ Privacy:
 - Someone whom the release clears stays on show as long as the current records clear them too, even if that's by an entry that hasn't been released.
 - Removing a person removes their parent links, and hides them from visitors at once. Their name stays in the tree's history, which only the team sees.
 - A released tree in which nobody is public looks to a visitor as if it didn't exist.
-- Visitors see a tree's title, district and introduction, and a public person's name and place, as they were typed. The archivist has to check that those name nobody living.
+- Visitors see a tree's title, district and introduction, and a public person's name and place, as they were typed. The archivist has to check that those name nobody living, so the Release tab has each heading and person that visitors would see anew or differently.
 - A tree holds up to 1,000 people. An empty one can't be released, and a released one has to be withdrawn before it's deleted. Its history is deleted with it.
 - Each tree stands alone. Someone who is entered in two is judged in each by that tree's records.
 - An archivist can load the sample trees, but only while there are no trees.

@@ -7,6 +7,7 @@ import ./chart { Figure }
 import ./exhibit { Exhibit }
 import ./releases { Edition }
 import ./state { State }
+import ./tree { Heading }
 
 pub type Stage = unreleased | released | changed_since_release
 
@@ -22,10 +23,14 @@ pub data Status {
   last_release: LastRelease?,
   obstacle: Text?,
   newly_public: List<Figure>,  // Whom a release would show that visitors don't see now.
+  altered: List<Figure>,       // Whom they do see, but with another name, place or date.
+  new_heading: Heading?,       // This is none if visitors already see it.
   may_decide: Bool,
 }
 
-spec fn Status.lists(self, figure: Figure) -> Bool { @newly_public.has(figure) }
+spec fn Status.lists(self, figure: Figure) -> Bool {
+  @newly_public.has(figure) or @altered.has(figure)
+}
 
 export query status(user: User, db: State, now: Now, tree_id: Text) -> Status {
   // The archivist is shown just those of whom a release would tell visitors something new.
@@ -36,18 +41,27 @@ export query status(user: User, db: State, now: Now, tree_id: Text) -> Status {
     }
   }
 
+  claim if succeeds and preview(user, db, now, tree_id) returns some(next) {
+    result.new_heading == next.heading
+      or access.exhibit_of(db, tree_id, calendar.year_of(now))?.heading == next.heading
+  }
+
   (saved, this_year) = (access.working_tree(db, user, tree_id), calendar.year_of(now))
-  on_show = Set.of(figures_in(access.exhibit_of(db, tree_id, this_year)).map(figure => figure.id))
-  proposed = figures_in(exhibit.of(saved, saved, this_year))
+  on_show = access.exhibit_of(db, tree_id, this_year)
+  seen = figures_in(on_show)
+  seen_ids = Set.of(seen.map(figure => figure.id))
+  unseen = figures_in(exhibit.of(saved, saved, this_year)).filter(figure => not seen.has(figure))
   Status {
     edition: releases.edition(db, tree_id),
     last_release: db.releases.get(tree_id).map(release => LastRelease {
       archivist: account.name_of(db, release.archivist_id),
       at: release.at,
-      shown_count: on_show.size,
+      shown_count: seen.size,
     }),
     obstacle: releases.obstacle(saved.kin, this_year).map(reason => Text(reason)),
-    newly_public: proposed.filter(figure => not on_show.has(figure.id)),
+    newly_public: unseen.filter(figure => not seen_ids.has(figure.id)),
+    altered: unseen.filter(figure => seen_ids.has(figure.id)),
+    new_heading: if on_show?.heading == saved.heading { none } else { saved.heading },
     may_decide: access.is_archivist(user),
   }
 }

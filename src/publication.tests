@@ -64,6 +64,9 @@ test "a place that's edited after the preview is put before the archivist"
     amend(ann, tuohys.id, tuohys.tom, tom => { tom.place = "With Úna, in Ennis" })
     tab.click("Back to the tree")
     expect tab.has_text(css("[role=tabpanel]"), "With Úna, in Ennis")
+    expect tab.texts(css(".altered button")) == ["Tom Tuohy"]
+    expect tab.texts(css(".newly-public button")) == ["Kit Tuohy"]
+    expect tab.count(css("blockquote")) == 0
   })
 }
 

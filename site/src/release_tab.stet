@@ -9,6 +9,7 @@ import ../../src/chart { Figure }
 import ../../src/family { PersonId }
 import ../../src/publication { LastRelease, Status }
 import ../../src/releases { Edition }
+import ../../src/tree { Heading }
 import ../../src/workbench { Workbench }
 import ./dates
 import ./standing_badge
@@ -87,27 +88,48 @@ view NextRelease(bench: Workbench, status: Status, on.select: PersonId) {
           <p>"Only an archivist can release it."</p>
         }
       </div>
-      <NewlyPublic bench={bench} figures={status.newly_public} on.select={on.select(value)}/>
+      <NewToVisitors bench={bench} status={status} on.select={on.select(value)}/>
     }
   </article>
 }
 
-// The youngest come first, since a mistake about them is the likeliest to do harm.
-view NewlyPublic(bench: Workbench, figures: [Figure], on.select: PersonId) {
-  <h3>"{figures.size.with_noun("person", "people")} would become public"</h3>
+// What the archivist has to check, since any of it could name someone who is living.
+view NewToVisitors(bench: Workbench, status: Status, on.select: PersonId) {
+  if status.new_heading is some(heading) { <NewHeading heading={heading}/> }
+  if not status.altered.is_empty() {
+    <h3>"{status.altered.size.with_noun("person", "people")} would be shown differently"</h3>
+    <ul class="list altered">
+      <FigureRows bench={bench} figures={status.altered} on.select={on.select(value)}/>
+    </ul>
+  }
+  <h3>"{status.newly_public.size.with_noun("person", "people")} would become public"</h3>
   <ul class="list newly-public">
-    for figure in figures.reversed() {
-      <li>
-        <div>
-          <button class="link" on.click={on.select(figure.id)}>{figure.name}</button>
-          <small>{dates.caption(figure)}</small>
-        </div>
-        if bench.standings.get(figure.id) is some(standing) {
-          <span class="muted">{standing_badge.reason(standing)}</span>
-        }
-      </li>
-    }
+    <FigureRows bench={bench} figures={status.newly_public} on.select={on.select(value)}/>
   </ul>
+}
+
+view NewHeading(heading: Heading) {
+  <h3>"The tree would be introduced like this"</h3>
+  <blockquote>
+    <strong>{heading.title}</strong>
+    <div>{heading.district}</div>
+    <div class="notes">{heading.introduction}</div>
+  </blockquote>
+}
+
+// The youngest come first, since a mistake about them is the likeliest to do harm.
+view FigureRows(bench: Workbench, figures: [Figure], on.select: PersonId) {
+  for figure in figures.reversed() {
+    <li>
+      <div>
+        <button class="link" on.click={on.select(figure.id)}>{figure.name}</button>
+        <small>{dates.caption(figure)}</small>
+      </div>
+      if bench.standings.get(figure.id) is some(standing) {
+        <span class="muted">{standing_badge.reason(standing)}</span>
+      }
+    </li>
+  }
 }
 
 view DeleteButton(title: Str, edition: Edition) {
