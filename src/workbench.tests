@@ -41,6 +41,18 @@ test "the team's diagram has everyone, with narrowed years, and marks the hidden
   })
 }
 
+test "a bracket that nothing narrows is shown as it was entered" with scenarios, test_tabs {
+  play(() => {
+    ann = joined("ann")
+    id = start_tree(ann)
+    _ = enter(ann, id, "Kit Tuohy", born_between(none, 2027))
+    _ = enter(ann, id, "Tom Tuohy", born_between(1850, none))
+    tab = ann.open_tab("/workroom/{id}")
+    expect cards(tab) == "Kit Tuohy b. by 2027 Tom Tuohy b. 1850 or later"
+    expect tab.count(css(".person .inferred")) == 0
+  })
+}
+
 // Returns the middle of the top edge of someone's card.
 fn spot_of(tab: BrowserTab, name: Str) -> (Int, Int) {
   transform = tab.attribute("Select {name}", "transform") else ""
