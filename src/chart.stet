@@ -1,7 +1,7 @@
 // A family as the page draws it. Visitors get these too, so they have no sources and no notes.
 import ./births { Span }
 import ./contradictions { Review }
-import ./family { Family, Person, PersonId, Year }
+import ./family { Birth, Family, Person, PersonId, Year }
 import ./limits { Years }
 
 pub data Figure {
@@ -22,6 +22,20 @@ pub spec fn Figure.depicts(self, person: Person) -> Bool {
     } else {
       not @is_dead and @died is none
     }
+}
+
+// Years that are marked as worked out lie inside the bracket that was entered, and rule out one
+// that it allows. Any others are that bracket.
+spec fn Figure.keeps_to(self, entered: Birth, this_year: Year) -> Bool {
+  if @is_inferred {
+    starts_later = @born.earliest is some(first) and entered.allows(first - 1)
+    ends_sooner = @born.latest is some(last) and last < this_year and entered.allows(last + 1)
+    (starts_later or ends_sooner) and every year: Int {
+      if year <= this_year and @born.has(year) { entered.allows(year) }
+    }
+  } else {
+    every year: Int { @born.has(year) == entered.allows(year) }
+  }
 }
 
 pub data Descent { parent: PersonId, child: PersonId }
@@ -54,6 +68,12 @@ pub fn of(kin: Family, review: Review, this_year: Year) -> Chart {
   claim if births.has_every_fit(review.ranges, kin, this_year) {
     every years: Years {
       if births.fits(years, kin, this_year) { result.allows(years) }
+    }
+  }
+
+  claim if review.has_possible_ends(kin, this_year) {
+    every it in result.figures {
+      kin.people.get(it.id) is some(person) and it.keeps_to(person.birth, this_year)
     }
   }
 

@@ -20,6 +20,7 @@ pub fn review(kin: Family, this_year: Year) -> Review {
   claim result.contradictions.is_empty() == births.can_be_true(kin, this_year)
   claim if result.contradictions.is_empty() { identical(result.undisputed, kin) }
   claim births.has_every_fit(result.ranges, kin, this_year)
+  claim if result.contradictions.is_empty() { result.has_possible_ends(kin, this_year) }
   claim births.can_be_true(result.undisputed, this_year)
   claim only_lacks_disputed(result.undisputed, kin, result.contradictions)
   claim every found in result.contradictions { contradict(kin, found.records, this_year) }
@@ -54,6 +55,11 @@ pub spec fn only_lacks_disputed(part: Family, whole: Family, found: [Contradicti
       and (kept.death is none or kept.death == person.death)
       and (kept.birth == person.birth or any one in found { one.records.has(:birth(id)) })
   }
+}
+
+pub spec fn Review.has_possible_ends(self, kin: Family, this_year: Year) -> Bool {
+  births.fits(@ranges.earliest.years, kin, this_year)
+    and births.fits(@ranges.latest.years, kin, this_year)
 }
 
 pub fn Review.disputes(self, record: Record) -> Bool {

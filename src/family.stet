@@ -14,6 +14,11 @@ pub type Notes = Text where it.char_count() <= 1_000, "Keep the notes to 1,000 c
 pub data Birth { earliest: Year? = none, latest: Year? = none, source: Source = "" }
   where (earliest else 0) <= (latest else 9999), "The earliest year can't be after the latest."
 
+pub spec fn Birth.allows(self, year: Int) -> Bool {
+  (if @earliest is some(earliest) { year >= earliest })
+    and (if @latest is some(latest) { year <= latest })
+}
+
 pub data Death { year: Year? = none, source: Source = "" }
 
 pub data Person {
