@@ -207,6 +207,9 @@ pub spec fn Span.has(self, year: Int) -> Bool {
   (@earliest else year) <= year <= (@latest else year)
 }
 
+// Nobody is born after this year, so a span that ends there says no more than an open one.
+pub fn Span.last_year(self, this_year: Year) -> Int { min(@latest else this_year, this_year) }
+
 pub fn span_of(ranges: Ranges, id: PersonId, this_year: Year) -> Span {
   (earliest, latest) = (ranges.earliest.years.at(id), ranges.latest.years.at(id))
   if earliest > -far / 2 { return Span { earliest, latest } }

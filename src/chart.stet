@@ -78,7 +78,7 @@ pub fn of(kin: Family, review: Review, this_year: Year) -> Chart {
   }
 
   var figures = kin.people.map((id, person) => figure(id, person, review, this_year))
-  figures.sort_by(it => (it.born.latest else Int(this_year), it.born.earliest else 0, it.name[..]))
+  figures.sort_by(it => (it.born.last_year(this_year), it.born.earliest else 0, it.name[..]))
   Chart {
     figures,
     descents: kin.links.map(link => Descent { parent: link.parent, child: link.child }),
@@ -92,19 +92,19 @@ fn figure(id: PersonId, person: Person, review: Review, this_year: Year) -> Figu
   }
 
   // A disputed bracket is shown as it was entered, so that the trouble can be seen.
-  born = if review.disputes(:birth(id)) {
-    recorded
-  } else {
-    births.span_of(review.ranges, id, this_year)
-  }
-
+  narrowed = births.span_of(review.ranges, id, this_year)
+  is_inferred = not review.disputes(:birth(id)) and not says_the_same(narrowed, recorded, this_year)
   Figure {
     id,
     name: person.name,
     place: person.place,
-    born,
-    is_inferred: born != recorded,
+    born: if is_inferred { narrowed } else { recorded },
+    is_inferred,
     is_dead: person.death is not none,
     died: person.death_year(),
   }
+}
+
+fn says_the_same(one: Span, other: Span, this_year: Year) -> Bool {
+  one.earliest == other.earliest and one.last_year(this_year) == other.last_year(this_year)
 }
