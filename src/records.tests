@@ -54,6 +54,16 @@ test "each change is in the history, with the dates that it replaced" with scena
   })
 }
 
+test "the history tells of notes that were wiped along with a correction" with scenarios {
+  play(() => {
+    ann = joined("ann")
+    id = start_tree(ann)
+    pat = enter(ann, id, "Pat", Person { ..born(1850), notes: "Left for Boston" })
+    amend(ann, id, pat, it => { it = Person { ..born(1851), name: "Pat" } })
+    expect summaries(ann, id)[0] == "Corrected Pat: born in 1850 → born in 1851; changed the notes"
+  })
+}
+
 test "a link or a year that can't be right is refused, with the reason" with scenarios {
   play(() => {
     ann = joined("ann")
