@@ -24,7 +24,14 @@ pub fn correction(before: Person, after: Person) -> Text {
     (death(before.death), death(after.death)),
   ]
 
+  others = [
+    ("the place", before.place != after.place),
+    ("the birth's source", before.birth.source != after.birth.source),
+    ("the death's source", (before.death?.source else "") != (after.death?.source else "")),
+    ("the notes", before.notes != after.notes),
+  ]
+
   changes = pairs.filter(((was, now)) => was != now).map(((was, now)) => "{was} → {now}")
-  if changes.is_empty() { return "Edited the place, sources or notes of {after.name}" }
+    + others.filter(((_, has_changed)) => has_changed).map(((part, _)) => "changed {part}")
   "Corrected {after.name}: {changes.join("; ")}"
 }
