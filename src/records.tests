@@ -257,3 +257,16 @@ test "an open form doesn't bring back a death that a colleague has taken out"
       and not tab.is_visible("Cancel")
   })
 }
+
+test "a new child's entry survives a look at who is already in the tree" with scenarios, test_tabs {
+  play(() => {
+    ann = joined("ann")
+    tuohys = enter_tuohys(ann)
+    tab = ann.open_tab("/workroom/{tuohys.id}?person={tuohys.pat}")
+    tab.click("Add a child")
+    tab.type("Notes for the team", "Left for Boston")
+    tab.click("Someone in this tree")
+    tab.click("Someone new")
+    expect tab.value("Notes for the team") == "Left for Boston"
+  })
+}
