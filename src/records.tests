@@ -270,3 +270,32 @@ test "a new child's entry survives a look at who is already in the tree" with sc
     expect tab.value("Notes for the team") == "Left for Boston"
   })
 }
+
+// A click outside a dialog does just what Escape does.
+test "no dialog loses what was typed to a stray key" with scenarios, test_tabs {
+  play(() => {
+    ann = joined("ann")
+    tab = ann.open_tab("/workroom/{enter_tuohys(ann).id}")
+    (buttons, field) = each(
+      ("Workroom > New tree", "Introduction"),
+      ("Edit the title and introduction", "Introduction"),
+      ("Add a person", "Name"),
+      ("Select Pat Tuohy > Edit", "Notes for the team"),
+      ("Select Pat Tuohy > Add a child", "Source for the link"),
+      ("Select Pat Tuohy > Add a parent > Someone in this tree", "Source for the link"),
+    )
+
+    for button in buttons.split_text(" > ") { tab.click(button) }
+    tab.type(field, "Parish register")
+    if tab.is_visible("Someone new") {
+      for _ in 0..2 {
+        tab.press_in(css("dialog [role=tab][aria-selected=true]"), "right")
+      }
+    }
+
+    for _ in 0..2 { tab.press("escape") }
+    expect tab.is_visible(field) and tab.value(field) == "Parish register"
+    tab.click("Cancel")
+    expect not tab.is_visible(field)
+  })
+}
