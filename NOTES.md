@@ -50,3 +50,4 @@ Privacy:
 - Each tree stands alone. Someone who is entered in two is judged in each by that tree's records.
 - An archivist can load the sample trees, but only while there are no trees.
 - A visitor's search covers names and places, and lists the first 50 matches. It ignores case, fadas and apostrophes, so "sean obrien" finds Seán O'Brien.
+- Escape or a click outside a dialog asks before it throws typing away. Cancel doesn't ask.

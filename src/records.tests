@@ -299,3 +299,19 @@ test "no dialog loses what was typed to a stray key" with scenarios, test_tabs {
     expect not tab.is_visible(field)
   })
 }
+
+test "Escape closes a dialog that's untouched, or whose typing is given up"
+    with scenarios, test_tabs {
+  play(() => {
+    ann = joined("ann")
+    tab = ann.open_tab("/workroom/{start_tree(ann)}")
+    tab.click("Add a person")
+    tab.type("Name", "Pat")
+    tab.press("escape")
+    tab.click("Discard it")
+    tab.click("Add a person")
+    expect tab.value("Name") == ""
+    tab.press("escape")
+    expect not tab.is_visible("Name")
+  })
+}

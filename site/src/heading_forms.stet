@@ -1,15 +1,14 @@
 // The forms for a tree's title, district and introduction.
 import editing { Draft }
 import router
-import widgets/dialog
 import ../../src/tree { Heading }
 import ../../src/trees
-import ./layout { Buttons, Field }
+import ./layout { Buttons, Field, FormDialog }
 
 pub view NewTreeDialog(on.close) {
   var draft = Draft<Heading>.blank()
 
-  <dialog.Dialog aria-label="Start a tree" on.close={on.close()}>
+  <FormDialog label="Start a tree" on.close={on.close()}>
     <h2>"Start a tree"</h2>
     <form
       edits={edit @draft}
@@ -22,13 +21,13 @@ pub view NewTreeDialog(on.close) {
       <HeadingFields heading={edit @draft}/>
       <Buttons label="Start the tree" on.cancel={on.close()}/>
     </form>
-  </dialog.Dialog>
+  </FormDialog>
 }
 
 pub view HeadingEditor(tree_id: Str, heading: Heading, on.close) {
   var draft = Draft.of(heading)
 
-  <dialog.Dialog aria-label="Describe this tree" on.close={on.close()}>
+  <FormDialog label="Describe this tree" on.close={on.close()}>
     <h2>"Describe this tree"</h2>
     <form
       edits={edit @draft}
@@ -41,7 +40,7 @@ pub view HeadingEditor(tree_id: Str, heading: Heading, on.close) {
       <HeadingFields heading={edit @draft}/>
       <Buttons label="Save" on.cancel={on.close()}/>
     </form>
-  </dialog.Dialog>
+  </FormDialog>
 }
 
 view HeadingFields(edit heading: Draft<Heading>) {

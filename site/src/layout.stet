@@ -73,6 +73,27 @@ view Links(is_archivist: Bool) {
 // the div.
 pub view Field(label: Str, ...input) {<div><label>{label} <input .../></label></div>}
 
+// A dialog that holds a form. Escape or a click outside may be a slip, so it asks before it throws
+// any typing away.
+pub view FormDialog(label: Str, children: view(), on.close) {
+  var has_typing = false
+
+  fn dismiss() {
+    may_close = not @has_typing
+      or await dialog.confirm(
+        "Discard what you've typed?",
+        accept: "Discard it",
+        decline: "Keep editing",
+        is_destructive: true,
+      )
+    if may_close { await on.close() }
+  }
+
+  <dialog.Dialog aria-label={label} class="stack" on.input={@has_typing = true} on.close={await dismiss()}>
+    children()
+  </dialog.Dialog>
+}
+
 // The end of a dialog's form.
 pub view Buttons(label: Str, on.cancel) {
   <footer>

@@ -1,14 +1,13 @@
 // The forms that add a person and correct one.
 import editing { Draft }
-import widgets/dialog
 import ../../src/family { Person, PersonId }
 import ../../src/records { Entry, Relatives }
-import ./layout { Buttons, Field }
+import ./layout { Buttons, Field, FormDialog }
 
 pub view NewPersonDialog(tree_id: Str, on.add: PersonId, on.close) {
   var draft = Draft<Person>.blank()
 
-  <dialog.Dialog aria-label="New person" on.close={on.close()}>
+  <FormDialog label="New person" on.close={on.close()}>
     <h2>"New person"</h2>
     <form
       edits={edit @draft}
@@ -21,13 +20,13 @@ pub view NewPersonDialog(tree_id: Str, on.add: PersonId, on.close) {
       <PersonFields person={edit @draft}/>
       <Buttons label="Add" on.cancel={on.close()}/>
     </form>
-  </dialog.Dialog>
+  </FormDialog>
 }
 
 pub view PersonEditor(tree_id: Str, entry: Entry, on.close) {
   var draft = Draft.of(entry.person)
 
-  <dialog.Dialog aria-label="Edit a person" on.close={on.close()}>
+  <FormDialog label="Edit a person" on.close={on.close()}>
     <h2>"Edit {entry.person.name}"</h2>
     <form
       edits={edit @draft}
@@ -40,7 +39,7 @@ pub view PersonEditor(tree_id: Str, entry: Entry, on.close) {
       <PersonFields person={edit @draft}/>
       <Buttons label="Save" on.cancel={on.close()}/>
     </form>
-  </dialog.Dialog>
+  </FormDialog>
 }
 
 pub view PersonFields(edit person: Draft<Person>) {

@@ -1,7 +1,6 @@
 // Giving someone a parent or a child, who may be new or already in the tree.
 import calls
 import editing { Draft }
-import widgets/dialog
 import widgets/tabs
 import ../../src/chart { Chart, Figure }
 import ../../src/family { Link, Person, PersonId, Source }
@@ -9,14 +8,14 @@ import ../../src/records { Relatives }
 import ../../src/workbench { Workbench }
 import ./dates
 import ./kinship { Kinship }
-import ./layout { Buttons, Field }
+import ./layout { Buttons, Field, FormDialog }
 import ./person_finder { PersonFinder }
 import ./person_forms { PersonFields }
 
 pub view RelativeDialog(bench: Workbench, of: Figure, kind: Kinship, on.close) {
   var is_new = true
 
-  <dialog.Dialog aria-label="New {kind.name}" class="stack" on.close={on.close()}>
+  <FormDialog label="New {kind.name}" on.close={on.close()}>
     <h2>"A {kind.name} of {of.name}"</h2>
     <tabs.Tabs
       id="relative"
@@ -30,13 +29,15 @@ pub view RelativeDialog(bench: Workbench, of: Figure, kind: Kinship, on.close) {
       }
     </tabs.Tabs>
     <tabs.Panel id="relative">
-      if @is_new {
+      // Both forms stay drawn, so that each keeps its typing.
+      <div hidden={not @is_new}>
         <NewRelativeForm bench={bench} of={of.id} kind={kind} on.close={on.close()}/>
-      } else {
+      </div>
+      <div hidden={@is_new}>
         <LinkForm bench={bench} of={of.id} kind={kind} on.close={on.close()}/>
-      }
+      </div>
     </tabs.Panel>
-  </dialog.Dialog>
+  </FormDialog>
 }
 
 view NewRelativeForm(bench: Workbench, of: PersonId, kind: Kinship, on.close) {
