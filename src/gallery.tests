@@ -134,6 +134,16 @@ test "a search covers places, and every released tree" with scenarios {
   })
 }
 
+test "a name is found though its apostrophe was typed with the fada key" with scenarios {
+  play(() => {
+    maeve = archivist()
+    id = start_tree(maeve)
+    _ = enter(maeve, id, "Ann O´Brien", born(1850))
+    release_now(maeve, id)
+    expect anonymous().send(Server.gallery.search("O'Brien")).total == 1
+  })
+}
+
 test "a search gives the first fifty by name, and counts only the public" with scenarios {
   play(() => {
     maeve = archivist()
