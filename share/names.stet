@@ -7,7 +7,14 @@ pub fn matches(text: Str, typed: Str) -> Bool {
   simplified(typed).words().list().all(word => plain.contains(word))
 }
 
-fn simplified(text: Str) -> Text { text_search.fold(text).replace("'", "").replace("’", "") }
+// Folding turns the other kinds into the first of these.
+const apostrophes = ["'", "‛", "ʹ", "´", "`"]
+
+fn simplified(text: Str) -> Text {
+  var plain = text_search.fold(text)
+  for mark in apostrophes { plain = plain.replace(mark, "") }
+  plain
+}
 
 expect matches("Seán O'Brien", "obrien sean")
 expect matches("Sean OBrien", "Seán O’Brien")
