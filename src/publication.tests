@@ -8,7 +8,7 @@ import ./main { play }
 import ./records { amend, enter }
 import ./releases { archivist, release_now }
 import ./tree { Heading }
-import ./trees
+import ./trees { start_tree }
 import ./workbench { Tuohys, cards, enter_tuohys }
 
 test "an archivist previews a tree, releases it, withdraws it and deletes it"
@@ -123,5 +123,17 @@ test "the workroom lists each tree's counts and stage" with scenarios, test_tabs
     _ = enter(maeve, tuohys.id, "Kit Tuohy", born(1881), [tuohys.pat])
     cells = maeve.open_tab("/workroom").texts(css("tbody td")).filter(cell => not cell.is_empty())
     expect cells == ["The Tuohys", "5", "2", "1 contradiction", "Changed since release"]
+  })
+}
+
+test "the workroom's search finds the words that its cells show" with scenarios, test_tabs {
+  play(() => {
+    maeve = archivist()
+    release_now(maeve, enter_tuohys(maeve).id)
+    _ = enter(maeve, start_tree(maeve, "The Cannys"), "Peg Canny", dead(born(1900), 1890))
+    tab = maeve.open_tab("/workroom")
+    tab.type("Search", each("contradiction", "not released"))
+    wait(1s)
+    expect tab.texts(css("tbody a")) == ["The Cannys"]
   })
 }

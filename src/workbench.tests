@@ -1,5 +1,5 @@
 import test_tabs { BrowserTab, css }
-import server/scenarios { TestClient }
+import server/scenarios { TestClient, wait }
 import ./account { joined }
 import ./family { born, born_between, dead, undated }
 import ./main { play }
@@ -124,5 +124,15 @@ test "the table has each person's years, children and privacy" with scenarios, t
       "Tom Tuohy, 1920, not recorded, 0, Safe to show",
       "Úna Tuohy, 1940, not recorded, 0, Hidden",
     ]
+  })
+}
+
+test "the table's search finds the years that its cells show" with scenarios, test_tabs {
+  play(() => {
+    ann = joined("ann")
+    tab = ann.open_tab("/workroom/{enter_tuohys(ann).id}?tab=people")
+    tab.type("Search", each("1870", "1906", "unknown"))
+    wait(1s)
+    expect tab.texts(css("tbody .link")) == ["Nora O'Hehir"]
   })
 }
