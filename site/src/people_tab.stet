@@ -42,8 +42,8 @@ pub view PeopleTab(bench: Workbench, on.select: PersonId) {
   live columns = [
     data_table.column("name", "Name"),
     data_table.column("place", "Place"),
-    data_table.column("born", "Born"),
-    data_table.column("died", "Died"),
+    data_table.column("born", "Born", also_shows: ["born_label"]),
+    data_table.column("died", "Died", also_shows: ["died_label"]),
     data_table.column("children", "Children"),
     data_table.column("privacy", "Privacy", filter: true),
   ]

@@ -1,6 +1,6 @@
 import ../../src/publication { Stage }
 
-table label(stage: Stage) -> Str {
+pub table label(stage: Stage) -> Str {
   :unreleased            => "Not released"
   :released              => "Released"
   :changed_since_release => "Changed since release"

@@ -1,4 +1,5 @@
 // The team's list of trees.
+import fields
 import icons { Icon }
 import extra/data_table
 import ../../src/account
@@ -44,29 +45,42 @@ view NoTrees(is_archivist: Bool) {
   </div>
 }
 
+// The last two columns sort by the tree's fields, and show the labels.
+data TreeRow { tree: ListedTree, records_label: Text, stage_label: Text }
+
+TreeRow is fields.Fields
+
+fn row_for(tree: ListedTree) -> TreeRow {
+  records_label = match tree.contradiction_count {
+    0 => Text("Consistent")
+    else => tree.contradiction_count.with_noun("contradiction", "contradictions")
+  }
+
+  TreeRow { tree, records_label, stage_label: stage_badge.label(tree.stage) }
+}
+
 view TreeTable(listed: List<ListedTree>) {
   live columns = [
-    data_table.column("title", "Tree"),
-    data_table.column("district", "District"),
-    data_table.column("people_count", "People"),
-    data_table.column("hidden_count", "Hidden"),
-    data_table.column("contradiction_count", "Records"),
-    data_table.column("stage", "Release"),
+    data_table.column("tree.title", "Tree"),
+    data_table.column("tree.district", "District"),
+    data_table.column("tree.people_count", "People"),
+    data_table.column("tree.hidden_count", "Hidden"),
+    data_table.column("tree.contradiction_count", "Records", also_shows: ["records_label"]),
+    data_table.column("tree.stage", "Release", also_shows: ["stage_label"]),
   ]
-  live table = data_table.table(listed, row => row.id, @columns, default_sort: "title")
+  live rows = listed.map(row_for)
+  live table = data_table.table(@rows, row => row.tree.id, @columns, default_sort: "tree.title")
 
   <data_table.DataTable table={@table} label="Trees">
     view cell(row, field) {
       match field {
-        "title" => <a class="row-link" href="/workroom/{row.id}">{row.title}</a>
-        "contradiction_count" => if row.contradiction_count == 0 {
-          "Consistent"
+        "tree.title" => <a class="row-link" href="/workroom/{row.tree.id}">{row.tree.title}</a>
+        "tree.contradiction_count" => if row.tree.contradiction_count == 0 {
+          {row.records_label}
         } else {
-          <span class="badge danger">
-            {row.contradiction_count.with_noun("contradiction", "contradictions")}
-          </span>
+          <span class="badge danger">{row.records_label}</span>
         }
-        "stage" => <StageBadge stage={row.stage}/>
+        "tree.stage" => <StageBadge stage={row.tree.stage}/>
         else => "{@table.cell_text(row, field)}"
       }
     }
