@@ -89,7 +89,12 @@ pub view FormDialog(label: Str, children: view(), on.close) {
     if may_close { await on.close() }
   }
 
-  <dialog.Dialog aria-label={label} class="stack" on.input={@has_typing = true} on.close={await dismiss()}>
+  <dialog.Dialog
+    aria-label={label}
+    class="stack"
+    on.input={@has_typing = true}
+    on.close={await dismiss()}
+  >
     children()
   </dialog.Dialog>
 }
