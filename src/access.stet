@@ -43,6 +43,7 @@ pub spec fn may_show(db: State, id: Str, shown: Exhibit, this_year: Year) -> Boo
     and not shown.chart.figures.is_empty()
     and shown.has_only_the_safe(released, working, this_year)
     and shown.owes_nothing_to_the_hidden(released.kin, this_year)
+    and shown.leaves_nothing_out(released.kin, this_year)
 }
 
 pub spec fn must_show(db: State, id: Str, person: PersonId, this_year: Year) -> Bool {

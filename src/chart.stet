@@ -2,7 +2,7 @@
 import ./births { Span }
 import ./contradictions { Review }
 import ./family { Birth, Family, Person, PersonId, Year }
-import ./limits { Years }
+import ./limits { Years, far }
 
 pub data Figure {
   key id: PersonId,
@@ -57,6 +57,26 @@ pub spec fn Chart.allows(self, years: Years) -> Bool {
   every it in @figures { it.born.has(years.at(it.id)) }
 }
 
+pub spec fn Chart.starts_at(self, years: Years) -> Bool {
+  every it in @figures {
+    if it.born.earliest is some(first) {
+      years.at(it.id) == first
+    } else {
+      years.at(it.id) <= -far / 2
+    }
+  }
+}
+
+pub spec fn Chart.ends_at(self, years: Years, this_year: Year) -> Bool {
+  every it in @figures {
+    years.at(it.id) == min(it.born.latest else this_year, this_year)
+  }
+}
+
+pub spec fn Chart.joins(self, parent: PersonId, child: PersonId) -> Bool {
+  any it in @descents { it.parent == parent and it.child == child }
+}
+
 pub fn of(kin: Family, review: Review, this_year: Year) -> Chart {
   claim every it in result.figures { kin.people.get(it.id) is some(person) and it.depicts(person) }
   claim every id, _ in kin.people { result.has(id) }
@@ -65,6 +85,7 @@ pub fn of(kin: Family, review: Review, this_year: Year) -> Chart {
     any link in kin.links { link.parent == it.parent and link.child == it.child }
   }
 
+  claim every link in kin.links { result.joins(link.parent, link.child) }
   claim if births.has_every_fit(review.ranges, kin, this_year) {
     every years: Years {
       if births.fits(years, kin, this_year) { result.allows(years) }
@@ -75,6 +96,11 @@ pub fn of(kin: Family, review: Review, this_year: Year) -> Chart {
     every it in result.figures {
       kin.people.get(it.id) is some(person) and it.keeps_to(person.birth, this_year)
     }
+  }
+
+  claim if review.contradictions.is_empty() and review.has_possible_ends(kin, this_year) {
+    result.starts_at(review.ranges.earliest.years)
+      and result.ends_at(review.ranges.latest.years, this_year)
   }
 
   var figures = kin.people.map((id, person) => figure(id, person, review, this_year))

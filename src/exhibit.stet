@@ -15,6 +15,7 @@ pub fn of(released: Tree, working: Tree, this_year: Year) -> Exhibit? {
   claim if result is some(shown) { not shown.chart.figures.is_empty() }
   claim if result is some(shown) { shown.has_only_the_safe(released, working, this_year) }
   claim if result is some(shown) { shown.owes_nothing_to_the_hidden(released.kin, this_year) }
+  claim if result is some(shown) { shown.leaves_nothing_out(released.kin, this_year) }
   claim every id: PersonId {
     if privacy.must_be_shown(released.kin, working.kin, id, this_year) {
       result is some(shown) and shown.chart.has(id)
@@ -28,9 +29,7 @@ pub fn of(released: Tree, working: Tree, this_year: Year) -> Exhibit? {
   review = contradictions.review(public, this_year)
   drawn = chart.of(public, review, this_year)
   prove every years: Years {
-    if fits_those_in(drawn, years, released.kin, this_year) {
-      births.fits(years, public, this_year)
-    }
+    fits_those_in(drawn, years, released.kin, this_year) == births.fits(years, public, this_year)
   }
 
   Exhibit { heading: released.heading, chart: drawn }
@@ -68,6 +67,22 @@ pub spec fn Exhibit.owes_nothing_to_the_hidden(self, kin: Family, this_year: Yea
       }
     }
   }
+}
+
+// Each link between those who are shown is drawn, and their records allow both ends of each range.
+// A range that was any wider could be hinting at someone hidden.
+pub spec fn Exhibit.leaves_nothing_out(self, kin: Family, this_year: Year) -> Bool {
+  every link in kin.links {
+    if @chart.has(link.parent) and @chart.has(link.child) { @chart.joins(link.parent, link.child) }
+  }
+    and if births.can_be_true(kin, this_year) {
+      any years: Years {
+        fits_those_in(@chart, years, kin, this_year) and @chart.starts_at(years)
+      }
+        and any years: Years {
+          fits_those_in(@chart, years, kin, this_year) and @chart.ends_at(years, this_year)
+        }
+    }
 }
 
 // Whether these birth years fit each of the family's records that's only about people in the chart.

@@ -73,6 +73,10 @@ pub fn visible(released: Family, working: Family, this_year: Year) -> Family {
     released.links.has(link) and result.people.has(link.parent) and result.people.has(link.child)
   }
 
+  claim every link in released.links {
+    if result.people.has(link.parent) and result.people.has(link.child) { result.links.has(link) }
+  }
+
   claim every id, _ in result.people { is_surely_safe(working, id, this_year) }
   claim every id, _ in result.people { not is_down_as_living(working, id, this_year) }
   claim every id: PersonId {
