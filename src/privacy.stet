@@ -23,13 +23,15 @@ pub spec fn is_safe_among(kin: Family, ids: Set<PersonId>, id: PersonId, this_ye
     })
 }
 
-// `is_safe` holds of anyone while records contradict each other, but these two don't. Someone with
-// no death has to be cleared by records that could all be true, and that no others make too early.
+// `is_safe` holds of anyone while records contradict each other, but these two don't. Someone has
+// to be cleared by records that could all be true and that no others make too early, unless their
+// own birth and their death each clear them.
 pub spec fn is_surely_safe(kin: Family, id: PersonId, this_year: Year) -> Bool {
   kin.people.get(id) is some(person)
-    and (person.death is not none or any part: Family {
-      doubts.stands_in(part, kin, this_year) and is_safe(part, id, this_year)
-    })
+    and ((person.death is not none and this_year - (person.birth.latest else this_year) > 100)
+      or any part: Family {
+        doubts.stands_in(part, kin, this_year) and is_safe(part, id, this_year)
+      })
 }
 
 // This is the harm to avoid: their own birth or their relatives' puts theirs within the century.

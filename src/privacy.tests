@@ -199,23 +199,26 @@ fn settled_in_order(kin: Family, records: [Record]) -> Family {
   kin.keeping(it => believed.has(it))
 }
 
-// Returns those who are shown with no death, and whom some way of mending the records leaves young.
+// Returns those who are shown, and whom some way of mending the records leaves young and with no
+// death. Someone whose own birth and death each clear them is shown regardless.
 fn shown_too_soon(kin: Family, tries: Int) -> Set<PersonId> {
-  shown = public_ids(kin, contradictions.review(kin, 2027), 2027).filter(id => not kin.is_dead(id))
-  var records = contradictions.records_in(births.limits_of(kin, 2027))
+  shown = public_ids(kin, contradictions.review(kin, 2027), 2027)
+    .filter(id => not kin.is_dead(id) or (kin.people[id].birth.latest else 2027) > 1926)
+  var records = kin.links.map(link => Record.link(link.parent, link.child))
+  for id, _ in kin.people { records.extend([:birth(id), :death(id)]) }
   var rng = random.new(1), young = Set<PersonId>()
   if shown.is_empty() { return young }
   for _ in 0..tries {
     rng.shuffle(edit records)
-    :possible(ranges) =
-      births.narrow(settled_in_order(kin, records), 2027) else panic("it's consistent")
-    young.add_all(shown.filter(id => ranges.latest.years.at(id) > 1926))
+    mended = settled_in_order(kin, records)
+    :possible(ranges) = births.narrow(mended, 2027) else panic("it's consistent")
+    young.add_all(shown.filter(id => not mended.is_dead(id) and ranges.latest.years.at(id) > 1926))
   }
 
   young
 }
 
-test "whoever is shown with no death is old, whichever records turn out to be wrong" (
+test "whoever is shown is old or dead, whichever records turn out to be wrong" (
   sketches: List<Sketch>,
   corrections: List<Correction>,
 ) {
