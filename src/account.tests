@@ -81,6 +81,14 @@ test "nobody joins without the code that was mailed to their address" with scena
   })
 }
 
+// The other tests follow `anyone_may_join`, so only this one would notice if it were turned on.
+test "a stranger can't give themselves an account, which would show them the living"
+    with scenarios {
+  play(() => {
+    expect post_join("eve", none).contains("You need an invitation")
+  })
+}
+
 test "a visitor who opens a team's screen is asked to sign in" with scenarios, test_tabs {
   play(() => {
     tab = open_tab(each("/account", "/team", "/workroom/1", "/workroom/1/preview"))
