@@ -5,7 +5,10 @@
 - **May a hidden person's dates make a relative public?** We say no. Take an undated woman with no recorded death, whose hidden son was born in 1930. She was born over a century ago, but showing her would tell a visitor that he exists and is old. She stays hidden until her own records or a public relative's clear her.
 - **How much should a contradiction hide?** We say everyone who may be living, whichever of the records is the wrong one. That errs toward hiding. In a tree with 900 public people and no deaths, one birth that was a century late hid 35 until it was mended, and a loop of parents at its top hid 808. A watchful visitor could notice that, even when the slip is about a hidden person.
 - **Should a year of death narrow births?** We say yes. Nobody is born after their own death, or more than a year after a parent's. We assume no longest life.
-- **Should people appear by themselves as the years pass?** We say yes. In a released tree, someone born by 1927 appears on 1 January 2028, with no new release.
+- **Should people appear by themselves as the years pass?** We say yes. In a released tree, someone born by 1927 appears on 1 January 2028, with no new release. The Release tab didn't list them, so the archivist may never have checked their name and place.
+- **Should any edit take someone off show until the next release?** We say no, unless it means that they may be living. But suppose a living woman is released with her grandmother's death, and that's mended by giving the entry her grandmother's birth. It's still safe, so her released name and birth stay public. So does a place or an introduction that names someone living, after it's corrected. To hide whatever has been edited would stop both, but each mended spelling would then need an archivist.
+- **Should a recorded death and an old birth together outweigh a contradiction?** We say yes. Someone entered as 1880 to 1940 stays on show when their mother's birth is corrected to 1950. If both dates came from a namesake, they may be living. To hide them too would make each slip hide more.
+- **Should a tree's generations or contradictions be limited?** We say no, and trust the team. A tree that's linked on purpose into a loop of 1,000 generations adds about 1.5 s to the workroom's list and, if it has been released, to each visitor's front page and search. Several such trees add up.
 
 ## Rules that must always hold
 Who may see and do what:
