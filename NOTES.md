@@ -1,14 +1,8 @@
 # Notes
 
 ## Open questions for the owner
-- **What are a parent's youngest and oldest ages?** The brief fixes them but gives no numbers. We use 14 and 70 for either parent, counted as the child's birth year minus the parent's. They're in share/ages.stet.
-- **May a hidden person's dates make a relative public?** We say no. Take an undated woman with no recorded death, whose hidden son was born in 1930. She was born over a century ago, but showing her would tell a visitor that he exists and is old. She stays hidden until her own records or a public relative's clear her.
-- **How much should a contradiction hide?** We say everyone who may be living, whichever of the records is the wrong one. That errs toward hiding. In a tree with 900 public people and no deaths, one birth that was a century late hid 35 until it was mended, and a loop of parents at its top hid 808. A watchful visitor could notice that, even when the slip is about a hidden person.
-- **Should a year of death narrow births?** We say yes. Nobody is born after their own death, or more than a year after a parent's. We assume no longest life.
 - **Should people appear by themselves as the years pass?** We say yes. In a released tree, someone born by 1927 appears on 1 January 2028, with no new release. The Release tab didn't list them, so the archivist may never have checked their name and place.
 - **Should any edit take someone off show until the next release?** We say no, unless it means that they may be living. But suppose a living woman is released with her grandmother's death, and that's mended by giving the entry her grandmother's birth. It's still safe, so her released name and birth stay public. So does a place or an introduction that names someone living, after it's corrected. To hide whatever has been edited would stop both, but each mended spelling would then need an archivist.
-- **Should a recorded death and an old birth together outweigh a contradiction?** We say yes. Someone entered as 1880 to 1940 stays on show when their mother's birth is corrected to 1950. If both dates came from a namesake, they may be living. To hide them too would make each slip hide more.
-- **Should a tree's generations or contradictions be limited?** We say no, and trust the team. A tree that's linked on purpose into a loop of 1,000 generations adds about 1.5 s to the workroom's list and, if it has been released, to each visitor's front page and search. Several such trees add up.
 
 ## Rules that must always hold
 Who may see and do what:
@@ -19,6 +13,8 @@ Who may see and do what:
 
 Birth years:
 - A person's possible birth years are exactly those that the records allow.
+- Either parent is 14 to 70 when a child is born, counted as the child's birth year minus the parent's.
+- A year of death narrows births. Nobody is born after their own death, or more than a year after a parent's. No longest life is assumed.
 - Records are only called contradictory if they can't all be true, and none is named that isn't part of the trouble.
 - A parent link joins two different people of one tree. Nobody has more than two parents, or the same one twice.
 
@@ -31,9 +27,11 @@ Releases:
 Privacy:
 - A person is public only if a death is recorded, or their latest possible birth year is over a century ago.
 - A hidden person never appears in a visitor's diagram, searches or counts.
-- The released records of those who are shown are enough to clear each of them.
+- A hidden person never makes a relative public. The released records of those who are shown are enough to clear each of them.
 - A visitor never sees a date that was inferred from a hidden person.
 - A correction that means someone may be living hides them at once, without waiting for an archivist, and even if it contradicts other records.
+- A contradiction hides everyone who may be living, whichever of its records is the wrong one, even though a watchful visitor could notice.
+- A recorded death and a recorded birth over a century ago together outweigh a contradiction.
 - Visitors never see sources or notes, since those may name the living.
 
 ## Other rules that a user would notice
@@ -50,6 +48,7 @@ Privacy:
 - A released tree in which nobody is public looks to a visitor as if it didn't exist.
 - Visitors see a tree's title, district and introduction, and a public person's name and place, as they were typed. The archivist has to check that those name nobody living, so the Release tab has each heading and person that visitors would see anew or differently.
 - A tree holds up to 1,000 people. An empty one can't be released, and a released one has to be withdrawn before it's deleted. Its history is deleted with it.
+- A tree's generations and contradictions have no limit. README.md gives the cost.
 - Each tree stands alone. Someone who is entered in two is judged in each by that tree's records.
 - An archivist can load the sample trees, but only while there are no trees.
 - A visitor's search covers names and places, and lists the first 50 matches. It ignores case, fadas and apostrophes, so "sean obrien" finds Seán O'Brien.

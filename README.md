@@ -41,7 +41,7 @@ Parent links are checked at every save (src/links.stet). It's proved that the ch
 - **The saved data** and its rules are in src/state.stet, and src/access.stet says who may see it. Visitors call src/gallery.stet.
 - **The page** starts in site/src/app.stet. It uses Stet's look, data_table, zoomable, icons, dialog, toasts, tabs and combobox. It doesn't use tree_view, since a person has two parents and an item there has one, or panes, since the side panel has to become a bottom sheet on a phone.
 
-Nothing that's worked out is saved, so the front page and its search go through every released tree. With 50 trees of 1,000 people, that took a quarter of a second. Each contradiction in such a tree adds about 1.5 ms.
+Nothing that's worked out is saved, so the front page and its search go through every released tree. With 50 trees of 1,000 people, that took a quarter of a second. Generations and contradictions have no limit, and they cost time. Each contradiction in such a tree adds about 1.5 ms. A tree that's linked on purpose into a loop of 1,000 generations adds about 1.5 s to the workroom's list and, if it has been released, to each visitor's front page and search. Several such trees add up.
 
 ## Putting it online
 Stet's pages are experimental, and `stet doc KNOWN.pages` lists their known bugs.
