@@ -3,10 +3,11 @@ import test_tabs { css, open_tab }
 import server/scenarios { TestClient, anonymous, kill, start, wait }
 import ./births { Span }
 import ./dossier
-import ./family { Person, PersonId, Year, born, dead, undated }
+import ./family { Death, Link, Person, PersonId, Year, born, dead, undated }
 import ./main { play }
-import ./records { enter }
+import ./records { amend, enter }
 import ./releases { archivist, release_now }
+import ./tree { Heading }
 import ./trees { start_tree }
 import ./workbench { Tuohys, cards, enter_tuohys }
 
@@ -167,6 +168,101 @@ test "a withdrawal that was confirmed lasts through a crash or a failing disk" w
     last_event = maeve.send(Server.trees.history(id, none)).items[0].summary
     expect is_on_show == (last_event == "Released the tree")
     if is_confirmed { expect not is_on_show }
+  })
+}
+
+// ## What the team has taken back
+
+fn found(text: Str) -> List<Hit> { anonymous().send(Server.gallery.search(text)).hits }
+
+test "a living woman who was given her grandmother's death goes when the entry is mended"
+    with scenarios {
+  play(() => {
+    maeve = archivist()
+    id = start_tree(maeve)
+    una = enter(maeve, id, "Úna Tuohy", dead(born(1985), 1990))
+    release_now(maeve, id)
+    correct(maeve, id, una, dead(born(1905), 1990))
+    expect public_names(id) fails e and e.message == "That family tree isn't on show."
+    expect anonymous().send(Server.gallery.families()).is_empty() and found("una").is_empty()
+    release_now(maeve, id)
+    expect found("una").map(hit => hit.figure.born) == [Span { earliest: 1905, latest: 1905 }]
+  })
+}
+
+test "a renamed father goes with the son whom he cleared, until his name is put back"
+    with scenarios {
+  play(() => {
+    maeve = archivist()
+    id = start_tree(maeve)
+    pat = enter(maeve, id, "Pat", born(1850))
+    _ = enter(maeve, id, "Con", undated(), [pat])
+    release_now(maeve, id)
+    released = anonymous().send(Server.gallery.family(id))
+    expect public_names(id) == ["Pat", "Con"]
+    expect released.chart.figures[1].born == Span { earliest: 1864, latest: 1920 }
+    amend(maeve, id, pat, it => { it.name = "Patrick" })
+    expect public_names(id) fails e and e.message == "That family tree isn't on show."
+    amend(maeve, id, pat, it => { it.name = "Pat" })
+    expect anonymous().send(Server.gallery.family(id)) == released
+  })
+}
+
+test "a corrected place is blank until the next release, and finds nobody" with scenarios {
+  play(() => {
+    maeve = archivist()
+    id = start_tree(maeve)
+    facts = Person { ..dead(born(1902), 1979), place: "With Úna, in Ennis" }
+    sean = enter(maeve, id, "Seán O'Brien", facts)
+    release_now(maeve, id)
+    correct(maeve, id, sean, Person { ..dead(born(1903), 1979), place: "Ayle", notes: "A smith" })
+    [shown] = anonymous().send(Server.gallery.family(id)).chart.figures else panic("there's one")
+    expect shown.born == Span { earliest: 1902, latest: 1902 } and shown.place == ""
+    expect found("ennis").is_empty() and found("ayle").is_empty()
+    release_now(maeve, id)
+    [hit] = found("ayle") else panic("there's one")
+    expect hit.figure.born == Span { earliest: 1903, latest: 1903 } and hit.figure.place == "Ayle"
+  })
+}
+
+test "someone whom only a recent death clears goes with a parent link, and not with a source"
+    with scenarios {
+  play(() => {
+    maeve = archivist()
+    id = start_tree(maeve)
+    martin = enter(maeve, id, "Martin", dead(born(1908), 1987))
+    peg = enter(maeve, id, "Peg", dead(undated(), 1998), [martin])
+    release_now(maeve, id)
+    amend(maeve, id, peg, it => { it.death = Death { year: 1998, source: "Death notice" } })
+    expect public_names(id) == ["Martin", "Peg"]
+    link = Link { parent: martin, child: peg }
+    maeve.send(Server.records.remove_link(id, Seen.of(link)))
+    expect public_names(id) == ["Martin"] and found("martin")[0].child_count == 0
+    maeve.send(Server.records.add_link(id, Link { ..link, source: "School roll" }))
+    expect public_names(id) == ["Martin", "Peg"]
+  })
+}
+
+test "a corrected title and introduction are on no page" with scenarios, test_tabs {
+  play(() => {
+    maeve = archivist()
+    was = Heading { title: "Úna Tuohy's people", district: "Feakle", introduction: "Made for Úna" }
+    id = maeve.send(Server.trees.start(was))
+    _ = enter(maeve, id, "Pat", born(1850))
+    release_now(maeve, id)
+    now = Heading { ..was, title: "The Tuohys", introduction: "Made for the center" }
+    _ = maeve.send(Server.trees.describe(id, Edit.of(was, now)))
+
+    tab = open_tab("/")
+    expect tab.texts(css(".families h3")) == ["A family tree"] and tab.is_visible("Feakle")
+    expect not tab.screen().contains("Made for")
+    tab.type("Search", "pat")
+    wait(1s)
+    expect tab.texts(css(".hits small")) == ["b. 1850", "A family tree"]
+    tab.click("Pat")
+    tab.click("Close")
+    expect tab.texts(css("h1")) == ["A family tree"] and tab.is_visible("Feakle")
+    expect tab.is_visible("About this family") and not tab.screen().contains("Made for")
   })
 }
 
