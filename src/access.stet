@@ -6,6 +6,7 @@ import server/private_rows { Private }
 import ./exhibit { Exhibit }
 import ./family { PersonId, Year }
 import ./privacy
+import ./retractions
 import ./roles { Role }
 import ./state { State }
 import ./tree { Tree }
@@ -39,7 +40,9 @@ pub fn working_tree(db: State, user: User, id: Str) -> Tree {
 // What a visitor may be given for the tree with this id.
 pub spec fn may_show(db: State, id: Str, shown: Exhibit, this_year: Year) -> Bool {
   versions(db, id) is some((released, working))
-    and shown.heading == released.heading
+    and retractions.is_heading_left(shown.heading, released.heading, working.heading)
+    and shown.has_only_the_words_of(released)
+    and shown.has_only_the_words_of(working)
     and not shown.chart.figures.is_empty()
     and shown.has_only_the_safe(released, working, this_year)
     and shown.owes_nothing_to_the_hidden(released.kin, this_year)

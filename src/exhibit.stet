@@ -2,16 +2,22 @@
 import ./births { fits_link, fits_person }
 import ./chart { Chart }
 import ./contradictions
-import ./family { Family, PersonId, Year }
+import ./family { Family, Person, PersonId, Year }
 import ./limits { Years, year_zero }
 import ./privacy { is_safe }
+import ./retractions
 import ./tree { Heading, Tree }
 
 pub data Exhibit { heading: Heading, chart: Chart }
 
 // This is none if nobody is public, since even the title would give the family away.
 pub fn of(released: Tree, working: Tree, this_year: Year) -> Exhibit? {
-  claim if result is some(shown) { shown.heading == released.heading }
+  claim if result is some(shown) {
+    retractions.is_heading_left(shown.heading, released.heading, working.heading)
+  }
+
+  claim if result is some(shown) { shown.has_only_the_words_of(released) }
+  claim if result is some(shown) { shown.has_only_the_words_of(working) }
   claim if result is some(shown) { not shown.chart.figures.is_empty() }
   claim if result is some(shown) { shown.has_only_the_safe(released, working, this_year) }
   claim if result is some(shown) { shown.owes_nothing_to_the_hidden(released.kin, this_year) }
@@ -35,6 +41,19 @@ pub fn of(released: Tree, working: Tree, this_year: Year) -> Exhibit? {
   Exhibit { heading: released.heading, chart: drawn }
 }
 
+// The harm to avoid is that visitors read what nobody released, or what the team has since mended.
+// So this has to hold of both versions of a tree.
+pub spec fn Exhibit.has_only_the_words_of(self, version: Tree) -> Bool {
+  (@heading.title == version.heading.title or @heading.title == "A family tree")
+    and (@heading.district == version.heading.district or @heading.district == "")
+    and (@heading.introduction == version.heading.introduction or @heading.introduction == "")
+    and every figure in @chart.figures {
+      version.kin.people.get(figure.id) is some(person)
+        and figure.name == person.name
+        and (figure.place == person.place or figure.place == "")
+    }
+}
+
 pub spec fn Exhibit.has_only_the_safe(
   self,
   released: Tree,
@@ -43,7 +62,10 @@ pub spec fn Exhibit.has_only_the_safe(
 ) -> Bool {
   every figure in @chart.figures {
     released.kin.people.get(figure.id) is some(person)
-      and figure.depicts(person)
+      and working.kin.people.get(figure.id) is some(current)
+      and figure.depicts(Person { ..person, place: if person.place == current.place { person.place } else { "" } })
+      and not retractions.is_taken_back(released.kin, working.kin, figure.id, this_year)
+      and privacy.is_safe_without_the_taken_back(released.kin, working.kin, figure.id, this_year)
       and is_safe(released.kin, figure.id, this_year)
       and is_safe(working.kin, figure.id, this_year)
       and privacy.is_surely_safe(working.kin, figure.id, this_year)

@@ -75,6 +75,9 @@ pub type Correction =
   | link(Pick, Pick)
   | unlink(Pick)
   | removal(Pick)
+  | name(Pick)
+  | latest_birth(Pick, Decade?)
+  | sources_and_notes(Pick)
 
 pub fn corrected(original: Family, corrections: [Correction]) -> Family {
   var kin = copy original
@@ -100,6 +103,18 @@ fn Family.correct(edit self, correction: Correction) {
     }
     :unlink(pick) => @links.retain(link => link.child != ids[pick])
     :removal(pick) => remove_person(edit self, ids[pick])
+    :name(pick) => @people[ids[pick]].name = "Someone else"
+    :latest_birth(pick, decade) => {
+      edit birth = @people[ids[pick]].birth
+      latest = year_in(decade).map(year => max(year, birth.earliest else year))
+      birth = Birth { ..birth, latest }
+    }
+    :sources_and_notes(pick) => {
+      edit person = @people[ids[pick]]
+      (person.notes, person.birth.source) = ("Looked over", "Census")
+      if edit person.death is some(death) { death.source = "Headstone" }
+      for edit link in @links { link.source = "School roll" }
+    }
   }
 }
 

@@ -5,6 +5,7 @@ import ./contradictions { Review }
 import ./doubts
 import ./family { Family, Person, PersonId, Year }
 import ./limits { Years, year_zero }
+import ./retractions { is_taken_back }
 
 // This is the brief's rule: a death is recorded, or every birth year that the records allow is over
 // a century ago.
@@ -42,8 +43,23 @@ pub spec fn is_down_as_living(kin: Family, id: PersonId, this_year: Year) -> Boo
       or births.is_put_after(kin, id, this_year - 101, this_year))
 }
 
+// The current records clear this person without those of anyone who has been taken back.
+pub spec fn is_safe_without_the_taken_back(
+  released: Family,
+  working: Family,
+  id: PersonId,
+  this_year: Year,
+) -> Bool {
+  if births.can_be_true(working, this_year) {
+    any ids: Set<PersonId> {
+      is_safe_among(working, ids, id, this_year)
+        and every other in ids { not is_taken_back(released, working, other, this_year) }
+    }
+  }
+}
+
 // To hide everyone would be safe too. So this is who has to be shown: someone whose own birth or
-// death clears them, in the release and in current records that agree.
+// death clears them, in the release and in current records that agree, and who isn't taken back.
 pub spec fn must_be_shown(
   released: Family,
   working: Family,
@@ -53,6 +69,7 @@ pub spec fn must_be_shown(
   births.can_be_true(working, this_year)
     and is_plainly_safe(released, id, this_year)
     and is_plainly_safe(working, id, this_year)
+    and not is_taken_back(released, working, id, this_year)
 }
 
 pub spec fn is_plainly_safe(kin: Family, id: PersonId, this_year: Year) -> Bool {
@@ -81,6 +98,11 @@ pub fn visible(released: Family, working: Family, this_year: Year) -> Family {
 
   claim every id, _ in result.people { is_surely_safe(working, id, this_year) }
   claim every id, _ in result.people { not is_down_as_living(working, id, this_year) }
+  claim every id, _ in result.people {
+    not is_taken_back(released, working, id, this_year)
+      and is_safe_without_the_taken_back(released, working, id, this_year)
+  }
+
   claim every id: PersonId {
     if must_be_shown(released, working, id, this_year) { result.people.has(id) }
   }

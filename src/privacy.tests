@@ -3,6 +3,7 @@ import ./family {
   Birth, Correction, Record, Sketch, born, born_between, corrected, dead, family_of, sketched,
   undated,
 }
+import ./wording
 
 fn standings_in(kin: Family, this_year: Year = 2027) -> List<Standing> {
   standings(kin, contradictions.review(kin, this_year), this_year).values()
@@ -73,6 +74,58 @@ test "a death that's in dispute clears nobody" {
 test "a slip in a child's year doesn't hide a father whose own birth clears him" {
   kin = family_of([dead(born(1880), 1930), born(1940)], [(1, 2)])
   expect standings_in(kin) == [:born_long_ago, :in_doubt]
+}
+
+// ## Entries that are taken back
+
+test "whatever the edit, it hides someone just if the rules for taking an entry back say so" {
+  child = each(
+    dead(born(1927), 1990),
+    dead(born(1926), 1990),
+    dead(born_between(1900, none), 1927),
+    dead(born_between(1900, none), 1926),
+    dead(undated()),
+    born(1926),
+    undated(),
+  )
+  released = family_of([dead(born_between(1850, 1900)), child], [(1, 2)])
+  edits: List<Correction> = [
+    :name(1), :birth(1, 190), :birth(1, none), :latest_birth(1, 191), :death(1, 199),
+    :death(1, none), :no_death(1), :unlink(1), :removal(0), :name(0), :sources_and_notes(1),
+  ]
+
+  working = corrected(released, [each(edits)])
+  still_safe = released.among(slowly_cleared(without_the_taken_back(released, working)))
+  expect visible(released, working, 2027) == released.among(slowly_cleared(still_safe))
+}
+
+test "someone who is taken back clears nobody in the current records either" {
+  released = family_of([born(1850), born(1880), born(1990)], [(1, 2)])
+  var working = family_of([born(1850), undated(), dead(born(1990), each(1995, 1950))], [(1, 2)])
+  expect visible_ids(released, working) == [1, 2]
+  working.people[1].name = "Patrick"
+  expect visible_ids(released, working).is_empty()
+}
+
+// The mother's birth disputes her daughters', so only their father shows that the second is old.
+test "someone who is taken back settles no doubt about a relative" {
+  (others, links) = ([born(1880), born(1882), born(1850)], [(1, 2), (1, 3), (4, 3)])
+  released = family_of([born(1852)] + others, links)
+  var working = family_of([born(1890)] + others, links)
+  expect visible_ids(released, working) == [3, 4]
+  working.people[4].name = "Patrick"
+  expect visible_ids(released, working).is_empty()
+}
+
+test "someone who is taken back still puts their relatives in doubt" {
+  released = family_of([born(1852), born(1880)], [(1, 2)])
+  working = family_of([Person { ..born(1952), name: "Mary" }, born(1880)], [(1, 2)])
+  expect visible_ids(released, working).is_empty()
+}
+
+test "an edit to their dates hides someone only until their released birth is a century old" {
+  (released, working) = (family_of([dead(born(1927))], []), family_of([dead(born(1905))], []))
+  expect visible_ids(released, working).is_empty() and visible(released, working, 2028) == released
 }
 
 // ## Contradictions that haven't been named yet
@@ -167,13 +220,38 @@ test "visitors get what they would if the hidden had never been entered" (sketch
 
 // ## Generated corrections to a release
 
+// All that has to stay as it was released, for this person to stay on show.
+fn must_keep(released: Family, kin: Family, id: PersonId) -> List<Text> {
+  (was, person) = (released.people[id], kin.people.get(id) else return [])
+  var parts: List<Text> = [person.name]
+  if was.death is none or min(was.birth.latest else 2027, was.death_year() else 2027) <= 1926 {
+    return parts
+  }
+
+  parts.extend([wording.birth(person.birth), wording.death(person.death)])
+  for link in released.links {
+    if link.child == id and kin.links.any(it => (it.parent, it.child) == (link.parent, id)) {
+      parts.push("child of {link.parent}")
+    }
+  }
+
+  parts
+}
+
+fn without_the_taken_back(released: Family, working: Family) -> Family {
+  working.among(Set.of(working.people.keys().filter(id => {
+    not released.people.has(id)
+      or must_keep(released, working, id) == must_keep(released, released, id)
+  })))
+}
+
 test "after corrections that agree, those are shown whom both versions clear" (
   sketches: List<Sketch>,
   corrections: List<Correction>,
 ) {
   released = consistent(sketches)
   working = contradictions.review(corrected(released, corrections), 2027).undisputed
-  still_safe = released.among(slowly_cleared(working))
+  still_safe = released.among(slowly_cleared(without_the_taken_back(released, working)))
   expect visible(released, working, 2027) == released.among(slowly_cleared(still_safe))
 }
 
