@@ -2,7 +2,6 @@
 
 ## Open questions for the owner
 - **Should people appear by themselves as the years pass?** We say yes. In a released tree, someone born by 1927 appears on 1 January 2028, with no new release. The Release tab didn't list them, so the archivist may never have checked their name and place.
-- **Should any edit take someone off show until the next release?** We say no, unless it means that they may be living. But suppose a living woman is released with her grandmother's death, and that's mended by giving the entry her grandmother's birth. It's still safe, so her released name and birth stay public. So does a place or an introduction that names someone living, after it's corrected. To hide whatever has been edited would stop both, but each mended spelling would then need an archivist.
 
 ## Rules that must always hold
 Who may see and do what:
@@ -34,6 +33,16 @@ Privacy:
 - A recorded death and a recorded birth over a century ago together outweigh a contradiction.
 - Visitors never see sources or notes, since those may name the living.
 
+What the team has taken back since a release:
+- A visitor never sees, or finds by searching, a name, place or heading that the current records no longer have.
+- An edit never shows a visitor anything that wasn't released.
+- Someone whose name differs from the release's is hidden.
+- Someone who was released with a death, but with neither an entered latest birth year nor a death year over a century ago, is hidden if their entered birth years or their death year differ, if their death is gone, or if a released link to one of their parents is gone.
+- Whoever is hidden like this clears no relative, and no date is inferred from them.
+- A place, district or introduction that differs is shown blank. A title that differs is shown as "A family tree".
+- Putting an entry back as it was released brings it back. Sources and notes never count.
+- Apart from these, anyone is shown whom their own birth or death clears, both in the release and in current records that agree.
+
 ## Other rules that a user would notice
 - "Over a century ago" has to be true of every day of that year, so in 2027 it means 1926 or earlier.
 - A year that's entered is from 1000 to this year, and nobody is taken to be born after this year.
@@ -43,8 +52,10 @@ Privacy:
 - Anyone who is named in a contradiction is hidden until it's mended, unless a birth or a death of their own that isn't in dispute clears them.
 - While records contradict each other, a birth or a death clears nobody if any line of records makes it too early, and nor does a link that any line contradicts. That holds whether or not the contradiction has been named yet, but doesn't hide someone who has both a recorded death and a recorded birth over a century ago.
 - So a slip, even in a hidden person's dates, can take relatives off show for a while. Just who goes can depend on which contradiction is named first.
-- Someone whom the release clears stays on show as long as the current records clear them too, even if that's by an entry that hasn't been released.
-- Removing a person removes their parent links, and hides them from visitors at once. Their name stays in the tree's history, which only the team sees.
+- Someone whom the release clears, and who isn't taken back, stays on show as long as the current records clear them too, even if that's by an entry that hasn't been released.
+- Someone who is taken back clears nobody in the current records either, but their new dates can still contradict a relative's and hide them.
+- Any difference in a name, place or heading counts, even of case or a fada. A released year counts as over a century ago by today's date, and not the release's.
+- Removing a person removes their parent links, and hides them from visitors at once. To enter them again makes a new person, who waits for a release. Their name stays in the tree's history, which only the team sees.
 - A released tree in which nobody is public looks to a visitor as if it didn't exist.
 - Visitors see a tree's title, district and introduction, and a public person's name and place, as they were typed. The archivist has to check that those name nobody living, so the Release tab has each heading and person that visitors would see anew or differently.
 - A tree holds up to 1,000 people. An empty one can't be released, and a released one has to be withdrawn before it's deleted. Its history is deleted with it.

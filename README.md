@@ -14,9 +14,10 @@ To check a change, run `stet prove --thorough` and `stet test --thorough --scrip
 - **Contradictions** (src/contradictions.stet, src/workbench.stet). The team is sent a contradiction exactly when a tree's records can't all be true. The records that each one names are that tree's, and can't all be true even by themselves.
 - **Who is shown** (src/privacy.stet, src/exhibit.stet). Everyone who is shown has a death in the release, or was born over a century ago however its records are read. The released records of those who are shown are enough to tell that, so nobody is cleared by a hidden relative.
 - **Corrections** (src/doubts.stet, src/privacy.stet). Everyone who is shown is still in the team's current records. If those have no death for them, then even while they contradict each other, no set of them that could be true puts that person's birth within the century. Unless they have both a death and a recorded birth over a century ago, some set that could be true clears them, and no other such set makes its dates too early for their birth. Hiding someone whose death is only disputed by a child's birth is tested, and not proved.
-- **Who isn't left out** (src/privacy.stet, src/access.stet). While the current records agree, anyone is shown whom their own birth or death clears, both there and in the release.
-- **Which facts are shown** (src/exhibit.stet). Headings, names, places, deaths and links are the release's, nobody appears twice, and the links are exactly those between two people who are shown. Each birth range is just what the records of those who are shown make it.
-- **What visitors are sent** (src/access.stet, src/gallery.stet). The four points above hold of the diagram's query, for the tree that was asked for. The list's counts, the search's hits and total, and each hit's count of children come from those same charts. The list and the search never refuse, and the diagram's refusal is the same whatever is saved. The proofs stop at what these three queries return, so a new query needs claims of its own.
+- **What's taken back** (src/retractions.stet, src/exhibit.stet). Each name, place and part of a heading that's shown is both the release's and the current records', or else is a blank or "A family tree". Nobody is shown whose name differs, or whom only a recent death cleared and whose birth years, death or released parents differ. While the current records agree, they clear everyone who is shown without those people's help.
+- **Who isn't left out** (src/privacy.stet, src/access.stet). While the current records agree, anyone who isn't taken back is shown if their own birth or death clears them, both there and in the release.
+- **Which facts are shown** (src/exhibit.stet). Names, deaths and links are the release's, and so are places and headings unless the current records differ. Nobody appears twice, and the links are exactly those between two people who are shown. Each birth range is just what the records of those who are shown make it.
+- **What visitors are sent** (src/access.stet, src/gallery.stet). The five points above hold of the diagram's query, for the tree that was asked for. The list's counts, the search's hits and total, and each hit's count of children come from those same charts. The list and the search never refuse, and the diagram's refusal is the same whatever is saved. The proofs stop at what these three queries return, so a new query needs claims of its own.
 - **Every change** (src/state.stet). Only an archivist or an admin releases, withdraws or deletes a tree. A release is a copy of the tree as it stood, with no contradiction. Each edit of a tree adds to its history under its author's name, and that history is never changed while the tree exists.
 - **Releasing** (src/releases.stet, src/publication.stet). A release only succeeds for the revision that the archivist sent, and saves that tree. The Release tab is sent any new heading, and everyone whom that release would at once show anew or with a different name, place or date. It isn't sent new links, or those who will appear in later years. A withdrawal leaves no release.
 
@@ -26,6 +27,7 @@ Parent links are checked at every save (src/links.stet). It's proved that the ch
 
 ## What's only tested
 - That someone whom only public relatives clear is shown. A slow, plain search is compared on generated trees and corrections.
+- That someone who is taken back clears no relative in current records that contradict each other.
 - That whoever is shown is dead or over a hundred whichever of the contradicting records turn out to be wrong, unless both their birth and their death do. And that a slip of a few years hides no bystander.
 - That the order of a reply and its "worked out" marks give nothing away. Five tests each play a scene with a secret and without, and compare all that a visitor is sent: a hidden person, a hidden person's birth, a tree of the living, an unreleased entry, and sources and notes. Nothing checks how long a reply takes.
 - Which year it is, and the ages in share/ages.stet. The claims share those with the code.
@@ -37,7 +39,7 @@ Parent links are checked at every save (src/links.stet). It's proved that the ch
 - Accounts, and everything on the page, including the diagram.
 
 ## Where things are
-- **The reasoning** has no server in it. Read family, limits, births, contradictions, doubts, privacy and exhibit in src/, in that order.
+- **The reasoning** has no server in it. Read family, limits, births, contradictions, doubts, retractions, privacy and exhibit in src/, in that order.
 - **The saved data** and its rules are in src/state.stet, and src/access.stet says who may see it. Visitors call src/gallery.stet.
 - **The page** starts in site/src/app.stet. It uses Stet's look, data_table, zoomable, icons, dialog, toasts, tabs and combobox. It doesn't use tree_view, since a person has two parents and an item there has one, or panes, since the side panel has to become a bottom sheet on a phone.
 

@@ -28,8 +28,15 @@ pub fn of(released: Tree, working: Tree, this_year: Year) -> Exhibit? {
     }
   }
 
-  public = privacy.visible(released.kin, working.kin, this_year)
-  if public.people.size == 0 { return none }
+  visible = privacy.visible(released.kin, working.kin, this_year)
+  if visible.people.size == 0 { return none }
+  spec as_released = visible
+  public = retractions.without_corrected_places(visible, working.kin)
+  prove every id, _ in public.people { is_safe(public, id, this_year) } by {
+    prove every years: Years {
+      if births.fits(years, public, this_year) { births.fits(years, as_released, this_year) }
+    }
+  }
 
   // The years are narrowed afresh with the hidden gone, so that none is inferred from them.
   review = contradictions.review(public, this_year)
@@ -38,7 +45,7 @@ pub fn of(released: Tree, working: Tree, this_year: Year) -> Exhibit? {
     fits_those_in(drawn, years, released.kin, this_year) == births.fits(years, public, this_year)
   }
 
-  Exhibit { heading: released.heading, chart: drawn }
+  Exhibit { heading: retractions.heading_left(released.heading, working.heading), chart: drawn }
 }
 
 // The harm to avoid is that visitors read what nobody released, or what the team has since mended.

@@ -109,7 +109,8 @@ pub fn visible(released: Family, working: Family, this_year: Year) -> Family {
 
   review = contradictions.review(working, this_year)
   prove if review.contradictions.is_empty() { doubts.stands_in(working, working, this_year) }
-  safe_now = public_ids(working, review, this_year)
+  taken_back = retractions.taken_back(released, working, this_year)
+  safe_now = public_ids(working, review, this_year, barred: taken_back)
   prove every id in safe_now { is_surely_safe(working, id, this_year) }
   prove every id in safe_now {
     working.is_dead(id) or not births.is_put_after(working, id, this_year - 101, this_year)
@@ -142,8 +143,15 @@ proof fn no_record_makes_young(kin: Family, id: PersonId, this_year: Year) {
   claim kin.is_dead(id) or not births.is_put_after(kin, id, this_year - 101, this_year)
 }
 
-// Who is safe to show, by records that may contradict each other.
-pub fn public_ids(kin: Family, review: Review, this_year: Year) -> Set<PersonId> {
+// Who is safe to show, by records that may contradict each other. Those who are `barred` are left
+// out and clear nobody, but their records can still put a relative in doubt.
+pub fn public_ids(
+  kin: Family,
+  review: Review,
+  this_year: Year,
+  barred: Set<PersonId> = Set(),
+) -> Set<PersonId> {
+  claim every id in result { not barred.has(id) }
   claim every id in result { is_safe(review.undisputed, id, this_year) }
   claim every id in result { is_safe_among(review.undisputed, result, id, this_year) }
   claim if not review.contradictions.is_empty() {
@@ -160,11 +168,11 @@ pub fn public_ids(kin: Family, review: Review, this_year: Year) -> Set<PersonId>
 
   claim if review.contradictions.is_empty() {
     every id: PersonId {
-      if is_plainly_safe(review.undisputed, id, this_year) { result.has(id) }
+      if is_plainly_safe(review.undisputed, id, this_year) and not barred.has(id) { result.has(id) }
     }
   }
 
-  trusted = review.undisputed.among(trusted_ids(kin, review, this_year))
+  trusted = review.undisputed.among(trusted_ids(kin, review, this_year, barred))
   prove every years: Years {
     if fits(years, review.undisputed, this_year) { fits(years, trusted, this_year) }
   }
@@ -180,19 +188,32 @@ pub fn public_ids(kin: Family, review: Review, this_year: Year) -> Set<PersonId>
 }
 
 // Those whom no contradiction puts in doubt, whether or not it has been named yet.
-fn trusted_ids(kin: Family, review: Review, this_year: Year) -> Set<PersonId> {
+fn trusted_ids(
+  kin: Family,
+  review: Review,
+  this_year: Year,
+  barred: Set<PersonId>,
+) -> Set<PersonId> {
+  claim every id in result { not barred.has(id) }
   claim if not review.contradictions.is_empty() {
     every id in result { is_surely_safe(kin, id, this_year) }
   }
 
   claim if review.contradictions.is_empty() {
-    every id, _ in review.undisputed.people { result.has(id) }
+    every id, _ in review.undisputed.people { result.has(id) or barred.has(id) }
   }
 
-  everyone = Set.of(review.undisputed.people.keys())
-  if review.contradictions.is_empty() { return everyone }
-  sure = cleared(doubts.uncontested(kin, this_year), this_year)
-  everyone.filter(id => {
+  candidates = Set.of(review.undisputed.people.keys()).difference(barred)
+  if review.contradictions.is_empty() { return candidates }
+  uncontested = doubts.uncontested(kin, this_year)
+  usable = uncontested.among(candidates)
+  prove every years: Years {
+    if fits(years, uncontested, this_year) { fits(years, usable, this_year) }
+  }
+
+  sure = cleared(usable, this_year)
+  prove every id in sure { is_safe(uncontested, id, this_year) }
+  candidates.filter(id => {
     (sure.has(id) or is_safe_twice(kin.people[id], this_year))
       and not is_in_doubt(review, id, this_year)
   })
