@@ -98,6 +98,23 @@ test "whatever is typed, the Release tab has it exactly if visitors then get it"
   })
 }
 
+test "a tree's forms warn that a change may take something off show, just while it's released"
+    with scenarios, test_tabs {
+  play(() => {
+    maeve = archivist()
+    Tuohys { id, pat, .. } = enter_tuohys(maeve)
+    stage = each(Stage.all)
+    if stage is not :unreleased { release_now(maeve, id) }
+    if stage is :changed_since_release { _ = enter(maeve, id, "Kit Tuohy", born(1910)) }
+    for (person, button) in [("?person={pat}", "Edit"), ("", "Edit the title and introduction")] {
+      tab = maeve.open_tab("/workroom/{id}{person}")
+      tab.click(button)
+      expect tab.is_visible("Save")
+      expect tab.has_text(css("dialog"), "may take something off show") == (stage != :unreleased)
+    }
+  })
+}
+
 test "the page offers no decision that the server would refuse" with scenarios, test_tabs {
   play(() => {
     (ann, maeve) = (joined("ann"), archivist())

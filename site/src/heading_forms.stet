@@ -1,9 +1,11 @@
 // The forms for a tree's title, district and introduction.
 import editing { Draft }
 import router
+import ../../src/publication { Stage }
 import ../../src/tree { Heading }
 import ../../src/trees
 import ./layout { Buttons, Field, FormDialog }
+import ./stage_badge { OffShowWarning }
 
 pub view NewTreeDialog(on.close) {
   var draft = Draft<Heading>.blank()
@@ -24,11 +26,12 @@ pub view NewTreeDialog(on.close) {
   </FormDialog>
 }
 
-pub view HeadingEditor(tree_id: Str, heading: Heading, on.close) {
+pub view HeadingEditor(tree_id: Str, stage: Stage, heading: Heading, on.close) {
   var draft = Draft.of(heading)
 
   <FormDialog label="Describe this tree" on.close={on.close()}>
     <h2>"Describe this tree"</h2>
+    <OffShowWarning stage={stage}/>
     <form
       edits={edit @draft}
       key={tree_id}

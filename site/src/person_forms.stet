@@ -1,8 +1,10 @@
 // The forms that add a person and correct one.
 import editing { Draft }
 import ../../src/family { Person, PersonId }
+import ../../src/publication { Stage }
 import ../../src/records { Entry, Relatives }
 import ./layout { Buttons, Field, FormDialog }
+import ./stage_badge { OffShowWarning }
 
 pub view NewPersonDialog(tree_id: Str, on.add: PersonId, on.close) {
   var draft = Draft<Person>.blank()
@@ -23,11 +25,12 @@ pub view NewPersonDialog(tree_id: Str, on.add: PersonId, on.close) {
   </FormDialog>
 }
 
-pub view PersonEditor(tree_id: Str, entry: Entry, on.close) {
+pub view PersonEditor(tree_id: Str, stage: Stage, entry: Entry, on.close) {
   var draft = Draft.of(entry.person)
 
   <FormDialog label="Edit a person" on.close={on.close()}>
     <h2>"Edit {entry.person.name}"</h2>
+    <OffShowWarning stage={stage}/>
     <form
       edits={edit @draft}
       key={entry.id}

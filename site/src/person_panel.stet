@@ -7,6 +7,7 @@ import ../../src/chart { Figure }
 import ../../src/citations { Citation }
 import ../../src/dossier { Dossier }
 import ../../src/family { Person, PersonId }
+import ../../src/publication { Stage }
 import ../../src/records { Entry }
 import ../../src/workbench { Workbench }
 import ./citation_list { CitationList }
@@ -35,7 +36,7 @@ pub view PersonPanel(bench: Workbench, file: Dossier, on.select: PersonId?) {
       <p class="alert danger">"In a contradiction: {dispute.conclusion}."</p>
     }
     <Facts person={@person} figure={figure}/>
-    <PersonButtons tree_id={bench.id} entry={file.entry}/>
+    <PersonButtons tree_id={bench.id} stage={bench.stage} entry={file.entry}/>
     if figure.is_inferred {
       <section>
         <h3>"How the birth was narrowed"</h3>
@@ -70,7 +71,7 @@ pub view PersonPanel(bench: Workbench, file: Dossier, on.select: PersonId?) {
   </aside>
 }
 
-view PersonButtons(tree_id: Str, entry: Entry) {
+view PersonButtons(tree_id: Str, stage: Stage, entry: Entry) {
   live decision = calls.deciding_on(entry)
   var is_editing = false
 
@@ -93,7 +94,7 @@ view PersonButtons(tree_id: Str, entry: Entry) {
       <Icon name={icons.trash_2}/>"Remove"
     </button>
     if @is_editing {
-      <PersonEditor tree_id={tree_id} entry={entry} on.close={@is_editing = false}/>
+      <PersonEditor tree_id={tree_id} stage={stage} entry={entry} on.close={@is_editing = false}/>
     }
   </div>
 }
