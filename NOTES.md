@@ -58,6 +58,7 @@ What the team has taken back since a release:
 - Removing a person removes their parent links, and hides them from visitors at once. To enter them again makes a new person, who waits for a release. Their name stays in the tree's history, which only the team sees.
 - A released tree in which nobody is public looks to a visitor as if it didn't exist.
 - Visitors see a tree's title, district and introduction, and a public person's name and place, as they were typed. The archivist has to check that those name nobody living, so the Release tab has each heading and person that visitors would see anew or differently.
+- The Release tab's count of those who are off show for an edit of their own includes anyone who was removed, or whose own new dates no longer clear them. It leaves out those who only went with a relative, and those whom the release hides anyway.
 - A tree holds up to 1,000 people. An empty one can't be released, and a released one has to be withdrawn before it's deleted. Its history is deleted with it.
 - A tree's generations and contradictions have no limit. README.md gives the cost.
 - Each tree stands alone. Someone who is entered in two is judged in each by that tree's records.

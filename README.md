@@ -34,7 +34,7 @@ Parent links are checked at every save (src/links.stet). It's proved that the ch
 - Which names a search matches, and which fifty come first.
 - That a contradiction names no needless record, how it's worded, and which records are given as the reasons for a year.
 - That the history names each part of a person that an edit changed.
-- That a valid release is accepted, the archivist's preview, and the team's labels of who is hidden and why.
+- That a valid release is accepted, the archivist's preview, the count of who is off show, and the team's labels of who is hidden and why.
 - Screens that are out of date, people acting at once, lost replies, crashes, and a tree of the largest size.
 - Accounts, and everything on the page, including the diagram.
 

@@ -5,7 +5,10 @@ import ./account
 import ./calendar
 import ./chart { Figure }
 import ./exhibit { Exhibit }
+import ./family { Family, PersonId, Year }
+import ./privacy
 import ./releases { Edition }
+import ./retractions
 import ./state { State }
 import ./tree { Heading }
 
@@ -16,7 +19,12 @@ pub fn stage_of(db: State, tree_id: Str) -> Stage {
   if db.trees.get(tree_id) == release.snapshot { :released } else { :changed_since_release }
 }
 
-pub data LastRelease { archivist: Text, at: Moment, shown_count: Int }
+pub data LastRelease {
+  archivist: Text,
+  at: Moment,
+  shown_count: Int,
+  off_show_count: Int,  // Those whom an edit of their own has taken off show.
+}
 
 pub data Status {
   edition: Edition,
@@ -57,6 +65,12 @@ export query status(user: User, db: State, now: Now, tree_id: Text) -> Status {
       archivist: account.name_of(db, release.archivist_id),
       at: release.at,
       shown_count: seen.size,
+      off_show_count: count_off_show(
+        access.open(user, release.snapshot).kin,
+        saved.kin,
+        seen_ids,
+        this_year,
+      ),
     }),
     obstacle: releases.obstacle(saved.kin, this_year).map(reason => Text(reason)),
     newly_public: unseen.filter(figure => not seen_ids.has(figure.id)),
@@ -64,6 +78,17 @@ export query status(user: User, db: State, now: Now, tree_id: Text) -> Status {
     new_heading: if on_show?.heading == saved.heading { none } else { saved.heading },
     may_decide: access.is_archivist(user),
   }
+}
+
+// This leaves out those whom the release hides anyway, and those who only went with a relative.
+fn count_off_show(released: Family, working: Family, seen: Set<PersonId>, this_year: Year) -> Int {
+  taken_back = retractions.taken_back(released, working, this_year)
+  safe_now = privacy.visible(working, working, this_year).people
+  privacy.visible(released, released, this_year).people.count((id, was) => {
+    if seen.has(id) { return false }
+    taken_back.has(id)
+      or (not safe_now.has(id) and not retractions.has_same_dates(was, working.people[id]))
+  })
 }
 
 fn figures_in(shown: Exhibit?) -> List<Figure> { (shown else return []).chart.figures }

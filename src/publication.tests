@@ -1,8 +1,9 @@
-import calls { Edit }
+import calls { Edit, Seen }
 import test_tabs { css }
 import server/scenarios { anonymous, wait }
 import ./account { joined }
-import ./family { born, dead }
+import ./dossier
+import ./family { Person, born, dead, undated }
 import ./gallery
 import ./main { play }
 import ./records { amend, enter }
@@ -95,6 +96,71 @@ test "whatever is typed, the Release tab has it exactly if visitors then get it"
     was_seen = tab.has_text(css("[role=tabpanel]"), typed)
     tab.click("Release to the public")
     expect was_seen == anonymous().post_call(Server.gallery.family(id)).contains(typed)
+  })
+}
+
+test "the Release tab counts who is off show, and lists what a release would bring back"
+    with scenarios, test_tabs {
+  play(() => {
+    maeve = archivist()
+    id = start_tree(maeve)
+    una = enter(maeve, id, "Úna Tuohy", dead(born(1985), 1990))
+    pat = enter(maeve, id, "Pat", born(1850))
+    _ = enter(maeve, id, "Con", undated(), [pat])
+    sean = enter(maeve, id, "Seán", Person { ..born(1902), place: "Ennis" })
+    release_now(maeve, id)
+    amend(maeve, id, una, it => { it.birth = born(1905).birth })
+    tab = maeve.open_tab("/workroom/{id}?tab=release")
+    expect tab.is_visible("1 released person is off show for an edit of their own.")
+
+    amend(maeve, id, pat, it => { it.name = "Patrick" })
+    amend(maeve, id, sean, it => { it.place = "Ayle" })
+    renaming = Edit.of(Heading { title: "The Tuohys" }, Heading { title: "The Tooheys" })
+    _ = maeve.send(Server.trees.describe(id, renaming))
+    tab.reload()
+    expect tab.is_visible("2 released people are off show for an edit of their own.")
+    expect tab.texts(css(".newly-public button")) == ["Con", "Úna Tuohy", "Patrick"]
+    expect tab.texts(css(".altered small")) == ["b. 1902 · Ayle"]
+    expect tab.texts(css("blockquote strong")) == ["The Tooheys"]
+    tab.click("Release to the public")
+    expect tab.is_visible("Visitors can see 4 people") and tab.count(css(".off-show")) == 0
+  })
+}
+
+test "only those count as off show whom their own edit took from visitors" with scenarios {
+  play(() => {
+    maeve = archivist()
+    id = start_tree(maeve)
+    pat = enter(maeve, id, "Pat", born(1850))
+    con = enter(maeve, id, "Con", undated(), [pat])
+    aoife = enter(maeve, id, "Aoife", born(1990))
+    release_now(maeve, id)
+    off_show = match each(0..5) {
+      0 => {
+        amend(maeve, id, aoife, it => { it.name = "Eva" })
+        0
+      }
+      1 => {
+        amend(maeve, id, pat, it => { it.birth = born(1851).birth })
+        0
+      }
+      2 => {
+        amend(maeve, id, pat, it => { it.birth = born(1950).birth })
+        1
+      }
+      3 => {
+        amend(maeve, id, con, it => { it.birth = born(1880).birth })
+        amend(maeve, id, pat, it => { it.name = "Patrick" })
+        1
+      }
+      else => {
+        entry = (maeve.send(Server.dossier.open(id, pat)) else never).entry
+        maeve.send(Server.records.remove_person(id, Seen.of(entry)))
+        1
+      }
+    }
+
+    expect maeve.send(Server.publication.status(id)).last_release?.off_show_count == off_show
   })
 }
 

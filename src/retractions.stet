@@ -22,7 +22,7 @@ fn could_be_living(person: Person, this_year: Year) -> Bool {
   person.death is not none and born_by >= this_year - century
 }
 
-fn has_same_dates(was: Person, now: Person) -> Bool {
+pub fn has_same_dates(was: Person, now: Person) -> Bool {
   (now.birth.earliest, now.birth.latest) == (was.birth.earliest, was.birth.latest)
     and (now.death is none) == (was.death is none)
     and now.death_year() == was.death_year()

@@ -36,8 +36,13 @@ view CurrentRelease(tree_id: Str, last: LastRelease, may_decide: Bool) {
   <article class="card stack">
     <h2>"Visitors can see {last.shown_count.with_noun("person", "people")}"</h2>
     <p class="muted">
-      "{last.archivist} released this tree on {locale.date_time(last.at)}. Later changes wait for another release, but anyone who may now be living is hidden at once."
+      "{last.archivist} released this tree on {locale.date_time(last.at)}. Later changes wait for another release, but whatever has been taken back, and anyone who may now be living, is hidden at once."
     </p>
+    if last.off_show_count > 0 {
+      <p class="alert warning off-show">
+        "{last.off_show_count.with_noun("released person is", "released people are")} off show for an edit of their own."
+      </p>
+    }
     <div class="row">
       if last.shown_count > 0 {
         <a class="button" href="/families/{tree_id}">"Open the public page"</a>
@@ -88,6 +93,9 @@ view NextRelease(bench: Workbench, status: Status, on.select: PersonId) {
           <p>"Only an archivist can release it."</p>
         }
       </div>
+      if status.last_release is not none {
+        <p class="muted">"What follows includes all that a release would bring back."</p>
+      }
       <NewToVisitors bench={bench} status={status} on.select={on.select(value)}/>
     }
   </article>
