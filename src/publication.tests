@@ -1,6 +1,6 @@
 import calls { Edit, Seen }
 import test_tabs { css }
-import server/scenarios { anonymous, wait }
+import server/scenarios { anonymous, kill, start, wait }
 import ./account { joined }
 import ./dossier
 import ./family { Person, born, dead, undated }
@@ -96,6 +96,34 @@ test "whatever is typed, the Release tab has it exactly if visitors then get it"
     was_seen = tab.has_text(css("[role=tabpanel]"), typed)
     tab.click("Release to the public")
     expect was_seen == anonymous().post_call(Server.gallery.family(id)).contains(typed)
+  })
+}
+
+// Returns whom visitors see once this many more years have passed.
+fn shown_after(years: Int, tree_id: Str) -> List<Figure> {
+  kill()
+  wait(24h * 366 * years)
+  start([])
+  anonymous().send(Server.gallery.family(tree_id)).chart.figures
+}
+
+test "the Release tab lists those who may appear later, eldest first" with scenarios, test_tabs {
+  play(() => {
+    maeve = archivist()
+    id = start_tree(maeve)
+    _ = enter(maeve, id, "Tom", born(1950))
+    _ = enter(maeve, id, "Nora", Person { ..born(1927), place: "With Úna" })
+    _ = enter(maeve, id, "Ann", born(1900))
+    tab = maeve.open_tab("/workroom/{id}?tab=release")
+    expect tab.texts(css(".newly-public button")) == ["Ann"]
+    expect tab.texts(css(".kept-hidden button")) == ["Nora", "Tom"]
+    expect tab.texts(css(".kept-hidden small")) == ["b. 1927 · With Úna", "b. 1950"]
+    expect tab.is_visible("2 people are hidden for now, but may appear later")
+    tab.click("Release to the public")
+    expect tab.texts(css(".kept-hidden button")) == ["Nora", "Tom"]
+    tab.close()
+    expect shown_after(0, id).map(figure => copy figure.name) == ["Ann"]
+    expect shown_after(1, id).map(figure => copy figure.name) == ["Ann", "Nora"]
   })
 }
 
