@@ -5,7 +5,7 @@ import ./account
 import ./calendar
 import ./chart { Figure }
 import ./exhibit { Exhibit }
-import ./family { Family, PersonId, Year }
+import ./family { Family, Person, PersonId, Year }
 import ./privacy
 import ./releases { Edition }
 import ./retractions
@@ -40,7 +40,25 @@ spec fn Status.lists(self, figure: Figure) -> Bool {
   @newly_public.has(figure) or @altered.has(figure)
 }
 
+spec fn Status.depicts(self, id: PersonId, person: Person) -> Bool {
+  is_among(@newly_public, id, person) or is_among(@altered, id, person)
+}
+
+spec fn is_among(figures: [Figure], id: PersonId, person: Person) -> Bool {
+  any figure in figures { figure.id == id and figure.depicts(person) }
+}
+
 export query status(user: User, db: State, now: Now, tree_id: Text) -> Status {
+  // Anyone in a release may be shown in some year. So the archivist is shown everyone whose name
+  // and place visitors don't already see.
+  claim if succeeds and access.working_tree(db, user, tree_id) returns saved {
+    current = access.exhibit_of(db, tree_id, calendar.year_of(now))
+    every id, person in saved.kin.people {
+      result.depicts(id, person)
+        or (current is some(shown) and is_among(shown.chart.figures, id, person))
+    }
+  }
+
   // The archivist is shown just those of whom a release would tell visitors something new.
   claim if succeeds and preview(user, db, now, tree_id) returns some(next) {
     current = access.exhibit_of(db, tree_id, calendar.year_of(now))

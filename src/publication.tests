@@ -127,6 +127,34 @@ test "the Release tab lists those who may appear later, eldest first" with scena
   })
 }
 
+test "whatever visitors see a century on was listed for one of the releases"
+    with scenarios, test_tabs {
+  play(() => {
+    maeve = archivist()
+    id = start_tree(maeve)
+    facts = each(born(1900), born(1927), born(2027), dead(born(1990)))
+    kit = enter(maeve, id, "Kit", Person { ..facts, place: "Ayle" })
+    for number in 1..=60 { _ = enter(maeve, id, "Mary {number}.", born(1990)) }
+    tab = maeve.open_tab("/workroom/{id}?tab=release")
+    var listed = tab.screen()
+    tab.click("Release to the public")
+    amend(maeve, id, kit, it => {
+      (it.name, it.place) = each(("Kitty", "Ayle"), ("Kit", "Ennis"))
+    })
+
+    tab.reload()
+    expect tab.count(css(".kept-hidden li")) >= 60
+    listed.add(tab.screen())
+    tab.click("Release to the public")
+    tab.close()
+    shown = shown_after(101, id)
+    expect shown.size == 61
+    for figure in shown {
+      expect listed.contains(figure.name) and listed.contains(figure.place)
+    }
+  })
+}
+
 test "the Release tab counts who is off show, and lists what a release would bring back"
     with scenarios, test_tabs {
   play(() => {
