@@ -1,7 +1,7 @@
 # Notes
 
 ## Open questions for the owner
-- **Should people appear by themselves as the years pass?** We say yes. In a released tree, someone born by 1927 appears on 1 January 2028, with no new release. The Release tab didn't list them, so the archivist may never have checked their name and place.
+None.
 
 ## Rules that must always hold
 Who may see and do what:
@@ -21,6 +21,8 @@ Releases:
 - Only an archivist releases or withdraws a tree.
 - A tree is never released while its records contradict each other.
 - What's released is the tree as the archivist saw it. Nothing that's entered later reaches a visitor until it's released again.
+- People appear by themselves as the years pass. In a released tree, someone born by 1927 appears on 1 January 2028, with no new release.
+- Every name and place that a visitor sees, in any year, was listed on the Release tab for some release of that tree.
 - Every change to a tree is in its history, under the name of whoever made it, and the history is never rewritten.
 
 Privacy:
@@ -58,6 +60,7 @@ What the team has taken back since a release:
 - Removing a person removes their parent links, and hides them from visitors at once. To enter them again makes a new person, who waits for a release. Their name stays in the tree's history, which only the team sees.
 - A released tree in which nobody is public looks to a visitor as if it didn't exist.
 - Visitors see a tree's title, district and introduction, and a public person's name and place, as they were typed. The archivist has to check that those name nobody living, so the Release tab has each heading and person that visitors would see anew or differently.
+- The Release tab also lists everyone whom the release would keep hidden, with the team's years for them, in order of their latest possible birth. That list is always whole, and stays after the release. A tree that can't be released has none.
 - The Release tab's count of those who are off show for an edit of their own includes anyone who was removed, or whose own new dates no longer clear them. It leaves out those who only went with a relative, and those whom the release hides anyway.
 - A tree holds up to 1,000 people. An empty one can't be released, and a released one has to be withdrawn before it's deleted. Its history is deleted with it.
 - A tree's generations and contradictions have no limit. README.md gives the cost.

@@ -4,6 +4,7 @@ import ./access
 import ./account
 import ./calendar
 import ./chart { Figure }
+import ./contradictions
 import ./exhibit { Exhibit }
 import ./family { Family, Person, PersonId, Year }
 import ./privacy
@@ -32,6 +33,7 @@ pub data Status {
   obstacle: Text?,
   newly_public: List<Figure>,  // Whom a release would show that visitors don't see now.
   altered: List<Figure>,       // Whom they do see, but with another name, place or date.
+  kept_hidden: List<Figure>,   // Everyone whom a release wouldn't show yet, eldest first.
   new_heading: Heading?,       // This is none if visitors already see it.
   may_decide: Bool,
 }
@@ -41,7 +43,9 @@ spec fn Status.lists(self, figure: Figure) -> Bool {
 }
 
 spec fn Status.depicts(self, id: PersonId, person: Person) -> Bool {
-  is_among(@newly_public, id, person) or is_among(@altered, id, person)
+  is_among(@newly_public, id, person)
+    or is_among(@altered, id, person)
+    or is_among(@kept_hidden, id, person)
 }
 
 spec fn is_among(figures: [Figure], id: PersonId, person: Person) -> Bool {
@@ -75,8 +79,12 @@ export query status(user: User, db: State, now: Now, tree_id: Text) -> Status {
   (saved, this_year) = (access.working_tree(db, user, tree_id), calendar.year_of(now))
   on_show = access.exhibit_of(db, tree_id, this_year)
   seen = figures_in(on_show)
-  seen_ids = Set.of(seen.map(figure => figure.id))
-  unseen = figures_in(exhibit.of(saved, saved, this_year)).filter(figure => not seen.has(figure))
+  proposed = figures_in(exhibit.of(saved, saved, this_year))
+  prove every figure in proposed {
+    saved.kin.people.get(figure.id) is some(person) and figure.depicts(person)
+  }
+
+  (newly_public, altered) = news_in(proposed, seen)
   Status {
     edition: releases.edition(db, tree_id),
     last_release: db.releases.get(tree_id).map(release => LastRelease {
@@ -86,16 +94,38 @@ export query status(user: User, db: State, now: Now, tree_id: Text) -> Status {
       off_show_count: count_off_show(
         access.open(user, release.snapshot).kin,
         saved.kin,
-        seen_ids,
+        ids_of(seen),
         this_year,
       ),
     }),
     obstacle: releases.obstacle(saved.kin, this_year).map(reason => Text(reason)),
-    newly_public: unseen.filter(figure => not seen_ids.has(figure.id)),
-    altered: unseen.filter(figure => seen_ids.has(figure.id)),
+    newly_public,
+    altered,
+    kept_hidden: all_but(proposed, saved.kin, this_year),
     new_heading: if on_show?.heading == saved.heading { none } else { saved.heading },
     may_decide: access.is_archivist(user),
   }
+}
+
+// Returns those whom visitors would see anew, and those whom they'd see differently.
+fn news_in(proposed: [Figure], seen: [Figure]) -> (List<Figure>, List<Figure>) {
+  claim every figure in proposed {
+    (result.0.has(figure) or result.1.has(figure)) != seen.has(figure)
+  }
+
+  (unseen, ids) = (proposed.filter(figure => not seen.has(figure)), ids_of(seen))
+  (unseen.filter(figure => not ids.has(figure.id)), unseen.filter(figure => ids.has(figure.id)))
+}
+
+// The rest of the family, as the team sees them.
+fn all_but(figures: [Figure], kin: Family, this_year: Year) -> List<Figure> {
+  claim every id, person in kin.people {
+    is_among(result, id, person) != any figure in figures { figure.id == id }
+  }
+
+  ids = ids_of(figures)
+  everyone = chart.of(kin, contradictions.review(kin, this_year), this_year).figures
+  everyone.filter(figure => not ids.has(figure.id))
 }
 
 // This leaves out those whom the release hides anyway, and those who only went with a relative.
@@ -109,6 +139,7 @@ fn count_off_show(released: Family, working: Family, seen: Set<PersonId>, this_y
   })
 }
 
+fn ids_of(figures: [Figure]) -> Set<PersonId> { Set.of(figures.map(figure => figure.id)) }
 fn figures_in(shown: Exhibit?) -> List<Figure> { (shown else return []).chart.figures }
 
 // What visitors would get if the tree were released now.

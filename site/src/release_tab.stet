@@ -26,6 +26,9 @@ pub view ReleaseTab(bench: Workbench, on.select: PersonId) {
     if bench.stage is not :released {
       <NextRelease bench={bench} status={status} on.select={on.select(value)}/>
     }
+    if status.obstacle is none and not status.kept_hidden.is_empty() {
+      <KeptHidden bench={bench} figures={status.kept_hidden} on.select={on.select(value)}/>
+    }
     if bench.stage is :unreleased and status.may_decide {
       <DeleteButton title={bench.heading.title} edition={status.edition}/>
     }
@@ -72,9 +75,7 @@ view NextRelease(bench: Workbench, status: Status, on.select: PersonId) {
       <p class="alert warning">{obstacle}</p>
     } else {
       <h2>"Ready to release"</h2>
-      <p class="muted">
-        "The records agree. Hidden people will appear by themselves once their birth is over a century ago."
-      </p>
+      <p class="muted">"The records agree."</p>
       <div class="row">
         <a class="button" href="/workroom/{bench.id}/preview">
           <Icon name={icons.eye}/>"Preview as a visitor"
@@ -101,18 +102,19 @@ view NextRelease(bench: Workbench, status: Status, on.select: PersonId) {
   </article>
 }
 
-// What the archivist has to check, since any of it could name someone who is living.
+// What the archivist has to check, since any of it could name someone who is living. The youngest
+// come first, since a mistake about them is the likeliest to do harm.
 view NewToVisitors(bench: Workbench, status: Status, on.select: PersonId) {
   if status.new_heading is some(heading) { <NewHeading heading={heading}/> }
   if not status.altered.is_empty() {
     <h3>"{status.altered.size.with_noun("person", "people")} would be shown differently"</h3>
     <ul class="list altered">
-      <FigureRows bench={bench} figures={status.altered} on.select={on.select(value)}/>
+      <FigureRows bench={bench} figures={status.altered.reversed()} on.select={on.select(value)}/>
     </ul>
   }
   <h3>"{status.newly_public.size.with_noun("person", "people")} would become public"</h3>
   <ul class="list newly-public">
-    <FigureRows bench={bench} figures={status.newly_public} on.select={on.select(value)}/>
+    <FigureRows bench={bench} figures={status.newly_public.reversed()} on.select={on.select(value)}/>
   </ul>
 }
 
@@ -125,9 +127,20 @@ view NewHeading(heading: Heading) {
   </blockquote>
 }
 
-// The youngest come first, since a mistake about them is the likeliest to do harm.
+view KeptHidden(bench: Workbench, figures: [Figure], on.select: PersonId) {
+  <article class="card stack">
+    <h2>"{figures.size.with_noun("person is", "people are")} hidden for now, but may appear later"</h2>
+    <p class="muted">
+      "In a released tree, they appear by themselves once their birth is over a century ago. Check that their names and places give away nobody who may be living."
+    </p>
+    <ul class="list kept-hidden">
+      <FigureRows bench={bench} figures={figures} on.select={on.select(value)}/>
+    </ul>
+  </article>
+}
+
 view FigureRows(bench: Workbench, figures: [Figure], on.select: PersonId) {
-  for figure in figures.reversed() {
+  for figure in figures {
     <li>
       <div>
         <button class="link" on.click={on.select(figure.id)}>{figure.name}</button>
