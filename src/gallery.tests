@@ -21,6 +21,8 @@ fn public_names(tree_id: Str) -> List<Text> {
   anonymous().send(Server.gallery.family(tree_id)).chart.figures.map(figure => copy figure.name)
 }
 
+fn found(text: Str) -> List<Hit> { anonymous().send(Server.gallery.search(text)).hits }
+
 fn correct(member: TestClient, tree_id: Str, id: PersonId, facts: Person) {
   before = (member.send(Server.dossier.open(tree_id, id)) else never).entry.person
   change = Edit.of(before, Person { ..facts, name: before.name })
@@ -145,6 +147,36 @@ test "a name is found though its apostrophe was typed with the fada key" with sc
   })
 }
 
+pub const ways_to_write_sean = ["O'Brien, Sean", `"Sean O'Brien"`, "sean obrien."]
+
+pub fn release_sean(maeve: TestClient) -> Text {
+  id = start_tree(maeve, "The O'Sullivans of Beara")
+  for name in ["Seán O'Brien", "Seán Tuohy"] { _ = enter(maeve, id, name, born(1902)) }
+  release_now(maeve, id)
+  id
+}
+
+test "a name is found however it's punctuated" with scenarios, test_tabs {
+  play(() => {
+    (id, typed) = (release_sean(archivist()), each(ways_to_write_sean))
+    expect found(typed).map(hit => copy hit.figure.name) == ["Seán O'Brien"]
+    tab = open_tab("/families/{id}")
+    tab.type("Find a person", typed)
+    expect tab.texts(css("[role=option]")) == ["Seán O'Brien b. 1902"]
+  })
+}
+
+test "a search with no word in it finds nobody" with scenarios, test_tabs {
+  play(() => {
+    id = release_sean(archivist())
+    typed = each("'", ",", "´ ’", "{"'".repeat(max_search_bytes)}z")
+    expect anonymous().send(Server.gallery.search(typed)) == Results {}
+    tab = open_tab("/families/{id}")
+    tab.type("Find a person", typed)
+    expect tab.count(css("[role=option]")) == 0
+  })
+}
+
 test "a search gives the first fifty by name, and counts only the public" with scenarios {
   play(() => {
     maeve = archivist()
@@ -172,8 +204,6 @@ test "a withdrawal that was confirmed lasts through a crash or a failing disk" w
 }
 
 // ## What the team has taken back
-
-fn found(text: Str) -> List<Hit> { anonymous().send(Server.gallery.search(text)).hits }
 
 test "a living woman who was given her grandmother's death goes when the entry is mended"
     with scenarios {
