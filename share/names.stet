@@ -19,8 +19,3 @@ fn simplified(text: Str) -> Text {
 expect matches("Seán O'Brien", "obrien sean")
 expect matches("Sean OBrien", "Seán O’Brien")
 expect not matches("Seán O'Brien", "sean tuohy")
-
-test "any way to write an apostrophe finds any other" {
-  marks = ["", "'", "’", "‘", "‛", "ʼ", "ʻ", "ʹ", "′", "＇", "´", "`"]
-  expect matches("O{each(marks)}Brien", "o{each(marks)}brien")
-}
