@@ -1,10 +1,17 @@
 import text_search
+import unicode
 
-// Whether `text` has each word of `typed`. Clerks and visitors are equally free with fadas and
-// apostrophes, so those are ignored.
+// Whether `typed` has a word, and `text` has each of them. Clerks and visitors are equally free
+// with fadas and apostrophes, so those are ignored.
 pub fn matches(text: Str, typed: Str) -> Bool {
-  plain = simplified(text)
-  simplified(typed).words().list().all(word => plain.contains(word))
+  (plain, wanted) = (simplified(text), simplified(typed))
+  words = words_in(wanted)
+  not words.is_empty() and words.all(word => plain.contains(word))
+}
+
+fn words_in(plain: Str) -> List<Str> {
+  parts = unicode.split_where(plain, c => c.is_space() or unicode.is_punctuation_or_symbol(c))
+  parts.filter(part => not part.is_empty())
 }
 
 // Folding turns the other kinds into the first of these.

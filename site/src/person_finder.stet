@@ -6,7 +6,9 @@ import ./dates
 // Picks someone by typing. Names repeat in a family, so each comes with a birth and a place.
 pub view PersonFinder(label: Str, figures: [Figure], on.pick: Figure) {
   var typed = ""
-  live found = figures.filter(figure => names.matches("{figure.name} {figure.place}", @typed))
+  live found = figures.filter(figure => {
+    @typed.is_blank() or names.matches("{figure.name} {figure.place}", @typed)
+  })
 
   <combobox.Combobox
     aria-label={label}
