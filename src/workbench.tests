@@ -2,8 +2,10 @@ import test_tabs { BrowserTab, css }
 import server/scenarios { TestClient, wait }
 import ./account { joined }
 import ./family { born, born_between, dead, undated }
+import ./gallery { release_sean, ways_to_write_sean }
 import ./main { play }
 import ./records { enter }
+import ./releases { archivist }
 import ./trees { start_tree }
 
 pub data Tuohys { id: Text, pat: PersonId, nora: PersonId, tom: PersonId, una: PersonId }
@@ -134,5 +136,24 @@ test "the table's search finds the years that its cells show" with scenarios, te
     tab.type("Search", each("1870", "1906", "unknown"))
     wait(1s)
     expect tab.texts(css("tbody .link")) == ["Nora O'Hehir"]
+  })
+}
+
+test "the team finds a name however it's punctuated" with scenarios, test_tabs {
+  play(() => {
+    maeve = archivist()
+    tab = maeve.open_tab("/workroom/{release_sean(maeve)}?tab=people")
+    typed = each(ways_to_write_sean)
+    tab.type("Search", typed)
+    wait(1s)
+    expect tab.texts(css("tbody .link")) == ["Seán O'Brien"] and tab.value("Search") == typed
+    tab.type("Find a person", typed)
+    expect tab.texts(css("[role=option]")) == ["Seán O'Brien b. 1902"]
+
+    _ = start_tree(maeve)
+    tab.visit("/workroom")
+    tab.type("Search", "osullivans")
+    wait(1s)
+    expect tab.texts(css("tbody a")) == ["The O'Sullivans of Beara"]
   })
 }
