@@ -1,11 +1,11 @@
 import test_tabs { BrowserTab, css }
-import server/scenarios { TestClient, wait }
+import server/scenarios { TestClient, anonymous, wait }
 import ./account { joined }
 import ./family { born, born_between, dead, undated }
 import ./gallery { release_sean, ways_to_write_sean }
 import ./main { play }
 import ./records { enter }
-import ./releases { archivist }
+import ./releases { archivist, release_now }
 import ./trees { start_tree }
 
 pub data Tuohys { id: Text, pat: PersonId, nora: PersonId, tom: PersonId, una: PersonId }
@@ -155,5 +155,46 @@ test "the team finds a name however it's punctuated" with scenarios, test_tabs {
     tab.type("Search", "osullivans")
     wait(1s)
     expect tab.texts(css("tbody a")) == ["The O'Sullivans of Beara"]
+  })
+}
+
+test "each table finds just whom a visitor's search does, or everyone if no word is typed"
+    with scenarios, test_tabs {
+  play(() => {
+    maeve = archivist()
+    id = start_tree(maeve, "Bríd Ní Cheallaigh")
+    all_names: List<Text> = ["Bríd Ní Cheallaigh", "Mary-Ann D´Arcy", "Seán O’Brien (Jim)"]
+    for name in all_names { _ = enter(maeve, id, name, born(1850)) }
+    for name in all_names[1..] { _ = start_tree(maeve, name) }
+    release_now(maeve, id)
+    (address, cell) = each(("/workroom/{id}?tab=people", "tbody .link"), ("/workroom", "tbody a"))
+    tab = maeve.open_tab(address)
+    for mark in ["", " ", "'", "’", "´", ",", ".", "-", "–", `"`, "(", "%", ":"] {
+      for (one, other) in [("BRID", "ní"), ("d", "arcy"), ("jim", "obrien"), ("", "")] {
+        typed = "{one}{mark}{other}"
+        tab.type("Search", typed)
+        wait(1s)
+        hits = anonymous().send(Server.gallery.search(typed)).hits
+        expected = if one == "" { all_names } else { hits.map(hit => copy hit.figure.name) }
+        expect tab.texts(css(cell)).sorted() == expected and tab.value("Search") == typed
+      }
+    }
+  })
+}
+
+test "a table's search works with its filter, and is cleared with it" with scenarios, test_tabs {
+  play(() => {
+    ann = joined("ann")
+    tab = ann.open_tab("/workroom/{enter_tuohys(ann).id}?tab=people")
+    tab.type("Search", "tuohy")
+    wait(1s)
+    tab.click("Filter by Privacy")
+    tab.click(css("label", showing: "Hidden"))
+    tab.press("escape")
+    expect tab.texts(css("tbody .link")) == ["Úna Tuohy"]
+    tab.type("Search", "nora")
+    wait(1s)
+    tab.click("Clear filters")
+    expect tab.count(css("tbody .link")) == 4 and tab.value("Search") == ""
   })
 }
