@@ -70,7 +70,10 @@ pub spec fn Exhibit.has_only_the_safe(
   every figure in @chart.figures {
     released.kin.people.get(figure.id) is some(person)
       and working.kin.people.get(figure.id) is some(current)
-      and figure.depicts(Person { ..person, place: if person.place == current.place { person.place } else { "" } })
+      and figure.depicts(Person {
+        ..person,
+        place: if person.place == current.place { person.place } else { "" },
+      })
       and not retractions.is_taken_back(released.kin, working.kin, figure.id, this_year)
       and privacy.is_safe_without_the_taken_back(released.kin, working.kin, figure.id, this_year)
       and is_safe(released.kin, figure.id, this_year)

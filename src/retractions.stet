@@ -6,7 +6,9 @@ import ./tree { Heading }
 
 // The released people who are hidden until their entry is put back, or is released again.
 pub fn taken_back(released: Family, working: Family, this_year: Year) -> Set<PersonId> {
-  claim every id: PersonId { result.has(id) == is_taken_back(released, working, id, this_year) }
+  claim every id: PersonId {
+    result.has(id) == is_taken_back(released, working, id, this_year)
+  }
 
   unlinked = children_unlinked(released, working)
   Set.of(released.people.keys().filter(id => {
@@ -63,7 +65,12 @@ pub fn without_corrected_places(take shown: Family, working: Family) -> Family {
 // ## What the rules say
 
 // This entry in the release may be of someone else than the current records now have.
-pub spec fn is_taken_back(released: Family, working: Family, id: PersonId, this_year: Year) -> Bool {
+pub spec fn is_taken_back(
+  released: Family,
+  working: Family,
+  id: PersonId,
+  this_year: Year,
+) -> Bool {
   released.people.get(id) is some(was)
     and not (working.people.get(id) is some(now)
       and now.name == was.name

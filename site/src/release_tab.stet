@@ -114,7 +114,11 @@ view NewToVisitors(bench: Workbench, status: Status, on.select: PersonId) {
   }
   <h3>"{status.newly_public.size.with_noun("person", "people")} would become public"</h3>
   <ul class="list newly-public">
-    <FigureRows bench={bench} figures={status.newly_public.reversed()} on.select={on.select(value)}/>
+    <FigureRows
+      bench={bench}
+      figures={status.newly_public.reversed()}
+      on.select={on.select(value)}
+    />
   </ul>
 }
 
@@ -129,7 +133,9 @@ view NewHeading(heading: Heading) {
 
 view KeptHidden(bench: Workbench, figures: [Figure], on.select: PersonId) {
   <article class="card stack">
-    <h2>"{figures.size.with_noun("person is", "people are")} hidden for now, but may appear later"</h2>
+    <h2>
+      "{figures.size.with_noun("person is", "people are")} hidden for now, but may appear later"
+    </h2>
     <p class="muted">
       "In a released tree, they appear by themselves once their birth is over a century ago. Check that their names and places give away nobody who may be living."
     </p>

@@ -20,7 +20,12 @@ pub view SummaryPanel(bench: Workbench) {
       </button>
     </header>
     if @is_editing {
-      <HeadingEditor tree_id={bench.id} stage={bench.stage} heading={bench.heading} on.close={@is_editing = false}/>
+      <HeadingEditor
+        tree_id={bench.id}
+        stage={bench.stage}
+        heading={bench.heading}
+        on.close={@is_editing = false}
+      />
     }
     if not bench.heading.introduction.is_blank() { <p>{bench.heading.introduction}</p> }
     <dl class="facts">
