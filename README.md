@@ -31,7 +31,7 @@ Parent links are checked at every save (src/links.stet). It's proved that the ch
 - That whoever is shown is dead or over a hundred whichever of the contradicting records turn out to be wrong, unless both their birth and their death do. And that a slip of a few years hides no bystander.
 - That the order of a reply and its "worked out" marks give nothing away. Five tests each play a scene with a secret and without, and compare all that a visitor is sent: a hidden person, a hidden person's birth, a tree of the living, an unreleased entry, and sources and notes. Nothing checks how long a reply takes.
 - Which year it is, and the ages in share/ages.stet. The claims share those with the code.
-- Which names a search matches, and which fifty come first.
+- Which names a search matches, which fifty come first, and that the team's tables match as a visitor's search does.
 - That a contradiction names no needless record, how it's worded, and which records are given as the reasons for a year.
 - That the history names each part of a person that an edit changed.
 - That a valid release is accepted, the archivist's preview, the count of who is off show, the order and years of those who may appear later, and the team's labels of who is hidden and why.

@@ -9,6 +9,8 @@ pub fn matches(text: Str, typed: Str) -> Bool {
   not words.is_empty() and words.all(word => plain.contains(word))
 }
 
+pub fn has_a_word(typed: Str) -> Bool { not words_in(simplified(typed)).is_empty() }
+
 fn words_in(plain: Str) -> List<Str> {
   parts = unicode.split_where(plain, c => c.is_space() or unicode.is_punctuation_or_symbol(c))
   parts.filter(part => not part.is_empty())

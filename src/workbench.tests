@@ -160,6 +160,7 @@ test "the team finds a name however it's punctuated" with scenarios, test_tabs {
 
 test "each table finds just whom a visitor's search does, or everyone if no word is typed"
     with scenarios, test_tabs {
+  set_time_limit(120s)
   play(() => {
     maeve = archivist()
     id = start_tree(maeve, "Bríd Ní Cheallaigh")

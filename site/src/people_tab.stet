@@ -1,11 +1,12 @@
 // A tree's people, as a table for the team.
 import fields
-import extra/data_table { DataTable }
+import extra/data_table { DataTable, Query }
 import ../../src/chart { Figure }
 import ../../src/family { PersonId }
 import ../../src/workbench { Workbench }
 import ./dates
 import ./standing_badge { StandingBadge }
+import ./table_search
 
 // The columns for birth and death sort by `born` and `died`, and show the labels.
 data PersonRow {
@@ -19,6 +20,7 @@ data PersonRow {
   died_label: Text,
   children: Int,
   privacy: Text,
+  found_by: Text = "",
 }
 
 PersonRow is fields.Fields
@@ -38,17 +40,32 @@ fn row_for(figure: Figure, bench: Workbench) -> PersonRow {
   }
 }
 
+fn PersonRow.searched(self, typed: Str) -> PersonRow {
+  found_by =
+    table_search.found_by([@name, @place, @born_label, @died_label, "{@children}", @privacy], typed)
+  PersonRow { ..self, found_by }
+}
+
 pub view PeopleTab(bench: Workbench, on.select: PersonId) {
+  var query = Query {}
   live columns = [
-    data_table.column("name", "Name"),
+    data_table.column("name", "Name", also_shows: ["found_by"]),
     data_table.column("place", "Place"),
-    data_table.column("born", "Born", also_shows: ["born_label"]),
-    data_table.column("died", "Died", also_shows: ["died_label"]),
+    data_table.column("born", "Born"),
+    data_table.column("died", "Died"),
     data_table.column("children", "Children"),
     data_table.column("privacy", "Privacy", filter: true),
   ]
   live rows = bench.chart.figures.map(figure => row_for(figure, bench))
-  live table = data_table.table(@rows, row => "{row.id}", @columns, default_sort: "born")
+  live searched = @rows.map(row => row.searched(@query.search))
+  live table = data_table.table(
+    @searched,
+    row => "{row.id}",
+    @columns,
+    @query,
+    default_sort: "born",
+    on.query: @query = value,
+  )
 
   <DataTable table={@table} label="People of this tree" empty="Nobody is in this tree yet.">
     view cell(row, field) {

@@ -1,13 +1,14 @@
 // The team's list of trees.
 import fields
 import icons { Icon }
-import extra/data_table
+import extra/data_table { Query }
 import ../../src/account
 import ../../src/samples
 import ../../src/trees { ListedTree }
 import ./heading_forms { NewTreeDialog }
 import ./layout { Shell }
 import ./stage_badge { StageBadge }
+import ./table_search
 
 view WorkroomScreen() at "/workroom" in Shell {
   live listed = await Server.trees.list()
@@ -46,30 +47,42 @@ view NoTrees(is_archivist: Bool) {
 }
 
 // The last two columns sort by the tree's fields, and show the labels.
-data TreeRow { tree: ListedTree, records_label: Text, stage_label: Text }
+data TreeRow { tree: ListedTree, records_label: Text, found_by: Text }
 
 TreeRow is fields.Fields
 
-fn row_for(tree: ListedTree) -> TreeRow {
+fn row_for(tree: ListedTree, typed: Str) -> TreeRow {
   records_label = match tree.contradiction_count {
     0 => Text("Consistent")
     else => tree.contradiction_count.with_noun("contradiction", "contradictions")
   }
 
-  TreeRow { tree, records_label, stage_label: stage_badge.label(tree.stage) }
+  stage_label = stage_badge.label(tree.stage)
+  counts = "{tree.people_count} {tree.hidden_count}"
+  found_by =
+    table_search.found_by([tree.title, tree.district, counts, records_label, stage_label], typed)
+  TreeRow { tree, records_label, found_by }
 }
 
 view TreeTable(listed: List<ListedTree>) {
+  var query = Query {}
   live columns = [
-    data_table.column("tree.title", "Tree"),
+    data_table.column("tree.title", "Tree", also_shows: ["found_by"]),
     data_table.column("tree.district", "District"),
     data_table.column("tree.people_count", "People"),
     data_table.column("tree.hidden_count", "Hidden"),
-    data_table.column("tree.contradiction_count", "Records", also_shows: ["records_label"]),
-    data_table.column("tree.stage", "Release", also_shows: ["stage_label"]),
+    data_table.column("tree.contradiction_count", "Records"),
+    data_table.column("tree.stage", "Release"),
   ]
-  live rows = listed.map(row_for)
-  live table = data_table.table(@rows, row => row.tree.id, @columns, default_sort: "tree.title")
+  live rows = listed.map(tree => row_for(tree, @query.search))
+  live table = data_table.table(
+    @rows,
+    row => row.tree.id,
+    @columns,
+    @query,
+    default_sort: "tree.title",
+    on.query: @query = value,
+  )
 
   <data_table.DataTable table={@table} label="Trees">
     view cell(row, field) {
