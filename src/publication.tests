@@ -237,6 +237,21 @@ test "a tree's forms warn that a change may take something off show, just while 
   })
 }
 
+test "the preview gives the reason that a tree can't be released, and draws nobody"
+    with scenarios, test_tabs {
+  play(() => {
+    maeve = archivist()
+    id = start_tree(maeve)
+    kit = enter(maeve, id, "Kit", born(1805), [enter(maeve, id, "Pat", dead(born(1800), 1870))])
+    tab = maeve.open_tab("/workroom/{id}/preview")
+    expect tab.is_visible("This tree can't be released while its records contradict each other.")
+    expect tab.count(css(".person")) == 0 and not tab.screen().contains("visitors would see")
+    amend(maeve, id, kit, it => { it.birth = born(1825).birth })
+    tab.reload()
+    expect cards(tab) == "Pat b. 1800 d. 1870 Kit b. 1825"
+  })
+}
+
 test "the page offers no decision that the server would refuse" with scenarios, test_tabs {
   play(() => {
     (ann, maeve) = (joined("ann"), archivist())
