@@ -2,6 +2,7 @@
 import server/backend { Now, User }
 import ./access
 import ./account
+import ./births
 import ./calendar
 import ./chart { Figure }
 import ./contradictions
@@ -144,6 +145,12 @@ fn figures_in(shown: Exhibit?) -> List<Figure> { (shown else return []).chart.fi
 
 // What visitors would get if the tree were released now.
 export query preview(user: User, db: State, now: Now, tree_id: Text) -> Exhibit? {
+  claim if succeeds
+      and result is not none
+      and access.working_tree(db, user, tree_id) returns saved {
+    births.can_be_true(saved.kin, calendar.year_of(now))
+  }
+
   saved = access.working_tree(db, user, tree_id)
   exhibit.of(saved, saved, calendar.year_of(now))
 }

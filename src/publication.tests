@@ -252,6 +252,28 @@ test "the preview gives the reason that a tree can't be released, and draws nobo
   })
 }
 
+test "the preview says or draws just what then comes of a release" with scenarios, test_tabs {
+  play(() => {
+    maeve = archivist()
+    id = start_tree(maeve)
+    var line = List<PersonId>()
+    for year in each(List<Year>(), [1990], [1990, 1995], [1800, 1805], [1900, 1930]) {
+      line = [enter(maeve, id, "Born {year}", born(year), line)]
+    }
+
+    tab = maeve.open_tab("/workroom/{id}/preview")
+    (said, drawn) = (tab.texts(css("main .empty")), cards(tab))
+    _ = release_now(maeve, id) catch refusal {
+      expect said == [refusal.message] and drawn == ""
+      return
+    }
+
+    tab.visit("/families/{id}")
+    expect drawn == cards(tab)
+    expect said.any(it => it.starts_with("Nobody is safe to show")) == (drawn == "")
+  })
+}
+
 test "the page offers no decision that the server would refuse" with scenarios, test_tabs {
   play(() => {
     (ann, maeve) = (joined("ann"), archivist())
