@@ -62,6 +62,7 @@ What the team has taken back since a release:
 - Visitors see a tree's title, district and introduction, and a public person's name and place, as they were typed. The archivist has to check that those name nobody living, so the Release tab has each heading and person that visitors would see anew or differently.
 - The Release tab also lists everyone whom the release would keep hidden, with the team's years for them, in order of their latest possible birth. That list is always whole, and stays after the release. A tree that can't be released has none.
 - The Release tab's count of those who are off show for an edit of their own includes anyone who was removed, or whose own new dates no longer clear them. It leaves out those who only went with a relative, and those whom the release hides anyway.
+- The preview of a tree that can't be released gives the Release tab's reason, and no diagram.
 - A tree holds up to 1,000 people. An empty one can't be released, and a released one has to be withdrawn before it's deleted. Its history is deleted with it.
 - A tree's generations and contradictions have no limit. README.md gives the cost.
 - Each tree stands alone. Someone who is entered in two is judged in each by that tree's records.

@@ -19,7 +19,7 @@ To check a change, run `stet prove --thorough` and `stet test --thorough --scrip
 - **Which facts are shown** (src/exhibit.stet). Names, deaths and links are the release's, and so are places and headings unless the current records differ. Nobody appears twice, and the links are exactly those between two people who are shown. Each birth range is just what the records of those who are shown make it.
 - **What visitors are sent** (src/access.stet, src/gallery.stet). The five points above hold of the diagram's query, for the tree that was asked for. The list's counts, the search's hits and total, and each hit's count of children come from those same charts. The list and the search never refuse, and the diagram's refusal is the same whatever is saved. The proofs stop at what these three queries return, so a new query needs claims of its own.
 - **Every change** (src/state.stet). Only an archivist or an admin releases, withdraws or deletes a tree. A release is a copy of the tree as it stood, with no contradiction. Each edit of a tree adds to its history under its author's name, and that history is never changed while the tree exists.
-- **Releasing** (src/releases.stet, src/publication.stet). A release only succeeds for the revision that the archivist sent, and saves that tree. The Release tab is sent any new heading, and everyone whom that release would at once show anew or with a different name, place or date. It's also sent the name and place of everyone else whom visitors don't already see, which covers those who will appear in later years. It isn't sent new links. A withdrawal leaves no release.
+- **Releasing** (src/releases.stet, src/publication.stet). A release only succeeds for the revision that the archivist sent, and saves that tree. The Release tab is sent any new heading, and everyone whom that release would at once show anew or with a different name, place or date. It's also sent the name and place of everyone else whom visitors don't already see, which covers those who will appear in later years. It isn't sent new links. The preview is refused exactly when a tree is empty or contradicts itself, and otherwise has what a release would show. A withdrawal leaves no release.
 
 The compiler also checks that just three functions can look inside a saved tree (src/main.stet). The proofs take Stet's store and sign-in on trust.
 
@@ -34,7 +34,7 @@ Parent links are checked at every save (src/links.stet). It's proved that the ch
 - Which names a search matches, which fifty come first, and that the team's tables match as a visitor's search does.
 - That a contradiction names no needless record, how it's worded, and which records are given as the reasons for a year.
 - That the history names each part of a person that an edit changed.
-- That a valid release is accepted, the archivist's preview, the count of who is off show, the order and years of those who may appear later, and the team's labels of who is hidden and why.
+- That a valid release is accepted, the wording of the preview's refusal, the count of who is off show, the order and years of those who may appear later, and the team's labels of who is hidden and why.
 - Screens that are out of date, people acting at once, lost replies, crashes, and a tree of the largest size.
 - Accounts, and everything on the page, including the diagram.
 

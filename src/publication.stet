@@ -65,14 +65,18 @@ export query status(user: User, db: State, now: Now, tree_id: Text) -> Status {
   }
 
   // The archivist is shown just those of whom a release would tell visitors something new.
-  claim if succeeds and preview(user, db, now, tree_id) returns some(next) {
+  claim if succeeds
+      and access.working_tree(db, user, tree_id) returns saved
+      and exhibit.of(saved, saved, calendar.year_of(now)) is some(next) {
     current = access.exhibit_of(db, tree_id, calendar.year_of(now))
     every figure in next.chart.figures {
       result.lists(figure) != (current is some(shown) and shown.chart.figures.has(figure))
     }
   }
 
-  claim if succeeds and preview(user, db, now, tree_id) returns some(next) {
+  claim if succeeds
+      and access.working_tree(db, user, tree_id) returns saved
+      and exhibit.of(saved, saved, calendar.year_of(now)) is some(next) {
     result.new_heading == next.heading
       or access.exhibit_of(db, tree_id, calendar.year_of(now))?.heading == next.heading
   }
@@ -143,14 +147,21 @@ fn count_off_show(released: Family, working: Family, seen: Set<PersonId>, this_y
 fn ids_of(figures: [Figure]) -> Set<PersonId> { Set.of(figures.map(figure => figure.id)) }
 fn figures_in(shown: Exhibit?) -> List<Figure> { (shown else return []).chart.figures }
 
-// What visitors would get if the tree were released now.
-export query preview(user: User, db: State, now: Now, tree_id: Text) -> Exhibit? {
-  claim if succeeds
-      and result is not none
-      and access.working_tree(db, user, tree_id) returns saved {
-    births.can_be_true(saved.kin, calendar.year_of(now))
+// What would come of releasing a tree now.
+pub type Preview = refused(Text) | nobody_public | shown(Exhibit)
+
+export query preview(user: User, db: State, now: Now, tree_id: Text) -> Preview {
+  claim if succeeds and access.working_tree(db, user, tree_id) returns saved {
+    this_year = calendar.year_of(now)
+    can_be_released = saved.kin.people.size > 0 and births.can_be_true(saved.kin, this_year)
+    match result {
+      :refused(_) => not can_be_released
+      :nobody_public => can_be_released and exhibit.of(saved, saved, this_year) is none
+      :shown(next) => can_be_released and exhibit.of(saved, saved, this_year) == next
+    }
   }
 
-  saved = access.working_tree(db, user, tree_id)
-  exhibit.of(saved, saved, calendar.year_of(now))
+  (saved, this_year) = (access.working_tree(db, user, tree_id), calendar.year_of(now))
+  if releases.obstacle(saved.kin, this_year) is some(reason) { return :refused(reason) }
+  :shown(exhibit.of(saved, saved, this_year) else return :nobody_public)
 }

@@ -242,13 +242,14 @@ test "the preview gives the reason that a tree can't be released, and draws nobo
   play(() => {
     maeve = archivist()
     id = start_tree(maeve)
-    kit = enter(maeve, id, "Kit", born(1805), [enter(maeve, id, "Pat", dead(born(1800), 1870))])
+    pat = enter(maeve, id, "Pat Tuohy", dead(born(1800), 1870))
+    kit = enter(maeve, id, "Kit Tuohy", born(1805), [pat])
     tab = maeve.open_tab("/workroom/{id}/preview")
     expect tab.is_visible("This tree can't be released while its records contradict each other.")
     expect tab.count(css(".person")) == 0 and not tab.screen().contains("visitors would see")
     amend(maeve, id, kit, it => { it.birth = born(1825).birth })
     tab.reload()
-    expect cards(tab) == "Pat b. 1800 d. 1870 Kit b. 1825"
+    expect cards(tab) == "Pat Tuohy b. 1800 d. 1870 Kit Tuohy b. 1825"
   })
 }
 

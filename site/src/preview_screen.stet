@@ -11,14 +11,20 @@ view PreviewScreen(id: Text, edit person: PersonId? = none) at "/workroom/{id}/p
   <main class="desk">
     <p class="alert warning">
       <span>
-        "This is what visitors would see if the tree were released now. "
+        if @proposed is :refused(_) {
+          "There's nothing to preview. "
+        } else {
+          "This is what visitors would see if the tree were released now. "
+        }
         <a href="/workroom/{id}?tab=release">"Back to the tree"</a>
       </span>
     </p>
-    if @proposed is some(shown) {
-      <ExhibitView shown={shown} person={edit @person}/>
-    } else {
-      <p class="empty">"Nobody is safe to show, so visitors wouldn't see this tree at all."</p>
+    match @proposed {
+      :shown(shown) => <ExhibitView shown={shown} person={edit @person}/>
+      :refused(reason) => <p class="empty">{reason}</p>
+      :nobody_public => <p class="empty">
+        "Nobody is safe to show, so visitors wouldn't see this tree at all."
+      </p>
     }
   </main>
 }
