@@ -29,7 +29,7 @@ Parent links are checked at every save (src/links.stet). It's proved that the ch
 - That someone whom only public relatives clear is shown. A slow, plain search is compared on generated trees and corrections.
 - That someone who is taken back clears no relative in current records that contradict each other.
 - That whoever is shown is dead or over a hundred whichever of the contradicting records turn out to be wrong, unless both their birth and their death do. And that a slip of a few years hides no bystander.
-- That the order of a reply and its "worked out" marks give nothing away. Five tests each play a scene with a secret and without, and compare all that a visitor is sent: a hidden person, a hidden person's birth, a tree of the living, an unreleased entry, and sources and notes. Nothing checks how long a reply takes.
+- That the order of a reply and its "worked out" marks give nothing away. Six tests each play a scene with a secret and without, and compare all that a visitor is sent: a hidden person, a hidden person's birth, a tree of the living, an unreleased entry, what a name and place were corrected to, and sources and notes. Nothing checks how long a reply takes.
 - Which year it is, and the ages in share/ages.stet. The claims share those with the code.
 - Which names a search matches, which fifty come first, and that the team's tables match as a visitor's search does.
 - That a contradiction names no needless record, how it's worded, and which records are given as the reasons for a year.

@@ -1,4 +1,4 @@
-import calls { ExportCall }
+import calls { Edit, ExportCall }
 import server/access_test { Customer }
 import server/scenarios { anonymous }
 import server/two_worlds
@@ -95,6 +95,27 @@ test "a visitor can't tell what has been entered since a release" with scenarios
     _ = worlds.secretly(owner: maeve, outsiders: [anonymous()], () => maeve.post_call(adding))
     expect anonymous().send(Server.gallery.search("tuohy")).total == 2
   })
+}
+
+test "a visitor can't tell what a name or a place has been corrected to" with scenarios {
+  set_time_limit(5m)
+  two_worlds.run(play, worlds => {
+    maeve = archivist()
+    tuohys = enter_tuohys(maeve)
+    release_now(maeve, tuohys.id)
+    _ = worlds.secretly_either(
+      owner: maeve,
+      outsiders: [anonymous()],
+      () => maeve.post_call(correcting_tom(tuohys, "Thomas Tuohy", "Ennis")),
+      () => maeve.post_call(correcting_tom(tuohys, "Aoife Tuohy", "Ayle")),
+    )
+    expect anonymous().send(Server.gallery.search("tuohy")).total == 1
+  })
+}
+
+fn correcting_tom(tuohys: Tuohys, name: Str, place: Str) -> ExportCall<Person> {
+  tom = Person { ..born(1920), name: "Tom Tuohy" }
+  Server.records.edit_person(tuohys.id, tuohys.tom, Edit.of(tom, Person { ..tom, name, place }))
 }
 
 test "a visitor can't read the sources or the notes of a public person" with scenarios {

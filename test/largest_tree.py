@@ -60,10 +60,14 @@ def shown(tree):
     return {figure["id"] for figure in call(visitor, "gallery/family", id=tree)["chart"]["figures"]}
 
 
-def correct_birth(tree, person, year):
+def correct(tree, person, **parts):
     was = call(admin, "dossier/open", tree_id=tree, person=person)["entry"]["person"]
-    now = {**was, "birth": {"earliest": year, "latest": year}}
+    now = {**was, **parts}
     call(admin, "records/edit_person", tree_id=tree, id=person, change={"was": was, "now": now})
+
+
+def correct_birth(tree, person, year):
+    correct(tree, person, birth={"earliest": year, "latest": year})
 
 
 def check():
@@ -71,8 +75,9 @@ def check():
     tree = call(admin, "trees/start", heading={"title": "The Tuohys"})
     ids = fill(tree)
     assert add(tree, 1000, [], 1900)["message"].startswith("This tree is full.")
-    edition = call(admin, "publication/status", tree_id=tree)["edition"]
-    refusal = call(admin, "releases/release", seen=edition)
+    status = call(admin, "publication/status", tree_id=tree)
+    assert {figure["id"] for figure in status["kept_hidden"]} == set(ids[900:])
+    refusal = call(admin, "releases/release", seen=status["edition"])
     assert not refusal, refusal
     assert len(call(admin, "workbench/open", id=tree)["chart"]["figures"]) == 1000
     assert len(call(visitor, "gallery/family", id=tree)["chart"]["descents"]) == 1600
@@ -83,8 +88,15 @@ def check():
     left = shown(tree)
     assert not left & {ids[number] for number in (600, 601, 700, 701, 800, 801, 850)}
     assert ids[802] in left
+    assert "can't be released" in str(call(admin, "publication/preview", tree_id=tree))
     correct_birth(tree, ids[700], 1890)
     assert shown(tree) == set(ids[:900])
+
+    correct(tree, ids[0], name="Pat Canny")
+    correct(tree, ids[1], place="Ayle")
+    assert shown(tree) == set(ids[1:900])
+    assert call(visitor, "gallery/search", text="tuohy, 𝔭")["total"] == 898
+    assert call(admin, "publication/status", tree_id=tree)["last_release"]["off_show_count"] == 1
 
 
 if __name__ == "__main__":
