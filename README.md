@@ -14,7 +14,7 @@ To check a change, run `stet prove --thorough` and `stet test --thorough --scrip
 - **Contradictions** (src/contradictions.stet, src/workbench.stet). The team is sent a contradiction exactly when a tree's records can't all be true. The records that each one names are that tree's, and can't all be true even by themselves.
 - **Who is shown** (src/privacy.stet, src/exhibit.stet). Everyone who is shown has a death in the release, or was born over a century ago however its records are read. The released records of those who are shown are enough to tell that, so nobody is cleared by a hidden relative.
 - **Corrections** (src/doubts.stet, src/privacy.stet). Everyone who is shown is still in the team's current records. If those have no death for them, then even while they contradict each other, no set of them that could be true puts that person's birth within the century. Unless they have both a death and a recorded birth over a century ago, some set that could be true clears them, and no other such set makes its dates too early for their birth. Hiding someone whose death is only disputed by a child's birth is tested, and not proved.
-- **What's taken back** (src/retractions.stet, src/exhibit.stet). Each name, place and part of a heading that's shown is both the release's and the current records', or else is a blank or "A family tree". Nobody is shown whose name differs, or whom only a recent death cleared and whose birth years, death or released parents differ. While the current records agree, they clear everyone who is shown without those people's help.
+- **What's taken back** (src/retractions.stet, src/exhibit.stet). Each name, place and part of a heading that's shown is both the release's and the current records', or else is a blank or "A family tree". Nobody is shown whose name differs. Nor is someone who was released with a death, but with no latest birth year or death year over a century ago, if their birth years or death differ or a released parent is unlinked. While the current records agree, they clear everyone who is shown without those people's help.
 - **Who isn't left out** (src/privacy.stet, src/access.stet). While the current records agree, anyone who isn't taken back is shown if their own birth or death clears them, both there and in the release.
 - **Which facts are shown** (src/exhibit.stet). Names, deaths and links are the release's, and so are places and headings unless the current records differ. Nobody appears twice, and the links are exactly those between two people who are shown. Each birth range is just what the records of those who are shown make it.
 - **What visitors are sent** (src/access.stet, src/gallery.stet). The five points above hold of the diagram's query, for the tree that was asked for. The list's counts, the search's hits and total, and each hit's count of children come from those same charts. The list and the search never refuse, and the diagram's refusal is the same whatever is saved. The proofs stop at what these three queries return, so a new query needs claims of its own.

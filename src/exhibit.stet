@@ -32,6 +32,8 @@ pub fn of(released: Tree, working: Tree, this_year: Year) -> Exhibit? {
   if visible.people.size == 0 { return none }
   spec as_released = visible
   public = retractions.without_corrected_places(visible, working.kin)
+
+  // A place has no bearing on who is safe.
   prove every id, _ in public.people { is_safe(public, id, this_year) } by {
     prove every years: Years {
       if births.fits(years, public, this_year) { births.fits(years, as_released, this_year) }

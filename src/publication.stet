@@ -100,6 +100,7 @@ export query status(user: User, db: State, now: Now, tree_id: Text) -> Status {
         access.open(user, release.snapshot).kin,
         saved.kin,
         ids_of(seen),
+        ids_of(proposed),
         this_year,
       ),
     }),
@@ -134,9 +135,14 @@ fn all_but(figures: [Figure], kin: Family, this_year: Year) -> List<Figure> {
 }
 
 // This leaves out those whom the release hides anyway, and those who only went with a relative.
-fn count_off_show(released: Family, working: Family, seen: Set<PersonId>, this_year: Year) -> Int {
+fn count_off_show(
+  released: Family,
+  working: Family,
+  seen: Set<PersonId>,
+  safe_now: Set<PersonId>,
+  this_year: Year,
+) -> Int {
   taken_back = retractions.taken_back(released, working, this_year)
-  safe_now = privacy.visible(working, working, this_year).people
   privacy.visible(released, released, this_year).people.count((id, was) => {
     if seen.has(id) { return false }
     taken_back.has(id)

@@ -97,6 +97,6 @@ pub spec fn is_heading_left(shown: Heading, released: Heading, working: Heading)
     and is_left(shown.introduction, released.introduction, working.introduction, "")
 }
 
-pub spec fn is_left(shown: Str, released: Str, current: Str, stand_in: Str) -> Bool {
+spec fn is_left(shown: Str, released: Str, current: Str, stand_in: Str) -> Bool {
   if released == current { shown == released } else { shown == stand_in }
 }
