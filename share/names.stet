@@ -9,9 +9,7 @@ pub fn matches(text: Str, typed: Str) -> Bool {
   not words.is_empty() and words.all(word => plain.contains(word))
 }
 
-pub fn has_a_word(typed: Str) -> Bool { not words_in(simplified(typed)).is_empty() }
-
-fn words_in(plain: Str) -> List<Str> {
+pub fn words_in(plain: Str) -> List<Str> {
   parts = unicode.split_where(plain, c => c.is_space() or unicode.is_punctuation_or_symbol(c))
   parts.filter(part => not part.is_empty())
 }
@@ -19,7 +17,7 @@ fn words_in(plain: Str) -> List<Str> {
 // Folding turns the other kinds into the first of these.
 const apostrophes = ["'", "‛", "ʹ", "´", "`"]
 
-fn simplified(text: Str) -> Text {
+pub fn simplified(text: Str) -> Text {
   var plain = text_search.fold(text)
   for mark in apostrophes { plain = plain.replace(mark, "") }
   plain

@@ -6,7 +6,7 @@ import ../../src/family { PersonId }
 import ../../src/workbench { Workbench }
 import ./dates
 import ./standing_badge { StandingBadge }
-import ./table_search
+import ./table_search { Search }
 
 // The columns for birth and death sort by `born` and `died`, and show the labels.
 data PersonRow {
@@ -20,13 +20,14 @@ data PersonRow {
   died_label: Text,
   children: Int,
   privacy: Text,
+  plain: Text = "",
   found_by: Text = "",
 }
 
 PersonRow is fields.Fields
 
 fn row_for(figure: Figure, bench: Workbench) -> PersonRow {
-  PersonRow {
+  var row = PersonRow {
     id: figure.id,
     name: figure.name,
     place: figure.place,
@@ -38,12 +39,16 @@ fn row_for(figure: Figure, bench: Workbench) -> PersonRow {
     children: bench.chart.descents.count(descent => descent.parent == figure.id),
     privacy: standing_badge.label(bench.standings[figure.id]),
   }
-}
 
-fn PersonRow.searched(self, typed: Str) -> PersonRow {
-  found_by =
-    table_search.found_by([@name, @place, @born_label, @died_label, "{@children}", @privacy], typed)
-  PersonRow { ..self, found_by }
+  row.plain = table_search.plain_text([
+    row.name,
+    row.place,
+    row.born_label,
+    row.died_label,
+    "{row.children}",
+    row.privacy,
+  ])
+  row
 }
 
 pub view PeopleTab(bench: Workbench, on.select: PersonId) {
@@ -57,7 +62,8 @@ pub view PeopleTab(bench: Workbench, on.select: PersonId) {
     data_table.column("privacy", "Privacy", filter: true),
   ]
   live rows = bench.chart.figures.map(figure => row_for(figure, bench))
-  live searched = @rows.map(row => row.searched(@query.search))
+  live search = Search(@query.search)
+  live searched = @rows.map(row => PersonRow { ..row, found_by: @search.found_by(row.plain) })
   live table = data_table.table(
     @searched,
     row => "{row.id}",

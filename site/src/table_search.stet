@@ -2,7 +2,16 @@
 // the very text that was typed. So each row has a `found_by`, which is searched but not shown.
 import ../../share/names
 
-// Returns what was typed if it should find a row with these cells, and otherwise nothing.
-pub fn found_by(cells: [Str], typed: Str) -> Text {
-  if not names.has_a_word(typed) or names.matches(cells.join(" "), typed) { typed } else { "" }
+// A row keeps this, since to simplify a thousand rows at each keystroke is slow.
+pub fn plain_text(cells: [Str]) -> Text { names.simplified(cells.join(" ")) }
+
+pub type Search { typed: Text, words: List<Text> }
+
+pub fn Search.new(typed: Str) -> Search {
+  Search { typed, words: names.words_in(names.simplified(typed)).map(word => Text(word)) }
+}
+
+// Returns what was typed if a row's plain text has each of its words, and otherwise nothing.
+pub fn Search.found_by(self, plain: Str) -> Text {
+  if @words.all(word => plain.contains(word)) { @typed } else { "" }
 }

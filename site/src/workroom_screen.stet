@@ -8,7 +8,7 @@ import ../../src/trees { ListedTree }
 import ./heading_forms { NewTreeDialog }
 import ./layout { Shell }
 import ./stage_badge { StageBadge }
-import ./table_search
+import ./table_search { Search }
 
 view WorkroomScreen() at "/workroom" in Shell {
   live listed = await Server.trees.list()
@@ -47,11 +47,11 @@ view NoTrees(is_archivist: Bool) {
 }
 
 // The last two columns sort by the tree's fields, and show the labels.
-data TreeRow { tree: ListedTree, records_label: Text, found_by: Text }
+data TreeRow { tree: ListedTree, records_label: Text, plain: Text, found_by: Text = "" }
 
 TreeRow is fields.Fields
 
-fn row_for(tree: ListedTree, typed: Str) -> TreeRow {
+fn row_for(tree: ListedTree) -> TreeRow {
   records_label = match tree.contradiction_count {
     0 => Text("Consistent")
     else => tree.contradiction_count.with_noun("contradiction", "contradictions")
@@ -59,9 +59,8 @@ fn row_for(tree: ListedTree, typed: Str) -> TreeRow {
 
   stage_label = stage_badge.label(tree.stage)
   counts = "{tree.people_count} {tree.hidden_count}"
-  found_by =
-    table_search.found_by([tree.title, tree.district, counts, records_label, stage_label], typed)
-  TreeRow { tree, records_label, found_by }
+  plain = table_search.plain_text([tree.title, tree.district, counts, records_label, stage_label])
+  TreeRow { tree, records_label, plain }
 }
 
 view TreeTable(listed: List<ListedTree>) {
@@ -74,9 +73,11 @@ view TreeTable(listed: List<ListedTree>) {
     data_table.column("tree.contradiction_count", "Records"),
     data_table.column("tree.stage", "Release"),
   ]
-  live rows = listed.map(tree => row_for(tree, @query.search))
+  live rows = listed.map(row_for)
+  live search = Search(@query.search)
+  live searched = @rows.map(row => TreeRow { ..row, found_by: @search.found_by(row.plain) })
   live table = data_table.table(
-    @rows,
+    @searched,
     row => row.tree.id,
     @columns,
     @query,
