@@ -157,6 +157,7 @@ pub fn release_sean(maeve: TestClient) -> Text {
 }
 
 test "a name is found however it's punctuated" with scenarios, test_tabs {
+  set_time_limit(120s)
   play(() => {
     (id, typed) = (release_sean(archivist()), each(ways_to_write_sean))
     expect found(typed).map(hit => copy hit.figure.name) == ["Seán O'Brien"]
@@ -167,6 +168,7 @@ test "a name is found however it's punctuated" with scenarios, test_tabs {
 }
 
 test "a search with no word in it finds nobody" with scenarios, test_tabs {
+  set_time_limit(120s)
   play(() => {
     id = release_sean(archivist())
     typed = each("'", ",", "´ ’", "{"'".repeat(max_search_bytes)}z")

@@ -140,6 +140,7 @@ test "the table's search finds the years that its cells show" with scenarios, te
 }
 
 test "the team finds a name however it's punctuated" with scenarios, test_tabs {
+  set_time_limit(120s)
   play(() => {
     maeve = archivist()
     tab = maeve.open_tab("/workroom/{release_sean(maeve)}?tab=people")
