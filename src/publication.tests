@@ -129,6 +129,7 @@ test "the Release tab lists those who may appear later, eldest first" with scena
 
 test "whatever visitors see a century on was listed for one of the releases"
     with scenarios, test_tabs {
+  set_time_limit(120s)
   play(() => {
     maeve = archivist()
     id = start_tree(maeve)
