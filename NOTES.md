@@ -1,12 +1,13 @@
 # Notes
 
 ## Open questions for the owner
-None.
+- Should a death dated `AFT 2020` be imported? The ticket makes any usable date a death, so it is, with a warning. But some researchers write that for someone who was last known alive then, and a release would show them.
+- Should a baptism's date get a warning when the birth has a date? It's left out, so it does, though a file with both for everyone then has many warnings.
 
 ## Rules that must always hold
 Who may see and do what:
-- A **visitor** has no account. They browse and search the public people of released trees, and change nothing.
-- A **genealogist** sees every tree in full, starts trees, and enters and corrects their records.
+- A **visitor** has no account. They browse, search and download the public people of released trees, and change nothing.
+- A **genealogist** sees every tree in full, starts, imports and downloads trees, and enters and corrects their records.
 - An **archivist** can also release, withdraw and delete trees, and invite genealogists.
 - An **admin** can also give out roles. Nobody gets an account without an invitation.
 
@@ -27,7 +28,7 @@ Releases:
 
 Privacy:
 - A person is public only if a death is recorded, or their latest possible birth year is over a century ago.
-- A hidden person never appears in a visitor's diagram, searches or counts.
+- A hidden person never appears in a visitor's diagram, download, searches or counts.
 - A hidden person never makes a relative public. The released records of those who are shown are enough to clear each of them.
 - A visitor never sees a date that was inferred from a hidden person.
 - A correction that means someone may be living hides them at once, without waiting for an archivist, and even if it contradicts other records.
@@ -44,6 +45,13 @@ What the team has taken back since a release:
 - A place, district or introduction that differs is shown blank. A title that differs is shown as "A family tree".
 - Putting an entry back as it was released brings it back. Sources and notes never count.
 - Apart from these, anyone is shown whom their own birth or death clears, both in the release and in current records that agree.
+
+GEDCOM files:
+- Importing the team's download of a tree gives the same names, places, entered years, deaths, sources, notes and links.
+- The team's download has everyone in the current records, with the years as entered and never those worked out. Its button says that it includes the living.
+- A visitor's file has just the people, places, years, deaths and links that the diagram shows at that moment. It tells nothing more, even by its ids, order or gaps, and is refused just as the diagram is.
+- An import saves the whole tree or nothing, and changes no other tree. The new tree is unreleased, and has one history entry.
+- An import only records a death for `DEAT Y` or a DEAT with a usable date, and makes no link for a child whose PEDI is other than birth.
 
 ## Other rules that a user would notice
 - "Over a century ago" has to be true of every day of that year, so in 2027 it means 1926 or earlier.
@@ -70,3 +78,23 @@ What the team has taken back since a release:
 - A visitor's search covers names and places, and lists the first 50 matches. It ignores case, fadas and apostrophes, and any other punctuation or symbol separates words. So "sean obrien" and "O'Brien, Sean" both find Seán O'Brien. A search with no word in it finds nobody.
 - The team's two tables and Find a person match words in the same way. With no word typed, a table shows every row. Find a person offers everyone while it's blank, and nobody for punctuation alone.
 - Escape or a click outside a dialog asks before it throws typing away. Cancel doesn't ask.
+
+Importing a GEDCOM file:
+- The team first sees the file's counts of people, links and contradictions, its warnings and its skipped tags. Nothing is saved until they confirm.
+- A file is refused if it's over 20,000,000 bytes, isn't UTF-8, doesn't begin with HEAD and end with TRLR, has a malformed line or a repeated id, or has no people or over 1,000. The refusal gives the reason and any line at fault. A byte order mark, blank lines, indents and any line ending are accepted.
+- Each INDI is a person. Their name is the first NAME, with slashes as spaces and spare spaces dropped, or else "Unknown". Their place is that of the first residence that has one, or else of a birth, or else of a baptism.
+- A plain birth date gives its year. ABT, CAL and EST give five years either way, within 1000 and this year. BEF gives a latest year and AFT an earliest, including the year named, and BET … AND gives both. Case doesn't matter.
+- Any other date is unusable. So is one with a day that its month never has, or that names a year which the forms would refuse, even after ABT.
+- Several usable birth dates give the bracket that spans them all. With none, the first plain baptism date (CHR or BAPM) gives a latest year.
+- Only a plain date gives a year of death. `DEAT N` is no death, even with a date. Of several deaths, the first with a year is kept, or else the first that counts.
+- A source is the first SOUR's text or title, then a comma and any PAGE. A birth has the sources of the events that gave its years, with semicolons between. If none gave any, it has the first source of a birth or else of a baptism.
+- A person's NOTEs become their notes, each on a new line.
+- A FAM links its HUSB and WIFE to each CHIL in the file's order, leaving out any link that the forms would refuse. A FAMC alone makes no link.
+- Text over a limit is cut. Each cut, each pointer to a missing source or note, and each date, death, death year or link that's left out gets a warning with its line and person.
+- Any other line is skipped and counted by its tag, such as a second NAME. What's under it isn't counted again, and nor is the header.
+
+Downloading one:
+- A birth is a plain year, BET … AND, BEF or AFT. A death with no year is `DEAT Y`. A place is a residence.
+- The surname is a name's last word, with any Ó, Ní, Uí, Mac or Nic just before it, in either case.
+- Children with the same parents share one FAM, and people point back to their FAMs. A lone or first-linked parent is HUSB.
+- The file is named after the tree's title, and has no heading in it. An empty tree's file has no people, so it can't be imported.
