@@ -1,5 +1,6 @@
 // GEDCOM's syntax. A file is a list of records, and each is a line with other lines under it.
 import calls
+import unicode
 
 // A value is a pointer if it's a record's id, such as @I1@.
 pub type Kind = text | pointer
@@ -8,6 +9,26 @@ pub type Kind = text | pointer
 pub data Line { number: Int, tag: Str, value: Text, kind: Kind, under: List<Line> = [] }
 
 pub fn Line.first(self, tag: Str) -> read Line? { @under.first_where(line => line.tag == tag) }
+pub fn Line.has(self, tag: Str) -> Bool { @first(tag) is not none }
+
+pub fn Line.all(self, tags: [Str]) -> List<read Line> {
+  from self
+
+  var found = List<read Line>()
+  for line in @under {
+    if tags.has(line.tag) { found.push(line) }
+  }
+
+  found
+}
+
+pub fn Line.trimmed(self) -> Str { @value.trim() }
+pub fn Line.says(self, word: Str) -> Bool { @trimmed().equals_no_case_ascii(word) }
+
+// A NAME has slashes around its surname, so those separate words too.
+pub fn words_of(text: Str) -> List<Str> {
+  unicode.split_where(text, c => c == '/' or c.is_space()).filter(word => not word.is_empty())
+}
 
 // `records` begins with HEAD and ends with TRLR, and `positions` says where each id is in it.
 pub type Document { pub readonly records: List<Line>, positions: Map<Str, Int> }

@@ -1,0 +1,211 @@
+// Reads an INDI record as a person.
+import unicode
+import ../family { Birth, Death, Name, Notes, Person, Place, Source, Year }
+import ./dates { Date }
+import ./lines { Document, Line }
+import ./report { Report }
+
+// These are the forms' limits, in characters.
+const name_limit = 80
+const place_limit = 80
+const source_limit = 200
+const notes_limit = 1_000
+
+pub fn person_of(record: Line, document: Document, this_year: Year, edit log: Report) -> Person {
+  log.mark_read(record)
+  name = name_of(record, edit log)
+  Person {
+    name,
+    place: place_of(record, edit log),
+    birth: birth_of(record, document, this_year, edit log),
+    death: death_of(record, document, this_year, edit log),
+    notes: notes_of(record, document, edit log),
+  }
+}
+
+fn name_of(record: Line, edit log: Report) -> Name {
+  log.person = "Unknown"
+  line = record.first("NAME") else return "Unknown"
+  log.mark_read(line)
+  whole = lines.words_of(line.value).join(" ")
+  name: Name = Name.of(whole.first_chars(name_limit).trim()) else "Unknown"
+  log.person = name
+  _ = log.fit(line, "The name was", whole, name_limit)
+  name
+}
+
+const residences: [Str] = ["RESI"]
+const births: [Str] = ["BIRT"]
+const baptisms: [Str] = ["CHR", "BAPM"]
+
+fn place_of(record: Line, edit log: Report) -> Place {
+  for tags in [residences, births, baptisms] {
+    for event in record.all(tags) {
+      line = event.first("PLAC") else continue
+      if line.trimmed().is_empty() { continue }
+      log.mark_read(event)
+      log.mark_read(line)
+      return Place(log.fit(line, "The place was", line.trimmed(), place_limit))
+    }
+  }
+
+  ""
+}
+
+// ## Births and deaths
+
+// A DATE line, and the event that it's under. `date` is none if it's unusable.
+data Dated { event: read Line, line: read Line, date: Date? }
+
+fn dates_of(events: [read Line], this_year: Year, edit log: Report) -> List<Dated> {
+  from events
+
+  var found = List<Dated>()
+  for event in events {
+    log.mark_read(event)
+    for line in event.all(["DATE"]) {
+      log.mark_read(line)
+      if line.value.is_blank() { continue }
+      found.push(Dated { event, line, date: dates.parse(line.value, this_year) })
+    }
+  }
+
+  found
+}
+
+fn Dated.plain_year(self) -> Year? { (try @date).plain_year() }
+fn Dated.quoted(self) -> Text { "“{unicode.truncate(@line.value.trim(), 60)}”" }
+
+fn birth_of(record: Line, document: Document, this_year: Year, edit log: Report) -> Birth {
+  (born, baptized) = (record.all(births), record.all(baptisms))
+
+  // `cited` has the events that gave the years.
+  var bracket: Birth? = none, cited = List<read Line>()
+  for it in dates_of(born, this_year, edit log) {
+    if it.date is some(date) {
+      years = date.bracket(this_year)
+      bracket = dates.spanning(bracket else years, years)
+      cited.push(it.event)
+    } else {
+      log.warn(it.line, "The birth date {it.quoted()} was left out, since it's unusable.")
+    }
+  }
+
+  for it in dates_of(baptized, this_year, edit log) {
+    if bracket is none and it.plain_year() is some(year) {
+      bracket = Birth { latest: year }
+      cited.push(it.event)
+    } else {
+      why = if bracket is none { "it isn't a plain date" } else { "another date gives the birth" }
+      log.warn(it.line, "The baptism date {it.quoted()} was left out, since {why}.")
+    }
+  }
+
+  if bracket is none and (born + baptized).first_where(it => it.has("SOUR")) is some(event) {
+    cited.push(event)
+  }
+
+  Birth { ..(bracket else Birth {}), source: source_of(cited, document, edit log) }
+}
+
+fn death_of(record: Line, document: Document, this_year: Year, edit log: Report) -> Death? {
+  events = record.all(["DEAT"])
+  recorded = events.filter(event => is_death(event, this_year))
+  dated = dates_of(recorded, this_year, edit log)
+  with_year = dated.first_where(it => it.plain_year() is not none)
+  kept = with_year?.event else recorded.first()
+  for event in events {
+    if event.number == kept?.number { continue }
+    log.warn(event, "A death was left out, since {why_left_out(event, this_year)}.")
+    for line in event.all(["DATE"]) { log.mark_read(line) }
+  }
+
+  event = try kept
+  for it in dated {
+    if it.event.number != event.number or it.line.number == with_year?.line.number { continue }
+    why = if with_year is none { "it isn't a plain date" } else { "another gives the year" }
+    log.warn(it.line, "The death was kept without its date {it.quoted()}, since {why}.")
+  }
+
+  Death { year: with_year?.plain_year(), source: source_of([event], document, edit log) }
+}
+
+// A death makes someone public, and some programs write an empty DEAT for the living.
+fn is_death(event: Line, this_year: Year) -> Bool {
+  event.says("Y")
+    or (not event.says("N")
+      and event.under.any(it => it.tag == "DATE" and dates.parse(it.value, this_year) is not none))
+}
+
+fn why_left_out(event: Line, this_year: Year) -> Str {
+  if is_death(event, this_year) { return "another was kept" }
+  if event.says("N") { "it says N" } else { "it has neither Y nor a usable date" }
+}
+
+// ## Sources and notes
+// Many people may point to one long record, so these copy little more of it than can be kept.
+
+// Each event's first source, without repeats.
+fn source_of(events: [read Line], document: Document, edit log: Report) -> Source {
+  var citations = Set<Text>()
+  for event in events {
+    line = event.first("SOUR") else continue
+    text = citation(line, document, edit log)
+    if text.is_empty() { continue }
+    citations.add(text)
+    whole = citations.keys().join("; ")
+    if whole.char_count() > source_limit {
+      return Source(log.fit(line, "The source was", whole, source_limit))
+    }
+  }
+
+  Source(citations.keys().join("; "))
+}
+
+fn citation(line: Line, document: Document, edit log: Report) -> Text {
+  var parts = List<Str>()
+  if target(line, document, edit log) is some(source) {
+    for part in [some(source), source.first("TITL"), source.first("TEXT")] {
+      if parts.is_empty() and part is some(title) and not title.trimmed().is_empty() {
+        log.mark_read(title)
+        parts.push(title.trimmed())
+      }
+    }
+  }
+
+  if line.first("PAGE") is some(page) {
+    log.mark_read(page)
+    if not page.trimmed().is_empty() { parts.push(page.trimmed()) }
+  }
+
+  parts.map(part => part.first_chars(source_limit + 1)).join(", ")
+}
+
+fn notes_of(record: Line, document: Document, edit log: Report) -> Notes {
+  var notes = "", is_cut = false
+  for line in record.all(["NOTE"]) {
+    note = target(line, document, edit log) else continue
+    if is_cut or note.value.is_empty() { continue }
+    whole =
+      "{notes}{if notes.is_empty() { "" } else { "\n" }}{note.value.first_chars(notes_limit + 1)}"
+    notes = log.fit(line, "The notes were", whole, notes_limit)
+    is_cut = notes != whole
+  }
+
+  Notes(notes)
+}
+
+// The record that a SOUR or a NOTE points to, or the line itself if it has its own text.
+fn target(line: Line, document: Document, edit log: Report) -> read Line? {
+  from line, document
+
+  log.mark_read(line)
+  if line.kind is not :pointer { return line }
+  if document.follow(line, line.tag) is some(found) {
+    log.mark_read(found)
+    return found
+  }
+
+  log.warn(line, "This {line.tag} was left out, since it points to none in the file.")
+  none
+}

@@ -1,0 +1,128 @@
+import ../family { Birth, Death, Person }
+import ./lines { file_of }
+
+fn reading_of(records: Str) -> Reading { read(file_of(records), 2027) }
+
+// Reads a file with one INDI, whose own lines start on line 3.
+fn only(facts: Str) -> Person { reading_of("0 INDI|{facts}").kin.people[2] }
+
+fn warnings(records: Str) -> List<Text> {
+  reading_of(records).warnings.map(it => "{it.line} {it.person}: {it.message}")
+}
+
+fn skips(records: Str) -> Text {
+  reading_of(records).skipped.map(it => "{it.tag} {it.count}").join(", ")
+}
+
+test "a name is the first NAME's words, or else Unknown" {
+  expect only("1 NAME  Pat  /Ó  Sé/Jr |1 NAME Paddy").name == "Pat Ó Sé Jr"
+  expect only(each("1 SEX M", "1 NAME", "1 NAME / /|1 NAME Pat")).name == "Unknown"
+}
+
+test "a place is the first residence's, or else the birth's, or else the baptism's" {
+  (baptism, birth) = ("1 {each("CHR", "BAPM")}|2 PLAC Feakle", "1 BIRT|2 PLAC Kilbarron ")
+  expect only("{baptism}|{birth}|1 RESI|1 RESI|2 PLAC Ayle|1 RESI|2 PLAC Ennis").place == "Ayle"
+  expect only("{baptism}|1 RESI|2 PLAC|{birth}").place == "Kilbarron"
+  expect only("1 DEAT Y|2 PLAC Boston|1 BIRT|{baptism}").place == "Feakle"
+}
+
+test "several births give the bracket that spans them, and their sources" {
+  expect only(
+    "1 BIRT|2 DATE 1931|2 SOUR Bible|1 BIRT|2 DATE ?|2 SOUR Tale|1 BIRT|2 DATE 1920|2 SOUR Roll"
+  ).birth == Birth { earliest: 1920, latest: 1931, source: "Bible; Roll" }
+  expect only("1 BIRT|2 DATE 1850|2 SOUR Roll|1 BIRT|2 DATE AFT 1840|2 SOUR Roll").birth
+    == Birth { earliest: 1840, source: "Roll" }
+  expect only("1 BIRT|2 DATE BEF 1850|1 BIRT|2 DATE AFT 1940").birth == Birth {}
+}
+
+test "with no usable birth, the first plain baptism gives a latest year" {
+  facts = "1 BIRT|2 DATE soon|2 SOUR Tale|1 CHR|2 DATE ABT 1860|1 BAPM|2 DATE 1868|2 SOUR Register|1 CHR|2 DATE 1850"
+  expect only(facts).birth == Birth { latest: 1868, source: "Register" }
+  expect warnings("0 INDI|{facts}") == [
+    "4 Unknown: The birth date “soon” was left out, since it's unusable.",
+    "7 Unknown: The baptism date “ABT 1860” was left out, since it isn't a plain date.",
+    "12 Unknown: The baptism date “1850” was left out, since another date gives the birth.",
+  ]
+  expect only("1 CHR|2 DATE 1868|1 BIRT|2 DATE AFT 1940").birth == Birth { earliest: 1940 }
+  expect only("1 CHR|2 SOUR Register|1 BIRT|2 SOUR Tale").birth == Birth { source: "Tale" }
+}
+
+test "a death needs Y or a usable date, and only a plain date gives its year" {
+  (facts, death, warning_count) = each(
+    ("1 DEAT Y", some(Death {}), 0),
+    ("1 DEAT|2 DATE 3 MAR 1899|2 SOUR Stone", some(Death { year: 1899, source: "Stone" }), 0),
+    ("1 DEAT|2 DATE ABT 2001", some(Death {}), 1),
+    ("1 DEAT|2 DATE BET 1899 AND 1899", some(Death {}), 1),
+    ("1 DEAT Y|2 DATE 2031", some(Death {}), 1),
+    ("1 DEAT Y|2 SOUR Tale|1 DEAT|2 DATE 1899|1 DEAT|2 DATE 1900", some(Death { year: 1899 }), 2),
+    ("1 DEAT|1 DEAT Y", some(Death {}), 1),
+    ("1 DEAT", none, 1),
+    ("1 DEAT|2 DATE|2 PLAC Ennis|2 SOUR Stone", none, 1),
+    ("1 DEAT|2 DATE Living", none, 1),
+    ("1 DEAT|2 DATE 2031", none, 1),
+    ("1 DEAT N", none, 1),
+    ("1 DEAT N|2 DATE 1999", none, 1),
+    ("1 BURI|2 DATE 1899", none, 0),
+  )
+
+  expect only(facts).death == death
+  expect warnings("0 INDI|{facts}").size == warning_count
+}
+
+test "a source is the first SOUR's text or title, and any page" {
+  records = "0 @S1@ SOUR|1 TEXT Long|1 TITL Census o|2 CONC f 1901|0 @S2@ SOUR|1 TEXT A letter"
+  (cited, source) = each(
+    ("2 SOUR @S1@|3 PAGE house 4|2 SOUR Other", "Census of 1901, house 4"),
+    ("2 SOUR @S1@|3 PAGE", "Census of 1901"),
+    ("2 SOUR @S2@", "A letter"),
+    ("2 SOUR Family|3 CONC  Bible|3 PAGE 2", "Family Bible, 2"),
+    ("2 SOUR @S9@|3 PAGE house 4", "house 4"),
+  )
+
+  expect only("1 BIRT|2 DATE 1868|{cited}|{records}").birth.source == source
+  expect only("1 DEAT Y|{cited}|{records}").death?.source == source
+}
+
+test "notes each start a line, and a pointer to nothing gets a warning" {
+  facts =
+    "1 NAME Pat|1 NOTE One|2 CONT two|1 NOTE|1 NOTE @N9@|1 NOTE @N1@|0 @N1@ NOTE Thr|1 CONC ee"
+  expect only(facts).notes == "One\ntwo\nThree"
+  expect warnings("0 INDI|{facts}")
+    == ["7 Pat: This NOTE was left out, since it points to none in the file."]
+}
+
+fn with_texts(extra: Int) -> Text {
+  (name, source, note) = ("é".repeat(80 + extra), "é".repeat(197 + extra), "é".repeat(997 + extra))
+  "1 NAME {name}|1 BIRT|2 PLAC {name}|2 SOUR {source}|3 PAGE 4|1 NOTE ab|1 NOTE {note}"
+}
+
+test "text is only cut if it's over its limit, and each cut gets a warning" {
+  name = "é".repeat(80)
+  expect warnings("0 INDI|{with_texts(0)}").is_empty()
+  expect warnings("0 INDI|{with_texts(1)}|1 NOTE More") == [
+    "3 {name}: The name was cut to 80 characters.",
+    "5 {name}: The place was cut to 80 characters.",
+    "6 {name}: The source was cut to 200 characters.",
+    "9 {name}: The notes were cut to 1,000 characters.",
+  ]
+  expect only(with_texts(9)) == Person {
+    name,
+    place: name,
+    birth: Birth { source: "é".repeat(200) },
+    notes: "ab\n{"é".repeat(997)}",
+  }
+}
+
+test "other tags are counted, but not what's under them or in the header" {
+  expect skips(
+    "1 CHAR UTF-8|0 INDI|1 NAME Pat|2 GIVN Pat|1 NAME Paddy|1 OCCU Smith|2 DATE 1901|1 OCCU|1 DEAT Y|2 PLAC Ennis|0 @S1@ SOUR|1 TITL Unused"
+  ) == "OCCU 2, GIVN 1, NAME 1, PLAC 1, SOUR 1"
+}
+
+test "a file needs from one person to a thousand" {
+  expect reading_of("0 INDI|".repeat(1_000)).kin.people.size == 1_000
+  expect reading_of("0 INDI|".repeat(1_001)) fails e
+    and e.message.starts_with("This file has over 1,000 people")
+    and e.message.ends_with("line 1002.")
+  expect reading_of("0 @F1@ FAM") fails e and e.message == "This file has no people in it."
+}

@@ -1,0 +1,47 @@
+// Keeps account of what an import leaves out.
+import ./lines { Document, Line }
+
+pub data Warning { line: Int, person: Text, message: Text }
+pub data Skipped { key tag: Text, count: Int }
+
+pub type Report {
+  pub person: Text = "",  // Whom the next warnings are about.
+  warnings: List<Warning> = [],
+  read_lines: Set<Int> = Set(),
+}
+
+pub fn Report.new() -> Report { Report {} }
+
+// A line that's never marked counts as skipped.
+pub fn Report.mark_read(edit self, line: Line) { @read_lines.add(line.number) }
+
+pub fn Report.warn(edit self, line: Line, message: Str) {
+  @mark_read(line)
+  @warnings.push(Warning { line: line.number, person: @person, message })
+}
+
+// Cuts text to a limit, with a warning if that loses any.
+pub fn Report.fit(edit self, line: Line, what: Str, text: Str, limit: Int) -> Text {
+  kept = text.first_chars(limit)
+  if kept.size < text.size { @warn(line, "{what} cut to {limit.with_commas()} characters.") }
+  kept
+}
+
+pub fn Report.warnings_by_line(self) -> List<Warning> { @warnings.sorted_by(it => it.line) }
+
+// The commonest come first. This leaves out the header, which is about the file and not the family.
+pub fn Report.skipped(self, document: Document) -> List<Skipped> {
+  var counts = Map<Text, Int>()
+  @count_skipped(document.records[1..document.records.size - 1], edit counts)
+  counts.map((tag, count) => Skipped { tag, count }).sorted_by(it => (-it.count, it.tag[..]))
+}
+
+fn Report.count_skipped(self, siblings: [Line], edit counts: Map<Text, Int>) {
+  for line in siblings {
+    if @read_lines.has(line.number) {
+      @count_skipped(line.under, edit counts)
+    } else {
+      counts.get_or_insert(line.tag, 0) += 1
+    }
+  }
+}
