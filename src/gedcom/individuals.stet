@@ -1,9 +1,8 @@
 // Reads an INDI record as a person.
-import unicode
 import ../family { Birth, Death, Name, Notes, Person, Place, Source, Year }
 import ./dates { Date }
 import ./lines { Document, Line }
-import ./report { Report }
+import ./report { Report, quoted }
 
 // These are the forms' limits, in characters.
 const name_limit = 80
@@ -74,7 +73,6 @@ fn dates_of(events: [read Line], this_year: Year, edit log: Report) -> List<Date
 }
 
 fn Dated.plain_year(self) -> Year? { (try @date).plain_year() }
-fn Dated.quoted(self) -> Text { "“{unicode.truncate(@line.value.trim(), 60)}”" }
 
 fn birth_of(record: Line, document: Document, this_year: Year, edit log: Report) -> Birth {
   (born, baptized) = (record.all(births), record.all(baptisms))
@@ -87,7 +85,7 @@ fn birth_of(record: Line, document: Document, this_year: Year, edit log: Report)
       bracket = dates.spanning(bracket else years, years)
       cited.push(it.event)
     } else {
-      log.warn(it.line, "The birth date {it.quoted()} was left out, since it's unusable.")
+      log.warn(it.line, "The birth date {quoted(it.line)} was left out, since it's unusable.")
     }
   }
 
@@ -97,7 +95,7 @@ fn birth_of(record: Line, document: Document, this_year: Year, edit log: Report)
       cited.push(it.event)
     } else {
       why = if bracket is none { "it isn't a plain date" } else { "another date gives the birth" }
-      log.warn(it.line, "The baptism date {it.quoted()} was left out, since {why}.")
+      log.warn(it.line, "The baptism date {quoted(it.line)} was left out, since {why}.")
     }
   }
 
@@ -124,7 +122,7 @@ fn death_of(record: Line, document: Document, this_year: Year, edit log: Report)
   for it in dated {
     if it.event.number != event.number or it.line.number == with_year?.line.number { continue }
     why = if with_year is none { "it isn't a plain date" } else { "another gives the year" }
-    log.warn(it.line, "The death was kept without its date {it.quoted()}, since {why}.")
+    log.warn(it.line, "The death was kept without its date {quoted(it.line)}, since {why}.")
   }
 
   Death { year: with_year?.plain_year(), source: source_of([event], document, edit log) }

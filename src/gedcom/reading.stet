@@ -4,6 +4,7 @@ import ../family { Family, PersonId, Year }
 import ../tree { max_people }
 import ./individuals
 import ./lines
+import ./parentage
 import ./report { Report, Skipped, Warning }
 
 // Each person's id is the number of their INDI's line.
@@ -25,5 +26,6 @@ pub fn read(bytes: [u8], this_year: Year) -> Reading {
   }
 
   if kin.people.size == 0 { fail calls.invalid("This file has no people in it.") }
+  parentage.add_links(edit kin, document, edit log)
   Reading { kin, warnings: log.warnings_by_line(), skipped: log.skipped(document) }
 }

@@ -1,4 +1,5 @@
 import ../family { Birth, Death, Person }
+import ../links
 import ./lines { file_of }
 
 fn reading_of(records: Str) -> Reading { read(file_of(records), 2027) }
@@ -125,4 +126,77 @@ test "a file needs from one person to a thousand" {
     and e.message.starts_with("This file has over 1,000 people")
     and e.message.ends_with("line 1002.")
   expect reading_of("0 @F1@ FAM") fails e and e.message == "This file has no people in it."
+}
+
+// ## Links
+
+// Ann, Bo, Con, Dan and Eve take two lines each. Eve's record is left open.
+const five = "0 @A@ INDI|1 NAME Ann|0 @B@ INDI|1 NAME Bo|0 @C@ INDI|1 NAME Con|0 @D@ INDI|1 NAME Dan|0 @E@ INDI|1 NAME Eve"
+
+fn links_in(records: Str) -> Text {
+  kin = reading_of(records).kin
+  kin.links.map(it => "{kin.people[it.parent].name}>{kin.people[it.child].name}").join(" ")
+}
+
+test "a FAM links its HUSB and WIFE to each CHIL, in the file's order" {
+  records = "0 @F@ FAM|1 CHIL @E@|1 WIFE @A@|1 MARR|2 DATE 1860|1 HUSB @B@|1 CHIL @C@|{five}|1 FAMC @F@|1 FAMS @G@|0 @G@ FAM|1 WIFE @E@"
+  expect links_in(records) == "Ann>Eve Bo>Eve Ann>Con Bo>Con"
+  expect warnings(records).is_empty() and skips(records) == "MARR 1"
+}
+
+test "a child isn't linked to a FAM that they weren't born into" {
+  households = "0 @F@ FAM|1 WIFE @A@|1 CHIL @E@|1 CHIL @C@|0 @G@ FAM|1 HUSB @B@|1 CHIL @E@"
+  pedigree = each("adopted", "foster", "sealing")
+  records = "{five}|1 FAMC @F@|2 PEDI {pedigree}|1 FAMC @G@|2 PEDI Birth|{households}"
+  expect links_in(records) == "Ann>Con Bo>Eve"
+  expect warnings(records)
+    == ["13 Eve: The link to Ann was left out, since the PEDI is “{pedigree}”."]
+  expect skips(records) == ""
+  expect links_in("{five}|{households}|2 PEDI {pedigree}") == "Ann>Eve Ann>Con"
+}
+
+test "a child of two FAMs keeps the first one's parents" {
+  records = "{five}|0 FAM|1 HUSB @B@|1 WIFE @A@|1 CHIL @C@|0 FAM|1 HUSB @D@|1 WIFE @E@|1 CHIL @C@"
+  expect links_in(records) == "Bo>Con Ann>Con"
+  expect warnings(records) == [
+    "19 Con: The link to Dan was left out. Con already has two parents. Unlink one first.",
+    "19 Con: The link to Eve was left out. Con already has two parents. Unlink one first.",
+  ]
+}
+
+test "each link that can't be made gets a warning" {
+  records = "{five}|1 FAMC @F@|0 @F@ FAM|1 WIFE @A@|1 CHIL @A@|1 CHIL @B@|1 CHIL @B@|1 CHIL @F@|0 FAM|1 HUSB @Z@|1 CHIL @C@"
+  expect links_in(records) == "Ann>Bo"
+  expect warnings(records) == [
+    "12 Eve: This FAMC made no link, since no such FAM has them as a CHIL.",
+    "15 Ann: The link to Ann was left out. Nobody can be their own parent.",
+    "17 Bo: The link to Ann was left out. Ann is already a parent of Bo.",
+    "18 Unknown: The link to Ann was left out, since this CHIL isn't in the file.",
+    "20 Con: The link to a HUSB was left out, since they aren't in the file.",
+  ]
+}
+
+// Lines that fit together in many ways, so that generated files get past the syntax.
+const pieces: [Str] = [
+  "0 @A@ INDI", "0 @B@ INDI", "0 @C@ INDI", "0 @F@ FAM", "0 @G@ FAM", "0 @S@ SOUR", "1 HUSB @A@",
+  "1 WIFE @B@", "1 WIFE @C@", "1 CHIL @A@", "1 CHIL @C@", "1 FAMC @F@|2 PEDI foster", "1 CONT",
+  "1 BIRT|2 DATE ABT 2025", "1 CHR|2 DATE 2030", "1 DEAT|2 SOUR @S@", "1 DEAT|2 DATE Living",
+  "1 NOTE @A@", "1 NAME /",
+]
+
+type Piece = Int where 0 <= it < 19
+
+test "however a file's lines are mixed, it gives sound links and invents no death" (
+  picks: List<Piece>,
+) {
+  var chosen: List<Str> = [pieces[0]]
+  for pick in picks {
+    if not (pieces[pick].starts_with("0") and chosen.has(pieces[pick])) {
+      chosen.push(pieces[pick])
+    }
+  }
+
+  kin = reading_of(chosen.join("|")).kin
+  expect links.are_sound(kin)
+  expect kin.people.all((_, it) => it.death is none and (it.birth.latest else 0) <= 2027)
 }

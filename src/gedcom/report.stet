@@ -20,6 +20,12 @@ pub fn Report.warn(edit self, line: Line, message: Str) {
   @warnings.push(Warning { line: line.number, person: @person, message })
 }
 
+// A line's value, or the start of it, for a warning.
+pub fn quoted(line: Line) -> Text {
+  start = line.trimmed().first_chars(60)
+  "“{start}{if start == line.trimmed() { "" } else { "…" }}”"
+}
+
 // Cuts text to a limit, with a warning if that loses any.
 pub fn Report.fit(edit self, line: Line, what: Str, text: Str, limit: Int) -> Text {
   kept = text.first_chars(limit)
