@@ -5,6 +5,7 @@ import server/two_worlds
 import ./account { joined, signed_in }
 import ./family { Birth, Death, Person, PersonId, born, born_between, dead, undated }
 import ./gallery
+import ./imports { import_tree, summary_of, tuohy_file }
 import ./main { play }
 import ./records { Relatives, enter }
 import ./releases { archivist, as_it_stands, release_now }
@@ -160,6 +161,8 @@ fn set_up_users(name: Str) -> Customer {
   admin.send(Server.team.set_disabled(leaver_id, true))
   release_now(keeper, enter_tuohys(genealogist).id)
   _ = genealogist.send(Server.gallery.search("tuohy"))
+  _ = summary_of(genealogist, tuohy_file)
+  _ = import_tree(genealogist, tuohy_file)
   Customer {
     people: [genealogist],
     staff: [admin, copy keeper],

@@ -5,6 +5,7 @@ import ./account
 import ./account_mail
 import ./dossier
 import ./gallery
+import ./imports
 import ./publication
 import ./records
 import ./releases
@@ -32,6 +33,7 @@ pub fn add(edit router: backend.Router) {
   workbench.add_routes(edit router)
   dossier.add_routes(edit router)
   samples.add_routes(edit router)
+  imports.add_routes(edit router)
   releases.add_routes(edit router)
   gallery.add_routes(edit router)
   publication.add_routes(edit router)

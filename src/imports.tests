@@ -1,0 +1,194 @@
+import tasks
+import server/scenarios { TestClient, anonymous, kill, start }
+import ./account { joined }
+import ./births { Span }
+import ./chart { Figure }
+import ./family { Birth, Death, Person }
+import ./gedcom/lines { file_of }
+import ./main { play }
+import ./releases { archivist, release_now }
+import ./workbench { enter_tuohys }
+import ./dossier
+import ./gallery
+import ./trees
+
+pub const tuohy_file: Str = embed "../samples/tuohy.ged"
+
+pub fn upload(bytes: [u8]) -> Upload<20_000_000> {
+  Upload { client_file_name: "family.ged", client_content_type: "text/plain", bytes }
+}
+
+pub fn summary_of(member: TestClient, bytes: [u8]) -> Summary {
+  member.send(Server.imports.look_over(upload(bytes)))
+}
+
+pub fn import_tree(member: TestClient, bytes: [u8]) -> Text {
+  member.send(Server.imports.confirm(upload(bytes), Heading { title: "Imported" }))
+}
+
+fn figures(member: TestClient, tree_id: Str) -> Map<Text, Figure> {
+  Map.of(member.send(Server.workbench.open(tree_id)).chart.figures, it => (copy it.name, it))
+}
+
+fn entered(member: TestClient, tree_id: Str, name: Str) -> Person {
+  id = figures(member, tree_id)[name].id
+  (member.send(Server.dossier.open(tree_id, id)) else never).entry.person
+}
+
+fn public_after_release(maeve: TestClient, tree_id: Str) -> List<Figure> {
+  release_now(maeve, tree_id)
+  anonymous().send(Server.gallery.family(tree_id)).chart.figures
+}
+
+test "a file is looked over, and only saved once it's confirmed" with scenarios {
+  play(() => {
+    ann = joined("ann")
+    expect summary_of(ann, tuohy_file) == Summary {
+      people_count: 3,
+      link_count: 2,
+      contradiction_count: 0,
+      warnings: [],
+      skipped: [Skipped { tag: "MARR", count: 1 }],
+    }
+
+    expect ann.send(Server.trees.list()).is_empty()
+
+    id = import_tree(ann, tuohy_file)
+    expect entered(ann, id, "Pat Tuohy") == Person {
+      name: "Pat Tuohy",
+      place: "Kilbarron",
+      birth: Birth { earliest: 1831, latest: 1841, source: "Census of 1901, house 4" },
+      death: Death { year: 1899 },
+    }
+
+    expect entered(ann, id, "John Tuohy").birth == Birth { latest: 1868 }
+    expect figures(ann, id)["John Tuohy"].born == Span { earliest: 1845, latest: 1868 }
+    expect figures(ann, id)["Ellen Hehir"].born == Span { earliest: 1775, latest: 1854 }
+    expect ann.send(Server.trees.history(id, none)).items.map(it => "{it.author}: {it.summary}")
+      == ["ann: Imported 3 people from a GEDCOM file"]
+    expect anonymous().send(Server.gallery.search("tuohy")).total == 0
+
+    // A line number as an id would show visitors where the hidden people are.
+    shown = public_after_release(archivist(), id)
+    expect shown.size == 3 and shown.all(it => it.id > 1_000_000)
+  })
+}
+
+test "of many kinds of birth date, only one that ends over a century ago is public" with scenarios {
+  play(() => {
+    maeve = archivist()
+    cases = [
+      ("BEF 1811", Birth { latest: 1811 }),
+      ("AFT JUN 1920", Birth { earliest: 1920 }),
+      ("EST 2025", Birth { earliest: 2020, latest: 2027 }),
+      ("ABT 1923", Birth { earliest: 1918, latest: 1928 }),
+      ("1920|1 BIRT|2 DATE 1931", Birth { earliest: 1920, latest: 1931 }),
+      ("about the Famine", Birth {}),
+      ("2031", Birth {}),
+      ("BET 1840 AND 1830", Birth {}),
+    ]
+
+    records = List.filled_by(8, n => "0 INDI|1 NAME P{n}|1 BIRT|2 DATE {cases[n].0}")
+    file = file_of(records.join("|"))
+    expect summary_of(maeve, file).warnings.map(it => it.person) == ["P5", "P6", "P7"]
+    id = import_tree(maeve, file)
+    for n, (_, birth) in cases { expect entered(maeve, id, "P{n}").birth == birth }
+    expect public_after_release(maeve, id).map(it => it.name) == ["P0"]
+  })
+}
+
+test "an empty or a denied death makes nobody public" with scenarios {
+  play(() => {
+    maeve = archivist()
+    deaths = [" Y", "|2 DATE ABT 2001", "", " N", "|2 DATE Living"]
+    records = List.filled_by(5, n => "0 INDI|1 NAME P{n}|1 BIRT|2 DATE 1950|1 DEAT{deaths[n]}")
+    file = file_of(records.join("|"))
+    expect summary_of(maeve, file).warnings.map(it => it.person) == ["P1", "P2", "P3", "P4"]
+    id = import_tree(maeve, file)
+    for n in 0..5 {
+      expect entered(maeve, id, "P{n}").death == if n < 2 { some(Death {}) } else { none }
+    }
+
+    expect public_after_release(maeve, id).map(it => it.name) == ["P0", "P1"]
+  })
+}
+
+test "a mother's birth clears her son, but not if he was adopted" with scenarios {
+  play(() => {
+    maeve = archivist()
+    for pedigree in ["|2 PEDI adopted", "|2 PEDI birth", ""] {
+      file = file_of(
+        "0 @A@ INDI|1 NAME Ann|1 BIRT|2 DATE 1850|0 @C@ INDI|1 NAME Con|1 FAMC @F@{pedigree}|0 @F@ FAM|1 WIFE @A@|1 CHIL @C@"
+      )
+      summary = summary_of(maeve, file)
+      con = public_after_release(maeve, import_tree(maeve, file))
+        .first_where(it => it.name == "Con")
+      if pedigree.contains("adopted") {
+        expect (summary.link_count, summary.warnings.size) == (0, 1) and con is none
+      } else {
+        expect (summary.link_count, summary.warnings.size) == (1, 0)
+        expect con?.born == Span { earliest: 1864, latest: 1920 }
+      }
+    }
+  })
+}
+
+test "a file that's refused leaves no tree, and one of a thousand people is imported"
+    with scenarios {
+  play(() => {
+    ann = joined("ann")
+    refused: List<(List<u8>, Str)> = [
+      (file_of("0 INDI|".repeat(1_001)).bytes, "over 1,000 people"),
+      ("0 HEAD\n0 INDI\n".bytes, "doesn't end with TRLR"),
+      (concat(["0 HEAD\n0 INDI\n1 NAME Se", [0xe1], "n\n0 TRLR"]), "Line 3 isn't UTF-8"),
+      (file_of("0 @I1@ INDI|0 @I1@ INDI").bytes, "Line 3 repeats the id @I1@"),
+    ]
+
+    for (file, reason) in refused {
+      expect summary_of(ann, file) fails e and e.kind is :invalid and e.message.contains(reason)
+      expect import_tree(ann, file) fails e and e.kind is :invalid and e.message.contains(reason)
+    }
+
+    expect ann.send(Server.trees.list()).is_empty()
+    _ = import_tree(ann, "\u{feff}{file_of("0 INDI|".repeat(1_000)).replace("\n", "\r\n")}")
+    expect ann.send(Server.trees.list()).map(it => it.people_count) == [1_000]
+  })
+}
+
+test "a contradiction is counted and saved, and stops a release" with scenarios {
+  play(() => {
+    maeve = archivist()
+    file = file_of(
+      "0 @A@ INDI|1 BIRT|2 DATE 1800|0 @B@ INDI|1 BIRT|2 DATE 1805|0 FAM|1 HUSB @A@|1 CHIL @B@"
+    )
+    expect summary_of(maeve, file).contradiction_count == 1
+    id = import_tree(maeve, file)
+    expect maeve.send(Server.workbench.open(id)).disputes.size == 1
+    expect release_now(maeve, id) fails e and e.message.contains("records contradict each other")
+  })
+}
+
+test "a visitor can't look a file over or import it" with scenarios {
+  play(() => {
+    expect summary_of(anonymous(), tuohy_file) fails e and e.kind is :signed_out
+    expect import_tree(anonymous(), tuohy_file) fails e and e.kind is :signed_out
+  })
+}
+
+test "imports at once each make a whole tree, and change no other" with scenarios {
+  play(() => {
+    members = [joined("ann"), joined("bo"), archivist()]
+    other = enter_tuohys(members[0]).id
+    before = members[0].send(Server.workbench.open(other))
+    made = tasks.map(members, member => import_tree(member, tuohy_file))
+    kill()
+    start([])
+    expect Set.of(made).size == 3 and members[0].send(Server.trees.list()).size == 4
+    for id in made {
+      drawn = members[0].send(Server.workbench.open(id)).chart
+      expect (drawn.figures.size, drawn.descents.size) == (3, 2)
+    }
+
+    expect members[0].send(Server.workbench.open(other)) == before
+  })
+}
