@@ -97,6 +97,10 @@ dialog:has(.fields) { width: 38rem }
 .fields > div { flex: 1 1 9rem }
 .fields > small { flex-basis: 100% }
 
+dialog:has(.import-file) { width: 48rem }
+.facts.findings { grid-template-columns: repeat(auto-fit, minmax(7.5rem, 1fr)) }
+.import-file, .skipped { overflow-wrap: anywhere }
+
 .dispute { border-inline-start: 4px solid var(--destructive); --gap: 0.5rem }
 .badge.withheld { background: var(--hidden-fill); color: light-dark(#554180, #cdbff0) }
 

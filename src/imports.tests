@@ -1,5 +1,6 @@
 import tasks
-import server/scenarios { TestClient, anonymous, kill, start }
+import test_tabs { BrowserTab, css }
+import server/scenarios { TestClient, anonymous, kill, start, wait }
 import ./account { joined }
 import ./births { Span }
 import ./chart { Figure }
@@ -190,5 +191,72 @@ test "imports at once each make a whole tree, and change no other" with scenario
     }
 
     expect members[0].send(Server.workbench.open(other)) == before
+  })
+}
+
+// ## The page
+
+fn choose(tab: BrowserTab, name: Str, bytes: [u8]) {
+  tab.add_file(name, "text/plain", bytes)
+  tab.drop_files(css(".import-file"), [name])
+}
+
+test "the genealogist sees a file's counts, and cancels or confirms" with scenarios, test_tabs {
+  play(() => {
+    ann = joined("ann")
+    tab = ann.open_tab("/workroom")
+    for button in ["Cancel", "Import the tree"] {
+      expect ann.send(Server.trees.list()).is_empty()
+      tab.click("Import GEDCOM")
+      tab.type("Title", "The Tuohys")
+      expect tab.is_disabled("Import the tree")
+      choose(tab, "tuohy.ged", tuohy_file)
+      expect tab.texts(css(".findings dt")) == ["People", "Links", "Contradictions", "Warnings"]
+      expect tab.texts(css(".findings dd")) == ["3", "2", "0", "0"]
+      expect tab.is_visible("Skipped: 1 MARR")
+      tab.click(button)
+    }
+
+    expect tab.texts(css("h1")) == ["The Tuohys"] and tab.count(css(".person")) == 3
+  })
+}
+
+test "a refusal and warnings are shown, each for the latest file" with scenarios, test_tabs {
+  play(() => {
+    tab = joined("ann").open_tab("/workroom")
+    tab.click("Import GEDCOM")
+    choose(tab, "tuohy.ged", tuohy_file)
+    choose(tab, "twice.ged", file_of("0 @I1@ INDI|0 @I1@ INDI"))
+    expect tab.has_text(css("dialog"), "Line 3 repeats the id @I1@.")
+    expect tab.is_disabled("Import the tree") and tab.count(css(".findings")) == 0
+
+    choose(tab, "odd.ged", file_of("0 INDI|1 NAME Seán|1 DEAT N|0 INDI|1 BIRT|2 DATE 2031"))
+    expect not tab.has_text(css("dialog"), "repeats the id")
+    expect tab.texts(css(".findings dd")) == ["2", "0", "0", "2"]
+    expect tab.texts(css("dialog tbody td")) == [
+      "4",
+      "Seán",
+      "A death was left out, since it says N.",
+      "7",
+      "Unknown",
+      "The birth date “2031” was left out, since it's unusable.",
+    ]
+    tab.type(css("dialog input[type=search]"), "sean")
+    expect tab.count(css("dialog tbody tr")) == 1
+  })
+}
+
+test "an import whose reply is lost is saved once" with scenarios, test_tabs {
+  play(() => {
+    ann = joined("ann")
+    tab = ann.open_tab("/workroom")
+    tab.click("Import GEDCOM")
+    choose(tab, "tuohy.ged", tuohy_file)
+    tab.type("Title", "The Tuohys")
+    tab.set_network(:lost_reply(1))
+    tab.click("Import the tree")
+    wait(2m)
+    expect tab.texts(css("h1")) == ["The Tuohys"]
+    expect ann.send(Server.trees.list()).map(it => it.people_count) == [3]
   })
 }

@@ -46,7 +46,7 @@ pub view HeadingEditor(tree_id: Str, stage: Stage, heading: Heading, on.close) {
   </FormDialog>
 }
 
-view HeadingFields(edit heading: Draft<Heading>) {
+pub view HeadingFields(edit heading: Draft<Heading>) {
   <p class="muted">"Visitors will read these words, so name nobody who may be living."</p>
   <Field label="Title" value={edit @heading.title} required autofocus/>
   <Field label="District" value={edit @heading.district} placeholder="Parish and county"/>

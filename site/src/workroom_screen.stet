@@ -6,6 +6,7 @@ import ../../src/account
 import ../../src/samples
 import ../../src/trees { ListedTree }
 import ./heading_forms { NewTreeDialog }
+import ./import_dialog { ImportDialog }
 import ./layout { Shell }
 import ./stage_badge { StageBadge }
 import ./table_search { Search }
@@ -14,6 +15,7 @@ view WorkroomScreen() at "/workroom" in Shell {
   live listed = await Server.trees.list()
   live me = await Server.account.me()
   var is_starting = false
+  var is_importing = false
 
   <title>"Workroom"</title>
   <main class="flow">
@@ -22,6 +24,7 @@ view WorkroomScreen() at "/workroom" in Shell {
         <h1>"Workroom"</h1>
         <p>"Only the team sees these trees in full."</p>
       </hgroup>
+      <button on.click={@is_importing = true}><Icon name={icons.file_up}/>"Import GEDCOM"</button>
       <button class="primary" on.click={@is_starting = true}>
         <Icon name={icons.plus}/>"New tree"
       </button>
@@ -32,6 +35,7 @@ view WorkroomScreen() at "/workroom" in Shell {
       <TreeTable listed={@listed}/>
     }
     if @is_starting { <NewTreeDialog on.close={@is_starting = false}/> }
+    if @is_importing { <ImportDialog on.close={@is_importing = false}/> }
   </main>
 }
 
