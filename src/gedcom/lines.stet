@@ -25,9 +25,14 @@ pub fn Line.all(self, tags: [Str]) -> List<read Line> {
 pub fn Line.trimmed(self) -> Str { @value.trim() }
 pub fn Line.says(self, word: Str) -> Bool { @trimmed().equals_no_case_ascii(word) }
 
+// GEDCOM has no way to write these, and a program may take one for the end of a line.
+pub fn is_control(c: Char) -> Bool {
+  c is '\u{0}'..='\u{1f}' | '\u{7f}'..='\u{9f}' | '\u{2028}' | '\u{2029}'
+}
+
 // A NAME has slashes around its surname, so those separate words too.
 pub fn words_of(text: Str) -> List<Str> {
-  unicode.split_where(text, c => c == '/' or c.is_space()).filter(word => not word.is_empty())
+  unicode.split_where(text, c => c == '/' or c.is_space() or is_control(c)).filter(word => not word.is_empty())
 }
 
 // `records` begins with HEAD and ends with TRLR, and `positions` says where each id is in it.

@@ -1,0 +1,141 @@
+// Writes a family as a GEDCOM 5.5.1 file.
+import unicode
+import ../births { Span }
+import ../family { Death, Family, Link, PersonId }
+import ./lines
+import ./output { Output }
+
+// All that a file says of one person. It doesn't give their id, but numbers them from 1.
+data Individual {
+  id: PersonId,
+  name: Text,
+  place: Text,
+  born: Span,
+  death: Death?,
+  birth_source: Text = "",
+  notes: Text = "",
+}
+
+// The team's file, which has the years as they were entered.
+pub fn of_records(kin: Family) -> Text {
+  people = kin.people.map((id, person) => Individual {
+    id,
+    name: person.name,
+    place: person.place,
+    born: Span {
+      earliest: person.birth.earliest.map(year => Int(year)),
+      latest: person.birth.latest.map(year => Int(year)),
+    },
+    death: person.death,
+    birth_source: person.birth.source,
+    notes: person.notes,
+  })
+
+  write(people, kin.links)
+}
+
+const header = """
+  0 HEAD
+  1 SOUR SINSIR
+  1 SUBM @U1@
+  1 GEDC
+  2 VERS 5.5.1
+  2 FORM LINEAGE-LINKED
+  1 CHAR UTF-8
+  0 @U1@ SUBM
+  1 NAME Sinsir
+  """
+
+fn write(people: [Individual], links: [Link]) -> Text {
+  var ids = Map<PersonId, Text>(), out = Output {}
+  for position, person in people { ids[person.id] = "@I{position + 1}@" }
+  households = households_of(people, links)
+  out.line(header)
+  for person in people {
+    out.line("0 {ids[person.id]} INDI")
+    write_facts(edit out, person)
+    for position, household in households {
+      if household.children.has(person.id) { out.line("1 FAMC @F{position + 1}@") }
+      if household.parents.has(person.id) { out.line("1 FAMS @F{position + 1}@") }
+    }
+  }
+
+  for position, household in households {
+    out.line("0 @F{position + 1}@ FAM")
+    for order, parent in household.parents {
+      out.line("1 {if order == 0 { "HUSB" } else { "WIFE" }} {ids[parent]}")
+    }
+
+    for child in household.children { out.line("1 CHIL {ids[child]}") }
+  }
+
+  out.line("0 TRLR")
+  out.text
+}
+
+// The children who have just these parents. The first-linked parent comes first.
+data Household { parents: List<PersonId> = [], children: List<PersonId> = [] }
+
+// These follow the order of `people`, so they don't show in what order the children were linked.
+fn households_of(people: [Individual], links: [Link]) -> List<Household> {
+  var parents_of = Map<PersonId, List<PersonId>>(), by_parents = Map<List<PersonId>, Household>()
+  for link in links { parents_of.get_or_insert(link.child, []).push(link.parent) }
+  for person in people {
+    parents = parents_of.get(person.id) else continue
+    by_parents.get_or_insert(parents.sorted(), Household {}).children.push(person.id)
+  }
+
+  for link in links {
+    edit household = by_parents[parents_of[link.child].sorted()]
+    if not household.parents.has(link.parent) { household.parents.push(link.parent) }
+  }
+
+  by_parents.values()
+}
+
+fn write_facts(edit out: Output, person: Individual) {
+  out.name(with_surname(person.name))
+  date = birth_date(person.born)
+  if date is not none or not person.birth_source.is_empty() {
+    out.line("1 BIRT")
+    if date is some(known) { out.line("2 DATE {known}") }
+    out.phrase(2, "SOUR", person.birth_source)
+  }
+
+  if person.death is some(death) {
+    if death.year is some(year) {
+      out.line("1 DEAT")
+      out.line("2 DATE {year}")
+    } else {
+      out.line("1 DEAT Y")
+    }
+
+    out.phrase(2, "SOUR", death.source)
+  }
+
+  if not person.place.is_empty() { out.line("1 RESI") }
+  out.phrase(2, "PLAC", person.place)
+  out.paragraphs(1, "NOTE", person.notes)
+}
+
+const particles: [Str] = ["Ó", "Ní", "Uí", "Mac", "Nic"]
+
+fn with_surname(name: Str) -> Text {
+  words = lines.words_of(name)
+  var start = max(words.size - 1, 0)
+  if start > 0 and particles.any(it => unicode.name_key(it) == unicode.name_key(words[start - 1])) {
+    start -= 1
+  }
+
+  "{words[..start].join(" ")} /{words[start..].join(" ")}/".trim_start()
+}
+
+fn birth_date(born: Span) -> Text? {
+  match (born.earliest, born.latest) {
+    (some(earliest), some(latest)) if earliest == latest => "{earliest}"
+    (some(earliest), some(latest)) => "BET {earliest} AND {latest}"
+    (some(earliest), none) => "AFT {earliest}"
+    (none, some(latest)) => "BEF {latest}"
+    (none, none) => none
+  }
+}
