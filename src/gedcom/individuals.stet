@@ -26,8 +26,9 @@ fn name_of(record: Line, edit log: Report) -> Name {
   log.person = "Unknown"
   line = record.first("NAME") else return "Unknown"
   log.mark_read(line)
-  whole = lines.words_of(line.value).join(" ")
-  name: Name = Name.of(whole.first_chars(name_limit).trim()) else "Unknown"
+  whole = if line.kind is :exact { line.value } else { lines.words_of(line.value).join(" ") }
+  kept = whole.first_chars(name_limit)
+  name: Name = Name.of(if kept == whole { kept } else { kept.trim() }) else "Unknown"
   log.person = name
   _ = log.fit(line, "The name was", whole, name_limit)
   name
@@ -144,7 +145,7 @@ fn why_left_out(event: Line, this_year: Year) -> Str {
 // Many people may point to one long record, so these copy little more of it than can be kept.
 
 // Each event's first source, without repeats.
-fn source_of(events: [read Line], document: Document, edit log: Report) -> Source {
+pub fn source_of(events: [read Line], document: Document, edit log: Report) -> Source {
   var citations = Set<Text>()
   for event in events {
     line = event.first("SOUR") else continue

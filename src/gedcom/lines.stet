@@ -1,9 +1,13 @@
 // GEDCOM's syntax. A file is a list of records, and each is a line with other lines under it.
 import calls
+import json
 import unicode
 
-// A value is a pointer if it's a record's id, such as @I1@.
-pub type Kind = text | pointer
+// A value is a pointer if it's a record's id, such as @I1@. It's exact if it came from our
+// own tag, which goes under a line and has its text as a JSON string.
+pub type Kind = text | pointer | exact
+
+pub const exact_tag = "_EXACT"
 
 // `value` includes any CONT and CONC lines, and has @ where the file has @@.
 pub data Line { number: Int, tag: Str, value: Text, kind: Kind, under: List<Line> = [] }
@@ -22,7 +26,10 @@ pub fn Line.all(self, tags: [Str]) -> List<read Line> {
   found
 }
 
-pub fn Line.trimmed(self) -> Str { @value.trim() }
+pub fn Line.trimmed(self) -> Str {
+  if @kind is :exact { @value } else { @value.trim() }
+}
+
 pub fn Line.says(self, word: Str) -> Bool { @trimmed().equals_no_case_ascii(word) }
 
 // GEDCOM has no way to write these, and a program may take one for the end of a line.
@@ -32,7 +39,9 @@ pub fn is_control(c: Char) -> Bool {
 
 // A NAME has slashes around its surname, so those separate words too.
 pub fn words_of(text: Str) -> List<Str> {
-  unicode.split_where(text, c => c == '/' or c.is_space() or is_control(c)).filter(word => not word.is_empty())
+  unicode
+    .split_where(text, c => c == '/' or c.is_space() or is_control(c))
+    .filter(word => not word.is_empty())
 }
 
 // `records` begins with HEAD and ends with TRLR, and `positions` says where each id is in it.
@@ -156,5 +165,15 @@ fn Line.finish(edit self) {
     (@value, @kind) = (Text(@value.trim()), :pointer)
   } else {
     @value = @value.replace("@@", "@")
+    @restore_exact_text()
   }
+}
+
+// Another program may have changed the words and kept our tag, which is then skipped.
+fn Line.restore_exact_text(edit self) {
+  position = @under.find_where(line => line.tag == exact_tag) else return
+  exact = json.try_decode<Text>(@under[position].value) else return
+  if words_of(exact) != words_of(@value) { return }
+  (@value, @kind) = (exact, :exact)
+  _ = @under.remove(position)
 }

@@ -1,4 +1,5 @@
 // Puts text on GEDCOM lines.
+import json
 import ./lines
 
 pub data Output { text: Text = "" }
@@ -9,18 +10,35 @@ pub fn Output.line(edit self, line: Str) { @text.add("{line}\n") }
 const characters_per_line = 100
 
 // `marked` has slashes around the surname.
-pub fn Output.name(edit self, marked: Str) { @value(1, "NAME", marked) }
+pub fn Output.name(edit self, name: Str, marked: Str) {
+  @value(1, "NAME", marked)
+  if lines.words_of(marked).join(" ") != name { @exactly(2, name) }
+}
 
 // Writes text without line breaks, unless it's empty.
 pub fn Output.phrase(edit self, level: Int, tag: Str, text: Str) {
   if text.is_empty() { return }
-  @value(level, tag, without_controls(text).trim())
+  plain = Text(without_controls(text).trim())
+  @value(level, tag, plain)
+  if plain != text { @exactly(level + 1, text) }
 }
 
 // Writes text that may have several lines, unless it's empty.
 pub fn Output.paragraphs(edit self, level: Int, tag: Str, text: Str) {
   if text.is_empty() { return }
-  @value(level, tag, text.replace("\r\n", "\n").split_text("\n").map(without_controls).join("\n"))
+  plain = text.replace("\r\n", "\n").split_text("\n").map(without_controls).join("\n")
+  @value(level, tag, plain)
+  if plain != text { @exactly(level + 1, text) }
+}
+
+// Adds our own tag, for text that the line above couldn't carry as it is.
+fn Output.exactly(edit self, level: Int, text: Str) {
+  var quoted = ""
+  for c in json.encode(Text(text)).chars {
+    if lines.is_control(c) { quoted.add("\\u{Int(c).hex(4)}") } else { quoted.push_char(c) }
+  }
+
+  @value(level, lines.exact_tag, quoted)
 }
 
 fn without_controls(text: Str) -> Text {

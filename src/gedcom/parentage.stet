@@ -1,8 +1,13 @@
 // Reads FAM records as parent links. Each person's id is the number of their INDI's line.
 import ../family { Family, Link, PersonId }
 import ../links
+import ./individuals
 import ./lines { Document, Line }
 import ./report { Report }
+
+// GEDCOM has no source for one parent's link. So this tag of ours goes under a CHIL, points to a
+// parent, and has a SOUR under it.
+pub const parent_tag = "_PARENT"
 
 pub fn add_links(edit kin: Family, document: Document, edit log: Report) {
   // The lines of a FAM and of an INDI that's its CHIL.
@@ -77,6 +82,9 @@ fn add_link(edit kin: Family, role: Line, line: Line, document: Document, edit l
   left_out = "The link to {name_in(kin, parent)} was left out"
   child = document.follow(line, "INDI")
     else return log.warn(line, "{left_out}, since this CHIL isn't in the file.")
-  link = Link { parent: PersonId(parent.number), child: PersonId(child.number) }
+  cited = line.all([parent_tag]).filter(it => document.follow(it, "INDI")?.number == parent.number)
+  for it in cited { log.mark_read(it) }
+  source = individuals.source_of(cited, document, edit log)
+  link = Link { parent: PersonId(parent.number), child: PersonId(child.number), source }
   links.add(edit kin, link) catch refusal { log.warn(line, "{left_out}. {refusal.message}") }
 }

@@ -4,6 +4,7 @@ import ../births { Span }
 import ../family { Death, Family, Link, PersonId }
 import ./lines
 import ./output { Output }
+import ./parentage
 
 // All that a file says of one person. It doesn't give their id, but numbers them from 1.
 data Individual {
@@ -66,7 +67,14 @@ fn write(people: [Individual], links: [Link]) -> Text {
       out.line("1 {if order == 0 { "HUSB" } else { "WIFE" }} {ids[parent]}")
     }
 
-    for child in household.children { out.line("1 CHIL {ids[child]}") }
+    for child in household.children {
+      out.line("1 CHIL {ids[child]}")
+      for link in links {
+        if link.child != child or link.source.is_empty() { continue }
+        out.line("2 {parentage.parent_tag} {ids[link.parent]}")
+        out.phrase(3, "SOUR", link.source)
+      }
+    }
   }
 
   out.line("0 TRLR")
@@ -94,7 +102,7 @@ fn households_of(people: [Individual], links: [Link]) -> List<Household> {
 }
 
 fn write_facts(edit out: Output, person: Individual) {
-  out.name(with_surname(person.name))
+  out.name(person.name, with_surname(person.name))
   date = birth_date(person.born)
   if date is not none or not person.birth_source.is_empty() {
     out.line("1 BIRT")

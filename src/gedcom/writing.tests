@@ -1,4 +1,8 @@
-import ../family { Birth, Person, born, born_between, dead, family_of, undated }
+import ../family {
+  Birth, Name, Notes, Person, Place, Sketch, Source, born, born_between, dead, family_of, sketched,
+  undated,
+}
+import ./reading
 
 fn records_in(file: Str) -> Text { file.trim_prefix("{header}\n").trim_end().replace("\n", "|") }
 
@@ -46,4 +50,117 @@ test "long text goes on in CONC lines, which a program may trim" {
   expect file.lines().all(line => line.char_count() < 255)
   trimmed = file.lines().map(line => line.trim()).join("\n")
   expect lines.parse(trimmed).records[2].first("NOTE")?.value == notes
+}
+
+// ## There and back
+
+// A family's records, with each id replaced by a place in the list of people.
+pub fn without_ids(kin: Family) -> (List<Person>, List<(Int?, Int?, Text)>) {
+  ids = kin.people.keys()
+  links = kin.links.map(
+    it => (
+      ids.find(it.parent).map(at => Int(at)),
+      ids.find(it.child).map(at => Int(at)),
+      Text(it.source),
+    )
+  )
+  (kin.people.values(), links.sorted_by(it => (it.0 else 0, it.1 else 0)))
+}
+
+fn expect_round_trip(kin: Family) {
+  file = of_records(kin)
+  back = reading.read(file, 2200)
+  expect without_ids(back.kin) == without_ids(kin)
+  expect back.warnings.is_empty() and back.skipped.map(it => it.tag) == ["SUBM"]
+  for line in file.split('\n') {
+    expect line.char_count() < 255 and not line.char_list().any(lines.is_control)
+  }
+}
+
+pub fn mary_molly() -> Person {
+  notes = "Ask ann@example.com\n\n0 TRLR\n".pad_end(999, 'x') + "é"
+  Person { name: "Mary/Molly Ó Sé", notes }
+}
+
+test "a name with a slash, each link's source and awkward notes come back" {
+  var kin = family_of([undated(), undated(), mary_molly()], [(1, 3), (2, 3)])
+  (kin.links[0].source, kin.links[1].source) = ("Baptism", "Will")
+  expect mary_molly().notes.char_count() == 1_000
+  expect of_records(kin).contains("1 NAME Mary Molly /Ó Sé/\n2 _EXACT \"Mary/Molly Ó Sé\"\n")
+  expect_round_trip(kin)
+}
+
+test "a client's correction outranks our own tags" {
+  var kin = family_of([undated(), undated(), mary_molly()], [(1, 3), (2, 3)])
+  kin.links[0].source = "Baptism"
+  corrected = of_records(kin)
+    .replace("NAME Mary Molly", "NAME Mary")
+    .replace("HUSB @I1@\n1 WIFE @I2@", "HUSB @I2@\n1 WIFE @I1@")
+  kin.people[3].name = "Mary Ó Sé"
+  expect without_ids(reading.read(corrected, 2027).kin) == without_ids(kin)
+}
+
+// Whatever GEDCOM or our own tag gives a meaning to.
+const awkward: [Str] = [
+  " ",
+  "\n",
+  "\r",
+  "\t",
+  "\u{0}",
+  "\u{85}",
+  "\u{a0}",
+  "\u{2028}",
+  "\u{feff}",
+  "@",
+  "@I1@",
+  "@#",
+  "/",
+  "\"",
+  "\\",
+  "Ó",
+  "𝔰",
+  "a",
+  "0 TRLR",
+  "Y",
+  ", ",
+  "; ",
+]
+
+type Awkward = Int where 0 <= it < 22
+
+fn with_text(text: Str) -> Family {
+  source = Source(text.first_chars(200))
+  person = Person {
+    name: Name.of(text.first_chars(80)) else "Pat",
+    place: Place(text.first_chars(80)),
+    birth: Birth { source },
+    death: Death { source },
+    notes: Notes(text.first_chars(1_000)),
+  }
+
+  var kin = family_of([person, undated()], [(1, 2)])
+  kin.links[0].source = source
+  kin
+}
+
+test "each awkward character comes back, alone, beside another and at the limits" {
+  for one in awkward {
+    expect_round_trip(with_text(one))
+    expect_round_trip(with_text(one.repeat(1_000)))
+    for other in awkward { expect_round_trip(with_text("{one}{other}")) }
+  }
+}
+
+test "any text comes back" (picks: List<Awkward>, times: u8, other: Text) {
+  expect_round_trip(with_text(picks.map(pick => awkward[pick]).join("").repeat(times)))
+  expect_round_trip(with_text(other))
+}
+
+test "any family's years, deaths and links come back" (first: Sketch, others: List<Sketch>) {
+  var kin = sketched([first] + others)
+  for edit link in kin.links {
+    link.source = if link.parent % 3 == 0 { "" } else { "{link.parent}>{link.child}" }
+  }
+
+  expect_round_trip(kin)
 }
