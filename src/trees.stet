@@ -6,6 +6,7 @@ import ./access
 import ./account
 import ./calendar
 import ./contradictions
+import ./gedcom/writing
 import ./ids
 import ./privacy
 import ./publication { Stage }
@@ -68,6 +69,11 @@ export mutation describe(
   }
 
   heading
+}
+
+// The current records as a GEDCOM file, including the living.
+export query download(user: User, db: State, id: Text) -> Text {
+  writing.of_records(access.working_tree(db, user, id).kin)
 }
 
 pub data ListedEvent { key number: Int, author: Text, at: Moment, summary: Text }

@@ -1,9 +1,15 @@
 import test_tabs { css }
 import server/scenarios { TestClient, anonymous }
 import ./account { joined }
-import ./family { undated }
+import ./dossier
+import ./family { Family, Link, undated }
+import ./gedcom/writing { mary_molly, without_ids }
+import ./imports { import_tree, summary_of }
 import ./main { play }
-import ./records { enter }
+import ./records { Relatives, enter }
+import ./releases { archivist, release_now }
+import ./samples
+import ./workbench { enter_tuohys }
 
 pub fn start_tree(member: TestClient, title: Str = "The Tuohys") -> Text {
   member.send(Server.trees.start(Heading { title }))
@@ -54,5 +60,72 @@ test "the history's second page starts where its first ends" with scenarios, tes
     expect tab.texts(css(".events p")).last() == "Added Mary 2"
     tab.click("Older")
     expect tab.texts(css(".events p")) == ["Added Mary 1", "Started the tree"]
+  })
+}
+
+// ## Downloads
+
+// A tree's records, as the team's screens get them. People are in order of name.
+fn records_of(member: TestClient, tree_id: Str) -> Family {
+  var kin = Family {}
+  for figure in member.send(Server.workbench.open(tree_id)).chart.figures
+      .sorted_by(it => it.name[..]) {
+    entry = (member.send(Server.dossier.open(tree_id, figure.id)) else never).entry
+    kin.people[entry.id] = entry.person
+    kin.links.append(entry.links.filter(link => link.child == entry.id))
+  }
+
+  kin
+}
+
+fn expect_to_come_back(member: TestClient, tree_id: Str) {
+  file = member.send(Server.trees.download(tree_id))
+  expect summary_of(member, file).warnings.is_empty()
+  again = import_tree(member, file)
+  expect without_ids(records_of(member, again)) == without_ids(records_of(member, tree_id))
+}
+
+test "each sample is downloaded and imported again with the same records" with scenarios {
+  set_time_limit(2m)
+  play(() => {
+    ann = joined("ann")
+    archivist().send(Server.samples.load())
+    listed = ann.send(Server.trees.list()).sorted_by(it => it.title[..])
+    for sample in listed { expect_to_come_back(ann, sample.id) }
+    files = listed.map(it => ann.send(Server.trees.download(it.id)))
+    expect files.map(file => summary_of(ann, file).contradiction_count) == [2, 0, 0]
+    expect files[1].contains("1 NAME Tadhg /Ó Súilleabháin/\n")
+    expect files[2].contains("1 NAME Ellen /Hehir/\n1 DEAT\n") and files[2].contains("Úna")
+  })
+}
+
+test "Mary/Molly comes back with her notes and each link's source" with scenarios {
+  play(() => {
+    ann = joined("ann")
+    id = start_tree(ann)
+    child = ann.send(Server.records.add_person(id, Relatives {}, mary_molly()))
+    for (name, source) in [("Pat", "Baptism"), ("Nora", "Will")] {
+      parent = enter(ann, id, name, undated())
+      ann.send(Server.records.add_link(id, Link { parent, child, source }))
+    }
+
+    expect_to_come_back(ann, id)
+  })
+}
+
+test "the team's button gives the current records, and a visitor is refused them"
+    with scenarios, test_tabs {
+  play(() => {
+    ann = joined("ann")
+    id = enter_tuohys(ann).id
+    release_now(archivist(), id)
+    _ = enter(ann, id, "Kit Tuohy", undated())
+    tab = ann.open_tab("/workroom/{id}")
+    tab.click("Download GEDCOM, including the living")
+    [file] = tab.downloads() else panic("there's one")
+    expect file.name == "The Tuohys.ged" and summary_of(ann, file.body).people_count == 5
+    for asked in [id, "no-such-tree"] {
+      expect anonymous().send(Server.trees.download(asked)) fails e and e.kind is :signed_out
+    }
   })
 }
