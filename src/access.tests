@@ -5,7 +5,9 @@ import server/two_worlds
 import ./account { joined, signed_in }
 import ./family { Birth, Death, Person, PersonId, born, born_between, dead, undated }
 import ./gallery
-import ./imports { import_tree, summary_of, tuohy_file }
+import ./imports { import_tree, summary_of, tuohy_file, upload }
+import ./gedcom/lines { file_of }
+import ./tree { Heading }
 import ./main { play }
 import ./records { Relatives, enter }
 import ./releases { archivist, as_it_stands, release_now }
@@ -138,6 +140,29 @@ test "a visitor can't read the sources or the notes of a public person" with sce
 fn adding_as_told_by(source: Str, tuohys: Tuohys) -> ExportCall<PersonId> {
   kit = Person { name: "Kit", birth: Birth { source }, death: Death { source }, notes: source }
   Server.records.add_person(tuohys.id, Relatives { parents: [tuohys.nora], source }, kit)
+}
+
+// Pat's line differs, but he's the first person in both files, since the worlds share one series of
+// random ids.
+test "a visitor can't tell that an imported file had a hidden person" with scenarios {
+  set_time_limit(5m)
+  two_worlds.run(play, worlds => {
+    maeve = archivist()
+    (pat, una) = ("0 @P@ INDI|1 NAME Pat|1 DEAT Y", "0 @U@ INDI|1 NAME Úna|1 BIRT|2 DATE 1950")
+    _ = worlds.secretly_either(
+      owner: maeve,
+      outsiders: [anonymous()],
+      () => maeve.post_call(importing("0 FAM|1 HUSB @P@|1 CHIL @U@|{pat}|{una}")),
+      () => maeve.post_call(importing(pat)),
+    )
+    id = maeve.send(Server.trees.list())[0].id
+    release_now(maeve, id)
+    expect anonymous().send(Server.gallery.download(id)).count(" INDI\n") == 1
+  })
+}
+
+fn importing(records: Str) -> ExportCall<Text> {
+  Server.imports.confirm(upload(file_of(records)), Heading { title: "The Tuohys" })
 }
 
 // List what a lower role may use after `except`, so that a route that's added later is refused too.

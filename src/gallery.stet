@@ -9,6 +9,7 @@ import ./access
 import ./calendar
 import ./chart { Figure }
 import ./exhibit { Exhibit }
+import ./gedcom/writing
 import ./state { State }
 import ./tree { Heading }
 
@@ -49,25 +50,43 @@ export query family(db: State, now: Now, id: Text) -> Exhibit by anyone {
     else fail calls.not_found("That family tree isn't on show.")
 }
 
+// What the diagram shows, as a GEDCOM file.
+export query download(db: State, now: Now, id: Text) -> Text by anyone {
+  claim if succeeds {
+    access.exhibit_of(db, id, calendar.year_of(now)) is some(shown)
+      and access.may_show(db, id, shown, calendar.year_of(now))
+      and result == writing.of_chart(shown.chart)
+  }
+
+  claim fails == (access.exhibit_of(db, id, calendar.year_of(now)) is none)
+
+  writing.of_chart(family(db, now, id).chart)
+}
+
 // Nothing calls this. It proves that a refusal is the same whatever is saved or asked for, so that
-// a hidden tree looks like one that doesn't exist.
+// a hidden tree looks like one that doesn't exist, as a diagram or as a file.
 pub fn refusals_are_alike(
   db: State,
   other_db: State,
   now: Now,
   id: Text,
   other_id: Text,
+  form: Form,
+  other_form: Form,
 ) -> ProofOnly<Bool> fails nothing {
   claim result
 
-  (one, other) = (refusal(db, now, id), refusal(other_db, now, other_id))
+  (one, other) = (refusal(db, now, id, form), refusal(other_db, now, other_id, other_form))
   proof_only(one is none or other is none or identical(one, other))
 }
 
+pub type Form = diagram | file
 type Refusal = by_the_query(calls.CallError) | by_the_server(error.Error)
 
-fn refusal(db: State, now: Now, id: Text) -> Refusal? {
-  _ = family(db, now, id) catch failure {
+fn refusal(db: State, now: Now, id: Text, form: Form) -> Refusal? {
+  {
+    if form is :diagram { _ = family(db, now, id) } else { _ = download(db, now, id) }
+  } catch failure {
     return match failure {
       calls.CallError(reason) => :by_the_query(reason)
       error.Error(reason) => :by_the_server(reason)

@@ -7,6 +7,7 @@ import ./family { Death, Link, Person, PersonId, Year, born, dead, undated }
 import ./main { play }
 import ./records { amend, enter }
 import ./releases { archivist, release_now }
+import ./samples
 import ./tree { Heading }
 import ./trees { start_tree }
 import ./workbench { Tuohys, cards, enter_tuohys }
@@ -52,7 +53,51 @@ test "unreleased, withdrawn and wholly hidden trees all seem not to exist" with 
     expect anonymous().send(Server.gallery.search("tuohy")).total == 0
     for id in [unreleased, withdrawn, living, "no-such-tree"] {
       expect public_names(id) fails e and e.message == "That family tree isn't on show."
+      expect anonymous().send(Server.gallery.download(id)) fails e
+        and e.kind is :not_found
+        and e.message == "That family tree isn't on show."
     }
+  })
+}
+
+// A file's records, each on one line.
+fn records_in(file: Str) -> List<Text> {
+  file.replace("\n", "|").split_text("|0 ").map(it => Text(it))
+}
+
+test "a visitor downloads just what the diagram shows at that moment" with scenarios, test_tabs {
+  set_time_limit(2m)
+  play(() => {
+    maeve = archivist()
+    maeve.send(Server.samples.load())
+    id = maeve.send(Server.trees.list()).filter(it => it.title == "The Tuohys of Feakle")[0].id
+    release_now(maeve, id)
+    team = Map.of(maeve.send(Server.workbench.open(id)).chart.figures, it => (copy it.name, it))
+    expect team["Peg Canny"].born == Span { earliest: 1876, latest: 1927 }
+
+    tab = open_tab("/families/{id}")
+    tab.click("Download GEDCOM")
+    expect tab.downloads()[0].name == "The Tuohys of Feakle.ged"
+    file = tab.downloads()[0].text()
+    expect file.count(" INDI\n") == 15
+    for secret in ["Úna", "Kathleen", "2 SOUR", "3 SOUR", "NOTE", "_"] {
+      expect not file.contains(secret)
+    }
+
+    expect records_in(file).filter(it => it.contains("@F5@")) == [
+      "@I12@ INDI|1 NAME Martin /Tuohy/|1 BIRT|2 DATE 1908|1 DEAT|2 DATE 1987|1 RESI|2 PLAC Kilbarron|1 FAMC @F4@|1 FAMS @F5@",
+      "@I14@ INDI|1 NAME Peg /Canny/|1 BIRT|2 DATE BET 1871 AND 1927|1 DEAT|2 DATE 1998|1 RESI|2 PLAC Maghera|1 FAMS @F5@",
+      "@I15@ INDI|1 NAME Pádraig /Tuohy/|1 BIRT|2 DATE 1941|1 DEAT|2 DATE 2016|1 RESI|2 PLAC Ennis|1 FAMC @F5@",
+      "@F5@ FAM|1 HUSB @I12@|1 WIFE @I14@|1 CHIL @I15@",
+    ]
+
+    amend(maeve, id, team["Pádraig Tuohy"].id, person => person.name = "Paddy Tuohy")
+    tab.click("Download GEDCOM")
+    next = tab.downloads()[1].text()
+    expect next.count(" INDI\n") == 14
+    expect records_in(next).filter(it => it.contains("Peg") or it.contains("@F5@")) == [
+      "@I14@ INDI|1 NAME Peg /Canny/|1 BIRT|2 DATE BEF 1998|1 DEAT|2 DATE 1998|1 RESI|2 PLAC Maghera",
+    ]
   })
 }
 

@@ -6,6 +6,7 @@ import ../../src/family { PersonId }
 import ../../src/gallery
 import ./dates
 import ./diagram { Diagram }
+import ./downloads
 import ./kinship { Kinship }
 import ./layout { Shell }
 import ./person_finder { PersonFinder }
@@ -14,10 +15,17 @@ view FamilyScreen(id: Text, edit person: PersonId? = none) at "/families/{id}" i
   live shown = await Server.gallery.family(id)
 
   <title>{@shown.heading.title}</title>
-  <main class="desk"><ExhibitView shown={@shown} person={edit @person}/></main>
+  <main class="desk">
+    <ExhibitView shown={@shown} person={edit @person}>
+      <button on.click={downloads.save(@shown.heading.title, await Server.gallery.download(id))}>
+        <Icon name={icons.download}/>"Download GEDCOM"
+      </button>
+    </ExhibitView>
+  </main>
 }
 
-pub view ExhibitView(shown: Exhibit, edit person: PersonId?) {
+// The children go in the header.
+pub view ExhibitView(shown: Exhibit, edit person: PersonId?, children: view() = view() {}) {
   live chosen = shown.chart.figures.first_where(figure => figure.id == @person)
 
   <header>
@@ -29,6 +37,7 @@ pub view ExhibitView(shown: Exhibit, edit person: PersonId?) {
         on.pick={@person = value.id}
       />
     </div>
+    children()
   </header>
   <div class="desk-top">
     <Diagram chart={shown.chart} selected={@person} on.select={@person = value}/>

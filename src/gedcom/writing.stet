@@ -1,6 +1,7 @@
 // Writes a family as a GEDCOM 5.5.1 file.
 import unicode
 import ../births { Span }
+import ../chart { Chart }
 import ../family { Death, Family, Link, PersonId }
 import ./lines
 import ./output { Output }
@@ -33,6 +34,19 @@ pub fn of_records(kin: Family) -> Text {
   })
 
   write(people, kin.links)
+}
+
+// A visitor's file. It's made from the diagram's chart alone, so it can't tell any more.
+pub fn of_chart(shown: Chart) -> Text {
+  people = shown.figures.map(it => Individual {
+    id: it.id,
+    name: it.name,
+    place: it.place,
+    born: it.born,
+    death: if it.is_dead { Death { year: it.died } } else { none },
+  })
+
+  write(people, shown.descents.map(it => Link { parent: it.parent, child: it.child }))
 }
 
 const header = """
@@ -140,10 +154,16 @@ fn with_surname(name: Str) -> Text {
 
 fn birth_date(born: Span) -> Text? {
   match (born.earliest, born.latest) {
-    (some(earliest), some(latest)) if earliest == latest => "{earliest}"
-    (some(earliest), some(latest)) => "BET {earliest} AND {latest}"
-    (some(earliest), none) => "AFT {earliest}"
-    (none, some(latest)) => "BEF {latest}"
+    (some(earliest), some(latest)) if earliest == latest => year_text(earliest)
+    (some(earliest), some(latest)) => "BET {year_text(earliest)} AND {year_text(latest)}"
+    (some(earliest), none) => "AFT {year_text(earliest)}"
+    (none, some(latest)) => "BEF {year_text(latest)}"
     (none, none) => none
   }
+}
+
+// A long line of undated ancestors can be worked out to any year. GEDCOM's have three digits or
+// more, and there's no year 0.
+fn year_text(year: Int) -> Text {
+  if year > 0 { year.zero_pad(3) } else { "{(1 - year).zero_pad(3)} B.C." }
 }

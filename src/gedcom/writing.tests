@@ -1,7 +1,8 @@
 import ../family {
-  Birth, Name, Notes, Person, Place, Sketch, Source, born, born_between, dead, family_of, sketched,
-  undated,
+  Birth, Name, Notes, Person, Place, Sketch, Source, Year, born, born_between, dead, family_of,
+  sketched, undated,
 }
+import ../contradictions
 import ./reading
 
 fn records_in(file: Str) -> Text { file.trim_prefix("{header}\n").trim_end().replace("\n", "|") }
@@ -44,12 +45,44 @@ test with_surname {
   "/"                    => "//"
 }
 
+expect birth_date(Span { earliest: -20, latest: 0 }) == "BET 021 B.C. AND 001 B.C."
+expect birth_date(Span { earliest: 1, latest: 986 }) == "BET 001 AND 986"
+
 test "long text goes on in CONC lines, which a program may trim" {
   notes = each("é@ ", "@", "word ").repeat(1_000).first_chars(999) + "."
   file = of_records(family_of([Person { name: "Pat", notes: notes }], []))
   expect file.lines().all(line => line.char_count() < 255)
   trimmed = file.lines().map(line => line.trim()).join("\n")
   expect lines.parse(trimmed).records[2].first("NOTE")?.value == notes
+}
+
+test "a visitor's file has its chart's people, years, deaths and links" (
+  first: Sketch,
+  others: List<Sketch>,
+) {
+  kin = sketched([first] + others)
+  shown = chart.of(kin, contradictions.review(kin, 2200), 2200)
+  var expected = Family { links: kin.links }
+  for it in shown.figures {
+    birth = Birth {
+      earliest: it.born.earliest.map(year => Year(year)),
+      latest: it.born.latest.map(year => Year(year)),
+    }
+
+    expected.people[it.id] = Person { ..kin.people[it.id], birth }
+  }
+
+  expect without_ids(reading.read(of_chart(shown), 2200).kin) == without_ids(expected)
+}
+
+test "a visitor's file doesn't show the ids, or the order in which people were entered" {
+  (pat, tom, kit) = (born(1830), born(1860), born(1862))
+  files = [
+    family_of([pat, tom, kit, born(1890)], [(1, 2), (1, 3), (2, 4)]),
+    family_of([born(1890), kit, tom, pat], [(3, 1), (4, 2), (4, 3)]),
+  ].map(kin => of_chart(chart.of(kin, contradictions.review(kin, 2027), 2027)))
+
+  expect files[0] == files[1]
 }
 
 // ## There and back
