@@ -1,7 +1,9 @@
 // The team's panel about the whole tree, for when nobody is selected.
 import icons { Icon }
 import ../../share/ages { oldest_parent, youngest_parent }
+import ../../src/trees
 import ../../src/workbench { Workbench }
+import ./downloads
 import ./heading_forms { HeadingEditor }
 
 pub view SummaryPanel(bench: Workbench) {
@@ -36,6 +38,9 @@ pub view SummaryPanel(bench: Workbench) {
       <div><dt>"Safe to show"</dt><dd>"{@safe_count}"</dd></div>
       <div><dt>"Hidden"</dt><dd>"{bench.standings.size - @safe_count}"</dd></div>
     </dl>
+    <button on.click={downloads.save(bench.heading.title, await Server.trees.download(bench.id))}>
+      <Icon name={icons.download}/>"Download GEDCOM, including the living"
+    </button>
     <p class="muted">
       "A parent is taken to be {youngest_parent} to {oldest_parent} years old when a child is born. Select someone to see which records narrow their birth."
     </p>

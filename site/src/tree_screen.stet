@@ -3,11 +3,9 @@ import icons { Icon }
 import widgets/tabs
 import ../../src/dossier
 import ../../src/family { PersonId }
-import ../../src/trees
 import ../../src/workbench { Workbench }
 import ./contradictions_tab { ContradictionsTab }
 import ./diagram { Diagram, Marks }
-import ./downloads
 import ./history_tab { HistoryTab }
 import ./layout { Shell }
 import ./people_tab { PeopleTab }
@@ -88,9 +86,6 @@ view TreeHeader(bench: Workbench, on.select: PersonId) {
         on.pick={on.select(value.id)}
       />
     </div>
-    <button on.click={downloads.save(bench.heading.title, await Server.trees.download(bench.id))}>
-      <Icon name={icons.download}/>"Download GEDCOM, including the living"
-    </button>
     <button class="primary" on.click={@is_adding = true}>
       <Icon name={icons.user_plus}/>"Add a person"
     </button>
