@@ -33,10 +33,12 @@ pub fn add(edit router: backend.Router) {
   workbench.add_routes(edit router)
   dossier.add_routes(edit router)
   samples.add_routes(edit router)
-  imports.add_routes(edit router)
   releases.add_routes(edit router)
   gallery.add_routes(edit router)
   publication.add_routes(edit router)
+
+  // A file of 20 MB can have five million lines.
+  router.with(http.Options { memory: 1 << 30 }, group => imports.add_routes(edit group))
   backend.add_sign_out(edit router, database)
   router.background(() => account_mail.send_codes(database))
   router.background(() => account_mail.send_links(database))
