@@ -59,7 +59,9 @@ spec fn versions(db: State, id: Str) -> (Tree, Tree)? {
   (try inside((try db.releases.get(id)).snapshot), try inside(try db.trees.get(id)))
 }
 
-spec fn inside(stored: Private<Tree>) -> Tree? { stored.read(private_rows.read_as(stored.owner)) }
+pub spec fn inside(stored: Private<Tree>) -> Tree? {
+  stored.read(private_rows.read_as(stored.owner))
+}
 
 // This is the only way to a tree without a User.
 pub fn exhibit_of(db: State, id: Str, this_year: Year) -> Exhibit? {

@@ -1,6 +1,7 @@
 // Looking a GEDCOM file over, and making a new tree of it.
 import calls { Upload }
 import server/backend { After, Now, Tx, User }
+import ./access
 import ./calendar
 import ./contradictions
 import ./gedcom/reading
@@ -47,6 +48,14 @@ data ImportedTree { id: Text, tree: Tree }
 
 ImportedTree is backend.Change {
   fn save(self, _user: User, edit db: State, edit tx: Tx) -> Text {
+    claim succeeds and db.trees.get(@id) is some(stored) and access.inside(stored) == @tree
+    claim every id: Text {
+      if (old db).trees.has(id) { db.trees.get(id) == (old db).trees.get(id) }
+    }
+
+    claim every id: Text { db.releases.get(id) == (old db).releases.get(id) }
+    claim db.revision(@id) == (old db).revision(@id) + 1
+
     if db.trees.has(@id) { panic("a random id is never drawn twice") }
     people = @tree.kin.people.size.with_noun("person", "people")
     db.save_tree(tx, @id, @tree, "Imported {people} from a GEDCOM file")

@@ -35,7 +35,10 @@ pub view ImportDialog(on.close) {
 
   <FormDialog label="Import a tree" on.close={on.close()}>
     <h2>"Import a tree"</h2>
-    <uploads.DropZone class="import-file row" on.files={if value.first() is some(file) { look_over(file) }}>
+    <uploads.DropZone
+      class="import-file row"
+      on.files={if value.first() is some(file) { look_over(file) }}
+    >
       <uploads.FileButton
         accept=".ged"
         multiple={false}
@@ -72,7 +75,14 @@ view Findings(summary: Summary) {
   }
 }
 
-data WarningRow { position: Int, line: Int, person: Text, message: Text, plain: Text, found_by: Text = "" }
+data WarningRow {
+  position: Int,
+  line: Int,
+  person: Text,
+  message: Text,
+  plain: Text,
+  found_by: Text = "",
+}
 
 WarningRow is fields.Fields
 

@@ -14,8 +14,21 @@ table last_day(month: Str) -> Int? {
   else                             => none
 }
 
+pub spec fn Date.last_named(self) -> Int {
+  match self {
+    :plain(year) | :about(year) | :before(year) | :after(year) => year
+    :between(first, last) => max(first, last)
+  }
+}
+
+pub spec fn is_by(bracket: Birth, this_year: Year) -> Bool {
+  (bracket.earliest else 0) <= this_year and (bracket.latest else 0) <= this_year
+}
+
 // This is none if the date is unusable.
 pub fn parse(text: Str, this_year: Year) -> Date? {
+  claim if result is some(date) { date.last_named() <= this_year }
+
   upper = text.upper_ascii()
   words = upper.words().list()
   match words {

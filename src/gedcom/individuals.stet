@@ -10,7 +10,27 @@ const place_limit = 80
 const source_limit = 200
 const notes_limit = 1_000
 
+// The forms refuse a year that hasn't come yet.
+pub spec fn has_no_year_after(person: Person, this_year: Year) -> Bool {
+  dates.is_by(person.birth, this_year) and (person.death_year() else 0) <= this_year
+}
+
+// The harm to avoid is a death that the file doesn't give, which would make someone public.
+spec fn has_death(record: Line, this_year: Year) -> Bool {
+  any event in record.under {
+    event.tag == "DEAT"
+      and (event.says("Y")
+        or (not event.says("N") and any line in event.under {
+          line.tag == "DATE" and dates.parse(line.value, this_year) is not none
+        }))
+  }
+}
+
 pub fn person_of(record: Line, document: Document, this_year: Year, edit log: Report) -> Person {
+  claim has_no_year_after(result, this_year)
+
+  claim (result.death is not none) == has_death(record, this_year)
+
   log.mark_read(record)
   name = name_of(record, edit log)
   Person {
@@ -60,6 +80,12 @@ data Dated { event: read Line, line: read Line, date: Date? }
 fn dates_of(events: [read Line], this_year: Year, edit log: Report) -> List<Dated> {
   from events
 
+  claim every it in result {
+    if it.date is some(date) { date.last_named() <= this_year }
+  }
+
+  claim every it in result { events.has(it.event) }
+
   var found = List<Dated>()
   for event in events {
     log.mark_read(event)
@@ -76,6 +102,8 @@ fn dates_of(events: [read Line], this_year: Year, edit log: Report) -> List<Date
 fn Dated.plain_year(self) -> Year? { (try @date).plain_year() }
 
 fn birth_of(record: Line, document: Document, this_year: Year, edit log: Report) -> Birth {
+  claim dates.is_by(result, this_year)
+
   (born, baptized) = (record.all(births), record.all(baptisms))
 
   // `cited` has the events that gave the years.
@@ -108,6 +136,9 @@ fn birth_of(record: Line, document: Document, this_year: Year, edit log: Report)
 }
 
 fn death_of(record: Line, document: Document, this_year: Year, edit log: Report) -> Death? {
+  claim (result?.year else 0) <= this_year
+  claim (result is not none) == has_death(record, this_year)
+
   events = record.all(["DEAT"])
   recorded = events.filter(event => is_death(event, this_year))
   dated = dates_of(recorded, this_year, edit log)

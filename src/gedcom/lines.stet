@@ -18,6 +18,11 @@ pub fn Line.has(self, tag: Str) -> Bool { @first(tag) is not none }
 pub fn Line.all(self, tags: [Str]) -> List<read Line> {
   from self
 
+  claim every line in result { tags.has(line.tag) and @under.has(line) }
+  claim every line in @under {
+    if tags.has(line.tag) { result.has(line) }
+  }
+
   var found = List<read Line>()
   for line in @under {
     if tags.has(line.tag) { found.push(line) }

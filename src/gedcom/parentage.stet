@@ -10,6 +10,8 @@ import ./report { Report }
 pub const parent_tag = "_PARENT"
 
 pub fn add_links(edit kin: Family, document: Document, edit log: Report) {
+  claim identical(kin.people, old kin.people)
+
   // The lines of a FAM and of an INDI that's its CHIL.
   var listed = Set<(Int, Int)>()
   for household in document.records {
@@ -77,8 +79,10 @@ fn other_pedigree(line: Line, household: Line, document: Document, edit log: Rep
 
 // `role` is a HUSB or a WIFE, and `line` is a CHIL.
 fn add_link(edit kin: Family, role: Line, line: Line, document: Document, edit log: Report) {
-  parent = document.follow(role, "INDI")
-    else return log.warn(role, "The link to a {role.tag} was left out, since they aren't in the file.")
+  parent = document.follow(role, "INDI") else return log.warn(
+    role,
+    "The link to a {role.tag} was left out, since they aren't in the file.",
+  )
   left_out = "The link to {name_in(kin, parent)} was left out"
   child = document.follow(line, "INDI")
     else return log.warn(line, "{left_out}, since this CHIL isn't in the file.")

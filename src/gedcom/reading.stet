@@ -11,6 +11,11 @@ import ./report { Report, Skipped, Warning }
 pub data Reading { kin: Family, warnings: List<Warning>, skipped: List<Skipped> }
 
 pub fn read(bytes: [u8], this_year: Year) -> Reading {
+  claim if succeeds { 1 <= result.kin.people.size <= 1_000 }
+  claim if succeeds {
+    every _, person in result.kin.people { individuals.has_no_year_after(person, this_year) }
+  }
+
   document = lines.parse(bytes)
   var kin = Family {}, log = Report()
   for record in document.records {

@@ -29,7 +29,10 @@ pub fn quoted(line: Line) -> Text {
 // Cuts text to a limit, with a warning if that loses any.
 pub fn Report.fit(edit self, line: Line, what: Str, text: Str, limit: Int) -> Text {
   kept = text.first_chars(limit)
-  if kept.size < text.size { @warn(line, "{what} cut to {limit.with_commas()} characters.") }
+  if kept.size < text.size {
+    @warn(line, "{what} cut to {limit.with_commas()} characters.")
+  }
+
   kept
 }
 
