@@ -75,6 +75,8 @@ test "a visitor downloads just what the diagram shows at that moment" with scena
     team = Map.of(maeve.send(Server.workbench.open(id)).chart.figures, it => (copy it.name, it))
     expect team["Peg Canny"].born == Span { earliest: 1876, latest: 1927 }
 
+    preview = maeve.open_tab("/workroom/{id}/preview")
+    expect preview.is_visible("About this family") and not preview.is_visible("Download GEDCOM")
     tab = open_tab("/families/{id}")
     tab.click("Download GEDCOM")
     expect tab.downloads()[0].name == "The Tuohys of Feakle.ged"

@@ -1,6 +1,6 @@
 import tasks
 import test_tabs { BrowserTab, css }
-import server/scenarios { TestClient, anonymous, kill, start, wait }
+import server/scenarios { TestClient, anonymous, kill, set_disk_fault, start, wait }
 import ./account { joined }
 import ./births { Span }
 import ./chart { Figure }
@@ -194,6 +194,18 @@ test "imports at once each make a whole tree, and change no other" with scenario
   })
 }
 
+test "an import that can't be saved leaves nothing behind" with scenarios {
+  play(() => {
+    ann = joined("ann")
+    set_disk_fault(:full)
+    expect import_tree(ann, tuohy_file) fails e and e.kind is :unreachable
+    set_disk_fault(:ok)
+    kill()
+    start([])
+    expect ann.send(Server.trees.list()).is_empty()
+  })
+}
+
 // ## The page
 
 fn choose(tab: BrowserTab, name: Str, bytes: [u8]) {
@@ -202,6 +214,7 @@ fn choose(tab: BrowserTab, name: Str, bytes: [u8]) {
 }
 
 test "the genealogist sees a file's counts, and cancels or confirms" with scenarios, test_tabs {
+  set_time_limit(2m)
   play(() => {
     ann = joined("ann")
     tab = ann.open_tab("/workroom")
@@ -210,7 +223,8 @@ test "the genealogist sees a file's counts, and cancels or confirms" with scenar
       tab.click("Import GEDCOM")
       tab.type("Title", "The Tuohys")
       expect tab.is_disabled("Import the tree")
-      choose(tab, "tuohy.ged", tuohy_file)
+      tab.add_file("tuohy.ged", "text/plain", tuohy_file)
+      tab.type(css("input[type=file]"), "tuohy.ged")
       expect tab.texts(css(".findings dt")) == ["People", "Links", "Contradictions", "Warnings"]
       expect tab.texts(css(".findings dd")) == ["3", "2", "0", "0"]
       expect tab.is_visible("Skipped: 1 MARR")
@@ -222,6 +236,7 @@ test "the genealogist sees a file's counts, and cancels or confirms" with scenar
 }
 
 test "a refusal and warnings are shown, each for the latest file" with scenarios, test_tabs {
+  set_time_limit(2m)
   play(() => {
     tab = joined("ann").open_tab("/workroom")
     tab.click("Import GEDCOM")
@@ -247,6 +262,7 @@ test "a refusal and warnings are shown, each for the latest file" with scenarios
 }
 
 test "an import whose reply is lost is saved once" with scenarios, test_tabs {
+  set_time_limit(2m)
   play(() => {
     ann = joined("ann")
     tab = ann.open_tab("/workroom")
