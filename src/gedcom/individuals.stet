@@ -105,6 +105,10 @@ fn birth_of(record: Line, document: Document, this_year: Year, edit log: Report)
   claim dates.is_by(result, this_year)
 
   (born, baptized) = (record.all(births), record.all(baptisms))
+  for event in born + baptized {
+    if event.value.is_blank() or event.says("Y") { continue }
+    log.warn(event, "{quoted(event)} was left out, since it isn't on a DATE line.")
+  }
 
   // `cited` has the events that gave the years.
   var bracket: Birth? = none, cited = List<read Line>()

@@ -48,6 +48,12 @@ test "with no usable birth, the first plain baptism gives a latest year" {
   expect only("1 CHR|2 SOUR Register|1 BIRT|2 SOUR Tale").birth == Birth { source: "Tale" }
 }
 
+test "a date on the event's own line isn't dropped without a warning" {
+  expect only("1 BIRT 1950").birth == Birth {}
+  expect warnings("0 INDI|1 BIRT 1950|1 CHR Y")
+    == ["3 Unknown: “1950” was left out, since it isn't on a DATE line."]
+}
+
 test "a death needs Y or a usable date, and only a plain date gives its year" {
   (facts, death, warning_count) = each(
     ("1 DEAT Y", some(Death {}), 0),
