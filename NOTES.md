@@ -76,7 +76,7 @@ GEDCOM files:
 - Each tree stands alone. Someone who is entered in two is judged in each by that tree's records.
 - An archivist can load the sample trees, but only while there are no trees.
 - A visitor's search covers names and places, and lists the first 50 matches. It ignores case, fadas and apostrophes, and any other punctuation or symbol separates words. So "sean obrien" and "O'Brien, Sean" both find Seán O'Brien. A search with no word in it finds nobody.
-- The team's two tables and Find a person match words in the same way. With no word typed, a table shows every row. Find a person offers everyone while it's blank, and nobody for punctuation alone.
+- The team's tables and Find a person match words in the same way. With no word typed, a table shows every row. Find a person offers everyone while it's blank, and nobody for punctuation alone.
 - Escape or a click outside a dialog asks before it throws typing away. Cancel doesn't ask.
 
 Importing a GEDCOM file:
@@ -97,4 +97,5 @@ Downloading one:
 - A birth is a plain year, BET … AND, BEF or AFT. A death with no year is `DEAT Y`. A place is a residence.
 - The surname is a name's last word, with any Ó, Ní, Uí, Mac or Nic just before it, in either case.
 - Children with the same parents share one FAM, and people point back to their FAMs. A lone or first-linked parent is HUSB.
+- A visitor's file lists people from the eldest, as the diagram's data does. A year before 1 that was worked out is written as B.C. The team's preview has no download.
 - The file is named after the tree's title, and has no heading in it. An empty tree's file has no people, so it can't be imported.

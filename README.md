@@ -1,12 +1,29 @@
 # Sinsir
 
-A heritage center's family trees. Genealogists enter people, parent links, deaths and whatever birth years they can bracket. The app narrows everyone's possible birth years, shows which records set them, and names the records that contradict each other. An archivist releases a consistent tree, and visitors browse and search the people who are safe to show. NOTES.md has the rules, and the open questions.
+A heritage center's family trees. Genealogists enter people, parent links, deaths and whatever birth years they can bracket. The app narrows everyone's possible birth years, shows which records set them, and names the records that contradict each other. An archivist releases a consistent tree, and visitors browse and search the people who are safe to show. Trees come in and go out as GEDCOM files. NOTES.md has the rules, and the open questions.
 
     ADMIN_EMAIL=you@example.com ADMIN_PASSWORD=a-long-password stet run --watch
 
 Open http://127.0.0.1:8081, choose Staff sign-in, and load the three sample trees. Release one from its Release tab to put it on the front page. Invite colleagues on the Team screen, and `stet run` prints their mail. Any admin can demote or disable another.
 
 To check a change, run `stet prove --thorough` and `stet test --thorough --scripts`. You need Node 22.15 or later, Chromium and Python 3.
+
+## GEDCOM files
+The Workroom imports a GEDCOM 5.5.1 file as a new tree, and samples/tuohy.ged is one to try. The team's download is in a tree's "About this tree" panel, and includes the living. A visitor's is above the public diagram.
+
+**An import skips** all but a person's first NAME, one place, birth, baptism, death, notes and parents. So it loses sex, marriages, divorces, burials, occupations, other names, addresses, pictures, notes on events or families, and any source but an event's first. Days and months go too, and so does a couple's FAM if it has no children. Three skips can matter to who is public, so look for them among the skipped tags:
+- A burial (BURI) isn't a death.
+- Only PEDI marks an adoption. A child who has just an ADOP, or another program's _FREL or _MREL, is linked as if by birth, and may be dated and cleared by those parents.
+- A privacy mark (RESN) hides nobody.
+
+**A download guesses** at what we don't record:
+- The surname is the last word, with any Ó, Ní, Uí, Mac or Nic just before it. That's wrong for "Pat Tuohy Jr", "Seán O Brien", "Máire de Búrca" or "Mac Giolla Phádraig", and a name of one word becomes a surname.
+- A lone or first-linked parent is HUSB, even a mother. Two parents share a FAM whether or not they married. Nobody has a SEX.
+- A place is written as a residence, even if it came from a birth or a baptism.
+- BEF and AFT include the year that they name, which other programs may not assume. An imported ABT goes back as BET … AND, and a baptism as a birth BEF its year.
+- A visitor's file doesn't mark which years were worked out.
+
+Two tags of our own carry the rest. _EXACT has a text that GEDCOM would alter, such as a name with a slash, and is ignored if someone has since changed the words above it. _PARENT has the source of one parent's link. Other programs may drop both. Links come back grouped by FAM, so a tree with tangled contradictions may then have different ones named first.
 
 ## What's proved
 - **Birth years** (src/births.stet). The narrowing never rules out a year that the records allow, and the records allow both ends of each range. It calls records contradictory exactly when they can't all be true. Two steps of that are checked on every call instead: that a contradiction's loop really is impossible, and that the ranges haven't drifted off the calendar. That it always finishes is only tested.
@@ -17,9 +34,10 @@ To check a change, run `stet prove --thorough` and `stet test --thorough --scrip
 - **What's taken back** (src/retractions.stet, src/exhibit.stet). Each name, place and part of a heading that's shown is both the release's and the current records', or else is a blank or "A family tree". Nobody is shown whose name differs. Nor is someone who was released with a death, but with no latest birth year or death year over a century ago, if their birth years or death differ or a released parent is unlinked. While the current records agree, they clear everyone who is shown without those people's help.
 - **Who isn't left out** (src/privacy.stet, src/access.stet). While the current records agree, anyone who isn't taken back is shown if their own birth or death clears them, both there and in the release.
 - **Which facts are shown** (src/exhibit.stet). Names, deaths and links are the release's, and so are places and headings unless the current records differ. Nobody appears twice, and the links are exactly those between two people who are shown. Each birth range is just what the records of those who are shown make it.
-- **What visitors are sent** (src/access.stet, src/gallery.stet). The five points above hold of the diagram's query, for the tree that was asked for. The list's counts, the search's hits and total, and each hit's count of children come from those same charts. The list and the search never refuse, and the diagram's refusal is the same whatever is saved. The proofs stop at what these three queries return, so a new query needs claims of its own.
+- **What visitors are sent** (src/access.stet, src/gallery.stet). The five points above hold of the diagram's query, for the tree that was asked for. The list's counts, the search's hits and total, and each hit's count of children come from those same charts. A visitor's file is written from the diagram's chart and nothing else, and is refused exactly when the diagram is. The list and the search never refuse, and the refusal of a diagram or a file is the same whatever is saved. The proofs stop at what these four queries return, so a new query needs claims of its own.
 - **Every change** (src/state.stet). Only an archivist or an admin releases, withdraws or deletes a tree. A release is a copy of the tree as it stood, with no contradiction. Each edit of a tree adds to its history under its author's name, and that history is never changed while the tree exists.
 - **Releasing** (src/releases.stet, src/publication.stet). A release only succeeds for the revision that the archivist sent, and saves that tree. The Release tab is sent any new heading, and everyone whom that release would at once show anew or with a different name, place or date. It's also sent the name and place of everyone else whom visitors don't already see, which covers those who will appear in later years. It isn't sent new links. The preview is refused exactly when a tree is empty or contradicts itself, and otherwise has what a release would show. A withdrawal leaves no release.
+- **Importing** (src/gedcom/, src/imports.stet). A file that's accepted gives 1 to 1,000 people, and no year after this one. An INDI is read as dead exactly when it has `DEAT Y`, or a DEAT with a usable date that doesn't say N. The bracket for two birth dates is the narrowest that has both. The save stores the tree that it's given, adds one history entry, and changes no other tree and no release. That the new tree's id is unused is checked on every call.
 
 The compiler also checks that just three functions can look inside a saved tree (src/main.stet). The proofs take Stet's store and sign-in on trust.
 
@@ -29,21 +47,26 @@ Parent links are checked at every save (src/links.stet). It's proved that the ch
 - That someone whom only public relatives clear is shown. A slow, plain search is compared on generated trees and corrections.
 - That someone who is taken back clears no relative in current records that contradict each other.
 - That whoever is shown is dead or over a hundred whichever of the contradicting records turn out to be wrong, unless both their birth and their death do. And that a slip of a few years hides no bystander.
-- That the order of a reply and its "worked out" marks give nothing away. Six tests each play a scene with a secret and without, and compare all that a visitor is sent: a hidden person, a hidden person's birth, a tree of the living, an unreleased entry, what a name and place were corrected to, and sources and notes. Nothing checks how long a reply takes.
+- That the order of a reply and its "worked out" marks give nothing away. Seven tests each play a scene with a secret and without, and compare all that a visitor is sent: a hidden person, a hidden person's birth, a tree of the living, an unreleased entry, what a name and place were corrected to, sources and notes, and a hidden person in an imported file. Nothing checks how long a reply takes.
 - Which year it is, and the ages in share/ages.stet. The claims share those with the code.
 - Which names a search matches, which fifty come first, and that the team's tables match as a visitor's search does.
 - That a contradiction names no needless record, how it's worded, and which records are given as the reasons for a year.
 - That the history names each part of a person that an edit changed.
 - That a valid release is accepted, the wording of the preview's refusal, the count of who is off show, the order and years of those who may appear later, and the team's labels of who is hidden and why.
+- The rest of an import: reading a file's lines, which dates are usable and what years they give, names, places, sources, notes, links, warnings, skipped tags, refusals, and giving people their random ids.
+- What a download says, and that the team's comes back the same when it's imported. That's tried on the samples, on generated families and text, and on the largest tree. No other genealogy program has read our files, and none of theirs has been imported.
 - Screens that are out of date, people acting at once, lost replies, crashes, and a tree of the largest size.
 - Accounts, and everything on the page, including the diagram.
 
 ## Where things are
 - **The reasoning** has no server in it. Read family, limits, births, contradictions, doubts, retractions, privacy and exhibit in src/, in that order.
 - **The saved data** and its rules are in src/state.stet, and src/access.stet says who may see it. Visitors call src/gallery.stet.
-- **The page** starts in site/src/app.stet. It uses Stet's look, data_table, zoomable, icons, dialog, toasts, tabs and combobox. It doesn't use tree_view, since a person has two parents and an item there has one, or panes, since the side panel has to become a bottom sheet on a phone.
+- **GEDCOM** is in src/gedcom/, which has no server in it either. Start with reading and writing.
+- **The page** starts in site/src/app.stet. It uses Stet's look, data_table, zoomable, uploads, icons, dialog, toasts, tabs and combobox. It doesn't use tree_view, since a person has two parents and an item there has one, or panes, since the side panel has to become a bottom sheet on a phone.
 
 Nothing that's worked out is saved, so the front page and its search go through every released tree. With 50 trees of 1,000 people, that took a quarter of a second. Generations and contradictions have no limit, and they cost time. Each contradiction in such a tree adds about 1.5 ms. A tree that's linked on purpose into a loop of 1,000 generations adds about 1.5 s to the workroom's list and, if it has been released, to each visitor's front page and search. Several such trees add up.
+
+A file is sent twice, to be looked over and to be saved, since nothing is kept in between. An ordinary one of 19 MB took 0.4 s and about 170 MB each time, and one of five million lines took 1.4 s and up to 720 MB. An import may use 1 GiB. A file that's made to raise millions of warnings needs more, so it fails with the server's own error and saves nothing.
 
 ## Putting it online
 Stet's pages are experimental, and `stet doc KNOWN.pages` lists their known bugs.
