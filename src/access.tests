@@ -34,6 +34,10 @@ test "only an archivist can tell what a colleague's email address is" with scena
       () => admin.post_call(Server.team.invite("Ann", "ann@example.com", :genealogist)),
       () => admin.post_call(Server.team.invite("Ann", "amy@example.com", :genealogist)),
     )
+
+    // The test can't make up a file for these two.
+    _ = summary_of(bo, tuohy_file)
+    _ = import_tree(bo, tuohy_file)
   })
 }
 

@@ -50,7 +50,7 @@ ImportedTree is backend.Change {
   fn save(self, _user: User, edit db: State, edit tx: Tx) -> Text {
     claim succeeds and db.trees.get(@id) is some(stored) and access.inside(stored) == @tree
     claim every id: Text {
-      if (old db).trees.has(id) { db.trees.get(id) == (old db).trees.get(id) }
+      if id != @id or (old db).trees.has(id) { db.trees.get(id) == (old db).trees.get(id) }
     }
 
     claim every id: Text { db.releases.get(id) == (old db).releases.get(id) }
