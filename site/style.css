@@ -12,6 +12,7 @@
 
 h1, h2 { font-family: var(--font-heading); overflow-wrap: anywhere }
 .brand { font-family: var(--font-heading); font-size: 1.25rem }
+.second-name { display: block; color: var(--muted-foreground); white-space: normal; overflow-wrap: anywhere }
 .inferred { font-style: italic; color: var(--primary-text) }
 
 /* A screen that fills the window with a tree, and has a panel beside it. */

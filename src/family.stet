@@ -23,6 +23,7 @@ pub data Death { year: Year? = none, source: Source = "" }
 
 pub data Person {
   name: Name,
+  second_name: Name? = none,
   place: Place = "",
   birth: Birth = Birth {},
   death: Death? = none,

@@ -174,6 +174,32 @@ test "a genealogist is told of each slip, and then adds and corrects a person"
   })
 }
 
+test "a second name may have 80 characters, and spaces alone mean none" with scenarios, test_tabs {
+  play(() => {
+    ann = joined("ann")
+    id = start_tree(ann)
+    tab = ann.open_tab("/workroom/{id}")
+    tab.click("Add a person")
+    tab.type("Name", "Mary Tuohy")
+    tab.type("Also known as", "é".repeat(81))
+    tab.click("Add")
+    expect tab.texts(css(".fields > div:nth-child(2) .field-error"))
+      == ["Enter a name of up to 80 characters."]
+    expect summaries(ann, id) == ["Started the tree"]
+
+    tab.type("Also known as", "é".repeat(80))
+    tab.click("Add")
+    expect tab.texts(css(".panel .second-name")) == ["also {"é".repeat(80)}"]
+
+    tab.click("Edit")
+    tab.type("Also known as", each("", "   ", "\u{a0}", " ".repeat(81)))
+    tab.click("Save")
+    expect tab.count(css(".second-name")) == 0
+    expect summaries(ann, id)[0] == "Corrected Mary Tuohy: changed the second name"
+    expect ann.send(Server.trees.download(id)).count("1 NAME Mary /Tuohy/\n0 TRLR") == 1
+  })
+}
+
 test "removing a person widens their mother's years on a colleague's screen"
     with scenarios, test_tabs {
   play(() => {

@@ -25,6 +25,7 @@ pub fn correction(before: Person, after: Person) -> Text {
   ]
 
   others = [
+    ("the second name", before.second_name != after.second_name),
     ("the place", before.place != after.place),
     ("the birth's source", before.birth.source != after.birth.source),
     ("the death's source", (before.death?.source else "") != (after.death?.source else "")),

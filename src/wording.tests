@@ -1,10 +1,11 @@
 // Each of these is `after`, with one part put back as it was.
 fn partly_undone(before: Person, after: Person) -> List<Person> {
   // A new field won't compile until it's listed here.
-  Person { name, place, birth: bracket, death: ending, notes } = before
+  Person { name, second_name, place, birth: bracket, death: ending, notes } = before
   Birth { earliest, latest, source } = bracket
   var others: List<Person> = [
     Person { ..after, name },
+    Person { ..after, second_name },
     Person { ..after, place },
     Person { ..after, birth: Birth { ..after.birth, earliest, latest } },
     Person { ..after, birth: Birth { ..after.birth, source } },

@@ -48,6 +48,7 @@ pub view PersonEditor(tree_id: Str, stage: Stage, entry: Entry, on.close) {
 pub view PersonFields(edit person: Draft<Person>) {
   <div class="fields">
     <Field label="Name" value={edit @person.name} required autofocus autocomplete="off"/>
+    <Field label="Also known as" value={edit @person.second_name} autocomplete="off"/>
     <Field label="Townland or place" value={edit @person.place}/>
   </div>
   <div class="fields">

@@ -15,6 +15,7 @@ import ./dates
 import ./kinship { Kinship }
 import ./person_forms { PersonEditor }
 import ./relative_list { RelativeList }
+import ./second_name { SecondName }
 import ./standing_badge { StandingBadge }
 
 pub view PersonPanel(bench: Workbench, file: Dossier, on.select: PersonId?) {
@@ -26,7 +27,7 @@ pub view PersonPanel(bench: Workbench, file: Dossier, on.select: PersonId?) {
 
   <aside class="card panel selected" aria-label="About {@person.name}">
     <header>
-      <hgroup><h2>{@person.name}</h2><p>{@person.place}</p></hgroup>
+      <hgroup><h2>{@person.name}</h2><SecondName name={@person.second_name}/><p>{@person.place}</p></hgroup>
       <button class="ghost icon" aria-label="Close" on.click={on.select(none)}>
         <Icon name={icons.x}/>
       </button>
