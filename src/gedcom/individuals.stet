@@ -35,6 +35,7 @@ pub fn person_of(record: Line, document: Document, this_year: Year, edit log: Re
   name = name_of(record, edit log)
   Person {
     name,
+    second_name: second_name_of(record, edit log),
     place: place_of(record, edit log),
     birth: birth_of(record, document, this_year, edit log),
     death: death_of(record, document, this_year, edit log),
@@ -46,12 +47,30 @@ fn name_of(record: Line, edit log: Report) -> Name {
   log.person = "Unknown"
   line = record.first("NAME") else return "Unknown"
   log.mark_read(line)
-  whole = if line.kind is :exact { line.value } else { lines.words_of(line.value).join(" ") }
-  kept = whole.first_chars(name_limit)
-  name: Name = Name.of(if kept == whole { kept } else { kept.trim() }) else "Unknown"
+  whole = whole_name(line)
+  name: Name = cut_name(whole) else "Unknown"
   log.person = name
   _ = log.fit(line, "The name was", whole, name_limit)
   name
+}
+
+fn second_name_of(record: Line, edit log: Report) -> Name? {
+  name_lines = record.all(["NAME"])
+  line = try name_lines.get(1)
+  log.mark_read(line)
+  whole = whole_name(line)
+  _ = log.fit(line, "The second name was", whole, name_limit)
+  cut_name(whole)
+}
+
+fn whole_name(line: Line) -> Text {
+  if line.kind is :exact { line.value } else { lines.words_of(line.value).join(" ") }
+}
+
+// This is none if the name is blank.
+fn cut_name(whole: Str) -> Name? {
+  kept = whole.first_chars(name_limit)
+  Name.of(if kept == whole { kept } else { kept.trim() })
 }
 
 const residences: [Str] = ["RESI"]

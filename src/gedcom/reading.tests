@@ -20,6 +20,29 @@ test "a name is the first NAME's words, or else Unknown" {
   expect only(each("1 SEX M", "1 NAME", "1 NAME / /|1 NAME Pat")).name == "Unknown"
 }
 
+test "a second name is the second NAME's words, and later ones are skipped" {
+  facts = "1 NAME Bridget /Moloney/|1 NAME Delia  /McNamara/|1 NAME Biddy //"
+  expect only(facts) == Person { name: "Bridget Moloney", second_name: "Delia McNamara" }
+  expect warnings("0 INDI|{facts}").is_empty() and skips("0 INDI|{facts}") == "NAME 1"
+  expect only("1 NAME //|1 NAME Delia") == Person { name: "Unknown", second_name: "Delia" }
+}
+
+test "an empty second NAME gives no second name, and the third doesn't stand in" {
+  facts = "1 NAME Bridget|1 NAME{each(" //", "", "  / / ")}|1 NAME Biddy"
+  expect only(facts) == Person { name: "Bridget" }
+  expect warnings("0 INDI|{facts}").is_empty() and skips("0 INDI|{facts}") == "NAME 1"
+}
+
+test "a second name is cut as the first is" {
+  (start, name) = ("1 NAME Bridget|1 NAME ", "é".repeat(80))
+  expect only("{start}/{name}/").second_name == name
+  expect warnings("0 INDI|{start}/{name}/").is_empty()
+  expect only("{start}{name}é").second_name == name
+  expect warnings("0 INDI|{start}{name}é")
+    == ["4 Bridget: The second name was cut to 80 characters."]
+  expect only("{start}{"é".repeat(79)} /Tuohy/").second_name == "é".repeat(79)
+}
+
 test "a place is the first residence's, or else the birth's, or else the baptism's" {
   (baptism, birth) = ("1 {each("CHR", "BAPM")}|2 PLAC Feakle", "1 BIRT|2 PLAC Kilbarron ")
   expect only("{baptism}|{birth}|1 RESI|1 RESI|2 PLAC Ayle|1 RESI|2 PLAC Ennis").place == "Ayle"
@@ -122,7 +145,7 @@ test "text is only cut if it's over its limit, and each cut gets a warning" {
 
 test "other tags are counted, but not what's under them or in the header" {
   expect skips(
-    "1 CHAR UTF-8|0 INDI|1 NAME Pat|2 GIVN Pat|1 NAME Paddy|1 OCCU Smith|2 DATE 1901|1 OCCU|1 DEAT Y|2 PLAC Ennis|0 @S1@ SOUR|1 TITL Unused"
+    "1 CHAR UTF-8|0 INDI|1 NAME Pat|2 GIVN Pat|1 NAME Paddy|1 NAME Patsy|1 OCCU Smith|2 DATE 1901|1 OCCU|1 DEAT Y|2 PLAC Ennis|0 @S1@ SOUR|1 TITL Unused"
   ) == "OCCU 2, GIVN 1, NAME 1, PLAC 1, SOUR 1"
 }
 

@@ -11,6 +11,7 @@ import ./parentage
 data Individual {
   id: PersonId,
   name: Text,
+  second_name: Text? = none,
   place: Text,
   born: Span,
   death: Death?,
@@ -23,6 +24,7 @@ pub fn of_records(kin: Family) -> Text {
   people = kin.people.map((id, person) => Individual {
     id,
     name: person.name,
+    second_name: person.second_name.map(name => Text(name)),
     place: person.place,
     born: Span {
       earliest: person.birth.earliest.map(year => Int(year)),
@@ -117,6 +119,7 @@ fn households_of(people: [Individual], links: [Link]) -> List<Household> {
 
 fn write_facts(edit out: Output, person: Individual) {
   out.name(person.name, with_surname(person.name))
+  if person.second_name is some(name) { out.name(name, with_surname(name)) }
   date = birth_date(person.born)
   if date is not none or not person.birth_source.is_empty() {
     out.line("1 BIRT")

@@ -10,6 +10,7 @@ fn records_in(file: Str) -> Text { file.trim_prefix("{header}\n").trim_end().rep
 test "a file has each person's facts, and one FAM for the children of the same parents" {
   pat = Person {
     name: "Pat Tuohy",
+    second_name: "Pádraig Ó Tuathaigh",
     place: "Ayle",
     birth: Birth { earliest: 1831, latest: 1841, source: "Census" },
     death: Death { year: 1899, source: "Stone" },
@@ -20,7 +21,7 @@ test "a file has each person's facts, and one FAM for the children of the same p
   file = of_records(family_of(people, [(2, 4), (1, 4), (1, 5), (1, 3), (2, 3)]))
   expect file.starts_with("0 HEAD\n") and file.contains("2 VERS 5.5.1\n")
   expect records_in(file).split_text("|0 @") == [
-    "0 @I1@ INDI|1 NAME Pat /Tuohy/|1 BIRT|2 DATE BET 1831 AND 1841|2 SOUR Census|1 DEAT|2 DATE 1899|2 SOUR Stone|1 RESI|2 PLAC Ayle|1 NOTE Ask ann@@home|2 CONT|2 CONT 0 TRLR|1 FAMS @F1@|1 FAMS @F2@",
+    "0 @I1@ INDI|1 NAME Pat /Tuohy/|1 NAME Pádraig /Ó Tuathaigh/|1 BIRT|2 DATE BET 1831 AND 1841|2 SOUR Census|1 DEAT|2 DATE 1899|2 SOUR Stone|1 RESI|2 PLAC Ayle|1 NOTE Ask ann@@home|2 CONT|2 CONT 0 TRLR|1 FAMS @F1@|1 FAMS @F2@",
     "I2@ INDI|1 NAME /Someone/|1 DEAT Y|1 FAMS @F1@",
     "I3@ INDI|1 NAME /Someone/|1 BIRT|2 DATE 1868|1 FAMC @F1@",
     "I4@ INDI|1 NAME /Someone/|1 BIRT|2 DATE BEF 1870|1 FAMC @F1@",
@@ -112,7 +113,7 @@ fn expect_round_trip(kin: Family) {
 
 pub fn mary_molly() -> Person {
   notes = "Ask ann@example.com\n\n0 TRLR\n".pad_end(999, 'x') + "é"
-  Person { name: "Mary/Molly Ó Sé", notes }
+  Person { name: "Mary/Molly Ó Sé", second_name: "May/Moll  O'Shea", notes }
 }
 
 test "a name with a slash, each link's source and awkward notes come back" {
@@ -165,6 +166,7 @@ fn with_text(text: Str) -> Family {
   source = Source(text.first_chars(200))
   person = Person {
     name: Name.of(text.first_chars(80)) else "Pat",
+    second_name: Name.of(text.first_chars(80)),
     place: Place(text.first_chars(80)),
     birth: Birth { source },
     death: Death { source },
