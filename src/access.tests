@@ -3,7 +3,7 @@ import server/access_test { Customer }
 import server/scenarios { anonymous }
 import server/two_worlds
 import ./account { joined, signed_in }
-import ./family { Birth, Death, Person, PersonId, born, born_between, dead, undated }
+import ./family { Birth, Death, Name, Person, PersonId, born, born_between, dead, undated }
 import ./gallery
 import ./imports { import_tree, summary_of, tuohy_file, upload }
 import ./gedcom/lines { file_of }
@@ -123,6 +123,28 @@ test "a visitor can't tell what a name or a place has been corrected to" with sc
 fn correcting_tom(tuohys: Tuohys, name: Str, place: Str) -> ExportCall<Person> {
   tom = Person { ..born(1920), name: "Tom Tuohy" }
   Server.records.edit_person(tuohys.id, tuohys.tom, Edit.of(tom, Person { ..tom, name, place }))
+}
+
+test "a visitor can't tell what second name has been entered since a release" with scenarios {
+  set_time_limit(5m)
+  two_worlds.run(play, worlds => {
+    maeve = archivist()
+    id = start_tree(maeve)
+    was = Person { ..born(1871), name: "Mary Tuohy", second_name: "Mary O'Brien" }
+    mary = enter(maeve, id, was.name, was)
+    release_now(maeve, id)
+    _ = worlds.secretly_either(
+      owner: maeve,
+      outsiders: [anonymous()],
+      () => maeve.post_call(calling(id, mary, was, "Molly Canny")),
+      () => maeve.post_call(calling(id, mary, was, "Aoife Hehir")),
+    )
+    expect anonymous().send(Server.gallery.search("tuohy")).total == 1
+  })
+}
+
+fn calling(tree_id: Str, id: PersonId, was: Person, second_name: Name) -> ExportCall<Person> {
+  Server.records.edit_person(tree_id, id, Edit.of(was, Person { ..was, second_name }))
 }
 
 test "a visitor can't read the sources or the notes of a public person" with scenarios {

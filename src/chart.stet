@@ -1,12 +1,13 @@
 // A family as the page draws it. Visitors get these too, so they have no sources and no notes.
 import ./births { Span }
 import ./contradictions { Review }
-import ./family { Birth, Family, Person, PersonId, Year }
+import ./family { Birth, Family, Name, Person, PersonId, Year }
 import ./limits { Years, far }
 
 pub data Figure {
   key id: PersonId,
   name: Text,
+  second_name: Name?,
   place: Text,
   born: Span,
   is_inferred: Bool,  // Whether `born` says more than this person's own bracket does.
@@ -16,6 +17,7 @@ pub data Figure {
 
 pub spec fn Figure.depicts(self, person: Person) -> Bool {
   @name == person.name
+    and @second_name == person.second_name
     and @place == person.place
     and if person.death is some(death) {
       @is_dead and @died == death.year
@@ -123,6 +125,7 @@ fn figure(id: PersonId, person: Person, review: Review, this_year: Year) -> Figu
   Figure {
     id,
     name: person.name,
+    second_name: person.second_name,
     place: person.place,
     born: if is_inferred { narrowed } else { recorded },
     is_inferred,

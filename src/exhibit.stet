@@ -31,9 +31,9 @@ pub fn of(released: Tree, working: Tree, this_year: Year) -> Exhibit? {
   visible = privacy.visible(released.kin, working.kin, this_year)
   if visible.people.size == 0 { return none }
   spec as_released = visible
-  public = retractions.without_corrected_places(visible, working.kin)
+  public = retractions.without_corrected_words(visible, working.kin)
 
-  // A place has no bearing on who is safe.
+  // A second name or a place has no bearing on who is safe.
   prove every id, _ in public.people { is_safe(public, id, this_year) } by {
     prove every years: Years {
       if births.fits(years, public, this_year) { births.fits(years, as_released, this_year) }
@@ -59,6 +59,7 @@ pub spec fn Exhibit.has_only_the_words_of(self, version: Tree) -> Bool {
     and every figure in @chart.figures {
       version.kin.people.get(figure.id) is some(person)
         and figure.name == person.name
+        and (figure.second_name == person.second_name or figure.second_name is none)
         and (figure.place == person.place or figure.place == "")
     }
 }
@@ -74,6 +75,11 @@ pub spec fn Exhibit.has_only_the_safe(
       and working.kin.people.get(figure.id) is some(current)
       and figure.depicts(Person {
         ..person,
+        second_name: if person.second_name == current.second_name {
+          person.second_name
+        } else {
+          none
+        },
         place: if person.place == current.place { person.place } else { "" },
       })
       and not retractions.is_taken_back(released.kin, working.kin, figure.id, this_year)

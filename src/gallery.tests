@@ -3,7 +3,7 @@ import test_tabs { css, open_tab }
 import server/scenarios { TestClient, anonymous, kill, start, wait }
 import ./births { Span }
 import ./dossier
-import ./family { Death, Link, Person, PersonId, Year, born, dead, undated }
+import ./family { Death, Link, Name, Person, PersonId, Year, born, dead, undated }
 import ./main { play }
 import ./records { amend, enter }
 import ./releases { archivist, release_now }
@@ -304,6 +304,29 @@ test "a corrected place is blank until the next release, and finds nobody" with 
   })
 }
 
+test "a second name waits for a release, and goes at once if it's changed" with scenarios {
+  play(() => {
+    maeve = archivist()
+    Tuohys { id, pat, .. } = release_tuohys(maeve)
+    without = anonymous().send(Server.gallery.family(id))
+    amend(maeve, id, pat, it => { it.second_name = "Paddy Twohy" })
+    expect anonymous().send(Server.gallery.family(id)) == without
+    release_now(maeve, id)
+    released = anonymous().send(Server.gallery.family(id))
+    expect released.chart.figures[0].second_name == "Paddy Twohy"
+    expect anonymous()
+      .send(Server.gallery.download(id))
+      .contains("1 NAME Pat /Tuohy/\n1 NAME Paddy /Twohy/\n")
+
+    corrected: Name? = each(none, some(Name("Patsy Twohy")), some(Name("Páddy Twohy")))
+    amend(maeve, id, pat, it => { it.second_name = corrected })
+    expect anonymous().send(Server.gallery.family(id)) == without and found("twohy").is_empty()
+    expect not anonymous().send(Server.gallery.download(id)).contains("Twohy")
+    amend(maeve, id, pat, it => { it.second_name = "Paddy Twohy" })
+    expect anonymous().send(Server.gallery.family(id)) == released
+  })
+}
+
 test "someone whom only a recent death clears goes with a parent link, and not with a source"
     with scenarios {
   play(() => {
@@ -368,6 +391,19 @@ test "a visitor browses a diagram of the public people" with scenarios, test_tab
     expect tab.texts(css("[aria-label=parents] button")) == ["Pat Tuohy", "Nora O'Hehir"]
     tab.click("Nora O'Hehir")
     expect tab.texts(css(".facts .inferred")) == ["1850–1906"]
+  })
+}
+
+test "a visitor's panel has both names, and the box only the first" with scenarios, test_tabs {
+  play(() => {
+    maeve = archivist()
+    id = start_tree(maeve)
+    _ = enter(maeve, id, "Mary Tuohy", Person { ..born(1871), second_name: "Mary O'Brien" })
+    release_now(maeve, id)
+    tab = open_tab("/families/{id}")
+    tab.click("Select Mary Tuohy")
+    expect tab.texts(css(".panel h2, .panel .second-name")) == ["Mary Tuohy", "also Mary O'Brien"]
+    expect cards(tab) == "Mary Tuohy b. 1871"
   })
 }
 

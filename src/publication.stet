@@ -54,7 +54,7 @@ spec fn is_among(figures: [Figure], id: PersonId, person: Person) -> Bool {
 }
 
 export query status(user: User, db: State, now: Now, tree_id: Text) -> Status {
-  // Anyone in a release may be shown in some year. So the archivist is shown everyone whose name
+  // Anyone in a release may be shown in some year. So the archivist is shown everyone whose names
   // and place visitors don't already see.
   claim if succeeds and access.working_tree(db, user, tree_id) returns saved {
     current = access.exhibit_of(db, tree_id, calendar.year_of(now))

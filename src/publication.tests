@@ -71,7 +71,7 @@ test "a place that's edited after the preview is put before the archivist"
   })
 }
 
-type TextField = title | district | introduction | name | place | source | notes
+type TextField = title | district | introduction | name | second_name | place | source | notes
 
 test "whatever is typed, the Release tab has it exactly if visitors then get it"
     with scenarios, test_tabs {
@@ -86,6 +86,7 @@ test "whatever is typed, the Release tab has it exactly if visitors then get it"
       :district => heading.district = typed
       :introduction => heading.introduction = typed
       :name => amend(maeve, id, pat, it => { it.name = typed })
+      :second_name => amend(maeve, id, pat, it => { it.second_name = typed })
       :place => amend(maeve, id, pat, it => { it.place = typed })
       :source => amend(maeve, id, pat, it => { it.birth.source = typed })
       :notes => amend(maeve, id, pat, it => { it.notes = typed })
@@ -112,12 +113,12 @@ test "the Release tab lists those who may appear later, eldest first" with scena
     maeve = archivist()
     id = start_tree(maeve)
     _ = enter(maeve, id, "Tom", born(1950))
-    _ = enter(maeve, id, "Nora", Person { ..born(1927), place: "With Úna" })
+    _ = enter(maeve, id, "Nora", Person { ..born(1927), second_name: "Noreen", place: "With Úna" })
     _ = enter(maeve, id, "Ann", born(1900))
     tab = maeve.open_tab("/workroom/{id}?tab=release")
     expect tab.texts(css(".newly-public button")) == ["Ann"]
     expect tab.texts(css(".kept-hidden button")) == ["Nora", "Tom"]
-    expect tab.texts(css(".kept-hidden small")) == ["b. 1927 · With Úna", "b. 1950"]
+    expect tab.texts(css(".kept-hidden small")) == ["also Noreen", "b. 1927 · With Úna", "b. 1950"]
     expect tab.is_visible("2 people are hidden for now, but may appear later")
     tab.click("Release to the public")
     expect tab.texts(css(".kept-hidden button")) == ["Nora", "Tom"]

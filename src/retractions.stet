@@ -53,9 +53,10 @@ pub fn heading_left(released: Heading, working: Heading) -> Heading {
   left
 }
 
-// Blanks each place that the current records don't have.
-pub fn without_corrected_places(take shown: Family, working: Family) -> Family {
+// Blanks each second name and place that the current records don't have.
+pub fn without_corrected_words(take shown: Family, working: Family) -> Family {
   for id, edit person in shown.people {
+    if working.people.get(id)?.second_name != person.second_name { person.second_name = none }
     if working.people.get(id)?.place != person.place { person.place = "" }
   }
 

@@ -10,6 +10,7 @@ import ./downloads
 import ./kinship { Kinship }
 import ./layout { Shell }
 import ./person_finder { PersonFinder }
+import ./second_name { SecondName }
 
 view FamilyScreen(id: Text, edit person: PersonId? = none) at "/families/{id}" in Shell {
   live shown = await Server.gallery.family(id)
@@ -58,7 +59,9 @@ pub view ExhibitView(shown: Exhibit, edit person: PersonId?, children: view() = 
 view FigurePanel(chart: Chart, figure: Figure, on.select: PersonId?) {
   <aside class="card panel selected" aria-label="About {figure.name}">
     <header>
-      <hgroup><h2>{figure.name}</h2><p>{figure.place}</p></hgroup>
+      <hgroup>
+        <h2>{figure.name}</h2><SecondName name={figure.second_name}/><p>{figure.place}</p>
+      </hgroup>
       <button class="ghost icon" aria-label="Close" on.click={on.select(none)}>
         <Icon name={icons.x}/>
       </button>

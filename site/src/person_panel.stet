@@ -27,7 +27,9 @@ pub view PersonPanel(bench: Workbench, file: Dossier, on.select: PersonId?) {
 
   <aside class="card panel selected" aria-label="About {@person.name}">
     <header>
-      <hgroup><h2>{@person.name}</h2><SecondName name={@person.second_name}/><p>{@person.place}</p></hgroup>
+      <hgroup>
+        <h2>{@person.name}</h2><SecondName name={@person.second_name}/><p>{@person.place}</p>
+      </hgroup>
       <button class="ghost icon" aria-label="Close" on.click={on.select(none)}>
         <Icon name={icons.x}/>
       </button>

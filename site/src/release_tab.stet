@@ -12,6 +12,7 @@ import ../../src/releases { Edition }
 import ../../src/tree { Heading }
 import ../../src/workbench { Workbench }
 import ./dates
+import ./second_name { SecondName }
 import ./standing_badge
 
 pub view ReleaseTab(bench: Workbench, on.select: PersonId) {
@@ -150,6 +151,7 @@ view FigureRows(bench: Workbench, figures: [Figure], on.select: PersonId) {
     <li>
       <div>
         <button class="link" on.click={on.select(figure.id)}>{figure.name}</button>
+        <SecondName name={figure.second_name}/>
         <small>{dates.caption(figure)}</small>
       </div>
       if bench.standings.get(figure.id) is some(standing) {

@@ -2,7 +2,7 @@
 import unicode
 import ../births { Span }
 import ../chart { Chart }
-import ../family { Death, Family, Link, PersonId }
+import ../family { Death, Family, Link, Name, PersonId }
 import ./lines
 import ./output { Output }
 import ./parentage
@@ -11,7 +11,7 @@ import ./parentage
 data Individual {
   id: PersonId,
   name: Text,
-  second_name: Text? = none,
+  second_name: Name?,
   place: Text,
   born: Span,
   death: Death?,
@@ -24,7 +24,7 @@ pub fn of_records(kin: Family) -> Text {
   people = kin.people.map((id, person) => Individual {
     id,
     name: person.name,
-    second_name: person.second_name.map(name => Text(name)),
+    second_name: person.second_name,
     place: person.place,
     born: Span {
       earliest: person.birth.earliest.map(year => Int(year)),
@@ -43,6 +43,7 @@ pub fn of_chart(shown: Chart) -> Text {
   people = shown.figures.map(it => Individual {
     id: it.id,
     name: it.name,
+    second_name: it.second_name,
     place: it.place,
     born: it.born,
     death: if it.is_dead { Death { year: it.died } } else { none },
