@@ -105,7 +105,7 @@ spec fn Hit.is_from(self, shown: Exhibit) -> Bool {
     and @child_count == shown.chart.descents.count(it => it.parent == @figure.id)
 }
 
-// `hits` has the first of the `total` who match, by name.
+// `hits` has the first of the `total` who match, by main name.
 pub data Results { hits: List<Hit> = [], total: Int = 0 }
 
 const max_hits = 50
@@ -137,7 +137,8 @@ export query search(db: State, now: Now, text: Text) -> Results by anyone {
 }
 
 fn is_match(figure: Figure, text: Str) -> Bool {
-  names.matches("{figure.name} {figure.place}", text.first_bytes(max_search_bytes))
+  searched = "{figure.name} {figure.second_name else ""} {figure.place}"
+  names.matches(searched, text.first_bytes(max_search_bytes))
 }
 
 fn hits_in(tree_id: Str, shown: Exhibit, text: Str) -> List<Hit> {

@@ -7,7 +7,7 @@ import ./family { Death, Link, Name, Person, PersonId, Year, born, dead, undated
 import ./main { play }
 import ./records { amend, enter }
 import ./releases { archivist, release_now }
-import ./samples
+import ./samples { load_sample }
 import ./tree { Heading }
 import ./trees { start_tree }
 import ./workbench { Tuohys, cards, enter_tuohys }
@@ -69,8 +69,7 @@ test "a visitor downloads just what the diagram shows at that moment" with scena
   set_time_limit(2m)
   play(() => {
     maeve = archivist()
-    maeve.send(Server.samples.load())
-    id = maeve.send(Server.trees.list()).filter(it => it.title == "The Tuohys of Feakle")[0].id
+    id = load_sample(maeve, "The Tuohys of Feakle")
     release_now(maeve, id)
     team = Map.of(maeve.send(Server.workbench.open(id)).chart.figures, it => (copy it.name, it))
     expect team["Peg Canny"].born == Span { earliest: 1876, latest: 1927 }
@@ -181,6 +180,26 @@ test "a search covers places, and every released tree" with scenarios {
     expect hits.map(hit => copy hit.tree_title).sorted() == ["The Boyles", "The Hehirs"]
     expect anonymous().send(Server.gallery.families()).map(it => copy it.heading.title)
       == ["The Boyles", "The Cannys", "The Hehirs"]
+  })
+}
+
+test "hits go by their main names, and a hidden person's second name finds nobody" with scenarios {
+  play(() => {
+    maeve = archivist()
+    id = start_tree(maeve)
+    for (name, second_name, year) in [
+      ("Úna Tuohy", "Agnes Canny", 1850),
+      ("Bríd Canny", "Delia Canny", 1860),
+      ("Aoife Tuohy", "Eva Canny", 1990),
+    ] {
+      _ = enter(maeve, id, name, Person { ..born(Year(year)), second_name: Name(second_name) })
+    }
+
+    release_now(maeve, id)
+    results = anonymous().send(Server.gallery.search("canny"))
+    expect results.total == 2
+    expect results.hits.map(hit => copy hit.figure.name) == ["Bríd Canny", "Úna Tuohy"]
+    expect found("eva").is_empty() and found("tuohyagnes").is_empty()
   })
 }
 
@@ -404,6 +423,43 @@ test "a visitor's panel has both names, and the box only the first" with scenari
     tab.click("Select Mary Tuohy")
     expect tab.texts(css(".panel h2, .panel .second-name")) == ["Mary Tuohy", "also Mary O'Brien"]
     expect cards(tab) == "Mary Tuohy b. 1871"
+  })
+}
+
+test "a visitor finds Mary Tuohy once, by either name or by both" with scenarios, test_tabs {
+  set_time_limit(2m)
+  play(() => {
+    maeve = archivist()
+    id = load_sample(maeve, "The Tuohys of Feakle")
+    desk = maeve.open_tab("/workroom/{id}?tab=people")
+    desk.click("Mary Tuohy")
+    desk.click("Edit")
+    desk.type("Also known as", "Mary O'Brien")
+    desk.click("Save")
+    expect maeve.send(Server.trees.history(id, none)).items[0].summary
+      == "Corrected Mary Tuohy: changed the second name"
+    release_now(maeve, id)
+
+    tab = open_tab("/")
+    for typed in ["mary obrien", "tuohy obrien", "mary", "ayle obrien mary"] {
+      tab.type("Search", typed)
+      wait(1s)
+      expect tab.is_visible("1 person found")
+      expect tab.texts(css(".hits a, .hits .second-name")) == ["Mary Tuohy", "also Mary O'Brien"]
+    }
+
+    tab.type("Search", "obrien")
+    wait(1s)
+    expect tab.texts(css(".hits a")) == ["Mary Tuohy", "Seán O'Brien", "Thomas O'Brien"]
+    tab.click("Mary Tuohy")
+    expect tab.texts(css(".panel h2, .panel .second-name")) == ["Mary Tuohy", "also Mary O'Brien"]
+    expect not cards(tab).contains("Mary O'Brien") and not cards(tab).contains("also")
+    tab.type("Find a person", "mary obrien")
+    expect tab.texts(css("[role=option] .second-name")) == ["also Mary O'Brien"]
+    expect tab.count(css("[role=option]")) == 1
+    expect anonymous()
+      .send(Server.gallery.download(id))
+      .contains("1 NAME Mary /Tuohy/\n1 NAME Mary /O'Brien/\n")
   })
 }
 

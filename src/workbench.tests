@@ -6,6 +6,7 @@ import ./gallery { release_sean, ways_to_write_sean }
 import ./main { play }
 import ./records { enter }
 import ./releases { archivist, release_now }
+import ./samples { load_sample }
 import ./trees { start_tree }
 
 pub data Tuohys { id: Text, pat: PersonId, nora: PersonId, tom: PersonId, una: PersonId }
@@ -156,6 +157,34 @@ test "the team finds a name however it's punctuated" with scenarios, test_tabs {
     tab.type("Search", "osullivans")
     wait(1s)
     expect tab.texts(css("tbody a")) == ["The O'Sullivans of Beara"]
+  })
+}
+
+test "the team finds Tadhg by his second name and his place" with scenarios, test_tabs {
+  set_time_limit(120s)
+  play(() => {
+    maeve = archivist()
+    id = load_sample(maeve, "The O'Sullivans of Beara")
+    tab = maeve.open_tab("/workroom/{id}?tab=people")
+    tab.click("Tadhg Ó Súilleabháin")
+    tab.click("Edit")
+    tab.type("Also known as", "Timothy Sullivan")
+    tab.click("Save")
+    for typed in ["timothy allihies", "Sullivan, Tadhg"] {
+      tab.type("Search", typed)
+      wait(1s)
+      expect tab.texts(css("tbody .link, tbody .second-name"))
+        == ["Tadhg Ó Súilleabháin", "also Timothy Sullivan"]
+      tab.type("Find a person", typed)
+      expect tab.count(css("[role=option]")) == 1
+      expect tab.has_text(css("[role=option]"), "Tadhg Ó Súilleabháin")
+      expect tab.texts(css("[role=option] .second-name")) == ["also Timothy Sullivan"]
+      tab.press("escape")
+    }
+
+    people = maeve.send(Server.trees.download(id)).split_text(" INDI\n")[1..].map(it => Text(it))
+    expect people[0].starts_with("1 NAME Tadhg /Ó Súilleabháin/\n1 NAME Timothy /Sullivan/\n")
+    expect people.map(it => Int(it.count("1 NAME "))) == [2, 1, 1, 1, 1, 1, 1, 1, 1, 1]
   })
 }
 

@@ -3,6 +3,7 @@ import icons { Icon }
 import ../../src/gallery { Hit, ListedFamily, Results }
 import ./dates
 import ./layout { Shell }
+import ./second_name { SecondName }
 
 view HomeScreen(edit search: Text = "") at "/" in Shell {
   live families = await Server.gallery.families()
@@ -72,6 +73,7 @@ view HitRow(hit: Hit) {
   <li>
     <div>
       <a href="/families/{hit.tree_id}?person={hit.figure.id}">{hit.figure.name}</a>
+      <SecondName name={hit.figure.second_name}/>
       <small>{dates.caption(hit.figure)}</small>
       <small>{hit.tree_title}</small>
     </div>

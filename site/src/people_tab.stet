@@ -2,9 +2,10 @@
 import fields
 import extra/data_table { DataTable, Query }
 import ../../src/chart { Figure }
-import ../../src/family { PersonId }
+import ../../src/family { Name, PersonId }
 import ../../src/workbench { Workbench }
 import ./dates
+import ./second_name { SecondName }
 import ./standing_badge { StandingBadge }
 import ./table_search { Search }
 
@@ -12,6 +13,7 @@ import ./table_search { Search }
 data PersonRow {
   id: PersonId,
   name: Text,
+  second_name: Name?,
   place: Text,
   born: Int?,
   born_label: Text,
@@ -30,6 +32,7 @@ fn row_for(figure: Figure, bench: Workbench) -> PersonRow {
   var row = PersonRow {
     id: figure.id,
     name: figure.name,
+    second_name: figure.second_name,
     place: figure.place,
     born: figure.born.latest,
     born_label: dates.span(figure.born),
@@ -42,6 +45,7 @@ fn row_for(figure: Figure, bench: Workbench) -> PersonRow {
 
   row.plain = table_search.plain_text([
     row.name,
+    row.second_name else "",
     row.place,
     row.born_label,
     row.died_label,
@@ -76,7 +80,10 @@ pub view PeopleTab(bench: Workbench, on.select: PersonId) {
   <DataTable table={@table} label="People of this tree" empty="Nobody is in this tree yet.">
     view cell(row, field) {
       match field {
-        "name" => <button class="link" on.click={on.select(row.id)}>{row.name}</button>
+        "name" => <div>
+          <button class="link" on.click={on.select(row.id)}>{row.name}</button>
+          <SecondName name={row.second_name}/>
+        </div>
         "born" => <span class.inferred={row.is_inferred}>{row.born_label}</span>
         "died" => "{row.died_label}"
         "privacy" => if bench.standings.get(row.id) is some(standing) {

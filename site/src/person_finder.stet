@@ -2,12 +2,14 @@ import widgets/combobox
 import ../../share/names
 import ../../src/chart { Figure }
 import ./dates
+import ./second_name { SecondName }
 
 // Picks someone by typing. Names repeat in a family, so each comes with a birth and a place.
 pub view PersonFinder(label: Str, figures: [Figure], on.pick: Figure) {
   var typed = ""
   live found = figures.filter(figure => {
-    @typed.is_blank() or names.matches("{figure.name} {figure.place}", @typed)
+    searched = "{figure.name} {figure.second_name else ""} {figure.place}"
+    @typed.is_blank() or names.matches(searched, @typed)
   })
 
   <combobox.Combobox
@@ -24,7 +26,10 @@ pub view PersonFinder(label: Str, figures: [Figure], on.pick: Figure) {
     }
   >
     view row(figure) {
-      <span>{figure.name}" "<small class="muted">{dates.caption(figure)}</small></span>
+      <span>
+        {figure.name}" "<small class="muted">{dates.caption(figure)}</small>
+        <SecondName name={figure.second_name}/>
+      </span>
     }
   </combobox.Combobox>
 }
