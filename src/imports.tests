@@ -114,6 +114,26 @@ test "an empty or a denied death makes nobody public" with scenarios {
   })
 }
 
+test "someone who was last known alive in 2020 stays hidden" with scenarios {
+  play(() => {
+    maeve = archivist()
+    deaths = ["|2 DATE AFT 2020", " Y|2 DATE AFT 2020", "|2 DATE BEF 2020"]
+    records = List.filled_by(3, n => "0 INDI|1 NAME P{n}|1 BIRT|2 DATE 1955|1 DEAT{deaths[n]}")
+    file = file_of(records.join("|"))
+    expect summary_of(maeve, file).warnings.map(it => "{it.person}: {it.message}") == [
+      "P0: A death was left out, since it's dated only with AFT, which may mean “last known alive”.",
+      "P1: The death was kept without its date “AFT 2020”, since it isn't a plain date.",
+      "P2: The death was kept without its date “BEF 2020”, since it isn't a plain date.",
+    ]
+    id = import_tree(maeve, file)
+    for n in 0..3 {
+      expect entered(maeve, id, "P{n}").death == if n == 0 { none } else { some(Death {}) }
+    }
+
+    expect public_after_release(maeve, id).map(it => it.name) == ["P1", "P2"]
+  })
+}
+
 test "a mother's birth clears her son, but not if he was adopted" with scenarios {
   play(() => {
     maeve = archivist()

@@ -21,7 +21,9 @@ spec fn has_death(record: Line, this_year: Year) -> Bool {
     event.tag == "DEAT"
       and (event.says("Y")
         or (not event.says("N") and any line in event.under {
-          line.tag == "DATE" and dates.parse(line.value, this_year) is not none
+          line.tag == "DATE"
+            and dates.parse(line.value, this_year) is some(date)
+            and date is not :after(_)
         }))
   }
 }
@@ -183,16 +185,27 @@ fn death_of(record: Line, document: Document, this_year: Year, edit log: Report)
   Death { year: with_year?.plain_year(), source: source_of([event], document, edit log) }
 }
 
-// A death makes someone public, and some programs write an empty DEAT for the living.
+// A death makes someone public. Some programs write an empty DEAT for the living, and some
+// researchers write AFT for when a person was last known alive.
 fn is_death(event: Line, this_year: Year) -> Bool {
   event.says("Y")
-    or (not event.says("N")
-      and event.under.any(it => it.tag == "DATE" and dates.parse(it.value, this_year) is not none))
+    or (not event.says("N") and has_date(event, this_year, date => date is not :after(_)))
+}
+
+fn has_date(event: Line, this_year: Year, is_wanted: fn(Date) -> Bool) -> Bool {
+  event.under.any(it => {
+    it.tag == "DATE" and dates.parse(it.value, this_year) is some(date) and is_wanted(date)
+  })
 }
 
 fn why_left_out(event: Line, this_year: Year) -> Str {
   if is_death(event, this_year) { return "another was kept" }
-  if event.says("N") { "it says N" } else { "it has neither Y nor a usable date" }
+  if event.says("N") { return "it says N" }
+  if has_date(event, this_year, date => date is :after(_)) {
+    return "it's dated only with AFT, which may mean “last known alive”"
+  }
+
+  "it has neither Y nor a usable date"
 }
 
 // ## Sources and notes

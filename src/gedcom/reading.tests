@@ -86,6 +86,14 @@ test "a death needs Y or a usable date, and only a plain date gives its year" {
     ("1 DEAT Y|2 DATE 2031", some(Death {}), 1),
     ("1 DEAT Y|2 SOUR Tale|1 DEAT|2 DATE 1899|1 DEAT|2 DATE 1900", some(Death { year: 1899 }), 2),
     ("1 DEAT|1 DEAT Y", some(Death {}), 1),
+    ("1 DEAT Y|2 DATE AFT 2020", some(Death {}), 1),
+    ("1 DEAT|2 DATE BEF 2020", some(Death {}), 1),
+    ("1 DEAT|2 DATE AFT 2020|2 DATE 2022", some(Death { year: 2022 }), 1),
+    ("1 DEAT|2 DATE AFT 2020|2 SOUR Tale|1 DEAT Y", some(Death {}), 1),
+    ("1 DEAT|2 DATE AFT 2020", none, 1),
+    ("1 DEAT|2 DATE  aft 3 MAR 1899|2 SOUR Stone", none, 1),
+    ("1 DEAT|2 DATE AFT 2020|2 DATE AFT 2021|2 DATE 2031", none, 1),
+    ("1 DEAT|2 DATE AFT 2020|1 DEAT N|2 DATE 2021", none, 2),
     ("1 DEAT", none, 1),
     ("1 DEAT|2 DATE|2 PLAC Ennis|2 SOUR Stone", none, 1),
     ("1 DEAT|2 DATE Living", none, 1),
@@ -210,10 +218,10 @@ const pieces: [Str] = [
   "0 @A@ INDI", "0 @B@ INDI", "0 @C@ INDI", "0 @F@ FAM", "0 @G@ FAM", "0 @S@ SOUR", "1 HUSB @A@",
   "1 WIFE @B@", "1 WIFE @C@", "1 CHIL @A@", "1 CHIL @C@", "1 FAMC @F@|2 PEDI foster", "1 CONT",
   "1 BIRT|2 DATE ABT 2025", "1 CHR|2 DATE 2030", "1 DEAT|2 SOUR @S@", "1 DEAT|2 DATE Living",
-  "1 NOTE @A@", "1 NAME /",
+  "1 NOTE @A@", "1 NAME /", "1 DEAT|2 DATE AFT 2020",
 ]
 
-type Piece = Int where 0 <= it < 19
+type Piece = Int where 0 <= it < 20
 
 test "however a file's lines are mixed, it gives sound links and invents no death" (
   picks: List<Piece>,
