@@ -126,10 +126,7 @@ fn birth_of(record: Line, document: Document, this_year: Year, edit log: Report)
   claim dates.is_by(result, this_year)
 
   (born, baptized) = (record.all(births), record.all(baptisms))
-  for event in born + baptized {
-    if event.value.is_blank() or event.says("Y") { continue }
-    log.warn(event, "{quoted(event)} was left out, since it isn't on a DATE line.")
-  }
+  warn_of_stray_dates(born, edit log)
 
   // `cited` has the events that gave the years.
   var bracket: Birth? = none, cited = List<read Line>()
@@ -143,11 +140,14 @@ fn birth_of(record: Line, document: Document, this_year: Year, edit log: Report)
     }
   }
 
+  // A baptism's date is no loss once a birth has given the years.
+  has_years = (bracket else Birth {}) != Birth {}
+  if not has_years { warn_of_stray_dates(baptized, edit log) }
   for it in dates_of(baptized, this_year, edit log) {
     if bracket is none and it.plain_year() is some(year) {
       bracket = Birth { latest: year }
       cited.push(it.event)
-    } else {
+    } else if not has_years {
       why = if bracket is none { "it isn't a plain date" } else { "another date gives the birth" }
       log.warn(it.line, "The baptism date {quoted(it.line)} was left out, since {why}.")
     }
@@ -158,6 +158,13 @@ fn birth_of(record: Line, document: Document, this_year: Year, edit log: Report)
   }
 
   Birth { ..(bracket else Birth {}), source: source_of(cited, document, edit log) }
+}
+
+fn warn_of_stray_dates(events: [read Line], edit log: Report) {
+  for event in events {
+    if event.value.is_blank() or event.says("Y") { continue }
+    log.warn(event, "{quoted(event)} was left out, since it isn't on a DATE line.")
+  }
 }
 
 fn death_of(record: Line, document: Document, this_year: Year, edit log: Report) -> Death? {

@@ -71,6 +71,19 @@ test "with no usable birth, the first plain baptism gives a latest year" {
   expect only("1 CHR|2 SOUR Register|1 BIRT|2 SOUR Tale").birth == Birth { source: "Tale" }
 }
 
+test "a baptism's date gets no warning when a birth date gave the years" {
+  baptism = each("BAPM|2 DATE 6 JUN 1885", "CHR|2 DATE ABT 1885", "CHR|2 DATE soon", "CHR 1885")
+  facts = "1 {baptism}|1 BIRT|2 DATE 4 JUN 1885"
+  expect only(facts).birth == Birth { earliest: 1885, latest: 1885 }
+  expect warnings("0 INDI|{facts}").is_empty() and skips("0 INDI|{facts}") == ""
+}
+
+test "a baptism's date that's left out gets a warning when no birth date gave any years" {
+  birth = each("", "|1 BIRT|2 SOUR", "|1 BIRT|2 DATE BEF 1850|1 BIRT|2 DATE AFT 1940")
+  facts = "1 {each("CHR|2 DATE ABT 1885", "BAPM 1885")}{birth}"
+  expect only(facts).birth == Birth {} and warnings("0 INDI|{facts}").size == 1
+}
+
 test "a date on the event's own line isn't dropped without a warning" {
   expect only("1 BIRT 1950").birth == Birth {}
   expect warnings("0 INDI|1 BIRT 1950|1 CHR Y")
