@@ -101,6 +101,7 @@ dialog:has(.fields) { width: 38rem }
 dialog:has(.import-file) { width: 48rem }
 .facts.findings { grid-template-columns: repeat(auto-fit, minmax(7.5rem, 1fr)) }
 .import-file, .skipped { overflow-wrap: anywhere }
+td.wraps { min-width: 10rem; white-space: normal; overflow-wrap: anywhere }
 
 .dispute { border-inline-start: 4px solid var(--destructive); --gap: 0.5rem }
 .badge.withheld { background: var(--hidden-fill); color: light-dark(#554180, #cdbff0) }

@@ -281,6 +281,20 @@ test "a refusal and warnings are shown, each for the latest file" with scenarios
   })
 }
 
+test "a long warning is read whole without scrolling sideways" with scenarios, test_tabs {
+  set_time_limit(2m)
+  play(() => {
+    tab = joined("ann").open_tab("/workroom")
+    tab.resize(1280, 800)
+    tab.click("Import GEDCOM")
+    baptized = "0 INDI|1 NAME Bridget /Moloney/|1 CHR|2 DATE ABT 1885"
+    unbroken = "0 INDI|1 NAME {"W".repeat(80)}|1 BIRT|2 DATE {"W".repeat(80)}"
+    choose(tab, "long.ged", file_of(each(baptized, "{baptized}|{unbroken}")))
+    expect tab.is_visible("The baptism date “ABT 1885” was left out, since it isn't a plain date.")
+    expect not tab.overflows_horizontally(css("dialog, dialog :has(> table), dialog td"))
+  })
+}
+
 test "an import whose reply is lost is saved once" with scenarios, test_tabs {
   set_time_limit(2m)
   play(() => {

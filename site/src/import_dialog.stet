@@ -98,8 +98,8 @@ view WarningTable(summary: Summary) {
   var query = Query { page_size: 5 }
   live columns = [
     data_table.column("line", "Line"),
-    data_table.column("person", "Person", also_shows: ["found_by"]),
-    data_table.column("message", "Warning"),
+    data_table.column("person", "Person", cell_class: "wraps", also_shows: ["found_by"]),
+    data_table.column("message", "Warning", cell_class: "wraps"),
   ]
   live rows = rows_for(summary)
   live search = Search(@query.search)
