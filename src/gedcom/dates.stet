@@ -25,9 +25,16 @@ pub spec fn is_by(bracket: Birth, this_year: Year) -> Bool {
   (bracket.earliest else 0) <= this_year and (bracket.latest else 0) <= this_year
 }
 
+// Whether a date's first word is AFT, in either case.
+pub spec fn begins_with_aft(text: Str) -> Bool {
+  upper = text.upper_ascii()
+  upper.words().list().first() == "AFT"
+}
+
 // This is none if the date is unusable.
 pub fn parse(text: Str, this_year: Year) -> Date? {
   claim if result is some(date) { date.last_named() <= this_year }
+  claim if result is some(date) { (date is :after(_)) == begins_with_aft(text) }
 
   upper = text.upper_ascii()
   words = upper.words().list()

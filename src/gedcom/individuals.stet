@@ -28,10 +28,22 @@ spec fn has_death(record: Line, this_year: Year) -> Bool {
   }
 }
 
+// All that the file says of this person's death is when they were last known alive.
+spec fn is_only_dead_after(record: Line) -> Bool {
+  every event in record.under {
+    if event.tag == "DEAT" {
+      not event.says("Y") and every line in event.under {
+        if line.tag == "DATE" { dates.begins_with_aft(line.value) }
+      }
+    }
+  }
+}
+
 pub fn person_of(record: Line, document: Document, this_year: Year, edit log: Report) -> Person {
   claim has_no_year_after(result, this_year)
 
   claim (result.death is not none) == has_death(record, this_year)
+  claim if is_only_dead_after(record) { result.death is none }
 
   log.mark_read(record)
   name = name_of(record, edit log)
