@@ -9,6 +9,7 @@ import ./access
 import ./calendar
 import ./chart { Figure }
 import ./exhibit { Exhibit }
+import ./family { PersonId }
 import ./gedcom/writing
 import ./state { State }
 import ./tree { Heading }
@@ -105,6 +106,8 @@ spec fn Hit.is_from(self, shown: Exhibit) -> Bool {
     and @child_count == shown.chart.descents.count(it => it.parent == @figure.id)
 }
 
+spec fn Hit.who(self) -> (Text, PersonId) { (@tree_id, @figure.id) }
+
 // `hits` has the first of the `total` who match, by main name.
 pub data Results { hits: List<Hit> = [], total: Int = 0 }
 
@@ -127,12 +130,28 @@ export query search(db: State, now: Now, text: Text) -> Results by anyone {
       }
 
   claim succeeds and result.hits.size == min(result.total, max_hits)
+  claim succeeds and result.hits.all_distinct(Hit.who)
 
   if text.is_blank() { return Results {} }
   var hits = List<Hit>()
-  for id, shown in on_show(db, now) { hits.append(hits_in(id, shown, text)) }
+  exhibits = on_show(db, now)
+  for id, shown in exhibits {
+    invariant every hit in hits {
+      not _rest.has(hit.tree_id)
+        and exhibits.get(hit.tree_id) is some(source)
+        and hit.is_from(source)
+        and is_match(hit.figure, text)
+    }
 
+    invariant hits.all_distinct(Hit.who)
+
+    prove shown.chart.has_nobody_twice()
+    hits.append(hits_in(id, shown, text))
+  }
+
+  spec unsorted = hits
   hits.sort_by(hit => text_search.fold(hit.figure.name))
+  proof permutation_distinct(hits, unsorted, Hit.who)
   Results { hits: hits[..min(hits.size, max_hits)], total: hits.size }
 }
 
@@ -147,6 +166,7 @@ fn hits_in(tree_id: Str, shown: Exhibit, text: Str) -> List<Hit> {
   }
 
   claim result.size == shown.chart.figures.count(it => is_match(it, text))
+  claim if shown.chart.has_nobody_twice() { result.all_distinct(Hit.who) }
 
   found = shown.chart.figures.filter(it => is_match(it, text))
   found.map(figure => Hit {
