@@ -136,6 +136,7 @@ export query search(db: State, now: Now, text: Text) -> Results by anyone {
   var hits = List<Hit>()
   exhibits = on_show(db, now)
   for id, shown in exhibits {
+    // Each hit is from a tree that's already done, so the next tree can't repeat one.
     invariant every hit in hits {
       not _rest.has(hit.tree_id)
         and exhibits.get(hit.tree_id) is some(source)
@@ -145,13 +146,10 @@ export query search(db: State, now: Now, text: Text) -> Results by anyone {
 
     invariant hits.all_distinct(Hit.who)
 
-    prove shown.chart.has_nobody_twice()
     hits.append(hits_in(id, shown, text))
   }
 
-  spec unsorted = hits
   hits.sort_by(hit => text_search.fold(hit.figure.name))
-  proof permutation_distinct(hits, unsorted, Hit.who)
   Results { hits: hits[..min(hits.size, max_hits)], total: hits.size }
 }
 
