@@ -54,7 +54,7 @@ def longest_texts():
     records = []
     for number in range(1000):
         generation, place = divmod(number, 100)
-        records += [f"0 @{number}@ INDI\n", exact(1, "NAME", name), exact(1, "NOTE", notes)]
+        records += [f"0 @{number}@ INDI\n", exact(1, "NAME", name) * 2, exact(1, "NOTE", notes)]
         records += [f"1 BIRT\n2 DATE {1680 + 30 * generation}\n", exact(2, "SOUR", source)]
         records += [exact(2, "PLAC", name), "1 DEAT Y\n", exact(2, "SOUR", source)]
         if generation:
@@ -67,7 +67,7 @@ def longest_texts():
 def check_downloads():
     tree = import_tree(longest_texts())
     file = call(admin, "trees/download", id=tree)
-    assert file.count("𝔫") == 2 * (1000 * (2 * 79 + 2 * 199 + 999) + 1800 * 199)
+    assert file.count("𝔫") == 2 * (1000 * (3 * 79 + 2 * 199 + 999) + 1800 * 199)
     assert call(admin, "trees/download", id=import_tree(file)) == file
 
     edition = call(admin, "publication/status", tree_id=tree)["edition"]

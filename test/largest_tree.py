@@ -36,6 +36,7 @@ def wait_for_server():
 def add(tree, number, parents, year):
     person = {
         "name": f"Tuohy {number} ".ljust(80, "𝔫"),
+        "second_name": f"Tuohy Twohig {number} ".ljust(80, "𝔫"),
         "place": "𝔭" * 80,
         "birth": {"earliest": year, "latest": year, "source": SOURCE},
         "notes": "𝔫" * 1000,
@@ -94,8 +95,10 @@ def check():
 
     correct(tree, ids[0], name="Pat Canny")
     correct(tree, ids[1], place="Ayle")
+    correct(tree, ids[2], second_name="Pat Twohig")
     assert shown(tree) == set(ids[1:900])
     assert call(visitor, "gallery/search", text="tuohy, 𝔭")["total"] == 898
+    assert call(visitor, "gallery/search", text="twohig")["total"] == 898
     assert call(admin, "publication/status", tree_id=tree)["last_release"]["off_show_count"] == 1
 
 
