@@ -1,6 +1,6 @@
 # Sinsir
 
-A heritage center's family trees. Genealogists enter people, parent links, deaths and whatever birth years they can bracket. The app narrows everyone's possible birth years, shows which records set them, and names the records that contradict each other. An archivist releases a consistent tree, and visitors browse and search the people who are safe to show. Trees come in and go out as GEDCOM files. NOTES.md has the rules, and the open questions.
+A heritage center's family trees. Genealogists enter people, parent links, deaths and whatever birth years they can bracket. The app narrows everyone's possible birth years, shows which records set them, and names the records that contradict each other. An archivist releases a consistent tree, and visitors browse and search the people who are safe to show, by either of their names. Trees come in and go out as GEDCOM files. NOTES.md has the rules, and the open questions.
 
     ADMIN_EMAIL=you@example.com ADMIN_PASSWORD=a-long-password stet run --watch
 
@@ -11,13 +11,13 @@ To check a change, run `stet prove --thorough` and `stet test --thorough --scrip
 ## GEDCOM files
 The Workroom imports a GEDCOM 5.5.1 file as a new tree, and samples/tuohy.ged is one to try. The team's download is in a tree's "About this tree" panel, and includes the living. A visitor's is above the public diagram.
 
-**An import skips** all but a person's first NAME, one place, birth, baptism, death, notes and parents. So it loses sex, marriages, divorces, burials, occupations, other names, addresses, pictures, notes on events or families, and any source but an event's first. Days and months go too, and so does a couple's FAM if it has no children. Three skips can matter to who is public, so look for them among the skipped tags:
+**An import skips** all but a person's first two NAMEs, one place, birth, baptism, death, notes and parents. So it loses sex, marriages, divorces, burials, occupations, later names, addresses, pictures, notes on events or families, and any source but an event's first. Days and months go too, and so does a couple's FAM if it has no children, and a baptism's date if a birth gave the years. Three skips can matter to who is public, so look for them among the skipped tags:
 - A burial (BURI) isn't a death.
 - Only PEDI marks an adoption. A child who has just an ADOP, or another program's _FREL or _MREL, is linked as if by birth, and may be dated and cleared by those parents.
 - A privacy mark (RESN) hides nobody.
 
 **A download guesses** at what we don't record:
-- The surname is the last word, with any Ó, Ní, Uí, Mac or Nic just before it. That's wrong for "Pat Tuohy Jr", "Seán O Brien", "Máire de Búrca" or "Mac Giolla Phádraig", and a name of one word becomes a surname.
+- The surname is the last word, with any Ó, Ní, Uí, Mac or Nic just before it. That's wrong for "Pat Tuohy Jr", "Seán O Brien", "Máire de Búrca" or "Mac Giolla Phádraig", and a name of one word becomes a surname. A second NAME has no TYPE, such as married or aka.
 - A lone or first-linked parent is HUSB, even a mother. Two parents share a FAM whether or not they married. Nobody has a SEX.
 - A place is written as a residence, even if it came from a birth or a baptism.
 - BEF and AFT include the year that they name, which other programs may not assume. An imported ABT goes back as BET … AND, and a baptism as a birth BEF its year.
@@ -31,13 +31,13 @@ Two tags of our own carry the rest. _EXACT has a text that GEDCOM would alter, s
 - **Contradictions** (src/contradictions.stet, src/workbench.stet). The team is sent a contradiction exactly when a tree's records can't all be true. The records that each one names are that tree's, and can't all be true even by themselves.
 - **Who is shown** (src/privacy.stet, src/exhibit.stet). Everyone who is shown has a death in the release, or was born over a century ago however its records are read. The released records of those who are shown are enough to tell that, so nobody is cleared by a hidden relative.
 - **Corrections** (src/doubts.stet, src/privacy.stet). Everyone who is shown is still in the team's current records. If those have no death for them, then even while they contradict each other, no set of them that could be true puts that person's birth within the century. Unless they have both a death and a recorded birth over a century ago, some set that could be true clears them, and no other such set makes its dates too early for their birth. Hiding someone whose death is only disputed by a child's birth is tested, and not proved.
-- **What's taken back** (src/retractions.stet, src/exhibit.stet). Each name, place and part of a heading that's shown is both the release's and the current records', or else is a blank or "A family tree". Nobody is shown whose name differs. Nor is someone who was released with a death, but with no latest birth year or death year over a century ago, if their birth years or death differ or a released parent is unlinked. While the current records agree, they clear everyone who is shown without those people's help.
+- **What's taken back** (src/retractions.stet, src/exhibit.stet). Each name, second name, place and part of a heading that's shown is both the release's and the current records', or else is a blank or "A family tree". Nobody is shown whose main name differs. Nor is someone who was released with a death, but with no latest birth year or death year over a century ago, if their birth years or death differ or a released parent is unlinked. While the current records agree, they clear everyone who is shown without those people's help.
 - **Who isn't left out** (src/privacy.stet, src/access.stet). While the current records agree, anyone who isn't taken back is shown if their own birth or death clears them, both there and in the release.
-- **Which facts are shown** (src/exhibit.stet). Names, deaths and links are the release's, and so are places and headings unless the current records differ. Nobody appears twice, and the links are exactly those between two people who are shown. Each birth range is just what the records of those who are shown make it.
-- **What visitors are sent** (src/access.stet, src/gallery.stet). The five points above hold of the diagram's query, for the tree that was asked for. The list's counts, the search's hits and total, and each hit's count of children come from those same charts. A visitor's file is written from the diagram's chart and nothing else, and is refused exactly when the diagram is. The list and the search never refuse, and the refusal of a diagram or a file is the same whatever is saved. The proofs stop at what these four queries return, so a new query needs claims of its own.
+- **Which facts are shown** (src/exhibit.stet). Main names, deaths and links are the release's, and so are second names, places and headings unless the current records differ. Nobody appears twice, and the links are exactly those between two people who are shown. Each birth range is just what the records of those who are shown make it.
+- **What visitors are sent** (src/access.stet, src/gallery.stet). The five points above hold of the diagram's query, for the tree that was asked for. The list's counts, the search's hits and total, and each hit's count of children come from those same charts. A search lists nobody twice, and its total counts each person who matches once. A visitor's file is written from the diagram's chart and nothing else, and is refused exactly when the diagram is. The list and the search never refuse, and the refusal of a diagram or a file is the same whatever is saved. The proofs stop at what these four queries return, so a new query needs claims of its own.
 - **Every change** (src/state.stet). Only an archivist or an admin releases, withdraws or deletes a tree. A release is a copy of the tree as it stood, with no contradiction. Each edit of a tree adds to its history under its author's name, and that history is never changed while the tree exists.
-- **Releasing** (src/releases.stet, src/publication.stet). A release only succeeds for the revision that the archivist sent, and saves that tree. The Release tab is sent any new heading, and everyone whom that release would at once show anew or with a different name, place or date. It's also sent the name and place of everyone else whom visitors don't already see, which covers those who will appear in later years. It isn't sent new links. The preview is refused exactly when a tree is empty or contradicts itself, and otherwise has what a release would show. A withdrawal leaves no release.
-- **Importing** (src/gedcom/, src/imports.stet). A file that's accepted gives 1 to 1,000 people, and no year after this one. An INDI is read as dead exactly when it has `DEAT Y`, or a DEAT with a usable date that doesn't say N. The bracket for two birth dates is the narrowest that has both. The save stores the tree that it's given, adds one history entry, and changes no other tree and no release. That the new tree's id is unused is checked on every call.
+- **Releasing** (src/releases.stet, src/publication.stet). A release only succeeds for the revision that the archivist sent, and saves that tree. The Release tab is sent any new heading, and everyone whom that release would at once show anew or with a different name, second name, place or date. It's also sent the names and place of everyone else whom visitors don't already see, which covers those who will appear in later years. It isn't sent new links. The preview is refused exactly when a tree is empty or contradicts itself, and otherwise has what a release would show. A withdrawal leaves no release.
+- **Importing** (src/gedcom/, src/imports.stet). A file that's accepted gives 1 to 1,000 people, and no year after this one. An INDI is read as dead exactly when it has `DEAT Y`, or a DEAT that doesn't say N and has a usable date other than AFT. Nobody is read as dead if none of their DEATs says Y and all of those dates begin with AFT. The bracket for two birth dates is the narrowest that has both. The save stores the tree that it's given, adds one history entry, and changes no other tree and no release. That the new tree's id is unused is checked on every call.
 
 The compiler also checks that just three functions can look inside a saved tree (src/main.stet). The proofs take Stet's store and sign-in on trust.
 
@@ -47,9 +47,9 @@ Parent links are checked at every save (src/links.stet). It's proved that the ch
 - That someone whom only public relatives clear is shown. A slow, plain search is compared on generated trees and corrections.
 - That someone who is taken back clears no relative in current records that contradict each other.
 - That whoever is shown is dead or over a hundred whichever of the contradicting records turn out to be wrong, unless both their birth and their death do. And that a slip of a few years hides no bystander.
-- That the order of a reply and its "worked out" marks give nothing away. Seven tests each play a scene with a secret and without, and compare all that a visitor is sent: a hidden person, a hidden person's birth, a tree of the living, an unreleased entry, what a name and place were corrected to, sources and notes, and a hidden person in an imported file. Nothing checks how long a reply takes.
+- That the order of a reply and its "worked out" marks give nothing away. Eight tests each play a scene with a secret and without, and compare all that a visitor is sent: a hidden person, a hidden person's birth, a tree of the living, an unreleased entry, what a name and place were corrected to, an unreleased second name, sources and notes, and a hidden person in an imported file. Nothing checks how long a reply takes.
 - Which year it is, and the ages in share/ages.stet. The claims share those with the code.
-- Which names a search matches, which fifty come first, and that the team's tables match as a visitor's search does.
+- Which names a search matches, which fifty come first, and that the team's tables and Find a person match as a visitor's search does and list each person once.
 - That a contradiction names no needless record, how it's worded, and which records are given as the reasons for a year.
 - That the history names each part of a person that an edit changed.
 - That a valid release is accepted, the wording of the preview's refusal, the count of who is off show, the order and years of those who may appear later, and the team's labels of who is hidden and why.
@@ -70,6 +70,8 @@ A file is sent twice, to be looked over and to be saved, since nothing is kept i
 
 ## Putting it online
 Stet's pages are experimental, and `stet doc KNOWN.pages` lists their known bugs.
+
+A release from before second names refuses the data that this one saves, so take a backup before you upgrade.
 
 For a hosting service, run `stet release --verify --target x86_64-linux-gnu` and then `stet deploy docker`, which adds a Dockerfile and out/backup. Ship everything in out/, and give it these settings. `stet doc DEPLOY BACKUPS` has the rest.
 - HOST=0.0.0.0 serves other machines, and PORT is 8080 by default. HOSTS lists the names that people call it by, separated by commas, such as notes.example.com or a router's nas.lan or nas.fritz.box. The server refuses any other, apart from an address or a local name such as localhost.
