@@ -1,6 +1,7 @@
 # Notes
 
 ## Open questions for the owner
+- Has a file with an AFT death already been imported? Those were saved as deaths with no year, which can't be told from `DEAT Y`, so they still make people public. Someone has to look for them in the original files, and take them out by hand.
 - Should a change to a released person's second name hide them, as a change to their main name does? It only takes the second name off show, as with a place, so that giving someone one doesn't hide them and the relatives whom they clear.
 
 ## Rules that must always hold
