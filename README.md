@@ -26,24 +26,42 @@ The Workroom imports a GEDCOM 5.5.1 file as a new tree, and samples/tuohy.ged is
 Two tags of our own carry the rest. _EXACT has a text that GEDCOM would alter, such as a name with a slash, and is ignored if someone has since changed the words above it. _PARENT has the source of one parent's link. Other programs may drop both. Links come back grouped by FAM, so a tree with tangled contradictions may then have different ones named first.
 
 ## What's proved
-- **Birth years** (src/births.stet). The narrowing never rules out a year that the records allow, and the records allow both ends of each range. It calls records contradictory exactly when they can't all be true. Two steps of that are checked on every call instead: that a contradiction's loop really is impossible, and that the ranges haven't drifted off the calendar. That it always finishes is only tested.
+The proofs are about the server's answers, and not the page. They take Stet's store and sign-in on trust. They don't show that an answer comes within the server's limits on time and memory, or that the team's queries answer at all. Below, records *clear* someone if they give a death, or only allow a birth over a century ago.
+
+- **Birth years** (src/births.stet). The narrowing never rules out a year that the records allow, and the records allow both ends of each range. It calls records contradictory exactly when they can't all be true. Two of its steps are checked on every call instead: that a contradiction it has found is real, and that the ranges haven't drifted off the calendar.
 - **Charts** (src/chart.stet). While the records agree, a chart has just those ranges, and marks one as worked out exactly when it's narrower than the bracket that was entered. That the team's query sends that chart is only tested.
 - **Contradictions** (src/contradictions.stet, src/workbench.stet). The team is sent a contradiction exactly when a tree's records can't all be true. The records that each one names are that tree's, and can't all be true even by themselves.
-- **Who is shown** (src/privacy.stet, src/exhibit.stet). Everyone who is shown has a death in the release, or was born over a century ago however its records are read. The released records of those who are shown are enough to tell that, so nobody is cleared by a hidden relative.
-- **Corrections** (src/doubts.stet, src/privacy.stet). Everyone who is shown is still in the team's current records. If those have no death for them, then even while they contradict each other, no set of them that could be true puts that person's birth within the century. Unless they have both a death and a recorded birth over a century ago, some set that could be true clears them, and no other such set makes its dates too early for their birth. Hiding someone whose death is only disputed by a child's birth is tested, and not proved.
-- **What's taken back** (src/retractions.stet, src/exhibit.stet). Each name, second name, place and part of a heading that's shown is both the release's and the current records', or else is a blank or "A family tree". Nobody is shown whose main name differs. Nor is someone who was released with a death, but with no latest birth year or death year over a century ago, if their birth years or death differ or a released parent is unlinked. While the current records agree, they clear everyone who is shown without those people's help.
-- **Who isn't left out** (src/privacy.stet, src/access.stet). While the current records agree, anyone who isn't taken back is shown if their own birth or death clears them, both there and in the release.
-- **Which facts are shown** (src/exhibit.stet). Main names, deaths and links are the release's, and so are second names, places and headings unless the current records differ. Nobody appears twice, and the links are exactly those between two people who are shown. Each birth range is just what the records of those who are shown make it.
-- **What visitors are sent** (src/access.stet, src/gallery.stet). The five points above hold of the diagram's query, for the tree that was asked for. The list's counts, the search's hits and total, and each hit's count of children come from those same charts. A search lists nobody twice, and its total counts each person who matches once. A visitor's file is written from the diagram's chart and nothing else, and is refused exactly when the diagram is. The list and the search never refuse, and the refusal of a diagram or a file is the same whatever is saved. The proofs stop at what these four queries return, so a new query needs claims of its own.
+- **Parent links** (src/links.stet). Every save checks that each link joins two different people of the tree, and that nobody has over two parents, or one twice. It's proved that the check asks exactly that.
+- **Who is shown** (src/privacy.stet, src/exhibit.stet). The release clears everyone who is shown, using only the records of those who are shown. So nobody is cleared by a hidden relative.
+- **Corrections** (src/doubts.stet, src/privacy.stet). Everyone who is shown is still in the team's current records, and is cleared by them too. While those contradict each other:
+  - Someone with no death is hidden if any records that agree among themselves put their birth within the century.
+  - Someone is only shown if records that agree among themselves clear them, and no others show a birth to be later than those allow. A death and an entered birth over a century ago are also enough together.
+  - Hiding someone whose death is only disputed by a child's birth is only tested.
+- **What's taken back** (src/retractions.stet, src/exhibit.stet).
+  - A name, second name, place or part of a heading is only shown if the release and the current records both have it. A changed main name hides the person. A changed title becomes "A family tree", and the rest go blank.
+  - Someone may have been released with a death, but with no death year or entered latest birth year over a century ago. They're hidden if their birth years or death change, or a released parent is unlinked.
+  - While the current records agree, nobody who is hidden in these ways clears a relative.
+- **Who isn't left out** (src/privacy.stet, src/access.stet). While the current records agree, anyone who isn't taken back is shown if they have a death or an entered latest birth year over a century ago, both there and in the release.
+- **Which facts are shown** (src/exhibit.stet). Deaths and links are the release's, even if the team has since changed them. Nobody appears twice, and the links are exactly those between two people who are shown. Each birth range is just what the released records of those people make it.
+- **What visitors are sent** (src/access.stet, src/gallery.stet). The five points above hold of the diagram's query. The claims cover that query and these three, so a new one needs its own:
+  - The list of families counts just the people in those diagrams.
+  - A search's hits, total and counts of children come from them too. It lists nobody twice, and counts each person who matches once.
+  - A visitor's file is written from the diagram's data and nothing else. It's refused exactly when the diagram is, and that refusal is the same for a hidden tree as for one that doesn't exist.
 - **Every change** (src/state.stet). Only an archivist or an admin releases, withdraws or deletes a tree. A release is a copy of the tree as it stood, with no contradiction. Each edit of a tree adds to its history under its author's name, and that history is never changed while the tree exists.
-- **Releasing** (src/releases.stet, src/publication.stet). A release only succeeds for the revision that the archivist sent, and saves that tree. The Release tab is sent any new heading, and everyone whom that release would at once show anew or with a different name, second name, place or date. It's also sent the names and place of everyone else whom visitors don't already see, which covers those who will appear in later years. It isn't sent new links. The preview is refused exactly when a tree is empty or contradicts itself, and otherwise has what a release would show. A withdrawal leaves no release.
-- **Importing** (src/gedcom/, src/imports.stet). A file that's accepted gives 1 to 1,000 people, and no year after this one. An INDI is read as dead exactly when it has `DEAT Y`, or a DEAT that doesn't say N and has a usable date other than AFT. Nobody is read as dead if none of their DEATs says Y and all of those dates begin with AFT. The bracket for two birth dates is the narrowest that has both. The save stores the tree that it's given, adds one history entry, and changes no other tree and no release. That the new tree's id is unused is checked on every call.
+- **Releasing** (src/releases.stet, src/publication.stet).
+  - A release only succeeds for the revision that the archivist sent, and saves that tree. A withdrawal leaves no release.
+  - The Release tab is sent any new heading, and everyone whom a release would at once show anew, or with a different name, second name, place or date. It's also sent the names and place of everyone else whom visitors don't already see, since they may appear in later years. It isn't sent new or removed links.
+  - The preview is refused exactly when a tree is empty or contradicts itself, and otherwise has what a release would show.
+- **Importing** (src/gedcom/, src/imports.stet). Each step below is proved by itself. That the people who are read reach the saved tree unchanged is only tested.
+  - A file that's accepted gives 1 to 1,000 people, and no year after this one.
+  - An INDI is read as dead exactly when it has `DEAT Y`, or a DEAT that doesn't say N and has a usable date other than AFT. So AFT dates alone are never read as a death.
+  - Joining two birth brackets gives the narrowest that has both. That all of a person's birth dates are joined like this is only tested.
+  - The save stores the tree that it's given, adds one history entry, and changes no other tree and no release. That the new tree's id is unused is checked on every call.
 
-The compiler also checks that just three functions can look inside a saved tree (src/main.stet). The proofs take Stet's store and sign-in on trust.
-
-Parent links are checked at every save (src/links.stet). It's proved that the check accepts exactly the sound ones.
+The compiler also checks that just three functions can look inside a saved tree (src/main.stet).
 
 ## What's only tested
+- That the narrowing always finishes.
 - That someone whom only public relatives clear is shown. A slow, plain search is compared on generated trees and corrections.
 - That someone who is taken back clears no relative in current records that contradict each other.
 - That whoever is shown is dead or over a hundred whichever of the contradicting records turn out to be wrong, unless both their birth and their death do. And that a slip of a few years hides no bystander.
