@@ -154,6 +154,94 @@ test "a mother's birth clears her son, but not if he was adopted" with scenarios
   })
 }
 
+// Ann was born in 1850, and Con has no dates. Each argument has further lines, starting with a |.
+fn ann_and_con(
+  under_con: Str = "",
+  under_famc: Str = "",
+  under_chil: Str = "",
+  others: Str = "",
+) -> Text {
+  con = "0 @C@ INDI|1 NAME Con|1 FAMC @F@{under_famc}{under_con}"
+  household = "0 @F@ FAM|1 WIFE @A@|1 CHIL @C@{under_chil}"
+  file_of("0 @A@ INDI|1 NAME Ann|1 BIRT|2 DATE 1850|{con}|{household}{others}")
+}
+
+fn warnings_of(member: TestClient, file: Str) -> List<Text> {
+  summary_of(member, file).warnings.map(it => "{it.person}: {it.message}")
+}
+
+fn parents_in(member: TestClient, tree_id: Str) -> List<Text> {
+  drawn = member.send(Server.workbench.open(tree_id)).chart
+  drawn.figures.filter(it => drawn.descents.any(link => link.parent == it.id)).map(it => it.name)
+}
+
+test "a child who is adopted, disproven or a stepchild isn't cleared by that mother"
+    with scenarios {
+  play(() => {
+    maeve = archivist()
+    cases = [
+      (ann_and_con(under_con: "|1 ADOP|2 DATE 1935"), "an ADOP doesn't say which FAM adopted them"),
+      (ann_and_con(under_famc: "|2 STAT disproven"), "the STAT is “disproven”"),
+      (ann_and_con(under_chil: "|2 _MREL Step"), "the _MREL is “Step”"),
+    ]
+
+    for (file, why) in cases {
+      expect warnings_of(maeve, file) == ["Con: The link to Ann was left out, since {why}."]
+      id = import_tree(maeve, file)
+      expect parents_in(maeve, id).is_empty()
+      expect public_after_release(maeve, id).map(it => it.name) == ["Ann"]
+    }
+  })
+}
+
+test "a child who is proven or natural is cleared by his mother" with scenarios {
+  play(() => {
+    maeve = archivist()
+    for file in [
+      ann_and_con(under_famc: "|2 STAT Proven"),
+      ann_and_con(under_chil: "|2 _MREL natural"),
+    ] {
+      expect warnings_of(maeve, file).is_empty()
+      con = public_after_release(maeve, import_tree(maeve, file))
+        .first_where(it => it.name == "Con")
+      expect con?.born == Span { earliest: 1864, latest: 1920 }
+    }
+  })
+}
+
+test "a stepmother's birth doesn't narrow her husband's son's" with scenarios {
+  play(() => {
+    maeve = archivist()
+    pat = "|1 HUSB @P@|0 @P@ INDI|1 NAME Pat|1 BIRT|2 DATE 1905"
+    file = ann_and_con(under_chil: "|2 _FREL Natural|2 _MREL Step", others: pat)
+    expect warnings_of(maeve, file)
+      == ["Con: The link to Ann was left out, since the _MREL is “Step”."]
+    id = import_tree(maeve, file)
+    expect parents_in(maeve, id) == ["Pat"]
+    expect figures(maeve, id)["Con"].born == Span { earliest: 1919, latest: 1975 }
+    expect public_after_release(maeve, id).map(it => it.name) == ["Ann", "Pat"]
+  })
+}
+
+test "an adopted child of two FAMs is only linked to one that's known not to have adopted him"
+    with scenarios {
+  play(() => {
+    ann = joined("ann")
+    kate = "|0 @K@ INDI|1 NAME Kate|1 BIRT|2 DATE 1900|0 @G@ FAM|1 WIFE @K@|1 CHIL @C@"
+    cases: List<(Str, Str, List<Text>, Int)> = [
+      ("|1 ADOP|2 FAMC @G@", "", ["Ann"], 1),
+      ("|1 ADOP", "", [], 2),
+      ("|1 ADOP", "|2 PEDI birth", ["Ann"], 1),
+    ]
+
+    for (under_con, under_famc, parents, warning_count) in cases {
+      file = ann_and_con(under_con: under_con, under_famc: under_famc, others: kate)
+      expect warnings_of(ann, file).size == warning_count
+      expect parents_in(ann, import_tree(ann, file)) == parents
+    }
+  })
+}
+
 test "a file that's refused leaves no tree, and one of a thousand people is imported"
     with scenarios {
   play(() => {
