@@ -1,6 +1,7 @@
 # Notes
 
 ## Open questions for the owner
+- Should a parent who is in two of a child's FAMs stay linked when only one of those FAMs is marked by a PEDI, an ADOP or a STAT? They do, since that's how a file shows a mother whose second husband adopted her child. A _FREL or a _MREL is about the parent themselves, so it leaves out their link in every FAM.
 - Has a file with an AFT death already been imported? Those were saved as deaths with no year, which can't be told from `DEAT Y`, so they still make people public. Someone has to look for them in the original files, and take them out by hand.
 - Should a change to a released person's second name hide them, as a change to their main name does? It only takes the second name off show, as with a place, so that giving someone one doesn't hide them and the relatives whom they clear.
 
@@ -54,7 +55,8 @@ GEDCOM files:
 - The team's download has everyone in the current records, with the years as entered and never those worked out. Its button says that it includes the living.
 - A visitor's file has just the people, names, places, years, deaths and links that the diagram and its panels show at that moment. It tells nothing more, even by its ids, order or gaps, and is refused just as the diagram is.
 - An import saves the whole tree or nothing, and changes no other tree. The new tree is unreleased, and has one history entry.
-- An import only records a death for `DEAT Y` or a DEAT with a usable date, and never from an AFT date alone. It makes no link for a child whose PEDI is other than birth.
+- An import only records a death for `DEAT Y` or a DEAT with a usable date, and never from an AFT date alone.
+- An import never makes a link that the file marks as not by birth, with a PEDI, an ADOP, a STAT, a _FREL or a _MREL. README.md says which links each one marks.
 
 ## Other rules that a user would notice
 - "Over a century ago" has to be true of every day of that year, so in 2027 it means 1926 or earlier.
@@ -96,6 +98,7 @@ Importing a GEDCOM file:
 - A source is the first SOUR's text or title, then a comma and any PAGE. A birth has the sources of the events that gave its years, with semicolons between. If none gave any, it has the first source of a birth or else of a baptism.
 - A person's NOTEs become their notes, each on a new line.
 - A FAM links its HUSB and WIFE to each CHIL in the file's order, leaving out any link that the forms would refuse. A FAMC alone makes no link.
+- An ADOP whose FAMC isn't in the file points to no FAM. A blank PEDI, STAT, _FREL or _MREL leaves its links out. A link gets one warning however many marks it has.
 - Text over a limit is cut. Each cut, each pointer to a missing source or note, and each date, death, death year or link that's left out gets a warning with its line and person, apart from those baptism dates.
 - Any other line is skipped and counted by its tag, such as a third NAME. What's under it isn't counted again, and nor is the header.
 

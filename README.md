@@ -11,10 +11,17 @@ To check a change, run `stet prove --thorough` and `stet test --thorough --scrip
 ## GEDCOM files
 The Workroom imports a GEDCOM 5.5.1 file as a new tree, and samples/tuohy.ged is one to try. The team's download is in a tree's "About this tree" panel, and includes the living. A visitor's is above the public diagram.
 
-**An import skips** all but a person's first two NAMEs, one place, birth, baptism, death, notes and parents. So it loses sex, marriages, divorces, burials, occupations, later names, addresses, pictures, notes on events or families, and any source but an event's first. Days and months go too, and so does a couple's FAM if it has no children, and a baptism's date if a birth gave the years. Three skips can matter to who is public, so look for them among the skipped tags:
+**An import skips** all but a person's first two NAMEs, one place, birth, baptism, death, notes and parents. So it loses sex, marriages, divorces, burials, occupations, later names, addresses, pictures, notes on events or families, and any source but an event's first. Days and months go too, and so does a couple's FAM if it has no children, and a baptism's date if a birth gave the years. Two skips can matter to who is public, so look for them among the skipped tags:
 - A burial (BURI) isn't a death.
-- Only PEDI marks an adoption. A child who has just an ADOP, or another program's _FREL or _MREL, is linked as if by birth, and may be dated and cleared by those parents.
 - A privacy mark (RESN) hides nobody.
+
+**An import leaves out links that aren't by birth,** each with a warning, since a parent's dates could clear a child who may be living. Case doesn't matter in these marks:
+- A PEDI other than birth, under the child's FAMC or CHIL, leaves out that FAM's links.
+- An ADOP leaves out those of the FAM that it points to. If it points to none, it leaves out those of every FAM that isn't marked PEDI birth.
+- A STAT other than proven, under the FAMC, leaves out that FAM's.
+- A _FREL leaves out the HUSB's, and a _MREL the WIFE's, unless it says natural, birth or biological. It can be under the CHIL or the FAMC.
+
+No other mark is read, so a child whose adoption is only in a note, or in another tag, is linked as if by birth. Earlier imports stay as they are. They only read PEDI, so look for the other marks in their original files, and unlink those children by hand.
 
 **A download guesses** at what we don't record:
 - The surname is the last word, with any Ó, Ní, Uí, Mac or Nic just before it. That's wrong for "Pat Tuohy Jr", "Seán O Brien", "Máire de Búrca" or "Mac Giolla Phádraig", and a name of one word becomes a surname. A second NAME has no TYPE, such as married or aka.

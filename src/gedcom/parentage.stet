@@ -3,6 +3,7 @@ import ../family { Family, Link, PersonId }
 import ../links
 import ./individuals
 import ./lines { Document, Line }
+import ./marks
 import ./report { Report }
 
 // GEDCOM has no source for one parent's link. So this tag of ours goes under a CHIL, points to a
@@ -11,6 +12,8 @@ pub const parent_tag = "_PARENT"
 
 pub fn add_links(edit kin: Family, document: Document, edit log: Report) {
   claim identical(kin.people, old kin.people)
+
+  marked = marks.find(document, edit log)
 
   // The lines of a FAM and of an INDI that's its CHIL.
   var listed = Set<(Int, Int)>()
@@ -24,12 +27,10 @@ pub fn add_links(edit kin: Family, document: Document, edit log: Report) {
       child = document.follow(line, "INDI")
       if child is some(record) { listed.add((household.number, record.number)) }
       log.person = name_in(kin, child)
-      pedigree = other_pedigree(line, household, document, edit log)
       for role in parents {
         parent = document.follow(role, "INDI")
-        if pedigree is some(stated) {
-          why = "the PEDI is {report.quoted(stated)}"
-          log.warn(stated, "The link to {name_in(kin, parent)} was left out, since {why}.")
+        if child is some(record) and marked.against(household, parent, record) is some(mark) {
+          log.warn(mark.line, "The link to {name_in(kin, parent)} was left out, since {mark.why}.")
         } else {
           add_link(edit kin, role, line, document, edit log)
         }
@@ -53,28 +54,6 @@ pub fn add_links(edit kin: Family, document: Document, edit log: Report) {
 
 fn name_in(kin: Family, record: read Line?) -> Text {
   if record is some(found) { kin.people[PersonId(found.number)].name } else { "Unknown" }
-}
-
-// A PEDI that says this CHIL wasn't born into the FAM. It belongs under the child's FAMC, but some
-// programs put it under the CHIL.
-fn other_pedigree(line: Line, household: Line, document: Document, edit log: Report) -> read Line? {
-  from line, document
-
-  var stated = line.all(["PEDI"])
-  if document.follow(line, "INDI") is some(child) {
-    for pointer in child.all(["FAMC"]) {
-      if document.follow(pointer, "FAM")?.number == household.number {
-        stated.append(pointer.all(["PEDI"]))
-      }
-    }
-  }
-
-  for pedigree in stated { log.mark_read(pedigree) }
-  for pedigree in stated {
-    if not pedigree.says("birth") { return pedigree }
-  }
-
-  none
 }
 
 // `role` is a HUSB or a WIFE, and `line` is a CHIL.

@@ -205,6 +205,17 @@ test "a child isn't linked to a FAM that they weren't born into" {
   expect links_in("{five}|{households}|2 PEDI {pedigree}") == "Ann>Eve Ann>Con"
 }
 
+test "a mark's warning is on its own line, and only what isn't a mark is skipped" {
+  households =
+    "0 @F@ FAM|1 HUSB @B@|1 WIFE @A@|1 CHIL @E@|2 _FREL Step|0 @G@ FAM|1 HUSB @D@|1 CHIL @E@"
+  records = "{five}|1 ADOP|2 DATE 1935|2 FAMC @G@|1 FAMC @F@|2 STAT proven|{households}"
+  expect links_in(records) == "Ann>Eve" and skips(records) == "DATE 1"
+  expect warnings(records) == [
+    "12 Eve: The link to Dan was left out, since an ADOP says that this FAM adopted them.",
+    "21 Eve: The link to Bo was left out, since the _FREL is “Step”.",
+  ]
+}
+
 test "a child of two FAMs keeps the first one's parents" {
   records = "{five}|0 FAM|1 HUSB @B@|1 WIFE @A@|1 CHIL @C@|0 FAM|1 HUSB @D@|1 WIFE @E@|1 CHIL @C@"
   expect links_in(records) == "Bo>Con Ann>Con"
