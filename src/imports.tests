@@ -98,6 +98,16 @@ test "of many kinds of birth date, only one that ends over a century ago is publ
   })
 }
 
+test "someone who was born after 1880 and baptized in 1885 is public" with scenarios {
+  play(() => {
+    maeve = archivist()
+    file = file_of("0 INDI|1 BIRT|2 DATE AFT 1880|1 CHR|2 DATE 6 JUN 1885")
+    expect summary_of(maeve, file).warnings.is_empty()
+    expect public_after_release(maeve, import_tree(maeve, file)).map(it => it.born)
+      == [Span { earliest: 1880, latest: 1885 }]
+  })
+}
+
 test "an empty or a denied death makes nobody public" with scenarios {
   play(() => {
     maeve = archivist()

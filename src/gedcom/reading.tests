@@ -84,6 +84,29 @@ test "a baptism's date that's left out gets a warning when no birth date gave an
   expect only(facts).birth == Birth {} and warnings("0 INDI|{facts}").size == 1
 }
 
+test "a baptism gives the latest year that the birth dates don't, unless it's before one" {
+  (open_ended, either_end) =
+    ("1 BIRT|2 DATE AFT 1880", "1 BIRT|2 DATE BEF 1850|1 BIRT|2 DATE AFT 1940")
+  (birth, baptism, bracket, why) = each(
+    (open_ended, "6 JUN 1885", Birth { earliest: 1880, latest: 1885 }, ""),
+    (open_ended, "1880", Birth { earliest: 1880, latest: 1880 }, ""),
+    (open_ended, "1879", Birth { earliest: 1880 }, "it's before a birth date"),
+    (open_ended, "ABT 1885", Birth { earliest: 1880 }, "it isn't a plain date"),
+    (either_end, "1849", Birth {}, "it's before a birth date"),
+    (either_end, "1945", Birth { latest: 1945 }, ""),
+  )
+
+  facts = "1 CHR|2 DATE {baptism}|{birth}"
+  warning = "4 Unknown: The baptism date “{baptism}” was left out, since {why}."
+  expect only(facts).birth == bracket
+  expect warnings("0 INDI|{facts}") == if why == "" { [] } else { [warning] }
+}
+
+test "a baptism that gives the latest year is cited after the birth" {
+  expect only("1 CHR|2 DATE 1885|2 SOUR Register|1 BIRT|2 DATE AFT 1880|2 SOUR Will").birth.source
+    == "Will; Register"
+}
+
 test "a date on the event's own line isn't dropped without a warning" {
   expect only("1 BIRT 1950").birth == Birth {}
   expect warnings("0 INDI|1 BIRT 1950|1 CHR Y")
