@@ -107,6 +107,61 @@ test "a baptism that gives the latest year is cited after the birth" {
     == "Will; Register"
 }
 
+// How many years before and after the one that it names a date allows. None is any number.
+table Wording | prefix: Str | before: Int? | after: Int? {
+  plain       | "3 MAR"     | 0            | 0
+  about       | "ABT"       | 5            | 5
+  not_after   | "BEF"       | none         | 0
+  not_before  | "AFT"       | 0            | none
+}
+
+// The years are close, so that they often tie.
+type Offset = Int where 0 <= it < 8
+data Stated { wording: Wording, offset: Offset }
+
+fn Stated.year(self) -> Int { 1880 + @offset }
+fn Stated.text(self) -> Text { "{@wording.prefix} {@year()}" }
+
+test "unless the births give a latest year, each baptism gives it or is told truly why not" (
+  drawn: List<Stated>,
+  baptisms: List<Stated>,
+) {
+  births = drawn[..min(drawn.size, 3)]
+  events =
+    baptisms.map(it => "1 CHR|2 DATE {it.text()}") + births.map(it => "1 BIRT|2 DATE {it.text()}")
+  found = reading_of((["0 INDI"] + events).join("|"))
+  Birth { earliest, latest, .. } = found.kin.people[2].birth
+  starts = births.filter_map(it => it.wording.before.map(years => it.year() - years))
+  ends = births.filter_map(it => it.wording.after.map(years => it.year() + years))
+  expect earliest.map(it => Int(it)) == if starts.size == births.size { starts.min() } else { none }
+  if not births.is_empty() and ends.size == births.size {
+    expect latest.map(it => Int(it)) == ends.max() and found.warnings.is_empty()
+    return
+  }
+
+  first_plain = baptisms.find_where(it => it.wording is :plain)
+  if first_plain is none { expect latest is none }
+  for index, baptism in baptisms {
+    is_too_early = starts.any(start => baptism.year() < start)
+    is_used = index == first_plain and not is_too_early
+    if index == first_plain {
+      expect latest == if is_used { Year.of(baptism.year()) } else { none }
+    }
+
+    warned = found.warnings.filter(it => it.line == 4 + 2 * index)
+    expect warned.size == if is_used { 0 } else { 1 }
+    for warning in warned {
+      expect match warning.message.cut_text(", since ").1 else "" {
+        "it isn't a plain date." => baptism.wording is not :plain
+        "it's before a birth date." => is_too_early
+        "another date gives the birth." => latest is not none
+        "only the first plain one is used." => (first_plain else index) < index
+        else => false
+      }
+    }
+  }
+}
+
 test "a date on the event's own line isn't dropped without a warning" {
   expect only("1 BIRT 1950").birth == Birth {}
   expect warnings("0 INDI|1 BIRT 1950|1 CHR Y")
