@@ -92,8 +92,9 @@ Importing a GEDCOM file:
 - Each INDI is a person. Their name is the first NAME, with slashes as spaces and spare spaces dropped, or else "Unknown". Their second name is the second NAME, tidied and cut in the same way, or none if that's empty. Their place is that of the first residence that has one, or else of a birth, or else of a baptism.
 - A plain birth date gives its year. ABT, CAL and EST give five years either way, within 1000 and this year. BEF gives a latest year and AFT an earliest, including the year named, and BET … AND gives both. Case doesn't matter.
 - Any other date is unusable. So is one with a day that its month never has, or that names a year which the forms would refuse, even after ABT.
-- Several usable birth dates give the bracket that spans them all. With none, the first plain baptism date (CHR or BAPM) gives a latest year.
-- When a birth date gave the years, a baptism's date gets no warning, even if it's unusable or on the event's own line. Birth dates that span every year, such as BEF 1850 with AFT 1940, give no years.
+- Several usable birth dates give the bracket that spans them all. Those that span every year, such as BEF 1850 with AFT 1940, give no years.
+- Whenever the birth dates give no latest year, the first plain baptism date (CHR or BAPM) gives it, unless it's before the earliest year of any of them. A later baptism doesn't stand in for it, and each that's left out gets a warning with the reason.
+- When the birth dates give a latest year, a baptism's date gets no warning, even if it's unusable or on the event's own line.
 - Only a plain date gives a year of death. `DEAT N` is no death, even with a date. Nor is a DEAT whose only usable dates are AFT, unless it says Y. Of several deaths, the first with a year is kept, or else the first that counts.
 - A source is the first SOUR's text or title, then a comma and any PAGE. A birth has the sources of the events that gave its years, with semicolons between. If none gave any, it has the first source of a birth or else of a baptism.
 - A person's NOTEs become their notes, each on a new line.

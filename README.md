@@ -11,7 +11,7 @@ To check a change, run `stet prove --thorough` and `stet test --thorough --scrip
 ## GEDCOM files
 The Workroom imports a GEDCOM 5.5.1 file as a new tree, and samples/tuohy.ged is one to try. The team's download is in a tree's "About this tree" panel, and includes the living. A visitor's is above the public diagram.
 
-**An import skips** all but a person's first two NAMEs, one place, birth, baptism, death, notes and parents. So it loses sex, marriages, divorces, burials, occupations, later names, addresses, pictures, notes on events or families, and any source but an event's first. Days and months go too, and so does a couple's FAM if it has no children, and a baptism's date if a birth gave the years. Two skips can matter to who is public, so look for them among the skipped tags:
+**An import skips** all but a person's first two NAMEs, one place, birth, baptism, death, notes and parents. So it loses sex, marriages, divorces, burials, occupations, later names, addresses, pictures, notes on events or families, and any source but an event's first. Days and months go too, and so does a couple's FAM if it has no children, and a baptism's date if a birth gave the latest year. Two skips can matter to who is public, so look for them among the skipped tags:
 - A burial (BURI) isn't a death.
 - A privacy mark (RESN) hides nobody.
 
@@ -27,7 +27,7 @@ No other mark is read, so a child whose adoption is only in a note, or in anothe
 - The surname is the last word, with any Ó, Ní, Uí, Mac or Nic just before it. That's wrong for "Pat Tuohy Jr", "Seán O Brien", "Máire de Búrca" or "Mac Giolla Phádraig", and a name of one word becomes a surname. A second NAME has no TYPE, such as married or aka.
 - A lone or first-linked parent is HUSB, even a mother. Two parents share a FAM whether or not they married. Nobody has a SEX.
 - A place is written as a residence, even if it came from a birth or a baptism.
-- BEF and AFT include the year that they name, which other programs may not assume. An imported ABT goes back as BET … AND, and a baptism as a birth BEF its year.
+- BEF and AFT include the year that they name, which other programs may not assume. An imported ABT goes back as BET … AND, and a baptism as the birth's latest year.
 - A visitor's file doesn't mark which years were worked out.
 
 Two tags of our own carry the rest. _EXACT has a text that GEDCOM would alter, such as a name with a slash, and is ignored if someone has since changed the words above it. _PARENT has the source of one parent's link. Other programs may drop both. Links come back grouped by FAM, so a tree with tangled contradictions may then have different ones named first.

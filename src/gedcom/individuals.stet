@@ -140,28 +140,27 @@ fn birth_of(record: Line, document: Document, this_year: Year, edit log: Report)
   (born, baptized) = (record.all(births), record.all(baptisms))
   warn_of_stray_dates(born, edit log)
 
-  // `cited` has the events that gave the years.
-  var bracket: Birth? = none, cited = List<read Line>()
+  // `cited` has the events that gave the years. No birth date has an earliest year after
+  // `last_start`.
+  var bracket: Birth? = none, cited = List<read Line>(), last_start = 0
   for it in dates_of(born, this_year, edit log) {
     if it.date is some(date) {
       years = date.bracket(this_year)
       bracket = dates.spanning(bracket else years, years)
+      last_start = max(last_start, years.earliest else 0)
       cited.push(it.event)
     } else {
       log.warn(it.line, "The birth date {quoted(it.line)} was left out, since it's unusable.")
     }
   }
 
-  // A baptism's date is no loss once a birth has given the years.
-  has_years = (bracket else Birth {}) != Birth {}
-  if not has_years { warn_of_stray_dates(baptized, edit log) }
-  for it in dates_of(baptized, this_year, edit log) {
-    if bracket is none and it.plain_year() is some(year) {
-      bracket = Birth { latest: year }
+  // A baptism's date is no loss once a birth has given the latest year.
+  baptism_dates = dates_of(baptized, this_year, edit log)
+  if bracket?.latest is none {
+    warn_of_stray_dates(baptized, edit log)
+    if first_baptism(baptism_dates, last_start, edit log) is some(it) {
+      bracket = Birth { earliest: bracket?.earliest, latest: it.plain_year() }
       cited.push(it.event)
-    } else if not has_years {
-      why = if bracket is none { "it isn't a plain date" } else { "another date gives the birth" }
-      log.warn(it.line, "The baptism date {quoted(it.line)} was left out, since {why}.")
     }
   }
 
@@ -170,6 +169,29 @@ fn birth_of(record: Line, document: Document, this_year: Year, edit log: Report)
   }
 
   Birth { ..(bracket else Birth {}), source: source_of(cited, document, edit log) }
+}
+
+// The first plain date, unless it's before `last_start`. All the others get a warning.
+fn first_baptism(dated: [Dated], last_start: Int, edit log: Report) -> read Dated? {
+  from dated
+
+  claim if result is some(it) { dated.has(it) }
+
+  first = dated.first_where(it => it.plain_year() is not none)
+  kept = if first?.plain_year() is some(year) and year >= last_start { first } else { none }
+  for it in dated {
+    if it.line.number == kept?.line.number { continue }
+    why = match it.plain_year() {
+      none => "it isn't a plain date"
+      some(year) if year < last_start => "it's before a birth date"
+      some(_) if kept is none => "only the first plain one is used"
+      some(_) => "another date gives the birth"
+    }
+
+    log.warn(it.line, "The baptism date {quoted(it.line)} was left out, since {why}.")
+  }
+
+  kept
 }
 
 fn warn_of_stray_dates(events: [read Line], edit log: Report) {
