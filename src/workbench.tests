@@ -3,6 +3,8 @@ import server/scenarios { TestClient, anonymous, wait }
 import ./account { joined }
 import ./family { born, born_between, dead, undated }
 import ./gallery { release_sean, ways_to_write_sean }
+import ./gedcom/lines { file_of }
+import ./imports { import_tree }
 import ./main { play }
 import ./records { enter }
 import ./releases { archivist, release_now }
@@ -185,6 +187,37 @@ test "the team finds Tadhg by his second name and his place" with scenarios, tes
     people = maeve.send(Server.trees.download(id)).split_text(" INDI\n")[1..].map(it => Text(it))
     expect people[0].starts_with("1 NAME Tadhg /Ó Súilleabháin/\n1 NAME Timothy /Sullivan/\n")
     expect people.map(it => Int(it.count("1 NAME "))) == [2, 1, 1, 1, 1, 1, 1, 1, 1, 1]
+  })
+}
+
+test "the youngest of sixty Mary Tuohys can be chosen and linked" with scenarios, test_tabs {
+  set_time_limit(120s)
+  play(() => {
+    maeve = archivist()
+    marys = List.filled_by(60, n => "0 INDI|1 NAME Mary /Tuohy/|1 BIRT|2 DATE {1800 + n}")
+    id = import_tree(maeve, file_of(marys.join("|")))
+    release_now(maeve, id)
+    (team, visitor) = (maeve.open_tab("/workroom/{id}"), anonymous().open_tab("/families/{id}"))
+    for tab in [team, visitor] {
+      for typed in ["mary tuohy", ""] {
+        tab.type("Find a person", typed)
+        tab.press("down")
+        expect tab.texts(css("[role=option]"))
+          == List.filled_by(60, n => "Mary Tuohy b. {1800 + n}")
+        tab.click(css("[role=option]", showing: "1859"))
+        expect tab.texts(css("[aria-pressed=true] .years")) == ["b. 1859"]
+        tab.click("Close")
+      }
+    }
+
+    team.type("Find a person", "mary")
+    team.click(css("[role=option]", showing: "1830"))
+    team.click("Add a child")
+    team.click("Someone in this tree")
+    team.type("Find the child", "mary tuohy")
+    team.click(css("[role=option]", showing: "1859"))
+    team.click("Link")
+    expect team.texts(css("[aria-label=children] small")) == ["b. 1859"]
   })
 }
 
