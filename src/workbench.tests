@@ -9,6 +9,7 @@ import ./main { play }
 import ./records { enter }
 import ./releases { archivist, release_now }
 import ./samples { load_sample }
+import ./tree { max_people }
 import ./trees { start_tree }
 
 pub data Tuohys { id: Text, pat: PersonId, nora: PersonId, tom: PersonId, una: PersonId }
@@ -219,6 +220,41 @@ test "the youngest of sixty Mary Tuohys can be chosen and linked" with scenarios
     team.click("Link")
     expect team.texts(css("[aria-label=children] small")) == ["b. 1859"]
   })
+}
+
+// No list can be longer than a full tree, so this would meet any limit.
+test "every finder offers each match in a full tree" with scenarios, test_tabs {
+  set_time_limit(240s)
+  play(() => {
+    maeve = archivist()
+    names = List.filled_by(max_people, n => "Mary Tuohy {n.zero_pad(4)}")
+    id = import_tree(maeve, file_of(names.map(it => "0 INDI|1 NAME {it}|1 DEAT Y").join("|")))
+    release_now(maeve, id)
+    captions = names.map(name => "{name} b. year unknown · d. year unknown")
+    team = maeve.open_tab("/workroom/{id}")
+    for tab in [anonymous().open_tab("/families/{id}"), team] {
+      expect_to_offer(tab, "Find a person", captions)
+      tab.press("enter")
+    }
+
+    // The first is now selected, and can't be her own relative.
+    for kind in ["parent", "child"] {
+      team.click("Add a {kind}")
+      team.click("Someone in this tree")
+      expect_to_offer(team, "Find the {kind}", captions[1..])
+      team.press("enter")
+      team.click("Cancel")
+    }
+  })
+}
+
+fn expect_to_offer(tab: BrowserTab, finder: Str, captions: [Text]) {
+  for typed in ["tuohy", ""] {
+    tab.type(finder, typed)
+    offered = tab.texts(css("[role=option]"))
+    expect offered.size == captions.size
+    expect offered == captions
+  }
 }
 
 test "each table finds just whom a visitor's search does, or everyone if no word is typed"
