@@ -83,7 +83,7 @@ GEDCOM files:
 - Each tree stands alone. Someone who is entered in two is judged in each by that tree's records.
 - An archivist can load the sample trees, but only while there are no trees.
 - A visitor's search covers both names and the place, and each word may come from any of them. It lists the first 50 matches, by main name. It ignores case, fadas and apostrophes, and any other punctuation or symbol separates words. So "sean obrien" and "O'Brien, Sean" both find Seán O'Brien. A search with no word in it finds nobody.
-- The team's tables and Find a person match words in the same way. With no word typed, a table shows every row. Find a person offers everyone while it's blank, and nobody for punctuation alone.
+- The team's tables and Find a person match words in the same way. With no word typed, a table shows every row. Find a person offers every match, however many there are, and so does the search for a relative to link. That's everyone while it's blank, and nobody for punctuation alone.
 - Escape or a click outside a dialog asks before it throws typing away. Cancel doesn't ask.
 
 Importing a GEDCOM file:

@@ -18,7 +18,7 @@ pub view PersonFinder(label: Str, figures: [Figure], on.pick: Figure) {
     data-never-store=""
     mode={:auto_highlight}
     text={@typed}
-    options={@found[..min(@found.size, 50)]}
+    options={@found}
     on.input={@typed = value}
     on.pick={
       @typed = ""
