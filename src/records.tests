@@ -1,10 +1,14 @@
 import tasks
 import test_tabs { css }
-import server/scenarios { TestClient, kill, start, wait }
+import server/scenarios { TestClient, anonymous, kill, start, wait }
 import ./account { joined }
 import ./dossier
 import ./family { born, dead, undated }
+import ./gallery
+import ./gedcom/lines { file_of }
+import ./imports { import_tree }
 import ./main { play }
+import ./releases { archivist, release_now }
 import ./trees { start_tree }
 import ./workbench { cards, enter_tuohys }
 
@@ -18,8 +22,12 @@ pub fn enter(
   member.send(Server.records.add_person(tree_id, Relatives { parents }, Person { ..person, name }))
 }
 
+fn saved_person(member: TestClient, tree_id: Str, id: PersonId) -> Person {
+  (member.send(Server.dossier.open(tree_id, id)) else never).entry.person
+}
+
 pub fn amend(member: TestClient, tree_id: Str, id: PersonId, change: fn(edit Person)) {
-  before = (member.send(Server.dossier.open(tree_id, id)) else never).entry.person
+  before = saved_person(member, tree_id, id)
   var after = copy before
   change(edit after)
   _ = member.send(Server.records.edit_person(tree_id, id, Edit.of(before, after)))
@@ -197,6 +205,29 @@ test "a second name may have 80 characters, and spaces alone mean none" with sce
     expect tab.count(css(".second-name")) == 0
     expect summaries(ann, id)[0] == "Corrected Mary Tuohy: changed the second name"
     expect ann.send(Server.trees.download(id)).count("1 NAME Mary /Tuohy/\n0 TRLR") == 1
+  })
+}
+
+test "a source and a place of two lines are edited without running their words together"
+    with scenarios, test_tabs {
+  play(() => {
+    maeve = archivist()
+    source = "2 SOUR Register of baptisms, p. 12|3 CONT 4 June 1830"
+    file = file_of("0 INDI|1 NAME Pat|1 BIRT|2 DATE 1830|2 PLAC Ayle|3 CONT Feakle|{source}")
+    id = import_tree(maeve, file)
+    release_now(maeve, id)
+    tab = maeve.open_tab("/workroom/{id}")
+    for button in ["Select Pat", "Edit"] { tab.click(button) }
+    expect tab.value("Townland or place") == "Ayle Feakle"
+    expect tab.value("Source for the birth") == "Register of baptisms, p. 12 4 June 1830"
+    tab.type("Source for the birth", "{tab.value("Source for the birth")} (film)")
+    tab.click("Save")
+
+    [shown] = anonymous().send(Server.gallery.family(id)).chart.figures else panic("there's one")
+    expect shown.place == "Ayle\nFeakle"
+    expect saved_person(maeve, id, shown.id).birth.source
+      == "Register of baptisms, p. 12 4 June 1830 (film)"
+    expect summaries(maeve, id)[0] == "Corrected Pat: changed the birth's source"
   })
 }
 
