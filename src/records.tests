@@ -1,14 +1,15 @@
 import tasks
-import test_tabs { css }
+import test_tabs { BrowserTab, css }
 import server/scenarios { TestClient, anonymous, kill, start, wait }
 import ./account { joined }
 import ./dossier
-import ./family { born, dead, undated }
+import ./family { Birth, Death, born, dead, undated }
 import ./gallery
 import ./gedcom/lines { file_of }
 import ./imports { import_tree }
 import ./main { play }
 import ./releases { archivist, release_now }
+import ./tree { Heading }
 import ./trees { start_tree }
 import ./workbench { cards, enter_tuohys }
 
@@ -228,6 +229,95 @@ test "a source and a place of two lines are edited without running their words t
     expect saved_person(maeve, id, shown.id).birth.source
       == "Register of baptisms, p. 12 4 June 1830 (film)"
     expect summaries(maeve, id)[0] == "Corrected Pat: changed the birth's source"
+  })
+}
+
+const line_breaks: [Str] = ["\n", "\r", "\r\n", "\u{b}", "\u{c}", "\u{85}", "\u{2028}", "\u{2029}"]
+
+// Every line break, with the spaces and tabs that a form might be tempted to tidy.
+fn untidy() -> Text { "\n a{line_breaks.join("b")}c\n\nd\te \n" }
+const untidy_on_one_line = "  a b b b b b b b c  d\te  "
+
+// Saves a form once for each one-line text field. That one is edited, the next is typed in and put
+// back, and the rest are left alone. `saved` gives their texts in order, and then any longer ones.
+fn expect_only_edits_to_be_saved(
+  tab: BrowserTab,
+  opener: Str,
+  labels: [Str],
+  saved: fn() -> List<Text>,
+) {
+  var expected = saved()
+  for index, label in labels {
+    tab.click(opener)
+    expect tab.count(css("dialog input:not([type=checkbox], [inputmode=numeric])")) == labels.size
+    expect tab.value(label) == untidy_on_one_line
+    tab.type(label, "{untidy_on_one_line}f")
+    if labels.get(index + 1) is some(next) {
+      for typed in ["slip", untidy_on_one_line] { tab.type(next, typed) }
+    }
+
+    tab.click("Save")
+    expected[index] = "{untidy_on_one_line}f"
+    expect saved() == expected
+  }
+}
+
+test "each of a person's fields shows line breaks as spaces, and only changes if it's edited"
+    with scenarios, test_tabs {
+  set_time_limit(120s)
+  play(() => {
+    (ann, text) = (joined("ann"), untidy())
+    id = start_tree(ann)
+    (birth, death) = (Birth { source: text }, Death { source: text })
+    person = Person { name: text, second_name: text, place: text, birth, death, notes: text }
+    pat = enter(ann, id, text, person)
+    labels = [
+      "Name",
+      "Also known as",
+      "Townland or place",
+      "Source for the birth",
+      "Source for the death",
+    ]
+    expect_only_edits_to_be_saved(
+      ann.open_tab("/workroom/{id}?person={pat}"),
+      "Edit",
+      labels,
+      () => {
+        Person { name, second_name, place, birth: born, death: died, notes } =
+          saved_person(ann, id, pat)
+        [name, second_name else "", place, born.source, died?.source else "", notes]
+      },
+    )
+  })
+}
+
+test "each of a heading's fields shows line breaks as spaces, and only changes if it's edited"
+    with scenarios, test_tabs {
+  play(() => {
+    (ann, text) = (joined("ann"), untidy())
+    id = ann.send(Server.trees.start(Heading { title: text, district: text, introduction: text }))
+    (tab, opener) = (ann.open_tab("/workroom/{id}"), "Edit the title and introduction")
+    expect_only_edits_to_be_saved(tab, opener, ["Title", "District"], () => {
+      Heading { title, district, introduction } = ann.send(Server.workbench.open(id)).heading
+      [title, district, introduction]
+    })
+  })
+}
+
+test "a colleague's place of two lines comes into an open form, and is kept"
+    with scenarios, test_tabs {
+  play(() => {
+    ann = joined("ann")
+    id = start_tree(ann)
+    pat = enter(ann, id, "Pat", Person { ..undated(), place: "Ayle\nFeakle" })
+    tab = ann.open_tab("/workroom/{id}?person={pat}")
+    tab.click("Edit")
+    tab.type("Name", "Pat Tuohy")
+    amend(joined("bo"), id, pat, it => { it.place = "Glendree\nTulla" })
+    wait(15s)
+    expect tab.value("Townland or place") == "Glendree Tulla"
+    for _ in 0..2 { tab.click("Save") }  // The first press is stopped, to show what has changed.
+    expect saved_person(ann, id, pat) == Person { name: "Pat Tuohy", place: "Glendree\nTulla" }
   })
 }
 
