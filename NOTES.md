@@ -47,6 +47,9 @@ What the team has taken back since a release:
 - Putting an entry back as it was released brings it back. Sources and notes never count.
 - Apart from these, anyone is shown whom their own birth or death clears, both in the release and in current records that agree.
 
+Forms:
+- Saving a form never changes a field that nobody edited, or runs two words together.
+
 Searches:
 - A search lists and counts each person once, however many of their names match.
 
@@ -84,6 +87,7 @@ GEDCOM files:
 - An archivist can load the sample trees, but only while there are no trees.
 - A visitor's search covers both names and the place, and each word may come from any of them. It lists the first 50 matches, by main name. It ignores case, fadas and apostrophes, and any other punctuation or symbol separates words. So "sean obrien" and "O'Brien, Sean" both find Seán O'Brien. A search with no word in it finds nobody.
 - The team's tables and Find a person match words in the same way. With no word typed, a table shows every row. Find a person offers every match, however many there are, and so does the search for a relative to link. That's everyone while it's blank, and nobody for punctuation alone.
+- A one-line field shows each saved line break as a space. If its text is changed, those are saved as spaces. If it's left alone or put back as it was, they stay line breaks.
 - Escape or a click outside a dialog asks before it throws typing away. Cancel doesn't ask.
 
 Importing a GEDCOM file:

@@ -6,6 +6,7 @@ import ../../src/tree { Heading }
 import ../../src/trees
 import ./layout { Buttons, Field, FormDialog }
 import ./stage_badge { OffShowWarning }
+import ./text_field { TextField }
 
 pub view NewTreeDialog(on.close) {
   var draft = Draft<Heading>.blank()
@@ -48,7 +49,7 @@ pub view HeadingEditor(tree_id: Str, stage: Stage, heading: Heading, on.close) {
 
 pub view HeadingFields(edit heading: Draft<Heading>) {
   <p class="muted">"Visitors will read these words, so name nobody who may be living."</p>
-  <Field label="Title" value={edit @heading.title} required autofocus/>
-  <Field label="District" value={edit @heading.district} placeholder="Parish and county"/>
+  <TextField label="Title" value={edit @heading.title} required autofocus/>
+  <TextField label="District" value={edit @heading.district} placeholder="Parish and county"/>
   <div><label>"Introduction" <textarea value={edit @heading.introduction}></textarea></label></div>
 }

@@ -5,6 +5,7 @@ import ../../src/publication { Stage }
 import ../../src/records { Entry, Relatives }
 import ./layout { Buttons, Field, FormDialog }
 import ./stage_badge { OffShowWarning }
+import ./text_field { TextField }
 
 pub view NewPersonDialog(tree_id: Str, on.add: PersonId, on.close) {
   var draft = Draft<Person>.blank()
@@ -47,14 +48,14 @@ pub view PersonEditor(tree_id: Str, stage: Stage, entry: Entry, on.close) {
 
 pub view PersonFields(edit person: Draft<Person>) {
   <div class="fields">
-    <Field label="Name" value={edit @person.name} required autofocus autocomplete="off"/>
-    <Field label="Also known as" value={edit @person.second_name} autocomplete="off"/>
-    <Field label="Townland or place" value={edit @person.place}/>
+    <TextField label="Name" value={edit @person.name} required autofocus autocomplete="off"/>
+    <TextField label="Also known as" value={edit @person.second_name} autocomplete="off"/>
+    <TextField label="Townland or place" value={edit @person.place}/>
   </div>
   <div class="fields">
     <Field label="Earliest birth year" value={edit @person.birth.earliest} inputmode="numeric"/>
     <Field label="Latest birth year" value={edit @person.birth.latest} inputmode="numeric"/>
-    <Field label="Source for the birth" value={edit @person.birth.source}/>
+    <TextField label="Source for the birth" value={edit @person.birth.source}/>
     <small class="muted">
       "For a known year, enter it twice. Leave blank what no record gives."
     </small>
@@ -63,7 +64,7 @@ pub view PersonFields(edit person: Draft<Person>) {
   if @person.death.is_on() {
     <div class="fields">
       <Field label="Year of death" value={edit @person.death.year} inputmode="numeric"/>
-      <Field label="Source for the death" value={edit @person.death.source}/>
+      <TextField label="Source for the death" value={edit @person.death.source}/>
       <small class="muted">
         "A recorded death makes this person safe to show, even with no year."
       </small>
