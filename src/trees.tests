@@ -1,8 +1,12 @@
+import tasks
 import test_tabs { css }
+import server/backend
+import server/saved_state
 import server/scenarios { TestClient, anonymous }
 import ./account { joined }
 import ./dossier
-import ./family { Family, Link, undated }
+import ./family { Family, Link, Person, born, family_of, undated }
+import ./gallery
 import ./gedcom/writing { mary_molly, without_ids }
 import ./imports { import_tree, summary_of }
 import ./main { play }
@@ -61,6 +65,32 @@ test "the history's second page starts where its first ends" with scenarios, tes
     tab.click("Older")
     expect tab.texts(css(".events p")) == ["Added Mary 1", "Started the tree"]
   })
+}
+
+// A request's memory has a limit, and the number of trees has none. Here, there's only room for
+// a quarter of the people's names.
+test "a query that goes through every tree never holds them all" {
+  set_time_limit(120s)
+  (tree_count, people_count, name) = (200, 20, "𝔫".repeat(80))
+  person = Person { ..born(1850), name, second_name: name, place: name }
+  kin = family_of(List.filled(people_count, person), [])
+  (now, user) = (Clock.now(), backend.fake_user("ann"))
+  var db = State {}
+  for number in 0..tree_count {
+    tx = saved_state.fake_tx("ann", now)
+    db.save_tree(tx, "{number}", Tree { heading: Heading { title: "Tuohys" }, kin }, "Started")
+    db.release(tx, "{number}")
+  }
+
+  room = tasks.Limits { memory: tree_count * people_count * 3 * name.size / 4 }
+  query = each("workroom", "front page", "search")
+  counted = tasks.isolated(limits: room, () => match query {
+    "workroom" => list(user, db, now).sum(it => it.people_count)
+    "front page" => gallery.families(db, now).sum(it => it.people_count)
+    else => gallery.search(db, now, name.first_chars(1)).total
+  })
+
+  expect counted == tree_count * people_count
 }
 
 // ## Downloads
