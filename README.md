@@ -81,6 +81,7 @@ The compiler also checks that just three functions can look inside a saved tree 
 - The rest of an import: reading a file's lines, which dates are usable and what years they give, names, places, sources, notes, links, warnings, skipped tags, refusals, and giving people their random ids.
 - What a download says, and that the team's comes back the same when it's imported. That's tried on the samples, on generated families and text, and on the largest tree. No other genealogy program has read our files, and none of theirs has been imported.
 - Screens that are out of date, people acting at once, lost replies, crashes, and a tree of the largest size.
+- That the Workroom lists 500 full trees, and that no query holds every tree in memory at once.
 - Accounts, and everything on the page, including the diagram.
 
 ## Where things are
@@ -89,7 +90,17 @@ The compiler also checks that just three functions can look inside a saved tree 
 - **GEDCOM** is in src/gedcom/, which has no server in it either. Start with reading and writing.
 - **The page** starts in site/src/app.stet. It uses Stet's look, data_table, zoomable, uploads, icons, dialog, toasts, tabs and combobox. It doesn't use tree_view, since a person has two parents and an item there has one, or panes, since the side panel has to become a bottom sheet on a phone.
 
-Nothing that's worked out is saved, so the front page and its search go through every released tree. With 50 trees of 1,000 people, that took a quarter of a second. Generations and contradictions have no limit, and they cost time. Each contradiction in such a tree adds about 1.5 ms. A tree that's linked on purpose into a loop of 1,000 generations adds about 1.5 s to the workroom's list and, if it has been released, to each visitor's front page and search. Several such trees add up.
+## Limits on size
+The number of trees is only limited by the server's memory, and by the 30 seconds that a request may take. Nothing that's worked out is saved, so the Workroom's list goes through every tree, and the front page and its search through every released one, a tree at a time. These figures are for 500 released trees of 1,000 people:
+
+| Each person has | Workroom | Front page | Search | Server's memory |
+|-|-|-|-|-|
+| Two names, a place, a birth, a source and 1,000 characters of notes | 3 s | 4 s | 6 s | 1.5 GB |
+| Every text at its longest, in letters of four bytes | 12 s | 16 s | 18 s | 9 GB |
+
+They grow in step with the trees. So on that machine, the Workroom would time out at about 5,000 trees of the first kind, and a search at about 2,500. The trees should fit in half of the server's memory, and it refuses to save more once three quarters is in use.
+
+Generations and contradictions have no limit, and they cost time. Each contradiction in such a tree adds about 1.5 ms. A tree that's linked on purpose into a loop of 1,000 generations adds about 1.5 s to the workroom's list and, if it has been released, to each visitor's front page and search. Several such trees add up.
 
 A file is sent twice, to be looked over and to be saved, since nothing is kept in between. An ordinary one of 19 MB took 0.4 s and about 170 MB each time, and one of five million lines took 1.4 s and up to 720 MB. An import may use 1 GiB. A file that's made to raise millions of warnings needs more, so it fails with the server's own error and saves nothing.
 

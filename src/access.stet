@@ -23,11 +23,6 @@ pub fn open<T: Copy + Owned>(_user: User, stored: Private<T>) -> T {
   stored.read(private_rows.read_as(stored.owner)) else never
 }
 
-// Every tree, with its id.
-pub fn all_trees(db: State, user: User) -> List<(Text, Tree)> {
-  db.trees.all().map(row => (row.key(), open(user, row.value())))
-}
-
 pub fn working_tree(db: State, user: User, id: Str) -> Tree {
   open(
     user,
@@ -77,15 +72,11 @@ pub fn exhibit_of(db: State, id: Str, this_year: Year) -> Exhibit? {
   exhibit.of(released, working, this_year)
 }
 
-// Every tree that's on show, by its id.
-pub fn all_exhibits(db: State, this_year: Year) -> Map<Text, Exhibit> {
-  claim every id, shown in result { may_show(db, id, shown, this_year) }
-  claim every id: Text { result.get(id) == exhibit_of(db, id, this_year) }
+// Every tree that may be on show. They wouldn't all fit in a request's memory, so ask for their
+// exhibits one at a time.
+pub fn released_ids(db: State) -> List<Text> {
+  claim every id: Text { result.has(id) == db.releases.has(id) }
+  claim result.all_distinct(id => id)
 
-  var exhibits = Map<Text, Exhibit>()
-  for id in db.releases.all().keys() {
-    if exhibit_of(db, id, this_year) is some(shown) { exhibits[id] = shown }
-  }
-
-  exhibits
+  db.releases.all().keys()
 }

@@ -15,27 +15,27 @@ import ./state { State }
 import ./tree { Heading }
 
 // The queries and their claims both call this, so only these claims would notice a mistake in it.
-fn on_show(db: State, now: Moment) -> Map<Text, Exhibit> {
-  claim every id, shown in result { access.may_show(db, id, shown, calendar.year_of(now)) }
-  claim every id: Text {
-    result.get(id) == access.exhibit_of(db, id, calendar.year_of(now))
-  }
+fn on_show(db: State, id: Str, now: Moment) -> Exhibit? {
+  claim if result is some(shown) { access.may_show(db, id, shown, calendar.year_of(now)) }
+  claim result == access.exhibit_of(db, id, calendar.year_of(now))
 
-  access.all_exhibits(db, calendar.year_of(now))
+  access.exhibit_of(db, id, calendar.year_of(now))
 }
 
 pub data ListedFamily { key id: Text, heading: Heading, people_count: Int }
 
 export query families(db: State, now: Now) -> List<ListedFamily> by anyone {
   claim succeeds and every it in result {
-    on_show(db, now).get(it.id) is some(shown)
+    on_show(db, it.id, now) is some(shown)
       and it.heading == shown.heading
       and it.people_count == shown.chart.figures.size
   }
 
-  claim succeeds and result.size == on_show(db, now).size
+  claim succeeds
+    and result.size == access.released_ids(db).count(id => on_show(db, id, now) is not none)
 
-  listed = on_show(db, now).map((id, shown) => {
+  listed = access.released_ids(db).filter_map(id => {
+    shown = try on_show(db, id, now)
     ListedFamily { id, heading: shown.heading, people_count: shown.chart.figures.size }
   })
 
@@ -116,7 +116,7 @@ const max_search_bytes = 200
 
 export query search(db: State, now: Now, text: Text) -> Results by anyone {
   claim succeeds and every hit in result.hits {
-    on_show(db, now).get(hit.tree_id) is some(shown)
+    on_show(db, hit.tree_id, now) is some(shown)
       and hit.is_from(shown)
       and is_match(hit.figure, text)
   }
@@ -126,31 +126,41 @@ export query search(db: State, now: Now, text: Text) -> Results by anyone {
       == if text.is_blank() {
         0
       } else {
-        on_show(db, now).values().sum(shown => shown.chart.figures.count(it => is_match(it, text)))
+        access.released_ids(db).sum(id => match_count(on_show(db, id, now), text))
       }
 
   claim succeeds and result.hits.size == min(result.total, max_hits)
   claim succeeds and result.hits.all_distinct(Hit.who)
 
   if text.is_blank() { return Results {} }
-  var hits = List<Hit>()
-  exhibits = on_show(db, now)
-  for id, shown in exhibits {
+  var hits = List<Hit>(), total = 0
+  ids = access.released_ids(db)
+  for done, id in ids {
     // Each hit is from a tree that's already done, so the next tree can't repeat one.
     invariant every hit in hits {
-      not _rest.has(hit.tree_id)
-        and exhibits.get(hit.tree_id) is some(source)
+      ids[..done].has(hit.tree_id)
+        and on_show(db, hit.tree_id, now) is some(source)
         and hit.is_from(source)
         and is_match(hit.figure, text)
     }
 
     invariant hits.all_distinct(Hit.who)
+    invariant total == ids[..done].sum(it => match_count(on_show(db, it, now), text))
+    invariant hits.size == min(total, max_hits)
 
-    hits.append(hits_in(id, shown, text))
+    shown = on_show(db, id, now) else continue
+    found = hits_in(id, shown, text)
+    total += found.size
+    hits.append(found)
+    hits.sort_by(hit => text_search.fold(hit.figure.name))
+    hits.truncate(max_hits)
   }
 
-  hits.sort_by(hit => text_search.fold(hit.figure.name))
-  Results { hits: hits[..min(hits.size, max_hits)], total: hits.size }
+  Results { hits, total }
+}
+
+spec fn match_count(shown: Exhibit?, text: Str) -> Int {
+  if shown is some(it) { it.chart.figures.count(figure => is_match(figure, text)) } else { 0 }
 }
 
 fn is_match(figure: Figure, text: Str) -> Bool {

@@ -4,6 +4,8 @@ import server/scenarios { TestClient, anonymous, kill, start, wait }
 import ./births { Span }
 import ./dossier
 import ./family { Death, Link, Name, Person, PersonId, Year, born, dead, undated }
+import ./gedcom/lines { file_of }
+import ./imports { import_tree }
 import ./main { play }
 import ./records { amend, enter }
 import ./releases { archivist, release_now }
@@ -255,6 +257,20 @@ test "a search gives the first fifty by name, and counts only the public" with s
     results = anonymous().send(Server.gallery.search("mary"))
     expect results.total == 51 and results.hits.size == 50
     expect results.hits[0].figure.name == "Mary 11" and results.hits[49].figure.name == "Mary 60"
+  })
+}
+
+test "a search's first fifty are the first of all the trees together" with scenarios {
+  play(() => {
+    maeve = archivist()
+    for first in 100..103 {
+      marys = List.filled_by(55, n => "0 INDI|1 NAME Mary {first + 3 * n}|1 DEAT Y")
+      release_now(maeve, import_tree(maeve, file_of(marys.join("|"))))
+    }
+
+    results = anonymous().send(Server.gallery.search("mary"))
+    expect results.total == 165
+    expect results.hits.map(it => it.figure.name) == List.filled_by(50, n => "Mary {100 + n}")
   })
 }
 

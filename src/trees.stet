@@ -27,7 +27,10 @@ pub ListedTree is fields.Fields
 
 export query list(user: User, db: State, now: Now) -> List<ListedTree> {
   this_year = calendar.year_of(now)
-  access.all_trees(db, user).map(((id, saved)) => {
+
+  // The trees wouldn't all fit in a request's memory, so each is dropped before the next is opened.
+  db.trees.all().keys().map(id => {
+    saved = access.working_tree(db, user, id)
     review = contradictions.review(saved.kin, this_year)
     ListedTree {
       id,
