@@ -1,5 +1,6 @@
 import test_tabs { BrowserTab, css }
 import server/scenarios { TestClient, anonymous, wait }
+import ../share/svg_paths { touches_card }
 import ./account { joined }
 import ./family { born, born_between, dead, undated }
 import ./gallery { release_sean, ways_to_write_sean }
@@ -84,6 +85,43 @@ test "each line runs from the foot of a parent's card down to their child's"
         (from, to) = (spot_of(tab, parent), spot_of(tab, child))
         expect line.starts_with("M {from.0} {from.1 + 84} ") and line.ends_with(" {to.0} {to.1}")
         expect from.1 < to.1
+      }
+    }
+  })
+}
+
+// Tom marries Mary, who is the daughter of his cousin John.
+fn enter_cousins(member: TestClient) -> Text {
+  id = start_tree(member)
+  michael = enter(member, id, "Michael Tuohy", born(1780))
+  pat = enter(member, id, "Pat Tuohy", born(1805), [michael])
+  denis = enter(member, id, "Denis Tuohy", born(1820), [michael])
+  john = enter(member, id, "John Tuohy", born(1828), [pat])
+  tom = enter(member, id, "Tom Tuohy", born(1850), [denis])
+  mary = enter(member, id, "Mary Tuohy", born(1855), [john])
+  _ = enter(member, id, "Nora Tuohy", born(1857), [john])
+  _ = enter(member, id, "Con Tuohy", born(1880), [tom, mary])
+  id
+}
+
+test "when a man marries his cousin's daughter, each line touches just a parent and a child"
+    with scenarios, test_tabs {
+  play(() => {
+    maeve = archivist()
+    id = enter_cousins(maeve)
+    release_now(maeve, id)
+    names = ["Michael", "Pat", "Denis", "John", "Tom", "Mary", "Nora", "Con"]
+    for tab in [maeve.open_tab("/workroom/{id}"), anonymous().open_tab("/families/{id}")] {
+      spots = Map.of(names, name => (Text(name), spot_of(tab, "{name} Tuohy")))
+      touched = List.filled_by(tab.count(css("svg[aria-label=People] path")), n => {
+        line = tab.attribute(css("svg[aria-label=People] path:nth-of-type({n + 1})"), "d") else ""
+        names.filter(name => touches_card(line, spots[name].0, spots[name].1)).join(">")
+      })
+
+      expect touched.join(" ")
+        == "Michael>Pat Michael>Denis Pat>John Denis>Tom John>Mary John>Nora Tom>Con Mary>Con"
+      for _, (x, y) in spots {
+        expect spots.count((_, it) => (it.0 - x).abs() <= 132 and (it.1 - y).abs() <= 84) == 1
       }
     }
   })
