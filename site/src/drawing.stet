@@ -2,14 +2,8 @@
 import extra/zoomable { Zoom }
 import ../../src/chart { Chart, Descent }
 import ../../src/family { PersonId }
-import ./generations { Graph }
-import ./placement { Spot, card_height, card_width }
-
-const margin = 28
-
-// A smaller picture would be blown up to fill its frame.
-const least_width = 840
-const least_height = 520
+import ./geometry { Geometry }
+import ./placement { Spot, card_height }
 
 // These are shares of a card's full size.
 const readable = 0.65
@@ -25,17 +19,14 @@ pub fn Line.touches(self, person: PersonId?) -> Bool {
 pub fn Drawing.new(chart: Chart) -> Drawing {
   var position_of = Map<PersonId, Size>()
   for position, figure in chart.figures { position_of[figure.id] = position }
-  graph = Graph(
-    chart.figures.size,
-    chart.descents.map(it => (position_of[it.parent], position_of[it.child])),
-  )
-  (spots, width, height) = framed(placement.place(graph))
-  lines = chart.descents.map(descent => {
-    (parent, child) = (position_of[descent.parent], position_of[descent.child])
+  links = chart.descents.map(it => (position_of[it.parent], position_of[it.child]))
+  Geometry { width, height, spots, paths } = Geometry(chart.figures.size, links)
+  lines = List.filled_by(links.size, index => {
+    (parent, child) = links[index]
     Line {
-      descent,
+      descent: chart.descents[index],
       label: "{chart.figures[parent].name}, parent of {chart.figures[child].name}",
-      path: path(spots[parent], graph.parents[child].map(it => spots[it]), spots[child]),
+      path: paths[index],
     }
   })
 
@@ -45,25 +36,6 @@ pub fn Drawing.new(chart: Chart) -> Drawing {
     lines,
     spots: Map.of(chart.figures, it => (it.id, spots[position_of[it.id]])),
   }
-}
-
-// Centers the spots in a picture, and returns them with its width and height.
-fn framed(spots: [Spot]) -> (List<Spot>, Int, Int) {
-  right = (spots.map(spot => spot.x).max() else 0) + card_width / 2
-  bottom = (spots.map(spot => spot.y).max() else 0) + card_height
-  (width, height) = (max(least_width, right + 2 * margin), max(least_height, bottom + 2 * margin))
-  centered =
-    spots.map(spot => Spot { x: spot.x + (width - right) / 2, y: spot.y + (height - bottom) / 2 })
-  (centered, width, height)
-}
-
-// Both parents' lines meet in a knot below them, and run on together to the child.
-fn path(parent: Spot, all_parents: [Spot], child: Spot) -> Text {
-  x = all_parents.sum(spot => spot.x) / all_parents.size
-  y = (all_parents.map(spot => spot.y).max() else parent.y) + card_height + 18
-  halfway = (y + child.y) / 2
-  to_knot = "M {parent.x} {parent.y + card_height} Q {parent.x} {y} {x} {y}"
-  "{to_knot} C {x} {halfway + 12} {child.x} {halfway - 12} {child.x} {child.y}"
 }
 
 // Shows the whole picture if its cards can be read. Otherwise it zooms in on `focus`, or else on
