@@ -47,6 +47,10 @@ What the team has taken back since a release:
 - Putting an entry back as it was released brings it back. Sources and notes never count.
 - Apart from these, anyone is shown whom their own birth or death clears, both in the release and in current records that agree.
 
+Diagrams:
+- No line passes through the box of someone whom it doesn't join, unless the records make someone their own ancestor.
+- With the same exception, lines may cross, but they only join where that leads from a parent to their own child.
+
 Forms:
 - Saving a form never changes a field that nobody edited, or runs two words together.
 
@@ -67,6 +71,7 @@ GEDCOM files:
 - A death can be recorded without its year.
 - A person may have a second name, of up to 80 characters. Spaces alone mean none. The history says when it changed, but not what it was.
 - A second name is shown under the main one, as "also Mary O'Brien", in a person's panel, the People table, search results, Find a person and the Release tab. The diagram's boxes have only the main name.
+- In a diagram, a line that skips a generation passes between the boxes of that row.
 - Contradictory records are saved and then named, even a loop that makes someone their own ancestor.
 - Contradicting records are left out of the narrowing until they're mended. Each is named in one contradiction at a time, so mending one may bring up another.
 - Anyone who is named in a contradiction is hidden until it's mended, unless a birth or a death of their own that isn't in dispute clears them.

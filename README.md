@@ -82,12 +82,15 @@ The compiler also checks that just three functions can look inside a saved tree 
 - What a download says, and that the team's comes back the same when it's imported. That's tried on the samples, on generated families and text, and on the largest tree. No other genealogy program has read our files, and none of theirs has been imported.
 - Screens that are out of date, people acting at once, lost replies, crashes, and a tree of the largest size.
 - That the Workroom lists 500 full trees, and that no query holds every tree in memory at once.
-- Accounts, and everything on the page, including the diagram.
+- That a diagram's lines stay clear of other people's boxes, and only join on the way to a true child. That's tried on generated families in which anyone may marry anyone.
+- That a form shows line breaks as spaces and saves only what was edited, and that Find a person offers every match.
+- Accounts, and everything else on the page.
 
 ## Where things are
 - **The reasoning** has no server in it. Read family, limits, births, contradictions, doubts, retractions, privacy and exhibit in src/, in that order.
 - **The saved data** and its rules are in src/state.stet, and src/access.stet says who may see it. Visitors call src/gallery.stet.
 - **GEDCOM** is in src/gedcom/, which has no server in it either. Start with reading and writing.
+- **The diagram** is worked out in site/src/geometry.stet, which calls layers, placement and knots in that order.
 - **The page** starts in site/src/app.stet. It uses Stet's look, data_table, zoomable, uploads, icons, dialog, toasts, tabs and combobox. It doesn't use tree_view, since a person has two parents and an item there has one, or panes, since the side panel has to become a bottom sheet on a phone.
 
 ## Limits on size

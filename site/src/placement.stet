@@ -1,10 +1,13 @@
-// Decides where each person's card goes. Partners sit side by side, and over their children.
+// Decides where each person's card goes. Partners sit side by side, and over their children. A lane
+// is placed as if it were a narrow card, so the line that takes it passes between the others.
 import ./generations { Graph, reachable }
+import ./layers { Layers }
 
 pub const card_width = 132
 pub const card_height = 84
 pub const row_height = 152
 
+const lane_width = 12
 const partner_gap = 12
 const household_gap = 24
 const branch_gap = 56
@@ -21,11 +24,13 @@ type Household = List<Size>
 type Row = List<Household>
 
 // Brothers and sisters keep the order that they have in the list of people.
-pub fn place(graph: Graph) -> List<Spot> {
+pub fn place(layers: Layers) -> List<Spot> {
+  (graph, row_of) = (layers.graph, layers.row_of)
+  widths =
+    List.filled_by(row_of.size, it => if layers.is_lane(it) { lane_width } else { card_width })
   var spots = List.filled(graph.parents.size, Spot { x: 0, y: 0 }), left = card_width / 2
   for branch in graph.branches() {
-    row_of = graph.rows(branch)
-    arrange(households_by_row(graph, branch, row_of), graph, edit spots)
+    arrange(households_by_row(graph, branch, row_of), graph, widths, edit spots)
     shift = left - (branch.map(person => spots[person].x).min() else 0)
     for person in branch {
       spots[person] = Spot { x: spots[person].x + shift, y: row_of[person] * row_height }
@@ -36,8 +41,9 @@ pub fn place(graph: Graph) -> List<Spot> {
   spots
 }
 
-fn households_by_row(graph: Graph, branch: [Size], row_of: Map<Size, Int>) -> List<Row> {
-  var rows = List.filled((row_of.values().max() else 0) + 1, Row()), housed = Set<Size>()
+fn households_by_row(graph: Graph, branch: [Size], row_of: [Int]) -> List<Row> {
+  var rows = List.filled((branch.map(person => row_of[person]).max() else 0) + 1, Row())
+  var housed = Set<Size>()
   for person in branch {
     if housed.has(person) { continue }
     members = household_from(person, graph, row_of)
@@ -51,21 +57,21 @@ fn households_by_row(graph: Graph, branch: [Size], row_of: Map<Size, Int>) -> Li
   rows
 }
 
-fn household_from(start: Size, graph: Graph, row_of: Map<Size, Int>) -> Household {
+fn household_from(start: Size, graph: Graph, row_of: [Int]) -> Household {
   reachable(start, person => graph.partners(person).filter(other => row_of[other] == row_of[start]))
 }
 
-fn arrange(take rows: List<Row>, graph: Graph, edit spots: List<Spot>) {
+fn arrange(take rows: List<Row>, graph: Graph, widths: [Int], edit spots: List<Spot>) {
   for round in 1..=rounds {
     for edit row in rows {
       reorder(edit row, graph.parents, spots)
-      spread(row, graph.parents, edit spots)
+      spread(row, graph.parents, widths, edit spots)
     }
 
     for index in reverse 0..rows.size {
       // Ordering by children can part brothers and sisters, so the last round doesn't.
       if round < rounds { reorder(edit rows[index], graph.children, spots) }
-      spread(rows[index], graph.children, edit spots)
+      spread(rows[index], graph.children, widths, edit spots)
     }
   }
 }
@@ -102,10 +108,10 @@ fn Block.joined(self, next: Block) -> Block {
 }
 
 // Moves each household as near to its wish as it can get without overlapping another.
-fn spread(row: [Household], relatives: [List<Size>], edit spots: List<Spot>) {
+fn spread(row: [Household], relatives: [List<Size>], widths: [Int], edit spots: List<Spot>) {
   var blocks = List<Block>()
   for household in row {
-    width = width_of(household)
+    width = width_of(household, widths)
     var block = Block {
       count: 1,
       width,
@@ -122,19 +128,23 @@ fn spread(row: [Household], relatives: [List<Size>], edit spots: List<Spot>) {
 
   var done = 0
   for block in blocks {
-    seat(row[done..done + block.count], block.left(), edit spots)
+    seat(row[done..done + block.count], block.left(), widths, edit spots)
     done += block.count
   }
 }
 
-fn seat(households: [Household], left: Int, edit spots: List<Spot>) {
-  var x = left + (household_gap + card_width) / 2
+fn seat(households: [Household], left: Int, widths: [Int], edit spots: List<Spot>) {
+  var edge = left + household_gap / 2
   for household in households {
-    for index, member in household { spots[member].x = x + index * (card_width + partner_gap) }
-    x += width_of(household)
+    for member in household {
+      spots[member].x = edge + widths[member] / 2
+      edge += widths[member] + partner_gap
+    }
+
+    edge += household_gap - partner_gap
   }
 }
 
-fn width_of(household: [Size]) -> Int {
-  household.size * (card_width + partner_gap) - partner_gap + household_gap
+fn width_of(household: [Size], widths: [Int]) -> Int {
+  household.sum(member => widths[member] + partner_gap) - partner_gap + household_gap
 }
