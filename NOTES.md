@@ -2,8 +2,6 @@
 
 ## Open questions for the owner
 - Should a parent who is in two of a child's FAMs stay linked when only one of those FAMs is marked by a PEDI, an ADOP or a STAT? They do, since that's how a file shows a mother whose second husband adopted her child. A _FREL or a _MREL is about the parent themselves, so it leaves out their link in every FAM.
-- Has a file with an AFT death already been imported? Those were saved as deaths with no year, which can't be told from `DEAT Y`, so they still make people public. Someone has to look for them in the original files, and take them out by hand.
-- Should a change to a released person's second name hide them, as a change to their main name does? It only takes the second name off show, as with a place, so that giving someone one doesn't hide them and the relatives whom they clear.
 
 ## Rules that must always hold
 Who may see and do what:
@@ -34,7 +32,7 @@ Privacy:
 - A visitor never sees a date that was inferred from a hidden person.
 - A correction that means someone may be living hides them at once, without waiting for an archivist, and even if it contradicts other records.
 - A contradiction hides everyone who may be living, whichever of its records is the wrong one, even though a watchful visitor could notice.
-- A recorded death and a recorded birth over a century ago together outweigh a contradiction.
+- A recorded death and a recorded birth over a century ago together outweigh a contradiction, unless they contradict each other. Then that person is hidden.
 - Visitors never see sources or notes, since those may name the living.
 
 What the team has taken back since a release:
@@ -70,12 +68,13 @@ GEDCOM files:
 - A year that's entered is from 1000 to this year, and nobody is taken to be born after this year.
 - A death can be recorded without its year.
 - A person may have a second name, of up to 80 characters. Spaces alone mean none. The history says when it changed, but not what it was.
+- A change to a released person's second name only takes that name off show, and doesn't hide them.
 - A second name is shown under the main one, as "also Mary O'Brien", in a person's panel, the People table, search results, Find a person and the Release tab. The diagram's boxes have only the main name.
 - In a diagram, a line that skips a generation passes between the boxes of that row.
 - Contradictory records are saved and then named, even a loop that makes someone their own ancestor.
 - Contradicting records are left out of the narrowing until they're mended. Each is named in one contradiction at a time, so mending one may bring up another.
 - Anyone who is named in a contradiction is hidden until it's mended, unless a birth or a death of their own that isn't in dispute clears them.
-- While records contradict each other, a birth or a death clears nobody if any line of records makes it too early, and nor does a link that any line contradicts. That holds whether or not the contradiction has been named yet, but doesn't hide someone who has both a recorded death and a recorded birth over a century ago.
+- While records contradict each other, a birth or a death clears nobody if any line of records makes it too early, and nor does a link that any line contradicts. That holds whether or not the contradiction has been named yet, but doesn't hide someone who has both a recorded death and a recorded birth over a century ago, if those two agree.
 - So a slip, even in a hidden person's dates, can take relatives off show for a while. Just who goes can depend on which contradiction is named first.
 - Someone whom the release clears, and who isn't taken back, stays on show as long as the current records clear them too, even if that's by an entry that hasn't been released.
 - Someone who is taken back clears nobody in the current records either, but their new dates can still contradict a relative's and hide them.
@@ -93,6 +92,7 @@ GEDCOM files:
 - A visitor's search covers both names and the place, and each word may come from any of them. It lists the first 50 matches, by main name. It ignores case, fadas and apostrophes, and any other punctuation or symbol separates words. So "sean obrien" and "O'Brien, Sean" both find Seán O'Brien. A search with no word in it finds nobody.
 - The team's tables and Find a person match words in the same way. With no word typed, a table shows every row. Find a person offers every match, however many there are, and so does the search for a relative to link. That's everyone while it's blank, and nobody for punctuation alone.
 - A one-line field shows each saved line break as a space. If its text is changed, those are saved as spaces. If it's left alone or put back as it was, they stay line breaks.
+- "Other parent" lists someone's partners by main name alone, even if two share it.
 - Escape or a click outside a dialog asks before it throws typing away. Cancel doesn't ask.
 
 Importing a GEDCOM file:
@@ -107,7 +107,7 @@ Importing a GEDCOM file:
 - Only a plain date gives a year of death. `DEAT N` is no death, even with a date. Nor is a DEAT whose only usable dates are AFT, unless it says Y. Of several deaths, the first with a year is kept, or else the first that counts.
 - A source is the first SOUR's text or title, then a comma and any PAGE. A birth has the sources of the events that gave its years, with semicolons between. If none gave any, it has the first source of a birth or else of a baptism.
 - A person's NOTEs become their notes, each on a new line.
-- A FAM links its HUSB and WIFE to each CHIL in the file's order, leaving out any link that the forms would refuse. A FAMC alone makes no link.
+- A FAM links its HUSB and WIFE to each CHIL in the file's order, leaving out any link that the forms would refuse. A FAMC alone makes no link. Nor does a FAMS, which gets no warning.
 - An ADOP whose FAMC isn't in the file points to no FAM. A blank PEDI, STAT, _FREL or _MREL leaves its links out. A link gets one warning however many marks it has.
 - Text over a limit is cut. Each cut, each pointer to a missing source or note, and each date, death, death year or link that's left out gets a warning with its line and person, apart from those baptism dates.
 - Any other line is skipped and counted by its tag, such as a third NAME. What's under it isn't counted again, and nor is the header.

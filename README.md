@@ -21,7 +21,7 @@ The Workroom imports a GEDCOM 5.5.1 file as a new tree, and samples/tuohy.ged is
 - A STAT other than proven, under the FAMC, leaves out that FAM's.
 - A _FREL leaves out the HUSB's, and a _MREL the WIFE's, unless it says natural, birth or biological. It can be under the CHIL or the FAMC.
 
-No other mark is read, so a child whose adoption is only in a note, or in another tag, is linked as if by birth. Earlier imports stay as they are. They only read PEDI, so look for the other marks in their original files, and unlink those children by hand.
+No other mark is read, so a child whose adoption is only in a note, or in another tag, is linked as if by birth. Earlier imports stay as they are, and "Putting it online" says what to look for in them.
 
 **A download guesses** at what we don't record:
 - The surname is the last word, with any Ó, Ní, Uí, Mac or Nic just before it. That's wrong for "Pat Tuohy Jr", "Seán O Brien", "Máire de Búrca" or "Mac Giolla Phádraig", and a name of one word becomes a surname. A second NAME has no TYPE, such as married or aka.
@@ -78,6 +78,8 @@ The compiler also checks that just three functions can look inside a saved tree 
 - That a contradiction names no needless record, how it's worded, and which records are given as the reasons for a year.
 - That the history names each part of a person that an edit changed.
 - That a valid release is accepted, the wording of the preview's refusal, the count of who is off show, the order and years of those who may appear later, and the team's labels of who is hidden and why.
+- That an import makes no link that the file marks as not by birth, and makes the others. That's tried on generated mixes of the marks.
+- When a baptism gives the latest year, and that one which doesn't is given a true reason.
 - The rest of an import: reading a file's lines, which dates are usable and what years they give, names, places, sources, notes, links, warnings, skipped tags, refusals, and giving people their random ids.
 - What a download says, and that the team's comes back the same when it's imported. That's tried on the samples, on generated families and text, and on the largest tree. No other genealogy program has read our files, and none of theirs has been imported.
 - Screens that are out of date, people acting at once, lost replies, crashes, and a tree of the largest size.
@@ -103,7 +105,9 @@ The number of trees is only limited by the server's memory, and by the 30 second
 
 They grow in step with the trees. So on that machine, the Workroom would time out at about 5,000 trees of the first kind, and a search at about 2,500. The trees should fit in half of the server's memory, and it refuses to save more once three quarters is in use.
 
-Generations and contradictions have no limit, and they cost time. Each contradiction in such a tree adds about 1.5 ms. A tree that's linked on purpose into a loop of 1,000 generations adds about 1.5 s to the workroom's list and, if it has been released, to each visitor's front page and search. Several such trees add up.
+Generations and contradictions have no limit, and they cost time. Each contradiction in such a tree adds about 1.5 ms. A tree that's linked on purpose into a loop of 1,000 generations adds about 1.5 s to the workroom's list and, if it has been released, to each visitor's front page and search. Several such trees add up. One that's made on purpose of 1,000 generations and 141 contradictions took 27 s, so two of those would time the list out.
+
+In the browser, the diagram of 1,000 people takes about a second to appear. One whose lines skip hundreds of generations took 4 s.
 
 A file is sent twice, to be looked over and to be saved, since nothing is kept in between. An ordinary one of 19 MB took 0.4 s and about 170 MB each time, and one of five million lines took 1.4 s and up to 720 MB. An import may use 1 GiB. A file that's made to raise millions of warnings needs more, so it fails with the server's own error and saves nothing.
 
@@ -111,6 +115,10 @@ A file is sent twice, to be looked over and to be saved, since nothing is kept i
 Stet's pages are experimental, and `stet doc KNOWN.pages` lists their known bugs.
 
 A release from before second names refuses the data that this one saves, so take a backup before you upgrade.
+
+An upgrade leaves earlier imports as they are, so look in their original files for these, and correct the trees by hand:
+- A DEAT that's dated only with AFT. Early releases saved it as a death with no year, which can't be told from `DEAT Y`, so it still makes that person public.
+- An ADOP, a STAT, a _FREL or a _MREL. Early releases linked those children as if by birth, so their parents may still clear them.
 
 For a hosting service, run `stet release --verify --target x86_64-linux-gnu` and then `stet deploy docker`, which adds a Dockerfile and out/backup. Ship everything in out/, and give it these settings. `stet doc DEPLOY BACKUPS` has the rest.
 - HOST=0.0.0.0 serves other machines, and PORT is 8080 by default. HOSTS lists the names that people call it by, separated by commas, such as notes.example.com or a router's nas.lan or nas.fritz.box. The server refuses any other, apart from an address or a local name such as localhost.

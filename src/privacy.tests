@@ -164,6 +164,11 @@ test "a death doesn't clear someone whose birth is corrected to after it" {
   expect visible_ids(released, working).is_empty()
 }
 
+test "someone whose own birth and death contradict each other is hidden, however long ago" {
+  released = family_of([dead(born(1850), 1910)], [])
+  expect visible_ids(released, family_of([dead(born(1850), 1810)], [])).is_empty()
+}
+
 test "a link that's contradicted clears nobody" {
   // Only the father's death makes the mother old, and their son may not be hers.
   people = [born(1850), dead(undated(), 1900), born(1850), born(1952)]
