@@ -105,7 +105,7 @@ The number of trees is only limited by the server's memory, and by the 30 second
 
 They grow in step with the trees. So on that machine, the Workroom would time out at about 5,000 trees of the first kind, and a search at about 2,500. The trees should fit in half of the server's memory, and it refuses to save more once three quarters is in use.
 
-Generations and contradictions have no limit, and they cost time. Each contradiction in such a tree adds about 1.5 ms. A tree that's linked on purpose into a loop of 1,000 generations adds about 1.5 s to the workroom's list and, if it has been released, to each visitor's front page and search. Several such trees add up. One that's made on purpose of 1,000 generations and 141 contradictions took 27 s, so two of those would time the list out.
+Generations and contradictions have no limit, and they cost time. Each contradiction in a tree of 1,000 adds about 1.5 ms. A tree that's linked on purpose into a loop of 1,000 generations adds about 1.5 s to the workroom's list and, if it has been released, to each visitor's front page and search. Several such trees add up. One that's made on purpose of 1,000 generations and 141 contradictions took 27 s, so two of those would time the list out.
 
 In the browser, the diagram of 1,000 people takes about a second to appear. One whose lines skip hundreds of generations took 4 s.
 

@@ -36,8 +36,8 @@ pub fn touches_card(path: Str, x: Int, y: Int) -> Bool {
       or stretch.all(it => it.x > right)
       or stretch.all(it => it.y < top)
       or stretch.all(it => it.y > bottom)
-    not is_clear and List.filled_by(101, n => along(stretch, F64(n) / 100.0)).any(it => {
-      left <= it.x <= right and top <= it.y <= bottom
-    })
+    not is_clear and List
+      .filled_by(101, n => along(stretch, F64(n) / 100.0))
+      .any(it => { left <= it.x <= right and top <= it.y <= bottom })
   })
 }

@@ -9,14 +9,22 @@ pub view TextField(label: Str, edit value: Draft<Text?>, ...Field) {
 
   fn enter(typed: Str) {
     if on_one_line(@value.text()) != @value.text() { @with_breaks = @value.text() }
-    editing.enter(edit @value, if typed == on_one_line(@with_breaks) { @with_breaks } else { typed })
+    editing.enter(
+      edit @value,
+      if typed == on_one_line(@with_breaks) { @with_breaks } else { typed },
+    )
   }
 
-  <Field label={label} value={on_one_line(@value.text())} form-part={edit @value} on.input={enter(value)} .../>
+  <Field
+    label={label}
+    value={on_one_line(@value.text())}
+    form-part={edit @value}
+    on.input={enter(value)}
+    ...
+  />
 }
 
-const line_breaks: [Str] =
-  ["\r\n", "\n", "\r", "\u{b}", "\u{c}", "\u{85}", "\u{2028}", "\u{2029}"]
+const line_breaks: [Str] = ["\r\n", "\n", "\r", "\u{b}", "\u{c}", "\u{85}", "\u{2028}", "\u{2029}"]
 
 fn on_one_line(text: Str) -> Text {
   var line = Text(text)

@@ -29,8 +29,8 @@ pub fn find(document: Document, edit log: Report) -> Marks {
     parents = household.all(["HUSB", "WIFE"])
     for _, listings in listings_by_child(household, document) {
       child = document.follow(listings[0], "INDI") else never
-      pointers = under([child], "FAMC")
-        .filter(it => document.follow(it, "FAM")?.number == household.number)
+      pointers =
+        under([child], "FAMC").filter(it => document.follow(it, "FAM")?.number == household.number)
       entries = listings + pointers
       pedigrees = read_under(entries, "PEDI", edit log)
       status = saying_other(read_under(pointers, "STAT", edit log), ["proven"])
@@ -79,7 +79,8 @@ fn adoption_by(
 
   var found: Mark? = none
   for line in read_under([child], "ADOP", edit log) {
-    adopters = read_under([line], "FAMC", edit log).filter_map(it => document.follow(it, "FAM")?.number)
+    adopters =
+      read_under([line], "FAMC", edit log).filter_map(it => document.follow(it, "FAM")?.number)
     if adopters.has(household.number) {
       found = Mark { line, why: "an ADOP says that this FAM adopted them" }
     } else if found is none and adopters.is_empty() and not pedigrees.any(it => it.says("birth")) {
