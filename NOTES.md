@@ -1,8 +1,5 @@
 # Notes
 
-## Open questions for the owner
-- Should a parent who is in two of a child's FAMs stay linked when only one of those FAMs is marked by a PEDI, an ADOP or a STAT? They do, since that's how a file shows a mother whose second husband adopted her child. A _FREL or a _MREL is about the parent themselves, so it leaves out their link in every FAM.
-
 ## Rules that must always hold
 Who may see and do what:
 - A **visitor** has no account. They browse, search and download the public people of released trees, and change nothing.
@@ -62,6 +59,7 @@ GEDCOM files:
 - An import saves the whole tree or nothing, and changes no other tree. The new tree is unreleased, and has one history entry.
 - An import only records a death for `DEAT Y` or a DEAT with a usable date, and never from an AFT date alone.
 - An import never makes a link that the file marks as not by birth, with a PEDI, an ADOP, a STAT, a _FREL or a _MREL. README.md says which links each one marks.
+- A parent who is in two of a child's FAMs stays linked through one that's unmarked. A _FREL or a _MREL is about the parent themselves, so it leaves out their link in every FAM.
 
 ## Other rules that a user would notice
 - "Over a century ago" has to be true of every day of that year, so in 2027 it means 1926 or earlier.

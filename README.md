@@ -1,6 +1,6 @@
 # Sinsir
 
-A heritage center's family trees. Genealogists enter people, parent links, deaths and whatever birth years they can bracket. The app narrows everyone's possible birth years, shows which records set them, and names the records that contradict each other. An archivist releases a consistent tree, and visitors browse and search the people who are safe to show, by either of their names. Trees come in and go out as GEDCOM files. NOTES.md has the rules, and the open questions.
+A heritage center's family trees. Genealogists enter people, parent links, deaths and whatever birth years they can bracket. The app narrows everyone's possible birth years, shows which records set them, and names the records that contradict each other. An archivist releases a consistent tree, and visitors browse and search the people who are safe to show, by either of their names. Trees come in and go out as GEDCOM files. NOTES.md has the rules.
 
     ADMIN_EMAIL=you@example.com ADMIN_PASSWORD=a-long-password stet run --watch
 
@@ -21,7 +21,7 @@ The Workroom imports a GEDCOM 5.5.1 file as a new tree, and samples/tuohy.ged is
 - A STAT other than proven, under the FAMC, leaves out that FAM's.
 - A _FREL leaves out the HUSB's, and a _MREL the WIFE's, unless it says natural, birth or biological. It can be under the CHIL or the FAMC.
 
-No other mark is read, so a child whose adoption is only in a note, or in another tag, is linked as if by birth. Earlier imports stay as they are, and "Putting it online" says what to look for in them.
+A parent who is also in an unmarked FAM of that child's stays linked through it, though the marked FAM's warning still names them. No other mark is read, so a child whose adoption is only in a note, or in another tag, is linked as if by birth. Earlier imports stay as they are, and "Putting it online" says what to look for in them.
 
 **A download guesses** at what we don't record:
 - The surname is the last word, with any Ó, Ní, Uí, Mac or Nic just before it. That's wrong for "Pat Tuohy Jr", "Seán O Brien", "Máire de Búrca" or "Mac Giolla Phádraig", and a name of one word becomes a surname. A second NAME has no TYPE, such as married or aka.
