@@ -1,8 +1,10 @@
 import test_tabs { css }
 import server/scenarios
 import ./account { joined }
-import ./family { Family, Record, Sketch, sketched }
+import ./family { Family, Record, Sketch, born, born_between, dead, sketched, undated }
 import ./main { play }
+import ./records { enter }
+import ./trees { start_tree }
 import ./workbench { enter_tuohys }
 
 test "a person's panel gives the records behind each end of their birth years"
@@ -27,6 +29,36 @@ test "a person's panel gives the records behind each end of their birth years"
     tab.click("Úna Tuohy was born in 1940")
     expect tab.texts(css(".standing")) == ["Hidden May still be living."]
     expect tab.texts(css(".facts dd")) == ["1940", "not recorded"]
+  })
+}
+
+test "the panel says when only a hidden son shows that his mother is old"
+    with scenarios, test_tabs {
+  play(() => {
+    ann = joined("ann")
+    id = start_tree(ann)
+    nora = enter(ann, id, "Nora", undated())
+    _ = enter(ann, id, "Con", born(1930), [nora])
+    tab = ann.open_tab("/workroom/{id}?person={nora}")
+    expect tab.texts(css(".facts dd")) == ["1860–1916", "Entered: year unknown", "not recorded"]
+    expect tab.texts(css(".standing"))
+      == ["Hidden Only a hidden relative shows that they were born over a century ago."]
+  })
+}
+
+test "the panel gives a bracket that's open at either end as it was entered"
+    with scenarios, test_tabs {
+  play(() => {
+    ann = joined("ann")
+    id = start_tree(ann)
+    pat = enter(ann, id, "Pat", dead(born_between(none, 1850), 1900))
+    _ = enter(ann, id, "Con", born_between(1880, none), [pat])
+    tab = ann.open_tab("/workroom/{id}?person={pat}")
+    expect tab.texts(css(".facts dd")) == ["1810–1850", "Entered: by 1850", "1900"]
+    expect tab.texts(css(".standing")) == ["Safe to show A death is recorded."]
+    tab.click("Select Con")
+    expect tab.texts(css(".facts dd")) == ["1880–1901", "Entered: 1880 or later", "not recorded"]
+    expect tab.texts(css(".standing")) == ["Safe to show Born over a century ago."]
   })
 }
 

@@ -252,6 +252,35 @@ test "an adopted child of two FAMs is only linked to one that's known not to hav
   })
 }
 
+test "a mother stays linked through her unmarked FAM, unless a _MREL is about her" with scenarios {
+  play(() => {
+    maeve = archivist()
+    people = [("Pat", 1845), ("Ann", 1850), ("Tom", 1840)].map(
+      ((name, year)) => "0 @{name}@ INDI|1 NAME {name}|1 BIRT|2 DATE {year}"
+    )
+    con = "0 @C@ INDI|1 NAME Con|1 ADOP|2 FAMC @G@"
+    first = "0 @F@ FAM|1 HUSB @Pat@|1 WIFE @Ann@|1 CHIL @C@"
+    second = "0 @G@ FAM|1 HUSB @Tom@|1 WIFE @Ann@|1 CHIL @C@"
+    records = "{con}|{people.join("|")}|{first}|{second}"
+    adopted = "was left out, since an ADOP says that this FAM adopted them."
+    expect summary_of(maeve, file_of(records)).warnings == [
+      Warning { line: 4, person: "Con", message: "The link to Tom {adopted}" },
+      Warning { line: 4, person: "Con", message: "The link to Ann {adopted}" },
+    ]
+
+    cases: List<(Str, List<Text>, Span)> = [
+      ("", ["Pat", "Ann"], Span { earliest: 1864, latest: 1915 }),
+      ("|2 _MREL Step", ["Pat"], Span { earliest: 1859, latest: 1915 }),
+    ]
+
+    for (mark, parents, born) in cases {
+      id = import_tree(maeve, file_of("{records}{mark}"))
+      expect parents_in(maeve, id) == parents
+      expect public_after_release(maeve, id).first_where(it => it.name == "Con")?.born == born
+    }
+  })
+}
+
 test "a file that's refused leaves no tree, and one of a thousand people is imported"
     with scenarios {
   play(() => {

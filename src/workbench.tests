@@ -2,7 +2,7 @@ import test_tabs { BrowserTab, css }
 import server/scenarios { TestClient, anonymous, wait }
 import ../share/svg_paths { touches_card }
 import ./account { joined }
-import ./family { born, born_between, dead, undated }
+import ./family { Year, born, born_between, dead, undated }
 import ./gallery { release_sean, ways_to_write_sean }
 import ./gedcom/lines { file_of }
 import ./imports { import_tree }
@@ -334,5 +334,63 @@ test "a table's search works with its filter, and is cleared with it" with scena
     wait(1s)
     tab.click("Clear filters")
     expect tab.count(css("tbody .link")) == 4 and tab.value("Search") == ""
+  })
+}
+
+fn release_three_surnames(maeve: TestClient) -> Text {
+  id = start_tree(maeve)
+  for index, name in ["Máire de Búrca", "Nóra Mhic Lochlainn", "Seán mac Diarmada"] {
+    _ = enter(maeve, id, name, born(Year(1850 + index)))
+  }
+
+  release_now(maeve, id)
+  id
+}
+
+test "a year or a comma finds rows in the table, and nobody in Find a person"
+    with scenarios, test_tabs {
+  play(() => {
+    maeve = archivist()
+    tab = maeve.open_tab("/workroom/{release_three_surnames(maeve)}?tab=people")
+    cases: List<(Str, List<Text>)> = [
+      ("1850", ["Máire de Búrca"]),
+      (",", ["Máire de Búrca", "Nóra Mhic Lochlainn", "Seán mac Diarmada"]),
+    ]
+
+    for (typed, rows) in cases {
+      tab.type("Search", typed)
+      wait(1s)
+      expect tab.texts(css("tbody .link")) == rows
+      tab.type("Find a person", typed)
+      expect tab.count(css("[role=option]")) == 0
+      tab.press("escape")
+    }
+  })
+}
+
+test "the visitor's search reads only 200 bytes, and Find a person reads them all"
+    with scenarios, test_tabs {
+  play(() => {
+    tab = anonymous().open_tab("/families/{release_three_surnames(archivist())}")
+    cases: List<(Int, List<Text>)> = [(195, ["Máire de Búrca"]), (194, [])]
+    for (spaces, names) in cases {
+      typed = "burca{" ".repeat(spaces)}zzz"
+      expect anonymous().send(Server.gallery.search(typed)).hits.map(it => it.figure.name) == names
+      tab.type("Find a person", typed)
+      expect tab.count(css("[role=option]")) == 0
+    }
+  })
+}
+
+test "the diagram and a download each have their own rule for a surname" with scenarios, test_tabs {
+  play(() => {
+    maeve = archivist()
+    id = release_three_surnames(maeve)
+    expect maeve.open_tab("/workroom/{id}").texts(css(".person .name"))
+      == ["Máire", "de Búrca", "Nóra", "Mhic Lochlainn", "Seán mac", "Diarmada"]
+    file = maeve.send(Server.trees.download(id))
+    for name in ["Máire de /Búrca/", "Nóra Mhic /Lochlainn/", "Seán /mac Diarmada/"] {
+      expect file.contains("1 NAME {name}\n")
+    }
   })
 }

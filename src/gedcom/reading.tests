@@ -43,6 +43,17 @@ test "a second name is cut as the first is" {
   expect only("{start}{"é".repeat(79)} /Tuohy/").second_name == "é".repeat(79)
 }
 
+test "every warning gives a person's name as it was cut" {
+  name = "a".repeat(79)
+  facts = "1 NAME {name} /Tuohy/|1 NAME {"b".repeat(81)}|1 BIRT|2 DATE soon"
+  expect only(facts) == Person { name, second_name: "b".repeat(80) }
+  expect warnings("0 INDI|{facts}") == [
+    "3 {name}: The name was cut to 80 characters.",
+    "4 {name}: The second name was cut to 80 characters.",
+    "6 {name}: The birth date “soon” was left out, since it's unusable.",
+  ]
+}
+
 test "a place is the first residence's, or else the birth's, or else the baptism's" {
   (baptism, birth) = ("1 {each("CHR", "BAPM")}|2 PLAC Feakle", "1 BIRT|2 PLAC Kilbarron ")
   expect only("{baptism}|{birth}|1 RESI|1 RESI|2 PLAC Ayle|1 RESI|2 PLAC Ennis").place == "Ayle"
@@ -105,6 +116,16 @@ test "a baptism gives the latest year that the birth dates don't, unless it's be
 test "a baptism that gives the latest year is cited after the birth" {
   expect only("1 CHR|2 DATE 1885|2 SOUR Register|1 BIRT|2 DATE AFT 1880|2 SOUR Will").birth.source
     == "Will; Register"
+}
+
+test "a later baptism doesn't stand in for one that's too early, and neither is cited" {
+  facts = "1 BIRT|2 DATE AFT 1880|2 SOUR Will|1 CHR|2 DATE 1879|2 SOUR Roll|1 BAPM|2 DATE 1885|2 SOUR Register"
+  expect only(facts).birth == Birth { earliest: 1880, source: "Will" }
+  expect warnings("0 INDI|{facts}") == [
+    "7 Unknown: The baptism date “1879” was left out, since it's before a birth date.",
+    "10 Unknown: The baptism date “1885” was left out, since only the first plain one is used.",
+  ]
+  expect skips("0 INDI|{facts}") == "SOUR 2"
 }
 
 // How many years before and after the one that it names a date allows. None is any number.
