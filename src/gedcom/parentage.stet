@@ -1,10 +1,10 @@
 // Reads FAM records as parent links. Each person's id is the number of their INDI's line.
 import ../family { Family, Link, PersonId }
 import ../links
-import ./individuals
 import ./lines { Document, Line }
 import ./marks
 import ./report { Report }
+import ./sources
 
 // GEDCOM has no source for one parent's link. So this tag of ours goes under a CHIL, points to a
 // parent, and has a SOUR under it.
@@ -67,7 +67,7 @@ fn add_link(edit kin: Family, role: Line, line: Line, document: Document, edit l
     else return log.warn(line, "{left_out}, since this CHIL isn't in the file.")
   cited = line.all([parent_tag]).filter(it => document.follow(it, "INDI")?.number == parent.number)
   for it in cited { log.mark_read(it) }
-  source = individuals.source_of(cited, document, edit log)
+  source = sources.source_of(cited, document, edit log)
   link = Link { parent: PersonId(parent.number), child: PersonId(child.number), source }
   links.add(edit kin, link) catch refusal { log.warn(line, "{left_out}. {refusal.message}") }
 }

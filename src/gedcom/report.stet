@@ -20,6 +20,21 @@ pub fn Report.warn(edit self, line: Line, message: Str) {
   @warnings.push(Warning { line: line.number, person: @person, message })
 }
 
+// The record that a SOUR or a NOTE points to, or the line itself if it has its own text.
+pub fn Report.read_target(edit self, line: Line, document: Document) -> read Line? {
+  from line, document
+
+  @mark_read(line)
+  if line.kind is not :pointer { return line }
+  if document.follow(line, line.tag) is some(found) {
+    @mark_read(found)
+    return found
+  }
+
+  @warn(line, "This {line.tag} was left out, since it points to none in the file.")
+  none
+}
+
 // A line's value, or the start of it, for a warning.
 pub fn quoted(line: Line) -> Text {
   start = line.trimmed().first_chars(60)
