@@ -1,61 +1,78 @@
-// Reads an INDI's births and baptisms as one bracket.
+// Reads an INDI's births and baptisms as one bracket. It spans all of the birth dates, and if they
+// give no latest year, a baptism may.
 import ../family { Birth, Year }
 import ./dates
-import ./events { Dated, baptism_tags, birth_tags, dates_of }
+import ./events { baptism_tags, birth_tags, dates_of }
 import ./lines { Document, Line }
 import ./report { Report, quoted }
 import ./sources { source_of }
 
+// The years that one date allows, and the event that it's under.
+data Evidence { event: read Line, years: Birth }
+
 pub fn birth_of(record: Line, document: Document, this_year: Year, edit log: Report) -> Birth {
   claim dates.is_by(result, this_year)
 
-  (born, baptized) = (record.all(birth_tags), record.all(baptism_tags))
-  warn_of_stray_dates(born, edit log)
+  (births, baptisms) = (record.all(birth_tags), record.all(baptism_tags))
+  born = from_births(births, this_year, edit log)
+  spanned = spanning_all(born)
+  baptized = from_baptisms(baptisms, born, is_needed: spanned.latest is none, this_year, edit log)
+  Birth {
+    earliest: spanned.earliest,
+    latest: spanned.latest else baptized?.years.latest,
+    source: source_of(cited(born, baptized, births + baptisms), document, edit log),
+  }
+}
 
-  // `cited` has the events that gave the years. No birth date has an earliest year after
-  // `last_start`.
-  var bracket: Birth? = none, cited = List<read Line>(), last_start = 0
-  for it in dates_of(born, this_year, edit log) {
+// Every usable date. The others get a warning.
+fn from_births(births: [read Line], this_year: Year, edit log: Report) -> List<Evidence> {
+  from births
+
+  claim every it in result { dates.is_by(it.years, this_year) }
+
+  warn_of_stray_dates(births, edit log)
+  var usable = List<Evidence>()
+  for it in dates_of(births, this_year, edit log) {
     if it.date is some(date) {
-      years = date.bracket(this_year)
-      bracket = dates.spanning(bracket else years, years)
-      last_start = max(last_start, years.earliest else 0)
-      cited.push(it.event)
+      usable.push(Evidence { event: it.event, years: date.bracket(this_year) })
     } else {
       log.warn(it.line, "The birth date {quoted(it.line)} was left out, since it's unusable.")
     }
   }
 
-  // A baptism's date is no loss once a birth has given the latest year.
-  baptism_dates = dates_of(baptized, this_year, edit log)
-  if bracket?.latest is none {
-    warn_of_stray_dates(baptized, edit log)
-    if first_baptism(baptism_dates, last_start, edit log) is some(it) {
-      bracket = Birth { earliest: bracket?.earliest, latest: it.plain_year() }
-      cited.push(it.event)
-    }
-  }
-
-  if bracket is none and (born + baptized).first_where(it => it.has("SOUR")) is some(event) {
-    cited.push(event)
-  }
-
-  Birth { ..(bracket else Birth {}), source: source_of(cited, document, edit log) }
+  usable
 }
 
-// The first plain date, unless it's before `last_start`. All the others get a warning.
-fn first_baptism(dated: [Dated], last_start: Int, edit log: Report) -> read Dated? {
-  from dated
+fn spanning_all(born: [Evidence]) -> Birth {
+  var spanned = (born.first() else return Birth {}).years
+  for it in born[1..] { spanned = dates.spanning(spanned, it.years) }
+  spanned
+}
 
-  claim if result is some(it) { dated.has(it) }
+// The first plain date, unless it's before one of the birth dates. The others get a warning. If no
+// latest year is needed, none is used or warned of, since that's no loss.
+fn from_baptisms(
+  baptisms: [read Line],
+  born: [Evidence],
+  is_needed: Bool,
+  this_year: Year,
+  edit log: Report,
+) -> Evidence? {
+  from baptisms
 
+  claim if result is some(it) { dates.is_by(it.years, this_year) }
+
+  dated = dates_of(baptisms, this_year, edit log)  // So even then, they don't count as skipped.
+  if not is_needed { return none }
+  warn_of_stray_dates(baptisms, edit log)
+  not_before = born.filter_map(it => it.years.earliest).max() else 0
   first = dated.first_where(it => it.plain_year() is not none)
-  kept = if first?.plain_year() is some(year) and year >= last_start { first } else { none }
+  kept = if first?.plain_year() is some(year) and year >= not_before { first } else { none }
   for it in dated {
     if it.line.number == kept?.line.number { continue }
     why = match it.plain_year() {
       none => "it isn't a plain date"
-      some(year) if year < last_start => "it's before a birth date"
+      some(year) if year < not_before => "it's before a birth date"
       some(_) if kept is none => "only the first plain one is used"
       some(_) => "another date gives the birth"
     }
@@ -63,7 +80,20 @@ fn first_baptism(dated: [Dated], last_start: Int, edit log: Report) -> read Date
     log.warn(it.line, "The baptism date {quoted(it.line)} was left out, since {why}.")
   }
 
-  kept
+  kept.map(it => Evidence { event: it.event, years: Birth { latest: it.plain_year() } })
+}
+
+// The events that gave the years. If none did, it's the first of `events` that has a source.
+fn cited(born: [Evidence], baptized: Evidence?, events: [read Line]) -> List<read Line> {
+  from born, baptized, events
+
+  var found = born.map(it => it.event)
+  if baptized is some(it) { found.push(it.event) }
+  if found.is_empty() and events.first_where(it => it.has("SOUR")) is some(event) {
+    found.push(event)
+  }
+
+  found
 }
 
 fn warn_of_stray_dates(events: [read Line], edit log: Report) {
