@@ -23,11 +23,18 @@ pub fn person_of(record: Line, document: Document, this_year: Year, edit log: Re
   claim (result.death is not none) == has_death(record, this_year)
   claim if is_only_dead_after(record) { result.death is none }
 
+  name_lines = record.all(["NAME"])
+  (first, second) = (name_lines.get(0).map(name_on), name_lines.get(1).map(name_on))
+  name: Name = first?.name else "Unknown"
+
+  // Every warning says whom it's about, so none can come before this.
+  log.person = name
   log.mark_read(record)
-  name = name_of(record, edit log)
+  if first is some(it) { it.account_for("The name was", edit log) }
+  if second is some(it) { it.account_for("The second name was", edit log) }
   Person {
     name,
-    second_name: second_name_of(record, edit log),
+    second_name: second?.name,
     place: place_of(record, edit log),
     birth: birth_of(record, document, this_year, edit log),
     death: death_of(record, document, this_year, edit log),
@@ -35,34 +42,21 @@ pub fn person_of(record: Line, document: Document, this_year: Year, edit log: Re
   }
 }
 
-fn name_of(record: Line, edit log: Report) -> Name {
-  log.person = "Unknown"
-  line = record.first("NAME") else return "Unknown"
-  log.mark_read(line)
-  whole = whole_name(line)
-  name: Name = cut_name(whole) else "Unknown"
-  log.person = name
-  _ = log.fit(line, "The name was", whole, name_limit)
-  name
-}
+// What's kept of a NAME. `name` is none if that's blank.
+data KeptName { line: read Line, name: Name?, was_cut: Bool }
 
-fn second_name_of(record: Line, edit log: Report) -> Name? {
-  name_lines = record.all(["NAME"])
-  line = try name_lines.get(1)
-  log.mark_read(line)
-  whole = whole_name(line)
-  _ = log.fit(line, "The second name was", whole, name_limit)
-  cut_name(whole)
-}
+fn name_on(line: Line) -> KeptName {
+  from line
 
-fn whole_name(line: Line) -> Text {
-  if line.kind is :exact { line.value } else { lines.words_of(line.value).join(" ") }
-}
-
-// This is none if the name is blank.
-fn cut_name(whole: Str) -> Name? {
+  whole = if line.kind is :exact { line.value } else { lines.words_of(line.value).join(" ") }
   kept = whole.first_chars(name_limit)
-  Name.of(if kept == whole { kept } else { kept.trim() })
+  was_cut = kept.size < whole.size
+  KeptName { line, name: Name.of(if was_cut { kept.trim() } else { kept }), was_cut }
+}
+
+fn KeptName.account_for(self, what: Str, edit log: Report) {
+  log.mark_read(@line)
+  if @was_cut { log.warn_of_cut(@line, what, name_limit) }
 }
 
 fn place_of(record: Line, edit log: Report) -> Place {

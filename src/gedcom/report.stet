@@ -44,11 +44,12 @@ pub fn quoted(line: Line) -> Text {
 // Cuts text to a limit, with a warning if that loses any.
 pub fn Report.fit(edit self, line: Line, what: Str, text: Str, limit: Int) -> Text {
   kept = text.first_chars(limit)
-  if kept.size < text.size {
-    @warn(line, "{what} cut to {limit.with_commas()} characters.")
-  }
-
+  if kept.size < text.size { @warn_of_cut(line, what, limit) }
   kept
+}
+
+pub fn Report.warn_of_cut(edit self, line: Line, what: Str, limit: Int) {
+  @warn(line, "{what} cut to {limit.with_commas()} characters.")
 }
 
 pub fn Report.warnings_by_line(self) -> List<Warning> { @warnings.sorted_by(it => it.line) }
