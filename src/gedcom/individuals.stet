@@ -6,11 +6,7 @@ import ./death_events { death_of, has_death, is_only_dead_after }
 import ./events
 import ./lines { Document, Line }
 import ./report { Report }
-
-// These are the forms' limits, in characters.
-const name_limit = 80
-const place_limit = 80
-const notes_limit = 1_000
+import ./text_limits { name_limit, notes_limit, place_limit }
 
 // The forms refuse a year that hasn't come yet.
 pub spec fn has_no_year_after(person: Person, this_year: Year) -> Bool {

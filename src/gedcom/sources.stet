@@ -2,8 +2,7 @@
 import ../family { Source }
 import ./lines { Document, Line }
 import ./report { Report }
-
-const source_limit = 200
+import ./text_limits { source_limit }
 
 // Each event's first source, without repeats.
 pub fn source_of(events: [read Line], document: Document, edit log: Report) -> Source {
