@@ -1,8 +1,8 @@
-// Reads FAM records as parent links. Each person's id is the number of their INDI's line.
+// Makes the parent links that a file's FAMs offer, and warns of each that it leaves out.
 import ../family { Family, Link, PersonId }
 import ../links
-import ./lines { Document, Line }
-import ./marks
+import ./fams { Fams, Offer }
+import ./lines { Document }
 import ./report { Report }
 import ./sources
 
@@ -13,38 +13,45 @@ pub const parent_tag = "_PARENT"
 pub fn add_links(edit kin: Family, document: Document, edit log: Report) {
   claim identical(kin.people, old kin.people)
 
-  marked = marks.find(document, edit log)
-
-  // The lines of a FAM and of an INDI that's its CHIL.
-  var listed = Set<(Int, Int)>()
-  for household in document.records {
-    if household.tag != "FAM" { continue }
-    log.mark_read(household)
-    parents = household.all(["HUSB", "WIFE"])
-    for line in parents { log.mark_read(line) }
-    for line in household.all(["CHIL"]) {
-      log.mark_read(line)
-      child = document.follow(line, "INDI")
-      if child is some(record) { listed.add((household.number, record.number)) }
-      log.person = name_in(kin, child)
-      for role in parents {
-        parent = document.follow(role, "INDI")
-        if child is some(record) and marked.against(household, parent, record) is some(mark) {
-          log.warn(mark.line, "The link to {name_in(kin, parent)} was left out, since {mark.why}.")
-        } else {
-          add_link(edit kin, role, line, document, edit log)
-        }
-      }
+  found = fams.read(document, edit log)
+  for offer in found.offers {
+    log.person = name_in(kin, offer.child.id())
+    if found.mark_against(offer) is some(mark) {
+      log.warn(mark.line, "{left_out(kin, offer)}, since {mark.why}.")
+    } else {
+      add_link(edit kin, offer, document, edit log)
     }
   }
 
+  warn_of_lone_famcs(kin, found, document, edit log)
+}
+
+fn add_link(edit kin: Family, offer: Offer, document: Document, edit log: Report) {
+  (role, listing) = (offer.parent.line, offer.child.line)
+  parent = offer.parent.id() else return log.warn(
+    role,
+    "The link to a {role.tag} was left out, since they aren't in the file.",
+  )
+  child = offer.child.id()
+    else return log.warn(listing, "{left_out(kin, offer)}, since this CHIL isn't in the file.")
+  cited =
+    listing.all([parent_tag]).filter(it => document.follow(it, "INDI").map(fams.id_of) == parent)
+  for it in cited { log.mark_read(it) }
+  link = Link { parent, child, source: sources.source_of(cited, document, edit log) }
+  links.add(edit kin, link) catch refusal {
+    log.warn(listing, "{left_out(kin, offer)}. {refusal.message}")
+  }
+}
+
+// Only a FAM's own lines make links. A person's FAMC and FAMS just point back to it.
+fn warn_of_lone_famcs(kin: Family, found: Fams, document: Document, edit log: Report) {
   for record in document.records {
     if record.tag != "INDI" { continue }
-    log.person = name_in(kin, record)
+    id = fams.id_of(record)
+    log.person = name_in(kin, id)
     for line in record.all(["FAMS", "FAMC"]) {
       log.mark_read(line)
-      is_listed = document.follow(line, "FAM") is some(household)
-        and listed.has((household.number, record.number))
+      is_listed = document.follow(line, "FAM") is some(fam) and found.has_child(fam, id)
       if line.tag == "FAMC" and not is_listed {
         log.warn(line, "This FAMC made no link, since no such FAM has them as a CHIL.")
       }
@@ -52,22 +59,10 @@ pub fn add_links(edit kin: Family, document: Document, edit log: Report) {
   }
 }
 
-fn name_in(kin: Family, record: read Line?) -> Text {
-  if record is some(found) { kin.people[PersonId(found.number)].name } else { "Unknown" }
+fn left_out(kin: Family, offer: Offer) -> Text {
+  "The link to {name_in(kin, offer.parent.id())} was left out"
 }
 
-// `role` is a HUSB or a WIFE, and `line` is a CHIL.
-fn add_link(edit kin: Family, role: Line, line: Line, document: Document, edit log: Report) {
-  parent = document.follow(role, "INDI") else return log.warn(
-    role,
-    "The link to a {role.tag} was left out, since they aren't in the file.",
-  )
-  left_out = "The link to {name_in(kin, parent)} was left out"
-  child = document.follow(line, "INDI")
-    else return log.warn(line, "{left_out}, since this CHIL isn't in the file.")
-  cited = line.all([parent_tag]).filter(it => document.follow(it, "INDI")?.number == parent.number)
-  for it in cited { log.mark_read(it) }
-  source = sources.source_of(cited, document, edit log)
-  link = Link { parent: PersonId(parent.number), child: PersonId(child.number), source }
-  links.add(edit kin, link) catch refusal { log.warn(line, "{left_out}. {refusal.message}") }
+fn name_in(kin: Family, id: PersonId?) -> Text {
+  if id is some(known) { kin.people[known].name } else { "Unknown" }
 }

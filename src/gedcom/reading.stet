@@ -1,7 +1,8 @@
 // Reads a GEDCOM file as a family.
 import calls
-import ../family { Family, PersonId, Year }
+import ../family { Family, Year }
 import ../tree { max_people }
+import ./fams
 import ./individuals
 import ./lines
 import ./parentage
@@ -26,8 +27,7 @@ pub fn read(bytes: [u8], this_year: Year) -> Reading {
       )
     }
 
-    kin.people[PersonId(record.number)] =
-      individuals.person_of(record, document, this_year, edit log)
+    kin.people[fams.id_of(record)] = individuals.person_of(record, document, this_year, edit log)
   }
 
   if kin.people.size == 0 { fail calls.invalid("This file has no people in it.") }
