@@ -124,4 +124,3 @@ td.wraps { min-width: 10rem; white-space: normal; overflow-wrap: anywhere }
 .sign-in-again[open] { display: grid; gap: 1rem }
 .sign-in-again > .row { order: -1 }
 .sign-in-again::backdrop { background: var(--background) }
-fieldset[name=code] { display: contents }

@@ -2,7 +2,7 @@ import calls { Edit, ExportCall }
 import server/access_test { Customer }
 import server/scenarios { anonymous }
 import server/two_worlds
-import ./account { joined, signed_in }
+import ./account { genealogist, signed_in }
 import ./family { Birth, Death, Name, Person, PersonId, born, born_between, dead, undated }
 import ./gallery
 import ./imports { import_tree, summary_of, tuohy_file, upload }
@@ -205,17 +205,17 @@ const only_for_the_team = """
 // This is called for each of two users, on one server. If the test can't make an export work, it
 // prints a line to add here, and a release waits for that.
 fn set_up_users(name: Str) -> Customer {
-  (genealogist, signed_out, admin) = (joined(name), joined("old-{name}"), signed_in("admin"))
+  (member, signed_out, admin) = (genealogist(name), genealogist("old-{name}"), signed_in("admin"))
   expect signed_out.post("/_calls/sign_out", "").status() == 204
   (keeper, _) = invited("archivist-{name}", :archivist)
   (leaver, leaver_id) = invited("left-{name}", :archivist)
   admin.send(Server.team.set_disabled(leaver_id, true))
-  release_now(keeper, enter_tuohys(genealogist).id)
-  _ = genealogist.send(Server.gallery.search("tuohy"))
-  _ = summary_of(genealogist, tuohy_file)
-  _ = import_tree(genealogist, tuohy_file)
+  release_now(keeper, enter_tuohys(member).id)
+  _ = member.send(Server.gallery.search("tuohy"))
+  _ = summary_of(member, tuohy_file)
+  _ = import_tree(member, tuohy_file)
   Customer {
-    people: [genealogist],
+    people: [member],
     staff: [admin, copy keeper],
     staff_only: ["/_calls/team/*", "/_calls/samples/*", "/_calls/releases/*"],
     refused: [

@@ -1,6 +1,6 @@
 import test_tabs { css }
 import server/scenarios
-import ./account { joined }
+import ./account { genealogist }
 import ./family { Family, Record, Sketch, born, born_between, dead, sketched, undated }
 import ./main { play }
 import ./records { enter }
@@ -10,7 +10,7 @@ import ./workbench { enter_tuohys }
 test "a person's panel gives the records behind each end of their birth years"
     with scenarios, test_tabs {
   play(() => {
-    ann = joined("ann")
+    ann = genealogist("ann")
     tab = ann.open_tab("/workroom/{enter_tuohys(ann).id}")
     expect tab.texts(css(".facts dd")) == ["4", "1", "3", "1"]
 
@@ -35,7 +35,7 @@ test "a person's panel gives the records behind each end of their birth years"
 test "the panel says when only a hidden son shows that his mother is old"
     with scenarios, test_tabs {
   play(() => {
-    ann = joined("ann")
+    ann = genealogist("ann")
     id = start_tree(ann)
     nora = enter(ann, id, "Nora", undated())
     _ = enter(ann, id, "Con", born(1930), [nora])
@@ -49,7 +49,7 @@ test "the panel says when only a hidden son shows that his mother is old"
 test "the panel gives a bracket that's open at either end as it was entered"
     with scenarios, test_tabs {
   play(() => {
-    ann = joined("ann")
+    ann = genealogist("ann")
     id = start_tree(ann)
     pat = enter(ann, id, "Pat", dead(born_between(none, 1850), 1900))
     _ = enter(ann, id, "Con", born_between(1880, none), [pat])

@@ -1,7 +1,7 @@
 import tasks
 import test_tabs { BrowserTab, css }
 import server/scenarios { TestClient, anonymous, kill, set_disk_fault, start, wait }
-import ./account { joined }
+import ./account { genealogist }
 import ./births { Span }
 import ./chart { Figure }
 import ./family { Birth, Death, Person }
@@ -43,7 +43,7 @@ fn public_after_release(maeve: TestClient, tree_id: Str) -> List<Figure> {
 
 test "a file is looked over, and only saved once it's confirmed" with scenarios {
   play(() => {
-    ann = joined("ann")
+    ann = genealogist("ann")
     expect summary_of(ann, tuohy_file) == Summary {
       people_count: 3,
       link_count: 2,
@@ -236,7 +236,7 @@ test "a stepmother's birth doesn't narrow her husband's son's" with scenarios {
 test "an adopted child of two FAMs is only linked to one that's known not to have adopted him"
     with scenarios {
   play(() => {
-    ann = joined("ann")
+    ann = genealogist("ann")
     kate = "|0 @K@ INDI|1 NAME Kate|1 BIRT|2 DATE 1900|0 @G@ FAM|1 WIFE @K@|1 CHIL @C@"
     cases: List<(Str, Str, List<Text>, Int)> = [
       ("|1 ADOP|2 FAMC @G@", "", ["Ann"], 1),
@@ -284,7 +284,7 @@ test "a mother stays linked through her unmarked FAM, unless a _MREL is about he
 test "a file that's refused leaves no tree, and one of a thousand people is imported"
     with scenarios {
   play(() => {
-    ann = joined("ann")
+    ann = genealogist("ann")
     refused: List<(List<u8>, Str)> = [
       (file_of("0 INDI|".repeat(1_001)).bytes, "over 1,000 people"),
       ("0 HEAD\n0 INDI\n".bytes, "doesn't end with TRLR"),
@@ -325,7 +325,7 @@ test "a visitor can't look a file over or import it" with scenarios {
 
 test "imports at once each make a whole tree, and change no other" with scenarios {
   play(() => {
-    members = [joined("ann"), joined("bo"), archivist()]
+    members = [genealogist("ann"), genealogist("bo"), archivist()]
     other = enter_tuohys(members[0]).id
     before = members[0].send(Server.workbench.open(other))
     made = tasks.map(members, member => import_tree(member, tuohy_file))
@@ -343,7 +343,7 @@ test "imports at once each make a whole tree, and change no other" with scenario
 
 test "an import that can't be saved leaves nothing behind" with scenarios {
   play(() => {
-    ann = joined("ann")
+    ann = genealogist("ann")
     set_disk_fault(:full)
     expect import_tree(ann, tuohy_file) fails e and e.kind is :unreachable
     set_disk_fault(:ok)
@@ -363,7 +363,7 @@ fn choose(tab: BrowserTab, name: Str, bytes: [u8]) {
 test "the genealogist sees a file's counts, and cancels or confirms" with scenarios, test_tabs {
   set_time_limit(2m)
   play(() => {
-    ann = joined("ann")
+    ann = genealogist("ann")
     tab = ann.open_tab("/workroom")
     for button in ["Cancel", "Import the tree"] {
       expect ann.send(Server.trees.list()).is_empty()
@@ -385,7 +385,7 @@ test "the genealogist sees a file's counts, and cancels or confirms" with scenar
 test "a refusal and warnings are shown, each for the latest file" with scenarios, test_tabs {
   set_time_limit(2m)
   play(() => {
-    tab = joined("ann").open_tab("/workroom")
+    tab = genealogist("ann").open_tab("/workroom")
     tab.click("Import GEDCOM")
     choose(tab, "tuohy.ged", tuohy_file)
     choose(tab, "twice.ged", file_of("0 @I1@ INDI|0 @I1@ INDI"))
@@ -411,7 +411,7 @@ test "a refusal and warnings are shown, each for the latest file" with scenarios
 test "a long warning is read whole without scrolling sideways" with scenarios, test_tabs {
   set_time_limit(2m)
   play(() => {
-    tab = joined("ann").open_tab("/workroom")
+    tab = genealogist("ann").open_tab("/workroom")
     tab.resize(1280, 800)
     tab.click("Import GEDCOM")
     baptized = "0 INDI|1 NAME Bridget /Moloney/|1 CHR|2 DATE ABT 1885"
@@ -425,7 +425,7 @@ test "a long warning is read whole without scrolling sideways" with scenarios, t
 test "an import whose reply is lost is saved once" with scenarios, test_tabs {
   set_time_limit(2m)
   play(() => {
-    ann = joined("ann")
+    ann = genealogist("ann")
     tab = ann.open_tab("/workroom")
     tab.click("Import GEDCOM")
     choose(tab, "tuohy.ged", tuohy_file)

@@ -1,7 +1,7 @@
 import calls { Edit, Seen }
 import test_tabs { css }
 import server/scenarios { anonymous, kill, start, wait }
-import ./account { joined }
+import ./account { genealogist }
 import ./dossier
 import ./family { Person, born, dead, undated }
 import ./gallery
@@ -38,7 +38,7 @@ test "an archivist previews a tree, releases it, withdraws it and deletes it"
 test "an entry that's made while the archivist is looking stops their first press"
     with scenarios, test_tabs {
   play(() => {
-    (ann, maeve) = (joined("ann"), archivist())
+    (ann, maeve) = (genealogist("ann"), archivist())
     id = enter_tuohys(ann).id
     release_now(maeve, id)
     _ = enter(ann, id, "Kit Tuohy", born(1910))
@@ -57,7 +57,7 @@ test "an entry that's made while the archivist is looking stops their first pres
 test "a place that's edited after the preview is put before the archivist"
     with scenarios, test_tabs {
   play(() => {
-    (ann, maeve) = (joined("ann"), archivist())
+    (ann, maeve) = (genealogist("ann"), archivist())
     tuohys = enter_tuohys(ann)
     release_now(maeve, tuohys.id)
     _ = enter(ann, tuohys.id, "Kit Tuohy", born(1910))
@@ -279,7 +279,7 @@ test "the preview says or draws just what then comes of a release" with scenario
 
 test "the page offers no decision that the server would refuse" with scenarios, test_tabs {
   play(() => {
-    (ann, maeve) = (joined("ann"), archivist())
+    (ann, maeve) = (genealogist("ann"), archivist())
     tuohys = enter_tuohys(ann)
     tab = ann.open_tab("/workroom/{tuohys.id}?tab=release")
     expect tab.is_visible("Only an archivist can release it.")

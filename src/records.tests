@@ -1,7 +1,7 @@
 import tasks
 import test_tabs { BrowserTab, css }
 import server/scenarios { TestClient, anonymous, kill, start, wait }
-import ./account { joined }
+import ./account { genealogist }
 import ./dossier
 import ./family { Birth, Death, born, dead, undated }
 import ./gallery
@@ -40,7 +40,7 @@ fn summaries(member: TestClient, tree_id: Str) -> List<Text> {
 
 test "each change is in the history, with the dates that it replaced" with scenarios {
   play(() => {
-    ann = joined("ann")
+    ann = genealogist("ann")
     id = start_tree(ann)
     (pat, una) = (enter(ann, id, "Pat", born(1850)), enter(ann, id, "Úna", undated()))
     link = Link { parent: pat, child: una }
@@ -48,7 +48,7 @@ test "each change is in the history, with the dates that it replaced" with scena
     ann.send(Server.records.remove_link(id, Seen.of(link)))
     (before, after) =
       (Person { ..born(1850), name: "Pat" }, Person { ..dead(born(1851)), name: "Pat" })
-    _ = joined("bo").send(Server.records.edit_person(id, pat, Edit.of(before, after)))
+    _ = genealogist("bo").send(Server.records.edit_person(id, pat, Edit.of(before, after)))
     _ = ann.send(Server.records.edit_person(id, pat, Edit.of(after, after)))
     expect summaries(ann, id) == [
       "Corrected Pat: born in 1850 → born in 1851; no death recorded → died, year unknown",
@@ -65,7 +65,7 @@ test "each change is in the history, with the dates that it replaced" with scena
 
 test "the history tells of notes that were wiped along with a correction" with scenarios {
   play(() => {
-    ann = joined("ann")
+    ann = genealogist("ann")
     id = start_tree(ann)
     pat = enter(ann, id, "Pat", Person { ..born(1850), notes: "Left for Boston" })
     amend(ann, id, pat, it => { it = Person { ..born(1851), name: "Pat" } })
@@ -75,7 +75,7 @@ test "the history tells of notes that were wiped along with a correction" with s
 
 test "a link or a year that can't be right is refused, with the reason" with scenarios {
   play(() => {
-    ann = joined("ann")
+    ann = genealogist("ann")
     id = start_tree(ann)
     pat = enter(ann, id, "Pat", undated())
     una = enter(ann, id, "Úna", born(2027), [pat])
@@ -99,7 +99,7 @@ test "a link or a year that can't be right is refused, with the reason" with sce
 
 test "of four genealogists who each add a parent at once, two succeed" with scenarios {
   play(() => {
-    team = ["ann", "bo", "cy", "di"].map(name => joined(name))
+    team = ["ann", "bo", "cy", "di"].map(name => genealogist(name))
     id = start_tree(team[0])
     relatives = Relatives { child: enter(team[0], id, "Úna", undated()) }
     simulate(only: [], () => {
@@ -114,7 +114,7 @@ test "of four genealogists who each add a parent at once, two succeed" with scen
 test "a screen that's behind can't overwrite a person, or remove one who has gained a child"
     with scenarios {
   play(() => {
-    (ann, bo) = (joined("ann"), joined("bo"))
+    (ann, bo) = (genealogist("ann"), genealogist("bo"))
     id = start_tree(ann)
     (pat, before) = (enter(ann, id, "Pat", undated()), Person { name: "Pat" })
     _ = bo.send(Server.records.edit_person(id, pat, Edit.of(before, dead(before))))
@@ -133,7 +133,7 @@ test "a screen that's behind can't overwrite a person, or remove one who has gai
 
 test "a person is added once, even if that's sent again after a restart" with scenarios {
   play(() => {
-    ann = joined("ann")
+    ann = genealogist("ann")
     (id, same_call) = (start_tree(ann), ann.with_header("idempotency-key", "k1"))
     pat = enter(same_call, id, "Pat", born(1850))
     kill()
@@ -148,7 +148,7 @@ test "a person is added once, even if that's sent again after a restart" with sc
 test "a genealogist is told of each slip, and then adds and corrects a person"
     with scenarios, test_tabs {
   play(() => {
-    ann = joined("ann")
+    ann = genealogist("ann")
     tab = ann.open_tab("/workroom/{start_tree(ann)}")
     tab.click("Add a person")
     tab.type("Name", "Pat Tuohy")
@@ -185,7 +185,7 @@ test "a genealogist is told of each slip, and then adds and corrects a person"
 
 test "a second name may have 80 characters, and spaces alone mean none" with scenarios, test_tabs {
   play(() => {
-    ann = joined("ann")
+    ann = genealogist("ann")
     id = start_tree(ann)
     tab = ann.open_tab("/workroom/{id}")
     tab.click("Add a person")
@@ -266,7 +266,7 @@ test "each of a person's fields shows line breaks as spaces, and only changes if
     with scenarios, test_tabs {
   set_time_limit(120s)
   play(() => {
-    (ann, text) = (joined("ann"), untidy())
+    (ann, text) = (genealogist("ann"), untidy())
     id = start_tree(ann)
     (birth, death) = (Birth { source: text }, Death { source: text })
     person = Person { name: text, second_name: text, place: text, birth, death, notes: text }
@@ -294,7 +294,7 @@ test "each of a person's fields shows line breaks as spaces, and only changes if
 test "each of a heading's fields shows line breaks as spaces, and only changes if it's edited"
     with scenarios, test_tabs {
   play(() => {
-    (ann, text) = (joined("ann"), untidy())
+    (ann, text) = (genealogist("ann"), untidy())
     id = ann.send(Server.trees.start(Heading { title: text, district: text, introduction: text }))
     (tab, opener) = (ann.open_tab("/workroom/{id}"), "Edit the title and introduction")
     expect_only_edits_to_be_saved(tab, opener, ["Title", "District"], () => {
@@ -307,13 +307,13 @@ test "each of a heading's fields shows line breaks as spaces, and only changes i
 test "a colleague's place of two lines comes into an open form, and is kept"
     with scenarios, test_tabs {
   play(() => {
-    ann = joined("ann")
+    ann = genealogist("ann")
     id = start_tree(ann)
     pat = enter(ann, id, "Pat", Person { ..undated(), place: "Ayle\nFeakle" })
     tab = ann.open_tab("/workroom/{id}?person={pat}")
     tab.click("Edit")
     tab.type("Name", "Pat Tuohy")
-    amend(joined("bo"), id, pat, it => { it.place = "Glendree\nTulla" })
+    amend(genealogist("bo"), id, pat, it => { it.place = "Glendree\nTulla" })
     wait(15s)
     expect tab.value("Townland or place") == "Glendree Tulla"
     for _ in 0..2 { tab.click("Save") }  // The first press is stopped, to show what has changed.
@@ -324,7 +324,7 @@ test "a colleague's place of two lines comes into an open form, and is kept"
 test "removing a person widens their mother's years on a colleague's screen"
     with scenarios, test_tabs {
   play(() => {
-    (ann, bo) = (joined("ann"), joined("bo"))
+    (ann, bo) = (genealogist("ann"), genealogist("bo"))
     address = "/workroom/{enter_tuohys(ann).id}"
     (tab, colleague) = (ann.open_tab(address), bo.open_tab(address))
     tab.click("Select Úna Tuohy")
@@ -340,7 +340,7 @@ test "removing a person widens their mother's years on a colleague's screen"
 test "a genealogist adds a couple's child, and then gives her another mother"
     with scenarios, test_tabs {
   play(() => {
-    ann = joined("ann")
+    ann = genealogist("ann")
     tab = ann.open_tab("/workroom/{enter_tuohys(ann).id}")
     (parents, children) = (css("[aria-label=parents] .link"), css("[aria-label=children] .link"))
     tab.click("Select Pat Tuohy")
@@ -368,7 +368,7 @@ test "a genealogist adds a couple's child, and then gives her another mother"
 test "two people who are already in a tree can be linked from either end"
     with scenarios, test_tabs {
   play(() => {
-    ann = joined("ann")
+    ann = genealogist("ann")
     id = enter_tuohys(ann).id
     _ = enter(ann, id, "Seán Tuohy", undated())
     (first, kind, second) = each(("tom", "child", "sean"), ("sean", "parent", "tom"))
@@ -389,7 +389,7 @@ test "two people who are already in a tree can be linked from either end"
 test "an open form doesn't bring back a death that a colleague has taken out"
     with scenarios, test_tabs {
   play(() => {
-    (ann, bo) = (joined("ann"), joined("bo"))
+    (ann, bo) = (genealogist("ann"), genealogist("bo"))
     tuohys = enter_tuohys(ann)
     address = "/workroom/{tuohys.id}?person={tuohys.nora}"
     (tab, colleague) = (ann.open_tab(address), bo.open_tab(address))
@@ -407,7 +407,7 @@ test "an open form doesn't bring back a death that a colleague has taken out"
 
 test "a new child's entry survives a look at who is already in the tree" with scenarios, test_tabs {
   play(() => {
-    ann = joined("ann")
+    ann = genealogist("ann")
     tuohys = enter_tuohys(ann)
     tab = ann.open_tab("/workroom/{tuohys.id}?person={tuohys.pat}")
     tab.click("Add a child")
@@ -421,7 +421,7 @@ test "a new child's entry survives a look at who is already in the tree" with sc
 // A click outside a dialog does just what Escape does.
 test "no dialog loses what was typed to a stray key" with scenarios, test_tabs {
   play(() => {
-    ann = joined("ann")
+    ann = genealogist("ann")
     tab = ann.open_tab("/workroom/{enter_tuohys(ann).id}")
     (buttons, field) = each(
       ("Workroom > New tree", "Introduction"),
@@ -450,7 +450,7 @@ test "no dialog loses what was typed to a stray key" with scenarios, test_tabs {
 test "Escape closes a dialog that's untouched, or whose typing is given up"
     with scenarios, test_tabs {
   play(() => {
-    ann = joined("ann")
+    ann = genealogist("ann")
     tab = ann.open_tab("/workroom/{start_tree(ann)}")
     tab.click("Add a person")
     tab.type("Name", "Pat")

@@ -1,6 +1,6 @@
 import tasks
 import server/scenarios { TestClient }
-import ./account { joined }
+import ./account { genealogist }
 import ./family { born, undated }
 import ./main { play }
 import ./records { Relatives, enter }
@@ -21,7 +21,7 @@ pub fn release_now(member: TestClient, tree_id: Str) {
 
 test "a genealogist can't release, withdraw or delete a tree" with scenarios {
   play(() => {
-    ann = joined("ann")
+    ann = genealogist("ann")
     id = enter_tuohys(ann).id
     expect release_now(ann, id) fails e and e.kind is :forbidden
     expect ann.send(Server.releases.delete_tree(as_it_stands(ann, id))) fails e
@@ -43,7 +43,7 @@ test "a tree that's empty or contradicts itself isn't released" with scenarios {
 
 test "a screen that's behind can't release or delete a tree, or undo a withdrawal" with scenarios {
   play(() => {
-    (ann, maeve) = (joined("ann"), archivist())
+    (ann, maeve) = (genealogist("ann"), archivist())
     id = enter_tuohys(ann).id
     release_now(maeve, id)
     seen = as_it_stands(maeve, id)
@@ -60,7 +60,7 @@ test "a screen that's behind can't release or delete a tree, or undo a withdrawa
 
 test "a release that races with a new entry comes before it, or is refused" with scenarios {
   play(() => {
-    (ann, maeve) = (joined("ann"), archivist())
+    (ann, maeve) = (genealogist("ann"), archivist())
     id = enter_tuohys(ann).id
     releasing = Server.releases.release(as_it_stands(maeve, id))
     adding = Server.records.add_person(id, Relatives {}, undated())

@@ -40,7 +40,6 @@ pub fn add(edit router: backend.Router) {
   // A file of 20 MB can have five million lines.
   router.with(http.Options { memory: 1 << 30 }, group => imports.add_routes(edit group))
   backend.add_sign_out(edit router, database)
-  router.background(() => account_mail.send_codes(database))
   router.background(() => account_mail.send_links(database))
 }
 

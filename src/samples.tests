@@ -1,6 +1,6 @@
 import test_tabs { css }
 import server/scenarios { TestClient }
-import ./account { joined }
+import ./account { genealogist }
 import ./main { play }
 import ./team { invited }
 import ./trees
@@ -13,7 +13,7 @@ pub fn load_sample(maeve: TestClient, title: Str) -> Text {
 
 test "only an archivist can load the samples, and only once" with scenarios, test_tabs {
   play(() => {
-    (ann, (maeve, _)) = (joined("ann"), invited("maeve", :archivist))
+    (ann, (maeve, _)) = (genealogist("ann"), invited("maeve", :archivist))
     expect not ann.open_tab("/workroom").is_visible("Load three sample trees")
     expect ann.send(Server.samples.load()) fails e and e.kind is :forbidden
 

@@ -3,7 +3,7 @@ import test_tabs { css }
 import server/backend
 import server/saved_state
 import server/scenarios { TestClient, anonymous }
-import ./account { joined }
+import ./account { genealogist }
 import ./dossier
 import ./family { Family, Link, Person, born, family_of, undated }
 import ./gallery
@@ -21,7 +21,7 @@ pub fn start_tree(member: TestClient, title: Str = "The Tuohys") -> Text {
 
 test "a tree that one genealogist starts is listed for the others" with scenarios, test_tabs {
   play(() => {
-    tab = joined("ann").open_tab("/workroom")
+    tab = genealogist("ann").open_tab("/workroom")
     expect tab.is_visible("No trees yet")
     tab.click("New tree")
     tab.type("Title", " ")
@@ -30,7 +30,7 @@ test "a tree that one genealogist starts is listed for the others" with scenario
     tab.type("Title", "The Tuohys")
     tab.click("Start the tree")
     expect tab.is_visible("Nobody is in this tree yet")
-    expect joined("bo").open_tab("/workroom").texts(css("tbody a")) == ["The Tuohys"]
+    expect genealogist("bo").open_tab("/workroom").texts(css("tbody a")) == ["The Tuohys"]
   })
 }
 
@@ -44,7 +44,7 @@ test "a visitor can't list or start trees" with scenarios {
 
 test "a tree is renamed, and its history says so" with scenarios, test_tabs {
   play(() => {
-    ann = joined("ann")
+    ann = genealogist("ann")
     tab = ann.open_tab("/workroom/{start_tree(ann)}?tab=history")
     tab.click("Edit the title and introduction")
     tab.type("Title", "The Tooheys")
@@ -57,7 +57,7 @@ test "a tree is renamed, and its history says so" with scenarios, test_tabs {
 
 test "the history's second page starts where its first ends" with scenarios, test_tabs {
   play(() => {
-    ann = joined("ann")
+    ann = genealogist("ann")
     id = start_tree(ann)
     for number in 1..=51 { _ = enter(ann, id, "Mary {number}", undated()) }
     tab = ann.open_tab("/workroom/{id}?tab=history")
@@ -118,7 +118,7 @@ fn expect_to_come_back(member: TestClient, tree_id: Str) {
 test "each sample is downloaded and imported again with the same records" with scenarios {
   set_time_limit(2m)
   play(() => {
-    ann = joined("ann")
+    ann = genealogist("ann")
     archivist().send(Server.samples.load())
     listed = ann.send(Server.trees.list()).sorted_by(it => it.title[..])
     for sample in listed { expect_to_come_back(ann, sample.id) }
@@ -131,7 +131,7 @@ test "each sample is downloaded and imported again with the same records" with s
 
 test "Mary/Molly comes back with her notes and each link's source" with scenarios {
   play(() => {
-    ann = joined("ann")
+    ann = genealogist("ann")
     id = start_tree(ann)
     child = ann.send(Server.records.add_person(id, Relatives {}, mary_molly()))
     for (name, source) in [("Pat", "Baptism"), ("Nora", "Will")] {
@@ -146,7 +146,7 @@ test "Mary/Molly comes back with her notes and each link's source" with scenario
 test "the team's button gives the current records, and a visitor is refused them"
     with scenarios, test_tabs {
   play(() => {
-    ann = joined("ann")
+    ann = genealogist("ann")
     id = enter_tuohys(ann).id
     release_now(archivist(), id)
     _ = enter(ann, id, "Kit Tuohy", undated())

@@ -1,7 +1,7 @@
 import test_tabs { BrowserTab, css }
 import server/scenarios { TestClient, anonymous, wait }
 import ../share/svg_paths { touches_card }
-import ./account { joined }
+import ./account { genealogist }
 import ./family { Year, born, born_between, dead, undated }
 import ./gallery { release_sean, ways_to_write_sean }
 import ./gedcom/lines { file_of }
@@ -30,7 +30,7 @@ pub fn cards(tab: BrowserTab) -> Text { tab.texts(css(".person text")).join(" ")
 test "the team's diagram has everyone, with narrowed years, and marks the hidden"
     with scenarios, test_tabs {
   play(() => {
-    ann = joined("ann")
+    ann = genealogist("ann")
     tab = ann.open_tab("/workroom/{enter_tuohys(ann).id}")
     expect cards(tab)
       == [
@@ -50,7 +50,7 @@ test "the team's diagram has everyone, with narrowed years, and marks the hidden
 
 test "a bracket that nothing narrows is shown as it was entered" with scenarios, test_tabs {
   play(() => {
-    ann = joined("ann")
+    ann = genealogist("ann")
     id = start_tree(ann)
     _ = enter(ann, id, "Kit Tuohy", born_between(none, 2027))
     _ = enter(ann, id, "Tom Tuohy", born_between(1850, none))
@@ -75,7 +75,7 @@ fn spot_of(tab: BrowserTab, name: Str) -> (Int, Int) {
 test "each line runs from the foot of a parent's card down to their child's"
     with scenarios, test_tabs {
   play(() => {
-    ann = joined("ann")
+    ann = genealogist("ann")
     tab = ann.open_tab("/workroom/{enter_tuohys(ann).id}")
     var count = 0
     for child in ["Tom Tuohy", "Úna Tuohy"] {
@@ -129,7 +129,7 @@ test "when a man marries his cousin's daughter, each line touches just a parent 
 
 test "a contradiction names its records, and goes when one is corrected" with scenarios, test_tabs {
   play(() => {
-    ann = joined("ann")
+    ann = genealogist("ann")
     tuohys = enter_tuohys(ann)
     _ = enter(ann, tuohys.id, "Kit Tuohy", born(1953), [tuohys.pat])
     tab = ann.open_tab("/workroom/{tuohys.id}")
@@ -159,7 +159,7 @@ test "a contradiction names its records, and goes when one is corrected" with sc
 
 test "the table has each person's years, children and privacy" with scenarios, test_tabs {
   play(() => {
-    ann = joined("ann")
+    ann = genealogist("ann")
     tab = ann.open_tab("/workroom/{enter_tuohys(ann).id}?tab=people")
     cells = tab.texts(css("tbody td")).filter(cell => not cell.is_empty())
     expect cells.chunks(5).map(row => row.join(", ")) == [
@@ -173,7 +173,7 @@ test "the table has each person's years, children and privacy" with scenarios, t
 
 test "the table's search finds the years that its cells show" with scenarios, test_tabs {
   play(() => {
-    ann = joined("ann")
+    ann = genealogist("ann")
     tab = ann.open_tab("/workroom/{enter_tuohys(ann).id}?tab=people")
     tab.type("Search", each("1870", "1906", "unknown"))
     wait(1s)
@@ -322,7 +322,7 @@ test "each table finds just whom a visitor's search does, or everyone if no word
 
 test "a table's search works with its filter, and is cleared with it" with scenarios, test_tabs {
   play(() => {
-    ann = joined("ann")
+    ann = genealogist("ann")
     tab = ann.open_tab("/workroom/{enter_tuohys(ann).id}?tab=people")
     tab.type("Search", "tuohy")
     wait(1s)
