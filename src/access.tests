@@ -2,18 +2,21 @@ import calls { Edit, ExportCall }
 import server/access_test { Customer }
 import server/scenarios { anonymous }
 import server/two_worlds
-import ./account { genealogist, signed_in }
-import ./family { Birth, Death, Name, Person, PersonId, born, born_between, dead, undated }
+import ./family { Birth, Death, Name, Person, PersonId }
 import ./gallery
-import ./imports { import_tree, summary_of, tuohy_file, upload }
-import ./gedcom/lines { file_of }
-import ./tree { Heading }
+import ./helpers/families { born, born_between, dead, undated }
+import ./helpers/gedcom_text { file_of }
+import ./helpers/importing { import_tree, summary_of, tuohy_file, upload }
+import ./helpers/staff { archivist, genealogist, invited, signed_in }
+import ./helpers/stock_trees { Tuohys, enter_tuohys }
+import ./helpers/workroom { as_it_stands, enter, release_now, start_tree }
+import ./imports
 import ./main { play }
-import ./records { Relatives, enter }
-import ./releases { archivist, as_it_stands, release_now }
-import ./team { invited }
-import ./trees { start_tree }
-import ./workbench { Tuohys, enter_tuohys }
+import ./records { Relatives }
+import ./releases
+import ./team
+import ./tree { Heading }
+import ./trees
 
 // This fails if a role can use an export that isn't for it. It finds each export by itself. The
 // whole team works on the same trees, so nothing is kept apart between them.

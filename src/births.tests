@@ -1,4 +1,4 @@
-import ./family { born, born_between, dead, family_of, undated }
+import ./helpers/families { born, born_between, dead, family_of, undated }
 
 fn spans(kin: Family) -> List<Span> {
   :possible(ranges) = narrow(kin, 2027) else panic("these records contradict each other")

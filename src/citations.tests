@@ -1,5 +1,6 @@
 import ./contradictions
-import ./family { Birth, Death, Person, born, family_of, undated }
+import ./family { Birth, Death, Person }
+import ./helpers/families { born, family_of, undated }
 
 fn disputes_in(kin: Family) -> List<Dispute> {
   contradictions.review(kin, 2027).contradictions.map(found => dispute(kin, found))

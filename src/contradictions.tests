@@ -1,4 +1,4 @@
-import ./family {
+import ./helpers/families {
   Correction, Sketch, born, born_between, corrected, dead, family_of, sketched, undated,
 }
 

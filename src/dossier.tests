@@ -1,11 +1,11 @@
 import test_tabs { css }
 import server/scenarios
-import ./account { genealogist }
-import ./family { Family, Record, Sketch, born, born_between, dead, sketched, undated }
+import ./family { Family, Record }
+import ./helpers/families { Sketch, born, born_between, dead, sketched, undated }
+import ./helpers/staff { genealogist }
+import ./helpers/stock_trees { enter_tuohys }
+import ./helpers/workroom { enter, start_tree }
 import ./main { play }
-import ./records { enter }
-import ./trees { start_tree }
-import ./workbench { enter_tuohys }
 
 test "a person's panel gives the records behind each end of their birth years"
     with scenarios, test_tabs {

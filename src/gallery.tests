@@ -3,22 +3,22 @@ import test_tabs { css, open_tab }
 import server/scenarios { TestClient, anonymous, kill, start, wait }
 import ./births { Span }
 import ./dossier
-import ./family { Death, Link, Name, Person, PersonId, Year, born, dead, undated }
-import ./gedcom/lines { file_of }
-import ./imports { import_tree }
-import ./main { play }
-import ./records { amend, enter }
-import ./releases { archivist, release_now }
-import ./samples { load_sample }
-import ./tree { Heading }
-import ./trees { start_tree }
-import ./workbench { Tuohys, cards, enter_tuohys }
-
-pub fn release_tuohys(maeve: TestClient) -> Tuohys {
-  tuohys = enter_tuohys(maeve)
-  release_now(maeve, tuohys.id)
-  tuohys
+import ./family { Death, Link, Name, Person, PersonId, Year }
+import ./helpers/families { born, dead, undated }
+import ./helpers/gedcom_text { file_of }
+import ./helpers/importing { import_tree }
+import ./helpers/screens { cards }
+import ./helpers/staff { archivist }
+import ./helpers/stock_trees {
+  Tuohys, enter_tuohys, load_sample, release_sean, release_tuohys, ways_to_write_sean,
 }
+import ./helpers/workroom { amend, enter, release_now, start_tree }
+import ./main { play }
+import ./records
+import ./releases
+import ./tree { Heading }
+import ./trees
+import ./workbench
 
 fn public_names(tree_id: Str) -> List<Text> {
   anonymous().send(Server.gallery.family(tree_id)).chart.figures.map(figure => copy figure.name)
@@ -213,15 +213,6 @@ test "a name is found though its apostrophe was typed with the fada key" with sc
     release_now(maeve, id)
     expect anonymous().send(Server.gallery.search("O'Brien")).total == 1
   })
-}
-
-pub const ways_to_write_sean = ["O'Brien, Sean", `"Sean O'Brien"`, "sean obrien."]
-
-pub fn release_sean(maeve: TestClient) -> Text {
-  id = start_tree(maeve, "The O'Sullivans of Beara")
-  for name in ["Seán O'Brien", "Seán Tuohy"] { _ = enter(maeve, id, name, born(1902)) }
-  release_now(maeve, id)
-  id
 }
 
 test "a name is found however it's punctuated" with scenarios, test_tabs {

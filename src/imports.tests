@@ -1,31 +1,19 @@
 import tasks
 import test_tabs { BrowserTab, css }
 import server/scenarios { TestClient, anonymous, kill, set_disk_fault, start, wait }
-import ./account { genealogist }
 import ./births { Span }
 import ./chart { Figure }
-import ./family { Birth, Death, Person }
-import ./gedcom/lines { file_of }
-import ./main { play }
-import ./releases { archivist, release_now }
-import ./workbench { enter_tuohys }
 import ./dossier
+import ./family { Birth, Death, Person }
 import ./gallery
+import ./helpers/gedcom_text { file_of }
+import ./helpers/importing { import_tree, summary_of, tuohy_file }
+import ./helpers/staff { archivist, genealogist }
+import ./helpers/stock_trees { enter_tuohys }
+import ./helpers/workroom { release_now }
+import ./main { play }
 import ./trees
-
-pub const tuohy_file: Str = embed "../samples/tuohy.ged"
-
-pub fn upload(bytes: [u8]) -> Upload<20_000_000> {
-  Upload { client_file_name: "family.ged", client_content_type: "text/plain", bytes }
-}
-
-pub fn summary_of(member: TestClient, bytes: [u8]) -> Summary {
-  member.send(Server.imports.look_over(upload(bytes)))
-}
-
-pub fn import_tree(member: TestClient, bytes: [u8]) -> Text {
-  member.send(Server.imports.confirm(upload(bytes), Heading { title: "Imported" }))
-}
+import ./workbench
 
 fn figures(member: TestClient, tree_id: Str) -> Map<Text, Figure> {
   Map.of(member.send(Server.workbench.open(tree_id)).chart.figures, it => (copy it.name, it))

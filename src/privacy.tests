@@ -1,7 +1,7 @@
 import random
-import ./family {
-  Birth, Correction, Record, Sketch, born, born_between, corrected, dead, family_of, sketched,
-  undated,
+import ./family { Record }
+import ./helpers/families {
+  Correction, Sketch, born, born_between, corrected, dead, family_of, sketched, undated,
 }
 import ./wording
 

@@ -1,16 +1,18 @@
 import calls { Edit, Seen }
 import test_tabs { css }
 import server/scenarios { anonymous, kill, start, wait }
-import ./account { genealogist }
 import ./dossier
-import ./family { Person, born, dead, undated }
+import ./family { Person }
 import ./gallery
+import ./helpers/families { born, dead, undated }
+import ./helpers/screens { cards }
+import ./helpers/staff { archivist, genealogist }
+import ./helpers/stock_trees { Tuohys, enter_tuohys }
+import ./helpers/workroom { amend, enter, release_now, start_tree }
 import ./main { play }
-import ./records { amend, enter }
-import ./releases { archivist, release_now }
+import ./records
 import ./tree { Heading }
-import ./trees { start_tree }
-import ./workbench { Tuohys, cards, enter_tuohys }
+import ./trees
 
 test "an archivist previews a tree, releases it, withdraws it and deletes it"
     with scenarios, test_tabs {

@@ -1,38 +1,19 @@
 import tasks
 import test_tabs { BrowserTab, css }
 import server/scenarios { TestClient, anonymous, kill, start, wait }
-import ./account { genealogist }
-import ./dossier
-import ./family { Birth, Death, born, dead, undated }
+import ./family { Birth, Death }
 import ./gallery
-import ./gedcom/lines { file_of }
-import ./imports { import_tree }
+import ./helpers/families { born, dead, undated }
+import ./helpers/gedcom_text { file_of }
+import ./helpers/importing { import_tree }
+import ./helpers/screens { cards }
+import ./helpers/staff { archivist, genealogist }
+import ./helpers/stock_trees { enter_tuohys }
+import ./helpers/workroom { amend, enter, release_now, saved_person, start_tree }
 import ./main { play }
-import ./releases { archivist, release_now }
 import ./tree { Heading }
-import ./trees { start_tree }
-import ./workbench { cards, enter_tuohys }
-
-pub fn enter(
-  member: TestClient,
-  tree_id: Str,
-  name: Str,
-  person: Person,
-  parents: [PersonId] = [],
-) -> PersonId {
-  member.send(Server.records.add_person(tree_id, Relatives { parents }, Person { ..person, name }))
-}
-
-fn saved_person(member: TestClient, tree_id: Str, id: PersonId) -> Person {
-  (member.send(Server.dossier.open(tree_id, id)) else never).entry.person
-}
-
-pub fn amend(member: TestClient, tree_id: Str, id: PersonId, change: fn(edit Person)) {
-  before = saved_person(member, tree_id, id)
-  var after = copy before
-  change(edit after)
-  _ = member.send(Server.records.edit_person(tree_id, id, Edit.of(before, after)))
-}
+import ./trees
+import ./workbench
 
 fn summaries(member: TestClient, tree_id: Str) -> List<Text> {
   member.send(Server.trees.history(tree_id, none)).items.map(event => copy event.summary)

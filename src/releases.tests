@@ -1,23 +1,12 @@
 import tasks
-import server/scenarios { TestClient }
-import ./account { genealogist }
-import ./family { born, undated }
+import server/scenarios
+import ./helpers/families { born, undated }
+import ./helpers/staff { archivist, genealogist }
+import ./helpers/stock_trees { enter_tuohys }
+import ./helpers/workroom { as_it_stands, enter, release_now, start_tree }
 import ./main { play }
-import ./records { Relatives, enter }
-import ./team { invited }
-import ./trees { start_tree }
-import ./workbench { enter_tuohys }
-
-pub fn archivist() -> TestClient { invited("maeve", :archivist).0 }
-
-pub fn as_it_stands(member: TestClient, tree_id: Str) -> Seen<Edition> {
-  revision = member.send(Server.trees.history(tree_id, none)).items[0].number
-  Seen.of(Edition { tree_id, revision })
-}
-
-pub fn release_now(member: TestClient, tree_id: Str) {
-  member.send(Server.releases.release(as_it_stands(member, tree_id)))
-}
+import ./records { Relatives }
+import ./trees
 
 test "a genealogist can't release, withdraw or delete a tree" with scenarios {
   play(() => {

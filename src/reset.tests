@@ -1,6 +1,7 @@
 import test_tabs { open_tab }
 import server/scenarios { anonymous, checkpoint }
-import ./account { genealogist, mailed_code, sign_in_by_form }
+import ./helpers/screens { sign_in_by_form }
+import ./helpers/staff { genealogist, mailed_code }
 import ./main { play }
 import ./trees
 

@@ -1,15 +1,7 @@
 import test_tabs { css }
-import server/scenarios { TestClient }
-import ./account { genealogist }
+import server/scenarios
+import ./helpers/staff { genealogist, invited }
 import ./main { play }
-import ./team { invited }
-import ./trees
-
-// Loads the samples, and returns the id of the one with this title.
-pub fn load_sample(maeve: TestClient, title: Str) -> Text {
-  maeve.send(Server.samples.load())
-  maeve.send(Server.trees.list()).filter(it => it.title == title)[0].id
-}
 
 test "only an archivist can load the samples, and only once" with scenarios, test_tabs {
   play(() => {

@@ -1,6 +1,6 @@
 // These tests break each rule in `State.rules` on purpose. The mutations never do, so nothing else
 // would notice if a rule were weakened or removed. The same works for a rule that you add.
-import ./family { born, family_of, undated }
+import ./helpers/families { born, family_of, undated }
 import ./links
 import ./tree { Heading }
 

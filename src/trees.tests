@@ -3,21 +3,18 @@ import test_tabs { css }
 import server/backend
 import server/saved_state
 import server/scenarios { TestClient, anonymous }
-import ./account { genealogist }
 import ./dossier
-import ./family { Family, Link, Person, born, family_of, undated }
+import ./family { Family, Link, Person }
 import ./gallery
-import ./gedcom/writing { mary_molly, without_ids }
-import ./imports { import_tree, summary_of }
+import ./helpers/families { born, family_of, mary_molly, undated, without_ids }
+import ./helpers/importing { import_tree, summary_of }
+import ./helpers/staff { archivist, genealogist }
+import ./helpers/stock_trees { enter_tuohys }
+import ./helpers/workroom { enter, release_now, start_tree }
 import ./main { play }
-import ./records { Relatives, enter }
-import ./releases { archivist, release_now }
+import ./records { Relatives }
 import ./samples
-import ./workbench { enter_tuohys }
-
-pub fn start_tree(member: TestClient, title: Str = "The Tuohys") -> Text {
-  member.send(Server.trees.start(Heading { title }))
-}
+import ./workbench
 
 test "a tree that one genealogist starts is listed for the others" with scenarios, test_tabs {
   play(() => {

@@ -1,31 +1,19 @@
 import test_tabs { BrowserTab, css }
 import server/scenarios { TestClient, anonymous, wait }
 import ../share/svg_paths { touches_card }
-import ./account { genealogist }
-import ./family { Year, born, born_between, dead, undated }
-import ./gallery { release_sean, ways_to_write_sean }
-import ./gedcom/lines { file_of }
-import ./imports { import_tree }
-import ./main { play }
-import ./records { enter }
-import ./releases { archivist, release_now }
-import ./samples { load_sample }
-import ./tree { max_people }
-import ./trees { start_tree }
-
-pub data Tuohys { id: Text, pat: PersonId, nora: PersonId, tom: PersonId, una: PersonId }
-
-// Pat and Nora had Tom and Úna. Only Úna may be living, and only her birth puts Nora's after 1869.
-pub fn enter_tuohys(member: TestClient) -> Tuohys {
-  id = start_tree(member)
-  pat = enter(member, id, "Pat Tuohy", dead(born_between(1880, 1885), 1950))
-  nora = enter(member, id, "Nora O'Hehir", dead(undated()))
-  tom = enter(member, id, "Tom Tuohy", born(1920), [pat, nora])
-  una = enter(member, id, "Úna Tuohy", born(1940), [pat, nora])
-  Tuohys { id, pat, nora, tom, una }
+import ./gallery
+import ./helpers/families { born, born_between, undated }
+import ./helpers/gedcom_text { file_of }
+import ./helpers/importing { import_tree }
+import ./helpers/screens { cards }
+import ./helpers/staff { archivist, genealogist }
+import ./helpers/stock_trees {
+  enter_tuohys, load_sample, release_sean, release_three_surnames, ways_to_write_sean,
 }
-
-pub fn cards(tab: BrowserTab) -> Text { tab.texts(css(".person text")).join(" ") }
+import ./helpers/workroom { enter, release_now, start_tree }
+import ./main { play }
+import ./tree { max_people }
+import ./trees
 
 test "the team's diagram has everyone, with narrowed years, and marks the hidden"
     with scenarios, test_tabs {
@@ -335,16 +323,6 @@ test "a table's search works with its filter, and is cleared with it" with scena
     tab.click("Clear filters")
     expect tab.count(css("tbody .link")) == 4 and tab.value("Search") == ""
   })
-}
-
-fn release_three_surnames(maeve: TestClient) -> Text {
-  id = start_tree(maeve)
-  for index, name in ["Máire de Búrca", "Nóra Mhic Lochlainn", "Seán mac Diarmada"] {
-    _ = enter(maeve, id, name, born(Year(1850 + index)))
-  }
-
-  release_now(maeve, id)
-  id
 }
 
 test "a year or a comma finds rows in the table, and nobody in Find a person"

@@ -1,5 +1,4 @@
-// A file with these records. Its first is on line 2, and a | starts a new line.
-pub fn file_of(records: Str) -> Text { "0 HEAD\n{records.replace("|", "\n")}\n0 TRLR\n" }
+import ../helpers/gedcom_text { file_of }
 
 fn refusal(bytes: [u8]) -> Text {
   _ = parse(bytes) catch failure { return failure.message }

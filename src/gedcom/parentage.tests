@@ -1,4 +1,4 @@
-import ./lines { file_of }
+import ../helpers/gedcom_text { file_of }
 import ./reading
 
 // Con and Eve are both in two FAMs, and only Con has any marks. He's listed twice in each, and

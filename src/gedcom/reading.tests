@@ -1,6 +1,6 @@
 import ../family { Birth, Death, Person }
+import ../helpers/gedcom_text { file_of }
 import ../links
-import ./lines { file_of }
 
 fn reading_of(records: Str) -> Reading { read(file_of(records), 2027) }
 

@@ -1,8 +1,8 @@
-import ../family {
-  Birth, Name, Notes, Person, Place, Sketch, Source, Year, born, born_between, dead, family_of,
-  sketched, undated,
-}
 import ../contradictions
+import ../family { Birth, Name, Notes, Person, Place, Source, Year }
+import ../helpers/families {
+  Sketch, born, born_between, dead, family_of, mary_molly, sketched, undated, without_ids,
+}
 import ./reading
 
 fn records_in(file: Str) -> Text { file.trim_prefix("{header}\n").trim_end().replace("\n", "|") }
@@ -88,19 +88,6 @@ test "a visitor's file doesn't show the ids, or the order in which people were e
 
 // ## There and back
 
-// A family's records, with each id replaced by a place in the list of people.
-pub fn without_ids(kin: Family) -> (List<Person>, List<(Int?, Int?, Text)>) {
-  ids = kin.people.keys()
-  links = kin.links.map(
-    it => (
-      ids.find(it.parent).map(at => Int(at)),
-      ids.find(it.child).map(at => Int(at)),
-      Text(it.source),
-    )
-  )
-  (kin.people.values(), links.sorted_by(it => (it.0 else 0, it.1 else 0)))
-}
-
 fn expect_round_trip(kin: Family) {
   file = of_records(kin)
   back = reading.read(file, 2200)
@@ -109,11 +96,6 @@ fn expect_round_trip(kin: Family) {
   for line in file.split('\n') {
     expect line.char_count() < 255 and not line.char_list().any(lines.is_control)
   }
-}
-
-pub fn mary_molly() -> Person {
-  notes = "Ask ann@example.com\n\n0 TRLR\n".pad_end(999, 'x') + "é"
-  Person { name: "Mary/Molly Ó Sé", second_name: "May/Moll  O'Shea", notes }
 }
 
 test "a name with a slash, each link's source and awkward notes come back" {

@@ -1,5 +1,6 @@
-// Families for other tests to use.
-import ./links { are_sound, remove_person }
+// People and families as plain values, both written out and generated.
+import ../family { Birth, Death, Family, Link, Person, PersonId, Year }
+import ../links { are_sound, remove_person }
 
 pub fn undated() -> Person { Person { name: "Someone" } }
 pub fn born(year: Year) -> Person { born_between(year, year) }
@@ -21,6 +22,25 @@ pub fn family_of(people: [Person], links: [(Int, Int)]) -> Family {
   }
 
   kin
+}
+
+// A family's records, with each id replaced by a place in the list of people.
+pub fn without_ids(kin: Family) -> (List<Person>, List<(Int?, Int?, Text)>) {
+  ids = kin.people.keys()
+  links = kin.links.map(
+    it => (
+      ids.find(it.parent).map(at => Int(at)),
+      ids.find(it.child).map(at => Int(at)),
+      Text(it.source),
+    )
+  )
+  (kin.people.values(), links.sorted_by(it => (it.0 else 0, it.1 else 0)))
+}
+
+// Her texts are as awkward as any for a GEDCOM file.
+pub fn mary_molly() -> Person {
+  notes = "Ask ann@example.com\n\n0 TRLR\n".pad_end(999, 'x') + "é"
+  Person { name: "Mary/Molly Ó Sé", second_name: "May/Moll  O'Shea", notes }
 }
 
 // ## Generated families
@@ -82,38 +102,38 @@ pub type Correction =
 pub fn corrected(original: Family, corrections: [Correction]) -> Family {
   var kin = copy original
   for correction in corrections[..min(corrections.size, 3)] {
-    if kin.people.size > 0 { kin.correct(correction) }
+    if kin.people.size > 0 { apply(edit kin, correction) }
   }
 
   kin
 }
 
-fn Family.correct(edit self, correction: Correction) {
-  ids = List.filled_by(12, pick => @people.keys()[pick % @people.size])
+fn apply(edit kin: Family, correction: Correction) {
+  ids = List.filled_by(12, pick => kin.people.keys()[pick % kin.people.size])
   match correction {
-    :birth(pick, decade) => @people[ids[pick]].birth = Birth {
+    :birth(pick, decade) => kin.people[ids[pick]].birth = Birth {
       earliest: year_in(decade),
       latest: year_in(decade),
     }
-    :death(pick, decade) => @people[ids[pick]].death = Death { year: year_in(decade) }
-    :no_death(pick) => @people[ids[pick]].death = none
+    :death(pick, decade) => kin.people[ids[pick]].death = Death { year: year_in(decade) }
+    :no_death(pick) => kin.people[ids[pick]].death = none
     :link(parent, child) => {
-      @links.push(Link { parent: ids[parent], child: ids[child] })
-      if not are_sound(self) { _ = @links.pop() }
+      kin.links.push(Link { parent: ids[parent], child: ids[child] })
+      if not are_sound(kin) { _ = kin.links.pop() }
     }
-    :unlink(pick) => @links.retain(link => link.child != ids[pick])
-    :removal(pick) => remove_person(edit self, ids[pick])
-    :name(pick) => @people[ids[pick]].name = "Someone else"
+    :unlink(pick) => kin.links.retain(link => link.child != ids[pick])
+    :removal(pick) => remove_person(edit kin, ids[pick])
+    :name(pick) => kin.people[ids[pick]].name = "Someone else"
     :latest_birth(pick, decade) => {
-      edit birth = @people[ids[pick]].birth
+      edit birth = kin.people[ids[pick]].birth
       latest = year_in(decade).map(year => max(year, birth.earliest else year))
       birth = Birth { ..birth, latest }
     }
     :sources_and_notes(pick) => {
-      edit person = @people[ids[pick]]
+      edit person = kin.people[ids[pick]]
       (person.notes, person.birth.source) = ("Looked over", "Census")
       if edit person.death is some(death) { death.source = "Headstone" }
-      for edit link in @links { link.source = "School roll" }
+      for edit link in kin.links { link.source = "School roll" }
     }
   }
 }
