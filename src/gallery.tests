@@ -1,18 +1,17 @@
 import calls { Edit, Seen }
 import test_tabs { css, open_tab }
-import server/scenarios { TestClient, anonymous, kill, start, wait }
+import server/scenarios { anonymous, kill, start, wait }
 import ./births { Span }
-import ./dossier
-import ./family { Death, Link, Name, Person, PersonId, Year }
+import ./family { Death, Link, Name, Person, Year }
 import ./helpers/families { born, dead, undated }
-import ./helpers/gedcom_text { file_of }
+import ./helpers/gedcom_text { file_of, records_on_one_line }
 import ./helpers/importing { import_tree }
 import ./helpers/screens { cards }
 import ./helpers/staff { archivist }
 import ./helpers/stock_trees {
   Tuohys, enter_tuohys, load_sample, release_sean, release_tuohys, ways_to_write_sean,
 }
-import ./helpers/workroom { amend, enter, release_now, start_tree }
+import ./helpers/workroom { amend, enter, entry_of, release_now, start_tree }
 import ./main { play }
 import ./records
 import ./releases
@@ -25,12 +24,6 @@ fn public_names(tree_id: Str) -> List<Text> {
 }
 
 fn found(text: Str) -> List<Hit> { anonymous().send(Server.gallery.search(text)).hits }
-
-fn correct(member: TestClient, tree_id: Str, id: PersonId, facts: Person) {
-  before = (member.send(Server.dossier.open(tree_id, id)) else never).entry.person
-  change = Edit.of(before, Person { ..facts, name: before.name })
-  _ = member.send(Server.records.edit_person(tree_id, id, change))
-}
 
 test "a hidden daughter isn't shown, found or counted, and doesn't date her mother" with scenarios {
   play(() => {
@@ -62,11 +55,6 @@ test "unreleased, withdrawn and wholly hidden trees all seem not to exist" with 
   })
 }
 
-// A file's records, each on one line.
-fn records_in(file: Str) -> List<Text> {
-  file.replace("\n", "|").split_text("|0 ").map(it => Text(it))
-}
-
 test "a visitor downloads just what the diagram shows at that moment" with scenarios, test_tabs {
   set_time_limit(2m)
   play(() => {
@@ -87,7 +75,7 @@ test "a visitor downloads just what the diagram shows at that moment" with scena
       expect not file.contains(secret)
     }
 
-    expect records_in(file).filter(it => it.contains("@F5@")) == [
+    expect records_on_one_line(file).filter(it => it.contains("@F5@")) == [
       "@I12@ INDI|1 NAME Martin /Tuohy/|1 BIRT|2 DATE 1908|1 DEAT|2 DATE 1987|1 RESI|2 PLAC Kilbarron|1 FAMC @F4@|1 FAMS @F5@",
       "@I14@ INDI|1 NAME Peg /Canny/|1 BIRT|2 DATE BET 1871 AND 1927|1 DEAT|2 DATE 1998|1 RESI|2 PLAC Maghera|1 FAMS @F5@",
       "@I15@ INDI|1 NAME Pádraig /Tuohy/|1 BIRT|2 DATE 1941|1 DEAT|2 DATE 2016|1 RESI|2 PLAC Ennis|1 FAMC @F5@",
@@ -98,7 +86,7 @@ test "a visitor downloads just what the diagram shows at that moment" with scena
     tab.click("Download GEDCOM")
     next = tab.downloads()[1].text()
     expect next.count(" INDI\n") == 14
-    expect records_in(next).filter(it => it.contains("Peg") or it.contains("@F5@")) == [
+    expect records_on_one_line(next).filter(it => it.contains("Peg") or it.contains("@F5@")) == [
       "@I14@ INDI|1 NAME Peg /Canny/|1 BIRT|2 DATE BEF 1998|1 DEAT|2 DATE 1998|1 RESI|2 PLAC Maghera",
     ]
   })
@@ -110,8 +98,8 @@ test "new records wait for a release, even across a restart" with scenarios {
     tuohys = release_tuohys(maeve)
     before = anonymous().send(Server.gallery.family(tuohys.id))
     _ = enter(maeve, tuohys.id, "Kit Tuohy", born(1910), [tuohys.pat])
-    correct(maeve, tuohys.id, tuohys.una, dead(born(1940)))
-    correct(maeve, tuohys.id, tuohys.tom, born(1915))
+    amend(maeve, tuohys.id, tuohys.una, it => { it.death = Death {} })
+    amend(maeve, tuohys.id, tuohys.tom, it => { it.birth = born(1915).birth })
     kill()
     start([])
     expect anonymous().send(Server.gallery.family(tuohys.id)) == before
@@ -126,9 +114,9 @@ test "a correction or a removal hides someone at once" with scenarios {
     tuohys = release_tuohys(maeve)
 
     // The second of these years also contradicts his father's.
-    correct(maeve, tuohys.id, tuohys.tom, born(each(1930, 1990)))
+    amend(maeve, tuohys.id, tuohys.tom, it => { it.birth = born(each(1930, 1990)).birth })
     expect public_names(tuohys.id) == ["Pat Tuohy", "Nora O'Hehir"]
-    nora = (maeve.send(Server.dossier.open(tuohys.id, tuohys.nora)) else never).entry
+    nora = entry_of(maeve, tuohys.id, tuohys.nora)
     maeve.send(Server.records.remove_person(tuohys.id, Seen.of(nora)))
     expect public_names(tuohys.id) == ["Pat Tuohy"]
   })
@@ -143,11 +131,11 @@ test "a mother's corrected birth hides her undated son until the records agree" 
     _ = enter(maeve, id, "Con", undated(), [mary, frank])
     _ = enter(maeve, id, "Ann", born(1880), [mary])
     release_now(maeve, id)
-    correct(maeve, id, mary, born(1952))
+    amend(maeve, id, mary, it => { it.birth = born(1952).birth })
     expect public_names(id) == ["Frank"]
     expect anonymous().send(Server.gallery.search("con")) == Results {}
     expect anonymous().send(Server.gallery.search("frank")).hits[0].child_count == 0
-    correct(maeve, id, mary, born(1852))
+    amend(maeve, id, mary, it => { it.birth = born(1852).birth })
     expect public_names(id) == ["Frank", "Mary", "Ann", "Con"]
   })
 }
@@ -287,7 +275,7 @@ test "a living woman who was given her grandmother's death goes when the entry i
     id = start_tree(maeve)
     una = enter(maeve, id, "Úna Tuohy", dead(born(1985), 1990))
     release_now(maeve, id)
-    correct(maeve, id, una, dead(born(1905), 1990))
+    amend(maeve, id, una, it => { it.birth = born(1905).birth })
     expect public_names(id) fails e and e.message == "That family tree isn't on show."
     expect anonymous().send(Server.gallery.families()).is_empty() and found("una").is_empty()
     release_now(maeve, id)
@@ -320,7 +308,10 @@ test "a corrected place is blank until the next release, and finds nobody" with 
     facts = Person { ..dead(born(1902), 1979), place: "With Úna, in Ennis" }
     sean = enter(maeve, id, "Seán O'Brien", facts)
     release_now(maeve, id)
-    correct(maeve, id, sean, Person { ..dead(born(1903), 1979), place: "Ayle", notes: "A smith" })
+    amend(maeve, id, sean, it => {
+      (it.birth, it.place, it.notes) = (born(1903).birth, "Ayle", "A smith")
+    })
+
     [shown] = anonymous().send(Server.gallery.family(id)).chart.figures else panic("there's one")
     expect shown.born == Span { earliest: 1902, latest: 1902 } and shown.place == ""
     expect found("ennis").is_empty() and found("ayle").is_empty()

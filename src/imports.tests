@@ -3,14 +3,13 @@ import test_tabs { BrowserTab, css }
 import server/scenarios { TestClient, anonymous, kill, set_disk_fault, start, wait }
 import ./births { Span }
 import ./chart { Figure }
-import ./dossier
 import ./family { Birth, Death, Person }
 import ./gallery
 import ./helpers/gedcom_text { file_of }
 import ./helpers/importing { import_tree, summary_of, tuohy_file }
 import ./helpers/staff { archivist, genealogist }
 import ./helpers/stock_trees { enter_tuohys }
-import ./helpers/workroom { release_now }
+import ./helpers/workroom { entry_of, release_now }
 import ./main { play }
 import ./trees
 import ./workbench
@@ -21,7 +20,7 @@ fn figures(member: TestClient, tree_id: Str) -> Map<Text, Figure> {
 
 fn entered(member: TestClient, tree_id: Str, name: Str) -> Person {
   id = figures(member, tree_id)[name].id
-  (member.send(Server.dossier.open(tree_id, id)) else never).entry.person
+  entry_of(member, tree_id, id).person
 }
 
 fn public_after_release(maeve: TestClient, tree_id: Str) -> List<Figure> {

@@ -1,14 +1,13 @@
 import calls { Edit, Seen }
 import test_tabs { css }
 import server/scenarios { anonymous, kill, start, wait }
-import ./dossier
 import ./family { Person }
 import ./gallery
 import ./helpers/families { born, dead, undated }
 import ./helpers/screens { cards }
 import ./helpers/staff { archivist, genealogist }
 import ./helpers/stock_trees { Tuohys, enter_tuohys }
-import ./helpers/workroom { amend, enter, release_now, start_tree }
+import ./helpers/workroom { amend, enter, entry_of, release_now, start_tree }
 import ./main { play }
 import ./records
 import ./tree { Heading }
@@ -214,7 +213,7 @@ test "only those count as off show whom their own edit took from visitors" with 
         1
       }
       else => {
-        entry = (maeve.send(Server.dossier.open(id, pat)) else never).entry
+        entry = entry_of(maeve, id, pat)
         maeve.send(Server.records.remove_person(id, Seen.of(entry)))
         1
       }

@@ -9,7 +9,7 @@ import ./helpers/importing { import_tree }
 import ./helpers/screens { cards }
 import ./helpers/staff { archivist, genealogist }
 import ./helpers/stock_trees { enter_tuohys }
-import ./helpers/workroom { amend, enter, release_now, saved_person, start_tree }
+import ./helpers/workroom { amend, enter, entry_of, release_now, start_tree }
 import ./main { play }
 import ./tree { Heading }
 import ./trees
@@ -207,7 +207,7 @@ test "a source and a place of two lines are edited without running their words t
 
     [shown] = anonymous().send(Server.gallery.family(id)).chart.figures else panic("there's one")
     expect shown.place == "Ayle\nFeakle"
-    expect saved_person(maeve, id, shown.id).birth.source
+    expect entry_of(maeve, id, shown.id).person.birth.source
       == "Register of baptisms, p. 12 4 June 1830 (film)"
     expect summaries(maeve, id)[0] == "Corrected Pat: changed the birth's source"
   })
@@ -265,7 +265,7 @@ test "each of a person's fields shows line breaks as spaces, and only changes if
       labels,
       () => {
         Person { name, second_name, place, birth: born, death: died, notes } =
-          saved_person(ann, id, pat)
+          entry_of(ann, id, pat).person
         [name, second_name else "", place, born.source, died?.source else "", notes]
       },
     )
@@ -298,7 +298,7 @@ test "a colleague's place of two lines comes into an open form, and is kept"
     wait(15s)
     expect tab.value("Townland or place") == "Glendree Tulla"
     for _ in 0..2 { tab.click("Save") }  // The first press is stopped, to show what has changed.
-    expect saved_person(ann, id, pat) == Person { name: "Pat Tuohy", place: "Glendree\nTulla" }
+    expect entry_of(ann, id, pat).person == Person { name: "Pat Tuohy", place: "Glendree\nTulla" }
   })
 }
 

@@ -3,14 +3,13 @@ import test_tabs { css }
 import server/backend
 import server/saved_state
 import server/scenarios { TestClient, anonymous }
-import ./dossier
 import ./family { Family, Link, Person }
 import ./gallery
 import ./helpers/families { born, family_of, mary_molly, undated, without_ids }
 import ./helpers/importing { import_tree, summary_of }
 import ./helpers/staff { archivist, genealogist }
 import ./helpers/stock_trees { enter_tuohys }
-import ./helpers/workroom { enter, release_now, start_tree }
+import ./helpers/workroom { enter, entry_of, release_now, start_tree }
 import ./main { play }
 import ./records { Relatives }
 import ./samples
@@ -97,7 +96,7 @@ fn records_of(member: TestClient, tree_id: Str) -> Family {
   var kin = Family {}
   for figure in member.send(Server.workbench.open(tree_id)).chart.figures
       .sorted_by(it => it.name[..]) {
-    entry = (member.send(Server.dossier.open(tree_id, figure.id)) else never).entry
+    entry = entry_of(member, tree_id, figure.id)
     kin.people[entry.id] = entry.person
     kin.links.append(entry.links.filter(link => link.child == entry.id))
   }

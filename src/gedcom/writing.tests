@@ -3,9 +3,8 @@ import ../family { Birth, Name, Notes, Person, Place, Source, Year }
 import ../helpers/families {
   Sketch, born, born_between, dead, family_of, mary_molly, sketched, undated, without_ids,
 }
+import ../helpers/gedcom_text { records_on_one_line }
 import ./reading
-
-fn records_in(file: Str) -> Text { file.trim_prefix("{header}\n").trim_end().replace("\n", "|") }
 
 test "a file has each person's facts, and one FAM for the children of the same parents" {
   pat = Person {
@@ -19,15 +18,19 @@ test "a file has each person's facts, and one FAM for the children of the same p
 
   people = [pat, dead(undated()), born(1868), born_between(none, 1870), born_between(1871, none)]
   file = of_records(family_of(people, [(2, 4), (1, 4), (1, 5), (1, 3), (2, 3)]))
-  expect file.starts_with("0 HEAD\n") and file.contains("2 VERS 5.5.1\n")
-  expect records_in(file).split_text("|0 @") == [
-    "0 @I1@ INDI|1 NAME Pat /Tuohy/|1 NAME Pádraig /Ó Tuathaigh/|1 BIRT|2 DATE BET 1831 AND 1841|2 SOUR Census|1 DEAT|2 DATE 1899|2 SOUR Stone|1 RESI|2 PLAC Ayle|1 NOTE Ask ann@@home|2 CONT|2 CONT 0 TRLR|1 FAMS @F1@|1 FAMS @F2@",
-    "I2@ INDI|1 NAME /Someone/|1 DEAT Y|1 FAMS @F1@",
-    "I3@ INDI|1 NAME /Someone/|1 BIRT|2 DATE 1868|1 FAMC @F1@",
-    "I4@ INDI|1 NAME /Someone/|1 BIRT|2 DATE BEF 1870|1 FAMC @F1@",
-    "I5@ INDI|1 NAME /Someone/|1 BIRT|2 DATE AFT 1871|1 FAMC @F2@",
-    "F1@ FAM|1 HUSB @I2@|1 WIFE @I1@|1 CHIL @I3@|1 CHIL @I4@",
-    "F2@ FAM|1 HUSB @I1@|1 CHIL @I5@|0 TRLR",
+  expect file.starts_with("0 HEAD\n")
+    and file.starts_with("{header}\n")
+    and file.contains("2 VERS 5.5.1\n")
+  expect records_on_one_line(file) == [
+    "@U1@ SUBM|1 NAME Sinsir",
+    "@I1@ INDI|1 NAME Pat /Tuohy/|1 NAME Pádraig /Ó Tuathaigh/|1 BIRT|2 DATE BET 1831 AND 1841|2 SOUR Census|1 DEAT|2 DATE 1899|2 SOUR Stone|1 RESI|2 PLAC Ayle|1 NOTE Ask ann@@home|2 CONT|2 CONT 0 TRLR|1 FAMS @F1@|1 FAMS @F2@",
+    "@I2@ INDI|1 NAME /Someone/|1 DEAT Y|1 FAMS @F1@",
+    "@I3@ INDI|1 NAME /Someone/|1 BIRT|2 DATE 1868|1 FAMC @F1@",
+    "@I4@ INDI|1 NAME /Someone/|1 BIRT|2 DATE BEF 1870|1 FAMC @F1@",
+    "@I5@ INDI|1 NAME /Someone/|1 BIRT|2 DATE AFT 1871|1 FAMC @F2@",
+    "@F1@ FAM|1 HUSB @I2@|1 WIFE @I1@|1 CHIL @I3@|1 CHIL @I4@",
+    "@F2@ FAM|1 HUSB @I1@|1 CHIL @I5@",
+    "TRLR",
   ]
 }
 

@@ -3,7 +3,7 @@ import calls { Edit, Seen }
 import server/scenarios { TestClient }
 import ../dossier
 import ../family { Person, PersonId }
-import ../records { Relatives }
+import ../records { Entry, Relatives }
 import ../releases { Edition }
 import ../tree { Heading }
 import ../trees
@@ -22,12 +22,12 @@ pub fn enter(
   member.send(Server.records.add_person(tree_id, Relatives { parents }, Person { ..person, name }))
 }
 
-pub fn saved_person(member: TestClient, tree_id: Str, id: PersonId) -> Person {
-  (member.send(Server.dossier.open(tree_id, id)) else never).entry.person
+pub fn entry_of(member: TestClient, tree_id: Str, id: PersonId) -> Entry {
+  (member.send(Server.dossier.open(tree_id, id)) else never).entry
 }
 
 pub fn amend(member: TestClient, tree_id: Str, id: PersonId, change: fn(edit Person)) {
-  before = saved_person(member, tree_id, id)
+  before = entry_of(member, tree_id, id).person
   var after = copy before
   change(edit after)
   _ = member.send(Server.records.edit_person(tree_id, id, Edit.of(before, after)))
