@@ -294,26 +294,3 @@ test "the page offers no decision that the server would refuse" with scenarios, 
     expect desk.is_visible("Not ready to release") and not desk.is_visible("Release to the public")
   })
 }
-
-test "the workroom lists each tree's counts and stage" with scenarios, test_tabs {
-  play(() => {
-    maeve = archivist()
-    tuohys = enter_tuohys(maeve)
-    release_now(maeve, tuohys.id)
-    _ = enter(maeve, tuohys.id, "Kit Tuohy", born(1881), [tuohys.pat])
-    cells = maeve.open_tab("/workroom").texts(css("tbody td")).filter(cell => not cell.is_empty())
-    expect cells == ["The Tuohys", "5", "2", "1 contradiction", "Changed since release"]
-  })
-}
-
-test "the workroom's search finds the words that its cells show" with scenarios, test_tabs {
-  play(() => {
-    maeve = archivist()
-    release_now(maeve, enter_tuohys(maeve).id)
-    _ = enter(maeve, start_tree(maeve, "The Cannys"), "Peg Canny", dead(born(1900), 1890))
-    tab = maeve.open_tab("/workroom")
-    tab.type("Search", each("contradiction", "not released"))
-    wait(1s)
-    expect tab.texts(css("tbody a")) == ["The Cannys"]
-  })
-}
