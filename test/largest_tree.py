@@ -1,36 +1,9 @@
 #!/usr/bin/env python3
 """Fills a tree to its limit on the built server, with every text at its longest, releases it
 and corrects it."""
-import http.cookiejar
-import json
-import os
-import subprocess
-import tempfile
-import time
-import urllib.error
-import urllib.request
+from harness import admin, call, running_server, visitor
 
-URL = os.environ["URL"]
 SOURCE = "𝔰" * 200
-visitor = urllib.request.build_opener()
-admin = urllib.request.build_opener(urllib.request.HTTPCookieProcessor(http.cookiejar.CookieJar()))
-
-
-def call(client, export, **arguments):
-    headers = {"content-type": "application/json", "origin": URL}
-    request = urllib.request.Request(f"{URL}/_calls/{export}", json.dumps(arguments).encode(), headers)
-    try:
-        return json.loads(client.open(request, timeout=60).read() or "null")
-    except urllib.error.HTTPError as refusal:
-        return json.loads(refusal.read())
-
-
-def wait_for_server():
-    for _ in range(300):
-        try:
-            return visitor.open(f"{URL}/healthz")
-        except OSError:
-            time.sleep(0.1)
 
 
 def add(tree, number, parents, year):
@@ -72,7 +45,6 @@ def correct_birth(tree, person, year):
 
 
 def check():
-    call(admin, "account/sign_in", email="admin@example.com", password="a-long-password")
     tree = call(admin, "trees/start", heading={"title": "The Tuohys"})
     ids = fill(tree)
     assert add(tree, 1000, [], 1900)["message"].startswith("This tree is full.")
@@ -102,14 +74,5 @@ def check():
     assert call(admin, "publication/status", tree_id=tree)["last_release"]["off_show_count"] == 1
 
 
-if __name__ == "__main__":
-    settings = {"ADMIN_EMAIL": "admin@example.com", "ADMIN_PASSWORD": "a-long-password"}
-    with tempfile.TemporaryDirectory() as folder:
-        environment = {**os.environ, **settings, "DATA": f"{folder}/data"}
-        server = subprocess.Popen([os.environ["PROGRAM"]], env=environment)
-        try:
-            wait_for_server()
-            check()
-        finally:
-            server.terminate()
-            server.wait()
+with running_server():
+    check()

@@ -1,16 +1,6 @@
 #!/usr/bin/env python3
 """Lists 500 full trees on the built server, before and after they're released."""
-import contextlib
-import io
-import os
-import subprocess
-import sys
-import tempfile
-import time
-
-sys.dont_write_bytecode = True
-from largest_file import import_tree
-from largest_tree import admin, call, wait_for_server
+from harness import admin, call, import_tree, running_server, timed
 
 
 def full_tree():
@@ -28,19 +18,16 @@ def full_tree():
 
 
 def check_list(trees, stage):
-    started = time.time()
-    listed = call(admin, "trees/list")
-    print(f"list: {len(trees)} {stage} trees in {time.time() - started:.1f} s")
+    with timed(f"list: {len(trees)} {stage} trees"):
+        listed = call(admin, "trees/list")
     assert isinstance(listed, list), listed
     rows = [(it["id"], it["people_count"], it["hidden_count"], it["stage"]) for it in listed]
     assert sorted(rows) == [(tree, 1000, 100, stage) for tree in sorted(trees)], rows[:3]
 
 
 def check():
-    call(admin, "account/sign_in", email="admin@example.com", password="a-long-password")
     file = full_tree()
-    with contextlib.redirect_stdout(io.StringIO()):
-        trees = [import_tree(file) for _ in range(500)]
+    trees = [import_tree(file) for _ in range(500)]
     check_list(trees, "unreleased")
     for tree in trees:
         refusal = call(admin, "releases/release", seen={"tree_id": tree, "revision": 1})
@@ -48,14 +35,5 @@ def check():
     check_list(trees, "released")
 
 
-if __name__ == "__main__":
-    settings = {"ADMIN_EMAIL": "admin@example.com", "ADMIN_PASSWORD": "a-long-password"}
-    with tempfile.TemporaryDirectory() as folder:
-        environment = {**os.environ, **settings, "DATA": f"{folder}/data"}
-        server = subprocess.Popen([os.environ["PROGRAM"]], env=environment)
-        try:
-            wait_for_server()
-            check()
-        finally:
-            server.terminate()
-            server.wait()
+with running_server():
+    check()
