@@ -4,7 +4,7 @@ import calls
 import error
 import text_search
 import server/backend { Now }
-import ../share/names
+import ../share/names { Search }
 import ./access
 import ./calendar
 import ./chart { Figure }
@@ -112,13 +112,12 @@ spec fn Hit.who(self) -> (Text, PersonId) { (@tree_id, @figure.id) }
 pub data Results { hits: List<Hit> = [], total: Int = 0 }
 
 const max_hits = 50
-const max_search_bytes = 200
 
 export query search(db: State, now: Now, text: Text) -> Results by anyone {
   claim succeeds and every hit in result.hits {
     on_show(db, hit.tree_id, now) is some(shown)
       and hit.is_from(shown)
-      and is_match(hit.figure, text)
+      and is_match(hit.figure, Search.of_all_trees(text))
   }
 
   claim succeeds
@@ -126,13 +125,15 @@ export query search(db: State, now: Now, text: Text) -> Results by anyone {
       == if text.is_blank() {
         0
       } else {
-        access.released_ids(db).sum(id => match_count(on_show(db, id, now), text))
+        access.released_ids(db)
+          .sum(id => match_count(on_show(db, id, now), Search.of_all_trees(text)))
       }
 
   claim succeeds and result.hits.size == min(result.total, max_hits)
   claim succeeds and result.hits.all_distinct(Hit.who)
 
   if text.is_blank() { return Results {} }
+  wanted = Search.of_all_trees(text)
   var hits = List<Hit>(), total = 0
   ids = access.released_ids(db)
   for done, id in ids {
@@ -141,15 +142,15 @@ export query search(db: State, now: Now, text: Text) -> Results by anyone {
       ids[..done].has(hit.tree_id)
         and on_show(db, hit.tree_id, now) is some(source)
         and hit.is_from(source)
-        and is_match(hit.figure, text)
+        and is_match(hit.figure, wanted)
     }
 
     invariant hits.all_distinct(Hit.who)
-    invariant total == ids[..done].sum(it => match_count(on_show(db, it, now), text))
+    invariant total == ids[..done].sum(it => match_count(on_show(db, it, now), wanted))
     invariant hits.size == min(total, max_hits)
 
     shown = on_show(db, id, now) else continue
-    found = hits_in(id, shown, text)
+    found = hits_in(id, shown, wanted)
     total += found.size
     hits.append(found)
     hits.sort_by(hit => text_search.fold(hit.figure.name))
@@ -159,24 +160,23 @@ export query search(db: State, now: Now, text: Text) -> Results by anyone {
   Results { hits, total }
 }
 
-spec fn match_count(shown: Exhibit?, text: Str) -> Int {
-  if shown is some(it) { it.chart.figures.count(figure => is_match(figure, text)) } else { 0 }
+spec fn match_count(shown: Exhibit?, wanted: Search) -> Int {
+  if shown is some(it) { it.chart.figures.count(figure => is_match(figure, wanted)) } else { 0 }
 }
 
-fn is_match(figure: Figure, text: Str) -> Bool {
-  searched = "{figure.name} {figure.second_name else ""} {figure.place}"
-  names.matches(searched, text.first_bytes(max_search_bytes))
+fn is_match(figure: Figure, wanted: Search) -> Bool {
+  wanted.finds(names.of_person(figure.name, figure.second_name, figure.place))
 }
 
-fn hits_in(tree_id: Str, shown: Exhibit, text: Str) -> List<Hit> {
+fn hits_in(tree_id: Str, shown: Exhibit, wanted: Search) -> List<Hit> {
   claim every hit in result {
-    hit.tree_id == tree_id and hit.is_from(shown) and is_match(hit.figure, text)
+    hit.tree_id == tree_id and hit.is_from(shown) and is_match(hit.figure, wanted)
   }
 
-  claim result.size == shown.chart.figures.count(it => is_match(it, text))
+  claim result.size == shown.chart.figures.count(it => is_match(it, wanted))
   claim if shown.chart.has_nobody_twice() { result.all_distinct(Hit.who) }
 
-  found = shown.chart.figures.filter(it => is_match(it, text))
+  found = shown.chart.figures.filter(it => is_match(it, wanted))
   found.map(figure => Hit {
     tree_id,
     tree_title: shown.heading.title,

@@ -218,7 +218,7 @@ test "a search with no word in it finds nobody" with scenarios, test_tabs {
   set_time_limit(120s)
   play(() => {
     id = release_sean(archivist())
-    typed = each("'", ",", "´ ’", "{"'".repeat(max_search_bytes)}z")
+    typed = each("'", ",", "´ ’", "{"'".repeat(names.max_search_bytes)}z")
     expect anonymous().send(Server.gallery.search(typed)) == Results {}
     tab = open_tab("/families/{id}")
     tab.type("Find a person", typed)

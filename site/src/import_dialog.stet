@@ -9,7 +9,7 @@ import ../../src/imports { Summary }
 import ../../src/tree { Heading }
 import ./heading_forms { HeadingFields }
 import ./layout { FormDialog }
-import ./table_search { Search }
+import ./table_search { searchable }
 
 // A file that the server has looked over and would accept.
 data Candidate { file: File, name: Text, summary: Summary }
@@ -75,43 +75,34 @@ view Findings(summary: Summary) {
   }
 }
 
-data WarningRow {
-  position: Int,
-  line: Int,
-  person: Text,
-  message: Text,
-  plain: Text,
-  found_by: Text = "",
-}
+data WarningRow { position: Int, line: Int, person: Text, message: Text }
 
 WarningRow is fields.Fields
 
 fn rows_for(summary: Summary) -> List<WarningRow> {
   List.filled_by(summary.warnings.size, position => {
     it = summary.warnings[position]
-    plain = table_search.plain_text(["{it.line}", it.person, it.message])
-    WarningRow { position, line: it.line, person: it.person, message: it.message, plain }
+    WarningRow { position, line: it.line, person: it.person, message: it.message }
   })
 }
 
+fn cells_of(row: WarningRow) -> List<Text> { ["{row.line}", row.person, row.message] }
+
 view WarningTable(summary: Summary) {
-  var query = Query { page_size: 5 }
   live columns = [
-    data_table.column("line", "Line"),
-    data_table.column("person", "Person", cell_class: "wraps", also_shows: ["found_by"]),
-    data_table.column("message", "Warning", cell_class: "wraps"),
+    data_table.column("row.line", "Line"),
+    data_table.column("row.person", "Person", cell_class: "wraps", also_shows: ["found_by"]),
+    data_table.column("row.message", "Warning", cell_class: "wraps"),
   ]
   live rows = rows_for(summary)
-  live search = Search(@query.search)
-  live searched = @rows.map(row => WarningRow { ..row, found_by: @search.found_by(row.plain) })
-  live table = data_table.table(
-    @searched,
+  live warnings = searchable(
+    @rows,
     row => "{row.position}",
+    cells_of,
     @columns,
-    @query,
-    default_sort: "line",
-    on.query: @query = value,
+    default_sort: "row.line",
+    first_query: Query { page_size: 5 },
   )
 
-  <DataTable table={@table} label="Warnings"/>
+  <DataTable table={@warnings.table} label="Warnings"/>
 }

@@ -1,5 +1,5 @@
 import widgets/combobox
-import ../../share/names
+import ../../share/names { Search }
 import ../../src/chart { Figure }
 import ./dates
 import ./second_name { SecondName }
@@ -7,10 +7,9 @@ import ./second_name { SecondName }
 // Picks someone by typing. Names repeat in a family, so each comes with a birth and a place.
 pub view PersonFinder(label: Str, figures: [Figure], on.pick: Figure) {
   var typed = ""
-  live found = figures.filter(figure => {
-    searched = "{figure.name} {figure.second_name else ""} {figure.place}"
-    @typed.is_blank() or names.matches(searched, @typed)
-  })
+  live search = Search.in_finder(@typed)
+  live found =
+    figures.filter(it => @search.finds(names.of_person(it.name, it.second_name, it.place)))
 
   <combobox.Combobox
     aria-label={label}

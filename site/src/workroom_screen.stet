@@ -1,7 +1,6 @@
 // The team's list of trees.
-import fields
 import icons { Icon }
-import extra/data_table { Query }
+import extra/data_table { DataTable }
 import ../../src/account
 import ../../src/samples
 import ../../src/trees { ListedTree }
@@ -9,7 +8,7 @@ import ./heading_forms { NewTreeDialog }
 import ./import_dialog { ImportDialog }
 import ./layout { Shell }
 import ./stage_badge { StageBadge }
-import ./table_search { Search }
+import ./table_search { searchable }
 
 view WorkroomScreen() at "/workroom" in Shell {
   live listed = await Server.trees.list()
@@ -50,57 +49,43 @@ view NoTrees(is_archivist: Bool) {
   </div>
 }
 
-// The last two columns sort by the tree's fields, and show the labels.
-data TreeRow { tree: ListedTree, records_label: Text, plain: Text, found_by: Text = "" }
-
-TreeRow is fields.Fields
-
-fn row_for(tree: ListedTree) -> TreeRow {
-  records_label = match tree.contradiction_count {
+fn records_label(tree: ListedTree) -> Text {
+  match tree.contradiction_count {
     0 => Text("Consistent")
     else => tree.contradiction_count.with_noun("contradiction", "contradictions")
   }
-
-  stage_label = stage_badge.label(tree.stage)
-  counts = "{tree.people_count} {tree.hidden_count}"
-  plain = table_search.plain_text([tree.title, tree.district, counts, records_label, stage_label])
-  TreeRow { tree, records_label, plain }
 }
 
-view TreeTable(listed: List<ListedTree>) {
-  var query = Query {}
-  live columns = [
-    data_table.column("tree.title", "Tree", also_shows: ["found_by"]),
-    data_table.column("tree.district", "District"),
-    data_table.column("tree.people_count", "People"),
-    data_table.column("tree.hidden_count", "Hidden"),
-    data_table.column("tree.contradiction_count", "Records"),
-    data_table.column("tree.stage", "Release"),
-  ]
-  live rows = listed.map(row_for)
-  live search = Search(@query.search)
-  live searched = @rows.map(row => TreeRow { ..row, found_by: @search.found_by(row.plain) })
-  live table = data_table.table(
-    @searched,
-    row => row.tree.id,
-    @columns,
-    @query,
-    default_sort: "tree.title",
-    on.query: @query = value,
-  )
+fn cells_of(tree: ListedTree) -> List<Text> {
+  counts = "{tree.people_count} {tree.hidden_count}"
+  [tree.title, tree.district, counts, records_label(tree), stage_badge.label(tree.stage)]
+}
 
-  <data_table.DataTable table={@table} label="Trees">
-    view cell(row, field) {
+// The last two columns sort by the tree's fields, and show labels.
+view TreeTable(listed: List<ListedTree>) {
+  live columns = [
+    data_table.column("row.title", "Tree", also_shows: ["found_by"]),
+    data_table.column("row.district", "District"),
+    data_table.column("row.people_count", "People"),
+    data_table.column("row.hidden_count", "Hidden"),
+    data_table.column("row.contradiction_count", "Records"),
+    data_table.column("row.stage", "Release"),
+  ]
+  live shown = searchable(listed, tree => tree.id, cells_of, @columns, default_sort: "row.title")
+
+  <DataTable table={@shown.table} label="Trees">
+    view cell(found, field) {
+      tree = found.row
       match field {
-        "tree.title" => <a class="row-link" href="/workroom/{row.tree.id}">{row.tree.title}</a>
-        "tree.contradiction_count" => if row.tree.contradiction_count == 0 {
-          {row.records_label}
+        "row.title" => <a class="row-link" href="/workroom/{tree.id}">{tree.title}</a>
+        "row.contradiction_count" => if tree.contradiction_count == 0 {
+          {records_label(tree)}
         } else {
-          <span class="badge danger">{row.records_label}</span>
+          <span class="badge danger">{records_label(tree)}</span>
         }
-        "tree.stage" => <StageBadge stage={row.tree.stage}/>
-        else => "{@table.cell_text(row, field)}"
+        "row.stage" => <StageBadge stage={tree.stage}/>
+        else => "{@shown.table.cell_text(found, field)}"
       }
     }
-  </data_table.DataTable>
+  </DataTable>
 }
