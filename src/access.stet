@@ -5,9 +5,9 @@ import server/backend { User }
 import server/private_rows { Private }
 import ./exhibit { Exhibit }
 import ./family { PersonId, Year }
-import ./privacy
 import ./retractions
 import ./roles { Role }
+import ./safety
 import ./state { State }
 import ./tree { Tree }
 
@@ -46,7 +46,7 @@ pub spec fn may_show(db: State, id: Str, shown: Exhibit, this_year: Year) -> Boo
 
 pub spec fn must_show(db: State, id: Str, person: PersonId, this_year: Year) -> Bool {
   versions(db, id) is some((released, working))
-    and privacy.must_be_shown(released.kin, working.kin, person, this_year)
+    and safety.must_be_shown(released.kin, working.kin, person, this_year)
 }
 
 // The tree as it was released, and as it is now.

@@ -4,8 +4,9 @@ import ./chart { Chart }
 import ./contradictions
 import ./family { Family, Person, PersonId, Year }
 import ./limits { Years, year_zero }
-import ./privacy { is_safe }
+import ./privacy
 import ./retractions
+import ./safety { is_safe }
 import ./tree { Heading, Tree }
 
 pub data Exhibit { heading: Heading, chart: Chart }
@@ -23,7 +24,7 @@ pub fn of(released: Tree, working: Tree, this_year: Year) -> Exhibit? {
   claim if result is some(shown) { shown.owes_nothing_to_the_hidden(released.kin, this_year) }
   claim if result is some(shown) { shown.leaves_nothing_out(released.kin, this_year) }
   claim every id: PersonId {
-    if privacy.must_be_shown(released.kin, working.kin, id, this_year) {
+    if safety.must_be_shown(released.kin, working.kin, id, this_year) {
       result is some(shown) and shown.chart.has(id)
     }
   }
@@ -83,11 +84,11 @@ pub spec fn Exhibit.has_only_the_safe(
         place: if person.place == current.place { person.place } else { "" },
       })
       and not retractions.is_taken_back(released.kin, working.kin, figure.id, this_year)
-      and privacy.is_safe_without_the_taken_back(released.kin, working.kin, figure.id, this_year)
+      and safety.is_safe_without_the_taken_back(released.kin, working.kin, figure.id, this_year)
       and is_safe(released.kin, figure.id, this_year)
       and is_safe(working.kin, figure.id, this_year)
-      and privacy.is_surely_safe(working.kin, figure.id, this_year)
-      and not privacy.is_down_as_living(working.kin, figure.id, this_year)
+      and safety.is_surely_safe(working.kin, figure.id, this_year)
+      and not safety.is_down_as_living(working.kin, figure.id, this_year)
   }
     and every descent in @chart.descents {
       @chart.has(descent.parent)

@@ -1,80 +1,14 @@
-// Decides who is safe to show to the public.
-import ../share/ages { century }
+// Decides who is safe to show to the public, by the rules in safety.stet.
 import ./births { fits, fits_among }
+import ./calendar { is_long_ago }
 import ./contradictions { Review }
 import ./doubts
 import ./family { Family, Person, PersonId, Year }
 import ./limits { Years, year_zero }
 import ./retractions { is_taken_back }
-
-// This is the brief's rule: a death is recorded, or every birth year that the records allow is over
-// a century ago.
-pub spec fn is_safe(kin: Family, id: PersonId, this_year: Year) -> Bool {
-  kin.people.get(id) is some(person)
-    and (person.death is not none or every years: Years {
-      if fits(years, kin, this_year) { this_year - years.at(id) > 100 }
-    })
-}
-
-// The same, by just the records about `ids`.
-pub spec fn is_safe_among(kin: Family, ids: Set<PersonId>, id: PersonId, this_year: Year) -> Bool {
-  kin.people.get(id) is some(person)
-    and (person.death is not none or every years: Years {
-      if fits_among(years, kin, ids, this_year) { this_year - years.at(id) > 100 }
-    })
-}
-
-// `is_safe` holds of anyone while records contradict each other, but these two don't. Someone has
-// to be cleared by records that could all be true and that no others make too early, unless their
-// own birth and their death each clear them.
-pub spec fn is_surely_safe(kin: Family, id: PersonId, this_year: Year) -> Bool {
-  kin.people.get(id) is some(person)
-    and ((person.death is not none and this_year - (person.birth.latest else this_year) > 100)
-      or any part: Family {
-        doubts.stands_in(part, kin, this_year) and is_safe(part, id, this_year)
-      })
-}
-
-// This is the harm to avoid: their own birth or their relatives' puts theirs within the century.
-pub spec fn is_down_as_living(kin: Family, id: PersonId, this_year: Year) -> Bool {
-  kin.people.get(id) is some(person)
-    and person.death is none
-    and (this_year - (person.birth.earliest else 0) <= 100
-      or births.is_put_after(kin, id, this_year - 101, this_year))
-}
-
-// The current records clear this person without those of anyone who has been taken back.
-pub spec fn is_safe_without_the_taken_back(
-  released: Family,
-  working: Family,
-  id: PersonId,
-  this_year: Year,
-) -> Bool {
-  if births.can_be_true(working, this_year) {
-    any ids: Set<PersonId> {
-      is_safe_among(working, ids, id, this_year)
-        and every other in ids { not is_taken_back(released, working, other, this_year) }
-    }
-  }
-}
-
-// To hide everyone would be safe too. So this is who has to be shown: someone whose own birth or
-// death clears them, in the release and in current records that agree, and who isn't taken back.
-pub spec fn must_be_shown(
-  released: Family,
-  working: Family,
-  id: PersonId,
-  this_year: Year,
-) -> Bool {
-  births.can_be_true(working, this_year)
-    and is_plainly_safe(released, id, this_year)
-    and is_plainly_safe(working, id, this_year)
-    and not is_taken_back(released, working, id, this_year)
-}
-
-pub spec fn is_plainly_safe(kin: Family, id: PersonId, this_year: Year) -> Bool {
-  kin.people.get(id) is some(person)
-    and (person.death is not none or (person.birth.latest is some(year) and this_year - year > 100))
+import ./safety {
+  is_down_as_living, is_plainly_safe, is_safe, is_safe_among, is_safe_without_the_taken_back,
+  is_surely_safe, must_be_shown,
 }
 
 // What visitors may see of a release. The working copy can only take people out of it, so that a
@@ -154,6 +88,7 @@ pub fn public_ids(
   claim every id in result { not barred.has(id) }
   claim every id in result { is_safe(review.undisputed, id, this_year) }
   claim every id in result { is_safe_among(review.undisputed, result, id, this_year) }
+
   claim if not review.contradictions.is_empty() {
     every id in result { is_surely_safe(kin, id, this_year) }
   }
@@ -226,7 +161,7 @@ fn is_safe_twice(person: Person, this_year: Year) -> Bool {
 
 // Any of a contradiction's records may be the wrong one. So any of its people may be living, unless
 // another record of their own says not.
-fn is_in_doubt(review: Review, id: PersonId, this_year: Year) -> Bool {
+pub fn is_in_doubt(review: Review, id: PersonId, this_year: Year) -> Bool {
   born_by = review.undisputed.people[id].birth.latest else this_year
   is_old = is_long_ago(born_by, this_year) and not review.disputes(:birth(id))
   not is_old and not review.undisputed.is_dead(id) and review.names(id)
@@ -234,7 +169,7 @@ fn is_in_doubt(review: Review, id: PersonId, this_year: Year) -> Bool {
 
 // Finds the dead, and those who were born over a century ago. A latest year only passes from
 // someone who is already cleared, since to be cleared by a hidden relative would give them away.
-fn cleared(kin: Family, this_year: Year) -> Set<PersonId> {
+pub fn cleared(kin: Family, this_year: Year) -> Set<PersonId> {
   claim every id in result { is_safe(kin, id, this_year) }
   claim if kin.has_all_it_links() {
     every id in result { is_safe_among(kin, result, id, this_year) }
@@ -305,41 +240,4 @@ spec fn need_nobody_hidden(latest: Map<Int, Int>, kin: Family, this_year: Year) 
 
 spec fn is_cleared(latest: Map<Int, Int>, kin: Family, id: Int, this_year: Year) -> Bool {
   kin.is_dead(id) or (latest.get(id) is some(year) and this_year - year > 100)
-}
-
-fn is_long_ago(year: Int, this_year: Year) -> Bool { year < this_year - century }
-
-// ## For the team
-
-// Why someone is public or hidden.
-pub table Standing    | is_public: Bool {
-  dead                | true
-  born_long_ago       | true
-  may_be_living       | false
-  dated_by_the_hidden | false
-  in_doubt            | false
-}
-
-pub fn standings(kin: Family, review: Review, this_year: Year) -> Map<PersonId, Standing> {
-  public = public_ids(kin, review, this_year)
-  held_back = cleared(review.undisputed, this_year).difference(public)
-  var found = Map<PersonId, Standing>()
-  for id, person in review.undisputed.people {
-    found[id] = standing(
-      is_public: public.has(id),
-      is_dead: person.death is not none,
-      is_doubted: is_in_doubt(review, id, this_year) or held_back.has(id),
-      is_old: is_long_ago(review.ranges.latest.years.at(id), this_year),
-    )
-  }
-
-  found
-}
-
-table standing(is_public: Bool, is_dead: Bool, is_doubted: Bool, is_old: Bool) -> Standing {
-  true  | true  | _     | _     => :dead
-  true  | false | _     | _     => :born_long_ago
-  false | _     | true  | _     => :in_doubt
-  false | _     | false | true  => :dated_by_the_hidden
-  false | _     | false | false => :may_be_living
 }

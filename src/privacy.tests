@@ -3,10 +3,11 @@ import ./family { Record }
 import ./helpers/families {
   Correction, Sketch, born, born_between, corrected, dead, family_of, sketched, undated,
 }
+import ./standings { Standing }
 import ./wording
 
 fn standings_in(kin: Family, this_year: Year = 2027) -> List<Standing> {
-  standings(kin, contradictions.review(kin, this_year), this_year).values()
+  standings.of(kin, contradictions.review(kin, this_year), this_year).values()
 }
 
 fn visible_ids(released: Family, working: Family) -> List<PersonId> {

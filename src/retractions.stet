@@ -1,6 +1,6 @@
 // What the team has taken back since a release. Visitors lose it at once, and only get what has
 // replaced it with the next release.
-import ../share/ages { century }
+import ./calendar { is_long_ago }
 import ./family { Family, Person, PersonId, Year }
 import ./tree { Heading }
 
@@ -21,7 +21,7 @@ pub fn taken_back(released: Family, working: Family, this_year: Year) -> Set<Per
 // Whether only a death says that this person isn't living. It may have been a namesake's.
 fn could_be_living(person: Person, this_year: Year) -> Bool {
   born_by = min(person.birth.latest else this_year, person.death_year() else this_year)
-  person.death is not none and born_by >= this_year - century
+  person.death is not none and not is_long_ago(born_by, this_year)
 }
 
 pub fn has_same_dates(was: Person, now: Person) -> Bool {

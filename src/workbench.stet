@@ -7,8 +7,8 @@ import ./chart { Chart }
 import ./citations { Dispute }
 import ./contradictions
 import ./family { PersonId }
-import ./privacy { Standing }
 import ./publication { Stage }
+import ./standings { Standing }
 import ./state { State }
 import ./tree { Heading }
 
@@ -36,7 +36,7 @@ export query open(user: User, db: State, now: Now, id: Text) -> Workbench {
     heading: saved.heading,
     stage: publication.stage_of(db, id),
     chart: chart.of(saved.kin, review, this_year),
-    standings: privacy.standings(saved.kin, review, this_year),
+    standings: standings.of(saved.kin, review, this_year),
     disputes: review.contradictions.map(found => citations.dispute(saved.kin, found)),
   }
 }

@@ -1,5 +1,5 @@
 // Tells the team whether someone is safe to show, and why.
-import ../../src/privacy { Standing }
+import ../../src/standings { Standing }
 
 pub table label(standing: Standing) -> Str {
   :dead or :born_long_ago                             => "Safe to show"
