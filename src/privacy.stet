@@ -11,6 +11,8 @@ import ./safety {
   is_surely_safe, must_be_shown,
 }
 
+part privacy_proofs
+
 // What visitors may see of a release. The working copy can only take people out of it, so that a
 // correction protects someone at once.
 pub fn visible(released: Family, working: Family, this_year: Year) -> Family {
@@ -42,39 +44,16 @@ pub fn visible(released: Family, working: Family, this_year: Year) -> Family {
   }
 
   review = contradictions.review(working, this_year)
-  prove if review.contradictions.is_empty() { doubts.stands_in(working, working, this_year) }
   taken_back = retractions.taken_back(released, working, this_year)
   safe_now = public_ids(working, review, this_year, barred: taken_back)
-  prove every id in safe_now { is_surely_safe(working, id, this_year) }
-  prove every id in safe_now {
-    working.is_dead(id) or not births.is_put_after(working, id, this_year - 101, this_year)
-  } by {
-    no_record_makes_young(working, id, this_year)
-  }
-
-  prove every id in safe_now {
-    working.people.get(id) is some(person)
-      and (person.death is not none or this_year - (person.birth.earliest else 0) > 100)
-  }
-
-  prove every id in safe_now { not is_down_as_living(working, id, this_year) }
   still_safe = released.among(safe_now)
-  prove every years: Years {
-    if fits(years, released, this_year) { fits(years, still_safe, this_year) }
-  }
-
   ids = cleared(still_safe, this_year)
   shown = still_safe.among(ids)
-  prove every years: Years {
-    if fits(years, shown, this_year) { fits_among(years, still_safe, ids, this_year) }
-  }
 
+  proof none_may_be_living(working, review, safe_now, this_year)
+  proof fewer_people_still_fit(released, still_safe, this_year)
+  proof fits_among_those_kept(still_safe, ids, shown, this_year)
   shown
-}
-
-proof fn no_record_makes_young(kin: Family, id: PersonId, this_year: Year) {
-  require is_surely_safe(kin, id, this_year)
-  claim kin.is_dead(id) or not births.is_put_after(kin, id, this_year - 101, this_year)
 }
 
 // Who is safe to show, by records that may contradict each other. Those who are `barred` are left
@@ -206,38 +185,4 @@ pub fn cleared(kin: Family, this_year: Year) -> Set<PersonId> {
   Set.of(kin.people.keys().filter(id => {
     kin.is_dead(id) or (latest.get(id) is some(year) and is_long_ago(year, this_year))
   }))
-}
-
-spec fn are_upper_bounds(latest: Map<Int, Int>, all_limits: [limits.Limit]) -> Bool {
-  every years: Years {
-    if limits.obeys(years, all_limits) {
-      every id, year in latest { years.at(id) <= year }
-    }
-  }
-}
-
-// Each of these limits that's a fixed date has been taken into `latest`.
-spec fn has_the_dates(latest: Map<Int, Int>, applied: [limits.Limit]) -> Bool {
-  latest.get(year_zero) is some(zero) and zero <= 0 and every limit in applied {
-    if limit.from == year_zero { latest.get(limit.to) is some(year) and year <= limit.gap }
-  }
-}
-
-// The latest years of those who are cleared so far follow from the records about them alone.
-spec fn need_nobody_hidden(latest: Map<Int, Int>, kin: Family, this_year: Year) -> Bool {
-  every ids: Set<PersonId> {
-    every years: Years {
-      if fits_among(years, kin, ids, this_year) and every id, _ in kin.people {
-        if is_cleared(latest, kin, id, this_year) { ids.has(id) }
-      } {
-        every id, year in latest {
-          if is_cleared(latest, kin, id, this_year) { years.at(id) <= year }
-        }
-      }
-    }
-  }
-}
-
-spec fn is_cleared(latest: Map<Int, Int>, kin: Family, id: Int, this_year: Year) -> Bool {
-  kin.is_dead(id) or (latest.get(id) is some(year) and this_year - year > 100)
 }
