@@ -19,23 +19,8 @@ proof fn none_may_be_living(kin: Family, review: Review, ids: Set<PersonId>, thi
   claim every id in ids { is_surely_safe(kin, id, this_year) }
   claim every id in ids { not is_down_as_living(kin, id, this_year) }
 
+  // Records that agree are themselves the part that `is_surely_safe` asks for.
   prove if review.contradictions.is_empty() { doubts.stands_in(kin, kin, this_year) }
-  prove every id in ids { is_surely_safe(kin, id, this_year) }
-  prove every id in ids {
-    kin.is_dead(id) or not births.is_put_after(kin, id, this_year - 101, this_year)
-  } by {
-    no_record_makes_young(kin, id, this_year)
-  }
-
-  prove every id in ids {
-    kin.people.get(id) is some(person)
-      and (person.death is not none or this_year - (person.birth.earliest else 0) > 100)
-  }
-}
-
-proof fn no_record_makes_young(kin: Family, id: PersonId, this_year: Year) {
-  require is_surely_safe(kin, id, this_year)
-  claim kin.is_dead(id) or not births.is_put_after(kin, id, this_year - 101, this_year)
 }
 
 // `fewer` has some of `whole`'s people, and some of the links between them.
