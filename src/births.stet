@@ -1,6 +1,6 @@
 // Narrows everyone's possible birth years from a family's records.
 import ../share/ages { oldest_parent, years_after_death, youngest_parent }
-import ./family { Family, Link, Person, PersonId, Record, Year }
+import ./family { Family, Link, Person, PersonId, Record, Span, Year }
 import ./limits { Bounds, Limit, Ranges, Solution, Years, far, year_zero }
 
 // ## What the records mean
@@ -199,16 +199,6 @@ fn born_by(id: PersonId, year: Int, take records: List<Record>) -> Limit {
 }
 
 // ## One person's years
-
-// The years in which someone may have been born. An end is none if no record bears on it.
-pub data Span { earliest: Int? = none, latest: Int? = none }
-
-pub spec fn Span.has(self, year: Int) -> Bool {
-  (@earliest else year) <= year <= (@latest else year)
-}
-
-// Nobody is born after this year, so a span that ends there says no more than an open one.
-pub fn Span.last_year(self, this_year: Year) -> Int { min(@latest else this_year, this_year) }
 
 pub fn span_of(ranges: Ranges, id: PersonId, this_year: Year) -> Span {
   (earliest, latest) = (ranges.earliest.years.at(id), ranges.latest.years.at(id))

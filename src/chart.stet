@@ -1,7 +1,7 @@
 // A family as the page draws it. Visitors get these too, so they have no sources and no notes.
-import ./births { Span }
+import ./births
 import ./contradictions { Review }
-import ./family { Birth, Family, Name, Person, PersonId, Year }
+import ./family { Birth, Family, Name, Person, PersonId, Span, Year }
 import ./limits { Years, far }
 
 pub data Figure {
@@ -114,10 +114,7 @@ pub fn of(kin: Family, review: Review, this_year: Year) -> Chart {
 }
 
 fn figure(id: PersonId, person: Person, review: Review, this_year: Year) -> Figure {
-  recorded = Span {
-    earliest: person.birth.earliest.map(year => Int(year)),
-    latest: person.birth.latest.map(year => Int(year)),
-  }
+  recorded = person.birth.span()
 
   // A disputed bracket is shown as it was entered, so that the trouble can be seen.
   narrowed = births.span_of(review.ranges, id, this_year)

@@ -1,6 +1,6 @@
 import test_tabs { css }
 import server/scenarios
-import ./family { Family, Record }
+import ./family { Family, Record, Span }
 import ./helpers/families { Sketch, born, born_between, dead, sketched, undated }
 import ./helpers/staff { genealogist }
 import ./helpers/stock_trees { enter_tuohys }
@@ -62,7 +62,7 @@ test "the panel gives a bracket that's open at either end as it was entered"
   })
 }
 
-fn span_from(kin: Family, reasons: [Record], id: PersonId) -> births.Span {
+fn span_from(kin: Family, reasons: [Record], id: PersonId) -> Span {
   review = contradictions.review(kin.keeping(record => reasons.has(record)), 2027)
   births.span_of(review.ranges, id, 2027)
 }

@@ -1,4 +1,5 @@
 // The records that genealogists enter. A form shows the message that follows each `where`.
+// The page shares this file, so anyone can read it.
 
 pub type PersonId = Int where it >= 1
 pub type Year = Int where 1000 <= it <= 9999, "Enter a year of four digits, such as 1864."
@@ -68,6 +69,21 @@ pub fn Record.people(self) -> List<PersonId> {
     :link(parent, child) => [parent, child]
   }
 }
+
+// ## One person's years
+
+// The years in which someone may have been born. An end is none if no record bears on it.
+pub data Span { earliest: Int? = none, latest: Int? = none }
+
+pub spec fn Span.has(self, year: Int) -> Bool {
+  (@earliest else year) <= year <= (@latest else year)
+}
+
+// Nobody is born after this year, so a span that ends there says no more than an open one.
+pub fn Span.last_year(self, this_year: Year) -> Int { min(@latest else this_year, this_year) }
+
+// The years as they were entered, before any narrowing.
+pub fn Birth.span(self) -> Span { Span { earliest: @earliest, latest: @latest } }
 
 // ## Parts of a family
 

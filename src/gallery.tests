@@ -1,8 +1,7 @@
 import calls { Edit, Seen }
 import test_tabs { css, open_tab }
 import server/scenarios { anonymous, kill, start, wait }
-import ./births { Span }
-import ./family { Death, Link, Name, Person, Year }
+import ./family { Death, Link, Name, Person, Span, Year }
 import ./helpers/families { born, dead, undated }
 import ./helpers/gedcom_text { file_of, records_on_one_line }
 import ./helpers/importing { import_tree }

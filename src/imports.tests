@@ -1,9 +1,8 @@
 import tasks
 import test_tabs { BrowserTab, css }
 import server/scenarios { TestClient, anonymous, kill, set_disk_fault, start, wait }
-import ./births { Span }
 import ./chart { Figure }
-import ./family { Birth, Death, Person }
+import ./family { Birth, Death, Person, Span }
 import ./gallery
 import ./helpers/gedcom_text { file_of }
 import ./helpers/importing { import_tree, summary_of, tuohy_file }

@@ -1,6 +1,6 @@
 // How years are written.
-import ../../src/births { Span }
 import ../../src/chart { Figure }
+import ../../src/family { Span }
 
 pub fn span(years: Span) -> Text {
   match (years.earliest, years.latest) {

@@ -2,7 +2,6 @@
 import calls
 import icons { Icon }
 import widgets/dialog
-import ../../src/births { Span }
 import ../../src/chart { Figure }
 import ../../src/citations { Citation }
 import ../../src/dossier { Dossier }
@@ -103,16 +102,11 @@ view PersonButtons(tree_id: Str, stage: Stage, entry: Entry) {
 }
 
 view Facts(person: Person, figure: Figure) {
-  live entered = dates.span(Span {
-    earliest: person.birth.earliest.map(it => Int(it)),
-    latest: person.birth.latest.map(it => Int(it)),
-  })
-
   <dl class="facts">
     <div>
       <dt>"Born"</dt>
       <dd class.inferred={figure.is_inferred}>{dates.span(figure.born)}</dd>
-      if figure.is_inferred { <dd>"Entered: {@entered}"</dd> }
+      if figure.is_inferred { <dd>"Entered: {dates.span(person.birth.span())}"</dd> }
       if not person.birth.source.is_blank() { <dd>{person.birth.source}</dd> }
     </div>
     <div>

@@ -1,8 +1,7 @@
 // Writes a family as a GEDCOM 5.5.1 file.
 import unicode
-import ../births { Span }
 import ../chart { Chart }
-import ../family { Death, Family, Link, Name, PersonId }
+import ../family { Death, Family, Link, Name, PersonId, Span }
 import ./lines
 import ./output { Output }
 import ./parentage
@@ -26,10 +25,7 @@ pub fn of_records(kin: Family) -> Text {
     name: person.name,
     second_name: person.second_name,
     place: person.place,
-    born: Span {
-      earliest: person.birth.earliest.map(year => Int(year)),
-      latest: person.birth.latest.map(year => Int(year)),
-    },
+    born: person.birth.span(),
     death: person.death,
     birth_source: person.birth.source,
     notes: person.notes,
