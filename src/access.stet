@@ -1,7 +1,8 @@
 // Who may see and do what. Queries and mutations get their rows from these functions, and don't
 // test the user themselves.
 import calls
-import server/backend { User }
+import server/backend { Staff, User }
+import server/members { Member }
 import server/private_rows { Private }
 import ./exhibit { Exhibit }
 import ./family { PersonId, Year }
@@ -16,6 +17,17 @@ import ./tree { Tree }
 // An export that's only for archivists takes `Staff`. The page asks these what to offer.
 pub fn is_archivist(user: User) -> Bool { user.role >= Role.archivist.rank() }
 pub fn is_admin(user: User) -> Bool { user.role >= Role.admin.rank() }
+
+// Only an admin may invite anyone above a genealogist, or change a role.
+pub fn check_may_give_roles(staff: Staff) {
+  if staff.role < Role.admin.rank() { fail calls.forbidden("You aren't allowed to do that.") }
+}
+
+// Whose accounts the Team screen offers to change. Stet's `members` refuses the others by itself.
+pub fn may_change(staff: Staff, member: Member) -> Bool {
+  member.role < staff.role
+    or (member.role == staff.role and staff.role >= Role.admin.rank() and member.id != staff.id)
+}
 
 // Everyone who has an account is on the team, and the whole team shares every tree. A visitor has
 // no User to pass.
