@@ -14,7 +14,8 @@ import ./gedcom/writing
 import ./state { State }
 import ./tree { Heading }
 
-// The queries and their claims both call this, so only these claims would notice a mistake in it.
+// `families` and `search` call this, and so do their claims, so only these would notice a mistake
+// in it. `family` and `download` are judged by `access.exhibit_of` itself.
 fn on_show(db: State, id: Str, now: Moment) -> Exhibit? {
   claim if result is some(shown) { access.may_show(db, id, shown, calendar.year_of(now)) }
   claim result == access.exhibit_of(db, id, calendar.year_of(now))

@@ -158,8 +158,8 @@ fn ann_and_con(
   others: Str = "",
 ) -> Text {
   con = "0 @C@ INDI|1 NAME Con|1 FAMC @F@{under_famc}{under_con}"
-  household = "0 @F@ FAM|1 WIFE @A@|1 CHIL @C@{under_chil}"
-  file_of("0 @A@ INDI|1 NAME Ann|1 BIRT|2 DATE 1850|{con}|{household}{others}")
+  fam = "0 @F@ FAM|1 WIFE @A@|1 CHIL @C@{under_chil}"
+  file_of("0 @A@ INDI|1 NAME Ann|1 BIRT|2 DATE 1850|{con}|{fam}{others}")
 }
 
 fn warnings_of(member: TestClient, file: Str) -> List<Text> {

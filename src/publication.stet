@@ -33,7 +33,7 @@ pub data Status {
   last_release: LastRelease?,
   obstacle: Text?,
   newly_public: List<Figure>,  // Whom a release would show that visitors don't see now.
-  altered: List<Figure>,       // Whom they do see, but with another name, place or date.
+  altered: List<Figure>,       // Whom they see with another name, second name, place or date.
   kept_hidden: List<Figure>,   // Everyone whom a release wouldn't show yet, eldest first.
   new_heading: Heading?,       // This is none if visitors already see it.
   may_decide: Bool,

@@ -65,7 +65,8 @@ fn kept_inside(middle: F64, frames: F64) -> F64 {
 
 pub fn Drawing.closest_scale(self) -> F64 { F64(max(@width, @height)) / 250.0 }
 
-// Breaks a name before its last word, or before a prefix such as Ní or Mac.
+// Breaks a name before its first prefix, such as Ní or de, or else before its last word. Case
+// matters. `with_surname`, in src/gedcom/writing.stet, has another rule, so the two may differ.
 pub fn name_lines(name: Str) -> (Text, Text) {
   words = name.words().list()
   prefix = words.find_where(word => word is "Ó" | "Ní" | "Uí" | "Mac" | "Nic" | "Mhic" | "de")

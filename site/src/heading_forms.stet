@@ -13,6 +13,8 @@ pub view NewTreeDialog(on.close) {
 
   <FormDialog label="Start a tree" on.close={on.close()}>
     <h2>"Start a tree"</h2>
+    // A form that edits needs a key to say which record it's for. This one is always for a new
+    // tree, so any constant will do.
     <form
       edits={edit @draft}
       key={1}

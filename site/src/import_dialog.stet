@@ -50,6 +50,8 @@ pub view ImportDialog(on.close) {
     </uploads.DropZone>
     <uploads.UploadList/>
     if @candidate is some(chosen) { <Findings summary={chosen.summary}/> }
+    // A form that edits needs a key to say which record it's for. This one is always for the
+    // imported tree, so any constant will do.
     <form edits={edit @draft} key={2} on.submit={await confirm(form)}>
       <HeadingFields heading={edit @draft}/>
       <footer>

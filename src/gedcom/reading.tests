@@ -294,20 +294,19 @@ test "a FAM links its HUSB and WIFE to each CHIL, in the file's order" {
 }
 
 test "a child isn't linked to a FAM that they weren't born into" {
-  households = "0 @F@ FAM|1 WIFE @A@|1 CHIL @E@|1 CHIL @C@|0 @G@ FAM|1 HUSB @B@|1 CHIL @E@"
+  fams = "0 @F@ FAM|1 WIFE @A@|1 CHIL @E@|1 CHIL @C@|0 @G@ FAM|1 HUSB @B@|1 CHIL @E@"
   pedigree = each("adopted", "foster", "sealing")
-  records = "{five}|1 FAMC @F@|2 PEDI {pedigree}|1 FAMC @G@|2 PEDI Birth|{households}"
+  records = "{five}|1 FAMC @F@|2 PEDI {pedigree}|1 FAMC @G@|2 PEDI Birth|{fams}"
   expect links_in(records) == "Ann>Con Bo>Eve"
   expect warnings(records)
     == ["13 Eve: The link to Ann was left out, since the PEDI is “{pedigree}”."]
   expect skips(records) == ""
-  expect links_in("{five}|{households}|2 PEDI {pedigree}") == "Ann>Eve Ann>Con"
+  expect links_in("{five}|{fams}|2 PEDI {pedigree}") == "Ann>Eve Ann>Con"
 }
 
 test "a mark's warning is on its own line, and only what isn't a mark is skipped" {
-  households =
-    "0 @F@ FAM|1 HUSB @B@|1 WIFE @A@|1 CHIL @E@|2 _FREL Step|0 @G@ FAM|1 HUSB @D@|1 CHIL @E@"
-  records = "{five}|1 ADOP|2 DATE 1935|2 FAMC @G@|1 FAMC @F@|2 STAT proven|{households}"
+  fams = "0 @F@ FAM|1 HUSB @B@|1 WIFE @A@|1 CHIL @E@|2 _FREL Step|0 @G@ FAM|1 HUSB @D@|1 CHIL @E@"
+  records = "{five}|1 ADOP|2 DATE 1935|2 FAMC @G@|1 FAMC @F@|2 STAT proven|{fams}"
   expect links_in(records) == "Ann>Eve" and skips(records) == "DATE 1"
   expect warnings(records) == [
     "12 Eve: The link to Dan was left out, since an ADOP says that this FAM adopted them.",

@@ -63,24 +63,24 @@ const header = """
 fn write(people: [Individual], links: [Link]) -> Text {
   var ids = Map<PersonId, Text>(), out = Output {}
   for position, person in people { ids[person.id] = "@I{position + 1}@" }
-  households = households_of(people, links)
+  fams = fams_of(people, links)
   out.line(header)
   for person in people {
     out.line("0 {ids[person.id]} INDI")
     write_facts(edit out, person)
-    for position, household in households {
-      if household.children.has(person.id) { out.line("1 FAMC @F{position + 1}@") }
-      if household.parents.has(person.id) { out.line("1 FAMS @F{position + 1}@") }
+    for position, fam in fams {
+      if fam.children.has(person.id) { out.line("1 FAMC @F{position + 1}@") }
+      if fam.parents.has(person.id) { out.line("1 FAMS @F{position + 1}@") }
     }
   }
 
-  for position, household in households {
+  for position, fam in fams {
     out.line("0 @F{position + 1}@ FAM")
-    for order, parent in household.parents {
+    for order, parent in fam.parents {
       out.line("1 {if order == 0 { "HUSB" } else { "WIFE" }} {ids[parent]}")
     }
 
-    for child in household.children {
+    for child in fam.children {
       out.line("1 CHIL {ids[child]}")
       for link in links {
         if link.child != child or link.source.is_empty() { continue }
@@ -95,20 +95,20 @@ fn write(people: [Individual], links: [Link]) -> Text {
 }
 
 // The children who have just these parents. The first-linked parent comes first.
-data Household { parents: List<PersonId> = [], children: List<PersonId> = [] }
+data Fam { parents: List<PersonId> = [], children: List<PersonId> = [] }
 
 // These follow the order of `people`, so they don't show in what order the children were linked.
-fn households_of(people: [Individual], links: [Link]) -> List<Household> {
-  var parents_of = Map<PersonId, List<PersonId>>(), by_parents = Map<List<PersonId>, Household>()
+fn fams_of(people: [Individual], links: [Link]) -> List<Fam> {
+  var parents_of = Map<PersonId, List<PersonId>>(), by_parents = Map<List<PersonId>, Fam>()
   for link in links { parents_of.get_or_insert(link.child, []).push(link.parent) }
   for person in people {
     parents = parents_of.get(person.id) else continue
-    by_parents.get_or_insert(parents.sorted(), Household {}).children.push(person.id)
+    by_parents.get_or_insert(parents.sorted(), Fam {}).children.push(person.id)
   }
 
   for link in links {
-    edit household = by_parents[parents_of[link.child].sorted()]
-    if not household.parents.has(link.parent) { household.parents.push(link.parent) }
+    edit fam = by_parents[parents_of[link.child].sorted()]
+    if not fam.parents.has(link.parent) { fam.parents.push(link.parent) }
   }
 
   by_parents.values()
@@ -142,6 +142,8 @@ fn write_facts(edit out: Output, person: Individual) {
 
 const particles: [Str] = ["Ó", "Ní", "Uí", "Mac", "Nic"]
 
+// Puts slashes around the last word, and any particle just before it. `name_lines`, in
+// site/src/drawing.stet, finds a surname by another rule, so the two may differ.
 fn with_surname(name: Str) -> Text {
   words = lines.words_of(name)
   var start = max(words.size - 1, 0)
