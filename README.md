@@ -1,102 +1,93 @@
 # Sinsir
 
-A heritage center's family trees. Genealogists enter people, parent links, deaths and whatever birth years they can bracket. The app narrows everyone's possible birth years, shows which records set them, and names the records that contradict each other. An archivist releases a consistent tree, and visitors browse and search the people who are safe to show, by either of their names. Trees come in and go out as GEDCOM files. NOTES.md has the rules.
+Sinsir keeps a heritage center's family trees, and shows them to the public without giving away anyone who may be living. Genealogists enter people, parent links, deaths and whatever birth years they can bracket. The app narrows everyone's possible birth years, and names any records that contradict each other. An archivist releases a tree once its records agree. Visitors can then browse and search those whose death is recorded, or who were born over a century ago.
+
+## Try it
+Start the server from this folder. It makes an admin's account from these two settings.
 
     ADMIN_EMAIL=you@example.com ADMIN_PASSWORD=a-long-password stet run --watch
 
-Open http://127.0.0.1:8081, choose Staff sign-in, and load the three sample trees. Release one from its Release tab to put it on the front page. Invite colleagues on the Team screen, and `stet run` prints their mail. Any admin can demote or disable another.
+1. Open http://127.0.0.1:8081, choose **Staff sign-in**, and sign in with that address and password.
+2. Choose **New tree**, give it the title The Tuohys, and choose **Start the tree**.
+3. Choose **Add a person**, and add Nora Tuohy with no dates.
+4. In her panel, choose **Add a child**, and add Tom Tuohy with 1920 as both his earliest and his latest birth year. Add Úna Tuohy in the same way, with 1945.
+5. Open the **Release** tab, and choose **Release to the public**.
+6. Open the same address in a private window, as a visitor would, and choose **The Tuohys**.
 
-To check a change, run `stet prove --thorough` and `stet test --thorough --scripts`. You need Node 22.15 or later, Chromium and Python 3.
+The two diagrams now show these births.
 
-## GEDCOM files
-The Workroom imports a GEDCOM 5.5.1 file as a new tree, and samples/tuohy.ged is one to try. The team's download is in a tree's "About this tree" panel, and includes the living. A visitor's is above the public diagram.
+| | The team sees | A visitor sees |
+|-|-|-|
+| Nora Tuohy | 1875–1906 | 1850–1906 |
+| Tom Tuohy | 1920 | 1920 |
+| Úna Tuohy | 1945, marked as hidden | nothing |
 
-**An import skips** all but a person's first two NAMEs, one place, birth, baptism, death, notes and parents. So it loses sex, marriages, divorces, burials, occupations, later names, addresses, pictures, notes on events or families, and any source but an event's first. Days and months go too, and so does a couple's FAM if it has no children, and a baptism's date if a birth gave the latest year. Two skips can matter to who is public, so look for them among the skipped tags:
-- A burial (BURI) isn't a death.
-- A privacy mark (RESN) hides nobody.
+A parent is taken to be 14 to 70 when a child is born. So Tom's birth puts Nora's in 1906 or earlier, which makes her public, and Úna's puts it in 1875 or later. But Úna may be living. A visitor can't find her, sees that Nora has "1 child shown", and gets only the years that follow from Tom's.
 
-**An import leaves out links that aren't by birth,** each with a warning, since a parent's dates could clear a child who may be living. Case doesn't matter in these marks:
-- A PEDI other than birth, under the child's FAMC or CHIL, leaves out that FAM's links.
-- An ADOP leaves out those of the FAM that it points to. If it points to none, it leaves out those of every FAM that isn't marked PEDI birth.
-- A STAT other than proven, under the FAMC, leaves out that FAM's.
-- A _FREL leaves out the HUSB's, and a _MREL the WIFE's, unless it says natural, birth or biological. It can be under the CHIL or the FAMC.
+An empty Workroom also offers three sample trees. You invite colleagues on the Team screen, and `stet run` prints their mail. Any admin can demote or disable another. NOTES.md has the rest of the rules.
 
-A parent who is also in an unmarked FAM of that child's stays linked through it, though the marked FAM's warning still names them. No other mark is read, so a child whose adoption is only in a note, or in another tag, is linked as if by birth. Earlier imports stay as they are, and "Putting it online" says what to look for in them.
+## Importing and downloading
+The Workroom imports a GEDCOM 5.5.1 file as a new tree, and samples/tuohy.ged is one to try. The team downloads a whole tree from its "About this tree" panel, and a visitor downloads the public part from above its diagram. A download has to guess at surnames, and at which parent is the husband.
 
-**A download guesses** at what we don't record:
-- The surname is the last word, with any Ó, Ní, Uí, Mac or Nic just before it. That's wrong for "Pat Tuohy Jr", "Seán O Brien", "Máire de Búrca" or "Mac Giolla Phádraig", and a name of one word becomes a surname. A second NAME has no TYPE, such as married or aka.
-- A lone or first-linked parent is HUSB, even a mother. Two parents share a FAM whether or not they married. Nobody has a SEX.
-- A place is written as a residence, even if it came from a birth or a baptism.
-- BEF and AFT include the year that they name, which other programs may not assume. An imported ABT goes back as BET … AND, and a baptism as the birth's latest year.
-- A visitor's file doesn't mark which years were worked out.
+An import keeps only each person's first two names, one place, birth, death, notes and parents, and the sources of births and deaths. So it loses such things as sex, marriages, occupations and pictures. Before it saves anything, it lists its warnings and the tags that it skipped. Read those, since they can matter to who is public:
+- A burial (BURI) isn't read as a death, and a privacy mark (RESN) hides nobody.
+- A link is left out, with a warning, if a PEDI, an ADOP, a STAT, a _FREL or a _MREL says that it isn't by birth. A child whose adoption is only in a note, or in another tag, is linked as if by birth.
+- A parent who is also in an unmarked FAM of that child's stays linked through it, though the marked FAM's warning still names them. A _FREL or a _MREL leaves that parent out of every FAM.
 
-Two tags of our own carry the rest. _EXACT has a text that GEDCOM would alter, such as a name with a slash, and is ignored if someone has since changed the words above it. _PARENT has the source of one parent's link. Other programs may drop both. Links come back grouped by FAM, so a tree with tangled contradictions may then have different ones named first.
+## What's proved, and what's only tested
+The proofs are about the server's answers, and not the page. They take Stet's store and sign-in on trust. Like the code, they're given the year and the ages in share/ages.stet, so those are only tested. They don't show that an answer comes within the server's limits on time and memory, or that the team's queries answer at all. Below, records *clear* someone if they give a death, or only allow a birth over a century ago.
 
-## What's proved
-The proofs are about the server's answers, and not the page. They take Stet's store and sign-in on trust. They don't show that an answer comes within the server's limits on time and memory, or that the team's queries answer at all. Below, records *clear* someone if they give a death, or only allow a birth over a century ago.
+### Are the birth years right?
+It's proved that:
+- While the records agree, the narrowing never rules out a year that they allow, and they allow both ends of each range. A chart marks a range as worked out exactly when it's narrower than what was entered.
+- The team is sent a contradiction exactly when a tree's records can't all be true. The records that it names can't all be true even by themselves.
+- The check on every save accepts links exactly when each joins two different people of the tree, and nobody has over two parents, or one twice.
 
-- **Birth years** (src/births.stet). The narrowing never rules out a year that the records allow, and the records allow both ends of each range. It calls records contradictory exactly when they can't all be true. Two of its steps are checked on every call instead: that a contradiction it has found is real, and that the ranges haven't drifted off the calendar.
-- **Charts** (src/chart.stet). While the records agree, a chart has just those ranges, and marks one as worked out exactly when it's narrower than the bracket that was entered. That the team's query sends that chart is only tested.
-- **Contradictions** (src/contradictions.stet, src/workbench.stet). The team is sent a contradiction exactly when a tree's records can't all be true. The records that each one names are that tree's, and can't all be true even by themselves.
-- **Parent links** (src/links.stet). Every save checks that each link joins two different people of the tree, and that nobody has over two parents, or one twice. It's proved that the check asks exactly that.
-- **Who is shown** (src/privacy.stet, src/exhibit.stet). The release clears everyone who is shown, using only the records of those who are shown. So nobody is cleared by a hidden relative.
-- **Corrections** (src/doubts.stet, src/privacy.stet). Everyone who is shown is still in the team's current records, and is cleared by them too. While those contradict each other:
-  - Someone with no death is hidden if any records that agree among themselves put their birth within the century.
-  - Someone is only shown if records that agree among themselves clear them, and no others show a birth to be later than those allow. A death and an entered birth over a century ago are also enough together.
-  - Hiding someone whose death is only disputed by a child's birth is only tested.
-- **What's taken back** (src/retractions.stet, src/exhibit.stet).
-  - A name, second name, place or part of a heading is only shown if the release and the current records both have it. A changed main name hides the person. A changed title becomes "A family tree", and the rest go blank.
-  - Someone may have been released with a death, but with no death year or entered latest birth year over a century ago. They're hidden if their birth years or death change, or a released parent is unlinked.
-  - While the current records agree, nobody who is hidden in these ways clears a relative.
-- **Who isn't left out** (src/privacy.stet, src/access.stet). While the current records agree, anyone who isn't taken back is shown if they have a death or an entered latest birth year over a century ago, both there and in the release.
-- **Which facts are shown** (src/exhibit.stet). Deaths and links are the release's, even if the team has since changed them. Nobody appears twice, and the links are exactly those between two people who are shown. Each birth range is just what the released records of those people make it.
-- **What visitors are sent** (src/access.stet, src/gallery.stet). The five points above hold of the diagram's query. The claims cover that query and these three, so a new one needs its own:
-  - The list of families counts just the people in those diagrams.
-  - A search's hits, total and counts of children come from them too. It lists nobody twice, and counts each person who matches once.
-  - A visitor's file is written from the diagram's data and nothing else. It's refused exactly when the diagram is, and that refusal is the same for a hidden tree as for one that doesn't exist.
-- **Every change** (src/state.stet). Only an archivist or an admin releases, withdraws or deletes a tree. A release is a copy of the tree as it stood, with no contradiction. Each edit of a tree adds to its history under its author's name, and that history is never changed while the tree exists.
-- **Releasing** (src/releases.stet, src/publication.stet).
-  - A release only succeeds for the revision that the archivist sent, and saves that tree. A withdrawal leaves no release.
-  - The Release tab is sent any new heading, and everyone whom a release would at once show anew, or with a different name, second name, place or date. It's also sent the names and place of everyone else whom visitors don't already see, since they may appear in later years. It isn't sent new or removed links.
-  - The preview is refused exactly when a tree is empty or contradicts itself, and otherwise has what a release would show.
-- **Importing** (src/gedcom/, src/imports.stet). Each step below is proved by itself. That the people who are read reach the saved tree unchanged is only tested.
-  - A file that's accepted gives 1 to 1,000 people, and no year after this one.
-  - An INDI is read as dead exactly when it has `DEAT Y`, or a DEAT that doesn't say N and has a usable date other than AFT. So AFT dates alone are never read as a death.
-  - Joining two birth brackets gives the narrowest that has both. That all of a person's birth dates are joined like this is only tested.
-  - The save stores the tree that it's given, adds one history entry, and changes no other tree and no release. That the new tree's id is unused is checked on every call.
+Two steps are checked on every call instead: that a contradiction is real, and that the ranges haven't drifted off the calendar. It's only tested that the narrowing finishes, that the team is sent that chart, that a contradiction names no needless record, and that the wording and the reasons for a year are right.
 
-The compiler also checks that just three functions can look inside a saved tree (src/main.stet).
+### Are the living kept hidden?
+It's proved that:
+- The release clears everyone who is shown, using only the records of those who are shown. Each birth range is just what those records make it, and the links are exactly the released ones between them.
+- The list of families, a search's hits and counts, and a visitor's file all come from those same diagrams. Nobody is listed or counted twice.
+- A hidden tree is refused just as one that doesn't exist is.
 
-## What's only tested
-- That the narrowing always finishes.
-- That someone whom only public relatives clear is shown. A slow, plain search is compared on generated trees and corrections.
-- That someone who is taken back clears no relative in current records that contradict each other.
-- That whoever is shown is dead or over a hundred whichever of the contradicting records turn out to be wrong, unless both their birth and their death do. And that a slip of a few years hides no bystander.
-- That the order of a reply and its "worked out" marks give nothing away. Eight tests each play a scene with a secret and without, and compare all that a visitor is sent: a hidden person, a hidden person's birth, a tree of the living, an unreleased entry, what a name and place were corrected to, an unreleased second name, sources and notes, and a hidden person in an imported file. Nothing checks how long a reply takes.
-- Which year it is, and the ages in share/ages.stet. The claims share those with the code.
-- Which names a search matches, which fifty come first, and that the team's tables and Find a person match as a visitor's search does and list each person once.
-- That a contradiction names no needless record, how it's worded, and which records are given as the reasons for a year.
-- That the history names each part of a person that an edit changed.
-- That a valid release is accepted, the wording of the preview's refusal, the count of who is off show, the order and years of those who may appear later, and the team's labels of who is hidden and why.
-- That an import makes no link that the file marks as not by birth, and makes the others. That's tried on generated mixes of the marks.
-- When a baptism gives the latest year, and that one which doesn't is given a true reason.
-- The rest of an import: reading a file's lines, which dates are usable and what years they give, names, places, sources, notes, links, warnings, skipped tags, refusals, and giving people their random ids.
-- What a download says, and that the team's comes back the same when it's imported. That's tried on the samples, on generated families and text, and on the largest tree. No other genealogy program has read our files, and none of theirs has been imported.
-- Screens that are out of date, people acting at once, lost replies, crashes, and a tree of the largest size.
-- That the Workroom lists 500 full trees, and that no query holds every tree in memory at once.
-- That a diagram's lines stay clear of other people's boxes, and only join on the way to a true child. That's tried on generated families in which anyone may marry anyone.
-- That a form shows line breaks as spaces and saves only what was edited, and that Find a person offers every match.
-- Accounts, and everything else on the page.
+The compiler also checks that just three functions can look inside a saved tree. It's only tested that the order of a reply and its "worked out" marks give nothing away. For that, eight scenes are played with a secret and without, and all that a visitor is sent is compared. Nothing checks how long a reply takes.
 
-## Where things are
-- **The reasoning** has no server in it. Read family, limits, births, contradictions, doubts, retractions, privacy and exhibit in src/, in that order.
-- **The saved data** and its rules are in src/state.stet, and src/access.stet says who may see it. Visitors call src/gallery.stet.
-- **GEDCOM** is in src/gedcom/, which has no server in it either. Start with reading and writing.
-- **The diagram** is worked out in site/src/geometry.stet, which calls layers, placement and knots in that order.
-- **The page** starts in site/src/app.stet. It uses Stet's look, data_table, zoomable, uploads, icons, dialog, toasts, tabs and combobox. It doesn't use tree_view, since a person has two parents and an item there has one, or panes, since the side panel has to become a bottom sheet on a phone.
+### Does a correction take effect at once?
+It's proved that:
+- Everyone who is shown is still in the current records, and is cleared by them too. Their death and links are still the release's.
+- While the current records contradict each other, someone with no death is hidden if any records that agree put their birth within the century. Someone is only shown if records that agree clear them and no others make a birth later than those allow, or if they have both a death and an entered birth over a century ago.
+- A name, a place or a part of a heading is only shown if the release and the current records both have it.
+- Whoever is *taken back*, as NOTES.md defines it, is hidden. While the current records agree, they clear no relative.
+
+It's only tested that they clear no relative while the records contradict each other, and that someone whose death is only disputed by a child's birth is hidden. Tests also show that whoever is shown is dead or over a hundred whichever records turn out to be wrong, unless both their birth and their death do.
+
+### Is anyone hidden needlessly?
+It's proved that, while the current records agree, anyone who isn't taken back is shown if their own death or entered birth clears them, both there and in the release. It's only tested that someone whom only public relatives clear is shown, and that a slip of a few years hides no bystander.
+
+### Is a release what the archivist saw?
+It's proved that:
+- Only an archivist or an admin releases, withdraws or deletes a tree. A release is a copy of the revision that they sent, and has no contradiction. A withdrawal leaves no release.
+- The Release tab is sent any new heading, everyone whom a release would show anew or differently, and the names and place of everyone who may appear later. It isn't sent new or removed links.
+- The preview is refused exactly when a tree is empty or contradicts itself, and otherwise has what a release would show.
+- Each edit adds to a tree's history under its author's name, and that history never changes while the tree exists.
+
+It's only tested that a valid release is accepted, and that the history says what an edit changed. The same goes for the Release tab's counts, order and wording, and for the team's labels of who is hidden and why.
+
+### Can an import be trusted?
+It's proved that:
+- A file that's accepted gives 1 to 1,000 people, and no year after this one.
+- Someone is read as dead exactly when they have `DEAT Y`, or a DEAT that doesn't say N and has a usable date other than AFT.
+- Joining two birth brackets gives the narrowest that has both.
+- The save stores the tree that it's given, adds one history entry, and changes no other tree and no release. That its id is unused is checked on every call.
+
+The rest is only tested, including which dates are usable, that all of a person's are joined, which links are left out, and that the people who are read reach the save unchanged. Downloads are only tested too, including that the team's comes back the same when it's imported. No other genealogy program has read our files, and none of theirs has been imported.
+
+### Does everything else work?
+The rest is only tested. That covers which names a search matches and which come first, the diagram's lines, the forms, accounts and the rest of the page. It also covers screens that are out of date, people acting at once, lost replies, crashes, the largest tree and file, and a Workroom of 500 full trees.
 
 ## Limits on size
-The number of trees is only limited by the server's memory, and by the 30 seconds that a request may take. Nothing that's worked out is saved, so the Workroom's list goes through every tree, and the front page and its search through every released one, a tree at a time. These figures are for 500 released trees of 1,000 people:
+A tree holds up to 1,000 people, and a GEDCOM file may have 20,000,000 bytes. The number of trees is only limited by the server's memory, and by the 30 seconds that a request may take. Nothing that's worked out is saved, so the Workroom's list goes through every tree, and the front page and its search through every released one, a tree at a time. These figures are for 500 released trees of 1,000 people:
 
 | Each person has | Workroom | Front page | Search | Server's memory |
 |-|-|-|-|-|
@@ -105,7 +96,7 @@ The number of trees is only limited by the server's memory, and by the 30 second
 
 They grow in step with the trees. So on that machine, the Workroom would time out at about 5,000 trees of the first kind, and a search at about 2,500. The trees should fit in half of the server's memory, and it refuses to save more once three quarters is in use.
 
-Generations and contradictions have no limit, and they cost time. Each contradiction in a tree of 1,000 adds about 1.5 ms. A tree that's linked on purpose into a loop of 1,000 generations adds about 1.5 s to the workroom's list and, if it has been released, to each visitor's front page and search. Several such trees add up. One that's made on purpose of 1,000 generations and 141 contradictions took 27 s, so two of those would time the list out.
+Generations and contradictions have no limit, and they cost time. Each contradiction in a tree of 1,000 adds about 1.5 ms. A tree that's linked on purpose into a loop of 1,000 generations adds about 1.5 s to the workroom's list and, if it has been released, to each visitor's front page and search. Several such trees add up. One that's made on purpose of 1,000 generations and 141 contradictions took 27 s, so two of those would time the list out. A tree of 1,000 generations that's tangled on purpose can also time out its own Release tab, and the look at its file before an import.
 
 In the browser, the diagram of 1,000 people takes about a second to appear. One whose lines skip hundreds of generations took 4 s.
 
@@ -126,3 +117,8 @@ For a hosting service, run `stet release --verify --target x86_64-linux-gnu` and
 - DATA is the folder that it saves in, which has to be on a disk that lasts. After the first start, set DATA_THERE=1, so that it won't start empty if that disk is missing. Back it up with `out/backup --from FOLDER --to NEW_FOLDER`, and never with cp.
 - ADMIN_EMAIL and ADMIN_PASSWORD add an admin. Use an address that's yours, since its mail can reset the password. If no admin can sign in, a new address adds another.
 - SMTP is the mail relay's HOST:PORT, and SMTP_LOGIN is user:password@HOST if it needs a login. MAIL_FROM is the sender's address, and SITE_URL is where a mail's links lead.
+
+## Changing it
+To check a change, run `stet prove --thorough` and `stet test --thorough --scripts`. You need Node 22.15 or later, Chromium and Python 3. AGENTS.md says where things are, and what to watch for.
+
+The page uses Stet's look, data_table, zoomable, uploads, icons, dialog, toasts, tabs and combobox. It doesn't use tree_view, since a person has two parents and an item there has one. Nor does it use panes, since the side panel has to become a bottom sheet on a phone.
