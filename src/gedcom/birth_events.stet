@@ -2,7 +2,7 @@
 // give no latest year, a baptism may.
 import ../family { Birth, Year }
 import ./dates
-import ./events { baptism_tags, birth_tags, dates_of }
+import ./events { Dated, baptism_tags, birth_tags, dates_of }
 import ./lines { Document, Line }
 import ./report { Report, quoted }
 import ./sources { source_of }
@@ -16,7 +16,16 @@ pub fn birth_of(record: Line, document: Document, this_year: Year, edit log: Rep
   (births, baptisms) = (record.all(birth_tags), record.all(baptism_tags))
   born = from_births(births, this_year, edit log)
   spanned = spanning_all(born)
-  baptized = from_baptisms(baptisms, born, is_needed: spanned.latest is none, this_year, edit log)
+
+  // A baptism's date is no loss once a birth has given the latest year. So then it gets no warning,
+  // and it doesn't count as skipped.
+  dated = dates_of(baptisms, this_year, edit log)
+  baptized = if spanned.latest is none {
+    from_baptisms(baptisms, dated, born, edit log)
+  } else {
+    none
+  }
+
   Birth {
     earliest: spanned.earliest,
     latest: spanned.latest else baptized?.years.latest,
@@ -44,28 +53,39 @@ fn from_births(births: [read Line], this_year: Year, edit log: Report) -> List<E
 }
 
 fn spanning_all(born: [Evidence]) -> Birth {
+  claim result.earliest is none or any it in born { result.earliest == it.years.earliest }
+  claim result.latest is none or any it in born { result.latest == it.years.latest }
+
   var spanned = (born.first() else return Birth {}).years
   for it in born[1..] { spanned = dates.spanning(spanned, it.years) }
   spanned
 }
 
-// The first plain date, unless it's before one of the birth dates. The others get a warning. If no
-// latest year is needed, none is used or warned of, since that's no loss.
+// A latest year that's not before any of the birth dates. `dated` has the baptisms' dates.
 fn from_baptisms(
   baptisms: [read Line],
+  dated: [Dated],
   born: [Evidence],
-  is_needed: Bool,
-  this_year: Year,
   edit log: Report,
 ) -> Evidence? {
-  from baptisms
+  from dated
 
-  claim if result is some(it) { dates.is_by(it.years, this_year) }
+  claim if result is some(found) {
+    any it in dated { found.years.latest == it.plain_year() }
+  }
 
-  dated = dates_of(baptisms, this_year, edit log)  // So even then, they don't count as skipped.
-  if not is_needed { return none }
   warn_of_stray_dates(baptisms, edit log)
   not_before = born.filter_map(it => it.years.earliest).max() else 0
+  kept = try first_baptism(dated, not_before, edit log)
+  Evidence { event: kept.event, years: Birth { latest: kept.plain_year() } }
+}
+
+// The first plain date, unless it's too early. All the others get a warning.
+fn first_baptism(dated: [Dated], not_before: Int, edit log: Report) -> read Dated? {
+  from dated
+
+  claim if result is some(it) { dated.has(it) }
+
   first = dated.first_where(it => it.plain_year() is not none)
   kept = if first?.plain_year() is some(year) and year >= not_before { first } else { none }
   for it in dated {
@@ -80,7 +100,7 @@ fn from_baptisms(
     log.warn(it.line, "The baptism date {quoted(it.line)} was left out, since {why}.")
   }
 
-  kept.map(it => Evidence { event: it.event, years: Birth { latest: it.plain_year() } })
+  kept
 }
 
 // The events that gave the years. If none did, it's the first of `events` that has a source.
